@@ -1,0 +1,74 @@
+// The agar is laid out with junctions, and with the tracks between them that veins can grow along.
+import math { tau }
+import random { Rng }
+import ./geometry { Point, dish_radius, distance, polar }
+
+// No two junctions are closer than this.
+const spacing = 22.0
+const longest_track = 2.6 * spacing
+const darts = 14_000
+
+pub const usable_radius = dish_radius - 14.0
+
+pub data Track { from: Size, to: Size, middle: Point, length: F64 }
+
+// A way out of a junction. A track has the same id as its vein.
+pub data Exit { id: Size, to: Size }
+
+pub data Agar { places: List<Point>, tracks: List<Track>, exits: List<List<Exit>> }
+
+pub fn pour(edit rng: Rng) -> Agar { join_up(scatter(edit rng)) }
+
+// Throws darts at the dish, and keeps those that have room. They come back sorted from top to
+// bottom, so that neighbors have close numbers, which makes the pressures quick to solve.
+fn scatter(edit rng: Rng) -> List<Point> {
+  var places = List<Point>()
+  for _ in 0..darts {
+    dart = polar(usable_radius * rng.float().sqrt(), tau * rng.float())
+    if band(places, dart.y, spacing).all(place => distance(place, dart) >= spacing) {
+      places.insert(places.partition_point(place => place.y < dart.y), dart)
+    }
+  }
+
+  places
+}
+
+// The sorted places that are within `reach` of the height `y`.
+fn band(places: [Point], y: F64, reach: F64) -> [Point] {
+  first = places.partition_point(place => place.y < y - reach)
+  places[first..places.partition_point(place => place.y <= y + reach)]
+}
+
+// Lays tracks between neighboring places, which have to be sorted from top to bottom.
+pub fn join_up(places: [Point]) -> Agar {
+  var tracks = List<Track>(), exits = List.filled(places.size, List<Exit>())
+  for from, start in places {
+    nearby = band(places, start.y, longest_track).filter(p => distance(p, start) <= longest_track)
+    for to in from + 1..places.size {
+      end = places[to]
+      if end.y > start.y + longest_track { break }
+      length = distance(start, end)
+      if length > longest_track or nearby.any(place => is_between(place, start, end)) { continue }
+      exits[from].push(Exit { id: tracks.size, to })
+      exits[to].push(Exit { id: tracks.size, to: from })
+      tracks.push(Track { from, to, middle: start.mix(end, 0.5), length })
+    }
+  }
+
+  Agar { places, tracks, exits }
+}
+
+// A place is in a track's way if it sees the two ends over 78° apart. Leaving such tracks out keeps
+// any two from crossing, and gives the web its uneven cells.
+fn is_between(place: Point, start: Point, end: Point) -> Bool {
+  (start - place).dot(end - place) < 0.2 * distance(start, place) * distance(end, place)
+}
+
+pub fn Agar.nearest_junction(self, place: Point) -> Size {
+  var nearest: Size = 0
+  for junction, other in @places {
+    if distance(other, place) < distance(@places[nearest], place) { nearest = junction }
+  }
+
+  nearest
+}

@@ -1,0 +1,46 @@
+// Places in the dish, in tenths of a millimeter from its center, with y pointing down.
+import vectors { Vec2 }
+
+pub type Point = Vec2<F64>
+
+pub const dish_radius = 500.0
+
+pub fn point(x: F64, y: F64) -> Point { Point { x, y } }
+
+pub fn polar(radius: F64, angle: F64) -> Point { point(angle.cos(), angle.sin()) * radius }
+
+pub fn distance(a: Point, b: Point) -> F64 { (a - b).length() }
+
+// The nearest place to `place` that's no further than `radius` from `center`.
+pub fn kept_within(place: Point, center: Point, radius: F64) -> Point {
+  away = distance(place, center)
+  if away <= radius { place } else { center.mix(place, radius / away) }
+}
+
+pub data Segment { start: Point, end: Point }
+
+pub fn Segment.distance_to(self, place: Point) -> F64 {
+  span = @end - @start
+  if span.length_squared() == 0.0 { return distance(@start, place) }
+  along = (place - @start).dot(span) / span.length_squared()
+  distance(@start + span * along.clamp(0.0, 1.0), place)
+}
+
+fn Segment.separates(self, a: Point, b: Point) -> Bool {
+  span = @end - @start
+  span.cross(a - @start) * span.cross(b - @start) < 0.0
+}
+
+// How close two segments come, which is zero if they cross.
+pub fn Segment.gap_to(self, other: Segment) -> F64 {
+  if @separates(other.start, other.end) and other.separates(@start, @end) { return 0.0 }
+  from_mine = min(other.distance_to(@start), other.distance_to(@end))
+  from_theirs = min(@distance_to(other.start), @distance_to(other.end))
+  min(from_mine, from_theirs)
+}
+
+// Rises smoothly from 0 where `value` is `low`, to 1 where it's `high`.
+pub fn ramp(value: F64, low: F64, high: F64) -> F64 {
+  part = ((value - low) / (high - low)).clamp(0.0, 1.0)
+  part * part * (3.0 - 2.0 * part)
+}
