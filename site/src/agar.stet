@@ -4,9 +4,9 @@ import random { Rng }
 import ./geometry { Point, dish_radius, distance, polar }
 
 // No two junctions are closer than this.
-const spacing = 22.0
+const spacing = 25.0
 const longest_track = 2.6 * spacing
-const darts = 14_000
+const darts = 10_000
 
 pub const usable_radius = dish_radius - 14.0
 

@@ -10,7 +10,7 @@ fn poured(seed: Int) -> Agar {
 test "the tracks reach every junction" {
   agar = poured(each(1..6))
   veins = agar.tracks.map(track => Vein { from: track.from, to: track.to })
-  expect agar.places.size > 900
+  expect agar.places.size > 700
   expect pieces.find(veins, agar.places.size).head_of.all(head => head == 0)
 }
 

@@ -8,7 +8,7 @@ import ./web { Web }
 
 // A wave changes a vein's volume by this part, either way.
 const wave_depth = 0.42
-const sac_volume = 1_000_000.0
+const sac_volume = 2_400_000.0
 
 // A vein's fill is the fluid in it, as a part of what it holds at rest.
 pub type Dish {
@@ -54,10 +54,14 @@ fn Dish.tube(self, id: Size) -> Tube {
   (track, girth) = (@agar.tracks[id], @girth(id))
   sac = @flakes.first_where(flake => @web.veins[id].touches(flake.junction))
   lag = sac?.lag else pulse.lag_at(track.middle, @seconds())
-  volume = if sac is none { 40.0 * girth * track.length } else { sac_volume }
+  volume = if sac is none { 70.0 * girth * track.length } else { sac_volume }
   Tube {
     pressure: @fills[id] - (1.0 + wave_depth * pulse.slackness(lag, @seconds())),
-    conductance: 4e7 * girth.pow(3.4) / track.length,
+    conductance: 4e7 * girth.pow(3.7) / track.length,
     give: volume / tick_seconds,
   }
 }
+
+// How wide a vein is at this moment. The fill counts for more than it would in a round tube, so
+// that the pulse is easy to see.
+pub fn Dish.width(self, id: Size) -> F64 { @girth(id) * (0.2 + 0.8 * @fills[id].clamp(0.0, 3.0)) }

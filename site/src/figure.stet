@@ -1,0 +1,90 @@
+// How the slime looks from frame to frame. Nothing here changes what flows or grows.
+import math { tau }
+import ./dish { Dish }
+import ./geometry { Point, Segment, kept_within }
+
+// A junction may shift this far from its place on the agar, which lets a trunk pull itself smooth.
+const most_shift = 9.0
+
+// A vein as it's drawn: a curve through three points. One that isn't living has no width.
+pub data Strand { start: Point, middle: Point, end: Point, width: F64 }
+
+pub fn Strand.control(self) -> Point { @middle * 2.0 - @start.mix(@end, 0.5) }
+
+// The point that's `part` of the way along the curve.
+pub fn Strand.at(self, part: F64) -> Point {
+  control = @control()
+  @start.mix(control, part).mix(control.mix(@end, part), part)
+}
+
+// - `rests`: where each junction lies when nothing is pulling at it
+// - `widths`: each vein's width, which follows the dish's smoothly between ticks
+// - `streams`: how far the grains in each vein have been carried, in lengths of that vein
+pub type Figure { rests: List<Point>, widths: List<F64>, pub readonly streams: List<F64> }
+
+pub fn Figure.new(dish: Dish) -> Figure {
+  vein_count = dish.web.veins.size
+  var figure = Figure {
+    rests: dish.agar.places,
+    widths: List.filled(vein_count, 0.0),
+    streams: List.filled_by(vein_count, id => quirk(id)),
+  }
+
+  for _ in 0..12 { figure.follow(dish, 1.0) }
+  figure
+}
+
+// A number from -1 to 1 that looks random, but is always the same for one `seed`.
+pub fn quirk(seed: Int) -> F64 { (F64(seed * seed % 9973) * tau * 0.618034).sin() }
+
+// Catches up with a dish that has lived for `seconds` more.
+pub fn Figure.follow(edit self, dish: Dish, seconds: F64) {
+  @straighten(dish, 1.0 - (-2.0 * seconds).exp())
+  easing = 1.0 - (-14.0 * seconds).exp()
+  for id, vein in dish.web.veins {
+    if not vein.is_living() {
+      @widths[id] = 0.0
+      continue
+    }
+
+    @widths[id] += (dish.width(id) - @widths[id]) * easing
+    @streams[id] += stream_speed(dish, id) * seconds / dish.agar.tracks[id].length
+  }
+}
+
+// The fluid's speed, with the fastest held back so that the eye can follow it.
+fn stream_speed(dish: Dish, id: Size) -> F64 {
+  flow = dish.web.flows[id]
+  speed = F64(flow.at_from + flow.at_to) / (dish.girth(id) * dish.girth(id))
+  110.0 * speed / (speed.abs() + 14_000.0)
+}
+
+// Draws each junction toward its neighbors, and most strongly along its thickest veins.
+fn Figure.straighten(edit self, dish: Dish, easing: F64) {
+  for junction, home in dish.agar.places {
+    var weight = 3.0, sum = home * weight
+    for exit in dish.agar.exits[junction] {
+      pull = dish.girth(exit.id) * dish.girth(exit.id)
+      sum += @rests[exit.to] * pull
+      weight += pull
+    }
+
+    @rests[junction] = @rests[junction].mix(kept_within(sum / weight, home, most_shift), easing)
+  }
+}
+
+pub fn Figure.place(self, junction: Size) -> Point { @rests[junction] }
+
+pub fn Figure.strand(self, dish: Dish, id: Size) -> Strand {
+  vein = dish.web.veins[id]
+  (start, end) = (@rests[vein.from], @rests[vein.to])
+
+  // Threads meander, and trunks run straight.
+  bend = (end - start).perpendicular() * (0.2 * quirk(id) / (1.0 + dish.girth(id)))
+  width = if vein.is_living() { @widths[id] } else { 0.0 }
+  Strand { start, middle: start.mix(end, 0.5) + bend, end, width }
+}
+
+pub fn Figure.strands(self, dish: Dish) -> List<Strand> {
+  List.filled_by(@widths.size, id => @strand(dish, id))
+}

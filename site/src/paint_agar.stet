@@ -1,0 +1,70 @@
+// Paints what lies on the agar besides the veins.
+import browser
+import math { tau }
+import ./dish { Dish }
+import ./figure { Strand, quirk }
+import ./geometry { Point, dish_radius, polar, ramp }
+
+// The film of slime between the veins is worked out on a grid of this many cells each way, and
+// the browser blurs it by scaling it up.
+pub const film_cells = 72
+
+// Paints the film, which glows where the veins are full, so that the waves can be seen to travel.
+pub fn paint_film(pen: CanvasRenderingContext2D, dish: Dish, strands: [Strand]) {
+  var glow = List.filled(film_cells * film_cells, 0.0)
+  for id, strand in strands {
+    if strand.width == 0.0 { continue }
+    brightness = 0.12 + ramp(dish.fills[id], 0.6, 1.8)
+    for place in [strand.start, strand.middle, strand.end] {
+      glow[cell(place.y) * film_cells + cell(place.x)] += brightness * strand.width.sqrt()
+    }
+  }
+
+  for stride in [1, film_cells, 1, film_cells] { glow = blurred(glow, stride) }
+  var pixels = List<u8>()
+  for amount in glow {
+    pixels.extend([240, 196, 20, u8((150.0 * amount / (amount + 2.2)).to_int_clamped(0, 255))])
+  }
+
+  pen.put_image_data(ImageData(Uint8ClampedArray(pixels), film_cells), 0, 0)
+}
+
+fn cell(coordinate: F64) -> Int {
+  ((coordinate / dish_radius + 1.0) / 2.0 * F64(film_cells)).to_int_clamped(0, film_cells - 1)
+}
+
+fn blurred(values: [F64], stride: Int) -> List<F64> {
+  List.filled_by(values.size, i => {
+    ((values.get(i - stride) else 0.0) + values[i] + (values.get(i + stride) else 0.0)) / 3.0
+  })
+}
+
+// A rolled oat, whose outline and slant come from `seed`.
+pub fn paint_flake(pen: CanvasRenderingContext2D, place: Point, seed: Int) {
+  pen.save()
+  pen.translate(place.x, place.y)
+  pen.rotate(1.5 * quirk(seed))
+  pen.begin_path()
+  for corner in 0..22 {
+    edge = polar(1.0 + 0.045 * quirk(seed + 7 * corner), tau * F64(corner) / 22.0)
+    pen.line_to(22.0 * edge.x, 15.0 * edge.y)
+  }
+
+  pen.close_path()
+  meal = pen.create_radial_gradient(-4, -4, 2, 0, 0, 24)
+  meal.add_color_stop(0, "#fbf3df")
+  meal.add_color_stop(1, "#d9bd88")
+  pen.fill_style = meal
+  pen.fill()
+  pen.line_width = 1.4
+  pen.stroke_style = "#8f6a2c"
+  pen.stroke()
+
+  pen.begin_path()
+  pen.move_to(-17, 1)
+  pen.quadratic_curve_to(0, 4.0 * quirk(seed + 1), 17, -1)
+  pen.line_width = 2.4
+  pen.stroke_style = "#b58d4ecc"
+  pen.stroke()
+  pen.restore()
+}
