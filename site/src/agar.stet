@@ -72,3 +72,20 @@ pub fn Agar.nearest_junction(self, place: Point) -> Size {
 
   nearest
 }
+
+// Every junction that open tracks lead to from `start`, with the nearest first.
+pub fn Agar.reached_from(self, start: Size, is_open: fn(Size) -> Bool) -> List<Size> {
+  var reached: List<Size> = [start], is_reached = List.filled(@places.size, false), next = 0
+  is_reached[start] = true
+  while next < reached.size {
+    for exit in @exits[reached[next]] {
+      if is_reached[exit.to] or not is_open(exit.id) { continue }
+      is_reached[exit.to] = true
+      reached.push(exit.to)
+    }
+
+    next += 1
+  }
+
+  reached
+}

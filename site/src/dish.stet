@@ -1,27 +1,65 @@
 // The whole living dish, which goes forward a tick at a time.
+import random { Rng }
 import ./agar { Agar }
-import ./geometry { Point }
+import ./creep
+import ./geometry { Point, distance, ramp }
 import ./hydraulics { Tube }
 import ./pulse { Flake, tick_seconds }
 import ./vein { Vein }
+import ./vigor
 import ./web { Web }
 
 // A wave changes a vein's volume by this part, either way.
 const wave_depth = 0.42
+
+// In picoliters. A vein holds the first for each unit of its girth times its length.
+const vein_volume = 230.0
 const sac_volume = 2_400_000.0
 
-// A vein's fill is the fluid in it, as a part of what it holds at rest.
+// A rigid pipe conducts as the fourth power of its width. A little less than that lets a shortcut
+// win against an old trunk, so the web keeps its loops and can change its mind.
+const conductance_power = 3.5
+const conductivity = 4e7
+
+// This part of a vein's pressure seeps through its wall in a tick. Without it, a scrap that was cut
+// off while it was swollen would stay so.
+const seepage = 0.01
+
+pub const most_flakes = 24
+
+// Flakes lie at least this far apart.
+const flake_room = 48.0
+
+pub type NoRoom = too_many | too_close
+
+// A vein's fill is the fluid in it, as a part of what it holds at rest. Each junction has a vigor.
 pub type Dish {
   pub readonly agar: Agar,
   pub readonly web: Web,
   pub readonly fills: List<F64>,
   pub readonly flakes: List<Flake> = [],
   pub readonly ticks: Int = 0,
+  vigors: List<F64>,
+  rng: Rng,
 }
 
-pub fn Dish.new(take agar: Agar) -> Dish {
-  veins = agar.tracks.map(track => Vein { from: track.from, to: track.to })
-  Dish { web: Web(veins, agar.places.size), fills: List.filled(veins.size, 1.0), agar }
+// Starts with threads on the tracks whose middles are `is_covered`.
+pub fn Dish.new(take agar: Agar, take rng: Rng, is_covered: fn(Point) -> Bool) -> Dish {
+  veins = agar.tracks.map(track => {
+    Vein {
+      from: track.from,
+      to: track.to,
+      state: if is_covered(track.middle) { :living } else { :vacant },
+    }
+  })
+
+  Dish {
+    web: Web(veins, agar.places.size),
+    fills: List.filled(veins.size, 1.0),
+    vigors: agar.places.map(place => if is_covered(place) { 0.75 } else { 0.0 }),
+    agar,
+    rng,
+  }
 }
 
 pub fn Dish.seconds(self) -> F64 { F64(@ticks) * tick_seconds }
@@ -29,24 +67,62 @@ pub fn Dish.seconds(self) -> F64 { F64(@ticks) * tick_seconds }
 // How wide a vein is at rest, in the dish's units.
 pub fn Dish.girth(self, id: Size) -> F64 { F64(@web.walls[id].girth) / 1000.0 }
 
+// How wide a vein is at this moment. The fill counts for more than it would in a round tube, so
+// that the pulse is easy to see.
+pub fn Dish.width(self, id: Size) -> F64 { @girth(id) * (0.2 + 0.8 * @fills[id].clamp(0.0, 3.0)) }
+
+pub fn Dish.is_alive_at(self, junction: Size) -> Bool { vigor.is_alive(junction, @agar, @web) }
+
+// A flake settles on the nearest junction.
 pub fn Dish.add_flake(edit self, place: Point) {
-  @flakes.push(Flake {
-    junction: @agar.nearest_junction(place),
-    lag: pulse.lag_at(place, @seconds()),
-  })
+  junction = @agar.nearest_junction(place)
+  settled = @agar.places[junction]
+  if @flakes.size >= most_flakes { fail NoRoom.too_many }
+  if @flakes.any(flake => distance(@agar.places[flake.junction], settled) < flake_room) {
+    fail NoRoom.too_close
+  }
+
+  @flakes.push(Flake { junction, lag: pulse.lag_at(place, @seconds()) })
+}
+
+pub fn Dish.remove_flake(edit self, junction: Size) {
+  @flakes.retain(flake => flake.junction != junction)
 }
 
 pub fn Dish.tick(edit self) {
   @ticks += 1
   pulse.take_turns(edit @flakes, @web.pieces.head_of)
+  @nourish()
+  @creep()
   @circulate()
+}
+
+fn Dish.nourish(edit self) {
+  for flake in @flakes {
+    if @is_alive_at(flake.junction) { @vigors[flake.junction] = 1.0 }
+  }
+
+  // Following a scent takes a search, so the flakes get a tick each in turn.
+  if not @flakes.is_empty() {
+    flake = @flakes[@ticks % @flakes.size]
+    if vigor.first_to_smell(flake.junction, @agar, @web) is some(tip) {
+      @vigors[tip] = max(@vigors[tip], 0.7)
+    }
+  }
+
+  vigor.spread(edit @vigors, @agar, @web)
+}
+
+fn Dish.creep(edit self) {
+  states = creep.next_states(@agar, @web, @vigors, edit @rng)
+  if states != @web.states() { @web.rewire(states) }
 }
 
 fn Dish.circulate(edit self) {
   tubes = List.filled_by(@fills.size, id => @tube(id))
   @web.carry(hydraulics.flows(@web.veins, tubes, @web.junction_count))
   for id, flow in @web.flows {
-    @fills[id] += F64(flow.at_from - flow.at_to) / tubes[id].give
+    @fills[id] += F64(flow.at_from - flow.at_to) / tubes[id].give - seepage * tubes[id].pressure
   }
 }
 
@@ -54,14 +130,12 @@ fn Dish.tube(self, id: Size) -> Tube {
   (track, girth) = (@agar.tracks[id], @girth(id))
   sac = @flakes.first_where(flake => @web.veins[id].touches(flake.junction))
   lag = sac?.lag else pulse.lag_at(track.middle, @seconds())
-  volume = if sac is none { 70.0 * girth * track.length } else { sac_volume }
+  strength = ramp(max(@vigors[track.from], @vigors[track.to]), 0.05, 0.35)
+  wanted_fill = 1.0 + wave_depth * strength * pulse.slackness(lag, @seconds())
+  volume = if sac is none { vein_volume * girth * track.length } else { sac_volume }
   Tube {
-    pressure: @fills[id] - (1.0 + wave_depth * pulse.slackness(lag, @seconds())),
-    conductance: 4e7 * girth.pow(3.7) / track.length,
+    pressure: @fills[id] - wanted_fill,
+    conductance: conductivity * girth.pow(conductance_power) / track.length,
     give: volume / tick_seconds,
   }
 }
-
-// How wide a vein is at this moment. The fill counts for more than it would in a round tube, so
-// that the pulse is easy to see.
-pub fn Dish.width(self, id: Size) -> F64 { @girth(id) * (0.2 + 0.8 * @fills[id].clamp(0.0, 3.0)) }

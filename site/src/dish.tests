@@ -6,10 +6,15 @@ pub fn run(edit dish: Dish, seconds: Int) {
   for _ in 0..seconds * ticks_per_second { dish.tick() }
 }
 
-// A square grid of 21 by 11 junctions, 30 apart, with a flake near each end of its middle row.
-pub fn two_flakes() -> Dish {
+// A square grid of 21 by 11 junctions, 30 apart.
+fn grid(is_covered: fn(Point) -> Bool) -> Dish {
   places = List.filled_by(21 * 11, i => point(F64(i % 21 - 10), F64(i / 21 - 5)) * 30.0)
-  var dish = Dish(agar.join_up(places))
+  Dish(agar.join_up(places), random.new(1), is_covered)
+}
+
+// The grid, once it has settled down with a flake near each end of its middle row.
+pub fn two_flakes() -> Dish {
+  var dish = grid(_ => true)
   dish.add_flake(point(-270.0, 0.0))
   dish.add_flake(point(270.0, 0.0))
   run(edit dish, 40)
@@ -27,15 +32,17 @@ test "a trunk forms on the straight way between two flakes, and the rest stays t
 }
 
 test "the trunk's flow turns round twice in each beat" {
-  var dish = two_flakes(), turns = 0
+  var dish = two_flakes(), turns = List<F64>()
   trunk = vein_at(dish, 15.0, 0.0)
   for _ in 0..15 * ticks_per_second {
     was_forward = dish.web.flows[trunk].at_to > 0
     dish.tick()
-    if was_forward != (dish.web.flows[trunk].at_to > 0) { turns += 1 }
+    if was_forward != (dish.web.flows[trunk].at_to > 0) { turns.push(dish.seconds()) }
   }
 
-  expect turns == 6
+  // A flake's own tempo may be a tenth faster or slower than the beat of five seconds.
+  expect turns.size >= 5
+  for i in 1..turns.size { expect 2.25 <= turns[i] - turns[i - 1] <= 2.8 }
 }
 
 test "balancing only has to mend the solver's rounding" {
@@ -47,4 +54,40 @@ test "balancing only has to mend the solver's rounding" {
     expect (flow.at_from - proposed[id].at_from).abs() <= 2
     expect (flow.at_to - proposed[id].at_to).abs() <= 2
   }
+}
+
+test "the slime creeps across bare agar to a flake, and builds a trunk to it" {
+  var dish = grid(place => place.x < -240.0)
+  dish.add_flake(point(-270.0, 0.0))
+  dish.add_flake(point(270.0, 0.0))
+  far = dish.flakes[1].junction
+  run(edit dish, 1)
+  expect not dish.is_alive_at(far)
+  run(edit dish, 40)
+  expect dish.is_alive_at(far) and dish.web.piece_count() == 1
+  expect List
+    .filled_by(11, row => dish.girth(vein_at(dish, 15.0, 30.0 * F64(row - 5))))
+    .any(g => g > 7.0)
+}
+
+test "with no food the slime withers away, and stays in one piece while it does" {
+  var dish = two_flakes()
+  for flake in copy dish.flakes { dish.remove_flake(flake.junction) }
+  for _ in 0..90 * ticks_per_second {
+    dish.tick()
+    expect dish.web.piece_count() <= 1
+  }
+
+  expect dish.web.piece_count() == 0
+}
+
+test "flakes can't be piled up, or added without end" {
+  var dish = grid(_ => true)
+  dish.add_flake(point(0.0, 150.0))
+  expect dish.add_flake(point(25.0, 150.0)) fails NoRoom.too_close
+  for i in 1..most_flakes {
+    dish.add_flake(point(F64(i % 10 - 5), F64(i / 10 - 2)) * 60.0)
+  }
+
+  expect dish.add_flake(point(300.0, 150.0)) fails NoRoom.too_many
 }

@@ -4,7 +4,7 @@ import ./dish { Dish }
 import ./geometry { Point, Segment, kept_within }
 
 // A junction may shift this far from its place on the agar, which lets a trunk pull itself smooth.
-const most_shift = 9.0
+const most_shift = 11.0
 
 // A vein as it's drawn: a curve through three points. One that isn't living has no width.
 pub data Strand { start: Point, middle: Point, end: Point, width: F64 }
@@ -18,14 +18,21 @@ pub fn Strand.at(self, part: F64) -> Point {
 }
 
 // - `rests`: where each junction lies when nothing is pulling at it
+// - `corners`: how far each junction juts out from a straight line through its neighbors
 // - `widths`: each vein's width, which follows the dish's smoothly between ticks
 // - `streams`: how far the grains in each vein have been carried, in lengths of that vein
-pub type Figure { rests: List<Point>, widths: List<F64>, pub readonly streams: List<F64> }
+pub type Figure {
+  rests: List<Point>,
+  corners: List<Point>,
+  widths: List<F64>,
+  pub readonly streams: List<F64>,
+}
 
 pub fn Figure.new(dish: Dish) -> Figure {
   vein_count = dish.web.veins.size
   var figure = Figure {
     rests: dish.agar.places,
+    corners: List.filled(dish.agar.places.size, Point.zero()),
     widths: List.filled(vein_count, 0.0),
     streams: List.filled_by(vein_count, id => quirk(id)),
   }
@@ -70,6 +77,7 @@ fn Figure.straighten(edit self, dish: Dish, easing: F64) {
     }
 
     @rests[junction] = @rests[junction].mix(kept_within(sum / weight, home, most_shift), easing)
+    @corners[junction] = @rests[junction] - sum / weight
   }
 }
 
@@ -79,8 +87,9 @@ pub fn Figure.strand(self, dish: Dish, id: Size) -> Strand {
   vein = dish.web.veins[id]
   (start, end) = (@rests[vein.from], @rests[vein.to])
 
-  // Threads meander, and trunks run straight.
-  bend = (end - start).perpendicular() * (0.2 * quirk(id) / (1.0 + dish.girth(id)))
+  // A thread meanders, and a trunk bows just enough to round off the corners at its ends.
+  meander = (end - start).perpendicular() * (0.17 * quirk(id) / (1.0 + dish.girth(id)))
+  bend = meander + (@corners[vein.from] + @corners[vein.to]) * 0.2
   width = if vein.is_living() { @widths[id] } else { 0.0 }
   Strand { start, middle: start.mix(end, 0.5) + bend, end, width }
 }

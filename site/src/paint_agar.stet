@@ -14,7 +14,7 @@ pub fn paint_film(pen: CanvasRenderingContext2D, dish: Dish, strands: [Strand]) 
   var glow = List.filled(film_cells * film_cells, 0.0)
   for id, strand in strands {
     if strand.width == 0.0 { continue }
-    brightness = 0.12 + ramp(dish.fills[id], 0.6, 1.8)
+    brightness = 0.2 + ramp(dish.fills[id], 0.6, 1.8)
     for place in [strand.start, strand.middle, strand.end] {
       glow[cell(place.y) * film_cells + cell(place.x)] += brightness * strand.width.sqrt()
     }

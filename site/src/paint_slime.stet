@@ -13,9 +13,9 @@ const thread_shades = 6
 data Coat { color: Text, scale: F64, lift: F64 }
 
 const coats = [
-  Coat { color: "#c98a06", scale: 1.0, lift: 0.0 },
-  Coat { color: "#f7c815", scale: 0.74, lift: 0.1 },
-  Coat { color: "#ffe45e", scale: 0.36, lift: 0.24 },
+  Coat { color: "#bd7d05", scale: 1.0, lift: 0.0 },
+  Coat { color: "#f2bb0c", scale: 0.74, lift: 0.1 },
+  Coat { color: "#ffdb45", scale: 0.36, lift: 0.24 },
 ]
 
 pub fn paint(pen: CanvasRenderingContext2D, dish: Dish, figure: Figure, strands: [Strand]) {

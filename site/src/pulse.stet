@@ -24,7 +24,7 @@ pub fn slackness(lag: F64, seconds: F64) -> F64 { (tau * seconds / beat_seconds 
 pub data Flake { junction: Size, lag: F64 }
 
 // Two sacs that squeezed together would have nowhere to send their fluid, so those in one piece
-// drift out of step with each other.
+// drift out of step with each other. Each has a tempo of its own too, so partners keep changing.
 pub fn take_turns(edit flakes: [Flake], head_of: [Size]) {
   for i in 0..flakes.size {
     var push = 0.0
@@ -34,6 +34,7 @@ pub fn take_turns(edit flakes: [Flake], head_of: [Size]) {
       }
     }
 
-    flakes[i].lag += 0.03 * push / F64(flakes.size)
+    own_tempo = 0.006 * F64(flakes[i].junction).sin()
+    flakes[i].lag += own_tempo + 0.04 * push / F64(flakes.size)
   }
 }
