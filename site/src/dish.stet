@@ -4,22 +4,12 @@ import ./agar { Agar }
 import ./creep
 import ./geometry { Point, distance, ramp }
 import ./hydraulics { Tube }
+import ./muscle { Muscle }
+import ./pinch { Pinch }
 import ./pulse { Flake, tick_seconds }
 import ./vein { Vein }
 import ./vigor
 import ./web { Web }
-
-// A wave changes a vein's volume by this part, either way.
-const wave_depth = 0.42
-
-// In picoliters. A vein holds the first for each unit of its girth times its length.
-const vein_volume = 230.0
-const sac_volume = 2_400_000.0
-
-// A rigid pipe conducts as the fourth power of its width. A little less than that lets a shortcut
-// win against an old trunk, so the web keeps its loops and can change its mind.
-const conductance_power = 3.5
-const conductivity = 4e7
 
 // This part of a vein's pressure seeps through its wall in a tick. Without it, a scrap that was cut
 // off while it was swollen would stay so.
@@ -38,6 +28,7 @@ pub type Dish {
   pub readonly web: Web,
   pub readonly fills: List<F64>,
   pub readonly flakes: List<Flake> = [],
+  pub readonly pinches: List<Pinch> = [],
   pub readonly ticks: Int = 0,
   vigors: List<F64>,
   rng: Rng,
@@ -89,8 +80,16 @@ pub fn Dish.remove_flake(edit self, junction: Size) {
   @flakes.retain(flake => flake.junction != junction)
 }
 
+pub fn Dish.press(edit self, finger: Int, id: Size) {
+  @release(finger)
+  @pinches.push(Pinch { finger, center: @agar.tracks[id].middle })
+}
+
+pub fn Dish.release(edit self, finger: Int) { @pinches.retain(held => held.finger != finger) }
+
 pub fn Dish.tick(edit self) {
   @ticks += 1
+  for edit held in @pinches { held.seconds += tick_seconds }
   pulse.take_turns(edit @flakes, @web.pieces.head_of)
   @nourish()
   @creep()
@@ -127,15 +126,17 @@ fn Dish.circulate(edit self) {
 }
 
 fn Dish.tube(self, id: Size) -> Tube {
-  (track, girth) = (@agar.tracks[id], @girth(id))
+  track = @agar.tracks[id]
   sac = @flakes.first_where(flake => @web.veins[id].touches(flake.junction))
   lag = sac?.lag else pulse.lag_at(track.middle, @seconds())
   strength = ramp(max(@vigors[track.from], @vigors[track.to]), 0.05, 0.35)
-  wanted_fill = 1.0 + wave_depth * strength * pulse.slackness(lag, @seconds())
-  volume = if sac is none { vein_volume * girth * track.length } else { sac_volume }
-  Tube {
-    pressure: @fills[id] - wanted_fill,
-    conductance: conductivity * girth.pow(conductance_power) / track.length,
-    give: volume / tick_seconds,
+  muscle = Muscle {
+    girth: @girth(id),
+    length: track.length,
+    is_sac: sac is not none,
+    slackness: strength * pulse.slackness(lag, @seconds()),
+    touch: pinch.touch_at(@pinches, track.middle),
   }
+
+  muscle.tube(@fills[id])
 }

@@ -91,3 +91,35 @@ test "flakes can't be piled up, or added without end" {
 
   expect dish.add_flake(point(300.0, 150.0)) fails NoRoom.too_many
 }
+
+test "a press flattens its vein, and makes the neighbors bulge" {
+  var untouched = two_flakes(), pressed = copy untouched
+  held = vein_at(pressed, 15.0, 0.0)
+  pressed.press(1, held)
+  run(edit pressed, 1)
+  run(edit untouched, 1)
+  expect pressed.width(held) < 0.5 * untouched.width(held)
+  for (x, y) in [(-15.0, 0.0), (45.0, 0.0), (0.0, 15.0), (30.0, -15.0)] {
+    neighbor = vein_at(pressed, x, y)
+    expect pressed.fills[neighbor] > 1.5 * untouched.fills[neighbor]
+  }
+}
+
+test "a held pinch starves the trunk under it, and a new one grows around it" {
+  var dish = two_flakes()
+  held = vein_at(dish, 15.0, 0.0)
+  dish.press(1, held)
+  run(edit dish, 30)
+  expect dish.web.flows[held].at_to.abs() < 10 and dish.girth(held) < 2.0
+  expect [-90.0, -60.0, 60.0, 90.0].any(y => dish.girth(vein_at(dish, 15.0, y)) > 7.0)
+}
+
+test "a trunk recovers from a short pinch" {
+  var dish = two_flakes()
+  held = vein_at(dish, 15.0, 0.0)
+  dish.press(1, held)
+  run(edit dish, 1)
+  dish.release(1)
+  run(edit dish, 10)
+  expect dish.girth(held) > 7.0 and dish.fills[held] > 0.4
+}
