@@ -23,3 +23,4 @@ main { display: grid; place-items: center; min-height: 100dvh }
 
 .dish canvas { position: absolute; inset: 0; width: 100%; height: 100% }
 #film { border-radius: 50% }
+#slime { touch-action: none }

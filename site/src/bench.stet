@@ -1,21 +1,22 @@
-// The page's state: the dish that's on the bench, and its clock.
-import ./dish { Dish }
-import ./figure { Figure }
-import ./pulse { tick_seconds }
+// The page's state, and all that its handlers can do to it.
+import ./geometry { Point }
+import ./lab { Lab }
 import ./scene
 
-pub var dish = scene.grow(1)
-pub var figure = Figure(@dish)
+pub var lab = Lab(scene.grow(1))
 
-// Time that has passed, but is too short for a tick.
-var spare_seconds = 0.0
+pub fn advance(seconds: F64) { @lab.advance(seconds, 1.0) }
 
-pub fn advance(seconds: F64) {
-  @spare_seconds += seconds
-  while @spare_seconds >= tick_seconds {
-    @spare_seconds -= tick_seconds
-    @dish.tick()
+pub fn press(finger: Int, place: Point) { @lab.pinch(finger, place) }
+
+pub fn slide(finger: Int, place: Point) { @lab.slide(finger, place) }
+
+pub fn lift(finger: Int) { @lab.lift(finger) }
+
+// A button that's let go in another window is never reported.
+task let_go_on_blur {
+  loop {
+    await Window.wait_for(["blur"])
+    @lab.lift_all()
   }
-
-  @figure.follow(@dish, seconds)
 }

@@ -82,7 +82,7 @@ pub fn Dish.remove_flake(edit self, junction: Size) {
 
 pub fn Dish.press(edit self, finger: Int, id: Size) {
   @release(finger)
-  @pinches.push(Pinch { finger, center: @agar.tracks[id].middle })
+  @pinches.push(Pinch { finger, id, center: @agar.tracks[id].middle })
 }
 
 pub fn Dish.release(edit self, finger: Int) { @pinches.retain(held => held.finger != finger) }
@@ -100,6 +100,9 @@ fn Dish.nourish(edit self) {
   for flake in @flakes {
     if @is_alive_at(flake.junction) { @vigors[flake.junction] = 1.0 }
   }
+
+  // Being pinched stirs the slime up as food does.
+  for held in @pinches { @vigors[@web.veins[held.id].from] = 1.0 }
 
   // Following a scent takes a search, so the flakes get a tick each in turn.
   if not @flakes.is_empty() {

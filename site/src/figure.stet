@@ -1,10 +1,14 @@
 // How the slime looks from frame to frame. Nothing here changes what flows or grows.
 import math { tau }
 import ./dish { Dish }
-import ./geometry { Point, Segment, kept_within }
+import ./elastic { Elastic, Pull }
+import ./geometry { Segment, distance, Point, Segment, in_dish, kept_within, ramp }
 
 // A junction may shift this far from its place on the agar, which lets a trunk pull itself smooth.
 const most_shift = 11.0
+
+// Every living vein has to show, or the count of pieces would look wrong.
+const faintest_width = 0.3
 
 // A vein as it's drawn: a curve through three points. One that isn't living has no width.
 pub data Strand { start: Point, middle: Point, end: Point, width: F64 }
@@ -17,6 +21,15 @@ pub fn Strand.at(self, part: F64) -> Point {
   @start.mix(control, part).mix(control.mix(@end, part), part)
 }
 
+fn Strand.length(self) -> F64 { distance(@start, @middle) + distance(@middle, @end) }
+
+// How far a line is from the strand's edge. It's negative if they overlap.
+pub fn Strand.gap_to(self, line: Segment) -> F64 {
+  first_half = line.gap_to(Segment { start: @start, end: @middle })
+  second_half = line.gap_to(Segment { start: @middle, end: @end })
+  min(first_half, second_half) - @width / 2.0
+}
+
 // - `rests`: where each junction lies when nothing is pulling at it
 // - `corners`: how far each junction juts out from a straight line through its neighbors
 // - `widths`: each vein's width, which follows the dish's smoothly between ticks
@@ -25,6 +38,7 @@ pub type Figure {
   rests: List<Point>,
   corners: List<Point>,
   widths: List<F64>,
+  elastic: Elastic,
   pub readonly streams: List<F64>,
 }
 
@@ -34,6 +48,7 @@ pub fn Figure.new(dish: Dish) -> Figure {
     rests: dish.agar.places,
     corners: List.filled(dish.agar.places.size, Point.zero()),
     widths: List.filled(vein_count, 0.0),
+    elastic: Elastic(dish.web),
     streams: List.filled_by(vein_count, id => quirk(id)),
   }
 
@@ -77,11 +92,17 @@ fn Figure.straighten(edit self, dish: Dish, easing: F64) {
     }
 
     @rests[junction] = @rests[junction].mix(kept_within(sum / weight, home, most_shift), easing)
-    @corners[junction] = @rests[junction] - sum / weight
+    @corners[junction] = @corners[junction].mix(@rests[junction] - sum / weight, easing)
   }
 }
 
-pub fn Figure.place(self, junction: Size) -> Point { @rests[junction] }
+pub fn Figure.stretch(edit self, dish: Dish, pulls: [Pull], seconds: F64) {
+  @elastic.advance(dish.web, pulls, seconds)
+}
+
+pub fn Figure.place(self, junction: Size) -> Point {
+  in_dish(@rests[junction] + @elastic.at_junction(junction))
+}
 
 pub fn Figure.strand(self, dish: Dish, id: Size) -> Strand {
   vein = dish.web.veins[id]
@@ -90,10 +111,36 @@ pub fn Figure.strand(self, dish: Dish, id: Size) -> Strand {
   // A thread meanders, and a trunk bows just enough to round off the corners at its ends.
   meander = (end - start).perpendicular() * (0.17 * quirk(id) / (1.0 + dish.girth(id)))
   bend = meander + (@corners[vein.from] + @corners[vein.to]) * 0.2
-  width = if vein.is_living() { @widths[id] } else { 0.0 }
-  Strand { start, middle: start.mix(end, 0.5) + bend, end, width }
+  var strand = Strand {
+    start: @place(vein.from),
+    middle: in_dish(start.mix(end, 0.5) + bend + @elastic.at_middle(id)),
+    end: @place(vein.to),
+    width: 0.0,
+  }
+
+  if vein.is_living() {
+    stretch = max(strand.length() / dish.agar.tracks[id].length, 1.0)
+
+    // A vein that's been pinched flat still has its wall, which shows once it's pulled taut.
+    wall = dish.girth(id) * ramp(stretch, 1.3, 2.2)
+    strand.width = max(max(@widths[id], wall) / stretch.sqrt(), faintest_width)
+  }
+
+  strand
 }
 
 pub fn Figure.strands(self, dish: Dish) -> List<Strand> {
   List.filled_by(@widths.size, id => @strand(dish, id))
+}
+
+// The living vein whose edge is nearest to a place, if there's one within reach.
+pub fn Figure.nearest_vein(self, dish: Dish, place: Point, reach: F64) -> Size? {
+  var nearest: Size? = none, least_gap = reach
+  for id, vein in dish.web.veins {
+    if not vein.is_living() { continue }
+    gap = @strand(dish, id).gap_to(Segment { start: place, end: place })
+    if gap < least_gap { (nearest, least_gap) = (id, gap) }
+  }
+
+  nearest
 }

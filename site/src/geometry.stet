@@ -17,6 +17,8 @@ pub fn kept_within(place: Point, center: Point, radius: F64) -> Point {
   if away <= radius { place } else { center.mix(place, radius / away) }
 }
 
+pub fn in_dish(place: Point) -> Point { kept_within(place, Point.zero(), dish_radius - 8.0) }
+
 pub data Segment { start: Point, end: Point }
 
 pub fn Segment.distance_to(self, place: Point) -> F64 {

@@ -6,17 +6,17 @@ import ./pulse { tick_seconds }
 
 // A wave changes a vein's volume by this part, either way.
 const wave_depth = 0.42
-const bulge_depth = 1.2
+const bulge_depth = 1.7
 const flat_fill = 0.05
 
 // In picoliters. A vein holds the first for each unit of its girth times its length.
 const vein_volume = 230.0
 const sac_volume = 2_400_000.0
-const throbbing_volume = 350_000.0
+const throbbing_volume = 800_000.0
 
 // A rigid pipe conducts as the fourth power of its width. A little less than that lets a shortcut
 // win against an old trunk, so the web keeps its loops and can change its mind.
-const conductance_power = 3.5
+const conductance_power = 3.8
 const conductivity = 4e7
 
 pub data Muscle { girth: F64, length: F64, is_sac: Bool, slackness: F64, touch: Touch }

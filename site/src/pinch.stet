@@ -3,7 +3,7 @@
 import ./geometry { Point, distance, ramp }
 
 // A pinch is centered where its vein lies on the agar, so it keeps the same veins if it's dragged.
-pub data Pinch { finger: Int, center: Point, seconds: F64 = 0.0 }
+pub data Pinch { finger: Int, id: Size, center: Point, seconds: F64 = 0.0 }
 
 const ring_width = 120.0
 

@@ -24,6 +24,6 @@ pub fn grow(seed: Int) -> Dish {
     dish.add_flake(place) catch _ { panic("a scene's flakes don't fit") }
   }
 
-  for _ in 0..22 * ticks_per_second { dish.tick() }
+  for _ in 0..18 * ticks_per_second { dish.tick() }
   dish
 }

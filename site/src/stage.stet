@@ -1,15 +1,31 @@
 // The dish on the page, and the loop that paints it.
 import browser
 import ./bench
-import ./geometry { dish_radius }
+import ./geometry { Point, dish_radius, point }
+import ./lab { Lab }
+import ./paint_marks
 import ./paint_agar { film_cells }
 import ./paint_slime
 
 pub view Stage() {
   <div class="dish">
     <canvas id="film" width={film_cells} height={film_cells} aria-hidden="true"></canvas>
-    <canvas id="slime" role="img" aria-label="The dish" on.mount={await animate(element)}></canvas>
+    <canvas
+      id="slime"
+      role="img"
+      aria-label="The dish"
+      on.mount={await animate(element)}
+      on.pointerdown={if event.button == 0 { bench.press(event.id, place_of(event)) }}
+      on.pointermove={bench.slide(event.id, place_of(event))}
+      on.pointerup={bench.lift(event.id)}
+      on.pointercancel={bench.lift(event.id)}
+      on.contextmenu={event.prevent_default()}
+    ></canvas>
   </div>
+}
+
+fn place_of(event: PointerEvent) -> Point {
+  point(event.x / event.width - 0.5, event.y / event.height - 0.5) * (2.0 * dish_radius)
 }
 
 fn animate(canvas: HTMLCanvasElement) {
@@ -18,7 +34,7 @@ fn animate(canvas: HTMLCanvasElement) {
   var last_frame = await Window.next_frame()
   loop {
     fit(canvas, pen)
-    paint(pen, film_pen)
+    paint(pen, film_pen, bench.lab)
     now = await Window.next_frame()
 
     // A hidden tab gets no frames, so a long gap counts as a short one.
@@ -39,12 +55,16 @@ fn fit(canvas: HTMLCanvasElement, pen: CanvasRenderingContext2D) {
   pen.set_transform(half / dish_radius, 0, 0, half / dish_radius, half, half)
 }
 
-fn paint(pen: CanvasRenderingContext2D, film_pen: CanvasRenderingContext2D) {
-  strands = bench.figure.strands(bench.dish)
-  paint_agar.paint_film(film_pen, bench.dish, strands)
+fn paint(pen: CanvasRenderingContext2D, film_pen: CanvasRenderingContext2D, lab: Lab) {
+  strands = lab.figure.strands(lab.dish)
+  paint_agar.paint_film(film_pen, lab.dish, strands)
   pen.clear_rect(-dish_radius, -dish_radius, 2.0 * dish_radius, 2.0 * dish_radius)
-  paint_slime.paint(pen, bench.dish, bench.figure, strands)
-  for flake in bench.dish.flakes {
-    paint_agar.paint_flake(pen, bench.figure.place(flake.junction), flake.junction)
+  paint_slime.paint(pen, lab.dish, lab.figure, strands)
+  for flake in lab.dish.flakes {
+    paint_agar.paint_flake(pen, lab.figure.place(flake.junction), flake.junction)
+  }
+
+  for pinch in lab.dish.pinches {
+    paint_marks.paint_fingertip(pen, strands[pinch.id].middle, pinch.radius() + 4.0)
   }
 }

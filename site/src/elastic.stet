@@ -1,0 +1,72 @@
+// The web as a net of springs. There's a knot at each junction and at the middle of each vein, and
+// each is also tied loosely to the agar, so that the web springs back when it's let go.
+import ./geometry { Point }
+import ./web { Web }
+
+// The stiffest springs would blow up with a step much longer than this.
+const longest_step = 1.0 / 180.0
+
+const thread_stiffness = 1100.0
+const stiffness_per_girth = 0.24
+const agar_stiffness = 16.0
+const drag = 4.5
+
+// The springs aren't worked out once every knot is this close to rest.
+const stillness = 0.05
+
+// An offset is how far a knot is from where it rests.
+data Knot { offset: Point = Point.zero(), velocity: Point = Point.zero() }
+
+// Holds the middle of a vein at an offset.
+pub data Pull { id: Size, offset: Point }
+
+pub type Elastic { junctions: List<Knot>, middles: List<Knot>, is_still: Bool = true }
+
+pub fn Elastic.new(web: Web) -> Elastic {
+  Elastic {
+    junctions: List.filled(web.junction_count, Knot {}),
+    middles: List.filled(web.veins.size, Knot {}),
+  }
+}
+
+pub fn Elastic.at_junction(self, junction: Size) -> Point { @junctions[junction].offset }
+
+pub fn Elastic.at_middle(self, id: Size) -> Point { @middles[id].offset }
+
+pub fn Elastic.advance(edit self, web: Web, pulls: [Pull], seconds: F64) {
+  if @is_still and pulls.is_empty() { return }
+  steps = (seconds / longest_step).ceil().to_int_clamped(1, 1000)
+  for _ in 0..steps { @step(web, pulls, seconds / F64(steps)) }
+  @is_still = @junctions.all(Knot.is_still) and @middles.all(Knot.is_still)
+}
+
+fn Elastic.step(edit self, web: Web, pulls: [Pull], seconds: F64) {
+  for id, vein in web.veins {
+    if not vein.is_living() {
+      // An empty track keeps up with its ends, in case a vein grows there.
+      @middles[id] = Knot { offset: @at_junction(vein.from).mix(@at_junction(vein.to), 0.5) }
+      continue
+    }
+
+    stiffness = thread_stiffness + stiffness_per_girth * F64(web.walls[id].girth)
+    tug(edit @junctions[vein.from], edit @middles[id], stiffness * seconds)
+    tug(edit @junctions[vein.to], edit @middles[id], stiffness * seconds)
+  }
+
+  for edit knot in @junctions { knot.coast(seconds) }
+  for edit knot in @middles { knot.coast(seconds) }
+  for pull in pulls { @middles[pull.id] = Knot { offset: pull.offset } }
+}
+
+fn tug(edit a: Knot, edit b: Knot, strength: F64) {
+  impulse = (b.offset - a.offset) * strength
+  a.velocity += impulse
+  b.velocity -= impulse
+}
+
+fn Knot.coast(edit self, seconds: F64) {
+  @velocity -= (@offset * agar_stiffness + @velocity * drag) * seconds
+  @offset += @velocity * seconds
+}
+
+fn Knot.is_still(self) -> Bool { @offset.length() + @velocity.length() < stillness }

@@ -1,0 +1,39 @@
+import ./dish { two_flakes, vein_at }
+import ./geometry { distance, point }
+
+fn Lab.run(edit self, seconds: Int) {
+  for _ in 0..seconds * 10 { @advance(0.1, 1.0) }
+}
+
+test "a dragged vein follows the finger, gets thinner, and springs back" {
+  var lab = Lab(two_flakes())
+  trunk = vein_at(lab.dish, 15.0, 0.0)
+  before = lab.figure.strand(lab.dish, trunk)
+  lab.pinch(1, before.middle)
+  lab.slide(1, point(15.0, 120.0))
+  lab.advance(1.0, 0.0)
+  pulled = lab.figure.strand(lab.dish, trunk)
+  expect distance(pulled.middle, point(15.0, 120.0)) < 0.01
+  expect pulled.start.y > 40.0 and pulled.width < before.width
+
+  lab.lift(1)
+  lab.advance(5.0, 0.0)
+  expect distance(lab.figure.strand(lab.dish, trunk).middle, before.middle) < 0.1
+}
+
+test "a press on bare agar holds nothing" {
+  var lab = Lab(two_flakes())
+  lab.pinch(1, point(0.0, 400.0))
+  lab.slide(1, point(15.0, 0.0))
+  expect lab.fingers.is_empty() and lab.dish.pinches.is_empty()
+}
+
+test "each finger has its own pinch, even one whose lifting was never heard" {
+  var lab = Lab(two_flakes())
+  lab.pinch(1, point(-105.0, 0.0))
+  lab.pinch(2, point(15.0, 0.0))
+  lab.pinch(2, point(105.0, 0.0))
+  lab.run(1)
+  lab.lift(1)
+  expect lab.dish.pinches.map(pinch => pinch.center) == [point(105.0, 0.0)]
+}

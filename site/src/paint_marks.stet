@@ -1,0 +1,22 @@
+// Paints the marks that the page adds to the dish, to show what someone is doing.
+import browser
+import math { tau }
+import ./geometry { Point }
+
+pub fn paint_fingertip(pen: CanvasRenderingContext2D, place: Point, radius: F64) {
+  glass = pen.create_radial_gradient(place.x, place.y, 0, place.x, place.y, radius)
+  glass.add_color_stop(0, "#0b100b70")
+  glass.add_color_stop(0.75, "#40483c50")
+  glass.add_color_stop(1, "#ffffff50")
+  pen.fill_style = glass
+  paint_ring(pen, place, radius, "#ffffffd0")
+  pen.fill()
+}
+
+pub fn paint_ring(pen: CanvasRenderingContext2D, place: Point, radius: F64, color: Str) {
+  pen.begin_path()
+  pen.arc(place.x, place.y, radius, 0, tau)
+  pen.line_width = 2
+  pen.stroke_style = color
+  pen.stroke()
+}
