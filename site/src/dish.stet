@@ -2,6 +2,7 @@
 import random { Rng }
 import ./agar { Agar }
 import ./creep
+import ./flow { Flow }
 import ./geometry { Point, distance, ramp }
 import ./hydraulics { Tube }
 import ./muscle { Muscle }
@@ -15,6 +16,8 @@ import ./web { Web }
 // off while it was swollen would stay so.
 const seepage = 0.01
 
+pub const healing_seconds = 20.0
+
 pub const most_flakes = 24
 
 // Flakes lie at least this far apart.
@@ -22,7 +25,8 @@ const flake_room = 48.0
 
 pub type NoRoom = too_many | too_close
 
-// A vein's fill is the fluid in it, as a part of what it holds at rest. Each junction has a vigor.
+// A vein's fill is the fluid in it, as a part of what it holds at rest. Each junction has a vigor,
+// and each cut vein has a time when it heals.
 pub type Dish {
   pub readonly agar: Agar,
   pub readonly web: Web,
@@ -31,6 +35,7 @@ pub type Dish {
   pub readonly pinches: List<Pinch> = [],
   pub readonly ticks: Int = 0,
   vigors: List<F64>,
+  heal_times: List<F64>,
   rng: Rng,
 }
 
@@ -48,6 +53,7 @@ pub fn Dish.new(take agar: Agar, take rng: Rng, is_covered: fn(Point) -> Bool) -
     web: Web(veins, agar.places.size),
     fills: List.filled(veins.size, 1.0),
     vigors: agar.places.map(place => if is_covered(place) { 0.75 } else { 0.0 }),
+    heal_times: List.filled(veins.size, 0.0),
     agar,
     rng,
   }
@@ -87,6 +93,19 @@ pub fn Dish.press(edit self, finger: Int, id: Size) {
 
 pub fn Dish.release(edit self, finger: Int) { @pinches.retain(held => held.finger != finger) }
 
+// Empty tracks are cut as well, or the slime would grow straight back across the wound.
+pub fn Dish.cut(edit self, ids: [Size]) {
+  claim every id in ids { @web.veins[id].state == :cut and @web.flows[id] == Flow {} }
+
+  var states = @web.states()
+  for id in ids {
+    states[id] = :cut
+    @heal_times[id] = @seconds() + healing_seconds
+  }
+
+  @web.rewire(states)
+}
+
 pub fn Dish.tick(edit self) {
   @ticks += 1
   for edit held in @pinches { held.seconds += tick_seconds }
@@ -116,15 +135,19 @@ fn Dish.nourish(edit self) {
 }
 
 fn Dish.creep(edit self) {
-  states = creep.next_states(@agar, @web, @vigors, edit @rng)
+  var states = creep.next_states(@agar, @web, @vigors, edit @rng)
+  for id, heal_time in @heal_times {
+    if states[id] == :cut and heal_time <= @seconds() { states[id] = :vacant }
+  }
+
   if states != @web.states() { @web.rewire(states) }
 }
 
 fn Dish.circulate(edit self) {
   tubes = List.filled_by(@fills.size, id => @tube(id))
   @web.carry(hydraulics.flows(@web.veins, tubes, @web.junction_count))
-  for id, flow in @web.flows {
-    @fills[id] += F64(flow.at_from - flow.at_to) / tubes[id].give - seepage * tubes[id].pressure
+  for id, ends in @web.flows {
+    @fills[id] += F64(ends.at_from - ends.at_to) / tubes[id].give - seepage * tubes[id].pressure
   }
 }
 

@@ -2,14 +2,17 @@
 import ./dish { Dish }
 import ./elastic { Pull }
 import ./figure { Figure }
-import ./geometry { Point, in_dish, kept_within }
+import ./geometry { Point, Segment, in_dish, kept_within }
 import ./pulse { tick_seconds }
+import ./wounds { Wounds }
 
-// A press takes hold of a vein that's within this distance.
+// How near a vein has to be to a fingertip, to a moving blade, and to one that's just put down.
 const pinch_reach = 30.0
+const blade_reach = 2.0
+const nick_reach = 10.0
 const longest_stretch = 260.0
 
-pub type Grip = vein(id: Size, grabbed_at: Point)
+pub type Grip = vein(id: Size, grabbed_at: Point) | blade
 
 pub data Finger { id: Int, place: Point, grip: Grip }
 
@@ -18,6 +21,7 @@ pub type Lab {
   pub readonly dish: Dish,
   pub readonly figure: Figure,
   pub readonly fingers: List<Finger> = [],
+  pub readonly wounds: Wounds = Wounds(),
   spare_seconds: F64 = 0.0,
 }
 
@@ -31,12 +35,13 @@ pub fn Lab.advance(edit self, seconds: F64, speed: F64) {
     @dish.tick()
   }
 
+  @wounds.heal(@dish.seconds())
   @figure.follow(@dish, seconds * speed)
   @figure.stretch(@dish, @fingers.filter_map(Finger.pull), seconds)
 }
 
 fn Finger.pull(self) -> Pull? {
-  :vein(id, grabbed_at) = @grip
+  :vein(id, grabbed_at) = @grip else return none
   Pull { id, offset: kept_within(in_dish(@place), grabbed_at, longest_stretch) - grabbed_at }
 }
 
@@ -52,9 +57,36 @@ pub fn Lab.pinch(edit self, finger: Int, place: Point) {
   @fingers.push(Finger { id: finger, place, grip: :vein(id, place) })
 }
 
+// Putting the blade down nicks the nearest vein, so that a click cuts just that one.
+pub fn Lab.start_cut(edit self, finger: Int, place: Point) {
+  @lift(finger)
+  @fingers.push(Finger { id: finger, place, grip: :blade })
+  if @figure.nearest_vein(@dish, place, nick_reach) is some(id) { @sever([id]) }
+}
+
 pub fn Lab.slide(edit self, finger: Int, place: Point) {
   at = @fingers.find_where(down => down.id == finger) else return
-  @fingers[at].place = place
+  start = replace(edit @fingers[at].place, place)
+  if @fingers[at].grip is :blade { @slice(Segment { start, end: place }) }
+}
+
+fn Lab.slice(edit self, line: Segment) {
+  var crossed = List<Size>()
+  for id, strand in @figure.strands(@dish) {
+    if strand.gap_to(line) < blade_reach { crossed.push(id) }
+  }
+
+  @wounds.scratch(line, @dish.seconds())
+  @sever(crossed)
+}
+
+fn Lab.sever(edit self, ids: [Size]) {
+  for id in ids {
+    if @dish.web.veins[id].is_living() { @wounds.sever(@figure.strand(@dish, id), @dish.seconds()) }
+  }
+
+  @dish.cut(ids)
+  for pinch in @dish.pinches.filter(held => ids.has(held.id)) { @lift(pinch.finger) }
 }
 
 pub fn Lab.lift(edit self, finger: Int) {
@@ -64,4 +96,22 @@ pub fn Lab.lift(edit self, finger: Int) {
 
 pub fn Lab.lift_all(edit self) {
   while @fingers.last() is some(finger) { @lift(finger.id) }
+}
+
+// A place for each piece's label, which is at its junction that's nearest to its middle.
+pub fn Lab.piece_places(self) -> List<Point> {
+  pieces = @dish.web.pieces
+  var members = Map<Size, List<Point>>()
+  for junction, head in pieces.head_of {
+    members.get_or_insert(head, []).push(@figure.place(junction))
+  }
+
+  pieces.heads.map(head => most_central(members[head]))
+}
+
+fn most_central(places: [Point]) -> Point {
+  var sum: Point = Point.zero()
+  for place in places { sum += place }
+  middle = sum / F64(places.size)
+  places.min_by(place => (place - middle).length()) else panic("a piece has no junctions")
 }

@@ -37,3 +37,45 @@ test "each finger has its own pinch, even one whose lifting was never heard" {
   lab.lift(1)
   expect lab.dish.pinches.map(pinch => pinch.center) == [point(105.0, 0.0)]
 }
+
+fn Lab.swipe(edit self, start: Point, end: Point) {
+  @start_cut(9, start)
+  @slide(9, end)
+  @lift(9)
+}
+
+fn halved() -> Lab {
+  var lab = Lab(two_flakes())
+  lab.swipe(point(15.0, -300.0), point(15.0, 300.0))
+  lab
+}
+
+test "one quick swipe cuts all that it crosses, and each half gets a label" {
+  lab = halved()
+  expect lab.dish.web.piece_count() == 2
+  expect lab.piece_places().map(place => place.x > 15.0).sorted() == [false, true]
+}
+
+test "a click cuts one vein, which doesn't part the web" {
+  var lab = Lab(two_flakes())
+  lab.start_cut(1, point(15.0, 3.0))
+  expect lab.dish.web.veins.count(vein => vein.state == :cut) == 1
+  expect lab.dish.web.veins[vein_at(lab.dish, 15.0, 0.0)].state == :cut
+  expect lab.dish.web.piece_count() == 1
+}
+
+test "a wound stays open for twenty seconds, and then the halves find each other" {
+  var lab = halved()
+  lab.run(19)
+  expect lab.dish.web.piece_count() == 2 and lab.wounds.scratches.size == 1
+  lab.run(11)
+  expect lab.dish.web.piece_count() == 1 and lab.wounds == Wounds()
+}
+
+test "cutting the vein that another finger holds ends that pinch" {
+  var lab = Lab(two_flakes())
+  lab.pinch(1, point(15.0, 0.0))
+  lab.pinch(2, point(105.0, 0.0))
+  lab.swipe(point(15.0, -300.0), point(15.0, 300.0))
+  expect lab.fingers.map(finger => finger.id) == [2] and lab.dish.pinches.size == 1
+}

@@ -1,9 +1,10 @@
 // Paints what lies on the agar besides the veins.
 import browser
 import math { tau }
-import ./dish { Dish }
+import ./dish { Dish, healing_seconds }
 import ./figure { Strand, quirk }
 import ./geometry { Point, dish_radius, polar, ramp }
+import ./wounds { Scratch }
 
 // The film of slime between the veins is worked out on a grid of this many cells each way, and
 // the browser blurs it by scaling it up.
@@ -67,4 +68,16 @@ pub fn paint_flake(pen: CanvasRenderingContext2D, place: Point, seed: Int) {
   pen.stroke_style = "#b58d4ecc"
   pen.stroke()
   pen.restore()
+}
+
+pub fn paint_scratches(pen: CanvasRenderingContext2D, scratches: [Scratch], now: F64) {
+  pen.line_cap = :butt
+  pen.stroke_style = "#ff8a6e80"
+  for scratch in scratches {
+    pen.begin_path()
+    pen.move_to(scratch.line.start.x, scratch.line.start.y)
+    pen.line_to(scratch.line.end.x, scratch.line.end.y)
+    pen.line_width = 3.5 * (1.0 - (now - scratch.made_at) / healing_seconds)
+    pen.stroke()
+  }
 }

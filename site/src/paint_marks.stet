@@ -20,3 +20,20 @@ pub fn paint_ring(pen: CanvasRenderingContext2D, place: Point, radius: F64, colo
   pen.stroke_style = color
   pen.stroke()
 }
+
+// Numbers the pieces, so that even a scrap of one thread can be found. Each tag stands on a pin, so
+// as not to hide it.
+pub fn paint_tags(pen: CanvasRenderingContext2D, places: [Point]) {
+  pen.font = "700 21px system-ui, sans-serif"
+  pen.text_align = :center
+  pen.text_baseline = :middle
+  for index, place in places {
+    pen.begin_path()
+    pen.move_to(place.x, place.y)
+    pen.arc(place.x, place.y - 30.0, 16, 0.4 * tau, 0.1 * tau)
+    pen.fill_style = "#f4f1e4"
+    pen.fill()
+    pen.fill_style = "#171a12"
+    pen.fill_text("{index + 1}", place.x, place.y - 29.0)
+  }
+}

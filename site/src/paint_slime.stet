@@ -113,3 +113,14 @@ fn paint_grains(pen: CanvasRenderingContext2D, figure: Figure, strands: [Strand]
     }
   }
 }
+
+pub fn paint_stumps(pen: CanvasRenderingContext2D, stumps: [Strand]) {
+  pen.stroke_style = "#e8790f"
+  for stump in stumps {
+    pen.begin_path()
+    pen.move_to(stump.start.x, stump.start.y)
+    pen.line_to(stump.end.x, stump.end.y)
+    pen.line_width = stump.width
+    pen.stroke()
+  }
+}

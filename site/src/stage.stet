@@ -59,11 +59,14 @@ fn paint(pen: CanvasRenderingContext2D, film_pen: CanvasRenderingContext2D, lab:
   strands = lab.figure.strands(lab.dish)
   paint_agar.paint_film(film_pen, lab.dish, strands)
   pen.clear_rect(-dish_radius, -dish_radius, 2.0 * dish_radius, 2.0 * dish_radius)
+  paint_agar.paint_scratches(pen, lab.wounds.scratches, lab.dish.seconds())
   paint_slime.paint(pen, lab.dish, lab.figure, strands)
+  paint_slime.paint_stumps(pen, lab.wounds.stumps(lab.dish.seconds()))
   for flake in lab.dish.flakes {
     paint_agar.paint_flake(pen, lab.figure.place(flake.junction), flake.junction)
   }
 
+  if lab.dish.web.piece_count() > 1 { paint_marks.paint_tags(pen, lab.piece_places()) }
   for pinch in lab.dish.pinches {
     paint_marks.paint_fingertip(pen, strands[pinch.id].middle, pinch.radius() + 4.0)
   }
