@@ -2,25 +2,116 @@
 
 @palette { color: #f7c815; gray: warm }
 
-body { background: #0b0d0a }
+:root {
+  --slime: #f7c815;
+  --ink: #f1eddc;
+  --faint-ink: #a9ad98;
+  --line: #2c3326;
+  --serif: "Iowan Old Style", "Palatino Linotype", Palatino, Georgia, serif;
+}
 
-main { display: grid; place-items: center; min-height: 100dvh }
+html, body { background: #090b08; color: var(--ink) }
+
+/* On a narrow screen, everything is in one column. */
+main {
+  display: grid;
+  gap: 1.1rem;
+  max-width: 40rem;
+  margin-inline: auto;
+  padding: 1rem 1rem 2rem;
+}
+
+h1 { font: 400 1.9rem/1 var(--serif); letter-spacing: -0.01em; color: var(--slime) }
+
+h2 {
+  margin-bottom: 0.55rem;
+  font-size: 0.72rem;
+  letter-spacing: 0.12em;
+  text-transform: uppercase;
+  color: var(--faint-ink);
+}
+
+header p, section > p { margin: 0.65rem 0 0; font-size: 0.9rem; line-height: 1.5; color: var(--faint-ink) }
 
 /* The agar is the background, and the rings of shadow are the glass. */
 .dish {
   position: relative;
-  width: min(100vw - 3rem, 100dvh - 3.5rem);
+  justify-self: center;
+  width: min(100% - 1rem, 100svh - 3.5rem);
   aspect-ratio: 1;
   border-radius: 50%;
-  background: radial-gradient(circle at 42% 38%, #1c2418, #10160f 62%, #0b100b);
+  background: radial-gradient(circle at 42% 38%, #1a2217, #10160f 62%, #0b100b);
   box-shadow:
     inset 0 0 2.5rem #000a,
-    0 0 0 1px #d8efd040,
-    0 0 0 7px #b9d8b812,
-    0 0 0 8px #d8efd052,
-    0 1.5rem 4rem 0.5rem #000;
+    0 0 0 1px #46523f,
+    0 0 0 7px #151b14,
+    -1px -1px 0 7px #93a38b,
+    0 0 0 8px #46523f,
+    0 0 7rem 0.5rem #f7c81512;
+  user-select: none;
+  -webkit-user-select: none;
 }
 
 .dish canvas { position: absolute; inset: 0; width: 100%; height: 100% }
 #film { border-radius: 50% }
-#slime { touch-action: none }
+#slime { touch-action: none; cursor: crosshair; -webkit-tap-highlight-color: transparent }
+#slime.with-pinch { cursor: grab }
+#slime.with-pinch:active { cursor: grabbing }
+
+.controls { display: grid; gap: 1.4rem; align-content: start }
+#hint { min-height: 4.5em; color: var(--ink) }
+
+.choices { display: grid; grid-auto-flow: column; grid-auto-columns: 1fr; gap: 0.35rem }
+
+.choices button {
+  min-width: 0;
+  min-height: 2.5rem;
+  padding: 0.3rem;
+  border: 1px solid var(--line);
+  border-radius: 0.6rem;
+  background: #11150f;
+  color: var(--ink);
+}
+
+.choices button:hover { border-color: var(--slime) }
+.choices button[aria-pressed="true"] { border-color: var(--slime); background: #2c2709; color: var(--slime) }
+
+.tools button { flex-direction: column; height: 4.2rem }
+.tools button[aria-pressed="true"] { background: var(--slime); color: #1a1502 }
+.tools svg { width: 1.4rem; height: 1.4rem }
+
+.census { display: flex; align-items: center; justify-content: space-between; gap: 0.5rem }
+#pieces { margin: 0; font: 1.3rem/1 var(--serif); color: var(--ink); white-space: nowrap }
+#pieces strong { font-size: 2.2em; font-weight: 400; font-variant-numeric: lining-nums; color: var(--slime) }
+
+.census ul {
+  margin: 0;
+  padding: 0;
+  list-style: none;
+  text-align: end;
+  font-size: 0.8rem;
+  font-variant-numeric: tabular-nums;
+  color: var(--faint-ink);
+}
+
+/* On a wide screen, the dish has a column on each side. */
+@media (min-width: 62rem) {
+  main {
+    grid-template:
+      "header   dish census" auto
+      "controls dish extras" 1fr
+      / 14.5rem minmax(0, calc(100dvh - 2rem)) 14.5rem;
+    justify-content: space-evenly;
+    gap: 1.5rem 1rem;
+    max-width: none;
+    min-height: 100dvh;
+    padding: 1.75rem 1.5rem;
+  }
+
+  h1 { font-size: 2.8rem }
+  header { grid-area: header }
+  .dish { grid-area: dish; align-self: center }
+  .census { grid-area: census; align-self: start }
+  .controls { grid-area: controls }
+  #hint { min-height: 6em }
+}

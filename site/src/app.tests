@@ -1,11 +1,138 @@
 import test_tabs { css, open_tab, wait }
+import ./geometry { point }
+import ./helpers {
+  canvas, click_at, color, move_to, open_paused, pixel, reading, shows_oat, shows_slime, swipe,
+}
+import ./lab { Lab }
+import ./scene
 
 with test_tabs
 
-test "the dish is painted" {
+// The same dish as the page opens with.
+fn twin() -> Lab { Lab(scene.grow(1)) }
+
+// The widest vein that's clear of the flakes.
+fn trunk(lab: Lab) -> Size {
+  strands = lab.figure.strands(lab.dish)
+  clear = List.filled_by(strands.size, id => Size(id)).filter(id => {
+    lab.dish.flakes.all(f => (lab.figure.place(f.junction) - strands[id].middle).length() > 90.0)
+  })
+
+  clear.max_by(id => strands[id].width) else panic("there are no veins")
+}
+
+// Counts pieces by flooding out from each vein, which isn't how the page does it.
+fn flooded_count(lab: Lab) -> Int {
+  var seen = Set<Size>(), count = 0
+  for vein in lab.dish.web.veins {
+    if not vein.is_living() or seen.has(vein.from) { continue }
+    count += 1
+    reached = lab.dish.agar.reached_from(vein.from, id => lab.dish.web.veins[id].is_living())
+    for junction in reached { seen.add(junction) }
+  }
+
+  count
+}
+
+test "the counts follow each cut, even while time is paused" {
+  set_time_limit(2m)
+  tab = open_paused()
+  var lab = twin()
+  expect reading(tab, "pieces") == "1 piece" and reading(tab, "flakes") == "6 of 6 flakes found"
+  tab.click("Cut")
+  strokes = [(point(-90.0, -490.0), point(-90.0, 490.0)), (point(-490.0, 90.0), point(490.0, 90.0))]
+  for (start, end) in strokes {
+    swipe(tab, start, end)
+    lab.start_cut(1, start)
+    lab.slide(1, end)
+    living = lab.figure.strands(lab.dish).count(strand => strand.width > 0.0)
+    expect reading(tab, "pieces") == "{flooded_count(lab)} pieces"
+    expect reading(tab, "veins") == "{living.with_commas()} veins"
+  }
+
+  expect flooded_count(lab) >= 4
+  for place in lab.piece_places() { expect color(tab, place - point(0.0, 12.0)).b == 0xe4 }
+}
+
+test "a snipped vein is no longer drawn" {
+  set_time_limit(2m)
+  (tab, lab) = (open_paused(), twin())
+  middle = lab.figure.strand(lab.dish, trunk(lab)).middle
+  expect shows_slime(tab, middle)
+  tab.click("Cut")
+  click_at(tab, middle)
+  expect color(tab, middle).a == 0 and reading(tab, "pieces") == "1 piece"
+}
+
+test "a split slime stays split while paused, and is soon whole again at the fast pace" {
+  set_time_limit(3m)
+  tab = open_paused()
+  tab.click("Cut")
+  swipe(tab, point(-90.0, -490.0), point(-90.0, 490.0))
+  before = tab.texts(css(".census"))
+  wait(2s)
+  expect tab.texts(css(".census")) == before
+  tab.click("Fast")
+  wait(4500ms)
+  expect reading(tab, "pieces") != "1 piece"
+  wait(3s)
+  expect reading(tab, "pieces") == "1 piece"
+}
+
+test "a pinch flattens a vein, and it fills again however the touch ends" {
+  set_time_limit(3m)
+  (tab, lab) = (open_paused(), twin())
+  middle = lab.figure.strand(lab.dish, trunk(lab)).middle
+  at = pixel(tab, middle)
+  tab.click("Live")
+  for is_interrupted in [false, true] {
+    tab.finger_down(canvas(), at.x, at.y)
+    wait(600ms)
+    expect not shows_slime(tab, middle)
+    if is_interrupted { tab.cancel_touch() } else { tab.finger_up() }
+    wait(600ms)
+    expect shows_slime(tab, middle)
+  }
+}
+
+test "a dragged web leaves its place, and springs back when it's let go outside the dish" {
+  set_time_limit(2m)
+  (tab, lab) = (open_paused(), twin())
+  oat = lab.figure.place(lab.dish.flakes[0].junction)
+  move_to(tab, oat)
+  tab.pointer_down()
+  move_to(tab, point(-600.0, 0.0))
+  wait(500ms)
+  expect not shows_oat(tab, oat)
+  tab.pointer_up()
+  wait(2s)
+  expect shows_oat(tab, oat)
+}
+
+test "a flake can be dropped, is found, and can be taken away" {
+  set_time_limit(3m)
+  (tab, lab) = (open_paused(), twin())
+  bare = lab.figure.place(lab.dish.agar.nearest_junction(point(-470.0, 90.0)))
+  tab.click("Feed")
+  click_at(tab, point(-480.0, -480.0))
+  expect reading(tab, "flakes") == "6 of 6 flakes found"
+  click_at(tab, bare)
+  expect reading(tab, "flakes") == "6 of 7 flakes found" and shows_oat(tab, bare)
+  click_at(tab, bare + point(0.0, -36.0))
+  expect tab.is_visible("That's too close to another flake.")
+  tab.click("Fast")
+  wait(1500ms)
+  expect reading(tab, "flakes") == "7 of 7 flakes found"
+  click_at(tab, bare)
+  expect reading(tab, "flakes") == "6 of 6 flakes found"
+}
+
+test "the page opens live, and fits a phone with the dish and its tools in view" {
+  set_time_limit(2m)
   tab = open_tab("/")
-  wait(100ms)
-  middle = tab.bounding_box(css("#slime")).width / 2.0
-  expect tab.color_at(css("#slime"), 1.0, 1.0).a == 0
-  expect tab.color_at(css("#film"), middle, middle).a > 0
+  expect tab.attribute("Live", "aria-pressed") == "true"
+  tab.resize(360, 740)
+  expect not tab.overflows_horizontally(css("html"))
+  tools = tab.bounding_box(css(".tools"))
+  expect tools.y + tools.height < 740.0 and tab.bounding_box(canvas()).width > 300.0
 }

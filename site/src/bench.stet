@@ -1,13 +1,54 @@
 // The page's state, and all that its handlers can do to it.
+import widgets/toasts
+import ./dish { most_flakes }
 import ./geometry { Point }
 import ./lab { Lab }
 import ./scene
 
+pub table Tool | label: Str | hint: Str {
+  pinch        | "Pinch"    | "Press a vein and its neighbors bulge. Drag to stretch it. Hold on, and the web rebuilds itself around your finger."
+  cut          | "Cut"      | "Click a vein to snip it, or swipe right across to split the slime. A wound heals after 20 seconds of slime time."
+  feed         | "Feed"     | "Click to drop an oat flake, and the slime will come for it. Click a flake to take it away."
+}
+
+pub table Pace | label: Str | speed: F64 {
+  paused       | "Pause"    | 0.0
+  live         | "Live"     | 1.0
+  fast         | "Fast"     | 4.0
+}
+
 pub var lab = Lab(scene.grow(1))
+pub var tool = Tool.pinch
 
-pub fn advance(seconds: F64) { @lab.advance(seconds, 1.0) }
+pub var pace = if Window.matches_media("(prefers-reduced-motion: reduce)") {
+  Pace.paused
+} else {
+  Pace.live
+}
 
-pub fn press(finger: Int, place: Point) { @lab.pinch(finger, place) }
+pub fn advance(seconds: F64) { @lab.advance(seconds, @pace.speed) }
+
+pub fn choose_tool(chosen: Tool) { @tool = chosen }
+
+pub fn choose_pace(chosen: Pace) { @pace = chosen }
+
+// A finger keeps the tool that it came down with, so one can pinch while another cuts.
+pub fn press(finger: Int, place: Point) {
+  match @tool {
+    :pinch => @lab.pinch(finger, place)
+    :cut => @lab.start_cut(finger, place)
+    :feed => feed(place)
+  }
+}
+
+fn feed(place: Point) {
+  @lab.toggle_flake(place) catch no_room {
+    toasts.show(match no_room {
+      :too_many => "The dish holds {most_flakes} flakes. Take one away first."
+      :too_close => "That's too close to another flake."
+    })
+  }
+}
 
 pub fn slide(finger: Int, place: Point) { @lab.slide(finger, place) }
 

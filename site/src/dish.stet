@@ -70,6 +70,8 @@ pub fn Dish.width(self, id: Size) -> F64 { @girth(id) * (0.2 + 0.8 * @fills[id].
 
 pub fn Dish.is_alive_at(self, junction: Size) -> Bool { vigor.is_alive(junction, @agar, @web) }
 
+pub fn Dish.found_flake_count(self) -> Int { @flakes.count(flake => @is_alive_at(flake.junction)) }
+
 // A flake settles on the nearest junction.
 pub fn Dish.add_flake(edit self, place: Point) {
   junction = @agar.nearest_junction(place)

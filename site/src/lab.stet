@@ -2,14 +2,16 @@
 import ./dish { Dish }
 import ./elastic { Pull }
 import ./figure { Figure }
-import ./geometry { Point, Segment, in_dish, kept_within }
+import ./geometry { Point, Segment, dish_radius, distance, in_dish, kept_within }
 import ./pulse { tick_seconds }
 import ./wounds { Wounds }
 
-// How near a vein has to be to a fingertip, to a moving blade, and to one that's just put down.
+// How near something has to be for each kind of touch to catch it.
 const pinch_reach = 30.0
 const blade_reach = 2.0
 const nick_reach = 10.0
+const flake_reach = 30.0
+
 const longest_stretch = 260.0
 
 pub type Grip = vein(id: Size, grabbed_at: Point) | blade
@@ -62,6 +64,25 @@ pub fn Lab.start_cut(edit self, finger: Int, place: Point) {
   @lift(finger)
   @fingers.push(Finger { id: finger, place, grip: :blade })
   if @figure.nearest_vein(@dish, place, nick_reach) is some(id) { @sever([id]) }
+}
+
+// Takes away the flake at this place, or drops one if there's none.
+pub fn Lab.toggle_flake(edit self, place: Point) {
+  if @flake_at(place) is some(junction) {
+    @dish.remove_flake(junction)
+  } else if place.length() <= dish_radius {
+    @dish.add_flake(place)
+  }
+}
+
+// The junction of the flake that's at this place.
+fn Lab.flake_at(self, place: Point) -> Size? {
+  nearest = try @dish.flakes.min_by(flake => distance(@figure.place(flake.junction), place))
+  if distance(@figure.place(nearest.junction), place) < flake_reach {
+    nearest.junction
+  } else {
+    none
+  }
 }
 
 pub fn Lab.slide(edit self, finger: Int, place: Point) {

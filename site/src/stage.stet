@@ -12,6 +12,7 @@ pub view Stage() {
     <canvas id="film" width={film_cells} height={film_cells} aria-hidden="true"></canvas>
     <canvas
       id="slime"
+      class="with-{bench.tool.name}"
       role="img"
       aria-label="The dish"
       on.mount={await animate(element)}

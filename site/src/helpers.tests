@@ -1,0 +1,55 @@
+// Steps for page tests, which give places in the dish's own units.
+import test_tabs { BrowserTab, TestColor, css, open_blank_tab, wait }
+import ./geometry { Point, dish_radius }
+
+// Someone who asks for less motion gets a paused dish, so a test knows just what's in it.
+pub fn open_paused() -> BrowserTab {
+  tab = open_blank_tab()
+  tab.set_reduced_motion(true)
+  tab.visit("/")
+  tab.set_frame_rate(10)
+  tab
+}
+
+pub fn canvas() -> Text { css("#slime") }
+
+pub fn pixel(tab: BrowserTab, place: Point) -> Point {
+  (place + dish_radius) * (tab.bounding_box(canvas()).width / (2.0 * dish_radius))
+}
+
+pub fn move_to(tab: BrowserTab, place: Point) {
+  at = pixel(tab, place)
+  tab.point_at(canvas(), at.x, at.y)
+}
+
+pub fn swipe(tab: BrowserTab, start: Point, end: Point) {
+  move_to(tab, start)
+  tab.pointer_down()
+  move_to(tab, end)
+  tab.pointer_up()
+}
+
+pub fn click_at(tab: BrowserTab, place: Point) {
+  move_to(tab, place)
+  tab.pointer_down()
+  tab.pointer_up()
+}
+
+// What the next frame shows at a place.
+pub fn color(tab: BrowserTab, place: Point) -> TestColor {
+  wait(110ms)
+  at = pixel(tab, place)
+  tab.color_at(canvas(), at.x, at.y)
+}
+
+pub fn shows_slime(tab: BrowserTab, place: Point) -> Bool {
+  seen = color(tab, place)
+  seen.a > 200 and seen.r > 170 and seen.g > 110
+}
+
+pub fn shows_oat(tab: BrowserTab, place: Point) -> Bool {
+  seen = color(tab, place)
+  seen.a == 255 and seen.r > seen.g > seen.b > 85
+}
+
+pub fn reading(tab: BrowserTab, id: Str) -> Text { tab.texts(css("#{id}")).join("") }
