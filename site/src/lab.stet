@@ -103,7 +103,9 @@ fn Lab.slice(edit self, line: Segment) {
 
 fn Lab.sever(edit self, ids: [Size]) {
   for id in ids {
-    if @dish.web.veins[id].is_living() { @wounds.sever(@figure.strand(@dish, id), @dish.seconds()) }
+    if @dish.web.veins[id].is_living() {
+      @wounds.sever(id, @figure.strand(@dish, id).width, @dish.seconds())
+    }
   }
 
   @dish.cut(ids)

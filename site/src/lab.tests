@@ -79,3 +79,10 @@ test "cutting the vein that another finger holds ends that pinch" {
   lab.swipe(point(15.0, -300.0), point(15.0, 300.0))
   expect lab.fingers.map(finger => finger.id) == [2] and lab.dish.pinches.size == 1
 }
+
+test "a junction that's cut out leaves stumps only on the web around it" {
+  var lab = Lab(two_flakes())
+  lab.swipe(point(-3.0, -3.0), point(3.0, 3.0))
+  expect lab.dish.web.veins.count(vein => vein.state == :cut) == 4
+  expect lab.wounds.stumps(lab.dish, lab.figure.strands(lab.dish)).size == 4
+}

@@ -71,6 +71,10 @@ pub fn paint_flake(pen: CanvasRenderingContext2D, place: Point, seed: Int) {
 }
 
 pub fn paint_scratches(pen: CanvasRenderingContext2D, scratches: [Scratch], now: F64) {
+  pen.save()
+  pen.begin_path()
+  pen.arc(0, 0, dish_radius, 0, tau)
+  pen.clip()
   pen.line_cap = :butt
   pen.stroke_style = "#ff8a6e80"
   for scratch in scratches {
@@ -80,4 +84,6 @@ pub fn paint_scratches(pen: CanvasRenderingContext2D, scratches: [Scratch], now:
     pen.line_width = 3.5 * (1.0 - (now - scratch.made_at) / healing_seconds)
     pen.stroke()
   }
+
+  pen.restore()
 }

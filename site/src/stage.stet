@@ -62,7 +62,7 @@ fn paint(pen: CanvasRenderingContext2D, film_pen: CanvasRenderingContext2D, lab:
   pen.clear_rect(-dish_radius, -dish_radius, 2.0 * dish_radius, 2.0 * dish_radius)
   paint_agar.paint_scratches(pen, lab.wounds.scratches, lab.dish.seconds())
   paint_slime.paint(pen, lab.dish, lab.figure, strands)
-  paint_slime.paint_stumps(pen, lab.wounds.stumps(lab.dish.seconds()))
+  paint_slime.paint_stumps(pen, lab.wounds.stumps(lab.dish, strands))
   for flake in lab.dish.flakes {
     paint_agar.paint_flake(pen, lab.figure.place(flake.junction), flake.junction)
   }

@@ -1,5 +1,5 @@
 // What a blade leaves to be seen: a scratch in the agar, and the two stumps of each vein.
-import ./dish { healing_seconds }
+import ./dish { Dish, healing_seconds }
 import ./figure { Strand }
 import ./geometry { Segment, ramp }
 
@@ -7,7 +7,7 @@ const stump_seconds = 5.0
 
 // Times are by the dish's clock.
 pub data Scratch { line: Segment, made_at: F64 }
-data Severed { strand: Strand, made_at: F64 }
+data Severed { id: Size, width: F64, made_at: F64 }
 
 pub type Wounds { pub readonly scratches: List<Scratch> = [], severed: List<Severed> = [] }
 
@@ -17,8 +17,8 @@ pub fn Wounds.scratch(edit self, line: Segment, now: F64) {
   @scratches.push(Scratch { line, made_at: now })
 }
 
-pub fn Wounds.sever(edit self, strand: Strand, now: F64) {
-  @severed.push(Severed { strand, made_at: now })
+pub fn Wounds.sever(edit self, id: Size, width: F64, now: F64) {
+  @severed.push(Severed { id, width, made_at: now })
 }
 
 pub fn Wounds.heal(edit self, now: F64) {
@@ -26,21 +26,19 @@ pub fn Wounds.heal(edit self, now: F64) {
   @severed.retain(cut => now - cut.made_at < stump_seconds)
 }
 
-// Each stump snaps back toward its junction, and then shrivels.
-pub fn Wounds.stumps(self, now: F64) -> List<Strand> {
+// Each stump snaps back toward its junction, and then shrivels. One with nothing to hang from is
+// left out, since it would look like a piece that hadn't been counted.
+pub fn Wounds.stumps(self, dish: Dish, strands: [Strand]) -> List<Strand> {
   var stumps = List<Strand>()
   for cut in @severed {
-    age = now - cut.made_at
+    (vein, strand) = (dish.web.veins[cut.id], strands[cut.id])
+    age = dish.seconds() - cut.made_at
     left = ramp(age, stump_seconds, 0.0)
     reach = 0.12 * left + 0.14 * (-5.0 * age).exp()
-    for (root, tip) in [(0.0, reach), (1.0, 1.0 - reach)] {
-      (start, end) = (cut.strand.at(root), cut.strand.at(tip))
-      stumps.push(Strand {
-        start,
-        middle: start.mix(end, 0.5),
-        end,
-        width: 0.8 * left * cut.strand.width,
-      })
+    for (junction, root, tip) in [(vein.from, 0.0, reach), (vein.to, 1.0, 1.0 - reach)] {
+      if not dish.is_alive_at(junction) { continue }
+      (start, end) = (strand.at(root), strand.at(tip))
+      stumps.push(Strand { start, middle: start.mix(end, 0.5), end, width: 0.8 * left * cut.width })
     }
   }
 
