@@ -19,6 +19,7 @@ main {
   max-width: 40rem;
   margin-inline: auto;
   padding: 1rem 1rem 2rem;
+  background: none;
 }
 
 h1 { font: 400 1.9rem/1 var(--serif); letter-spacing: -0.01em; color: var(--slime) }
@@ -58,7 +59,7 @@ header p, section > p { margin: 0.65rem 0 0; font-size: 0.9rem; line-height: 1.5
 #slime.with-pinch { cursor: grab }
 #slime.with-pinch:active { cursor: grabbing }
 
-.controls { display: grid; gap: 1.4rem; align-content: start }
+.controls, .extras { display: grid; gap: 1.4rem; align-content: start }
 #hint { min-height: 4.5em; color: var(--ink) }
 
 .choices { display: grid; grid-auto-flow: column; grid-auto-columns: 1fr; gap: 0.35rem }
@@ -94,11 +95,24 @@ header p, section > p { margin: 0.65rem 0 0; font-size: 0.9rem; line-height: 1.5
   color: var(--faint-ink);
 }
 
+.lens { display: flex; align-items: center; gap: 0.9rem }
+.lens svg { flex: none; width: 6.8rem; border: 2px solid #8fd8ff; border-radius: 50%; background: #141b11 }
+.lens .vein { stroke: #e9b30b; stroke-linecap: round }
+.lens .vein.cut { stroke: #ff8a6e; stroke-dasharray: 1 5 }
+.lens .arrow path { fill: currentColor; stroke: #10160f; stroke-width: 1.5; stroke-linejoin: round }
+.lens .inward { color: #8fd8ff }
+.lens .outward { color: #ffc4e0 }
+.lens dl { display: block; margin: 0 }
+.lens dt { font-size: 0.8rem }
+.lens dd { margin: 0; font-size: 1.1rem; font-variant-numeric: tabular-nums; white-space: nowrap }
+.lens dd + dt { margin-top: 0.5rem }
+
 /* On a wide screen, the dish has a column on each side. */
 @media (min-width: 62rem) {
   main {
     grid-template:
-      "header   dish census" auto
+      "header   dish census" 3rem
+      "header   dish extras" auto
       "controls dish extras" 1fr
       / 14.5rem minmax(0, calc(100dvh - 2rem)) 14.5rem;
     justify-content: space-evenly;
@@ -113,5 +127,6 @@ header p, section > p { margin: 0.65rem 0 0; font-size: 0.9rem; line-height: 1.5
   .dish { grid-area: dish; align-self: center }
   .census { grid-area: census; align-self: start }
   .controls { grid-area: controls }
+  .extras { grid-area: extras }
   #hint { min-height: 6em }
 }

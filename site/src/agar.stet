@@ -1,7 +1,7 @@
 // The agar is laid out with junctions, and with the tracks between them that veins can grow along.
 import math { tau }
 import random { Rng }
-import ./geometry { Point, dish_radius, distance, polar }
+import ./geometry { Point, dish_radius, distance, nearest_of, polar }
 
 // No two junctions are closer than this.
 const spacing = 25.0
@@ -64,14 +64,7 @@ fn is_between(place: Point, start: Point, end: Point) -> Bool {
   (start - place).dot(end - place) < 0.2 * distance(start, place) * distance(end, place)
 }
 
-pub fn Agar.nearest_junction(self, place: Point) -> Size {
-  var nearest: Size = 0
-  for junction, other in @places {
-    if distance(other, place) < distance(@places[nearest], place) { nearest = junction }
-  }
-
-  nearest
-}
+pub fn Agar.nearest_junction(self, place: Point) -> Size { nearest_of(@places, place) }
 
 // Every junction that open tracks lead to from `start`, with the nearest first.
 pub fn Agar.reached_from(self, start: Size, is_open: fn(Size) -> Bool) -> List<Size> {

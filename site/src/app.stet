@@ -1,7 +1,7 @@
 // A dish of slime mold to pinch, drag, cut and feed.
 import widgets/toasts
 import ./controls { Paces, Tools }
-import ./readings { Census }
+import ./readings { Census, Lens }
 import ./stage { Stage }
 
 view Page() {
@@ -18,6 +18,9 @@ view Page() {
     <div class="controls">
       <Tools/>
       <Paces/>
+    </div>
+    <div class="extras">
+      <Lens/>
     </div>
     <toasts.ToastList/>
   </main>

@@ -136,3 +136,27 @@ test "the page opens live, and fits a phone with the dish and its tools in view"
   tools = tab.bounding_box(css(".tools"))
   expect tools.y + tools.height < 740.0 and tab.bounding_box(canvas()).width > 300.0
 }
+
+test "the lens reads the junction that's clicked, and nothing once that's cut out" {
+  set_time_limit(2m)
+  (tab, lab) = (open_paused(), twin())
+  junction = lab.dish.web.veins[trunk(lab)].to
+  var arriving = List<Int>()
+  for id, vein in lab.dish.web.veins {
+    if vein.to == junction { arriving.push(lab.dish.web.flows[id].at_to) }
+    if vein.from == junction { arriving.push(-lab.dish.web.flows[id].at_from) }
+  }
+
+  expected = "{(F64(arriving.sum(amount => max(amount, 0))) / 1000.0).to_fixed(1)} nL/s"
+  place = lab.figure.place(junction)
+  tab.click("Look")
+  swipe(tab, point(0.0, 400.0), place)
+  expect tab.texts(css(".lens dd")) == [expected, expected] and expected != "0.0 nL/s"
+  expect tab.count(css(".arrow .inward")) == arriving.count(amount => amount > 0)
+  expect tab.count(css(".arrow .outward")) == arriving.count(amount => amount < 0)
+
+  tab.click("Cut")
+  swipe(tab, place - 3.0, place + 3.0)
+  expect tab.texts(css(".lens dd")) == ["0.0 nL/s", "0.0 nL/s"]
+  expect tab.count(css(".arrow path")) == 0 and tab.count(css(".vein.cut")) == arriving.size
+}

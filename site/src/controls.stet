@@ -11,6 +11,7 @@ pub view Tools() {
             :pinch => <Icon name={icons.pointer}/>
             :cut => <Icon name={icons.slice}/>
             :feed => <Icon name={icons.wheat}/>
+            :look => <Icon name={icons.search}/>
           }
           {tool.label}
         </button>

@@ -72,15 +72,15 @@ pub fn Dish.is_alive_at(self, junction: Size) -> Bool { vigor.is_alive(junction,
 
 pub fn Dish.found_flake_count(self) -> Int { @flakes.count(flake => @is_alive_at(flake.junction)) }
 
+pub fn Dish.has_flake_near(self, junction: Size) -> Bool {
+  @flakes.any(flake => distance(@agar.places[flake.junction], @agar.places[junction]) < flake_room)
+}
+
 // A flake settles on the nearest junction.
 pub fn Dish.add_flake(edit self, place: Point) {
   junction = @agar.nearest_junction(place)
-  settled = @agar.places[junction]
   if @flakes.size >= most_flakes { fail NoRoom.too_many }
-  if @flakes.any(flake => distance(@agar.places[flake.junction], settled) < flake_room) {
-    fail NoRoom.too_close
-  }
-
+  if @has_flake_near(junction) { fail NoRoom.too_close }
   @flakes.push(Flake { junction, lag: pulse.lag_at(place, @seconds()) })
 }
 

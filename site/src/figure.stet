@@ -2,7 +2,7 @@
 import math { tau }
 import ./dish { Dish }
 import ./elastic { Elastic, Pull }
-import ./geometry { Segment, distance, Point, Segment, in_dish, kept_within, ramp }
+import ./geometry { Segment, distance, Point, Segment, in_dish, kept_within, nearest_of, ramp }
 
 // A junction may shift this far from its place on the agar, which lets a trunk pull itself smooth.
 const most_shift = 11.0
@@ -143,4 +143,8 @@ pub fn Figure.nearest_vein(self, dish: Dish, place: Point, reach: F64) -> Size? 
   }
 
   nearest
+}
+
+pub fn Figure.nearest_junction(self, place: Point) -> Size {
+  nearest_of(List.filled_by(@rests.size, junction => @place(junction)), place)
 }

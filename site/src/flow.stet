@@ -92,3 +92,28 @@ proof fn changing_one_flow(veins: [Vein], flows: [Flow], id: Int, flow: Flow, co
 
   if count > 0 { changing_one_flow(veins, flows, id, flow, count - 1) }
 }
+
+pub data Tally { entering: Int = 0, leaving: Int = 0 }
+
+// Adds up what enters a junction, and separately what leaves it.
+pub fn tally(veins: [Vein], flows: [Flow], junction: Size) -> Tally {
+  require flows.size == veins.size
+  claim result.entering - result.leaving == surplus(veins, flows, junction, veins.size)
+
+  var sums = Tally {}
+  for id, vein in veins {
+    invariant sums.entering - sums.leaving == surplus(veins, flows, junction, id)
+
+    amount = flows[id].toward(vein, junction)
+    if amount > 0 { sums.entering += amount } else { sums.leaving -= amount }
+  }
+
+  sums
+}
+
+pub fn Flow.toward(self, vein: Vein, junction: Size) -> Int {
+  var amount = 0
+  if vein.to == junction { amount += @at_to }
+  if vein.from == junction { amount -= @at_from }
+  amount
+}

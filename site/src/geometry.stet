@@ -19,6 +19,16 @@ pub fn kept_within(place: Point, center: Point, radius: F64) -> Point {
 
 pub fn in_dish(place: Point) -> Point { kept_within(place, Point.zero(), dish_radius - 8.0) }
 
+// The position in `places` of the one that's nearest to `target`.
+pub fn nearest_of(places: [Point], target: Point) -> Size {
+  var nearest: Size = 0
+  for index, place in places {
+    if distance(place, target) < distance(places[nearest], target) { nearest = index }
+  }
+
+  nearest
+}
+
 pub data Segment { start: Point, end: Point }
 
 pub fn Segment.distance_to(self, place: Point) -> F64 {

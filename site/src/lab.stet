@@ -3,6 +3,7 @@ import ./dish { Dish }
 import ./elastic { Pull }
 import ./figure { Figure }
 import ./geometry { Point, Segment, dish_radius, distance, in_dish, kept_within }
+import ./lens
 import ./pulse { tick_seconds }
 import ./wounds { Wounds }
 
@@ -14,20 +15,23 @@ const flake_reach = 30.0
 
 const longest_stretch = 260.0
 
-pub type Grip = vein(id: Size, grabbed_at: Point) | blade
+pub type Grip = vein(id: Size, grabbed_at: Point) | blade | lens
 
 pub data Finger { id: Int, place: Point, grip: Grip }
 
-// `spare_seconds` have passed, but are too few for a tick.
+// The lens is over the `watched` junction. `spare_seconds` have passed, but are too few for a tick.
 pub type Lab {
   pub readonly dish: Dish,
   pub readonly figure: Figure,
+  pub readonly watched: Size,
   pub readonly fingers: List<Finger> = [],
   pub readonly wounds: Wounds = Wounds(),
   spare_seconds: F64 = 0.0,
 }
 
-pub fn Lab.new(take dish: Dish) -> Lab { Lab { figure: Figure(dish), dish } }
+pub fn Lab.new(take dish: Dish) -> Lab {
+  Lab { figure: Figure(dish), watched: lens.stoutest_fork(dish), dish }
+}
 
 // The slime lives `speed` times as fast as the clock, but its springs always keep real time.
 pub fn Lab.advance(edit self, seconds: F64, speed: F64) {
@@ -66,6 +70,12 @@ pub fn Lab.start_cut(edit self, finger: Int, place: Point) {
   if @figure.nearest_vein(@dish, place, nick_reach) is some(id) { @sever([id]) }
 }
 
+pub fn Lab.start_look(edit self, finger: Int, place: Point) {
+  @lift(finger)
+  @fingers.push(Finger { id: finger, place, grip: :lens })
+  @slide(finger, place)
+}
+
 // Takes away the flake at this place, or drops one if there's none.
 pub fn Lab.toggle_flake(edit self, place: Point) {
   if @flake_at(place) is some(junction) {
@@ -88,7 +98,11 @@ fn Lab.flake_at(self, place: Point) -> Size? {
 pub fn Lab.slide(edit self, finger: Int, place: Point) {
   at = @fingers.find_where(down => down.id == finger) else return
   start = replace(edit @fingers[at].place, place)
-  if @fingers[at].grip is :blade { @slice(Segment { start, end: place }) }
+  match @fingers[at].grip {
+    :blade => @slice(Segment { start, end: place })
+    :lens => @watched = @figure.nearest_junction(place)
+    :vein(_, _) => {}
+  }
 }
 
 fn Lab.slice(edit self, line: Segment) {

@@ -37,3 +37,12 @@ pub fn paint_tags(pen: CanvasRenderingContext2D, places: [Point]) {
     pen.fill_text("{index + 1}", place.x, place.y - 29.0)
   }
 }
+
+pub fn paint_lens(pen: CanvasRenderingContext2D, place: Point) {
+  paint_ring(pen, place, 19.0, "#8fd8ff")
+  pen.begin_path()
+  pen.move_to(place.x + 15.0, place.y + 15.0)
+  pen.line_to(place.x + 25.0, place.y + 25.0)
+  pen.line_width = 4.5
+  pen.stroke()
+}

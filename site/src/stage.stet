@@ -67,6 +67,7 @@ fn paint(pen: CanvasRenderingContext2D, film_pen: CanvasRenderingContext2D, lab:
     paint_agar.paint_flake(pen, lab.figure.place(flake.junction), flake.junction)
   }
 
+  paint_marks.paint_lens(pen, lab.figure.place(lab.watched))
   if lab.dish.web.piece_count() > 1 { paint_marks.paint_tags(pen, lab.piece_places()) }
   for pinch in lab.dish.pinches {
     paint_marks.paint_fingertip(pen, strands[pinch.id].middle, pinch.radius() + 4.0)

@@ -66,3 +66,10 @@ pub fn Web.rewire(edit self, states: [State]) {
 }
 
 pub fn Web.states(self) -> List<State> { @veins.map(vein => vein.state) }
+
+pub fn Web.tally(self, junction: Size) -> flow.Tally {
+  require junction < @junction_count
+  claim result.entering == result.leaving
+
+  flow.tally(@veins, @flows, junction)
+}
