@@ -59,6 +59,9 @@ header p, section > p { margin: 0.65rem 0 0; font-size: 0.9rem; line-height: 1.5
 #slime.with-pinch { cursor: grab }
 #slime.with-pinch:active { cursor: grabbing }
 
+.epitaph { position: absolute; inset: 0; display: grid; place-content: center; justify-items: center }
+.epitaph p { margin: 0 0 0.5rem; padding: 0.6rem 1rem; border-radius: 1rem; background: #10160fe6; font: 1.6rem var(--serif) }
+
 .controls, .extras { display: grid; gap: 1.4rem; align-content: start }
 #hint { min-height: 4.5em; color: var(--ink) }
 

@@ -1,14 +1,15 @@
 // The agar is laid out with junctions, and with the tracks between them that veins can grow along.
 import math { tau }
 import random { Rng }
-import ./geometry { Point, dish_radius, distance, nearest_of, polar }
+import ./geometry { Point, Segment, dish_radius, distance, nearest_of, polar }
 
 // No two junctions are closer than this.
 const spacing = 25.0
 const longest_track = 2.6 * spacing
+const barrier_clearance = 8.0
 const darts = 10_000
 
-pub const usable_radius = dish_radius - 14.0
+const usable_radius = dish_radius - 14.0
 
 pub data Track { from: Size, to: Size, middle: Point, length: F64 }
 
@@ -17,7 +18,15 @@ pub data Exit { id: Size, to: Size }
 
 pub data Agar { places: List<Point>, tracks: List<Track>, exits: List<List<Exit>> }
 
-pub fn pour(edit rng: Rng) -> Agar { join_up(scatter(edit rng)) }
+pub fn pour(edit rng: Rng, barriers: [Segment]) -> Agar {
+  places =
+    scatter(edit rng).filter(place => is_clear(Segment { start: place, end: place }, barriers))
+  join_up(places, barriers)
+}
+
+fn is_clear(line: Segment, barriers: [Segment]) -> Bool {
+  barriers.all(barrier => barrier.gap_to(line) > barrier_clearance)
+}
 
 // Throws darts at the dish, and keeps those that have room. They come back sorted from top to
 // bottom, so that neighbors have close numbers, which makes the pressures quick to solve.
@@ -40,7 +49,7 @@ fn band(places: [Point], y: F64, reach: F64) -> [Point] {
 }
 
 // Lays tracks between neighboring places, which have to be sorted from top to bottom.
-pub fn join_up(places: [Point]) -> Agar {
+pub fn join_up(places: [Point], barriers: [Segment]) -> Agar {
   var tracks = List<Track>(), exits = List.filled(places.size, List<Exit>())
   for from, start in places {
     nearby = band(places, start.y, longest_track).filter(p => distance(p, start) <= longest_track)
@@ -49,6 +58,7 @@ pub fn join_up(places: [Point]) -> Agar {
       if end.y > start.y + longest_track { break }
       length = distance(start, end)
       if length > longest_track or nearby.any(place => is_between(place, start, end)) { continue }
+      if not is_clear(Segment { start, end }, barriers) { continue }
       exits[from].push(Exit { id: tracks.size, to })
       exits[to].push(Exit { id: tracks.size, to: from })
       tracks.push(Track { from, to, middle: start.mix(end, 0.5), length })

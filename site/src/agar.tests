@@ -4,7 +4,7 @@ import ./vein { Vein }
 
 fn poured(seed: Int) -> Agar {
   var rng = random.new(seed)
-  pour(edit rng)
+  pour(edit rng, [])
 }
 
 test "the tracks reach every junction" {

@@ -1,6 +1,6 @@
 // A dish of slime mold to pinch, drag, cut and feed.
 import widgets/toasts
-import ./controls { Paces, Tools }
+import ./controls { Paces, Scenes, Tools }
 import ./readings { Census, Lens }
 import ./stage { Stage }
 
@@ -21,6 +21,7 @@ view Page() {
     </div>
     <div class="extras">
       <Lens/>
+      <Scenes/>
     </div>
     <toasts.ToastList/>
   </main>

@@ -4,12 +4,12 @@ import ./helpers {
   canvas, click_at, color, move_to, open_paused, pixel, reading, shows_oat, shows_slime, swipe,
 }
 import ./lab { Lab }
-import ./scene
+import ./scene { Scene }
 
 with test_tabs
 
 // The same dish as the page opens with.
-fn twin() -> Lab { Lab(scene.grow(1)) }
+fn twin() -> Lab { Lab(Scene.wild.grow(1)) }
 
 // The widest vein that's clear of the flakes.
 fn trunk(lab: Lab) -> Size {
@@ -159,4 +159,41 @@ test "the lens reads the junction that's clicked, and nothing once that's cut ou
   swipe(tab, place - 3.0, place + 3.0)
   expect tab.texts(css(".lens dd")) == ["0.0 nL/s", "0.0 nL/s"]
   expect tab.count(css(".arrow path")) == 0 and tab.count(css(".vein.cut")) == arriving.size
+}
+
+test "a new dish replaces the old one, even under a finger that's still cutting" {
+  set_time_limit(3m)
+  tab = open_paused()
+  (top, bottom) = (pixel(tab, point(-90.0, -490.0)), pixel(tab, point(-90.0, 490.0)))
+  tab.click("Cut")
+  tab.finger_down(canvas(), top.x, top.y)
+  tab.finger_move(canvas(), bottom.x, bottom.y)
+  expect reading(tab, "pieces") != "1 piece"
+  tab.press_in("Maze", "enter")
+  tab.finger_move(canvas(), top.x, top.y)
+  tab.finger_up()
+  expect reading(tab, "pieces") == "1 piece" and reading(tab, "flakes") == "2 of 2 flakes found"
+  expect color(tab, point(0.0, -360.0)).g == 0x37
+
+  tab.click("Tokyo")
+  expect tab.has_text(css("#flakes"), "of 17 flakes") and tab.has_text(css("#story"), "railways")
+  expect color(tab, point(380.0, 250.0)).b == 0x30
+}
+
+test "once the last of the slime has been cut away, the page offers to start again" {
+  set_time_limit(3m)
+  tab = open_paused()
+  tab.click("Tokyo")
+  tab.click("Cut")
+  lab = Lab(Scene.tokyo.grow(1))
+  move_to(tab, point(0.0, 0.0))
+  tab.pointer_down()
+  for junction in 0..lab.dish.web.junction_count {
+    if lab.dish.is_alive_at(junction) { move_to(tab, lab.figure.place(junction)) }
+  }
+
+  tab.pointer_up()
+  expect reading(tab, "pieces") == "0 pieces" and reading(tab, "veins") == "0 veins"
+  tab.click("Start again")
+  expect reading(tab, "pieces") == "1 piece" and not tab.is_visible("Start again")
 }

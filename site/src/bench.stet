@@ -3,7 +3,7 @@ import widgets/toasts
 import ./dish { most_flakes }
 import ./geometry { Point }
 import ./lab { Lab }
-import ./scene
+import ./scene { Scene }
 
 pub table Tool | label: Str | hint: Str {
   pinch        | "Pinch"    | "Press a vein and its neighbors bulge. Drag to stretch it. Hold on, and the web rebuilds itself around your finger."
@@ -18,7 +18,9 @@ pub table Pace | label: Str | speed: F64 {
   fast         | "Fast"     | 4.0
 }
 
-pub var lab = Lab(scene.grow(1))
+var seed = 1
+pub var scene = Scene.wild
+pub var lab = Lab(@scene.grow(@seed))
 pub var tool = Tool.pinch
 
 pub var pace = if Window.matches_media("(prefers-reduced-motion: reduce)") {
@@ -28,6 +30,12 @@ pub var pace = if Window.matches_media("(prefers-reduced-motion: reduce)") {
 }
 
 pub fn advance(seconds: F64) { @lab.advance(seconds, @pace.speed) }
+
+pub fn start(chosen: Scene) {
+  @seed += 1
+  @scene = chosen
+  @lab = Lab(chosen.grow(@seed))
+}
 
 pub fn choose_tool(chosen: Tool) { @tool = chosen }
 

@@ -14,7 +14,7 @@ const vigor_to_last = 0.08
 const withering_girth = 2 * thinnest
 
 // These are for one vein in one tick.
-const sprouting_chance = 0.09
+const sprouting_chance = 0.05
 const withering_chance = 0.08
 
 // Each vein's state after one more tick.

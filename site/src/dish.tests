@@ -9,7 +9,7 @@ pub fn run(edit dish: Dish, seconds: Int) {
 // A square grid of 21 by 11 junctions, 30 apart.
 fn grid(is_covered: fn(Point) -> Bool) -> Dish {
   places = List.filled_by(21 * 11, i => point(F64(i % 21 - 10), F64(i / 21 - 5)) * 30.0)
-  Dish(agar.join_up(places), random.new(1), is_covered)
+  Dish(agar.join_up(places, []), random.new(1), is_covered)
 }
 
 // The grid, once it has settled down with a flake near each end of its middle row.

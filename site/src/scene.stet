@@ -2,28 +2,44 @@
 import random
 import ./agar
 import ./dish { Dish }
-import ./geometry { distance, point }
+import ./geometry { Point, distance }
+import ./layout { Layout }
 import ./pulse { ticks_per_second }
 
-const wild_flakes = [
-  point(-300.0, -160.0),
-  point(40.0, -340.0),
-  point(330.0, -90.0),
-  point(200.0, 280.0),
-  point(-210.0, 250.0),
-  point(10.0, -10.0),
-]
+// A dish has lived for its head start, in seconds, before it's shown.
+pub table Scene | label: Str | head_start: Int {
+  wild          | "Wild"     | 18
+  maze          | "Maze"     | 2
+  tokyo         | "Tokyo"    | 2
+}
 
-pub fn grow(seed: Int) -> Dish {
-  var rng = random.new(seed)
-  var dish = Dish(agar.pour(edit rng), rng, place => {
-    wild_flakes.any(flake => distance(flake * 0.72, place) < 200.0)
-  })
+pub fn Scene.layout(self) -> Layout {
+  match self {
+    :wild => layout.wild
+    :maze => layout.maze
+    :tokyo => layout.tokyo
+  }
+}
 
-  for place in wild_flakes {
-    dish.add_flake(place) catch _ { panic("a scene's flakes don't fit") }
+fn Scene.starts_with_slime_at(self, place: Point) -> Bool {
+  match self {
+    :wild => layout.wild.sites.any(site => distance(site.place * 0.72, place) < 200.0)
+    :maze => true
+    :tokyo => distance(layout.tokyo.sites[0].place, place) < 50.0
+  }
+}
+
+// The seed only varies a wild dish. The others always get the same agar, on which their narrow
+// passages are known to be open.
+pub fn Scene.grow(self, seed: Int) -> Dish {
+  plan = @layout()
+  var rng = random.new(if self == :wild { seed } else { 1 })
+  poured = agar.pour(edit rng, plan.barrier_segments())
+  var dish = Dish(poured, rng, place => @starts_with_slime_at(place))
+  for site in plan.sites {
+    dish.add_flake(site.place) catch _ { panic("a scene's flakes don't fit") }
   }
 
-  for _ in 0..18 * ticks_per_second { dish.tick() }
+  for _ in 0..@head_start * ticks_per_second { dish.tick() }
   dish
 }

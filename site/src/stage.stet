@@ -5,6 +5,7 @@ import ./geometry { Point, dish_radius, point }
 import ./lab { Lab }
 import ./paint_marks
 import ./paint_agar { film_cells }
+import ./paint_scene
 import ./paint_slime
 
 pub view Stage() {
@@ -22,6 +23,12 @@ pub view Stage() {
       on.pointercancel={bench.lift(event.id)}
       on.contextmenu={event.prevent_default()}
     ></canvas>
+    if bench.lab.dish.web.piece_count() == 0 {
+      <div class="epitaph">
+        <p>"There's no slime left."</p>
+        <button class="primary" on.click={bench.start(bench.scene)}>"Start again"</button>
+      </div>
+    }
   </div>
 }
 
@@ -60,6 +67,7 @@ fn paint(pen: CanvasRenderingContext2D, film_pen: CanvasRenderingContext2D, lab:
   strands = lab.figure.strands(lab.dish)
   paint_agar.paint_film(film_pen, lab.dish, strands)
   pen.clear_rect(-dish_radius, -dish_radius, 2.0 * dish_radius, 2.0 * dish_radius)
+  paint_scene.paint_barriers(pen, bench.scene)
   paint_agar.paint_scratches(pen, lab.wounds.scratches, lab.dish.seconds())
   paint_slime.paint(pen, lab.dish, lab.figure, strands)
   paint_slime.paint_stumps(pen, lab.wounds.stumps(lab.dish, strands))
@@ -67,6 +75,7 @@ fn paint(pen: CanvasRenderingContext2D, film_pen: CanvasRenderingContext2D, lab:
     paint_agar.paint_flake(pen, lab.figure.place(flake.junction), flake.junction)
   }
 
+  paint_scene.paint_names(pen, bench.scene, lab)
   paint_marks.paint_lens(pen, lab.figure.place(lab.watched))
   if lab.dish.web.piece_count() > 1 { paint_marks.paint_tags(pen, lab.piece_places()) }
   for pinch in lab.dish.pinches {

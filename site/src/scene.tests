@@ -1,0 +1,39 @@
+import ./dish { run }
+import ./geometry { Segment, point }
+
+test "each dish starts as one organism, with no way through a barrier" {
+  set_time_limit(2m)
+  scene = each(Scene.wild, Scene.maze, Scene.tokyo)
+  dish = scene.grow(each(1, 2, 3))
+  barriers = scene.layout().barrier_segments()
+  expect dish.web.piece_count() == 1
+  for track in dish.agar.tracks {
+    line = Segment { start: dish.agar.places[track.from], end: dish.agar.places[track.to] }
+    expect barriers.all(barrier => barrier.gap_to(line) > 0.0)
+  }
+}
+
+fn thickest_near(dish: Dish, place: Point) -> F64 {
+  var girth = 0.0
+  for id, track in dish.agar.tracks {
+    if distance(track.middle, place) < 60.0 { girth = max(girth, dish.girth(id)) }
+  }
+
+  girth
+}
+
+test "in the maze, the slime keeps the short way and gives up the long one" {
+  set_time_limit(2m)
+  var dish = Scene.maze.grow(1)
+  run(edit dish, 70)
+  expect thickest_near(dish, point(-115.0, 275.0)) > 9.0
+  expect thickest_near(dish, point(0.0, -425.0)) < 1.5
+}
+
+test "the slime spreads from Tokyo to every city" {
+  set_time_limit(2m)
+  var dish = Scene.tokyo.grow(1)
+  expect dish.found_flake_count() < 5
+  run(edit dish, 30)
+  expect dish.found_flake_count() == 17 and dish.web.piece_count() == 1
+}
