@@ -56,6 +56,8 @@ header p, section > p { margin: 0.65rem 0 0; font-size: 0.9rem; line-height: 1.5
 .dish canvas { position: absolute; inset: 0; width: 100%; height: 100% }
 #film { border-radius: 50% }
 #slime { touch-action: none; cursor: crosshair; -webkit-tap-highlight-color: transparent }
+#slime:focus { outline: none }
+.dish:has(#slime:focus-visible) { outline: 2px solid #f7c81580; outline-offset: 9px }
 #slime.with-pinch { cursor: grab }
 #slime.with-pinch:active { cursor: grabbing }
 
@@ -109,6 +111,9 @@ header p, section > p { margin: 0.65rem 0 0; font-size: 0.9rem; line-height: 1.5
 .lens dt { font-size: 0.8rem }
 .lens dd { margin: 0; font-size: 1.1rem; font-variant-numeric: tabular-nums; white-space: nowrap }
 .lens dd + dt { margin-top: 0.5rem }
+
+.keys { font-size: 0.85rem; color: var(--faint-ink) }
+.keys p { margin: 0.5rem 0 }
 
 /* On a wide screen, the dish has a column on each side. */
 @media (min-width: 62rem) {

@@ -1,11 +1,18 @@
 // A dish of slime mold to pinch, drag, cut and feed.
+import widgets/shortcuts
 import widgets/toasts
-import ./controls { Paces, Scenes, Tools }
+import ./bench
+import ./controls { Keys, Paces, Scenes, Tools, commands }
 import ./readings { Census, Lens }
 import ./stage { Stage }
 
 view Page() {
-  <main class="dark">
+  var listener = shortcuts.Listener()
+
+  <main
+    class="dark"
+    on.keydown={if @listener.press(event, commands) is some(tool) { bench.choose_tool(tool) }}
+  >
     <header>
       <h1>"The Pulsing Slime"</h1>
       <p>
@@ -22,6 +29,7 @@ view Page() {
     <div class="extras">
       <Lens/>
       <Scenes/>
+      <Keys/>
     </div>
     <toasts.ToastList/>
   </main>

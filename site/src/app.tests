@@ -197,3 +197,33 @@ test "once the last of the slime has been cut away, the page offers to start aga
   tab.click("Start again")
   expect reading(tab, "pieces") == "1 piece" and not tab.is_visible("Start again")
 }
+
+test "the keyboard can cut, and lets go of the blade when the focus leaves" {
+  set_time_limit(2m)
+  tab = open_paused()
+  whole = reading(tab, "veins")
+  tab.press("c")
+  tab.focus(canvas())
+  for _ in 0..5 { tab.press("up") }
+  expect reading(tab, "veins") == whole
+  tab.key_down("space")
+  for _ in 0..8 { tab.press("right") }
+  wounded = reading(tab, "veins")
+  expect wounded != whole and color(tab, point(50.0, -70.0)).r > 250
+
+  tab.press("tab")
+  tab.focus(canvas())
+  for _ in 0..8 { tab.press("right") }
+  expect reading(tab, "veins") == wounded
+}
+
+test "a key that's held down drops just one flake" {
+  set_time_limit(2m)
+  tab = open_paused()
+  tab.press("f")
+  for _ in 0..10 { tab.press_in(canvas(), "down") }
+  tab.key_down("enter")
+  tab.key_repeat("enter")
+  tab.key_up("enter")
+  expect reading(tab, "flakes") == "7 of 7 flakes found"
+}

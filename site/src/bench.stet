@@ -5,11 +5,11 @@ import ./geometry { Point }
 import ./lab { Lab }
 import ./scene { Scene }
 
-pub table Tool | label: Str | hint: Str {
-  pinch        | "Pinch"    | "Press a vein and its neighbors bulge. Drag to stretch it. Hold on, and the web rebuilds itself around your finger."
-  cut          | "Cut"      | "Click a vein to snip it, or swipe right across to split the slime. A wound heals after 20 seconds of slime time."
-  feed         | "Feed"     | "Click to drop an oat flake, and the slime will come for it. Click a flake to take it away."
-  look         | "Look"     | "Click a junction to move the lens there, and see what flows in and out of it."
+pub table Tool | label: Str | shortcut: Str {
+  pinch        | "Pinch"    | "p"
+  cut          | "Cut"      | "c"
+  feed         | "Feed"     | "f"
+  look         | "Look"     | "l"
 }
 
 pub table Pace | label: Str | speed: F64 {

@@ -1,7 +1,13 @@
 // The buttons beside the dish.
 import icons { Icon }
+import widgets/shortcuts
 import ./bench { Pace, Tool }
+import ./dish { healing_seconds }
 import ./scene { Scene }
+
+pub const commands = Tool.all.map(tool => {
+  shortcuts.Command { id: tool, label: tool.label, keys: tool.shortcut }
+})
 
 pub view Tools() {
   <section aria-label="Tools">
@@ -18,8 +24,23 @@ pub view Tools() {
         </button>
       }
     </div>
-    <p id="hint" aria-live="polite">{bench.tool.hint}</p>
+    <p id="hint" aria-live="polite"><Hint/></p>
   </section>
+}
+
+view Hint() {
+  match bench.tool {
+    :pinch => {
+      "Press a vein and its neighbors bulge. Drag to stretch it. "
+      "Hold on, and the web rebuilds itself around your finger."
+    }
+    :cut => {
+      "Click a vein to snip it, or swipe right across to split the slime. "
+      "A wound heals after {healing_seconds.to_fixed(0)} seconds of slime time."
+    }
+    :feed => "Click to drop an oat flake, and the slime will come for it. Click one to take it away."
+    :look => "Click a junction to move the lens there, and see what flows in and out of it."
+  }
 }
 
 pub view Paces() {
@@ -37,6 +58,9 @@ pub view Paces() {
         </button>
       }
     </div>
+    if bench.pace == :paused {
+      <p>"Nothing flows, swells or heals until time runs again."</p>
+    }
   </section>
 }
 
@@ -64,4 +88,12 @@ pub view Scenes() {
       }
     </p>
   </section>
+}
+
+pub view Keys() {
+  <details class="keys">
+    <summary>"Keyboard"</summary>
+    <p>"Tab to the dish, move with the arrows, and hold Space to press."</p>
+    <shortcuts.Sheet commands={commands}/>
+  </details>
 }

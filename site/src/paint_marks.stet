@@ -1,9 +1,19 @@
 // Paints the marks that the page adds to the dish, to show what someone is doing.
 import browser
 import math { tau }
+import ./figure { Strand }
 import ./geometry { Point }
+import ./lab { Lab }
 
-pub fn paint_fingertip(pen: CanvasRenderingContext2D, place: Point, radius: F64) {
+pub fn paint(pen: CanvasRenderingContext2D, lab: Lab, strands: [Strand]) {
+  paint_lens(pen, lab.figure.place(lab.watched))
+  if lab.dish.web.piece_count() > 1 { paint_tags(pen, lab.piece_places()) }
+  for pinch in lab.dish.pinches {
+    paint_fingertip(pen, strands[pinch.id].middle, pinch.radius() + 4.0)
+  }
+}
+
+fn paint_fingertip(pen: CanvasRenderingContext2D, place: Point, radius: F64) {
   glass = pen.create_radial_gradient(place.x, place.y, 0, place.x, place.y, radius)
   glass.add_color_stop(0, "#0b100b70")
   glass.add_color_stop(0.75, "#40483c50")
@@ -23,7 +33,7 @@ pub fn paint_ring(pen: CanvasRenderingContext2D, place: Point, radius: F64, colo
 
 // Numbers the pieces, so that even a scrap of one thread can be found. Each tag stands on a pin, so
 // as not to hide it.
-pub fn paint_tags(pen: CanvasRenderingContext2D, places: [Point]) {
+fn paint_tags(pen: CanvasRenderingContext2D, places: [Point]) {
   pen.font = "700 21px system-ui, sans-serif"
   pen.text_align = :center
   pen.text_baseline = :middle
@@ -38,7 +48,7 @@ pub fn paint_tags(pen: CanvasRenderingContext2D, places: [Point]) {
   }
 }
 
-pub fn paint_lens(pen: CanvasRenderingContext2D, place: Point) {
+fn paint_lens(pen: CanvasRenderingContext2D, place: Point) {
   paint_ring(pen, place, 19.0, "#8fd8ff")
   pen.begin_path()
   pen.move_to(place.x + 15.0, place.y + 15.0)

@@ -2,6 +2,7 @@
 import browser
 import ./bench
 import ./geometry { Point, dish_radius, point }
+import ./keyboard
 import ./lab { Lab }
 import ./paint_marks
 import ./paint_agar { film_cells }
@@ -14,13 +15,18 @@ pub view Stage() {
     <canvas
       id="slime"
       class="with-{bench.tool.name}"
-      role="img"
+      role="application"
+      tabindex="0"
+      aria-describedby="hint"
       aria-label="The dish"
       on.mount={await animate(element)}
       on.pointerdown={if event.button == 0 { bench.press(event.id, place_of(event)) }}
       on.pointermove={bench.slide(event.id, place_of(event))}
       on.pointerup={bench.lift(event.id)}
       on.pointercancel={bench.lift(event.id)}
+      on.keydown={keyboard.key_down(event)}
+      on.keyup={keyboard.key_up(event)}
+      on.blur={keyboard.put_away()}
       on.contextmenu={event.prevent_default()}
     ></canvas>
     if bench.lab.dish.web.piece_count() == 0 {
@@ -76,9 +82,6 @@ fn paint(pen: CanvasRenderingContext2D, film_pen: CanvasRenderingContext2D, lab:
   }
 
   paint_scene.paint_names(pen, bench.scene, lab)
-  paint_marks.paint_lens(pen, lab.figure.place(lab.watched))
-  if lab.dish.web.piece_count() > 1 { paint_marks.paint_tags(pen, lab.piece_places()) }
-  for pinch in lab.dish.pinches {
-    paint_marks.paint_fingertip(pen, strands[pinch.id].middle, pinch.radius() + 4.0)
-  }
+  paint_marks.paint(pen, lab, strands)
+  if keyboard.is_in_use { paint_marks.paint_ring(pen, keyboard.cursor, 9.0, "#ffffff") }
 }
