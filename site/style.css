@@ -65,7 +65,7 @@ header p, section > p { margin: 0.65rem 0 0; font-size: 0.9rem; line-height: 1.5
 .epitaph p { margin: 0 0 0.5rem; padding: 0.6rem 1rem; border-radius: 1rem; background: #10160fe6; font: 1.6rem var(--serif) }
 
 .controls, .extras { display: grid; gap: 1.4rem; align-content: start }
-#hint { min-height: 4.5em; color: var(--ink) }
+#hint { min-height: 3em; color: var(--ink) }
 
 .choices { display: grid; grid-auto-flow: column; grid-auto-columns: 1fr; gap: 0.35rem }
 

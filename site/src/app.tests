@@ -51,7 +51,10 @@ test "the counts follow each cut, even while time is paused" {
   }
 
   expect flooded_count(lab) >= 4
-  for place in lab.piece_places() { expect color(tab, place - point(0.0, 12.0)).b == 0xe4 }
+  for place in lab.piece_places() {
+    lean = if place.length() > 400.0 { -place.normalize_or_zero() } else { point(0.0, -1.0) }
+    expect color(tab, place + lean * 12.0).b == 0xe4
+  }
 }
 
 test "a snipped vein is no longer drawn" {

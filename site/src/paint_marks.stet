@@ -2,12 +2,12 @@
 import browser
 import math { tau }
 import ./figure { Strand }
-import ./geometry { Point }
+import ./geometry { Point, polar }
 import ./lab { Lab }
 
-pub fn paint(pen: CanvasRenderingContext2D, lab: Lab, strands: [Strand]) {
+pub fn paint(pen: CanvasRenderingContext2D, lab: Lab, strands: [Strand], text_size: F64) {
   paint_lens(pen, lab.figure.place(lab.watched))
-  if lab.dish.web.piece_count() > 1 { paint_tags(pen, lab.piece_places()) }
+  if lab.dish.web.piece_count() > 1 { paint_tags(pen, lab.piece_places(), text_size) }
   for pinch in lab.dish.pinches {
     paint_fingertip(pen, strands[pinch.id].middle, pinch.radius() + 4.0)
   }
@@ -33,18 +33,21 @@ pub fn paint_ring(pen: CanvasRenderingContext2D, place: Point, radius: F64, colo
 
 // Numbers the pieces, so that even a scrap of one thread can be found. Each tag stands on a pin, so
 // as not to hide it.
-fn paint_tags(pen: CanvasRenderingContext2D, places: [Point]) {
-  pen.font = "700 21px system-ui, sans-serif"
+fn paint_tags(pen: CanvasRenderingContext2D, places: [Point], text_size: F64) {
+  pen.font = "700 {1.2 * text_size}px system-ui, sans-serif"
   pen.text_align = :center
   pen.text_baseline = :middle
   for index, place in places {
+    // Near the rim, a tag leans inward to stay on the canvas.
+    lean = if place.length() > 400.0 { (-place.y).atan2(-place.x) } else { -tau / 4.0 }
+    head = place + polar(1.8 * text_size, lean)
     pen.begin_path()
     pen.move_to(place.x, place.y)
-    pen.arc(place.x, place.y - 30.0, 16, 0.4 * tau, 0.1 * tau)
+    pen.arc(head.x, head.y, text_size, lean - 0.35 * tau, lean + 0.35 * tau)
     pen.fill_style = "#f4f1e4"
     pen.fill()
     pen.fill_style = "#171a12"
-    pen.fill_text("{index + 1}", place.x, place.y - 29.0)
+    pen.fill_text("{index + 1}", head.x, head.y + 1.0)
   }
 }
 

@@ -43,8 +43,8 @@ fn stroke(pen: CanvasRenderingContext2D, width: F64, color: Str) {
   pen.stroke()
 }
 
-pub fn paint_names(pen: CanvasRenderingContext2D, scene: Scene, lab: Lab) {
-  pen.font = "600 17px system-ui, sans-serif"
+pub fn paint_names(pen: CanvasRenderingContext2D, scene: Scene, lab: Lab, text_size: F64) {
+  pen.font = "600 {text_size}px system-ui, sans-serif"
   pen.text_align = :center
   pen.text_baseline = :middle
   pen.line_join = :round
@@ -54,7 +54,7 @@ pub fn paint_names(pen: CanvasRenderingContext2D, scene: Scene, lab: Lab) {
   for site in scene.layout().sites {
     if site.name.is_empty() { continue }
     place = lab.figure.place(lab.dish.agar.nearest_junction(site.place))
-    pen.stroke_text(site.name, place.x, place.y + 35.0)
-    pen.fill_text(site.name, place.x, place.y + 35.0)
+    pen.stroke_text(site.name, place.x, place.y + 18.0 + text_size)
+    pen.fill_text(site.name, place.x, place.y + 18.0 + text_size)
   }
 }

@@ -6,8 +6,8 @@ import ./figure { Figure, Strand, quirk }
 import ./geometry { Point, point }
 
 // A vein that's narrower than this is drawn as a plain line.
-const thread_width = 1.5
-const thread_shades = 6
+const thread_width = 2.2
+const thread_shades = 9
 
 // A wider vein gets each of these coats in turn, which makes it look round and wet.
 data Coat { color: Text, scale: F64, lift: F64 }
@@ -49,7 +49,7 @@ fn paint_threads(pen: CanvasRenderingContext2D, strands: [Strand]) {
     }
 
     pen.line_width = max(width, 1.0)
-    pen.stroke_style = "rgb(238 190 24 / {0.16 + 0.5 * width})"
+    pen.stroke_style = "rgb(232 176 14 / {0.18 + 0.5 * width})"
     pen.stroke()
   }
 }
@@ -106,7 +106,7 @@ fn paint_grains(pen: CanvasRenderingContext2D, figure: Figure, strands: [Strand]
       place = strand.at(part) + side * (0.27 * strand.width * quirk(id + 31 * grain))
 
       // A grain dwindles toward each end, so that it isn't seen to jump back to the other.
-      radius = (0.75 + 0.06 * strand.width) * min(6.0 * part * (1.0 - part), 1.0)
+      radius = (1.05 + 0.05 * strand.width) * min(6.0 * part * (1.0 - part), 1.0)
       pen.begin_path()
       pen.arc(place.x, place.y, radius, 0, tau)
       pen.fill()

@@ -38,8 +38,10 @@ pub view Lens() {
         }
         for spoke in @spokes {
           <g class="arrow" transform="rotate({spoke.degrees})">
-            if spoke.current == :inward { <path class="inward" d="M38 -6.5L26 0L38 6.5Z"/> }
-            if spoke.current == :outward { <path class="outward" d="M28 -6.5L40 0L28 6.5Z"/> }
+            if spoke.current == :inward { <path class="inward" d="M21 0l11 -7v4.5h11v5h-11v4.5z"/> }
+            if spoke.current == :outward {
+              <path class="outward" d="M44 0l-11 -7v4.5h-11v5h11v4.5z"/>
+            }
           </g>
         }
       </svg>

@@ -48,7 +48,7 @@ fn animate(canvas: HTMLCanvasElement) {
   var last_frame = await Window.next_frame()
   loop {
     fit(canvas, pen)
-    paint(pen, film_pen, bench.lab)
+    paint(pen, film_pen, bench.lab, readable_text_size(canvas))
     now = await Window.next_frame()
 
     // A hidden tab gets no frames, so a long gap counts as a short one.
@@ -69,7 +69,17 @@ fn fit(canvas: HTMLCanvasElement, pen: CanvasRenderingContext2D) {
   pen.set_transform(half / dish_radius, 0, 0, half / dish_radius, half, half)
 }
 
-fn paint(pen: CanvasRenderingContext2D, film_pen: CanvasRenderingContext2D, lab: Lab) {
+// Text shrinks with the dish, but not below nine pixels.
+fn readable_text_size(canvas: HTMLCanvasElement) -> F64 {
+  max(17.0, 9.0 * 2.0 * dish_radius / F64(max(canvas.client_width, 1)))
+}
+
+fn paint(
+  pen: CanvasRenderingContext2D,
+  film_pen: CanvasRenderingContext2D,
+  lab: Lab,
+  text_size: F64,
+) {
   strands = lab.figure.strands(lab.dish)
   paint_agar.paint_film(film_pen, lab.dish, strands)
   pen.clear_rect(-dish_radius, -dish_radius, 2.0 * dish_radius, 2.0 * dish_radius)
@@ -81,7 +91,7 @@ fn paint(pen: CanvasRenderingContext2D, film_pen: CanvasRenderingContext2D, lab:
     paint_agar.paint_flake(pen, lab.figure.place(flake.junction), flake.junction)
   }
 
-  paint_scene.paint_names(pen, bench.scene, lab)
-  paint_marks.paint(pen, lab, strands)
+  paint_scene.paint_names(pen, bench.scene, lab, text_size)
+  paint_marks.paint(pen, lab, strands, text_size)
   if keyboard.is_in_use { paint_marks.paint_ring(pen, keyboard.cursor, 9.0, "#ffffff") }
 }
