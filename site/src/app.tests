@@ -230,3 +230,8 @@ test "a key that's held down drops just one flake" {
   tab.key_up("enter")
   expect reading(tab, "flakes") == "7 of 7 flakes found"
 }
+
+test "the page survives someone who presses things at random" {
+  set_time_limit(5m)
+  open_paused().run_random_steps(15)
+}

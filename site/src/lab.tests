@@ -86,3 +86,34 @@ test "a junction that's cut out leaves stumps only on the web around it" {
   expect lab.dish.web.veins.count(vein => vein.state == :cut) == 4
   expect lab.wounds.stumps(lab.dish, lab.figure.strands(lab.dish)).size == 4
 }
+
+type Move = pinch | cut | feed | look | slide | lift | wait
+
+test "no mix of gestures by two fingers upsets the fluid or the springs" (
+  moves: [(Move, Bool, i8, i8); 16],
+) {
+  set_time_limit(2m)
+  var lab = Lab(two_flakes())
+  for (move, is_second, x, y) in moves {
+    finger = if is_second { 2 } else { 1 }
+    place = point(2.6 * F64(x), 1.4 * F64(y))
+    match move {
+      :pinch => lab.pinch(finger, place)
+      :cut => lab.start_cut(finger, place)
+      :feed => lab.toggle_flake(place) catch :too_close {}
+      :look => lab.start_look(finger, place)
+      :slide => lab.slide(finger, place)
+      :lift => lab.lift(finger)
+      :wait => lab.advance(0.1, 60.0)
+    }
+
+    pieces = lab.dish.web.piece_count()
+    lab.advance(0.1, 4.0)
+    expect lab.dish.web.piece_count() <= pieces
+    expect lab.dish.fills.all(fill => -0.5 < fill < 4.0)
+    expect lab.figure.strands(lab.dish).all(strand => strand.middle.length() < 500.0)
+  }
+
+  lab.lift_all()
+  expect lab.dish.pinches.is_empty()
+}
