@@ -183,6 +183,16 @@ test "a new dish replaces the old one, even under a finger that's still cutting"
   expect color(tab, point(380.0, 250.0)).b == 0x30
 }
 
+test "a flake can't be dropped in the sea" {
+  set_time_limit(2m)
+  tab = open_paused()
+  tab.click("Tokyo")
+  tab.click("Feed")
+  click_at(tab, point(380.0, 250.0))
+  expect tab.is_visible("The slime can't get there.")
+    and tab.has_text(css("#flakes"), "of 17 flakes")
+}
+
 test "once the last of the slime has been cut away, the page offers to start again" {
   set_time_limit(3m)
   tab = open_paused()

@@ -56,6 +56,7 @@ fn feed(place: Point) {
     toasts.show(match no_room {
       :too_many => "The dish holds {most_flakes} flakes. Take one away first."
       :too_close => "That's too close to another flake."
+      :out_of_reach => "The slime can't get there."
     })
   }
 }

@@ -23,7 +23,7 @@ pub const most_flakes = 24
 // Flakes lie at least this far apart.
 const flake_room = 48.0
 
-pub type NoRoom = too_many | too_close
+pub type NoRoom = too_many | too_close | out_of_reach
 
 // A vein's fill is the fluid in it, as a part of what it holds at rest. Each junction has a vigor,
 // and each cut vein has a time when it heals.
@@ -81,6 +81,8 @@ pub fn Dish.add_flake(edit self, place: Point) {
   junction = @agar.nearest_junction(place)
   if @flakes.size >= most_flakes { fail NoRoom.too_many }
   if @has_flake_near(junction) { fail NoRoom.too_close }
+  has_a_way = @agar.reached_from(junction, _ => true).any(other => @is_alive_at(other))
+  if not has_a_way { fail NoRoom.out_of_reach }
   @flakes.push(Flake { junction, lag: pulse.lag_at(place, @seconds()) })
 }
 
