@@ -112,7 +112,7 @@ header p, section > p { margin: 0.65rem 0 0; font-size: 0.9rem; line-height: 1.5
 .lens dd { margin: 0; font-size: 1.1rem; font-variant-numeric: tabular-nums; white-space: nowrap }
 .lens dd + dt { margin-top: 0.5rem }
 
-.keys { font-size: 0.85rem; color: var(--faint-ink) }
+.keys { border: none; font-size: 0.85rem; color: var(--faint-ink) }
 .keys p { margin: 0.5rem 0 }
 
 /* On a wide screen, the dish has a column on each side. */
@@ -121,12 +121,12 @@ header p, section > p { margin: 0.65rem 0 0; font-size: 0.9rem; line-height: 1.5
     grid-template:
       "header   dish census" 3rem
       "header   dish extras" auto
-      "controls dish extras" 1fr
+      "controls dish extras" minmax(0, 1fr)
       / 14.5rem minmax(0, calc(100dvh - 2rem)) 14.5rem;
     justify-content: space-evenly;
     gap: 1.5rem 1rem;
     max-width: none;
-    min-height: 100dvh;
+    height: 100dvh;
     padding: 1.75rem 1.5rem;
   }
 
