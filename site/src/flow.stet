@@ -48,9 +48,9 @@ pub fn balance(veins: [Vein], proposed: [Flow], junction_count: Size) -> List<Fl
     List.filled_by(veins.size, id => if veins[id].is_living() { proposed[id] } else { Flow {} })
   var left_over = surpluses(veins, flows, junction_count)
   for id, vein in veins {
-    invariant only_living_carry(veins, flows)
-    invariant if is_sound { flows == proposed }
     invariant every j in 0..junction_count { left_over[j] == surplus(veins, flows, j, veins.size) }
+
+    // A junction that still has something left over hasn't met a living vein yet.
     invariant every j in 0..junction_count {
       left_over[j] == 0 or surplus(veins, flows, j, id) == 0
     }
@@ -58,7 +58,6 @@ pub fn balance(veins: [Vein], proposed: [Flow], junction_count: Size) -> List<Fl
     if not vein.is_living() { continue }
     at_from = flows[id].at_from + replace(edit left_over[vein.from], 0)
     at_to = flows[id].at_to - replace(edit left_over[vein.to], 0)
-    proof changing_one_flow(veins, flows, id, Flow { at_from, at_to }, id)
     proof changing_one_flow(veins, flows, id, Flow { at_from, at_to }, veins.size)
     flows[id] = Flow { at_from, at_to }
   }
@@ -73,8 +72,6 @@ fn surpluses(veins: [Vein], flows: [Flow], junction_count: Size) -> List<Int> {
 
   var totals = List.filled(junction_count, 0)
   for id, vein in veins {
-    invariant every j in 0..junction_count { totals[j] == surplus(veins, flows, j, id) }
-
     totals[vein.from] -= flows[id].at_from
     totals[vein.to] += flows[id].at_to
   }
@@ -102,8 +99,6 @@ pub fn tally(veins: [Vein], flows: [Flow], junction: Size) -> Tally {
 
   var sums = Tally {}
   for id, vein in veins {
-    invariant sums.entering - sums.leaving == surplus(veins, flows, junction, id)
-
     amount = flows[id].toward(vein, junction)
     if amount > 0 { sums.entering += amount } else { sums.leaving -= amount }
   }

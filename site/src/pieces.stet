@@ -61,6 +61,7 @@ pub fn find(veins: [Vein], junction_count: Size) -> Pieces {
     if is_alive[junction] and head_of[junction] == junction { heads.push(junction) }
   }
 
+  // So a head has its own label, and two heads can't be joined.
   proof joined_junctions_are_alike(veins, head_of)
   prove every vein in veins {
     if vein.state == :living { heads.has(head_of[vein.from]) }
@@ -85,13 +86,12 @@ fn spread_lowest(veins: [Vein], junction_count: Size) -> List<Size> {
   claim every j in 0..junction_count { result[j] <= j and are_joined(veins, result[j], j) }
 
   var labels = List.filled_by(junction_count, junction => Size(junction))
-  prove every j in 0..junction_count { leads(veins, j, j, Steps { count: 0 }.count) }
   loop {
+    // A label only travels along living veins, so it always names a junction in the same piece.
     invariant every j in 0..junction_count { labels[j] <= j and are_joined(veins, labels[j], j) }
 
     var has_changed = false
     for id, vein in veins {
-      invariant every j in 0..junction_count { labels[j] <= j and are_joined(veins, labels[j], j) }
       invariant has_changed or is_settled(veins[..id], labels)
 
       if not vein.is_living() or labels[vein.from] == labels[vein.to] { continue }
@@ -112,9 +112,7 @@ fn living_junctions(veins: [Vein], junction_count: Size) -> List<Bool> {
   claim every j in 0..junction_count { result[j] == has_living_vein(veins, j) }
 
   var is_alive = List.filled(junction_count, false)
-  for id, vein in veins {
-    invariant every j in 0..junction_count { is_alive[j] == has_living_vein(veins[..id], j) }
-
+  for vein in veins {
     if not vein.is_living() { continue }
     is_alive[vein.from] = true
     is_alive[vein.to] = true
