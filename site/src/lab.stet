@@ -51,14 +51,9 @@ fn Finger.pull(self) -> Pull? {
   Pull { id, offset: kept_within(in_dish(@place), grabbed_at, longest_stretch) - grabbed_at }
 }
 
-// The vein that a press at this place would take hold of.
-pub fn Lab.vein_to_pinch(self, place: Point) -> Size? {
-  @figure.nearest_vein(@dish, place, pinch_reach)
-}
-
 pub fn Lab.pinch(edit self, finger: Int, place: Point) {
   @lift(finger)
-  id = @vein_to_pinch(place) else return
+  id = @figure.nearest_vein(@dish, place, pinch_reach) else return
   @dish.press(finger, id)
   @fingers.push(Finger { id: finger, place, grip: :vein(id, place) })
 }
@@ -88,11 +83,8 @@ pub fn Lab.toggle_flake(edit self, place: Point) {
 // The junction of the flake that's at this place.
 fn Lab.flake_at(self, place: Point) -> Size? {
   nearest = try @dish.flakes.min_by(flake => distance(@figure.place(flake.junction), place))
-  if distance(@figure.place(nearest.junction), place) < flake_reach {
-    nearest.junction
-  } else {
-    none
-  }
+  if distance(@figure.place(nearest.junction), place) >= flake_reach { return none }
+  nearest.junction
 }
 
 pub fn Lab.slide(edit self, finger: Int, place: Point) {
