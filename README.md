@@ -34,8 +34,8 @@ A proof says nothing about a call that panics.
   tested.
 - **Veins grow or shrink by their recent flow.** Each time the web carries fluid, a vein's recent
   flow moves toward what passed through its middle. The vein then thickens if that's more than its
-  width needs and thins if it's less, between a least and a greatest width. A vein with no recent
-  flow thins whatever that need is set to. How fast all this happens is only tested.
+  width needs and thins if it's less, between a least and a greatest width. One that carries nothing,
+  and has no recent flow, always thins toward that least width. How fast is only tested.
 - **The count of pieces is the number of groups that living veins join together.** That the page
   shows this number, tags each piece and draws just the living veins is only tested.
 
