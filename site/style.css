@@ -59,7 +59,7 @@ header p, section > p { margin: 0.65rem 0 0; font-size: 0.9rem; line-height: 1.5
 #slime:focus { outline: none }
 .dish:has(#slime:focus-visible) { outline: 2px solid #f7c81580; outline-offset: 9px }
 #slime.with-pinch { cursor: grab }
-#slime.with-pinch:active { cursor: grabbing }
+#slime.with-pinch.held { cursor: grabbing }
 
 .epitaph { position: absolute; inset: 0; display: grid; place-content: center; justify-items: center }
 .epitaph p { margin: 0 0 0.5rem; padding: 0.6rem 1rem; border-radius: 1rem; background: #10160fe6; font: 1.6rem var(--serif) }

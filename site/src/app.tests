@@ -112,6 +112,32 @@ test "a dragged web leaves its place, and springs back when it's let go outside 
   expect shows_oat(tab, oat)
 }
 
+test "every finger lets go at once, each time that the window loses the focus" {
+  set_time_limit(2m)
+  tab = open_paused()
+  whole = reading(tab, "veins")
+  tab.click("Cut")
+  for loses_focus in [true, true, false] {
+    for finger in 1..=2 {
+      tab.finger_down(canvas(), 250.0 * F64(finger), 30.0, finger: finger)
+    }
+
+    expect tab.count(css("#slime.held")) == 1
+    if loses_focus {
+      tab.hide()
+      expect tab.count(css("#slime.held")) == 0
+      tab.show()
+    }
+
+    for finger in 1..=2 {
+      tab.finger_move(canvas(), 250.0 * F64(finger), 300.0, finger: finger)
+      tab.finger_up(finger: finger)
+    }
+
+    expect (reading(tab, "veins") == whole) == loses_focus
+  }
+}
+
 test "a flake can be dropped, is found, and can be taken away" {
   set_time_limit(3m)
   (tab, lab) = (open_paused(), twin())

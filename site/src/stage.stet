@@ -15,6 +15,7 @@ pub view Stage() {
     <canvas
       id="slime"
       class="with-{bench.tool.name}"
+      class.held={not bench.lab.fingers.is_empty()}
       role="application"
       tabindex="0"
       aria-describedby="hint"
