@@ -2,14 +2,12 @@ import test_tabs { css, open_tab, wait }
 import ./geometry { point }
 import ./helpers {
   canvas, click_at, color, move_to, open_paused, pixel, reading, shows_oat, shows_slime, swipe,
+  twin,
 }
 import ./lab { Lab }
 import ./scene { Scene }
 
 with test_tabs
-
-// The same dish as the page opens with.
-fn twin() -> Lab { Lab(Scene.wild.grow(1)) }
 
 // The widest vein that's clear of the flakes.
 fn trunk(lab: Lab) -> Size {

@@ -1,6 +1,11 @@
 // Steps for page tests, which give places in the dish's own units.
 import test_tabs { BrowserTab, TestColor, css, open_blank_tab, wait }
 import ./geometry { Point, dish_radius }
+import ./lab { Lab }
+import ./scene { Scene }
+
+// The same dish as the page opens with.
+pub fn twin() -> Lab { Lab(Scene.wild.grow(1)) }
 
 // Someone who asks for less motion gets a paused dish, so a test knows just what's in it.
 pub fn open_paused() -> BrowserTab {
@@ -8,6 +13,13 @@ pub fn open_paused() -> BrowserTab {
   tab.set_reduced_motion(true)
   tab.visit("/")
   tab.set_frame_rate(10)
+  tab
+}
+
+// The same on a screen so fine that even a thread or a grain covers whole pixels.
+pub fn open_sharp() -> BrowserTab {
+  tab = open_paused()
+  tab.resize(1280, 800, pixel_ratio: 2.5)
   tab
 }
 
@@ -35,12 +47,25 @@ pub fn click_at(tab: BrowserTab, place: Point) {
   tab.pointer_up()
 }
 
-// What the next frame shows at a place.
-pub fn color(tab: BrowserTab, place: Point) -> TestColor {
-  wait(110ms)
-  at = pixel(tab, place)
-  tab.color_at(canvas(), at.x, at.y)
+// Reads the canvas at many places, with no time passing in between.
+pub type Picture { tab: BrowserTab, scale: F64 }
+
+pub fn Picture.new(tab: BrowserTab) -> Picture {
+  Picture { tab, scale: tab.bounding_box(canvas()).width / (2.0 * dish_radius) }
 }
+
+pub fn Picture.at(self, place: Point) -> TestColor {
+  spot = (place + dish_radius) * @scale
+  @tab.color_at(canvas(), spot.x, spot.y)
+}
+
+pub fn next_picture(tab: BrowserTab) -> Picture {
+  wait(110ms)
+  Picture(tab)
+}
+
+// What the next frame shows at a place.
+pub fn color(tab: BrowserTab, place: Point) -> TestColor { next_picture(tab).at(place) }
 
 pub fn shows_slime(tab: BrowserTab, place: Point) -> Bool {
   seen = color(tab, place)

@@ -1,0 +1,55 @@
+import test_tabs
+import ./geometry { distance }
+import ./helpers { Picture, next_picture, open_sharp, twin }
+import ./lab { Lab }
+
+with test_tabs
+
+// The tracks whose middles no flake or lens is painted over.
+fn in_plain_view(lab: Lab) -> List<Size> {
+  covered =
+    (lab.dish.flakes.map(flake => flake.junction) + [lab.watched]).map(j => lab.figure.place(j))
+  List.filled_by(lab.dish.web.veins.size, id => Size(id)).filter(id => {
+    covered.all(place => distance(place, lab.figure.strand(lab.dish, id).middle) > 45.0)
+  })
+}
+
+test "every living vein is painted, however faint, and no empty track is" {
+  set_time_limit(3m)
+  (picture, lab) = (next_picture(open_sharp()), twin())
+  (ids, strands) = (in_plain_view(lab), lab.figure.strands(lab.dish))
+  expect ids.any(id => 0.0 < strands[id].width < 0.4) and ids.any(id => strands[id].width == 0.0)
+  for id in ids {
+    seen = picture.at(strands[id].middle)
+    if lab.dish.web.veins[id].is_living() {
+      expect seen.a >= 60 and seen.r > 170 and seen.g > 110
+    } else {
+      expect seen.a == 0
+    }
+  }
+}
+
+// Adds up the paint along a line across the strand's middle.
+fn painted_width(picture: Picture, strand: Strand) -> F64 {
+  step = 0.5
+  side = (strand.end - strand.start).perpendicular().normalize_or_zero()
+  reach = ((strand.width / 2.0 + 2.0) / step).to_int_clamped(0, 100)
+  var width = 0.0
+  for i in -reach..=reach {
+    width += step * F64(picture.at(strand.middle + side * (step * F64(i))).a) / 255.0
+  }
+
+  width
+}
+
+test "a vein of each size is painted as wide as it is" {
+  set_time_limit(3m)
+  (picture, lab) = (next_picture(open_sharp()), twin())
+  strands = in_plain_view(lab).map(id => lab.figure.strand(lab.dish, id))
+  for size in 2..=12 {
+    // The longest has its middle furthest from other veins.
+    alike = strands.filter(strand => strand.width.round() == F64(size))
+    longest = alike.max_by(strand => distance(strand.start, strand.end)) else panic("none so wide")
+    expect (painted_width(picture, longest) - longest.width).abs() < 0.5
+  }
+}
