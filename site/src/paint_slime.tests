@@ -1,4 +1,4 @@
-import test_tabs
+import test_tabs { wait }
 import ./geometry { distance }
 import ./helpers { Picture, next_picture, open_sharp, twin }
 import ./lab { Lab }
@@ -51,5 +51,42 @@ test "a vein of each size is painted as wide as it is" {
     alike = strands.filter(strand => strand.width.round() == F64(size))
     longest = alike.max_by(strand => distance(strand.start, strand.end)) else panic("none so wide")
     expect (painted_width(picture, longest) - longest.width).abs() < 0.5
+  }
+}
+
+// How far along a strand its pale grain is, from 0 to 1.
+fn find_grain(picture: Picture, strand: Strand) -> F64 {
+  side = (strand.end - strand.start).perpendicular().normalize_or_zero()
+  parts = List.filled_by(36, i => 0.15 + 0.02 * F64(i)).filter(part => {
+    [-1.0, 0.0, 1.0].any(across => picture.at(strand.at(part) + side * across).b > 150)
+  })
+
+  expect not parts.is_empty()
+  parts[parts.size / 2]
+}
+
+test "the painted grains move the way that the fluid goes" {
+  set_time_limit(3m)
+  (tab, lab) = (open_sharp(), twin())
+  (strands, flows) = (lab.figure.strands(lab.dish), lab.dish.web.flows)
+
+  // Each of these has just one grain, near its middle.
+  easy = in_plain_view(lab).filter(id => {
+    3.0 < strands[id].width < 4.5 and 0.4 < lab.figure.streams[id].floor_mod(1.0) < 0.6
+  })
+
+  by_flow = easy.sorted_by(id => flows[id].at_to)
+  ids = by_flow[..2] + by_flow[by_flow.size - 2..]
+  expect ids.map(id => flows[id].at_to > 0) == [false, false, true, true]
+
+  picture = next_picture(tab)
+  before = ids.map(id => find_grain(picture, strands[id]))
+  tab.set_frame_rate(50)
+  wait(110ms)
+  tab.click("Live")
+  wait(40ms)
+  for index, id in ids {
+    moved = find_grain(picture, strands[id]) - before[index]
+    expect if flows[id].at_to > 0 { moved > 0.0 } else { moved < 0.0 }
   }
 }
