@@ -26,7 +26,7 @@ const flake_room = 48.0
 pub type NoRoom = too_many | too_close | out_of_reach
 
 // A vein's fill is the fluid in it, as a part of what it holds at rest. Each junction has a vigor,
-// and each cut vein has a time when it heals.
+// and each cut vein has a time when it heals. The tubes are those that drove the last tick's flow.
 pub type Dish {
   pub readonly agar: Agar,
   pub readonly web: Web,
@@ -34,6 +34,7 @@ pub type Dish {
   pub readonly flakes: List<Flake> = [],
   pub readonly pinches: List<Pinch> = [],
   pub readonly ticks: Int = 0,
+  tubes: List<Tube>,
   vigors: List<F64>,
   heal_times: List<F64>,
   rng: Rng,
@@ -52,6 +53,7 @@ pub fn Dish.new(take agar: Agar, take rng: Rng, is_covered: fn(Point) -> Bool) -
   Dish {
     web: Web(veins, agar.places.size),
     fills: List.filled(veins.size, 1.0),
+    tubes: List.filled(veins.size, Tube { pressure: 0.0, conductance: 1.0, give: 1.0 }),
     vigors: agar.places.map(place => if is_covered(place) { 0.75 } else { 0.0 }),
     heal_times: List.filled(veins.size, 0.0),
     agar,
@@ -101,6 +103,7 @@ pub fn Dish.release(edit self, finger: Int) { @pinches.retain(held => held.finge
 pub fn Dish.cut(edit self, ids: [Size]) {
   claim every id in ids { @web.veins[id].state == :cut and @web.flows[id] == Flow {} }
 
+  hits_slime = ids.any(id => @web.veins[id].is_living())
   var states = @web.states()
   for id in ids {
     states[id] = :cut
@@ -108,6 +111,9 @@ pub fn Dish.cut(edit self, ids: [Size]) {
   }
 
   @web.rewire(states)
+
+  // The next tick may be long in coming, since time can be paused.
+  if hits_slime { @web.reroute(@solved_flows()) }
 }
 
 pub fn Dish.tick(edit self) {
@@ -148,11 +154,15 @@ fn Dish.creep(edit self) {
 }
 
 fn Dish.circulate(edit self) {
-  tubes = List.filled_by(@fills.size, id => @tube(id))
-  @web.carry(hydraulics.flows(@web.veins, tubes, @web.junction_count))
+  @tubes = List.filled_by(@fills.size, id => @tube(id))
+  @web.carry(@solved_flows())
   for id, ends in @web.flows {
-    @fills[id] += F64(ends.at_from - ends.at_to) / tubes[id].give - seepage * tubes[id].pressure
+    @fills[id] += F64(ends.at_from - ends.at_to) / @tubes[id].give - seepage * @tubes[id].pressure
   }
+}
+
+fn Dish.solved_flows(self) -> List<Flow> {
+  hydraulics.flows(@web.veins, @tubes, @web.junction_count)
 }
 
 fn Dish.tube(self, id: Size) -> Tube {

@@ -56,6 +56,22 @@ test "balancing only has to mend the solver's rounding" {
   }
 }
 
+// Each flow is rounded by up to half a picoliter, so a junction can be out by half as many as it
+// has veins.
+pub fn expect_only_rounding_mended(dish: Dish) {
+  for id, solved in dish.solved_flows() {
+    (vein, flow) = (dish.web.veins[id], dish.web.flows[id])
+    expect (flow.at_from - solved.at_from).abs() <= dish.agar.exits[vein.from].size / 2
+    expect (flow.at_to - solved.at_to).abs() <= dish.agar.exits[vein.to].size / 2
+  }
+}
+
+test "a dish can be cut before its first tick, and stays still" {
+  var dish = grid(_ => true)
+  dish.cut([0])
+  expect dish.web.flows.all(flow => flow == Flow {})
+}
+
 test "the slime creeps across bare agar to a flake, and builds a trunk to it" {
   var dish = grid(place => place.x < -240.0)
   dish.add_flake(point(-270.0, 0.0))

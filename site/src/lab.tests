@@ -1,5 +1,6 @@
-import ./dish { two_flakes, vein_at }
+import ./dish { expect_only_rounding_mended, two_flakes, vein_at }
 import ./geometry { distance, point }
+import ./scene { Scene }
 
 fn Lab.run(edit self, seconds: Int) {
   for _ in 0..seconds * 10 { @advance(0.1, 1.0) }
@@ -56,6 +57,41 @@ test "one quick swipe cuts all that it crosses, and each half gets a label" {
   expect lab.piece_places().map(place => place.x > 15.0).sorted() == [false, true]
 }
 
+test "a cut while time is paused doesn't send a trunk's flow down a thread" {
+  var lab = Lab(Scene.wild.grow(1))
+  lab.swipe(point(-90.0, -490.0), point(-90.0, 490.0))
+  for id, flow in lab.dish.web.flows {
+    if lab.dish.girth(id) < 0.6 { expect max(flow.at_from.abs(), flow.at_to.abs()) < 20_000 }
+  }
+
+  expect lab.dish.web.flows.any(flow => flow.at_to.abs() > 1_000_000)
+}
+
+test "a cut in one piece changes the flow there, and not in another" {
+  var lab = halved()
+  lab.run(1)
+  before = copy lab.dish.web.flows
+  lab.dish.cut([vein_at(lab.dish, -105.0, 0.0)])
+  beside = vein_at(lab.dish, -105.0, 30.0)
+  expect lab.dish.web.flows[beside].at_to.abs() > before[beside].at_to.abs()
+  for id, track in lab.dish.agar.tracks {
+    if track.middle.x > 15.0 { expect lab.dish.web.flows[id] == before[id] }
+  }
+}
+
+test "in each dish, only rounding is mended all through a held pinch, cuts and their healing" {
+  set_time_limit(2m)
+  var lab = Lab(each(Scene.wild, Scene.maze, Scene.tokyo).grow(1))
+  lab.pinch(1, lab.figure.place(lab.dish.flakes[0].junction))
+  expect lab.dish.pinches.size == 1
+  for tick in 0..600 {
+    if tick == 100 { lab.swipe(point(-90.0, -490.0), point(-90.0, 490.0)) }
+    if tick == 150 { lab.swipe(point(-490.0, 90.0), point(490.0, 90.0)) }
+    expect_only_rounding_mended(lab.dish)
+    lab.dish.tick()
+  }
+}
+
 test "a click cuts one vein, which doesn't part the web" {
   var lab = Lab(two_flakes())
   lab.start_cut(1, point(15.0, 3.0))
@@ -107,8 +143,10 @@ test "no mix of gestures by two fingers upsets the fluid or the springs" (
       :wait => lab.advance(0.1, 60.0)
     }
 
+    expect_only_rounding_mended(lab.dish)
     pieces = lab.dish.web.piece_count()
     lab.advance(0.1, 4.0)
+    expect_only_rounding_mended(lab.dish)
     expect lab.dish.web.piece_count() <= pieces
     expect lab.dish.fills.all(fill => -0.5 < fill < 4.0)
     expect lab.figure.strands(lab.dish).all(strand => strand.middle.length() < 500.0)

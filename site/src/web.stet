@@ -36,6 +36,15 @@ fn traffic(through: Flow) -> Traffic {
   min(((through.at_from + through.at_to) / 2).abs(), most_traffic)
 }
 
+// Changes where the fluid goes, with no time passing.
+pub fn Web.reroute(edit self, proposed: [Flow]) {
+  require proposed.size == @veins.size
+  claim @veins == old @veins and @walls == old @walls and @pieces == old @pieces
+  claim @flows == flow.balance(@veins, proposed, @junction_count)
+
+  @flows = flow.balance(@veins, proposed, @junction_count)
+}
+
 // Lets one tick's fluid through, and has each wall adapt to what its own vein really carried.
 pub fn Web.carry(edit self, proposed: [Flow]) {
   require proposed.size == @veins.size
@@ -43,11 +52,12 @@ pub fn Web.carry(edit self, proposed: [Flow]) {
   claim @flows == flow.balance(@veins, proposed, @junction_count)
   claim every id in 0..@veins.size { @walls[id] == (old @walls)[id].adapted(traffic(@flows[id])) }
 
-  @flows = flow.balance(@veins, proposed, @junction_count)
+  @reroute(proposed)
   @walls = List.filled_by(@veins.size, id => @walls[id].adapted(traffic(@flows[id])))
 }
 
 // Gives each vein a new state. One whose state changes starts again as the thinnest of threads.
+// The old flows are only patched to keep the rules, so propose new ones if a living vein has gone.
 pub fn Web.rewire(edit self, states: [State]) {
   require states.size == @veins.size
   claim @veins.size == states.size
