@@ -31,6 +31,23 @@ pub spec fn only_living_carry(veins: [Vein], flows: [Flow]) -> Bool {
     and every id in 0..veins.size { veins[id].state == :living or flows[id] == Flow {} }
 }
 
+spec fn in_living_veins(veins: [Vein], flows: [Flow]) -> [Flow] {
+  require flows.size == veins.size
+
+  range_list(0, veins.size).map(id => if veins[id].state == :living { flows[id] } else { Flow {} })
+}
+
+// Neither end of a vein differs from the proposal by more than the proposal is out at that
+// junction.
+spec fn stays_close(veins: [Vein], flows: [Flow], proposed: [Flow]) -> Bool {
+  flows.size == veins.size and proposed.size == veins.size and every id, vein in veins {
+    (flows[id].at_from - proposed[id].at_from).abs()
+        <= surplus(veins, proposed, vein.from, veins.size).abs()
+      and (flows[id].at_to - proposed[id].at_to).abs()
+        <= surplus(veins, proposed, vein.to, veins.size).abs()
+  }
+}
+
 // Turns any proposal into flows that keep both rules. Whatever is left over at a junction, which is
 // normally just rounding, goes into the first living vein there.
 pub fn balance(veins: [Vein], proposed: [Flow], junction_count: Size) -> List<Flow> {
@@ -44,9 +61,15 @@ pub fn balance(veins: [Vein], proposed: [Flow], junction_count: Size) -> List<Fl
     is_balanced(veins, proposed, junction_count) and only_living_carry(veins, proposed)
   claim if is_sound { result == proposed }
 
+  // Any other is changed only where it's out, and by no more than that.
+  claim stays_close(veins, result, in_living_veins(veins, proposed))
+
   var flows =
     List.filled_by(veins.size, id => if veins[id].is_living() { proposed[id] } else { Flow {} })
   var left_over = surpluses(veins, flows, junction_count)
+  spec unmended = flows
+  spec errors = left_over
+  prove unmended == in_living_veins(veins, proposed)
   for id, vein in veins {
     invariant every j in 0..junction_count { left_over[j] == surplus(veins, flows, j, veins.size) }
 
@@ -54,6 +77,10 @@ pub fn balance(veins: [Vein], proposed: [Flow], junction_count: Size) -> List<Fl
     invariant every j in 0..junction_count {
       left_over[j] == 0 or surplus(veins, flows, j, id) == 0
     }
+
+    invariant every j in 0..junction_count { left_over[j] == 0 or left_over[j] == errors[j] }
+    invariant every later in id..veins.size { flows[later] == unmended[later] }
+    invariant stays_close(veins, flows, unmended)
 
     if not vein.is_living() { continue }
     at_from = flows[id].at_from + replace(edit left_over[vein.from], 0)
@@ -90,11 +117,19 @@ proof fn changing_one_flow(veins: [Vein], flows: [Flow], id: Int, flow: Flow, co
   if count > 0 { changing_one_flow(veins, flows, id, flow, count - 1) }
 }
 
+// All that flows into a junction, with nothing taken off for what flows out.
+pub spec fn inflow(veins: [Vein], flows: [Flow], junction: Int) -> Int {
+  require flows.size == veins.size
+
+  range_list(0, veins.size).sum(id => max(brought(veins[id], flows[id], junction), 0))
+}
+
 pub data Tally { entering: Int = 0, leaving: Int = 0 }
 
 // Adds up what enters a junction, and separately what leaves it.
 pub fn tally(veins: [Vein], flows: [Flow], junction: Size) -> Tally {
   require flows.size == veins.size
+  claim result.entering == inflow(veins, flows, junction)
   claim result.entering - result.leaving == surplus(veins, flows, junction, veins.size)
 
   var sums = Tally {}

@@ -80,6 +80,7 @@ pub fn Web.states(self) -> List<State> { @veins.map(vein => vein.state) }
 pub fn Web.tally(self, junction: Size) -> flow.Tally {
   require junction < @junction_count
   claim result.entering == result.leaving
+  claim result.entering == flow.inflow(@veins, @flows, junction)
 
   flow.tally(@veins, @flows, junction)
 }
