@@ -19,6 +19,9 @@ const withering_chance = 0.08
 
 // Each vein's state after one more tick.
 pub fn next_states(agar: Agar, web: Web, vigor: [F64], edit rng: Rng) -> List<State> {
+  claim result.size == web.veins.size
+  claim every id, vein in web.veins { (result[id] == :cut) == (vein.state == :cut) }
+
   var states = web.states()
   for id, vein in web.veins {
     match vein.state {

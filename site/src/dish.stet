@@ -7,7 +7,7 @@ import ./geometry { Point, distance, ramp }
 import ./hydraulics { Tube }
 import ./muscle { Muscle }
 import ./pinch { Pinch }
-import ./pulse { Flake, tick_seconds }
+import ./pulse { Flake, tick_seconds, ticks_per_second }
 import ./vein { Vein }
 import ./vigor
 import ./web { Web }
@@ -16,7 +16,8 @@ import ./web { Web }
 // off while it was swollen would stay so.
 const seepage = 0.01
 
-pub const healing_seconds = 20.0
+const healing_ticks = 20 * ticks_per_second
+pub const healing_seconds = F64(healing_ticks) * tick_seconds
 
 pub const most_flakes = 24
 
@@ -26,7 +27,7 @@ const flake_room = 48.0
 pub type NoRoom = too_many | too_close | out_of_reach
 
 // A vein's fill is the fluid in it, as a part of what it holds at rest. Each junction has a vigor,
-// and each cut vein has a time when it heals. The tubes are those that drove the last tick's flow.
+// and each cut vein has a tick when it heals. The tubes are those that drove the last tick's flow.
 pub type Dish {
   pub readonly agar: Agar,
   pub readonly web: Web,
@@ -36,8 +37,19 @@ pub type Dish {
   pub readonly ticks: Int = 0,
   tubes: List<Tube>,
   vigors: List<F64>,
-  heal_times: List<F64>,
+  heals_at: List<Int>,
   rng: Rng,
+}
+  claim @heals_at.size == @web.veins.size
+  claim every id, vein in @web.veins { (vein.state == :cut) == (@ticks < @heals_at[id]) }
+  claim @flakes.size <= most_flakes
+
+// How many more ticks a vein will stay cut for.
+pub spec fn Dish.ticks_to_heal(self, id: Int) -> Int {
+  require 0 <= id < @web.veins.size
+  claim (result > 0) == (@web.veins[id].state == :cut)
+
+  max(@heals_at[id] - @ticks, 0)
 }
 
 // Starts with threads on the tracks whose middles are `is_covered`.
@@ -55,7 +67,7 @@ pub fn Dish.new(take agar: Agar, take rng: Rng, is_covered: fn(Point) -> Bool) -
     fills: List.filled(veins.size, 1.0),
     tubes: List.filled(veins.size, Tube { pressure: 0.0, conductance: 1.0, give: 1.0 }),
     vigors: agar.places.map(place => if is_covered(place) { 0.75 } else { 0.0 }),
-    heal_times: List.filled(veins.size, 0.0),
+    heals_at: List.filled(veins.size, 0),
     agar,
     rng,
   }
@@ -80,6 +92,8 @@ pub fn Dish.has_flake_near(self, junction: Size) -> Bool {
 
 // A flake settles on the nearest junction.
 pub fn Dish.add_flake(edit self, place: Point) {
+  claim identical(self, Dish { ..old self, flakes: @flakes })
+
   junction = @agar.nearest_junction(place)
   if @flakes.size >= most_flakes { fail NoRoom.too_many }
   if @has_flake_near(junction) { fail NoRoom.too_close }
@@ -89,25 +103,48 @@ pub fn Dish.add_flake(edit self, place: Point) {
 }
 
 pub fn Dish.remove_flake(edit self, junction: Size) {
+  claim identical(self, Dish { ..old self, flakes: @flakes })
+
   @flakes.retain(flake => flake.junction != junction)
 }
 
 pub fn Dish.press(edit self, finger: Int, id: Size) {
+  claim identical(self, Dish { ..old self, pinches: @pinches })
+
   @release(finger)
   @pinches.push(Pinch { finger, id, center: @agar.tracks[id].middle })
 }
 
-pub fn Dish.release(edit self, finger: Int) { @pinches.retain(held => held.finger != finger) }
+pub fn Dish.release(edit self, finger: Int) {
+  claim identical(self, Dish { ..old self, pinches: @pinches })
+
+  @pinches.retain(held => held.finger != finger)
+}
 
 // Empty tracks are cut as well, or the slime would grow straight back across the wound.
 pub fn Dish.cut(edit self, ids: [Size]) {
   claim every id in ids { @web.veins[id].state == :cut and @web.flows[id] == Flow {} }
+  claim every id in ids { @ticks_to_heal(id) == 20 * ticks_per_second }
+
+  // Every other vein is left as it was, and so is any older wound.
+  claim @web.veins.size == old @web.veins.size
+  claim every id in 0..@web.veins.size {
+    ids.has(id)
+      or (@web.veins[id] == (old @web).veins[id]
+        and @web.walls[id] == (old @web).walls[id]
+        and @ticks_to_heal(id) == (old self).ticks_to_heal(id))
+  }
 
   hits_slime = ids.any(id => @web.veins[id].is_living())
   var states = @web.states()
-  for id in ids {
+  for at, id in ids {
+    invariant every other in 0..states.size {
+      ids[..at].has(other)
+        or (states[other] == @web.veins[other].state and @heals_at[other] == (old @heals_at)[other])
+    }
+
     states[id] = :cut
-    @heal_times[id] = @seconds() + healing_seconds
+    @heals_at[id] = @ticks + healing_ticks
   }
 
   @web.rewire(states)
@@ -117,11 +154,16 @@ pub fn Dish.cut(edit self, ids: [Size]) {
 }
 
 pub fn Dish.tick(edit self) {
-  @ticks += 1
+  // Each wound comes one tick nearer to healing, and no new one opens.
+  claim @ticks == old @ticks + 1 and @web.veins.size == old @web.veins.size
+  claim every id in 0..@web.veins.size {
+    @ticks_to_heal(id) == max((old self).ticks_to_heal(id) - 1, 0)
+  }
+
   for edit held in @pinches { held.seconds += tick_seconds }
   pulse.take_turns(edit @flakes, @web.pieces.head_of)
   @nourish()
-  @creep()
+  @creep_and_heal()
   @circulate()
 }
 
@@ -135,7 +177,7 @@ fn Dish.nourish(edit self) {
 
   // Following a scent takes a search, so the flakes get a tick each in turn.
   if not @flakes.is_empty() {
-    flake = @flakes[@ticks % @flakes.size]
+    flake = @flakes[(@ticks + 1) % @flakes.size]
     if vigor.first_to_smell(flake.junction, @agar, @web) is some(tip) {
       @vigors[tip] = max(@vigors[tip], 0.7)
     }
@@ -144,10 +186,12 @@ fn Dish.nourish(edit self) {
   vigor.spread(edit @vigors, @agar, @web)
 }
 
-fn Dish.creep(edit self) {
+// The clock moves on here, since a wound has to close in the very tick that it's due.
+fn Dish.creep_and_heal(edit self) {
   var states = creep.next_states(@agar, @web, @vigors, edit @rng)
-  for id, heal_time in @heal_times {
-    if states[id] == :cut and heal_time <= @seconds() { states[id] = :vacant }
+  @ticks += 1
+  for id, due in @heals_at {
+    if states[id] == :cut and due <= @ticks { states[id] = :vacant }
   }
 
   if states != @web.states() { @web.rewire(states) }

@@ -97,6 +97,20 @@ test "with no food the slime withers away, and stays in one piece while it does"
   expect dish.web.piece_count() == 0
 }
 
+test "a wound heals twenty seconds after the last time that it was cut, to the tick" {
+  var dish = two_flakes()
+  (once, twice) = (vein_at(dish, 15.0, 0.0), vein_at(dish, 15.0, 30.0))
+  dish.cut([once, twice])
+  for tick in 1..=25 * ticks_per_second {
+    dish.tick()
+    if tick == 5 * ticks_per_second { dish.cut([twice]) }
+    expect (dish.web.veins[once].state == :cut) == (tick < 20 * ticks_per_second)
+    expect (dish.web.veins[twice].state == :cut) == (tick < 25 * ticks_per_second)
+  }
+
+  expect dish.seconds() == 40.0 + 25.0 and healing_seconds == 20.0
+}
+
 test "flakes can't be piled up, or added without end" {
   var dish = grid(_ => true)
   dish.add_flake(point(0.0, 150.0))
