@@ -123,11 +123,11 @@ pub fn Dish.release(edit self, finger: Int) {
 
 // Empty tracks are cut as well, or the slime would grow straight back across the wound.
 pub fn Dish.cut(edit self, ids: [Size]) {
+  claim @web.veins.size == old @web.veins.size
   claim every id in ids { @web.veins[id].state == :cut and @web.flows[id] == Flow {} }
   claim every id in ids { @ticks_to_heal(id) == 20 * ticks_per_second }
 
   // Every other vein is left as it was, and so is any older wound.
-  claim @web.veins.size == old @web.veins.size
   claim every id in 0..@web.veins.size {
     ids.has(id)
       or (@web.veins[id] == (old @web).veins[id]
@@ -138,6 +138,10 @@ pub fn Dish.cut(edit self, ids: [Size]) {
   hits_slime = ids.any(id => @web.veins[id].is_living())
   var states = @web.states()
   for at, id in ids {
+    invariant every done in ids[..at] {
+      done < states.size and states[done] == :cut and @heals_at[done] == @ticks + healing_ticks
+    }
+
     invariant every other in 0..states.size {
       ids[..at].has(other)
         or (states[other] == @web.veins[other].state and @heals_at[other] == (old @heals_at)[other])

@@ -2,9 +2,11 @@
 import ./dish { Dish }
 import ./elastic { Pull }
 import ./figure { Figure }
-import ./geometry { Point, Segment, dish_radius, distance, in_dish, kept_within }
+import ./geometry { Point, Segment, dish_radius, distance, in_dish, kept_within, nearest_of }
 import ./lens
+import ./pieces
 import ./pulse { tick_seconds }
+import ./walks { walks_combine }
 import ./wounds { Wounds }
 
 // How near something has to be for each kind of touch to catch it.
@@ -127,20 +129,38 @@ pub fn Lab.lift_all(edit self) {
   while @fingers.last() is some(finger) { @lift(finger.id) }
 }
 
-// A place for each piece's label, which is at its junction that's nearest to its middle.
+// A place for each piece's label.
 pub fn Lab.piece_places(self) -> List<Point> {
-  pieces = @dish.web.pieces
-  var members = Map<Size, List<Point>>()
-  for junction, head in pieces.head_of {
-    members.get_or_insert(head, []).push(@figure.place(junction))
-  }
+  claim result.size == @dish.web.piece_count()
 
-  pieces.heads.map(head => most_central(members[head]))
+  @labeled_junctions().map(junction => @figure.place(junction))
 }
 
-fn most_central(places: [Point]) -> Point {
+fn Lab.labeled_junctions(self) -> List<Size> {
+  // No piece goes without a label or gets two, and no label stands on bare agar.
+  claim pieces.is_one_per_piece(@dish.web.veins, result)
+  claim result.size == @dish.web.piece_count()
+
+  found = @dish.web.pieces
+  var members = List.filled(found.head_of.size, List<Size>())
+  for junction, head in found.head_of {
+    invariant every h, piece in members {
+      every j in piece { j < found.head_of.size and found.head_of[j] == h }
+    }
+
+    members[head].push(junction)
+  }
+
+  proof walks_combine(@dish.web.veins)
+  found.heads.map(head => most_central(@figure, members[head]))
+}
+
+// The junction that's nearest to the middle of them all.
+fn most_central(figure: Figure, junctions: [Size]) -> Size {
+  claim junctions.has(result)
+
+  places = junctions.map(junction => figure.place(junction))
   var sum: Point = Point.zero()
   for place in places { sum += place }
-  middle = sum / F64(places.size)
-  places.min_by(place => (place - middle).length()) else panic("a piece has no junctions")
+  junctions[nearest_of(places, sum / F64(places.size))]
 }

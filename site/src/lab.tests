@@ -57,6 +57,17 @@ test "one quick swipe cuts all that it crosses, and each half gets a label" {
   expect lab.piece_places().map(place => place.x > 15.0).sorted() == [false, true]
 }
 
+test "a piece that surrounds another has its label on itself, and not in the hole" {
+  var lab = Lab(two_flakes())
+  lab.start_cut(1, point(-45.0, -45.0))
+  for (x, y) in [(1.0, -1.0), (1.0, 1.0), (-1.0, 1.0), (-1.0, -1.0)] {
+    lab.slide(1, point(x, y) * 45.0)
+  }
+
+  expect lab.piece_places().map(place => place.length() < 45.0) == [false, true]
+  expect lab.piece_places().all(place => place.length() < 100.0)
+}
+
 test "a cut while time is paused doesn't send a trunk's flow down a thread" {
   var lab = Lab(Scene.wild.grow(1))
   lab.swipe(point(-90.0, -490.0), point(-90.0, 490.0))

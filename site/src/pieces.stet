@@ -1,34 +1,11 @@
 // The rule of pieces: two junctions are in the same piece just when living veins lead from one to
 // the other.
 import ./vein { Vein, all_end_within }
+import ./walks { Steps, a_vein_extends_a_walk, are_joined, has_living_vein, leads, walks_combine }
 
 // Each piece is known by its head, which is one of its junctions. A junction with no living vein is
 // its own head, but isn't a piece, so it's left out of `heads`.
 pub data Pieces { heads: List<Size>, head_of: List<Size> }
-
-spec data Steps { count: Int }
-
-// Whether a walk along at most `steps` living veins leads from `start` to `end`.
-spec fn leads(veins: [Vein], start: Int, end: Int, steps: Int) -> Bool {
-  decreases max(steps, 0)
-
-  if start == end { return true }
-  steps > 0 and any vein in veins {
-    vein.state == :living
-      and ((vein.to == end and leads(veins, start, vein.from, steps - 1))
-        or (vein.from == end and leads(veins, start, vein.to, steps - 1)))
-  }
-}
-
-spec fn are_joined(veins: [Vein], start: Int, end: Int) -> Bool {
-  any steps: Steps { steps.count >= 0 and leads(veins, start, end, steps.count) }
-}
-
-spec fn has_living_vein(veins: [Vein], junction: Int) -> Bool {
-  any vein in veins {
-    vein.state == :living and (vein.from == junction or vein.to == junction)
-  }
-}
 
 // There is exactly one head for each piece, so counting the heads counts the pieces.
 pub spec fn is_one_per_piece(veins: [Vein], heads: [Size]) -> Bool {
@@ -41,9 +18,23 @@ pub spec fn is_one_per_piece(veins: [Vein], heads: [Size]) -> Bool {
     })
 }
 
+// Two junctions have the same head just if they're joined. That head is among them, and is listed
+// just if they're alive.
+pub spec fn has_true_heads(veins: [Vein], found: Pieces, junction_count: Int) -> Bool {
+  head_of = found.head_of
+  head_of.size == junction_count
+    and (every a in 0..junction_count {
+      every b in 0..junction_count { (head_of[a] == head_of[b]) == are_joined(veins, a, b) }
+    })
+    and (every j in 0..junction_count { are_joined(veins, head_of[j], j) })
+    and (every j in 0..junction_count { found.heads.has(head_of[j]) == has_living_vein(veins, j) })
+    and (every head in found.heads { head < junction_count and head_of[head] == head })
+}
+
 pub fn find(veins: [Vein], junction_count: Size) -> Pieces {
   proved require all_end_within(veins, junction_count)
   claim is_one_per_piece(veins, result.heads)
+  claim has_true_heads(veins, result, junction_count)
 
   head_of = spread_lowest(veins, junction_count)
   is_alive = living_junctions(veins, junction_count)
@@ -67,6 +58,7 @@ pub fn find(veins: [Vein], junction_count: Size) -> Pieces {
     if vein.state == :living { heads.has(head_of[vein.from]) }
   }
 
+  proof walks_combine(veins)
   Pieces { heads, head_of }
 }
 
@@ -119,20 +111,6 @@ fn living_junctions(veins: [Vein], junction_count: Size) -> List<Bool> {
   }
 
   is_alive
-}
-
-proof fn a_vein_extends_a_walk(veins: [Vein], start: Int, id: Int) {
-  require 0 <= id < veins.size and veins[id].state == :living
-  claim are_joined(veins, start, veins[id].from) == are_joined(veins, start, veins[id].to)
-
-  (from, to) = (veins[id].from, veins[id].to)
-  prove every steps: Steps {
-    more = Steps { count: steps.count + 1 }
-    if steps.count >= 0 {
-      (if leads(veins, start, from, steps.count) { leads(veins, start, to, more.count) })
-        and (if leads(veins, start, to, steps.count) { leads(veins, start, from, more.count) })
-    }
-  }
 }
 
 spec fn are_alike(veins: [Vein], labels: [Size], a: Int, b: Int) -> Bool {

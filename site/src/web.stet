@@ -16,6 +16,7 @@ pub type Web {
   claim flow.is_balanced(@veins, @flows, @junction_count)
   claim flow.only_living_carry(@veins, @flows)
   claim pieces.is_one_per_piece(@veins, @pieces.heads)
+  claim pieces.has_true_heads(@veins, @pieces, @junction_count)
 
 pub fn Web.new(veins: [Vein], junction_count: Size) -> Web {
   require veins.all(vein => vein.from < junction_count and vein.to < junction_count)
@@ -29,7 +30,13 @@ pub fn Web.new(veins: [Vein], junction_count: Size) -> Web {
   }
 }
 
-pub fn Web.piece_count(self) -> Int { @pieces.heads.size }
+pub fn Web.piece_count(self) -> Int {
+  claim any heads: List<Size> {
+    pieces.is_one_per_piece(@veins, heads) and result == heads.size
+  }
+
+  @pieces.heads.size
+}
 
 // What passes a vein's middle, in either direction.
 fn traffic(through: Flow) -> Traffic {
