@@ -2,6 +2,7 @@
 import math { tau }
 import random { Rng }
 import ./geometry { Point, Segment, dish_radius, distance, nearest_of, polar }
+import ./vein { Vein }
 
 // No two junctions are closer than this.
 const spacing = 25.0
@@ -16,7 +17,37 @@ pub data Track { from: Size, to: Size, middle: Point, length: F64 }
 // A way out of a junction. A track has the same id as its vein.
 pub data Exit { id: Size, to: Size }
 
-pub data Agar { places: List<Point>, tracks: List<Track>, exits: List<List<Exit>> }
+pub type Agar {
+  pub readonly places: List<Point>,
+  pub readonly tracks: List<Track>,
+  pub readonly exits: List<List<Exit>>,
+}
+  claim @exits.size == @places.size
+  claim each_track_has_exits(@tracks, @exits) and each_exit_has_a_track(@tracks, @exits)
+
+spec fn each_track_has_exits(tracks: [Track], exits: [List<Exit>]) -> Bool {
+  every id, track in tracks {
+    track.from < track.to < exits.size
+      and exits[track.from].has(Exit { id, to: track.to })
+      and exits[track.to].has(Exit { id, to: track.from })
+  }
+}
+
+spec fn each_exit_has_a_track(tracks: [Track], exits: [List<Exit>]) -> Bool {
+  every junction, ways_out in exits {
+    every exit in ways_out {
+      exit.id < tracks.size
+        and tracks[exit.id].from == min(junction, exit.to)
+        and tracks[exit.id].to == max(junction, exit.to)
+    }
+  }
+}
+
+// Whether each vein lies along the track that has its id.
+pub spec fn Agar.underlies(self, veins: [Vein]) -> Bool {
+  veins.size == @tracks.size
+    and every id, vein in veins { vein.from == @tracks[id].from and vein.to == @tracks[id].to }
+}
 
 pub fn pour(edit rng: Rng, barriers: [Segment]) -> Agar {
   places =
@@ -78,6 +109,13 @@ pub fn Agar.nearest_junction(self, place: Point) -> Size { nearest_of(@places, p
 
 // Every junction that open tracks lead to from `start`, with the nearest first.
 pub fn Agar.reached_from(self, start: Size, is_open: fn(Size) -> Bool) -> List<Size> {
+  claim result.size > 0 and result[0] == start
+  claim every later in 1..result.size {
+    any earlier in 0..later {
+      any exit in @exits[result[earlier]] { is_open(exit.id) and exit.to == result[later] }
+    }
+  }
+
   var reached: List<Size> = [start], is_reached = List.filled(@places.size, false), next = 0
   is_reached[start] = true
   while next < reached.size {

@@ -40,6 +40,7 @@ pub type Dish {
   heals_at: List<Int>,
   rng: Rng,
 }
+  claim @agar.underlies(@web.veins)
   claim @heals_at.size == @web.veins.size
   claim every id, vein in @web.veins { (vein.state == :cut) == (@ticks < @heals_at[id]) }
   claim @flakes.size <= most_flakes
