@@ -8,9 +8,10 @@ import ./hydraulics { Tube }
 import ./muscle { Muscle }
 import ./pinch { Pinch }
 import ./pulse { Flake, tick_seconds, ticks_per_second }
-import ./vein { Vein }
+import ./vein { Vein, with_states }
 import ./vigor
 import ./web { Web }
+import ./wholeness
 
 // This part of a vein's pressure seeps through its wall in a tick. Without it, a scrap that was cut
 // off while it was swollen would stay so.
@@ -159,6 +160,9 @@ pub fn Dish.cut(edit self, ids: [Size]) {
 }
 
 pub fn Dish.tick(edit self) {
+  // The slime never comes apart by itself.
+  claim @web.piece_count() <= old @web.piece_count()
+
   // Each wound comes one tick nearer to healing, and no new one opens.
   claim @ticks == old @ticks + 1 and @web.veins.size == old @web.veins.size
   claim every id in 0..@web.veins.size {
@@ -193,13 +197,23 @@ fn Dish.nourish(edit self) {
 
 // The clock moves on here, since a wound has to close in the very tick that it's due.
 fn Dish.creep_and_heal(edit self) {
+  claim @web.piece_count() <= old @web.piece_count()
+
   var states = creep.next_states(@agar, @web, @vigors, edit @rng)
+  spec crept = states
   @ticks += 1
   for id, due in @heals_at {
+    invariant every other in 0..states.size {
+      (states[other] == :living) == (crept[other] == :living)
+    }
+
     if states[id] == :cut and due <= @ticks { states[id] = :vacant }
   }
 
   if states != @web.states() { @web.rewire(states) }
+  spec count = old @web.pieces.heads.size
+  proof wholeness.healing(with_states(old @web.veins, crept), @web.veins, count)
+  proof wholeness.no_fewer_are_enough(@web.veins, @web.pieces.heads, count)
 }
 
 fn Dish.circulate(edit self) {

@@ -13,3 +13,11 @@ pub fn Vein.touches(self, junction: Int) -> Bool { @from == junction or @to == j
 pub spec fn all_end_within(veins: [Vein], junction_count: Int) -> Bool {
   every vein in veins { vein.from < junction_count and vein.to < junction_count }
 }
+
+pub spec fn with_states(veins: [Vein], states: [State]) -> [Vein] {
+  require states.size == veins.size
+  claim result.size == veins.size
+  claim every id, state in states { result[id] == Vein { ..veins[id], state } }
+
+  range_list(0, veins.size).map(id => Vein { ..veins[id], state: states[id] })
+}

@@ -91,3 +91,14 @@ proof fn a_walk_extends_a_walk(veins: [Vein], steps: Int) {
 
   if steps > 0 { a_walk_extends_a_walk(veins, steps - 1) }
 }
+
+pub proof fn living_veins_join(veins: [Vein]) {
+  claim every vein in veins {
+    vein.state != :living or are_joined(veins, vein.from, vein.to)
+  }
+
+  one_step = Steps { count: 1 }
+  prove every vein in veins {
+    vein.state != :living or leads(veins, vein.from, vein.to, one_step.count)
+  }
+}

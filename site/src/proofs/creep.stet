@@ -1,0 +1,57 @@
+// These turn what the code finds among the agar's exits into facts about walks along veins.
+part of creep
+
+proof fn a_sprout_has_a_parent(agar: Agar, veins: [Vein], states: [State], id: Int, count: Int) {
+  require agar.underlies(veins) and 0 <= id < states.size == veins.size and states[id] == :vacant
+  require any end in [veins[id].from, veins[id].to] {
+    agar.exits[end].count(exit => states[exit.id] == :living) > 0
+  }
+
+  require has_at_most_pieces(with_states(veins, states), count)
+  claim has_at_most_pieces(with_states(veins, states.with_item_at(id, :living)), count)
+
+  wholeness.sprouting(
+    with_states(veins, states),
+    with_states(veins, states.with_item_at(id, :living)),
+    id,
+    count,
+  )
+}
+
+proof fn a_dead_end_has_no_other_vein(
+  agar: Agar,
+  veins: [Vein],
+  states: [State],
+  id: Int,
+  end: Int,
+) {
+  require agar.underlies(veins) and 0 <= id < states.size == veins.size and states[id] == :living
+  require end == veins[id].from or end == veins[id].to
+  claim if agar.exits[end].count(exit => states[exit.id] == :living) == 1 {
+    not has_living_vein(with_states(veins, states.with_item_at(id, :vacant)), end)
+  }
+
+  living = agar.exits[end].filter(exit => states[exit.id] == :living)
+  prove every other, vein in veins {
+    if states[other] == :living and (vein.from == end or vein.to == end) {
+      any exit in living { exit.id == other }
+    }
+  }
+}
+
+proof fn a_search_follows_walks(agar: Agar, veins: [Vein], reached: [Size], count: Int) {
+  require agar.underlies(veins) and 1 <= count <= reached.size
+  require every later in 1..reached.size {
+    any earlier in 0..later {
+      reached[earlier] < agar.exits.size and any exit in agar.exits[reached[earlier]] {
+        veins[exit.id].state == :living and exit.to == reached[later]
+      }
+    }
+  }
+
+  claim every at in 0..count { are_joined(veins, reached[0], reached[at]) }
+
+  walks_combine(veins)
+  living_veins_join(veins)
+  if count > 1 { a_search_follows_walks(agar, veins, reached, count - 1) }
+}
