@@ -3,8 +3,15 @@ import widgets/shortcuts
 import widgets/toasts
 import ./bench
 import ./controls { Keys, Paces, Scenes, Tools, commands }
+import ./dish { Dish }
+import ./lab { Lab }
 import ./readings { Census, Lens }
 import ./stage { Stage }
+import ./web { Web }
+
+// Whatever is added to the page, a dish's veins can only change by a blade or by a tick.
+claim never uses Web.rewire except [Dish.cut, Dish.tick]
+claim never uses Dish.cut except [Lab.start_cut, Lab.slide]
 
 view Page() {
   var listener = shortcuts.Listener()

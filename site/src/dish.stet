@@ -10,7 +10,7 @@ import ./pinch { Pinch }
 import ./pulse { Flake, tick_seconds, ticks_per_second }
 import ./vein { Vein, with_states }
 import ./vigor
-import ./web { Web }
+import ./web { Web, traffic }
 import ./wholeness
 
 // This part of a vein's pressure seeps through its wall in a tick. Without it, a scrap that was cut
@@ -163,8 +163,16 @@ pub fn Dish.tick(edit self) {
   // The slime never comes apart by itself.
   claim @web.piece_count() <= old @web.piece_count()
 
+  // Each vein that lasts adapts just once, to the flow that it's left with.
+  claim @web.veins.size == old @web.veins.size
+  claim every id, vein in @web.veins {
+    if vein == (old @web).veins[id] {
+      @web.walls[id] == (old @web).walls[id].adapted(traffic(@web.flows[id]))
+    }
+  }
+
   // Each wound comes one tick nearer to healing, and no new one opens.
-  claim @ticks == old @ticks + 1 and @web.veins.size == old @web.veins.size
+  claim @ticks == old @ticks + 1
   claim every id in 0..@web.veins.size {
     @ticks_to_heal(id) == max((old self).ticks_to_heal(id) - 1, 0)
   }

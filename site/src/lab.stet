@@ -37,8 +37,12 @@ pub fn Lab.new(take dish: Dish) -> Lab {
 
 // The slime lives `speed` times as fast as the clock, but its springs always keep real time.
 pub fn Lab.advance(edit self, seconds: F64, speed: F64) {
+  claim @dish.web.piece_count() <= old @dish.web.piece_count()
+
   @spare_seconds += seconds * speed
   while @spare_seconds >= tick_seconds {
+    invariant @dish.web.piece_count() <= old @dish.web.piece_count()
+
     @spare_seconds -= tick_seconds
     @dish.tick()
   }
@@ -54,6 +58,8 @@ fn Finger.pull(self) -> Pull? {
 }
 
 pub fn Lab.pinch(edit self, finger: Int, place: Point) {
+  claim @dish.web == old @dish.web
+
   @lift(finger)
   id = @figure.nearest_vein(@dish, place, pinch_reach) else return
   @dish.press(finger, id)
@@ -68,6 +74,8 @@ pub fn Lab.start_cut(edit self, finger: Int, place: Point) {
 }
 
 pub fn Lab.start_look(edit self, finger: Int, place: Point) {
+  claim @dish.web == old @dish.web
+
   @lift(finger)
   @fingers.push(Finger { id: finger, place, grip: :lens })
   @slide(finger, place)
@@ -75,6 +83,8 @@ pub fn Lab.start_look(edit self, finger: Int, place: Point) {
 
 // Takes away the flake at this place, or drops one if there's none.
 pub fn Lab.toggle_flake(edit self, place: Point) {
+  claim @dish.web == old @dish.web
+
   if @flake_at(place) is some(junction) {
     @dish.remove_flake(junction)
   } else if place.length() <= dish_radius {
@@ -90,6 +100,10 @@ fn Lab.flake_at(self, place: Point) -> Size? {
 }
 
 pub fn Lab.slide(edit self, finger: Int, place: Point) {
+  // However far a vein is dragged, it doesn't tear.
+  spec has_blade = any down in old @fingers { down.id == finger and down.grip is :blade }
+  claim has_blade or identical(@dish, old @dish)
+
   at = @fingers.find_where(down => down.id == finger) else return
   start = replace(edit @fingers[at].place, place)
   match @fingers[at].grip {
@@ -121,11 +135,15 @@ fn Lab.sever(edit self, ids: [Size]) {
 }
 
 pub fn Lab.lift(edit self, finger: Int) {
+  claim @dish.web == old @dish.web
+
   @fingers.retain(down => down.id != finger)
   @dish.release(finger)
 }
 
 pub fn Lab.lift_all(edit self) {
+  claim @fingers.is_empty() and @dish.web == old @dish.web
+
   while @fingers.last() is some(finger) { @lift(finger.id) }
 }
 

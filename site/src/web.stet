@@ -39,7 +39,12 @@ pub fn Web.piece_count(self) -> Int {
 }
 
 // What passes a vein's middle, in either direction.
-fn traffic(through: Flow) -> Traffic {
+pub fn traffic(through: Flow) -> Traffic {
+  // It's the average of the two ends, to within a picoliter, unless that's more than a wall can
+  // feel.
+  spec both_ends = min((through.at_from + through.at_to).abs(), 2 * most_traffic)
+  claim both_ends - 1 <= 2 * result <= both_ends
+
   min(((through.at_from + through.at_to) / 2).abs(), most_traffic)
 }
 
