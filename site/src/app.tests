@@ -1,10 +1,11 @@
-import test_tabs { css, open_tab, wait }
-import ./geometry { point }
+import test_tabs { BoundingBox, css, open_tab, wait }
+import ./geometry { Point, point }
 import ./helpers {
   canvas, click_at, color, move_to, open_paused, pixel, reading, shows_oat, shows_slime, swipe,
   twin,
 }
 import ./lab { Lab }
+import ./lens
 import ./scene { Scene }
 
 with test_tabs
@@ -80,6 +81,21 @@ test "a split slime stays split while paused, and is soon whole again at the fas
   expect reading(tab, "pieces") == "1 piece"
 }
 
+test "a wound lasts twenty seconds, of which the fast pace passes four in each one" {
+  set_time_limit(3m)
+  (tab, lab) = (open_paused(), twin())
+  place = lab.figure.place(lab.watched)
+  tab.click("Cut")
+  swipe(tab, place - 3.0, place + 3.0)
+  tab.click("Fast")
+  wait(4s)
+  tab.click("Live")
+  wait(3800ms)
+  expect tab.count(css(".vein.cut")) > 0
+  wait(400ms)
+  expect tab.count(css(".vein.cut")) == 0
+}
+
 test "a pinch flattens a vein, and it fills again however the touch ends" {
   set_time_limit(3m)
   (tab, lab) = (open_paused(), twin())
@@ -108,6 +124,20 @@ test "a dragged web leaves its place, and springs back when it's let go outside 
   tab.pointer_up()
   wait(2s)
   expect shows_oat(tab, oat)
+}
+
+test "one finger keeps its hold while another comes and goes" {
+  set_time_limit(2m)
+  (tab, lab) = (open_paused(), twin())
+  oat = lab.figure.place(lab.dish.flakes[0].junction)
+  (first, second) = (pixel(tab, oat), pixel(tab, point(200.0, 200.0)))
+  tab.finger_down(canvas(), first.x, first.y, finger: 1)
+  tab.finger_down(canvas(), second.x, second.y, finger: 2)
+  tab.finger_up(finger: 2)
+  expect shows_oat(tab, oat)
+  tab.finger_move(canvas(), first.x, first.y + 150.0, finger: 1)
+  wait(500ms)
+  expect not shows_oat(tab, oat)
 }
 
 test "every finger lets go at once, each time that the window loses the focus" {
@@ -187,6 +217,23 @@ test "the lens reads the junction that's clicked, and nothing once that's cut ou
   expect tab.texts(css(".lens dd")) == ["0.0 nL/s", "0.0 nL/s"]
   expect tab.count(css(".arrow path")) == 0 and tab.count(css(".vein.cut")) == arriving.size
 }
+
+test "each of the lens's arrows lies on the vein that it stands for" {
+  set_time_limit(2m)
+  (tab, lab) = (open_paused(), twin())
+  center = middle_of(tab.bounding_box(css(".lens svg")))
+  spokes = lens.spokes(lab.dish, lab.figure, lab.watched)
+  for current in [lens.Current.inward, :outward] {
+    arrows = tab.bounding_boxes(css(".arrow .{current.name}"))
+    for index, spoke in spokes.filter(one => one.current == current) {
+      along_vein = lab.figure.strand(lab.dish, spoke.id).middle - lab.figure.place(lab.watched)
+      to_arrow = middle_of(arrows[index]) - center
+      expect along_vein.normalize_or_zero().dot(to_arrow.normalize_or_zero()) > 0.9
+    }
+  }
+}
+
+fn middle_of(box: BoundingBox) -> Point { point(box.x + box.width / 2.0, box.y + box.height / 2.0) }
 
 test "a new dish replaces the old one, even under a finger that's still cutting" {
   set_time_limit(3m)

@@ -45,6 +45,25 @@ test "the trunk's flow turns round twice in each beat" {
   for i in 1..turns.size { expect 2.25 <= turns[i] - turns[i - 1] <= 2.8 }
 }
 
+test "the squeeze travels across the web as a wave, and doesn't come everywhere at once" {
+  var dish = two_flakes()
+
+  // By now the waves come from the bottom of the dish, and take about five ticks to cross a vein.
+  upward = List.filled_by(8, i => vein_at(dish, 0.0, 105.0 - 30.0 * F64(i)))
+  var fullest = List.filled(upward.size, (0.0, 0))
+  for tick in 0..5 * ticks_per_second {
+    dish.tick()
+    for i, id in upward {
+      if dish.fills[id] > fullest[i].0 { fullest[i] = (dish.fills[id], tick) }
+    }
+  }
+
+  crests = fullest.map(((_, tick)) => tick)
+  for i in 1..crests.size {
+    expect 3 <= (crests[i] - crests[i - 1]).floor_mod(5 * ticks_per_second) <= 8
+  }
+}
+
 test "balancing only has to mend the solver's rounding" {
   var dish = two_flakes()
   tubes = List.filled_by(dish.fills.size, id => dish.tube(id))

@@ -57,6 +57,15 @@ test "one quick swipe cuts all that it crosses, and each half gets a label" {
   expect lab.piece_places().map(place => place.x > 15.0).sorted() == [false, true]
 }
 
+test "a swipe spares a vein that it passes close by" {
+  var lab = Lab(two_flakes())
+  edge = lab.figure.strand(lab.dish, vein_at(lab.dish, -255.0, -150.0))
+  for (gap, cuts) in [(4.0, 0), (0.0, 1)] {
+    lab.swipe(point(edge.middle.x, -300.0), edge.middle - point(0.0, edge.width / 2.0 + gap))
+    expect lab.dish.web.veins.count(vein => vein.state == :cut) == cuts
+  }
+}
+
 test "a piece that surrounds another has its label on itself, and not in the hole" {
   var lab = Lab(two_flakes())
   lab.start_cut(1, point(-45.0, -45.0))
