@@ -26,6 +26,9 @@ pub fn next_states(agar: Agar, web: Web, vigor: [F64], edit rng: Rng) -> List<St
   proved require agar.underlies(web.veins)
   claim result.size == web.veins.size
   claim every id, vein in web.veins { (result[id] == :cut) == (vein.state == :cut) }
+  claim every id, vein in web.veins {
+    if vein.state == :living and web.walls[id].girth > withering_girth { result[id] == :living }
+  }
   claim has_at_most_pieces(with_states(web.veins, result), web.pieces.heads.size)
 
   var states = web.states()

@@ -171,6 +171,11 @@ pub fn Dish.tick(edit self) {
     }
   }
 
+  // A vein has to fade before it goes, so one over a tenth of a millimeter wide always lasts.
+  claim every id, vein in old @web.veins {
+    if vein.state == :living and (old @web).walls[id].girth > 1000 { @web.veins[id] == vein }
+  }
+
   // Each wound comes one tick nearer to healing, and no new one opens.
   claim @ticks == old @ticks + 1
   claim every id in 0..@web.veins.size {

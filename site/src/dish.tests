@@ -105,6 +105,17 @@ test "the slime creeps across bare agar to a flake, and builds a trunk to it" {
     .any(g => g > 7.0)
 }
 
+test "idle veins stay as threads near food, and vanish far from it" {
+  var dish = grid(_ => true)
+  dish.add_flake(point(-270.0, 0.0))
+  run(edit dish, 90)
+  for id, track in dish.agar.tracks {
+    away = distance(track.middle, point(-270.0, 0.0))
+    if away < 100.0 { expect dish.web.veins[id].is_living() }
+    if away > 450.0 { expect not dish.web.veins[id].is_living() }
+  }
+}
+
 test "with no food the slime withers away, and stays in one piece while it does" {
   var dish = two_flakes()
   for flake in copy dish.flakes { dish.remove_flake(flake.junction) }
