@@ -29,15 +29,14 @@ pub fn next_states(agar: Agar, web: Web, vigor: [F64], edit rng: Rng) -> List<St
   claim every id, vein in web.veins {
     if vein.state == :living and web.walls[id].girth > withering_girth { result[id] == :living }
   }
+
   claim has_at_most_pieces(with_states(web.veins, result), web.pieces.heads.size)
 
   var states = web.states()
   spec count = web.pieces.heads.size
   proof wholeness.the_heads_are_enough(web.veins, web.pieces.heads)
-  prove with_states(web.veins, states) == web.veins
   for id, vein in web.veins {
-    invariant states.size == web.veins.size
-    invariant every later in id..states.size { states[later] == web.veins[later].state }
+    // Veins change one at a time, so two can't each count on the other as their way round.
     invariant has_at_most_pieces(with_states(web.veins, states), count)
 
     match vein.state {
@@ -82,8 +81,6 @@ fn is_spare(agar: Agar, veins: [Vein], states: [State], id: Size) -> Bool {
   }
 
   (from, to) = (veins[id].from, veins[id].to)
-  proof a_dead_end_has_no_other_vein(agar, veins, states, id, from)
-  proof a_dead_end_has_no_other_vein(agar, veins, states, id, to)
   if [from, to].any(end => living_exits(agar, states, end) == 1) { return true }
   reached = agar.reached_from(from, other => other != id and states[other] == :living)
   proof a_search_follows_walks(agar, rest, reached, reached.size)

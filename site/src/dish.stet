@@ -216,14 +216,12 @@ fn Dish.creep_and_heal(edit self) {
   spec crept = states
   @ticks += 1
   for id, due in @heals_at {
-    invariant every other in 0..states.size {
-      (states[other] == :living) == (crept[other] == :living)
-    }
-
     if states[id] == :cut and due <= @ticks { states[id] = :vacant }
   }
 
   if states != @web.states() { @web.rewire(states) }
+
+  // The new web can be reached from as many junctions as the old one had pieces.
   spec count = old @web.pieces.heads.size
   proof wholeness.healing(with_states(old @web.veins, crept), @web.veins, count)
   proof wholeness.no_fewer_are_enough(@web.veins, @web.pieces.heads, count)

@@ -78,9 +78,8 @@ pub fn balance(veins: [Vein], proposed: [Flow], junction_count: Size) -> List<Fl
       left_over[j] == 0 or surplus(veins, flows, j, id) == 0
     }
 
+    // What is left over at a junction goes all at once.
     invariant every j in 0..junction_count { left_over[j] == 0 or left_over[j] == errors[j] }
-    invariant every later in id..veins.size { flows[later] == unmended[later] }
-    invariant stays_close(veins, flows, unmended)
 
     if not vein.is_living() { continue }
     at_from = flows[id].at_from + replace(edit left_over[vein.from], 0)

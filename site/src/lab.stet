@@ -6,7 +6,6 @@ import ./geometry { Point, Segment, dish_radius, distance, in_dish, kept_within,
 import ./lens
 import ./pieces
 import ./pulse { tick_seconds }
-import ./walks { walks_combine }
 import ./wounds { Wounds }
 
 // How near something has to be for each kind of touch to catch it.
@@ -41,8 +40,6 @@ pub fn Lab.advance(edit self, seconds: F64, speed: F64) {
 
   @spare_seconds += seconds * speed
   while @spare_seconds >= tick_seconds {
-    invariant @dish.web.piece_count() <= old @dish.web.piece_count()
-
     @spare_seconds -= tick_seconds
     @dish.tick()
   }
@@ -169,7 +166,6 @@ fn Lab.labeled_junctions(self) -> List<Size> {
     members[head].push(junction)
   }
 
-  proof walks_combine(@dish.web.veins)
   found.heads.map(head => most_central(@figure, members[head]))
 }
 

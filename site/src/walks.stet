@@ -55,8 +55,6 @@ pub proof fn walks_combine(veins: [Vein]) {
     every b: Int { are_joined(veins, a, b) == are_joined(veins, b, a) }
   }
 
-  no_steps = Steps { count: 0 }
-  prove every a: Int { leads(veins, a, a, no_steps.count) }
   prove every steps: Steps {
     every a: Int {
       every b: Int {

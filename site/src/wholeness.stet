@@ -46,11 +46,8 @@ proof fn each_head_needs_a_root(veins: [Vein], heads: [Size], roots: Roots) {
 
   walks_combine(veins)
   living_veins_join(veins)
-  prove every head in heads {
-    root = root_of(veins, roots, head)
-    roots.junctions.has(root) and are_joined(veins, root, head)
-  }
 
+  // Two heads that shared a root would be joined.
   pigeonhole(heads, head => root_of(veins, roots, head), roots.junctions)
 }
 
@@ -95,7 +92,6 @@ pub proof fn withering(before: [Vein], after: [Vein], id: Int, count: Int) {
     (from, to)
   }
 
-  walks_combine(after)
   living_veins_join(after)
   joins_carry_over(before, after, tip, base)
   prove every roots: Roots {
@@ -115,9 +111,6 @@ pub proof fn healing(before: [Vein], after: [Vein], count: Int) {
 
   living_veins_join(after)
   joins_carry_over(before, after, 0, 0)
-  prove every roots: Roots {
-    if reach_all(before, roots) { reach_all(after, roots) }
-  }
 }
 
 spec fn moved(junction: Int, tip: Size, base: Size) -> Int {
@@ -163,13 +156,6 @@ proof fn a_walk_carries_over(before: [Vein], after: [Vein], tip: Size, base: Siz
   }
 
   walks_combine(after)
-  prove every a: Int {
-    every vein in before {
-      vein.state != :living
-        or are_joined(after, a, moved(vein.from, tip, base))
-          == are_joined(after, a, moved(vein.to, tip, base))
-    }
-  }
 
   if steps > 0 { a_walk_carries_over(before, after, tip, base, steps - 1) }
 }

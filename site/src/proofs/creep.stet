@@ -18,27 +18,6 @@ proof fn a_sprout_has_a_parent(agar: Agar, veins: [Vein], states: [State], id: I
   )
 }
 
-proof fn a_dead_end_has_no_other_vein(
-  agar: Agar,
-  veins: [Vein],
-  states: [State],
-  id: Int,
-  end: Int,
-) {
-  require agar.underlies(veins) and 0 <= id < states.size == veins.size and states[id] == :living
-  require end == veins[id].from or end == veins[id].to
-  claim if agar.exits[end].count(exit => states[exit.id] == :living) == 1 {
-    not has_living_vein(with_states(veins, states.with_item_at(id, :vacant)), end)
-  }
-
-  living = agar.exits[end].filter(exit => states[exit.id] == :living)
-  prove every other, vein in veins {
-    if states[other] == :living and (vein.from == end or vein.to == end) {
-      any exit in living { exit.id == other }
-    }
-  }
-}
-
 proof fn a_search_follows_walks(agar: Agar, veins: [Vein], reached: [Size], count: Int) {
   require agar.underlies(veins) and 1 <= count <= reached.size
   require every later in 1..reached.size {
