@@ -27,28 +27,47 @@ The veins are held in one type, `Web` in site/src/web.stet, and can only be chan
 A proof says nothing about a call that panics.
 
 - **What enters a junction equals what leaves it,** exactly, even at a flake or just after a cut.
-  Flows are whole numbers. A floating-point solver proposes them, and proved code balances them,
-  leaving alone a proposal that's already sound. That the solver's flows are physically right, and
-  need only their rounding mended, is only tested.
-- **A cut vein carries nothing,** from the moment that it's cut. Which veins a swipe hits is only
+  The lens's two figures are those sums. Flows are whole numbers. A floating-point solver proposes
+  them, at each tick and again after a cut, and proved code balances them. It changes a living
+  vein's flow by no more than the proposal is out at that junction. That the solver is asked at
+  those times, and that its flows are physically right and out by only rounding, is only tested.
+- **A cut vein carries nothing,** from the moment that it's cut. A cut leaves every other vein's
+  state and wall as they were. Which veins a swipe hits is only tested.
+- **A wound stays cut for just 400 ticks,** which is 20 seconds of the dish's time, from when it was
+  last cut. That ticks keep pace with the clock is only tested.
+- **Veins grow or shrink by their recent flow.** Once in each tick that it lives through, a vein's
+  recent flow moves toward what passed through its middle. The vein then thickens if that's more
+  than its width needs and thins if it's less, between a least and a greatest width. One that
+  carries nothing, and has no recent flow, always thins toward that least width. None withers away
+  while it's over 0.1 mm wide at rest. How much flow a width needs, and how fast it changes, is only
   tested.
-- **Veins grow or shrink by their recent flow.** Each time the web carries fluid, a vein's recent
-  flow moves toward what passed through its middle. The vein then thickens if that's more than its
-  width needs and thins if it's less, between a least and a greatest width. One that carries nothing,
-  and has no recent flow, always thins toward that least width. How fast is only tested.
-- **The count of pieces is the number of groups that living veins join together.** That the page
-  shows this number, tags each piece and draws just the living veins is only tested.
+- **The count of pieces is the number of groups that living veins join together,** and each group
+  has just one of its own junctions picked for a tag. That the page shows this number, paints and
+  numbers the tags there, and draws just the living veins is only tested.
+- **Only a cut makes more pieces.** Passing time never raises the count. Pinching, dragging, feeding
+  and looking change no vein by themselves, and no other code on the page may rewire a web. Which
+  gesture a press starts is only tested.
 
 ## What's only tested
 
-The waves, the bulge, the detour around a held pinch, the elastic, foraging, healing and the two
-experiments. So are the gestures, including interrupted ones and random mixes by two fingers, and
-the lens's figures and arrows. Page tests read the figures and the canvas back in Chromium.
+The waves, the bulge, the detour around a held pinch, the elastic, foraging, growing back across a
+wound and the two experiments. So are the gestures, including interrupted ones, the window losing
+its focus and random mixes by two fingers, and how the lens shows its figures and arrows.
+
+That balancing mends only rounding is tested after each of those random gestures, and at every tick
+of half a minute of pinching, cutting and healing in each of the three dishes.
+
+Page tests read the figures and the canvas back in Chromium. On the opening dish they look at every
+vein that's clear of the flakes and the lens, measure one of each width, follow grains in both
+directions, and read the digits on up to four tags. Nothing checks the glow between the veins.
+
+At run time, the only checks are guards such as those on indexes, and that a solved flow is a number.
 
 ## Where the brief was silent
 
 - A pinch spreads as it's held, and the ring around it throbs harder, which draws trunks toward it.
 - Dragging doesn't tear a vein, and doesn't change the flow beyond what the pinch does.
+- A cut reroutes the flow in its piece at once, even while time is paused.
 - A wound heals after 20 seconds of the dish's time, and the slime can then grow back across it.
 - Only a cut makes more pieces. The slime never withers a vein that holds it together.
 - Idle veins near food stay as faint threads, which count as connections. Those far from food
@@ -62,7 +81,7 @@ the lens's figures and arrows. Page tests read the figures and the canvas back i
 
 | Files in site/src | What they do |
 |-|-|
-| vein, flow, wall, pieces, web | The rules, and their proofs |
+| vein, flow, wall, pieces, web, walks, wholeness, proofs/ | The rules, and their proofs |
 | agar, pulse, muscle, pinch, hydraulics, equations, vigor, creep, dish | The organism |
 | layout, scene | The three dishes |
 | geometry, elastic, figure, wounds, lens, lab | Its shape on the screen, and gestures |
