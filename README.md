@@ -45,8 +45,8 @@ A proof says nothing about a call that panics.
   has just one of its own junctions picked for a tag. That the page shows this number, paints and
   numbers the tags there, and draws just the living veins is only tested.
 - **Only a cut makes more pieces.** Passing time never raises the count. Pinching, dragging, feeding
-  and looking change no vein by themselves, and no other code on the page may rewire a web. Which
-  gesture a press starts is only tested.
+  and looking change no vein by themselves, and the page can only rewire a web by a blade or a tick.
+  Which gesture a press starts is only tested.
 
 ## What's only tested
 
@@ -61,7 +61,7 @@ Page tests read the figures and the canvas back in Chromium. On the opening dish
 vein that's clear of the flakes and the lens, measure one of each width, follow grains in both
 directions, and read the digits on up to four tags. Nothing checks the glow between the veins.
 
-At run time, the only checks are guards such as those on indexes, and that a solved flow is a number.
+No rule rests on a check at run time. There are only guards, such as that a solved flow is a number.
 
 ## Where the brief was silent
 
