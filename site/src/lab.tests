@@ -99,6 +99,16 @@ test "a cut in one piece changes the flow there, and not in another" {
   }
 }
 
+test "a press on one side of a cut doesn't make the other side bulge" {
+  var untouched = halved(), pressed = copy untouched
+  pressed.pinch(1, point(-15.0, 0.0))
+  pressed.run(1)
+  untouched.run(1)
+  (near, beyond) = (vein_at(pressed.dish, -45.0, 0.0), vein_at(pressed.dish, 45.0, 0.0))
+  expect pressed.dish.width(near) > 1.3 * untouched.dish.width(near)
+  expect pressed.dish.width(beyond).is_near(untouched.dish.width(beyond), 0.01)
+}
+
 test "in each dish, only rounding is mended all through a held pinch, cuts and their healing" {
   set_time_limit(2m)
   var lab = Lab(each(Scene.wild, Scene.maze, Scene.tokyo).grow(1))
