@@ -1,6 +1,7 @@
 import ./agar
 import ./geometry { point }
 import ./pulse { ticks_per_second }
+import ./scene { Scene }
 
 pub fn run(edit dish: Dish, seconds: Int) {
   for _ in 0..seconds * ticks_per_second { dish.tick() }
@@ -182,4 +183,41 @@ test "a trunk recovers from a short pinch" {
   dish.release(1)
   run(edit dish, 10)
   expect dish.girth(held) > 7.0 and dish.fills[held] > 0.4
+}
+
+// The junctions that a walk along at most `steps` living veins leads to from a pinched vein.
+fn walk_from_pinches(dish: Dish, steps: Int) -> Set<Size> {
+  var reached = Set.of(dish.pinches.map(held => dish.web.veins[held.id].from))
+  for _ in 0..steps {
+    for vein in dish.web.veins.filter(one => reached.has(one.from) or reached.has(one.to)) {
+      if not vein.is_living() { continue }
+      reached.add(vein.from)
+      reached.add(vein.to)
+    }
+  }
+
+  reached
+}
+
+test "a pinch is only felt a short way along living veins, whatever walls and wounds are near" {
+  set_time_limit(2m)
+  whole = each(Scene.wild, Scene.maze).grow(1)
+  var rng = random.new(1)
+  for _ in 0..100 {
+    var untouched = copy whole
+    ids = List.filled_by(whole.web.veins.size, id => Size(id))
+    untouched.cut(rng.sample(ids, rng.below(ids.size / 2)))
+
+    var pressed = copy untouched
+    living = ids.filter(id => pressed.web.veins[id].is_living())
+    for finger, id in rng.sample(living, rng.between(1, 2)) { pressed.press(finger, id) }
+    for edit held in pressed.pinches { held.seconds = 0.1 + 10.0 * rng.float() }
+    pressed.circulate()
+    untouched.circulate()
+
+    nearby = walk_from_pinches(pressed, 24)
+    stirred = living.filter(id => pressed.tubes[id] != untouched.tubes[id])
+    expect pressed.pinches.all(held => stirred.has(held.id))
+    expect stirred.count(id => not nearby.has(pressed.web.veins[id].from)) == 0
+  }
 }
