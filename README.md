@@ -66,6 +66,7 @@ No rule rests on a check at run time. There are only guards, such as that a solv
 ## Where the brief was silent
 
 - A pinch spreads as it's held, and the ring around it throbs harder, which draws trunks toward it.
+  It's only felt along living veins, so not across a wound or a wall, even under the fingertip.
 - Dragging doesn't tear a vein, and doesn't change the flow beyond what the pinch does.
 - A cut reroutes the flow in its piece at once, even while time is paused.
 - A wound heals after 20 seconds of the dish's time, and the slime can then grow back across it.

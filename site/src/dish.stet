@@ -6,7 +6,7 @@ import ./flow { Flow }
 import ./geometry { Point, distance, ramp }
 import ./hydraulics { Tube }
 import ./muscle { Muscle }
-import ./pinch { Pinch }
+import ./pinch { Pinch, Touch }
 import ./pulse { Flake, tick_seconds, ticks_per_second }
 import ./vein { Vein, with_states }
 import ./vigor
@@ -228,7 +228,7 @@ fn Dish.creep_and_heal(edit self) {
 }
 
 fn Dish.circulate(edit self) {
-  @tubes = List.filled_by(@fills.size, id => @tube(id))
+  @tubes = @next_tubes()
   @web.carry(@solved_flows())
   for id, ends in @web.flows {
     @fills[id] += F64(ends.at_from - ends.at_to) / @tubes[id].give - seepage * @tubes[id].pressure
@@ -239,7 +239,12 @@ fn Dish.solved_flows(self) -> List<Flow> {
   hydraulics.flows(@web.veins, @tubes, @web.junction_count)
 }
 
-fn Dish.tube(self, id: Size) -> Tube {
+fn Dish.next_tubes(self) -> List<Tube> {
+  touches = pinch.touches(@pinches, @agar, @web)
+  List.filled_by(@fills.size, id => @tube(id, touches[id]))
+}
+
+fn Dish.tube(self, id: Size, touch: Touch) -> Tube {
   track = @agar.tracks[id]
   sac = @flakes.first_where(flake => @web.veins[id].touches(flake.junction))
   lag = sac?.lag else pulse.lag_at(track.middle, @seconds())
@@ -249,7 +254,7 @@ fn Dish.tube(self, id: Size) -> Tube {
     length: track.length,
     is_sac: sac is not none,
     slackness: strength * pulse.slackness(lag, @seconds()),
-    touch: pinch.touch_at(@pinches, track.middle),
+    touch,
   }
 
   muscle.tube(@fills[id])

@@ -67,7 +67,7 @@ test "the squeeze travels across the web as a wave, and doesn't come everywhere 
 
 test "balancing only has to mend the solver's rounding" {
   var dish = two_flakes()
-  tubes = List.filled_by(dish.fills.size, id => dish.tube(id))
+  tubes = dish.next_tubes()
   proposed = hydraulics.flows(dish.web.veins, tubes, dish.web.junction_count)
   dish.circulate()
   for id, flow in dish.web.flows {

@@ -1,6 +1,8 @@
 // A fingertip on the web. It flattens the veins beneath it, and those around it go slack and take
 // the fluid. The longer it stays, the wider it spreads and the harder the ring around it throbs.
+import ./agar { Agar, Track }
 import ./geometry { Point, distance, ramp }
+import ./web { Web }
 
 // A pinch is centered where its vein lies on the agar, so it keeps the same veins if it's dragged.
 pub data Pinch { finger: Int, id: Size, center: Point, seconds: F64 = 0.0 }
@@ -12,10 +14,26 @@ pub fn Pinch.radius(self) -> F64 { 15.0 + 45.0 * ramp(@seconds, 1.0, 8.0) }
 // What a vein feels, each from 0 to 1.
 pub data Touch { flattening: F64 = 0.0, bulge: F64 = 0.0, throb: F64 = 0.0 }
 
-pub fn touch_at(pinches: [Pinch], place: Point) -> Touch {
+pub fn touches(pinches: [Pinch], agar: Agar, web: Web) -> List<Touch> {
+  reaches = pinches.map(pinch => pinch.reach(agar, web))
+  agar.tracks.map(track => touch_on(track, pinches, reaches))
+}
+
+// The junctions that feel a pinch. It only spreads along living veins, as the fluid does, so it
+// doesn't cross a wound or a barrier.
+fn Pinch.reach(self, agar: Agar, web: Web) -> Set<Size> {
+  Set.of(agar.reached_from(web.veins[@id].from, id => {
+    web.veins[id].is_living() and @gap_to(agar.tracks[id]) < ring_width
+  }))
+}
+
+fn Pinch.gap_to(self, track: Track) -> F64 { distance(track.middle, @center) - @radius() }
+
+fn touch_on(track: Track, pinches: [Pinch], reaches: [Set<Size>]) -> Touch {
   var flattening = 0.0, bulge = 0.0, throb = 0.0
-  for pinch in pinches {
-    beyond = distance(place, pinch.center) - pinch.radius()
+  for index, pinch in pinches {
+    if not reaches[index].has(track.from) and not reaches[index].has(track.to) { continue }
+    beyond = pinch.gap_to(track)
     depth = ramp(pinch.seconds, 0.0, 0.3)
     flattening = max(flattening, depth * ramp(beyond, 4.0, -4.0))
     bulge = max(bulge, depth * ramp(beyond, ring_width, 0.0))
