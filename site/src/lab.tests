@@ -130,6 +130,12 @@ test "a click cuts one vein, which doesn't part the web" {
   expect lab.dish.web.piece_count() == 1
 }
 
+test "a click that slips by a pixel still cuts just one vein" {
+  var lab = Lab(two_flakes())
+  lab.swipe(point(7.0, 0.0), point(7.0, 1.4))
+  expect lab.dish.web.veins.count(vein => vein.state == :cut) == 1
+}
+
 test "a wound stays open for twenty seconds, and then the halves find each other" {
   var lab = halved()
   lab.run(19)
