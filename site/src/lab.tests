@@ -1,5 +1,7 @@
+import math { tau }
+import random
 import ./dish { expect_only_rounding_mended, two_flakes, vein_at }
-import ./geometry { distance, point }
+import ./geometry { distance, point, polar }
 import ./scene { Scene }
 
 fn Lab.run(edit self, seconds: Int) {
@@ -134,6 +136,41 @@ test "a click that slips by a pixel still cuts just one vein" {
   var lab = Lab(two_flakes())
   lab.swipe(point(7.0, 0.0), point(7.0, 1.4))
   expect lab.dish.web.veins.count(vein => vein.state == :cut) == 1
+}
+
+test "an unsteady click anywhere on any vein cuts one vein, and leaves no scratch" {
+  set_time_limit(2m)
+  whole = Lab(Scene.wild.grow(1))
+  var rng = random.new(1)
+  for strand in whole.figure.strands(whole.dish) {
+    if strand.width == 0.0 { continue }
+    var lab = copy whole
+    place = strand.at(rng.float())
+    lab.start_cut(1, place)
+
+    // This is up to two pixels on a phone.
+    for _ in 0..3 {
+      lab.slide(1, place + polar(6.0 * rng.float(), tau * rng.float()))
+    }
+
+    expect lab.dish.web.veins.count(vein => vein.state == :cut) == 1
+    expect lab.wounds.scratches.is_empty()
+  }
+}
+
+test "a swipe that creeps a pixel at a time cuts the same veins as a quick one" {
+  set_time_limit(2m)
+  whole = Lab(Scene.wild.grow(1))
+  var rng = random.new(1)
+  for _ in 0..20 {
+    (start, step) = (polar(300.0 * rng.float(), tau * rng.float()), polar(1.0, tau * rng.float()))
+    steps = rng.between(10, 50)
+    var quick = copy whole, slow = copy whole
+    quick.swipe(start, start + step * F64(steps))
+    slow.start_cut(1, start)
+    for taken in 1..=steps { slow.slide(1, start + step * F64(taken)) }
+    expect slow.dish.web.veins == quick.dish.web.veins and not slow.wounds.scratches.is_empty()
+  }
 }
 
 test "a wound stays open for twenty seconds, and then the halves find each other" {
