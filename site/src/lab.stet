@@ -16,7 +16,10 @@ const flake_reach = 30.0
 
 const longest_stretch = 260.0
 
-pub type Grip = vein(id: Size, grabbed_at: Point) | blade | lens
+// A blade that has strayed less than this from where it came down is only an unsteady click.
+const shortest_swipe = 8.0
+
+pub type Grip = vein(id: Size, grabbed_at: Point) | blade(is_swiping: Bool) | lens
 
 pub data Finger { id: Int, place: Point, grip: Grip }
 
@@ -66,7 +69,7 @@ pub fn Lab.pinch(edit self, finger: Int, place: Point) {
 // Putting the blade down nicks the nearest vein, so that a click cuts just that one.
 pub fn Lab.start_cut(edit self, finger: Int, place: Point) {
   @lift(finger)
-  @fingers.push(Finger { id: finger, place, grip: :blade })
+  @fingers.push(Finger { id: finger, place, grip: :blade(false) })
   if @figure.nearest_vein(@dish, place, nick_reach) is some(id) { @sever([id]) }
 }
 
@@ -98,13 +101,18 @@ fn Lab.flake_at(self, place: Point) -> Size? {
 
 pub fn Lab.slide(edit self, finger: Int, place: Point) {
   // However far a vein is dragged, it doesn't tear.
-  spec has_blade = any down in old @fingers { down.id == finger and down.grip is :blade }
+  spec has_blade = any down in old @fingers { down.id == finger and down.grip is :blade(_) }
   claim has_blade or identical(@dish, old @dish)
 
   at = @fingers.find_where(down => down.id == finger) else return
-  start = replace(edit @fingers[at].place, place)
+  start = @fingers[at].place
+  if @fingers[at].grip is :blade(false) and distance(start, place) < shortest_swipe { return }
+  @fingers[at].place = place
   match @fingers[at].grip {
-    :blade => @slice(Segment { start, end: place })
+    :blade(_) => {
+      @fingers[at].grip = :blade(true)
+      @slice(Segment { start, end: place })
+    }
     :lens => @watched = @figure.nearest_junction(place)
     :vein(_, _) => {}
   }
