@@ -24,6 +24,18 @@ test "a dragged vein follows the finger, gets thinner, and springs back" {
   expect distance(lab.figure.strand(lab.dish, trunk).middle, before.middle) < 0.1
 }
 
+test "a vein that's caught as it springs back stays under the finger" {
+  var lab = Lab(two_flakes())
+  trunk = vein_at(lab.dish, 15.0, 0.0)
+  lab.pinch(1, lab.figure.strand(lab.dish, trunk).middle)
+  lab.slide(1, point(15.0, 120.0))
+  lab.advance(1.0, 0.0)
+  lab.lift(1)
+  lab.pinch(1, point(15.0, 120.0))
+  lab.advance(0.1, 0.0)
+  expect distance(lab.figure.strand(lab.dish, trunk).middle, point(15.0, 120.0)) < 0.01
+}
+
 test "a press on bare agar holds nothing" {
   var lab = Lab(two_flakes())
   lab.pinch(1, point(0.0, 400.0))
