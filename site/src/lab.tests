@@ -36,6 +36,38 @@ test "a vein that's caught as it springs back stays under the finger" {
   expect distance(lab.figure.strand(lab.dish, trunk).middle, point(15.0, 120.0)) < 0.01
 }
 
+test "however the web is moving, a vein that's caught moves just as its finger does" {
+  set_time_limit(2m)
+  whole = Lab(each(Scene.wild, Scene.maze).grow(1))
+  var rng = random.new(1), caught = 0
+  for _ in 0..200 {
+    var lab = copy whole
+    first = polar(500.0 * rng.float(), tau * rng.float())
+    lab.pinch(1, first)
+    lab.slide(1, first + polar(200.0 * rng.float(), tau * rng.float()))
+    lab.advance(rng.float(), 0.0)
+    if rng.chance(0.5) { lab.lift(1) }
+    lab.advance(0.2 * rng.float(), 0.0)
+
+    place = polar(520.0 * rng.float().sqrt(), tau * rng.float())
+    lab.pinch(2, place)
+    id = lab.dish.pinches.first_where(held => held.finger == 2)?.id else continue
+    caught += 1
+    before = lab.figure.strand(lab.dish, id).middle
+    lab.advance(0.1, 0.0)
+    expect distance(lab.figure.strand(lab.dish, id).middle, before) < 0.01
+
+    // Any further out, the rim may stop it.
+    if max(place.length(), before.length()) > 470.0 { continue }
+    step = polar(20.0, tau * rng.float())
+    lab.slide(2, place + step)
+    lab.advance(0.1, 0.0)
+    expect distance(lab.figure.strand(lab.dish, id).middle, before + step) < 0.01
+  }
+
+  expect caught > 100
+}
+
 test "a press on bare agar holds nothing" {
   var lab = Lab(two_flakes())
   lab.pinch(1, point(0.0, 400.0))
