@@ -100,6 +100,9 @@ pub fn Figure.stretch(edit self, dish: Dish, pulls: [Pull], seconds: F64) {
   @elastic.advance(dish.web, pulls, seconds)
 }
 
+// How far the middle of a vein has been pulled from where it rests.
+pub fn Figure.displacement(self, id: Size) -> Point { @elastic.at_middle(id) }
+
 pub fn Figure.place(self, junction: Size) -> Point {
   in_dish(@rests[junction] + @elastic.at_junction(junction))
 }

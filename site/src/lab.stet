@@ -19,7 +19,8 @@ const longest_stretch = 260.0
 // A blade that has strayed less than this from where it came down is only an unsteady click.
 const shortest_swipe = 8.0
 
-pub type Grip = vein(id: Size, grabbed_at: Point) | blade(is_swiping: Bool) | lens
+// A held vein would be at rest if its finger were at `slack_at`.
+pub type Grip = vein(id: Size, slack_at: Point) | blade(is_swiping: Bool) | lens
 
 pub data Finger { id: Int, place: Point, grip: Grip }
 
@@ -53,8 +54,8 @@ pub fn Lab.advance(edit self, seconds: F64, speed: F64) {
 }
 
 fn Finger.pull(self) -> Pull? {
-  :vein(id, grabbed_at) = @grip else return none
-  Pull { id, offset: kept_within(in_dish(@place), grabbed_at, longest_stretch) - grabbed_at }
+  :vein(id, slack_at) = @grip else return none
+  Pull { id, offset: kept_within(in_dish(@place), slack_at, longest_stretch) - slack_at }
 }
 
 pub fn Lab.pinch(edit self, finger: Int, place: Point) {
@@ -63,7 +64,8 @@ pub fn Lab.pinch(edit self, finger: Int, place: Point) {
   @lift(finger)
   id = @figure.nearest_vein(@dish, place, pinch_reach) else return
   @dish.press(finger, id)
-  @fingers.push(Finger { id: finger, place, grip: :vein(id, place) })
+  slack_at = in_dish(place) - @figure.displacement(id)
+  @fingers.push(Finger { id: finger, place, grip: :vein(id, slack_at) })
 }
 
 // Putting the blade down nicks the nearest vein, so that a click cuts just that one.
