@@ -240,6 +240,18 @@ test "a junction that's cut out leaves stumps only on the web around it" {
   expect lab.wounds.stumps(lab.dish, lab.figure.strands(lab.dish)).size == 4
 }
 
+test "a flake that's dropped beside a wall of the maze lands on that side of it" {
+  var lab = Lab(Scene.maze.grow(1))
+  lab.toggle_flake(point(-345.0, 140.0))
+  expect lab.figure.place(lab.dish.flakes[2].junction).length() > 360.0
+}
+
+test "a flake can be dropped on the shore" {
+  var lab = Lab(Scene.tokyo.grow(1))
+  lab.toggle_flake(point(290.0, 135.0))
+  expect lab.dish.flakes.size == 18
+}
+
 type Move = pinch | cut | feed | look | slide | lift | wait
 
 test "no mix of gestures by two fingers upsets the fluid or the springs" (
