@@ -252,6 +252,55 @@ test "a flake can be dropped on the shore" {
   expect lab.dish.flakes.size == 18
 }
 
+// Returns where the flake is drawn, or none if there's another one in its way.
+fn Lab.drop_flake(take self, place: Point) -> Point? {
+  count = @dish.flakes.size
+  @toggle_flake(place) catch :too_close { return none }
+  @figure.place((try @dish.flakes.get(count)).junction)
+}
+
+test "a flake lands on the side of a barrier where it's dropped, and is only refused at sea" {
+  set_time_limit(2m)
+  scene = each(Scene.maze, Scene.tokyo)
+  (lab, barriers) = (Lab(scene.grow(1)), scene.layout().barrier_segments())
+  var rng = random.new(1), landed = 0
+  for _ in 0..2000 {
+    barrier = barriers[rng.below(barriers.size)]
+    place = barrier.start.mix(barrier.end, rng.float()) + polar(25.0, tau * rng.float())
+    if place.length() > dish_radius { continue }
+    inland = Segment { start: place, end: Point.zero() }
+    is_at_sea = scene == :tokyo and barriers.count(coast => coast.gap_to(inland) == 0.0) % 2 == 1
+    dropped = lab.drop_flake(place) catch :out_of_reach {
+      expect is_at_sea
+      continue
+    }
+
+    hop = Segment { start: place, end: dropped else continue }
+    expect not is_at_sea and barriers.all(wall => wall.gap_to(hop) > 0.0)
+    landed += 1
+  }
+
+  expect landed > 200
+}
+
+test "a flake lands near where it's dropped, even on a web that's being stretched" {
+  set_time_limit(2m)
+  whole = Lab(Scene.wild.grow(1))
+  var rng = random.new(1), landed = 0
+  for _ in 0..100 {
+    var lab = copy whole
+    held = polar(300.0 * rng.float(), tau * rng.float())
+    lab.pinch(1, held)
+    lab.slide(1, held + polar(260.0, tau * rng.float()))
+    lab.advance(1.0, 0.0)
+    place = lab.figure.place(lab.dish.agar.nearest_junction(held + polar(60.0, tau * rng.float())))
+    expect distance(lab.drop_flake(place) else continue, place) < 1.0
+    landed += 1
+  }
+
+  expect landed > 50
+}
+
 type Move = pinch | cut | feed | look | slide | lift | wait
 
 test "no mix of gestures by two fingers upsets the fluid or the springs" (
