@@ -21,6 +21,7 @@ pub type Agar {
   pub readonly places: List<Point>,
   pub readonly tracks: List<Track>,
   pub readonly exits: List<List<Exit>>,
+  barriers: List<Segment>,
 }
   claim @exits.size == @places.size
   claim each_track_has_exits(@tracks, @exits) and each_exit_has_a_track(@tracks, @exits)
@@ -96,7 +97,7 @@ pub fn join_up(places: [Point], barriers: [Segment]) -> Agar {
     }
   }
 
-  Agar { places, tracks, exits }
+  Agar { places, tracks, exits, barriers }
 }
 
 // A place is in a track's way if it sees the two ends over 78° apart. Leaving such tracks out keeps
@@ -106,6 +107,10 @@ fn is_between(place: Point, start: Point, end: Point) -> Bool {
 }
 
 pub fn Agar.nearest_junction(self, place: Point) -> Size { nearest_of(@places, place) }
+
+pub fn Agar.has_barrier_across(self, line: Segment) -> Bool {
+  @barriers.any(barrier => barrier.crosses(line))
+}
 
 // Every junction that open tracks lead to from `start`, with the nearest first.
 pub fn Agar.reached_from(self, start: Size, is_open: fn(Size) -> Bool) -> List<Size> {

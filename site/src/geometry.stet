@@ -43,9 +43,13 @@ fn Segment.separates(self, a: Point, b: Point) -> Bool {
   span.cross(a - @start) * span.cross(b - @start) < 0.0
 }
 
+pub fn Segment.crosses(self, other: Segment) -> Bool {
+  @separates(other.start, other.end) and other.separates(@start, @end)
+}
+
 // How close two segments come, which is zero if they cross.
 pub fn Segment.gap_to(self, other: Segment) -> F64 {
-  if @separates(other.start, other.end) and other.separates(@start, @end) { return 0.0 }
+  if @crosses(other) { return 0.0 }
   from_mine = min(other.distance_to(@start), other.distance_to(@end))
   from_theirs = min(@distance_to(other.start), @distance_to(other.end))
   min(from_mine, from_theirs)

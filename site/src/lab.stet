@@ -1,5 +1,5 @@
 // A dish, with the fingers that are on it. This turns gestures into changes to the slime.
-import ./dish { Dish }
+import ./dish { Dish, NoRoom }
 import ./elastic { Pull }
 import ./figure { Figure }
 import ./geometry { Point, Segment, dish_radius, distance, in_dish, kept_within, nearest_of }
@@ -90,8 +90,19 @@ pub fn Lab.toggle_flake(edit self, place: Point) {
   if @flake_at(place) is some(junction) {
     @dish.remove_flake(junction)
   } else if place.length() <= dish_radius {
-    @dish.add_flake(place)
+    junction = @landing(place) else fail NoRoom.out_of_reach
+    @dish.add_flake(@dish.agar.places[junction])
   }
+}
+
+// The junction that's drawn nearest to this place, on the same side of every barrier.
+fn Lab.landing(self, place: Point) -> Size? {
+  List
+    .filled_by(@dish.web.junction_count, junction => Size(junction))
+    .sorted_by(junction => distance(@figure.place(junction), place))
+    .first_where(junction => {
+      not @dish.agar.has_barrier_across(Segment { start: place, end: @figure.place(junction) })
+    })
 }
 
 // The junction of the flake that's at this place.
