@@ -1,6 +1,6 @@
-import test_tabs { wait }
+import test_tabs { BrowserTab, wait }
 import ./geometry { distance }
-import ./helpers { Picture, next_picture, open_sharp, twin }
+import ./helpers { Picture, move_to, next_picture, open_sharp, twin }
 import ./lab { Lab }
 
 with test_tabs
@@ -52,6 +52,39 @@ test "a vein of each size is painted as wide as it is" {
     longest = alike.max_by(strand => distance(strand.start, strand.end)) else panic("none so wide")
     expect (painted_width(picture, longest) - longest.width).abs() < 0.5
   }
+}
+
+// Takes hold of a vein's middle and pulls it, both on the page and in its twin.
+fn drag(tab: BrowserTab, edit lab: Lab, id: Size, pull: Point) {
+  middle = lab.figure.strand(lab.dish, id).middle
+  move_to(tab, middle)
+  tab.pointer_down()
+  move_to(tab, middle + pull)
+  wait(300ms)
+  lab.pinch(1, middle)
+  lab.slide(1, middle + pull)
+  for _ in 0..3 { lab.advance(0.1, 0.0) }
+}
+
+// Looks all along a strand, and halfway out to each of its edges.
+fn count_bare_spots(picture: Picture, strand: Strand) -> Int {
+  List.filled_by(9, i => 0.1 * F64(i + 1)).sum(part => {
+    side = (strand.at(part + 0.01) - strand.at(part - 0.01)).perpendicular().normalize_or_zero()
+    [-0.25, 0.0, 0.25].count(
+      out => picture.at(strand.at(part) + side * (out * strand.width)).a < 200
+    )
+  })
+}
+
+test "a trunk that's dragged sideways is painted whole, all the way to the finger" {
+  set_time_limit(3m)
+  tab = open_sharp()
+  var lab = twin()
+  strands = lab.figure.strands(lab.dish)
+  id = in_plain_view(lab).max_by(one => strands[one].width) else panic("there are no veins")
+  side = (strands[id].end - strands[id].start).perpendicular().normalize_or_zero()
+  drag(tab, edit lab, id, side * 250.0)
+  expect count_bare_spots(Picture(tab), lab.figure.strand(lab.dish, id)) == 0
 }
 
 // How far along a strand its pale grain is, from 0 to 1.
