@@ -1,5 +1,7 @@
+import math { tau }
+import random
 import test_tabs { BrowserTab, wait }
-import ./geometry { distance }
+import ./geometry { distance, polar }
 import ./helpers { Picture, move_to, next_picture, open_sharp, twin }
 import ./lab { Lab }
 
@@ -63,7 +65,9 @@ fn drag(tab: BrowserTab, edit lab: Lab, id: Size, pull: Point) {
   wait(300ms)
   lab.pinch(1, middle)
   lab.slide(1, middle + pull)
-  for _ in 0..3 { lab.advance(0.1, 0.0) }
+
+  // A tab gets a frame after each step too, with no time passing.
+  for seconds in [0.0, 0.1, 0.1, 0.1] { lab.advance(seconds, 0.0) }
 }
 
 // Looks all along a strand, and halfway out to each of its edges.
@@ -85,6 +89,26 @@ test "a trunk that's dragged sideways is painted whole, all the way to the finge
   side = (strands[id].end - strands[id].start).perpendicular().normalize_or_zero()
   drag(tab, edit lab, id, side * 250.0)
   expect count_bare_spots(Picture(tab), lab.figure.strand(lab.dish, id)) == 0
+}
+
+test "every stout vein near a finger is painted whole, whichever way it drags the web" {
+  set_time_limit(4m)
+  tab = open_sharp()
+  var lab = twin(), rng = random.new(1)
+  trunks = in_plain_view(lab).filter(id => lab.figure.strand(lab.dish, id).width > 9.0)
+  for turn, id in rng.sample(trunks, 6) {
+    held = lab.figure.strand(lab.dish, id)
+    along = (held.end - held.start).normalize_or_zero()
+    drag(tab, edit lab, id, along.rotate(polar(200.0, tau * F64(turn) / 6.0)))
+    (picture, strands) = (Picture(tab), lab.figure.strands(lab.dish))
+    stout = strands.filter(strand => strand.width > 3.0)
+    for strand in stout.sorted_by(one => distance(one.middle, strands[id].middle))[..5] {
+      expect count_bare_spots(picture, strand) == 0
+    }
+
+    tab.pointer_up()
+    lab.lift(1)
+  }
 }
 
 // How far along a strand its pale grain is, from 0 to 1.
