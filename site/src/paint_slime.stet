@@ -12,6 +12,9 @@ const thread_shades = 9
 // A wider vein gets each of these coats in turn, which makes it look round and wet.
 data Coat { color: Text, scale: F64, lift: F64 }
 
+// How far a coat is shifted toward the light, for each unit of its radius.
+fn Coat.light(self) -> Point { point(-0.6, -0.8) * (@lift / @scale) }
+
 const coats = [
   Coat { color: "#bd7d05", scale: 1.0, lift: 0.0 },
   Coat { color: "#f2bb0c", scale: 0.74, lift: 0.1 },
@@ -19,15 +22,18 @@ const coats = [
 ]
 
 pub fn paint(pen: CanvasRenderingContext2D, dish: Dish, figure: Figure, strands: [Strand]) {
+  pen.line_cap = :round
   paint_threads(pen, strands)
   radii = junction_radii(dish, strands)
   for coat in coats {
     pen.fill_style = coat.color
+    pen.stroke_style = coat.color
     narrowest = max(thread_width, 1.0 / coat.scale)
     for id, strand in strands {
       if strand.width < narrowest { continue }
       vein = dish.web.veins[id]
       paint_tube(pen, strand, radii[vein.from], radii[vein.to], coat)
+      if is_bent(strand) { paint_bend(pen, strand, coat) }
     }
   }
 
@@ -36,7 +42,6 @@ pub fn paint(pen: CanvasRenderingContext2D, dish: Dish, figure: Figure, strands:
 
 // Threads are sorted into a few shades, since one long path is much quicker than many short ones.
 fn paint_threads(pen: CanvasRenderingContext2D, strands: [Strand]) {
-  pen.line_cap = :round
   step = thread_width / F64(thread_shades)
   for shade in 0..thread_shades {
     width = step * F64(shade + 1)
@@ -78,7 +83,7 @@ fn paint_tube(
   first = min(start_radius, strand.width) * coat.scale
   last = min(end_radius, strand.width) * coat.scale
   waist = strand.width * coat.scale - (first + last) / 2.0
-  light = point(-0.6, -0.8) * (coat.lift / coat.scale)
+  light = coat.light()
   (start, end) = (strand.start + light * first, strand.end + light * last)
   control = strand.control() + light * waist
   side = (end - start).perpendicular().normalize_or_zero()
@@ -90,6 +95,25 @@ fn paint_tube(
   pen.arc(end.x, end.y, last, angle + tau / 2.0, angle + tau)
   curve_to(pen, control + side * waist, start + side * first)
   pen.fill()
+}
+
+// Whether either end points over 25° away from the straight line between them.
+fn is_bent(strand: Strand) -> Bool {
+  straight = (strand.end - strand.start).normalize_or_zero()
+  control = strand.control()
+  [control - strand.start, strand.end - control].any(leg => leg.dot(straight) < 0.9 * leg.length())
+}
+
+// A tube's width is set across the straight line between its ends, so it dwindles to nothing where
+// a vein turns away from that line. This fills it out again.
+fn paint_bend(pen: CanvasRenderingContext2D, strand: Strand, coat: Coat) {
+  width = strand.width * coat.scale
+  shift = coat.light() * (width / 2.0)
+  pen.begin_path()
+  pen.move_to(strand.start.x + shift.x, strand.start.y + shift.y)
+  curve_to(pen, strand.control() + shift, strand.end + shift)
+  pen.line_width = width
+  pen.stroke()
 }
 
 fn curve_to(pen: CanvasRenderingContext2D, control: Point, end: Point) {
