@@ -1,5 +1,7 @@
-import ./dish { two_flakes, vein_at }
+import ./dish { run, two_flakes, vein_at }
+import ./figure { Figure }
 import ./geometry { distance, point }
+import ./scene { Scene }
 
 // How much bare agar shows between two stumps, which are painted with round tips.
 fn gap_between(stumps: [Strand]) -> F64 {
@@ -19,4 +21,20 @@ test "the stumps of a short, stout trunk don't touch" {
   var wounds = Wounds()
   wounds.sever(vein_at(dish, 15.0, 0.0), trunk.width, dish.seconds())
   expect gap_between(wounds.stumps(dish, List.filled(dish.fills.size, trunk))) > 0.0
+}
+
+test "whichever vein is cut, its stumps show with a gap between them, from first to last" {
+  set_time_limit(2m)
+  var dish = each(Scene.wild, Scene.maze, Scene.tokyo).grow(1)
+  run(edit dish, 60)
+  strands = Figure(dish).strands(dish)
+  for id, strand in strands {
+    if strand.width == 0.0 { continue }
+    for age in [0.0, 0.05, 0.2, 1.0, 4.0] {
+      var wounds = Wounds()
+      wounds.sever(id, strand.width, dish.seconds() - age)
+      stumps = wounds.stumps(dish, strands)
+      expect gap_between(stumps) > 2.0 and stumps.all(stump => stump.width > 0.0)
+    }
+  }
 }
