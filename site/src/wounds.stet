@@ -1,7 +1,7 @@
 // What a blade leaves to be seen: a scratch in the agar, and the two stumps of each vein.
 import ./dish { Dish, healing_seconds }
 import ./figure { Strand }
-import ./geometry { Segment, ramp }
+import ./geometry { Segment, distance, ramp }
 
 const stump_seconds = 5.0
 
@@ -35,10 +35,13 @@ pub fn Wounds.stumps(self, dish: Dish, strands: [Strand]) -> List<Strand> {
     age = dish.seconds() - cut.made_at
     left = ramp(age, stump_seconds, 0.0)
     reach = 0.12 * left + 0.14 * (-5.0 * age).exp()
+
+    // The round tips of a short, stout vein would otherwise meet, and it would still look whole.
+    width = min(0.8 * left * cut.width, 0.5 * distance(strand.at(reach), strand.at(1.0 - reach)))
     for (junction, root, tip) in [(vein.from, 0.0, reach), (vein.to, 1.0, 1.0 - reach)] {
       if not dish.is_alive_at(junction) { continue }
       (start, end) = (strand.at(root), strand.at(tip))
-      stumps.push(Strand { start, middle: start.mix(end, 0.5), end, width: 0.8 * left * cut.width })
+      stumps.push(Strand { start, middle: start.mix(end, 0.5), end, width })
     }
   }
 
