@@ -10,24 +10,28 @@ import ./wounds { Scratch }
 // the browser blurs it by scaling it up.
 pub const film_cells = 72
 
-// Paints the film, which glows where the veins are full, so that the waves can be seen to travel.
 pub fn paint_film(pen: CanvasRenderingContext2D, dish: Dish, strands: [Strand]) {
+  var pixels = List<u8>()
+  for amount in film_glow(strands, dish.fills) {
+    pixels.extend([240, 196, 20, u8((150.0 * amount / (amount + 2.2)).to_int_clamped(0, 255))])
+  }
+
+  pen.put_image_data(ImageData(Uint8ClampedArray(pixels), film_cells), 0, 0)
+}
+
+// The film glows where the veins are full, so that the waves can be seen to travel.
+fn film_glow(strands: [Strand], fills: [F64]) -> List<F64> {
   var glow = List.filled(film_cells * film_cells, 0.0)
   for id, strand in strands {
     if strand.width == 0.0 { continue }
-    brightness = 0.2 + ramp(dish.fills[id], 0.6, 1.8)
+    brightness = 0.2 + ramp(fills[id], 0.6, 1.8)
     for place in [strand.start, strand.middle, strand.end] {
       glow[cell(place.y) * film_cells + cell(place.x)] += brightness * strand.width.sqrt()
     }
   }
 
   for stride in [1, film_cells, 1, film_cells] { glow = blurred(glow, stride) }
-  var pixels = List<u8>()
-  for amount in glow {
-    pixels.extend([240, 196, 20, u8((150.0 * amount / (amount + 2.2)).to_int_clamped(0, 255))])
-  }
-
-  pen.put_image_data(ImageData(Uint8ClampedArray(pixels), film_cells), 0, 0)
+  glow
 }
 
 fn cell(coordinate: F64) -> Int {
