@@ -38,9 +38,13 @@ fn cell(coordinate: F64) -> Int {
   ((coordinate / dish_radius + 1.0) / 2.0 * F64(film_cells)).to_int_clamped(0, film_cells - 1)
 }
 
+// Blurs along the rows if `stride` is 1, and down the columns if it's a row's length.
 fn blurred(values: [F64], stride: Int) -> List<F64> {
   List.filled_by(values.size, i => {
-    ((values.get(i - stride) else 0.0) + values[i] + (values.get(i + stride) else 0.0)) / 3.0
+    along = i / stride % film_cells
+    before = if along > 0 { values[i - stride] } else { 0.0 }
+    after = if along < film_cells - 1 { values[i + stride] } else { 0.0 }
+    (before + values[i] + after) / 3.0
   })
 }
 
