@@ -2,8 +2,9 @@
 import browser
 import math { tau }
 import ./figure { Strand }
-import ./geometry { Point, polar }
+import ./geometry { Point }
 import ./lab { Lab }
+import ./tags
 
 pub fn paint(pen: CanvasRenderingContext2D, lab: Lab, strands: [Strand], text_size: F64) {
   paint_lens(pen, lab.figure.place(lab.watched))
@@ -31,19 +32,16 @@ pub fn paint_ring(pen: CanvasRenderingContext2D, place: Point, radius: F64, colo
   pen.stroke()
 }
 
-// Numbers the pieces, so that even a scrap of one thread can be found. Each tag stands on a pin, so
-// as not to hide it.
+// Numbers the pieces, so that even a scrap of one thread can be found.
 fn paint_tags(pen: CanvasRenderingContext2D, places: [Point], text_size: F64) {
   pen.font = "700 {1.2 * text_size}px system-ui, sans-serif"
   pen.text_align = :center
   pen.text_baseline = :middle
-  for index, place in places {
-    // Near the rim, a tag leans inward to stay on the canvas.
-    lean = if place.length() > 400.0 { (-place.y).atan2(-place.x) } else { -tau / 4.0 }
-    head = place + polar(1.8 * text_size, lean)
+  for index, tag in tags.stand(places, text_size) {
+    head = tag.head()
     pen.begin_path()
-    pen.move_to(place.x, place.y)
-    pen.arc(head.x, head.y, text_size, lean - 0.35 * tau, lean + 0.35 * tau)
+    pen.move_to(tag.tip.x, tag.tip.y)
+    pen.arc(head.x, head.y, text_size, tag.lean - 0.35 * tau, tag.lean + 0.35 * tau)
     pen.fill_style = "#f4f1e4"
     pen.fill()
     pen.fill_style = "#171a12"
