@@ -1,0 +1,24 @@
+import ./geometry { dish_radius, distance, point }
+import ./lab { Lab }
+import ./scene { Scene }
+
+const phone_radius = 27.0
+
+fn swipe(edit lab: Lab, start: Point, end: Point) {
+  lab.start_cut(1, start)
+  lab.slide(1, end)
+}
+
+fn expect_all_in_view(places: [Point], radius: F64) {
+  heads = stand(places, radius).map(Tag.head)
+  for index, head in heads {
+    expect head.max_abs_component() + radius <= dish_radius
+    for other in heads[..index] { expect distance(head, other) >= 2.0 * radius }
+  }
+}
+
+test "on a phone, no tag covers another after five swipes side by side" {
+  var lab = Lab(Scene.wild.grow(1))
+  for x in [-90.0, -50.0, -10.0, 30.0, 70.0] { swipe(edit lab, point(x, -490.0), point(x, 490.0)) }
+  expect_all_in_view(lab.piece_places(), phone_radius)
+}
