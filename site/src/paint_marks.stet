@@ -37,14 +37,20 @@ fn paint_tags(pen: CanvasRenderingContext2D, places: [Point], text_size: F64) {
   pen.font = "700 {1.2 * text_size}px system-ui, sans-serif"
   pen.text_align = :center
   pen.text_baseline = :middle
-  for index, tag in tags.stand(places, text_size) {
+  standing = tags.stand(places, text_size)
+  pen.fill_style = "#f4f1e4"
+  for tag in standing {
     head = tag.head()
     pen.begin_path()
     pen.move_to(tag.tip.x, tag.tip.y)
     pen.arc(head.x, head.y, text_size, tag.lean - 0.35 * tau, tag.lean + 0.35 * tau)
-    pen.fill_style = "#f4f1e4"
     pen.fill()
-    pen.fill_style = "#171a12"
+  }
+
+  // The numbers go on last, since one tag's pin may cross another's head.
+  pen.fill_style = "#171a12"
+  for index, tag in standing {
+    head = tag.head()
     pen.fill_text("{index + 1}", head.x, head.y + 1.0)
   }
 }
