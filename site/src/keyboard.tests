@@ -1,12 +1,15 @@
 import test_tabs { BrowserTab }
+import ./dish { run }
 import ./helpers { canvas, color, open_sharp, twin }
 import ./lab { Lab }
+import ./scene { Scene }
 
-// The living veins that no press picks out, if the cursor can only stop on a grid of this size.
+// The veins that a mouse can pick out, and that a cursor can't if it only stops on this grid.
 fn out_of_reach(lab: Lab, grid: F64) -> List<Size> {
   List.filled_by(lab.dish.web.veins.size, id => Size(id)).filter(id => {
-    if not lab.dish.web.veins[id].is_living() { return false }
-    nearest = (lab.figure.strand(lab.dish, id).middle / grid).map(part => part.round())
+    middle = lab.figure.strand(lab.dish, id).middle
+    if lab.figure.nearest_vein(lab.dish, middle, 10.0) != id { return false }
+    nearest = (middle / grid).map(part => part.round())
     offsets = [0.0, 1.0, -1.0, 2.0, -2.0, 3.0, -3.0]
     not offsets.any(x => {
       offsets.any(
@@ -37,4 +40,11 @@ test "the keyboard can snip a vein that lies between its strides" with test_tabs
   tab.press("space")
   tab.press("tab")
   expect color(tab, middle).a == 0
+}
+
+test "the keyboard's smallest step can pick out all that a mouse can, in a young dish or an old one" {
+  set_time_limit(2m)
+  var dish = each(Scene.wild, Scene.maze, Scene.tokyo).grow(1)
+  run(edit dish, each(0, 60))
+  expect out_of_reach(Lab(dish), stride).size == 0
 }
