@@ -19,7 +19,8 @@ It's written in Stet, whose pages are experimental. This one has only been tried
 
 Time can be paused, or run four times as fast. Besides the wild dish, there are two after real
 experiments: a maze (Nakagaki and others, 2000) and the cities around Tokyo (Tero and others, 2010).
-With a keyboard, tab to the dish, move with the arrows, and hold Space to press.
+With a keyboard, tab to the dish, move with the arrows, and hold Space to press. Shift makes the
+arrows take small steps.
 
 ## What's proved
 

@@ -46,5 +46,5 @@ test "the keyboard's smallest step can pick out all that a mouse can, in a young
   set_time_limit(2m)
   var dish = each(Scene.wild, Scene.maze, Scene.tokyo).grow(1)
   run(edit dish, each(0, 60))
-  expect out_of_reach(Lab(dish), stride).size == 0
+  expect out_of_reach(Lab(dish), fine_stride).size == 0
 }
