@@ -7,15 +7,19 @@ with test_tabs
 // Reads the tag that stands upright on a place, if there's one. It only knows the digits 1 to 4.
 fn read_tag(picture: Picture, place: Point) -> Int? {
   if picture.at(place - point(0.0, 12.0)).b != 0xe4 { return none }
-  [left, middle, right] = [-3.0, 0.0, 4.0].map(x => ink_above(picture, place + point(x, 0.0)))
-    else panic("there are three columns")
-  ink = left + middle + right
+  columns = List
+    .filled_by(15, i => ink_above(picture, place + point(F64(i - 7), 0.0)))
+    .filter(column => not column.is_empty())
+  ink = columns.flat_map(column => column)
   (foot, top) = (try ink.min(), try ink.max())
+  knee = foot + (top - foot) / 3
+  indent = try columns.find_where(column => column.has(knee))
 
-  // A 4 stands on one leg, a 1 is solid down its middle, and a 3 has a belly where a 2 has none.
-  if try left.min() > foot + 1 { return 4 }
-  if middle.size == top - foot + 1 { return 1 }
-  if right.has(foot + (top - foot) / 3) { 3 } else { 2 }
+  // A 4 has a bar from its far left to a stem. A line down a 2 or a 3 can cross three strokes, and
+  // only the 3 is open on the left at its knee.
+  if indent < columns.size / 4 and columns.any(column => column.size >= top - foot) { return 4 }
+  if columns.all(column => column.count(height => not column.has(height - 1)) < 3) { return 1 }
+  if indent < columns.size / 2 { 2 } else { 3 }
 }
 
 // The heights over a place at which a tag's face is dark.
