@@ -93,7 +93,9 @@ pub view Scenes() {
 pub view Keys() {
   <details class="keys">
     <summary>"Keyboard"</summary>
-    <p>"Tab to the dish, move with the arrows, and hold Space to press. Shift takes small steps."</p>
+    <p>
+      "Tab to the dish, move with the arrows, and hold Space to press. Shift takes small steps."
+    </p>
     <shortcuts.Sheet commands={commands}/>
   </details>
 }

@@ -1,5 +1,6 @@
 import ./dish { run }
 import ./geometry { Segment, point }
+import ./pulse { ticks_per_second }
 
 test "each dish starts as one organism, with no way through a barrier" {
   set_time_limit(2m)
@@ -36,4 +37,22 @@ test "the slime spreads from Tokyo to every city" {
   expect dish.found_flake_count() < 5
   run(edit dish, 30)
   expect dish.found_flake_count() == 17 and dish.web.piece_count() == 1
+}
+
+test "as the slime spreads from Tokyo, no vein vanishes while it's thickening" {
+  set_time_limit(2m)
+  var dish = Scene.tokyo.grow(1), earlier = copy dish.web.walls, vanished = 0
+  for _ in 0..120 * ticks_per_second {
+    before = copy dish.web
+    dish.tick()
+    for id, vein in before.veins {
+      if not vein.is_living() or dish.web.veins[id].is_living() { continue }
+      expect before.walls[id].girth <= earlier[id].girth
+      vanished += 1
+    }
+
+    earlier = before.walls
+  }
+
+  expect vanished > 0
 }
