@@ -10,6 +10,7 @@ import ./pinch { Pinch, Touch }
 import ./pulse { Flake, tick_seconds, ticks_per_second }
 import ./vein { Vein, with_states }
 import ./vigor
+import ./wall { upkeep }
 import ./web { Web, traffic }
 import ./wholeness
 
@@ -174,6 +175,12 @@ pub fn Dish.tick(edit self) {
   // A vein has to fade before it goes, so one over a tenth of a millimeter wide always lasts.
   claim every id, vein in old @web.veins {
     if vein.state == :living and (old @web).walls[id].girth > 1000 { @web.veins[id] == vein }
+  }
+
+  // So does a busy one, however thin it is.
+  claim every id, vein in old @web.veins {
+    wall = (old @web).walls[id]
+    if vein.state == :living and wall.recent_flow > upkeep(wall.girth) { @web.veins[id] == vein }
   }
 
   // Each wound comes one tick nearer to healing, and no new one opens.
