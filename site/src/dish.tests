@@ -185,18 +185,21 @@ test "a trunk recovers from a short pinch" {
   expect dish.girth(held) > 7.0 and dish.fills[held] > 0.4
 }
 
-// The junctions that a walk along at most `steps` living veins leads to from a pinched vein.
-fn walk_from_pinches(dish: Dish, steps: Int) -> Set<Size> {
+// The junctions that living veins lead to from a pinched one, without going 2 cm from a finger.
+fn walk_from_pinches(dish: Dish) -> Set<Size> {
   var reached = Set.of(dish.pinches.map(held => dish.web.veins[held.id].from))
-  for _ in 0..steps {
-    for vein in dish.web.veins.filter(one => reached.has(one.from) or reached.has(one.to)) {
-      if not vein.is_living() { continue }
-      reached.add(vein.from)
-      reached.add(vein.to)
+  loop {
+    count = reached.size
+    for id, vein in dish.web.veins {
+      is_near = dish.pinches.any(held => distance(held.center, dish.agar.tracks[id].middle) < 200.0)
+      if vein.is_living() and is_near and (reached.has(vein.from) or reached.has(vein.to)) {
+        reached.add(vein.from)
+        reached.add(vein.to)
+      }
     }
-  }
 
-  reached
+    if reached.size == count { return reached }
+  }
 }
 
 test "a pinch is only felt a short way along living veins, whatever walls and wounds are near" {
@@ -215,7 +218,7 @@ test "a pinch is only felt a short way along living veins, whatever walls and wo
     pressed.circulate()
     untouched.circulate()
 
-    nearby = walk_from_pinches(pressed, 24)
+    nearby = walk_from_pinches(pressed)
     stirred = living.filter(id => pressed.tubes[id] != untouched.tubes[id])
     expect pressed.pinches.all(held => stirred.has(held.id))
     expect stirred.count(id => not nearby.has(pressed.web.veins[id].from)) == 0
