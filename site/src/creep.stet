@@ -4,7 +4,7 @@ import random { Rng }
 import ./agar { Agar }
 import ./vein { State, Vein, with_states }
 import ./walks { are_joined, has_living_vein, living_veins_join, walks_combine }
-import ./wall { thinnest }
+import ./wall { Wall, thinnest, upkeep }
 import ./web { Web }
 import ./wholeness { has_at_most_pieces }
 
@@ -27,7 +27,7 @@ pub fn next_states(agar: Agar, web: Web, vigor: [F64], edit rng: Rng) -> List<St
   claim result.size == web.veins.size
   claim every id, vein in web.veins { (result[id] == :cut) == (vein.state == :cut) }
   claim every id, vein in web.veins {
-    if vein.state == :living and web.walls[id].girth > withering_girth { result[id] == :living }
+    if vein.state == :living and not has_faded(web.walls[id]) { result[id] == :living }
   }
 
   claim has_at_most_pieces(with_states(web.veins, result), web.pieces.heads.size)
@@ -52,7 +52,7 @@ pub fn next_states(agar: Agar, web: Web, vigor: [F64], edit rng: Rng) -> List<St
       }
       :living => {
         is_weak = max(vigor[vein.from], vigor[vein.to]) < vigor_to_last
-        is_due = is_weak and web.walls[id].girth <= withering_girth and rng.chance(withering_chance)
+        is_due = is_weak and has_faded(web.walls[id]) and rng.chance(withering_chance)
         if is_due and is_spare(agar, web.veins, states, id) {
           spec rest = with_states(web.veins, states.with_item_at(id, :vacant))
           proof wholeness.withering(with_states(web.veins, states), rest, id, count)
@@ -64,6 +64,10 @@ pub fn next_states(agar: Agar, web: Web, vigor: [F64], edit rng: Rng) -> List<St
   }
 
   states
+}
+
+fn has_faded(wall: Wall) -> Bool {
+  wall.girth <= withering_girth and wall.recent_flow <= upkeep(wall.girth)
 }
 
 fn living_exits(agar: Agar, states: [State], junction: Size) -> Int {
