@@ -161,7 +161,7 @@ pub fn Dish.cut(edit self, ids: [Size]) {
 }
 
 pub fn Dish.tick(edit self) {
-  // The slime never comes apart by itself.
+  // Passing time never raises the count of pieces.
   claim @web.piece_count() <= old @web.piece_count()
 
   // Each vein that lasts adapts just once, to the flow that it's left with.

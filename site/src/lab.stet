@@ -70,6 +70,14 @@ pub fn Lab.pinch(edit self, finger: Int, place: Point) {
 
 // Putting the blade down nicks the nearest vein, so that a click cuts just that one.
 pub fn Lab.start_cut(edit self, finger: Int, place: Point) {
+  spec before = old @dish.web.veins
+  claim @dish.web.veins.size == before.size
+  claim every a in 0..before.size {
+    every b in 0..a {
+      @dish.web.veins[a] == before[a] or @dish.web.veins[b] == before[b]
+    }
+  }
+
   @lift(finger)
   @fingers.push(Finger { id: finger, place, grip: :blade(false) })
   if @figure.nearest_vein(@dish, place, nick_reach) is some(id) { @sever([id]) }

@@ -168,6 +168,27 @@ test "in each dish, only rounding is mended all through a held pinch, cuts and t
   }
 }
 
+// The count alone wouldn't show one piece parting just as another died, or as two others met.
+test "no piece of a shredded slime comes apart by itself, while others wither and join" {
+  set_time_limit(2m)
+  var lab = Lab(each(Scene.wild, Scene.maze).grow(1)), rng = random.new(1)
+  for _ in 0..12 {
+    lab.swipe(polar(500.0, tau * rng.float()), polar(500.0, tau * rng.float()))
+  }
+
+  expect lab.dish.web.piece_count() > 10
+  for _ in 0..800 {
+    before = copy lab.dish.web
+    lab.dish.tick()
+    var became = Map<Size, Size>()
+    for id, vein in before.veins {
+      if not vein.is_living() or not lab.dish.web.veins[id].is_living() { continue }
+      head = lab.dish.web.pieces.head_of[vein.from]
+      expect became.get_or_insert(before.pieces.head_of[vein.from], head) == head
+    }
+  }
+}
+
 test "a click cuts one vein, which doesn't part the web" {
   var lab = Lab(two_flakes())
   lab.start_cut(1, point(15.0, 3.0))
