@@ -33,34 +33,37 @@ A proof says nothing about a call that panics.
   vein's flow by no more than the proposal is out at that junction. That the solver is asked at
   those times, and that its flows are physically right and out by only rounding, is only tested.
 - **A cut vein carries nothing,** from the moment that it's cut. A cut leaves every other vein's
-  state and wall as they were. Which veins a swipe hits is only tested.
+  state and wall as they were, and putting the blade down cuts at most one. Which veins a click or
+  a swipe hits, and telling the two apart, is only tested.
 - **A wound stays cut for just 400 ticks,** which is 20 seconds of the dish's time, from when it was
   last cut. That ticks keep pace with the clock is only tested.
 - **Veins grow or shrink by their recent flow.** Once in each tick that it lives through, a vein's
   recent flow moves toward what passed through its middle. The vein then thickens if that's more
   than its width needs and thins if it's less, between a least and a greatest width. One that
   carries nothing, and has no recent flow, always thins toward that least width. None withers away
-  while it's over 0.1 mm wide at rest. How much flow a width needs, and how fast it changes, is only
-  tested.
+  while it's over 0.1 mm wide at rest, or has more recent flow than it needs. How much flow a width
+  needs, and how fast it changes, is only tested.
 - **The count of pieces is the number of groups that living veins join together,** and each group
   has just one of its own junctions picked for a tag. That the page shows this number, paints and
   numbers the tags there, and draws just the living veins is only tested.
 - **Only a cut makes more pieces.** Passing time never raises the count. Pinching, dragging, feeding
   and looking change no vein by themselves, and the page can only rewire a web by a blade or a tick.
-  Which gesture a press starts is only tested.
+  Which gesture a press starts is only tested. So is that no piece parts in the very tick when
+  another dies or two others meet.
 
 ## What's only tested
 
-The waves, the bulge, the detour around a held pinch, the elastic, foraging, growing back across a
-wound and the two experiments. So are the gestures, including interrupted ones, the window losing
-its focus and random mixes by two fingers, and how the lens shows its figures and arrows.
+The waves, the bulge and how far it reaches, the detour around a held pinch, the elastic, foraging,
+growing back across a wound and the two experiments. So are the gestures, including interrupted
+ones, the window losing its focus and random mixes by two fingers, and where a flake lands. So are
+the glow, the stumps, keeping the tags apart, and how the lens shows its figures and arrows.
 
 That balancing mends only rounding is tested after each of those random gestures, and at every tick
 of half a minute of pinching, cutting and healing in each of the three dishes.
 
 Page tests read the figures and the canvas back in Chromium. On the opening dish they look at every
 vein that's clear of the flakes and the lens, measure one of each width, follow grains in both
-directions, and read the digits on up to four tags. Nothing checks the glow between the veins.
+directions, look along veins that are being dragged, and read the digits on up to four tags.
 
 No rule rests on a check at run time. There are only guards, such as that a solved flow is a number.
 
@@ -68,14 +71,20 @@ No rule rests on a check at run time. There are only guards, such as that a solv
 
 - A pinch spreads as it's held, and the ring around it throbs harder, which draws trunks toward it.
   It's only felt along living veins, so not across a wound or a wall, even under the fingertip.
-- Dragging doesn't tear a vein, and doesn't change the flow beyond what the pinch does.
+- Dragging doesn't tear a vein, and doesn't change the flow beyond what the pinch does. Veins that
+  are dragged or swell over one another don't join.
+- Fluid is kept exactly at junctions, but not within veins. A little seeps through their walls, and
+  a vein that grows or shrinks takes none from the others and gives none back.
+- A click becomes a swipe once it has moved 0.8 mm, in a dish that's 10 cm across.
+- Tags lean apart where they're crowded, and only overlap if there's no room nearby.
 - A cut reroutes the flow in its piece at once, even while time is paused.
 - A wound heals after 20 seconds of the dish's time, and the slime can then grow back across it.
 - Only a cut makes more pieces. The slime never withers a vein that holds it together.
 - Idle veins near food stay as faint threads, which count as connections. Those far from food
   vanish, and a slime with no food dies.
 - A dish holds up to 24 flakes, which are never used up. One can't be dropped right beside another,
-  or where the slime could never get to it.
+  or where the slime could never get to it. It settles on the nearest junction on its side of any
+  wall or coast.
 - The page starts paused for someone who has asked for reduced motion. Nothing is saved.
 - It's a toy. The sizes are roughly a real slime's, but its pulse and growth are far quicker.
 
@@ -86,7 +95,7 @@ No rule rests on a check at run time. There are only guards, such as that a solv
 | vein, flow, wall, pieces, web, walks, wholeness, proofs/ | The rules, and their proofs |
 | agar, pulse, muscle, pinch, hydraulics, equations, vigor, creep, dish | The organism |
 | layout, scene | The three dishes |
-| geometry, elastic, figure, wounds, lens, lab | Its shape on the screen, and gestures |
+| geometry, elastic, figure, wounds, lens, tags, lab | Its shape on the screen, and gestures |
 | bench, keyboard | The page's state |
 | app, stage, controls, readings, paint_* | Views and painting |
 
