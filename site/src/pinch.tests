@@ -1,6 +1,9 @@
-import ./geometry { point }
+import math { tau }
+import random
+import ./geometry { point, polar }
 import ./helpers { twin }
 import ./lab { Lab }
+import ./scene { Scene }
 
 const trunk = point(0.0, 320.0)
 const inward = point(0.0, 150.0)
@@ -48,5 +51,57 @@ test "a pinch that's held and then dragged takes its hole along, and lets it spr
   for _ in 0..50 { lab.advance(0.1, 0.0) }
   for id, strand in still.figure.strands(still.dish) {
     expect distance(lab.figure.strand(lab.dish, id).middle, strand.middle) < 0.1
+  }
+}
+
+// Where a vein's middle is drawn, as seen from the middle of a pinch's fingertip.
+fn from_fingertip(lab: Lab, pinch: Pinch, id: Size) -> Point {
+  lab.figure.strand(lab.dish, id).middle - lab.figure.strand(lab.dish, pinch.id).middle
+}
+
+// Compares a dish whose pinches are dragged with one where the same pinches are held still. Two
+// rings may share a vein, which can't be around both fingers.
+fn expect_only_moved(dragged: Lab, still: Lab) {
+  felt = still.dish.pinches.map(pinch => touches([pinch], still.dish.agar, still.dish.web))
+  for index, pinch in still.dish.pinches {
+    // The rim squashes what's pushed against it.
+    is_by_rim =
+      [dragged, still].any(lab => lab.figure.strand(lab.dish, pinch.id).middle.length() > 370.0)
+
+    for id, touch in felt[index] {
+      if not still.dish.web.veins[id].is_living() { continue }
+      is_in_ring = touch.throb > 0.5 and felt.count(all => all[id].bulge > 0.0) == 1
+      if touch.flattening == 0.0 and not is_in_ring { continue }
+      (drawn, wanted) = (from_fingertip(dragged, pinch, id), from_fingertip(still, pinch, id))
+      expect drawn.length() < wanted.length() + 5.0
+      expect is_by_rim or distance(drawn, wanted) < 5.0
+    }
+  }
+}
+
+test "wherever fingers drag, each has its hole and its ring as if it were still, in every frame" {
+  set_time_limit(3m)
+  whole = Lab(each(Scene.wild, Scene.maze, Scene.tokyo).grow(1))
+  var rng = random.new(each(1, 2, 3)), still = copy whole, starts = List<Point>()
+  living = whole.figure.strands(whole.dish).filter(strand => strand.width > 0.0)
+  for strand in rng.sample(living, 3) {
+    if starts.any(other => distance(other, strand.middle) < 170.0) { continue }
+    still.pinch(starts.size, strand.middle)
+    starts.push(strand.middle)
+  }
+
+  var dragged = copy still
+  while still.dish.seconds() < whole.dish.seconds() + 12.0 {
+    for finger, start in starts {
+      if rng.chance(0.3) {
+        dragged.slide(finger, start + polar(400.0 * rng.float(), tau * rng.float()))
+      }
+    }
+
+    (seconds, speed) = (0.1 * rng.float(), [0.0, 1.0, 4.0][rng.below(3)])
+    dragged.advance(seconds, speed)
+    still.advance(seconds, speed)
+    expect dragged.dish.web == still.dish.web and dragged.dish.fills == still.dish.fills
+    expect_only_moved(dragged, still)
   }
 }
