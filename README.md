@@ -71,8 +71,12 @@ No rule rests on a check at run time. There are only guards, such as that a solv
 
 - A pinch spreads as it's held, and the ring around it throbs harder, which draws trunks toward it.
   It's only felt along living veins, so not across a wound or a wall, even under the fingertip.
-- Dragging doesn't tear a vein, and doesn't change the flow beyond what the pinch does. Veins that
-  are dragged or swell over one another don't join.
+- Dragging changes only the picture, and doesn't tear a vein. A pinch takes along all that it
+  flattens and the ring around that, for up to 2.6 cm, and the web stretches behind. What two
+  pinches could both take goes with the nearer fingertip.
+- A dragged vein is lifted, so it passes over walls and other veins, and joins none of them. Nor do
+  veins that swell over one another join.
+- Nothing bulges while time is paused, so a pinch that's begun then only stretches its vein.
 - Fluid is kept exactly at junctions, but not within veins. A little seeps through their walls, and
   a vein that grows or shrinks takes none from the others and gives none back.
 - A click becomes a swipe once it has moved 0.8 mm, in a dish that's 10 cm across.
@@ -95,7 +99,7 @@ No rule rests on a check at run time. There are only guards, such as that a solv
 | vein, flow, wall, pieces, web, walks, wholeness, proofs/ | The rules, and their proofs |
 | agar, pulse, muscle, pinch, hydraulics, equations, vigor, creep, dish | The organism |
 | layout, scene | The three dishes |
-| geometry, elastic, figure, wounds, lens, tags, lab | Its shape on the screen, and gestures |
+| geometry, elastic, load, figure, wounds, lens, tags, lab | Its shape on the screen, and gestures |
 | bench, keyboard | The page's state |
 | app, stage, controls, readings, paint_* | Views and painting |
 

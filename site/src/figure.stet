@@ -3,6 +3,7 @@ import math { tau }
 import ./dish { Dish }
 import ./elastic { Elastic, Pull }
 import ./geometry { Segment, distance, Point, Segment, in_dish, kept_within, nearest_of, ramp }
+import ./load { Load }
 
 // A junction may shift this far from its place on the agar, which lets a trunk pull itself smooth.
 const most_shift = 11.0
@@ -97,7 +98,7 @@ fn Figure.straighten(edit self, dish: Dish, easing: F64) {
 }
 
 pub fn Figure.stretch(edit self, dish: Dish, pulls: [Pull], seconds: F64) {
-  @elastic.advance(dish.web, pulls, seconds)
+  @elastic.advance(dish.web, pulls, Load(dish.pinches, dish.agar, dish.web), seconds)
 }
 
 // How far the middle of a vein has been pulled from where it rests.

@@ -105,3 +105,38 @@ test "wherever fingers drag, each has its hole and its ring as if it were still,
     expect_only_moved(dragged, still)
   }
 }
+
+test "a piece isn't pulled by a pinch on another, whether that's dragged away from it or over it" {
+  set_time_limit(2m)
+  var lab = twin()
+  lab.start_cut(1, point(-90.0, -490.0))
+  lab.slide(1, point(-90.0, 490.0))
+  lab.pinch(1, point(-50.0, 300.0))
+  lab.slide(1, point(each(100.0, -250.0), 300.0))
+  hold(edit lab, 10)
+  expect lab.dish.web.piece_count() == 2
+  expect lab.figure.displacement(lab.dish.pinches[0].id).length() > 149.0
+  for id, vein in lab.dish.web.veins {
+    if vein.is_living() and lab.dish.agar.tracks[id].middle.x < -90.0 {
+      expect lab.figure.displacement(id) == Point.zero()
+    }
+  }
+}
+
+test "a pinch that's held still moves no vein" {
+  var lab = twin()
+  lab.pinch(1, trunk)
+  hold(edit lab, 10)
+  for id in 0..lab.dish.web.veins.size { expect lab.figure.displacement(id) == Point.zero() }
+}
+
+test "two fingers on one vein take it and its load to the later finger, no further than 26 mm" {
+  var lab = twin()
+  lab.pinch(1, trunk)
+  lab.pinch(2, trunk)
+  lab.slide(1, point(100.0, 320.0))
+  lab.slide(2, point(0.0, -200.0))
+  hold(edit lab, 10)
+  expect distance(lab.figure.displacement(lab.dish.pinches[0].id), point(0.0, -260.0)) < 0.01
+  expect flattened(lab).count(middle => distance(middle, point(0.0, 60.0)) < 70.0) >= 20
+}
