@@ -2,6 +2,7 @@
 // each is also tied loosely to the agar, so that the web springs back when it's let go.
 import ./geometry { Point, kept_within }
 import ./load { Load }
+import ./vein { Vein }
 import ./web { Web }
 
 // The stiffest springs would blow up with a step much longer than this.
@@ -41,6 +42,16 @@ pub fn Elastic.at_junction(self, junction: Size) -> Point { @junctions[junction]
 
 pub fn Elastic.at_middle(self, id: Size) -> Point { @middles[id].offset }
 
+// Has one junction be pulled just as another is.
+pub fn Elastic.align(edit self, junction: Size, other: Size) {
+  @junctions[junction] = @junctions[other]
+}
+
+// Puts a vein's middle halfway between its ends.
+pub fn Elastic.center(edit self, id: Size, vein: Vein) {
+  @middles[id] = Knot { offset: @at_junction(vein.from).mix(@at_junction(vein.to), 0.5) }
+}
+
 pub fn Elastic.advance(edit self, web: Web, pulls: [Pull], load: Load, seconds: F64) {
   if @is_still and pulls.is_empty() { return }
   @carry(pulls, load)
@@ -68,7 +79,7 @@ fn Elastic.step(edit self, web: Web, pulls: [Pull], load: Load, seconds: F64) {
   for id, vein in web.veins {
     if not vein.is_living() {
       // An empty track keeps up with its ends, in case a vein grows there.
-      @middles[id] = Knot { offset: @at_junction(vein.from).mix(@at_junction(vein.to), 0.5) }
+      @center(id, vein)
       continue
     }
 

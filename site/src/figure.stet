@@ -97,8 +97,36 @@ fn Figure.straighten(edit self, dish: Dish, easing: F64) {
   }
 }
 
+// This has to come before `follow`, while the veins that have just sprouted still have no width.
 pub fn Figure.stretch(edit self, dish: Dish, pulls: [Pull], seconds: F64) {
+  @place_sprouts(dish)
   @elastic.advance(dish.web, pulls, Load(dish.pinches, dish.agar, dish.web), seconds)
+}
+
+// A new thread starts out pulled as far as what it grew from, or it would be seen to leap there.
+fn Figure.place_sprouts(edit self, dish: Dish) {
+  for id, vein in dish.web.veins {
+    if not @is_sprout(dish, id) { continue }
+    for tip in [vein.from, vein.to] {
+      // A flake is in view already, so it has to be drawn over by the springs.
+      if @has_drawn_vein(dish, tip) or dish.flakes.any(flake => flake.junction == tip) { continue }
+      chain = dish.agar.reached_from(tip, other => @is_sprout(dish, other))
+      root = chain.first_where(junction => @has_drawn_vein(dish, junction)) else continue
+      @elastic.align(tip, root)
+    }
+
+    @elastic.center(id, vein)
+  }
+}
+
+fn Figure.is_sprout(self, dish: Dish, id: Size) -> Bool {
+  @widths[id] == 0.0 and dish.web.veins[id].is_living()
+}
+
+fn Figure.has_drawn_vein(self, dish: Dish, junction: Size) -> Bool {
+  dish.agar.exits[junction].any(
+    exit => @widths[exit.id] > 0.0 and dish.web.veins[exit.id].is_living()
+  )
 }
 
 // How far the middle of a vein has been pulled from where it rests.

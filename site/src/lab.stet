@@ -49,8 +49,8 @@ pub fn Lab.advance(edit self, seconds: F64, speed: F64) {
   }
 
   @wounds.heal(@dish.seconds())
-  @figure.follow(@dish, seconds * speed)
   @figure.stretch(@dish, @fingers.filter_map(Finger.pull), seconds)
+  @figure.follow(@dish, seconds * speed)
 }
 
 fn Finger.pull(self) -> Pull? {

@@ -140,3 +140,65 @@ test "two fingers on one vein take it and its load to the later finger, no furth
   expect distance(lab.figure.displacement(lab.dish.pinches[0].id), point(0.0, -260.0)) < 0.01
   expect flattened(lab).count(middle => distance(middle, point(0.0, 60.0)) < 70.0) >= 20
 }
+
+// Lives for a while at 60 frames a second, and returns the furthest that a vein moves in a frame.
+fn longest_move(edit lab: Lab, seconds: Int, speed: F64) -> F64 {
+  var longest = 0.0, before = lab.figure.strands(lab.dish)
+  for _ in 0..seconds * 60 {
+    lab.advance(1.0 / 60.0, speed)
+    after = lab.figure.strands(lab.dish)
+    for id, strand in after {
+      if strand.width == 0.0 or before[id].width == 0.0 { continue }
+      longest = max(longest, distance(strand.middle, before[id].middle))
+    }
+
+    before = after
+  }
+
+  longest
+}
+
+test "threads that grow back under a dragged fingertip are there from their first frame" {
+  set_time_limit(2m)
+  var still = twin()
+  junction = still.dish.agar.nearest_junction(trunk + point(0.0, 40.0))
+  still.start_cut(1, still.figure.place(junction) - 3.0)
+  still.slide(1, still.figure.place(junction) + 3.0)
+  still.pinch(1, trunk)
+  expect not still.dish.is_alive_at(junction)
+
+  var dragged = copy still
+  dragged.slide(1, inward)
+  for _ in 0..150 {
+    dragged.advance(0.04, 4.0)
+    still.advance(0.04, 4.0)
+    expect_only_moved(dragged, still)
+  }
+
+  expect still.dish.is_alive_at(junction)
+}
+
+test "nothing leaps as a fingertip spreads at full stretch, or as it lets go" {
+  set_time_limit(3m)
+  (scene, place) =
+    each((Scene.wild, trunk), (Scene.maze, point(0.0, 295.0)), (Scene.tokyo, point(-20.0, 45.0)))
+
+  // A stretched web that grows onto a flake plucks it off the agar, which is the springs' doing.
+  var dish = scene.grow(1)
+  for flake in dish.flakes.filter(one => not dish.is_alive_at(one.junction)) {
+    dish.remove_flake(flake.junction)
+  }
+
+  // Dragging while paused leaves the whole ring to be gathered once time runs.
+  var lab = Lab(dish)
+  lab.pinch(1, place)
+  lab.slide(1, place - point(0.0, 260.0))
+  for _ in 0..30 { lab.advance(0.1, 0.0) }
+
+  // The ring glides a millimeter in a frame, and a loose end can whip after it twice as fast.
+  expect longest_move(edit lab, 9, 1.0) < 20.0
+
+  // Springing back takes at least eight frames.
+  lab.lift(1)
+  expect longest_move(edit lab, 1, 1.0) < 260.0 / 8.0
+}
