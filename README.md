@@ -75,8 +75,9 @@ No rule rests on a check at run time. There are only guards, such as that a solv
   flattens and the ring around that, for up to 2.6 cm, and the web stretches behind. What two
   pinches could both take goes with the nearer fingertip.
 - A dragged vein is lifted, so it passes over walls and other veins, and joins none of them. Nor do
-  veins that swell over one another join.
-- Nothing bulges while time is paused, so a pinch that's begun then only stretches its vein.
+  veins that swell over one another join. Those that a pinch passes over are dimmed near it.
+- Nothing bulges while time is paused, so a pinch that's begun then only stretches its vein,
+  and dims nothing.
 - Fluid is kept exactly at junctions, but not within veins. A little seeps through their walls, and
   a vein that grows or shrinks takes none from the others and gives none back.
 - A click becomes a swipe once it has moved 0.8 mm, in a dish that's 10 cm across.

@@ -10,9 +10,10 @@ const most_shift = 11.0
 
 // Every living vein has to show, or the count of pieces would look wrong.
 const faintest_width = 0.3
+const faintest_opacity = 0.12
 
 // A vein as it's drawn: a curve through three points. One that isn't living has no width.
-pub data Strand { start: Point, middle: Point, end: Point, width: F64 }
+pub data Strand { start: Point, middle: Point, end: Point, width: F64, opacity: F64 = 1.0 }
 
 pub fn Strand.control(self) -> Point { @middle * 2.0 - @start.mix(@end, 0.5) }
 
@@ -34,11 +35,13 @@ pub fn Strand.gap_to(self, line: Segment) -> F64 {
 // - `rests`: where each junction lies when nothing is pulling at it
 // - `corners`: how far each junction juts out from a straight line through its neighbors
 // - `widths`: each vein's width, which follows the dish's smoothly between ticks
+// - `shades`: how far each vein is dimmed by a pinch that's dragged over it, from 0 to 1
 // - `streams`: how far the grains in each vein have been carried, in lengths of that vein
 pub type Figure {
   rests: List<Point>,
   corners: List<Point>,
   widths: List<F64>,
+  shades: List<F64>,
   elastic: Elastic,
   pub readonly streams: List<F64>,
 }
@@ -49,6 +52,7 @@ pub fn Figure.new(dish: Dish) -> Figure {
     rests: dish.agar.places,
     corners: List.filled(dish.agar.places.size, Point.zero()),
     widths: List.filled(vein_count, 0.0),
+    shades: List.filled(vein_count, 0.0),
     elastic: Elastic(dish.web),
     streams: List.filled_by(vein_count, id => quirk(id)),
   }
@@ -101,6 +105,25 @@ fn Figure.straighten(edit self, dish: Dish, easing: F64) {
 pub fn Figure.stretch(edit self, dish: Dish, pulls: [Pull], seconds: F64) {
   @place_sprouts(dish)
   @elastic.advance(dish.web, pulls, Load(dish.pinches, dish.agar, dish.web), seconds)
+  easing = 1.0 - (-10.0 * seconds).exp()
+  for id, width in @widths {
+    // A vein that wasn't drawn has no shade to fade from.
+    @shades[id] += (@shadow_on(dish, id) - @shades[id]) * if width > 0.0 { easing } else { 1.0 }
+  }
+}
+
+// A dragged pinch casts a shadow on the nearby veins that haven't come along with it.
+fn Figure.shadow_on(self, dish: Dish, id: Size) -> F64 {
+  var shadow = 0.0
+  for pinch in dish.pinches {
+    (pull, own_pull) = (@displacement(pinch.id), @displacement(id))
+    place = in_dish(dish.agar.tracks[id].middle + own_pull)
+    gap = distance(place, in_dish(pinch.center + pull)) - pinch.radius()
+    height = pull.length() - own_pull.length()
+    shadow = max(shadow, pinch.depth() * ramp(height, 30.0, 90.0) * ramp(gap, 110.0, 50.0))
+  }
+
+  shadow
 }
 
 // A new thread starts out pulled as far as what it grew from, or it would be seen to leap there.
@@ -148,6 +171,7 @@ pub fn Figure.strand(self, dish: Dish, id: Size) -> Strand {
     middle: in_dish(start.mix(end, 0.5) + bend + @elastic.at_middle(id)),
     end: @place(vein.to),
     width: 0.0,
+    opacity: 1.0 - (1.0 - faintest_opacity) * @shades[id],
   }
 
   if vein.is_living() {

@@ -24,7 +24,7 @@ fn film_glow(strands: [Strand], fills: [F64]) -> List<F64> {
   var glow = List.filled(film_cells * film_cells, 0.0)
   for id, strand in strands {
     if strand.width == 0.0 { continue }
-    brightness = 0.2 + ramp(fills[id], 0.6, 1.8)
+    brightness = (0.2 + ramp(fills[id], 0.6, 1.8)) * strand.opacity
     for place in [strand.start, strand.middle, strand.end] {
       glow[cell(place.y) * film_cells + cell(place.x)] += brightness * strand.width.sqrt()
     }

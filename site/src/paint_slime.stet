@@ -32,12 +32,14 @@ pub fn paint(pen: CanvasRenderingContext2D, dish: Dish, figure: Figure, strands:
     for id, strand in strands {
       if strand.width < narrowest { continue }
       vein = dish.web.veins[id]
+      pen.global_alpha = strand.opacity
       paint_tube(pen, strand, radii[vein.from], radii[vein.to], coat)
       if is_bent(strand) { paint_bend(pen, strand, coat) }
     }
   }
 
   paint_grains(pen, figure, strands)
+  pen.global_alpha = 1.0
 }
 
 // Threads are sorted into a few shades, since one long path is much quicker than many short ones.
@@ -47,7 +49,9 @@ fn paint_threads(pen: CanvasRenderingContext2D, strands: [Strand]) {
     width = step * F64(shade + 1)
     pen.begin_path()
     for strand in strands {
-      if strand.width <= width - step or strand.width > width { continue }
+      // A dimmed thread is painted as a finer one.
+      strength = strand.width * strand.opacity
+      if strand.width > thread_width or strength <= width - step or strength > width { continue }
       control = strand.control()
       pen.move_to(strand.start.x, strand.start.y)
       pen.quadratic_curve_to(control.x, control.y, strand.end.x, strand.end.y)
@@ -124,6 +128,7 @@ fn paint_grains(pen: CanvasRenderingContext2D, figure: Figure, strands: [Strand]
   pen.fill_style = "#fffbdc"
   for id, strand in strands {
     count = (strand.width / 3.0 + 0.25).to_int_clamped(0, 4)
+    if count > 0 { pen.global_alpha = strand.opacity }
     for grain in 0..count {
       part = (figure.streams[id] + 0.382 * F64(grain)).floor_mod(1.0)
       side = (strand.end - strand.start).perpendicular().normalize_or_zero()

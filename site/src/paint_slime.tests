@@ -2,7 +2,7 @@ import math { tau }
 import random
 import test_tabs { BrowserTab, wait }
 import ./geometry { distance, polar }
-import ./helpers { Picture, move_to, next_picture, open_sharp, twin }
+import ./helpers { Picture, move_to, next_picture, open_paused, open_sharp, swipe, twin }
 import ./lab { Lab }
 
 with test_tabs
@@ -109,6 +109,62 @@ test "every stout vein near a finger is painted whole, whichever way it drags th
     tab.pointer_up()
     lab.lift(1)
   }
+}
+
+// Of about 110 spots in a disc a centimeter across, how many have paint that's over `alpha`.
+fn count_slime_near(picture: Picture, center: Point, alpha: Int) -> Int {
+  List
+    .filled_by(13 * 13, i => point(F64(i % 13 - 6), F64(i / 13 - 6)) * 8.0)
+    .count(spot => spot.length() < 48.0 and picture.at(center + spot).a > alpha)
+}
+
+test "a dragged pinch is painted with its ring around the fingertip, and leaves no hole behind" {
+  set_time_limit(4m)
+  (tab, fingertip) = (open_paused(), point(0.0, 150.0))
+  tab.click("Live")
+  move_to(tab, point(0.0, 320.0))
+  tab.pointer_down()
+  move_to(tab, fingertip)
+  wait(10s)
+  picture = Picture(tab)
+
+  // The tips of the ring's veins poke in under the glass, as they do around a still finger.
+  expect count_slime_near(picture, fingertip, 230) <= 5
+  for eighth in 0..8 {
+    spots =
+      List.filled_by(40, i => polar(70.0 + 8.0 * F64(i % 4), tau * F64(10 * eighth + i / 4) / 80.0))
+    expect spots.count(spot => picture.at(fingertip + spot).a > 230) >= 3
+  }
+
+  // Stretched veins are thin, but a hole's flattened ones would be fainter still.
+  for y in [220.0, 250.0, 280.0] { expect count_slime_near(picture, point(0.0, y), 128) > 5 }
+}
+
+test "a trunk is dimmed while a pinch is dragged over it, and is bright again afterward" {
+  set_time_limit(3m)
+  (tab, lab) = (open_paused(), twin())
+  trunks = in_plain_view(lab)
+    .map(id => lab.figure.strand(lab.dish, id))
+    .filter(one => one.width > 4.0 and one.middle.x < -150.0)
+  passed = trunks.min_by(one => distance(one.middle, point(-210.0, 190.0)))
+    else panic("there are no trunks")
+  tab.click("Cut")
+  swipe(tab, point(-90.0, -490.0), point(-90.0, 490.0))
+  tab.click("Pinch")
+  tab.click("Live")
+  move_to(tab, point(-50.0, 300.0))
+  tab.pointer_down()
+  wait(400ms)
+  tab.press_in("Pause", "enter")
+  expect next_picture(tab).at(passed.middle).a == 255
+
+  // The trunk is just ahead of the fingertip, and the wound keeps the ring off it.
+  move_to(tab, passed.middle + point(50.0, 0.0))
+  wait(1s)
+  expect 20 < Picture(tab).at(passed.middle).a < 128
+  tab.pointer_up()
+  wait(1s)
+  expect Picture(tab).at(passed.middle).a == 255
 }
 
 // How far along a strand its pale grain is, from 0 to 1.

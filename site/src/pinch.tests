@@ -74,6 +74,7 @@ fn expect_only_moved(dragged: Lab, still: Lab) {
       if touch.flattening == 0.0 and not is_in_ring { continue }
       (drawn, wanted) = (from_fingertip(dragged, pinch, id), from_fingertip(still, pinch, id))
       expect drawn.length() < wanted.length() + 5.0
+      expect dragged.figure.strand(dragged.dish, id).opacity > 0.99 or still.dish.pinches.size > 1
       expect is_by_rim or distance(drawn, wanted) < 5.0
     }
   }
@@ -123,11 +124,13 @@ test "a piece isn't pulled by a pinch on another, whether that's dragged away fr
   }
 }
 
-test "a pinch that's held still moves no vein" {
+test "a pinch that's held still moves no vein, and dims none" {
   var lab = twin()
   lab.pinch(1, trunk)
   hold(edit lab, 10)
-  for id in 0..lab.dish.web.veins.size { expect lab.figure.displacement(id) == Point.zero() }
+  for id, strand in lab.figure.strands(lab.dish) {
+    expect lab.figure.displacement(id) == Point.zero() and strand.opacity == 1.0
+  }
 }
 
 test "two fingers on one vein take it and its load to the later finger, no further than 26 mm" {
