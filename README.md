@@ -22,6 +22,11 @@ experiments: a maze (Nakagaki and others, 2000) and the cities around Tokyo (Ter
 With a keyboard, tab to the dish, move with the arrows, and hold Space to press. Shift makes the
 arrows take small steps.
 
+Starting a new dish puts the present one aside, where it doesn't live. **Back to the last dish** then
+swaps the two, as often as you like. Any finger lets go, and the tool and the pace stay as they are.
+Only one dish is kept, but one that nobody has pressed on with Pinch, Cut or Feed is thrown away
+rather than take the place of one that somebody has.
+
 ## What's proved
 
 The veins are held in one type, `Web` in site/src/web.stet, and can only be changed through it.
@@ -90,6 +95,9 @@ No rule rests on a check at run time. There are only guards, such as that a solv
 - A dish holds up to 24 flakes, which are never used up. One can't be dropped right beside another,
   or where the slime could never get to it. It settles on the nearest junction on its side of any
   wall or coast.
+- A press on the dish counts as a touch even if it catches nothing, or its flake is refused. One
+  outside the rim only counts if it catches something, or becomes a swipe into the dish.
+- A web that's put aside while it's stretched has sprung back by the time that it returns.
 - The page starts paused for someone who has asked for reduced motion. Nothing is saved.
 - It's a toy. The sizes are roughly a real slime's, but its pulse and growth are far quicker.
 
