@@ -25,12 +25,14 @@ pub type Grip = vein(id: Size, slack_at: Point) | blade(is_swiping: Bool) | lens
 pub data Finger { id: Int, place: Point, grip: Grip }
 
 // The lens is over the `watched` junction. `spare_seconds` have passed, but are too few for a tick.
+// A dish is touched once someone has pressed on it to pinch, cut or feed.
 pub type Lab {
   pub readonly dish: Dish,
   pub readonly figure: Figure,
   pub readonly watched: Size,
   pub readonly fingers: List<Finger> = [],
   pub readonly wounds: Wounds = Wounds(),
+  pub readonly is_touched: Bool = false,
   spare_seconds: F64 = 0.0,
 }
 
@@ -41,6 +43,7 @@ pub fn Lab.new(take dish: Dish) -> Lab {
 // The slime lives `speed` times as fast as the clock, but its springs always keep real time.
 pub fn Lab.advance(edit self, seconds: F64, speed: F64) {
   claim @dish.web.piece_count() <= old @dish.web.piece_count()
+  claim @is_touched == old @is_touched
 
   @spare_seconds += seconds * speed
   while @spare_seconds >= tick_seconds {
@@ -58,11 +61,18 @@ fn Finger.pull(self) -> Pull? {
   Pull { id, offset: kept_within(in_dish(@place), slack_at, longest_stretch) - slack_at }
 }
 
+// A press beyond the rim only counts if it catches something.
+fn Lab.note_press(edit self, place: Point) {
+  if place.length() <= dish_radius { @is_touched = true }
+}
+
 pub fn Lab.pinch(edit self, finger: Int, place: Point) {
   claim @dish.web == old @dish.web
 
   @lift(finger)
+  @note_press(place)
   id = @figure.nearest_vein(@dish, place, pinch_reach) else return
+  @is_touched = true
   @dish.press(finger, id)
   slack_at = in_dish(place) - @figure.displacement(id)
   @fingers.push(Finger { id: finger, place, grip: :vein(id, slack_at) })
@@ -78,7 +88,10 @@ pub fn Lab.start_cut(edit self, finger: Int, place: Point) {
     }
   }
 
+  claim @is_touched or @dish.web == old @dish.web
+
   @lift(finger)
+  @note_press(place)
   @fingers.push(Finger { id: finger, place, grip: :blade(false) })
   if @figure.nearest_vein(@dish, place, nick_reach) is some(id) { @sever([id]) }
 }
@@ -94,8 +107,11 @@ pub fn Lab.start_look(edit self, finger: Int, place: Point) {
 // Takes away the flake at this place, or drops one if there's none.
 pub fn Lab.toggle_flake(edit self, place: Point) {
   claim @dish.web == old @dish.web
+  claim @is_touched or identical(@dish, old @dish)
 
+  @note_press(place)
   if @flake_at(place) is some(junction) {
+    @is_touched = true
     @dish.remove_flake(junction)
   } else if place.length() <= dish_radius {
     junction = @landing(place) else fail NoRoom.out_of_reach
@@ -124,6 +140,7 @@ pub fn Lab.slide(edit self, finger: Int, place: Point) {
   // However far a vein is dragged, it doesn't tear.
   spec has_blade = any down in old @fingers { down.id == finger and down.grip is :blade(_) }
   claim has_blade or identical(@dish, old @dish)
+  claim @is_touched or identical(@dish, old @dish)
 
   at = @fingers.find_where(down => down.id == finger) else return
   start = @fingers[at].place
@@ -145,11 +162,13 @@ fn Lab.slice(edit self, line: Segment) {
     if strand.gap_to(line) < blade_reach { crossed.push(id) }
   }
 
+  if crossed.is_empty() and line.distance_to(Point.zero()) > dish_radius { return }
   @wounds.scratch(line, @dish.seconds())
   @sever(crossed)
 }
 
 fn Lab.sever(edit self, ids: [Size]) {
+  @is_touched = true
   for id in ids {
     if @dish.web.veins[id].is_living() {
       @wounds.sever(id, @figure.strand(@dish, id).width, @dish.seconds())

@@ -322,6 +322,43 @@ test "a flake lands near where it's dropped, even on a web that's being stretche
   expect landed > 50
 }
 
+test "a press on the dish touches it with any tool but the lens, even if it catches nothing" {
+  var lab = Lab(two_flakes())
+  bare = point(0.0, 400.0)
+  lab.start_look(1, bare)
+  lab.slide(1, point(15.0, 0.0))
+  lab.run(1)
+  expect not lab.is_touched
+  match each(Move.pinch, Move.cut, Move.feed) {
+    :pinch => lab.pinch(1, bare)
+    :cut => lab.start_cut(1, bare)
+    else => expect lab.toggle_flake(point(-270.0, 35.0)) fails NoRoom.too_close
+  }
+
+  lab.lift(1)
+  lab.run(1)
+  expect lab.is_touched
+}
+
+test "a press beyond the rim only touches the dish if it catches a vein, or swipes into it" {
+  var lab = Lab(Scene.maze.grow(1))
+  corner = point(-480.0, -480.0)
+  lab.pinch(1, corner)
+  lab.toggle_flake(corner)
+  lab.swipe(corner, point(-400.0, -490.0))
+  expect not lab.is_touched
+
+  outermost = lab.figure.strands(lab.dish).max_by(strand => strand.middle.length())
+    else panic("there are no veins")
+  if each(true, false) {
+    lab.swipe(corner, Point.zero())
+  } else {
+    lab.pinch(1, outermost.middle.normalize_or_zero() * 501.0)
+  }
+
+  expect lab.is_touched
+}
+
 type Move = pinch | cut | feed | look | slide | lift | wait
 
 test "no mix of gestures by two fingers upsets the fluid or the springs" (
