@@ -111,6 +111,10 @@ pub fn Dish.remove_flake(edit self, junction: Size) {
   @flakes.retain(flake => flake.junction != junction)
 }
 
+pub spec fn Dish.differs_only_in_pinches(self, other: Dish) -> Bool {
+  identical(self, Dish { ..other, pinches: @pinches })
+}
+
 pub fn Dish.press(edit self, finger: Int, id: Size) {
   claim identical(self, Dish { ..old self, pinches: @pinches })
 

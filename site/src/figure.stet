@@ -152,6 +152,12 @@ fn Figure.has_drawn_vein(self, dish: Dish, junction: Size) -> Bool {
   )
 }
 
+// Has the web spring all the way back at once.
+pub fn Figure.settle(edit self, dish: Dish) {
+  @elastic = Elastic(dish.web)
+  @shades.fill(0.0)
+}
+
 // How far the middle of a vein has been pulled from where it rests.
 pub fn Figure.displacement(self, id: Size) -> Point { @elastic.at_middle(id) }
 

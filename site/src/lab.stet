@@ -188,8 +188,24 @@ pub fn Lab.lift(edit self, finger: Int) {
 
 pub fn Lab.lift_all(edit self) {
   claim @fingers.is_empty() and @dish.web == old @dish.web
+  claim @is_let_go_from(old self)
 
   while @fingers.last() is some(finger) { @lift(finger.id) }
+}
+
+// Leaves it as it would be some time after every finger had let go, with time paused.
+pub fn Lab.put_down(edit self) {
+  claim @is_let_go_from(old self)
+
+  @lift_all()
+  @figure.settle(@dish)
+}
+
+// Whether no finger is down, and nothing else differs but the pinches and the picture.
+pub spec fn Lab.is_let_go_from(self, held: Lab) -> Bool {
+  @fingers.is_empty()
+    and @dish.differs_only_in_pinches(held.dish)
+    and identical(self, Lab { ..held, dish: @dish, figure: @figure, fingers: @fingers })
 }
 
 // A place for each piece's label.
