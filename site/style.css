@@ -81,6 +81,7 @@ header p, section > p { margin: 0.65rem 0 0; font-size: 0.9rem; line-height: 1.5
 
 .choices button:hover { border-color: var(--slime) }
 .choices button[aria-pressed="true"] { border-color: var(--slime); background: #2c2709; color: var(--slime) }
+.way-back { margin-top: 0.35rem }
 
 .tools button { flex-direction: column; height: 4.2rem }
 .tools button[aria-pressed="true"] { background: var(--slime); color: #1a1502 }

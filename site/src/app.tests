@@ -280,6 +280,8 @@ test "once the last of the slime has been cut away, the page offers to start aga
   expect reading(tab, "pieces") == "0 pieces" and reading(tab, "veins") == "0 veins"
   tab.click("Start again")
   expect reading(tab, "pieces") == "1 piece" and not tab.is_visible("Start again")
+  tab.click("Back to the last dish")
+  expect reading(tab, "pieces") == "0 pieces" and tab.is_visible("Start again")
 }
 
 test "the keyboard can cut, and lets go of the blade when the focus leaves" {

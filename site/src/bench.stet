@@ -4,6 +4,7 @@ import ./dish { most_flakes }
 import ./geometry { Point }
 import ./lab { Lab }
 import ./scene { Scene }
+import ./shelf { Experiment, Shelf }
 
 pub table Tool | label: Str | shortcut: Str {
   pinch        | "Pinch"    | "p"
@@ -22,6 +23,8 @@ var seed = 1
 pub var scene = Scene.wild
 pub var lab = Lab(@scene.grow(@seed))
 pub var tool = Tool.pinch
+var shelf = Shelf()
+pub live can_go_back = @shelf.kept is not none
 
 pub var pace = if Window.matches_media("(prefers-reduced-motion: reduce)") {
   Pace.paused
@@ -32,9 +35,16 @@ pub var pace = if Window.matches_media("(prefers-reduced-motion: reduce)") {
 pub fn advance(seconds: F64) { @lab.advance(seconds, @pace.speed) }
 
 pub fn start(chosen: Scene) {
+  @shelf.put_aside(Experiment { scene: @scene, lab: @lab })
   @seed += 1
   @scene = chosen
   @lab = Lab(chosen.grow(@seed))
+}
+
+pub fn go_back() {
+  last = @shelf.swap(Experiment { scene: @scene, lab: @lab })
+  @scene = last.scene
+  @lab = last.lab
 }
 
 pub fn choose_tool(chosen: Tool) { @tool = chosen }

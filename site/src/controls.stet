@@ -74,6 +74,12 @@ pub view Scenes() {
         </button>
       }
     </div>
+    // This is above the story, whose length varies, so that it stays put to be pressed again.
+    if bench.can_go_back {
+      <div class="choices way-back">
+        <button on.click={bench.go_back()}><Icon name={icons.undo_2}/>"Back to the last dish"</button>
+      </div>
+    }
     <p id="story">
       match bench.scene {
         :wild => "Six oat flakes, and a web that never quite settles. Each new one is different."
