@@ -1,7 +1,7 @@
 // The web as a net of springs. There's a knot at each junction and at the middle of each vein, and
 // each is also tied loosely to the agar, so that the web springs back when it's let go.
 import ./geometry { Point, kept_within }
-import ./load { Load }
+import ./load { Grasp, Load }
 import ./vein { Vein }
 import ./web { Web }
 
@@ -50,6 +50,11 @@ pub fn Elastic.align(edit self, junction: Size, other: Size) {
 // Puts a vein's middle halfway between its ends.
 pub fn Elastic.center(edit self, id: Size, vein: Vein) {
   @middles[id] = Knot { offset: @at_junction(vein.from).mix(@at_junction(vein.to), 0.5) }
+}
+
+// Brings a vein's middle into a grasp at once, without gliding.
+pub fn Elastic.gather(edit self, id: Size, grasp: Grasp) {
+  @middles[id].offset = @at_middle(id).mix(@at_middle(grasp.held), grasp.firmness)
 }
 
 pub fn Elastic.advance(edit self, web: Web, pulls: [Pull], load: Load, seconds: F64) {

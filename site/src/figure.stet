@@ -103,8 +103,9 @@ fn Figure.straighten(edit self, dish: Dish, easing: F64) {
 
 // This has to come before `follow`, while the veins that have just sprouted still have no width.
 pub fn Figure.stretch(edit self, dish: Dish, pulls: [Pull], seconds: F64) {
-  @place_sprouts(dish)
-  @elastic.advance(dish.web, pulls, Load(dish.pinches, dish.agar, dish.web), seconds)
+  load = Load(dish.pinches, dish.agar, dish.web)
+  @place_sprouts(dish, load)
+  @elastic.advance(dish.web, pulls, load, seconds)
   easing = 1.0 - (-10.0 * seconds).exp()
   for id, width in @widths {
     // A vein that wasn't drawn has no shade to fade from.
@@ -127,7 +128,7 @@ fn Figure.shadow_on(self, dish: Dish, id: Size) -> F64 {
 }
 
 // A new thread starts out pulled as far as what it grew from, or it would be seen to leap there.
-fn Figure.place_sprouts(edit self, dish: Dish) {
+fn Figure.place_sprouts(edit self, dish: Dish, load: Load) {
   for id, vein in dish.web.veins {
     if not @is_sprout(dish, id) { continue }
     for tip in [vein.from, vein.to] {
@@ -139,6 +140,7 @@ fn Figure.place_sprouts(edit self, dish: Dish) {
     }
 
     @elastic.center(id, vein)
+    if load.middles.get(id) is some(grasp) { @elastic.gather(id, grasp) }
   }
 }
 

@@ -12,7 +12,11 @@ const ring_width = 120.0
 // The flattening fades out within this distance, either side of a pinch's radius.
 pub const flat_edge = 4.0
 
-pub fn Pinch.radius(self) -> F64 { 15.0 + 45.0 * ramp(@seconds, 1.0, 8.0) }
+const spreading_seconds = 8.0
+
+pub fn Pinch.radius(self) -> F64 { 15.0 + 45.0 * ramp(@seconds, 1.0, spreading_seconds) }
+
+pub fn Pinch.fully_spread(self) -> Pinch { Pinch { ..self, seconds: spreading_seconds } }
 
 // How far the finger has sunk in, from 0 to 1.
 pub fn Pinch.depth(self) -> F64 { ramp(@seconds, 0.0, 0.3) }

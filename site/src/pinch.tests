@@ -59,8 +59,8 @@ fn from_fingertip(lab: Lab, pinch: Pinch, id: Size) -> Point {
   lab.figure.strand(lab.dish, id).middle - lab.figure.strand(lab.dish, pinch.id).middle
 }
 
-// Compares a dish whose pinches are dragged with one where the same pinches are held still. Two
-// rings may share a vein, which can't be around both fingers.
+// Compares a dish whose pinches are dragged with one where the same pinches are held still. A
+// vein can't be in two fingers' holes, or in one's ring when it's also near another.
 fn expect_only_moved(dragged: Lab, still: Lab) {
   felt = still.dish.pinches.map(pinch => touches([pinch], still.dish.agar, still.dish.web))
   for index, pinch in still.dish.pinches {
@@ -70,8 +70,9 @@ fn expect_only_moved(dragged: Lab, still: Lab) {
 
     for id, touch in felt[index] {
       if not still.dish.web.veins[id].is_living() { continue }
-      is_in_ring = touch.throb > 0.5 and felt.count(all => all[id].bulge > 0.0) == 1
-      if touch.flattening == 0.0 and not is_in_ring { continue }
+      is_in_hole = touch.flattening > 0.0 and felt.count(all => all[id].flattening > 0.0) == 1
+      is_in_ring = touch.throb > 0.5 and felt.count(all => all[id] != Touch {}) == 1
+      if not is_in_hole and not is_in_ring { continue }
       (drawn, wanted) = (from_fingertip(dragged, pinch, id), from_fingertip(still, pinch, id))
       expect drawn.length() < wanted.length() + 5.0
       expect dragged.figure.strand(dragged.dish, id).opacity > 0.99 or still.dish.pinches.size > 1
@@ -83,10 +84,9 @@ fn expect_only_moved(dragged: Lab, still: Lab) {
 test "wherever fingers drag, each has its hole and its ring as if it were still, in every frame" {
   set_time_limit(3m)
   whole = Lab(each(Scene.wild, Scene.maze, Scene.tokyo).grow(1))
-  var rng = random.new(each(1, 2, 3)), still = copy whole, starts = List<Point>()
+  var rng = random.new(each(1, 2, 3, 17, 22)), still = copy whole, starts = List<Point>()
   living = whole.figure.strands(whole.dish).filter(strand => strand.width > 0.0)
-  for strand in rng.sample(living, 3) {
-    if starts.any(other => distance(other, strand.middle) < 170.0) { continue }
+  for strand in rng.sample(living, rng.between(1, 6)) {
     still.pinch(starts.size, strand.middle)
     starts.push(strand.middle)
   }
