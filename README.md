@@ -55,6 +55,14 @@ A proof says nothing about a call that panics.
   and looking change no vein by themselves, and the page can only rewire a web by a blade or a tick.
   Which gesture a press starts is only tested. So is that no piece parts in the very tick when
   another dies or two others meet.
+- **A dish comes back as it was put aside.** Its veins, flows, flakes, wounds, lens, clock and kind
+  are just the same, no finger is down, and the dish that it replaces is kept in the same way. That
+  its pinches have ended, that it looks the same, and that the page hands over the right dish and
+  shows the one that it gets back is only tested.
+- **An untouched dish never takes the place of a touched one** when a new dish is started, and
+  otherwise the last dish is always kept. A blade or a flake that changes a dish leaves it touched,
+  and time alone never does. That other presses count, and that a dish stays touched through later
+  gestures, is only tested.
 
 ## What's only tested
 
@@ -62,6 +70,10 @@ The waves, the bulge and how far it reaches, the detour around a held pinch, the
 growing back across a wound and the two experiments. So are the gestures, including interrupted
 ones, the window losing its focus and random mixes by two fingers, and where a flake lands. So are
 the glow, the stumps, keeping the tags apart, and how the lens shows its figures and arrows.
+
+Dragging is tested against the same pinches held still, in every frame, with up to six fingers in
+each dish: the flows and the growth are the same, and so are the hole and the ring around each
+fingertip. That nothing leaps, and the dimming, are tested on a few drags.
 
 That balancing mends only rounding is tested after each of those random gestures, and at every tick
 of half a minute of pinching, cutting and healing in each of the three dishes.
@@ -78,7 +90,9 @@ No rule rests on a check at run time. There are only guards, such as that a solv
   It's only felt along living veins, so not across a wound or a wall, even under the fingertip.
 - Dragging changes only the picture, and doesn't tear a vein. A pinch takes along all that it
   flattens and the ring around that, for up to 2.6 cm, and the web stretches behind. What two
-  pinches could both take goes with the nearer fingertip.
+  pinches could both take goes with the nearer fingertip. The rim squashes what's pushed against it.
+- Nothing leaps to a fingertip. So a ring that's left out of place glides in, which can take half a
+  second, as after a drag that began while paused, or when a wound heals under the finger.
 - A dragged vein is lifted, so it passes over walls and other veins, and joins none of them. Nor do
   veins that swell over one another join. Those that a pinch passes over are dimmed near it.
 - Nothing bulges while time is paused, so a pinch that's begun then only stretches its vein,
@@ -109,7 +123,7 @@ No rule rests on a check at run time. There are only guards, such as that a solv
 | agar, pulse, muscle, pinch, hydraulics, equations, vigor, creep, dish | The organism |
 | layout, scene | The three dishes |
 | geometry, elastic, load, figure, wounds, lens, tags, lab | Its shape on the screen, and gestures |
-| bench, keyboard | The page's state |
+| bench, shelf, keyboard | The page's state |
 | app, stage, controls, readings, paint_* | Views and painting |
 
 The page uses Stet's look, icons, toasts and shortcuts. It leaves out extra/gestures, which merges
