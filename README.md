@@ -22,10 +22,10 @@ experiments: a maze (Nakagaki and others, 2000) and the cities around Tokyo (Ter
 With a keyboard, tab to the dish, move with the arrows, and hold Space to press. Shift makes the
 arrows take small steps.
 
-Starting a new dish puts the present one aside, where it doesn't live. **Back to the last dish** then
-swaps the two, as often as you like. Any finger lets go, and the tool and the pace stay as they are.
-Only one dish is kept, but one that nobody has pressed on with Pinch, Cut or Feed is thrown away
-rather than take the place of one that somebody has.
+Starting a new dish puts the present one aside, where it doesn't live. **Back to the last dish**
+then swaps the two, as often as you like. Any finger lets go, and the tool and the pace stay as they
+are. Only one dish is kept. When a new one is started, a dish that nobody has touched with Pinch,
+Cut or Feed is thrown away rather than take the place of one that somebody has.
 
 ## What's proved
 

@@ -77,7 +77,9 @@ pub view Scenes() {
     // This is above the story, whose length varies, so that it stays put to be pressed again.
     if bench.can_go_back {
       <div class="choices way-back">
-        <button on.click={bench.go_back()}><Icon name={icons.undo_2}/>"Back to the last dish"</button>
+        <button on.click={bench.go_back()}>
+          <Icon name={icons.undo_2}/>"Back to the last dish"
+        </button>
       </div>
     }
     <p id="story">
