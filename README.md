@@ -15,17 +15,40 @@ It's written in Stet, whose pages are experimental. This one has only been tried
   or so, and the web rebuilds itself around your finger. Several fingers work at once.
 - **Cut** (C): click to snip one vein, or swipe across many. Each separate piece gets a numbered tag.
 - **Feed** (F): click to drop an oat flake, or to take one away.
+- **Wall** (W): drag to draw a wall, or click one of yours to take it away.
 - **Look** (L): move the lens to a junction, and see what flows in and out.
 
 Time can be paused, or run four times as fast. Besides the wild dish, there are two after real
 experiments: a maze (Nakagaki and others, 2000) and the cities around Tokyo (Tero and others, 2010).
-With a keyboard, tab to the dish, move with the arrows, and hold Space to press. Shift makes the
-arrows take small steps.
+A fourth, Blank, has just one flake and a patch of slime, for an experiment of your own. With a
+keyboard, tab to the dish, move with the arrows, and hold Space to press. Shift makes the arrows
+take small steps.
 
 Starting a new dish puts the present one aside, where it doesn't live. **Back to the last dish**
 then swaps the two, as often as you like. Any finger lets go, and the tool and the pace stay as they
 are. Only one dish is kept. When a new one is started, a dish that nobody has touched with Pinch,
-Cut or Feed is thrown away rather than take the place of one that somebody has.
+Cut, Feed or Wall is thrown away rather than take the place of one that somebody has. A dish that
+was only watched is untouched, however long it ran.
+
+## Your own walls
+
+- One stroke is one wall, laid as you go, within the rim. A press becomes a stroke after 0.8 mm, and
+  a stroke ends by itself after 40 cm. It may cross any wall or coast.
+- A dish holds 40 of your walls. One more is refused with a message, and cuts nothing. They're put
+  aside and come back with their dish, and a new dish has none.
+- A wall at once cuts every vein that crosses it, even while paused, and a finger that holds one
+  lets go. It cuts veins where they rest, so a dragged vein passes over it unharmed.
+- While it stands, nothing grows, flows, is smelled or is felt across it, and no resting vein is
+  drawn across it.
+- A click within 3 mm takes a whole wall away: the nearest, or the newest on a tie. The maze's walls
+  and the coast stay. An interrupted press removes nothing, and an interrupted stroke keeps what it
+  drew.
+- A wall leaves no wound, and doesn't change how long a blade's wound lasts.
+- A flake stays when a wall is drawn around it or over it. A new one settles on the side where you
+  click, never under a wall, and may be dropped where only your walls shut the slime out.
+- A flake is **walled off** if there's slime, but your walls keep all of it from that flake. Wounds
+  don't count. Each such flake is marked and counted at once, even while paused.
+- A narrow gap may look open and be shut, since veins only grow along fixed tracks. **Leave 12 mm.**
 
 ## What's proved
 
@@ -103,7 +126,7 @@ No rule rests on a check at run time. There are only guards, such as that a solv
 - Tags lean apart where they're crowded, and only overlap if there's no room nearby.
 - A cut reroutes the flow in its piece at once, even while time is paused.
 - A wound heals after 20 seconds of the dish's time, and the slime can then grow back across it.
-- Only a cut makes more pieces. The slime never withers a vein that holds it together.
+- Only a cut or a wall makes more pieces. The slime never withers a vein that holds it together.
 - Idle veins near food stay as faint threads, which count as connections. Those far from food
   vanish, and a slime with no food dies.
 - A dish holds up to 24 flakes, which are never used up. One can't be dropped right beside another,
@@ -111,6 +134,7 @@ No rule rests on a check at run time. There are only guards, such as that a solv
   wall or coast.
 - A press on the dish counts as a touch even if it catches nothing, or its flake is refused. One
   outside the rim only counts if it catches something, or becomes a swipe into the dish.
+- A stretched web that grows onto a flake plucks it off the agar.
 - A web that's put aside while it's stretched has sprung back by the time that it returns.
 - The page starts paused for someone who has asked for reduced motion. Nothing is saved.
 - It's a toy. The sizes are roughly a real slime's, but its pulse and growth are far quicker.
