@@ -93,6 +93,10 @@ pub view Scenes() {
           "In 2010, a slime mold was given a flake for each city around Tokyo. "
           "The web that it built was about as good as the real railways."
         }
+        :blank => {
+          "Make a maze of your own. Pause, draw it with Wall, and leave gaps as wide as three flakes. "
+          "Drop a flake at the far end with Feed, and let time run."
+        }
       }
     </p>
   </section>

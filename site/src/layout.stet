@@ -23,6 +23,8 @@ pub const wild = Layout {
   ],
 }
 
+pub const blank = Layout { sites: [Site { place: point(0.0, 0.0) }] }
+
 // There's a short way to the middle round the bottom, and a long way round the top.
 pub const maze = Layout {
   sites: [Site { place: point(-430.0, 0.0) }, Site { place: point(0.0, 0.0) }],

@@ -11,6 +11,7 @@ pub table Scene | label: Str | head_start: Int {
   wild          | "Wild"     | 18
   maze          | "Maze"     | 2
   tokyo         | "Tokyo"    | 2
+  blank         | "Blank"    | 2
 }
 
 pub fn Scene.layout(self) -> Layout {
@@ -18,6 +19,7 @@ pub fn Scene.layout(self) -> Layout {
     :wild => layout.wild
     :maze => layout.maze
     :tokyo => layout.tokyo
+    :blank => layout.blank
   }
 }
 
@@ -26,6 +28,7 @@ fn Scene.starts_with_slime_at(self, place: Point) -> Bool {
     :wild => layout.wild.sites.any(site => distance(site.place * 0.72, place) < 200.0)
     :maze => true
     :tokyo => distance(layout.tokyo.sites[0].place, place) < 50.0
+    :blank => place.length() < 80.0
   }
 }
 

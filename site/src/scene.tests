@@ -1,10 +1,11 @@
 import ./dish { run }
+import ./figure { Figure }
 import ./geometry { Segment, point }
 import ./pulse { ticks_per_second }
 
 test "each dish starts as one organism, with no way through a barrier" {
   set_time_limit(2m)
-  scene = each(Scene.wild, Scene.maze, Scene.tokyo)
+  scene = each(Scene.wild, Scene.maze, Scene.tokyo, Scene.blank)
   dish = scene.grow(each(1, 2, 3))
   barriers = scene.layout().barrier_segments()
   expect dish.web.piece_count() == 1
@@ -55,4 +56,20 @@ test "as the slime spreads from Tokyo, no vein vanishes while it's thickening" {
   }
 
   expect vanished > 0
+}
+
+test "the blank dish is always the same patch around one flake, and lives on if it's left alone" {
+  set_time_limit(2m)
+  var dish = Scene.blank.grow(1)
+  other = Scene.blank.grow(2)
+  expect dish.agar.places == other.agar.places and dish.web == other.web
+  expect dish.flakes.size == 1 and dish.agar.places[dish.flakes[0].junction].length() < 20.0
+  for strand in Figure(dish).strands(dish).filter(one => one.width > 0.0) {
+    expect [strand.start, strand.middle, strand.end].all(place => place.length() < 190.0)
+  }
+
+  for _ in 0..30 {
+    expect dish.web.piece_count() == 1 and dish.found_flake_count() == 1
+    run(edit dish, 10)
+  }
 }
