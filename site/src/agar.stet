@@ -106,6 +106,10 @@ fn is_between(place: Point, start: Point, end: Point) -> Bool {
   (start - place).dot(end - place) < 0.2 * distance(start, place) * distance(end, place)
 }
 
+pub fn Agar.track_lines(self) -> List<Segment> {
+  @tracks.map(track => Segment { start: @places[track.from], end: @places[track.to] })
+}
+
 pub fn Agar.nearest_junction(self, place: Point) -> Size { nearest_of(@places, place) }
 
 pub fn Agar.has_barrier_across(self, line: Segment) -> Bool {

@@ -9,8 +9,8 @@ import ./readings { Census, Lens }
 import ./stage { Stage }
 import ./web { Web }
 
-// Whatever is added to the page, a dish's veins can only change by a blade or by a tick.
-claim never uses Web.rewire except [Dish.cut, Dish.tick]
+// Whatever is added to the page, a dish's veins can only change by a blade, a fence or a tick.
+claim never uses Web.rewire except [Dish.cut, Dish.lay_fence, Dish.tick]
 claim never uses Dish.cut except [Lab.start_cut, Lab.slide]
 
 view Page() {

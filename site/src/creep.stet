@@ -2,6 +2,7 @@
 // where it isn't.
 import random { Rng }
 import ./agar { Agar }
+import ./fence { Fences }
 import ./vein { State, Vein, with_states }
 import ./walks { are_joined, has_living_vein, living_veins_join, walks_combine }
 import ./wall { Wall, thinnest, upkeep }
@@ -22,10 +23,14 @@ const sprouting_chance = 0.05
 const withering_chance = 0.08
 
 // Each vein's state after one more tick.
-pub fn next_states(agar: Agar, web: Web, vigor: [F64], edit rng: Rng) -> List<State> {
-  proved require agar.underlies(web.veins)
+pub fn next_states(agar: Agar, web: Web, fences: Fences, vigor: [F64], edit rng: Rng) -> List<State> {
+  proved require agar.underlies(web.veins) and fences.tracks.size == web.veins.size
   claim result.size == web.veins.size
   claim every id, vein in web.veins { (result[id] == :cut) == (vein.state == :cut) }
+  claim every id, vein in web.veins {
+    if fences.shut(id) and vein.state != :living { result[id] != :living }
+  }
+
   claim every id, vein in web.veins {
     if vein.state == :living and not has_faded(web.walls[id]) { result[id] == :living }
   }
@@ -41,6 +46,7 @@ pub fn next_states(agar: Agar, web: Web, vigor: [F64], edit rng: Rng) -> List<St
 
     match vein.state {
       :vacant => {
+        if fences.shut(id) { continue }
         has_parent = [vein.from, vein.to].any(end => {
           vigor[end] > vigor_to_sprout and living_exits(agar, states, end) > 0
         })

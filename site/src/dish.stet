@@ -2,13 +2,14 @@
 import random { Rng }
 import ./agar { Agar }
 import ./creep
+import ./fence { Fences }
 import ./flow { Flow }
-import ./geometry { Point, distance, ramp }
+import ./geometry { Point, Segment, distance, ramp }
 import ./hydraulics { Tube }
 import ./muscle { Muscle }
 import ./pinch { Pinch, Touch }
 import ./pulse { Flake, tick_seconds, ticks_per_second }
-import ./vein { Vein, with_states }
+import ./vein { State, Vein, with_states }
 import ./vigor
 import ./wall { upkeep }
 import ./web { Web, traffic }
@@ -33,6 +34,7 @@ pub type NoRoom = too_many | too_close | out_of_reach
 pub type Dish {
   pub readonly agar: Agar,
   pub readonly web: Web,
+  pub readonly fences: Fences,
   pub readonly fills: List<F64>,
   pub readonly flakes: List<Flake> = [],
   pub readonly pinches: List<Pinch> = [],
@@ -46,6 +48,8 @@ pub type Dish {
   claim @heals_at.size == @web.veins.size
   claim every id, vein in @web.veins { (vein.state == :cut) == (@ticks < @heals_at[id]) }
   claim @flakes.size <= most_flakes
+  claim identical(@fences.tracks, @agar.track_lines())
+  claim every id, vein in @web.veins { not (vein.state == :living and @fences.shut(id)) }
 
 // How many more ticks a vein will stay cut for.
 pub spec fn Dish.ticks_to_heal(self, id: Int) -> Int {
@@ -67,6 +71,7 @@ pub fn Dish.new(take agar: Agar, take rng: Rng, is_covered: fn(Point) -> Bool) -
 
   Dish {
     web: Web(veins, agar.places.size),
+    fences: Fences(agar.track_lines()),
     fills: List.filled(veins.size, 1.0),
     tubes: List.filled(veins.size, Tube { pressure: 0.0, conductance: 1.0, give: 1.0 }),
     vigors: agar.places.map(place => if is_covered(place) { 0.75 } else { 0.0 }),
@@ -164,7 +169,54 @@ pub fn Dish.cut(edit self, ids: [Size]) {
   if hits_slime { @web.reroute(@solved_flows()) }
 }
 
+// Adds a line to a fence, which ends the veins on the tracks that it shuts. It also ends any that
+// it has `struck`, since a vein rests a little to one side of its track.
+pub fn Dish.lay_fence(edit self, fence_id: Int, line: Segment, struck: [Size]) {
+  claim if fails { identical(self, old self) }
+  claim @web.veins.size == old @web.veins.size
+  claim every id, vein in old @web.veins {
+    if succeeds and vein.state == :living and (@fences.shut(id) or struck.has(id)) {
+      @web.veins[id].state == :vacant and @web.flows[id] == Flow {}
+    } else {
+      @web.veins[id] == vein and @web.walls[id] == (old @web).walls[id]
+    }
+  }
+
+  // It makes no wound, and neither heals nor prolongs one.
+  claim every id in 0..@web.veins.size { @ticks_to_heal(id) == (old self).ticks_to_heal(id) }
+
+  @fences.lay(fence_id, line)
+  states = List.filled_by(@web.veins.size, id => {
+    is_ended = @web.veins[id].is_living() and (@fences.shut(id) or struck.has(id))
+    if is_ended { State.vacant } else { @web.veins[id].state }
+  })
+
+  if states == @web.states() { return }
+  @web.rewire(states)
+  @web.reroute(@solved_flows())
+}
+
+pub fn Dish.remove_fence(edit self, fence_id: Int) {
+  claim identical(self, Dish { ..old self, fences: @fences })
+
+  @fences.remove(fence_id)
+}
+
+// No living vein crosses a fence, whatever has been done to the dish.
+pub proof fn fences_are_never_crossed(dish: Dish) {
+  claim every _, fence in dish.fences.standing {
+    every line in fence.lines {
+      every vein in dish.web.veins {
+        track = Segment { start: dish.agar.places[vein.from], end: dish.agar.places[vein.to] }
+        not (vein.state == :living and line.crosses(track))
+      }
+    }
+  }
+}
+
 pub fn Dish.tick(edit self) {
+  claim identical(@fences, old @fences)
+
   // Passing time never raises the count of pieces.
   claim @web.piece_count() <= old @web.piece_count()
 
@@ -211,7 +263,7 @@ fn Dish.nourish(edit self) {
   // Following a scent takes a search, so the flakes get a tick each in turn.
   if not @flakes.is_empty() {
     flake = @flakes[(@ticks + 1) % @flakes.size]
-    if vigor.first_to_smell(flake.junction, @agar, @web) is some(tip) {
+    if vigor.first_to_smell(flake.junction, @agar, @web, @fences) is some(tip) {
       @vigors[tip] = max(@vigors[tip], 0.7)
     }
   }
@@ -223,7 +275,7 @@ fn Dish.nourish(edit self) {
 fn Dish.creep_and_heal(edit self) {
   claim @web.piece_count() <= old @web.piece_count()
 
-  var states = creep.next_states(@agar, @web, @vigors, edit @rng)
+  var states = creep.next_states(@agar, @web, @fences, @vigors, edit @rng)
   spec crept = states
   @ticks += 1
   for id, due in @heals_at {

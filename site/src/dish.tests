@@ -224,3 +224,56 @@ test "a pinch is only felt a short way along living veins, whatever walls and wo
     expect stirred.count(id => not nearby.has(pressed.web.veins[id].from)) == 0
   }
 }
+
+const divide = Segment { start: point(15.0, -200.0), end: point(15.0, 200.0) }
+
+test "a fence ends the veins across it at once, and they grow back as soon as it has gone" {
+  var dish = two_flakes()
+  trunk = vein_at(dish, 15.0, 0.0)
+  dish.lay_fence(1, divide, [])
+  expect dish.web.piece_count() == 2 and dish.web.flows[trunk] == Flow {}
+  expect_only_rounding_mended(dish)
+  run(edit dish, 30)
+  expect dish.web.piece_count() == 2
+  dish.remove_fence(1)
+  run(edit dish, 2)
+  expect dish.web.piece_count() == 1
+}
+
+test "a wound heals on time, whether a fence is laid over it before or after, or taken away" {
+  var dish = two_flakes()
+  trunk = vein_at(dish, 15.0, 0.0)
+  (laid_at, removed_at) = each((0, 0), (0, 200), (0, 450), (50, 50), (50, 450))
+  for tick in 0..500 {
+    if tick == laid_at { dish.lay_fence(1, divide, []) }
+    if tick == removed_at { dish.remove_fence(1) }
+    if tick == 10 { dish.cut([trunk]) }
+    expect (dish.web.veins[trunk].state == :cut) == (10 <= tick < 410)
+    dish.tick()
+  }
+}
+
+test "a flake behind a fence isn't smelled" {
+  var plain = grid(place => place.x < -240.0)
+  plain.add_flake(point(-270.0, 0.0))
+  plain.lay_fence(1, divide, [])
+  var baited = copy plain
+  baited.add_flake(point(60.0, 0.0))
+  for _ in 0..100 {
+    plain.tick()
+    baited.tick()
+    expect baited.vigors == plain.vigors
+  }
+}
+
+test "a pinch isn't felt across a fence" {
+  var untouched = two_flakes()
+  untouched.lay_fence(1, divide, [])
+  var pressed = copy untouched
+  pressed.press(1, vein_at(pressed, -15.0, 0.0))
+  run(edit pressed, 1)
+  run(edit untouched, 1)
+  (near, beyond) = (vein_at(pressed, -45.0, 0.0), vein_at(pressed, 45.0, 0.0))
+  expect pressed.width(near) > 1.3 * untouched.width(near)
+  expect pressed.width(beyond).is_near(untouched.width(beyond), 0.01)
+}

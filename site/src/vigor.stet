@@ -1,6 +1,7 @@
 // Vigor says where the slime wants to be. It's 1 at food, and falls to 0 with distance along the
 // veins. A vigorous part of the web pulses and spreads, and a part with none goes still.
 import ./agar { Agar }
+import ./fence { Fences }
 import ./geometry { Point, ramp }
 import ./pulse { tick_seconds }
 import ./web { Web }
@@ -27,9 +28,9 @@ pub fn spread(edit vigor: [F64], agar: Agar, web: Web) {
 fn dampness(place: Point) -> F64 { 1.0 + 0.5 * (place.x / 47.0).sin() * (place.y / 39.0).cos() }
 
 // The living junction that's fewest tracks from a flake, leaving out the piece that already has the
-// flake. A scent doesn't cross a wound.
-pub fn first_to_smell(flake: Size, agar: Agar, web: Web) -> Size? {
-  reached = agar.reached_from(flake, id => web.veins[id].state != :cut)
+// flake. A scent doesn't cross a wound or a fence.
+pub fn first_to_smell(flake: Size, agar: Agar, web: Web, fences: Fences) -> Size? {
+  reached = agar.reached_from(flake, id => web.veins[id].state != :cut and not fences.shut(id))
   reached.first_where(junction => {
     web.pieces.head_of[junction] != web.pieces.head_of[flake] and is_alive(junction, agar, web)
   })

@@ -1,0 +1,91 @@
+// The walls that someone has drawn, and the tracks that they shut. They're called fences in the
+// code, where a wall is a vein's.
+import ./geometry { Segment }
+
+pub const most_fences = 40
+
+pub type TooManyFences {}
+
+// How far a track is from a fence's center line, rounded down. Any that's further counts as `far`.
+pub const far = 80
+pub type Gap = u8 where it <= far
+
+// A fence shuts each track that comes closer than this, which is just over half its thickness.
+pub const clearance = 8
+
+// A fence is made of straight lines, and has a gap for each track.
+pub data Fence { lines: List<Segment> = [], gaps: List<Gap> }
+
+// Fences are known by ids of the caller's choosing, and the oldest comes first. Each track's gap is
+// the least that any of them leaves it.
+pub type Fences {
+  pub readonly tracks: List<Segment>,
+  pub readonly standing: Map<Int, Fence> = Map(),
+  pub readonly gaps: List<Gap>,
+}
+  claim @standing.size <= most_fences and @gaps.size == @tracks.size
+  claim every _, fence in @standing { is_measured(fence, @tracks) }
+  claim every id, gap in @gaps {
+    (gap < clearance) == any _, fence in @standing { fence.gaps[id] < clearance }
+  }
+
+spec fn is_measured(fence: Fence, tracks: [Segment]) -> Bool {
+  fence.gaps.size == tracks.size and every id, track in tracks {
+    (fence.gaps[id] < clearance) == any line in fence.lines { gap_between(line, track) < clearance }
+  }
+}
+
+fn gap_between(line: Segment, track: Segment) -> Gap {
+  claim if line.crosses(track) { result == 0 }
+
+  Gap(line.gap_to(track).to_int_clamped(0, far))
+}
+
+pub fn Fences.new(take tracks: List<Segment>) -> Fences {
+  Fences { gaps: List.filled(tracks.size, Gap(far)), tracks }
+}
+
+pub fn Fences.shut(self, id: Size) -> Bool {
+  require id < @tracks.size
+  claim result == any _, fence in @standing {
+    any line in fence.lines { gap_between(line, @tracks[id]) < clearance }
+  }
+
+  @gaps[id] < clearance
+}
+
+// Adds a line to a fence, or starts the fence with it.
+pub fn Fences.lay(edit self, fence_id: Int, line: Segment) {
+  spec before = old @standing
+  claim fails == (before.size == most_fences and not before.has(fence_id))
+  claim if fails { identical(self, old self) }
+  claim if succeeds { identical(@standing[fence_id].lines.last(), some(line)) }
+  claim identical(@tracks, old @tracks)
+
+  if @standing.size == most_fences and not @standing.has(fence_id) { fail TooManyFences {} }
+  edit fence =
+    @standing.get_or_insert(fence_id, Fence { gaps: List.filled(@tracks.size, Gap(far)) })
+  fence.lines.push(line)
+  for id, track in @tracks {
+    gap = gap_between(line, track)
+    fence.gaps[id] = min(fence.gaps[id], gap)
+    @gaps[id] = min(@gaps[id], gap)
+  }
+}
+
+pub fn Fences.remove(edit self, fence_id: Int) {
+  claim not @standing.has(fence_id) and identical(@tracks, old @tracks)
+  claim every other, fence in old @standing {
+    other == fence_id or identical(@standing.get(other), some(fence))
+  }
+
+  claim every id in 0..@tracks.size {
+    if @shut(id) { (old self).shut(id) }
+  }
+
+  @standing.retain((other, _) => other != fence_id)
+  @gaps.fill(far)
+  for _, fence in @standing {
+    for id, gap in fence.gaps { @gaps[id] = min(@gaps[id], gap) }
+  }
+}
