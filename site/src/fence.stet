@@ -10,7 +10,9 @@ pub type TooManyFences {}
 pub const far = 80
 pub type Gap = u8 where it <= far
 
-// A fence shuts each track that comes closer than this, which is just over half its thickness.
+pub const thickness = 14.0
+
+// A fence shuts each track that comes closer than this to its center line.
 pub const clearance = 8
 
 // A fence is made of straight lines, and has a gap for each track.
@@ -52,6 +54,12 @@ pub fn Fences.shut(self, id: Size) -> Bool {
   }
 
   @gaps[id] < clearance
+}
+
+// How far a vein may stray from its track and keep clear, if that's open but has a fence near it.
+pub fn Fences.leeway(self, id: Size) -> F64? {
+  if @shut(id) or @gaps[id] == far { return none }
+  F64(@gaps[id] - clearance)
 }
 
 // Adds a line to a fence, or starts the fence with it.

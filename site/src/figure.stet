@@ -2,7 +2,8 @@
 import math { tau }
 import ./dish { Dish }
 import ./elastic { Elastic, Pull }
-import ./geometry { Segment, distance, Point, Segment, in_dish, kept_within, nearest_of, ramp }
+import ./fence
+import ./geometry { Point, Segment, distance, in_dish, kept_within, nearest_of, ramp }
 import ./load { Load }
 
 // A junction may shift this far from its place on the agar, which lets a trunk pull itself smooth.
@@ -96,8 +97,29 @@ fn Figure.straighten(edit self, dish: Dish, easing: F64) {
       weight += pull
     }
 
-    @rests[junction] = @rests[junction].mix(kept_within(sum / weight, home, most_shift), easing)
+    target = kept_within(sum / weight, home, shift_limit(dish, junction))
+    @rests[junction] = @rests[junction].mix(target, easing)
     @corners[junction] = @corners[junction].mix(@rests[junction] - sum / weight, easing)
+  }
+}
+
+// A junction has to keep each of its tracks' veins clear of the fences. One that they've left no
+// track stays at home.
+fn shift_limit(dish: Dish, junction: Size) -> F64 {
+  if dish.fences.standing.is_empty() { return most_shift }
+  var limit = most_shift, is_shut_in = true
+  for exit in dish.agar.exits[junction] {
+    if dish.fences.leeway(exit.id) is some(leeway) { limit = min(limit, leeway) }
+    if not dish.fences.shut(exit.id) { is_shut_in = false }
+  }
+
+  if is_shut_in { 0.0 } else { limit }
+}
+
+// Catches up with a change to the fences at once, since time may be paused.
+pub fn Figure.make_way(edit self, dish: Dish) {
+  for junction, home in dish.agar.places {
+    @rests[junction] = kept_within(@rests[junction], home, shift_limit(dish, junction))
   }
 }
 
@@ -167,16 +189,42 @@ pub fn Figure.place(self, junction: Size) -> Point {
   in_dish(@rests[junction] + @elastic.at_junction(junction))
 }
 
-pub fn Figure.strand(self, dish: Dish, id: Size) -> Strand {
+// How a vein lies when nothing is pulling at it. Its width is the most that it has room for.
+fn Figure.bed(self, dish: Dish, id: Size) -> Strand {
   vein = dish.web.veins[id]
   (start, end) = (@rests[vein.from], @rests[vein.to])
 
   // A thread meanders, and a trunk bows just enough to round off the corners at its ends.
   meander = (end - start).perpendicular() * (0.17 * quirk(id) / (1.0 + dish.girth(id)))
   bend = meander + (@corners[vein.from] + @corners[vein.to]) * 0.2
+  var bed = Strand { start, middle: start.mix(end, 0.5) + bend, end, width: F64.infinity() }
+  leeway = dish.fences.leeway(id) else return bed
+
+  // A curve strays no further from a straight track than its ends and its control point do.
+  track = dish.fences.tracks[id]
+  control = kept_within(bed.control(), track.nearest_to(bed.control()), leeway)
+  stray = max(track.distance_to(control), max(track.distance_to(start), track.distance_to(end)))
+  bed.middle = start.mix(end, 0.5).mix(control, 0.5)
+  bed.width = 2.0 * (F64(fence.clearance) + leeway - stray)
+  bed
+}
+
+// The living veins whose middle lines would rest under this line of a fence.
+pub fn Figure.resting_under(self, dish: Dish, line: Segment) -> List<Size> {
+  var under = List<Size>()
+  for id, vein in dish.web.veins {
+    if not vein.is_living() { continue }
+    if Strand { ..@bed(dish, id), width: fence.thickness }.gap_to(line) < 0.0 { under.push(id) }
+  }
+
+  under
+}
+
+pub fn Figure.strand(self, dish: Dish, id: Size) -> Strand {
+  (vein, bed) = (dish.web.veins[id], @bed(dish, id))
   var strand = Strand {
     start: @place(vein.from),
-    middle: in_dish(start.mix(end, 0.5) + bend + @elastic.at_middle(id)),
+    middle: in_dish(bed.middle + @elastic.at_middle(id)),
     end: @place(vein.to),
     width: 0.0,
     opacity: 1.0 - (1.0 - faintest_opacity) * @shades[id],
@@ -187,7 +235,7 @@ pub fn Figure.strand(self, dish: Dish, id: Size) -> Strand {
 
     // A vein that's been pinched flat still has its wall, which shows once it's pulled taut.
     wall = dish.girth(id) * ramp(stretch, 1.3, 2.2)
-    strand.width = max(max(@widths[id], wall) / stretch.sqrt(), faintest_width)
+    strand.width = max(min(max(@widths[id], wall) / stretch.sqrt(), bed.width), faintest_width)
   }
 
   strand

@@ -1,4 +1,6 @@
+import random
 import ./dish { run, two_flakes, vein_at }
+import ./geometry { polar }
 import ./pulse { tick_seconds, ticks_per_second }
 import ./scene { Scene }
 
@@ -73,4 +75,51 @@ test "a thread that's pinched flat is still wide enough to see" {
   dish.press(1, thread)
   run(edit dish, 20)
   expect dish.width(thread) < 0.2 and Figure(dish).strand(dish, thread).width >= 0.3
+}
+
+// How near the curve of a strand comes to a line.
+pub fn closest_approach(strand: Strand, line: Segment) -> F64 {
+  var closest = line.distance_to(strand.middle)
+  if closest > 100.0 { return closest }
+  for i in 0..12 {
+    chord = Segment { start: strand.at(F64(i) / 12.0), end: strand.at(F64(i + 1) / 12.0) }
+    closest = min(closest, line.gap_to(chord))
+  }
+
+  closest
+}
+
+// Each vein keeps its middle line out of every fence, and its edge on its own side of it.
+pub fn expect_clear_of_fences(dish: Dish, figure: Figure) {
+  strands = figure.strands(dish).filter(strand => strand.width > 0.0)
+  for _, standing in dish.fences.standing {
+    for line in standing.lines {
+      for strand in strands {
+        expect closest_approach(strand, line) >= max(7.0, strand.width / 2.0 - 0.01)
+      }
+    }
+  }
+}
+
+test "no vein is drawn across a fence, as trunks pull taut round its ends and pinches swell them" {
+  set_time_limit(3m)
+  var dish = each(Scene.wild, Scene.maze, Scene.tokyo).grow(1), rng = random.new(each(1, 2))
+  run(edit dish, 20)
+  var figure = Figure(dish)
+  for step in 0..60 {
+    if step % 3 == 0 {
+      start = polar(400.0 * rng.float().sqrt(), tau * rng.float())
+      line = Segment { start, end: start + polar(100.0 * rng.float(), tau * rng.float()) }
+      dish.release(1)
+      dish.lay_fence(step, line, [])
+      if rng.chance(0.3) { dish.remove_fence(3 * rng.below(step / 3 + 1)) }
+      figure.make_way(dish)
+      expect_clear_of_fences(dish, figure)
+      if figure.nearest_vein(dish, start, 100.0) is some(id) { dish.press(1, id) }
+    }
+
+    run(edit dish, 1)
+    figure.follow(dish, 1.0)
+    expect_clear_of_fences(dish, figure)
+  }
 }

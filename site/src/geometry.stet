@@ -31,12 +31,14 @@ pub fn nearest_of(places: [Point], target: Point) -> Size {
 
 pub data Segment { start: Point, end: Point }
 
-pub fn Segment.distance_to(self, place: Point) -> F64 {
+pub fn Segment.nearest_to(self, place: Point) -> Point {
   span = @end - @start
-  if span.length_squared() == 0.0 { return distance(@start, place) }
+  if span.length_squared() == 0.0 { return @start }
   along = (place - @start).dot(span) / span.length_squared()
-  distance(@start + span * along.clamp(0.0, 1.0), place)
+  @start + span * along.clamp(0.0, 1.0)
 }
+
+pub fn Segment.distance_to(self, place: Point) -> F64 { distance(@nearest_to(place), place) }
 
 fn Segment.separates(self, a: Point, b: Point) -> Bool {
   span = @end - @start

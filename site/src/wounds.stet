@@ -27,10 +27,12 @@ pub fn Wounds.heal(edit self, now: F64) {
 }
 
 // Each stump snaps back toward its junction, and then shrivels. One with nothing to hang from is
-// left out, since it would look like a piece that hadn't been counted.
+// left out, since it would look like a piece that hadn't been counted. So is one that could
+// reach across a fence.
 pub fn Wounds.stumps(self, dish: Dish, strands: [Strand]) -> List<Strand> {
   var stumps = List<Strand>()
   for cut in @severed {
+    if dish.fences.shut(cut.id) { continue }
     (vein, strand) = (dish.web.veins[cut.id], strands[cut.id])
     age = dish.seconds() - cut.made_at
     left = ramp(age, stump_seconds, 0.0)

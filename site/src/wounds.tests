@@ -38,3 +38,12 @@ test "whichever vein is cut, its stumps show with a gap between them, from first
     }
   }
 }
+
+test "a fence that's laid over a fresh wound hides its stumps" {
+  var dish = two_flakes(), wounds = Wounds()
+  strands = Figure(dish).strands(dish)
+  wounds.sever(vein_at(dish, 15.0, 0.0), 10.0, dish.seconds())
+  expect wounds.stumps(dish, strands).size == 2
+  dish.lay_fence(1, Segment { start: point(9.0, -5.0), end: point(9.0, 5.0) }, [])
+  expect wounds.stumps(dish, strands).is_empty()
+}
