@@ -1,6 +1,7 @@
 // The page's state, and all that its handlers can do to it.
 import widgets/toasts
 import ./dish { most_flakes }
+import ./fence { most_fences }
 import ./geometry { Point }
 import ./lab { Lab }
 import ./scene { Scene }
@@ -71,7 +72,9 @@ fn feed(place: Point) {
   }
 }
 
-pub fn slide(finger: Int, place: Point) { @lab.slide(finger, place) }
+pub fn slide(finger: Int, place: Point) { @lab.slide(finger, place) catch _ { refuse_wall() } }
+
+fn refuse_wall() { toasts.show("The dish holds {most_fences} of your walls. Take one away first.") }
 
 pub fn lift(finger: Int) { @lab.lift(finger) }
 

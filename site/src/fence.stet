@@ -1,6 +1,6 @@
 // The walls that someone has drawn, and the tracks that they shut. They're called fences in the
 // code, where a wall is a vein's.
-import ./geometry { Segment }
+import ./geometry { Point, Segment }
 
 pub const most_fences = 40
 
@@ -14,6 +14,9 @@ pub const thickness = 14.0
 
 // A fence shuts each track that comes closer than this to its center line.
 pub const clearance = 8
+
+// The same line can be drawn in different steps, and its distances then differ by up to this much.
+const rounding = 1e-6
 
 // A fence is made of straight lines, and has a gap for each track.
 pub data Fence { lines: List<Segment> = [], gaps: List<Gap> }
@@ -60,6 +63,19 @@ pub fn Fences.shut(self, id: Size) -> Bool {
 pub fn Fences.leeway(self, id: Size) -> F64? {
   if @shut(id) or @gaps[id] == far { return none }
   F64(@gaps[id] - clearance)
+}
+
+// The nearest fence that's within reach, or the newest of those that are as near as each other.
+pub fn Fences.nearest(self, place: Point, reach: F64) -> Int? {
+  var nearest: Int? = none, least = reach
+  for fence_id, fence in @standing {
+    for line in fence.lines {
+      away = line.distance_to(place)
+      if away <= least + rounding { (nearest, least) = (fence_id, min(away, least)) }
+    }
+  }
+
+  nearest
 }
 
 // Adds a line to a fence, or starts the fence with it.

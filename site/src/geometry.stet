@@ -40,6 +40,21 @@ pub fn Segment.nearest_to(self, place: Point) -> Point {
 
 pub fn Segment.distance_to(self, place: Point) -> F64 { distance(@nearest_to(place), place) }
 
+// The part that's in the dish, unless that has no length.
+pub fn Segment.within_rim(self) -> Segment? {
+  if @start == @end { return none }
+  if max(@start.length(), @end.length()) <= dish_radius { return self }
+
+  // These are all in parts of the way from the start to the end.
+  span = @end - @start
+  closest = -@start.dot(span) / span.length_squared()
+  depth = dish_radius * dish_radius - (@start + span * closest).length_squared()
+  half_chord = (max(depth, 0.0) / span.length_squared()).sqrt()
+  (first, last) = (max(closest - half_chord, 0.0), min(closest + half_chord, 1.0))
+  if first >= last { return none }
+  Segment { start: @start + span * first, end: @start + span * last }
+}
+
 fn Segment.separates(self, a: Point, b: Point) -> Bool {
   span = @end - @start
   span.cross(a - @start) * span.cross(b - @start) < 0.0

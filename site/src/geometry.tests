@@ -10,3 +10,18 @@ expect ruler.gap_to(Segment { start: point(5.0, 1.0), end: point(5.0, 1.0) }) ==
 
 expect kept_within(point(6.0, 8.0), point(0.0, 0.0), 5.0) == point(3.0, 4.0)
 expect kept_within(point(6.0, 8.0), point(0.0, 0.0), 50.0) == point(6.0, 8.0)
+
+fn clipped(from_x: F64, to_x: F64, y: F64) -> (Int, Int)? {
+  line = try Segment { start: point(from_x, y), end: point(to_x, y) }.within_rim()
+  (line.start.x.round().to_int_clamped(), line.end.x.round().to_int_clamped())
+}
+
+test clipped {
+  -10.0, 20.0, 300.0   => some((-10, 20))
+  -10.0, 900.0, 300.0  => some((-10, 400))
+  900.0, -10.0, 300.0  => some((400, -10))
+  -900.0, 700.0, 300.0 => some((-400, 400))
+  450.0, 900.0, 300.0  => none
+  -900.0, 900.0, 501.0 => none
+  20.0, 20.0, 0.0      => none
+}

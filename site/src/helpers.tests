@@ -7,6 +7,18 @@ import ./scene { Scene }
 // The same dish as the page opens with.
 pub fn twin() -> Lab { Lab(Scene.wild.grow(1)) }
 
+pub fn live_for(edit lab: Lab, seconds: Int) {
+  for _ in 0..seconds * 4 { lab.advance(0.25, 1.0) }
+}
+
+pub fn draw_fence(edit lab: Lab, path: [Point]) {
+  lab.start_fence(9, path[0])
+  for place in path[1..] { lab.slide(9, place) }
+  lab.finish(9)
+}
+
+pub fn click_fence(edit lab: Lab, place: Point) { draw_fence(edit lab, [place]) }
+
 // Someone who asks for less motion gets a paused dish, so a test knows just what's in it.
 pub fn open_paused() -> BrowserTab {
   tab = open_blank_tab()

@@ -6,6 +6,7 @@ import ./geometry { Point, Segment, dish_radius, distance, in_dish, kept_within,
 import ./lens
 import ./pieces
 import ./pulse { tick_seconds }
+import ./stroke { Stroke }
 import ./wounds { Wounds }
 
 // How near something has to be for each kind of touch to catch it.
@@ -13,6 +14,7 @@ const pinch_reach = 30.0
 const blade_reach = 2.0
 const nick_reach = 10.0
 const flake_reach = 30.0
+const fence_reach = 30.0
 
 const longest_stretch = 260.0
 
@@ -20,12 +22,12 @@ const longest_stretch = 260.0
 const shortest_swipe = 8.0
 
 // A held vein would be at rest if its finger were at `slack_at`.
-pub type Grip = vein(id: Size, slack_at: Point) | blade(is_swiping: Bool) | lens
+pub type Grip = vein(id: Size, slack_at: Point) | blade(is_swiping: Bool) | trowel(Stroke) | lens
 
 pub data Finger { id: Int, place: Point, grip: Grip }
 
 // The lens is over the `watched` junction. `spare_seconds` have passed, but are too few for a tick.
-// A dish is touched once someone has pressed on it to pinch, cut or feed.
+// A dish is touched once someone has pressed on it to pinch, cut, feed or build.
 pub type Lab {
   pub readonly dish: Dish,
   pub readonly figure: Figure,
@@ -34,6 +36,7 @@ pub type Lab {
   pub readonly wounds: Wounds = Wounds(),
   pub readonly is_touched: Bool = false,
   spare_seconds: F64 = 0.0,
+  stroke_count: Int = 0,
 }
 
 pub fn Lab.new(take dish: Dish) -> Lab {
@@ -96,6 +99,16 @@ pub fn Lab.start_cut(edit self, finger: Int, place: Point) {
   if @figure.nearest_vein(@dish, place, nick_reach) is some(id) { @sever([id]) }
 }
 
+// Nothing is laid or taken away until it's known whether this is a stroke or a click.
+pub fn Lab.start_fence(edit self, finger: Int, place: Point) {
+  claim @dish.differs_only_in_pinches(old @dish)
+
+  @lift(finger)
+  @note_press(place)
+  @stroke_count += 1
+  @fingers.push(Finger { id: finger, place, grip: :trowel(Stroke(@stroke_count, place)) })
+}
+
 pub fn Lab.start_look(edit self, finger: Int, place: Point) {
   claim @dish.web == old @dish.web
 
@@ -138,8 +151,11 @@ fn Lab.flake_at(self, place: Point) -> Size? {
 
 pub fn Lab.slide(edit self, finger: Int, place: Point) {
   // However far a vein is dragged, it doesn't tear.
-  spec has_blade = any down in old @fingers { down.id == finger and down.grip is :blade(_) }
-  claim has_blade or identical(@dish, old @dish)
+  spec has_tool = any down in old @fingers {
+    down.id == finger and down.grip is :blade(_) | :trowel(_)
+  }
+
+  claim has_tool or identical(@dish, old @dish)
   claim @is_touched or identical(@dish, old @dish)
 
   at = @fingers.find_where(down => down.id == finger) else return
@@ -151,6 +167,7 @@ pub fn Lab.slide(edit self, finger: Int, place: Point) {
       @fingers[at].grip = :blade(true)
       @slice(Segment { start, end: place })
     }
+    :trowel(stroke) => if stroke.is_a_step_from(place) { @draw(at) }
     :lens => @watched = @figure.nearest_junction(place)
     :vein(_, _) => {}
   }
@@ -179,8 +196,54 @@ fn Lab.sever(edit self, ids: [Size]) {
   for pinch in @dish.pinches.filter(held => ids.has(held.id)) { @lift(pinch.finger) }
 }
 
+// Takes a stroke on to where its finger is. It ends there if it has run out, or is refused.
+fn Lab.draw(edit self, at: Size) {
+  finger = @fingers[at]
+  :trowel(so_far) = finger.grip else panic("that finger isn't drawing")
+  var stroke = so_far
+  laid = stroke.step_to(finger.place)
+  @fingers[at].grip = :trowel(stroke)
+  line = laid else return
+  if stroke.has_run_out() { @lift(finger.id) }
+
+  @is_touched = true
+  @dish.lay_fence(stroke.fence_id, line, @figure.resting_under(@dish, line)) catch refusal {
+    @lift(finger.id)
+    fail refusal
+  }
+
+  @figure.make_way(@dish)
+  for pinch in @dish.pinches.filter(held => not @dish.web.veins[held.id].is_living()) {
+    @lift(pinch.finger)
+  }
+}
+
+fn Lab.take_fence_away(edit self, place: Point) {
+  fence_id = @dish.fences.nearest(place, fence_reach) else return
+  @is_touched = true
+  @dish.remove_fence(fence_id)
+  @figure.make_way(@dish)
+
+  // Another finger may still be drawing it.
+  @fingers.retain(down => not (down.grip is :trowel(stroke) and stroke.fence_id == fence_id))
+}
+
+// Lifts a finger that was let go on purpose, which completes its click or its stroke.
+pub fn Lab.finish(edit self, finger: Int) {
+  spec has_trowel = any down in old @fingers { down.id == finger and down.grip is :trowel(_) }
+  claim has_trowel or @dish.differs_only_in_pinches(old @dish)
+  claim @is_touched or @dish.differs_only_in_pinches(old @dish)
+
+  if @fingers.find_where(down => down.id == finger) is some(at) and @fingers[at].grip is :trowel(stroke) {
+    if stroke.has_moved { @draw(at) } else { @take_fence_away(stroke.tip) }
+  }
+
+  @lift(finger)
+}
+
+// By itself, this is for a touch that was interrupted.
 pub fn Lab.lift(edit self, finger: Int) {
-  claim @dish.web == old @dish.web
+  claim @dish.web == old @dish.web and @dish.differs_only_in_pinches(old @dish)
 
   @fingers.retain(down => down.id != finger)
   @dish.release(finger)
