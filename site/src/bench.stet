@@ -68,6 +68,7 @@ fn feed(place: Point) {
       :too_many => "The dish holds {most_flakes} flakes. Take one away first."
       :too_close => "That's too close to another flake."
       :out_of_reach => "The slime can't get there."
+      :hemmed_in => "There's no room for a flake between those walls."
     })
   }
 }

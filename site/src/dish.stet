@@ -7,10 +7,12 @@ import ./flow { Flow }
 import ./geometry { Point, Segment, distance, ramp }
 import ./hydraulics { Tube }
 import ./muscle { Muscle }
+import ./pieces
 import ./pinch { Pinch, Touch }
 import ./pulse { Flake, tick_seconds, ticks_per_second }
 import ./vein { State, Vein, with_states }
 import ./vigor
+import ./walks { are_joined }
 import ./wall { upkeep }
 import ./web { Web, traffic }
 import ./wholeness
@@ -27,7 +29,7 @@ pub const most_flakes = 24
 // Flakes lie at least this far apart.
 const flake_room = 48.0
 
-pub type NoRoom = too_many | too_close | out_of_reach
+pub type NoRoom = too_many | too_close | out_of_reach | hemmed_in
 
 // A vein's fill is the fluid in it, as a part of what it holds at rest. Each junction has a vigor,
 // and each cut vein has a tick when it heals. The tubes are those that drove the last tick's flow.
@@ -93,6 +95,32 @@ pub fn Dish.width(self, id: Size) -> F64 { @girth(id) * (0.2 + 0.8 * @fills[id].
 pub fn Dish.is_alive_at(self, junction: Size) -> Bool { vigor.is_alive(junction, @agar, @web) }
 
 pub fn Dish.found_flake_count(self) -> Int { @flakes.count(flake => @is_alive_at(flake.junction)) }
+
+// The web as it would be if the slime had grown along every track that the fences leave open.
+fn Dish.open_ways(self) -> List<Vein> {
+  List.filled_by(@web.veins.size, id => {
+    Vein { ..@web.veins[id], state: if @fences.shut(id) { :vacant } else { :living } }
+  })
+}
+
+// There's slime, but the fences leave no way from this junction to any of it.
+spec fn Dish.is_walled_off(self, ways: [Vein], junction: Size) -> Bool {
+  not @fences.standing.is_empty()
+    and (any vein in @web.veins { vein.state == :living })
+    and every vein in @web.veins {
+      vein.state != :living or not are_joined(ways, junction, vein.from)
+    }
+}
+
+pub fn Dish.walled_off_flakes(self) -> List<Flake> {
+  claim result == @flakes.filter(flake => @is_walled_off(@open_ways(), flake.junction))
+
+  if @fences.standing.is_empty() or not @web.veins.any(Vein.is_living) { return [] }
+  pen_of = pieces.find(@open_ways(), @web.junction_count).head_of
+  @flakes.filter(flake => {
+    not @web.veins.any(vein => vein.is_living() and pen_of[vein.from] == pen_of[flake.junction])
+  })
+}
 
 pub fn Dish.has_flake_near(self, junction: Size) -> Bool {
   @flakes.any(flake => distance(@agar.places[flake.junction], @agar.places[junction]) < flake_room)

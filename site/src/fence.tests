@@ -1,4 +1,11 @@
-import ./geometry { point }
+import math { tau }
+import random
+import ./dish { NoRoom }
+import ./figure { expect_clear_of_fences }
+import ./geometry { distance, point, polar }
+import ./helpers { click_fence, draw_fence, live_for, twin }
+import ./lab { Lab }
+import ./scene { Scene }
 
 fn upright(x: F64) -> Segment { Segment { start: point(x, -50.0), end: point(x, 50.0) } }
 
@@ -36,4 +43,113 @@ test "a forty-first fence is refused, though any of the forty can still be made 
   fences.remove(7)
   fences.lay(40, upright(75.0))
   expect fences.standing.keys().last() == 40
+}
+
+fn blank() -> Lab { Lab(Scene.blank.grow(1)) }
+
+fn square(center: Point, half: F64) -> List<Point> {
+  [(-1.0, -1.0), (1.0, -1.0), (1.0, 1.0), (-1.0, 1.0), (-1.0, -1.0)].map(
+    ((x, y)) => center + point(x, y) * half
+  )
+}
+
+fn walled_off(lab: Lab) -> Int { lab.dish.walled_off_flakes().size }
+
+fn newest_flake(lab: Lab) -> Point {
+  lab.figure.resting_place(lab.dish.flakes[lab.dish.flakes.size - 1].junction)
+}
+
+test "a flake behind an open wall isn't walled off, and is found by going round its end" {
+  set_time_limit(2m)
+  var lab = blank()
+  draw_fence(edit lab, [point(250.0, -200.0), point(250.0, 200.0)])
+  lab.toggle_flake(point(380.0, 0.0))
+  expect walled_off(lab) == 0 and lab.dish.found_flake_count() == 1
+  live_for(edit lab, 40)
+  expect lab.dish.found_flake_count() == 2 and lab.dish.web.piece_count() == 1
+  expect_clear_of_fences(lab.dish, lab.figure)
+}
+
+test "a flake that's dropped in a pen is walled off until the pen is opened, and is then found" {
+  set_time_limit(2m)
+  var lab = blank()
+  pen = point(350.0, 0.0)
+  draw_fence(edit lab, square(pen, 100.0))
+  lab.toggle_flake(pen)
+  expect distance(newest_flake(lab), pen) < 30.0
+  for seconds in [0, 120] {
+    live_for(edit lab, seconds)
+    expect lab.dish.walled_off_flakes() == [lab.dish.flakes[1]]
+      and lab.dish.found_flake_count() == 1
+  }
+
+  click_fence(edit lab, point(250.0, 0.0))
+  expect walled_off(lab) == 0
+  live_for(edit lab, 30)
+  expect lab.dish.found_flake_count() == 2
+}
+
+test "a wound doesn't wall a flake off, and nor does a pen that has slime in it" {
+  var lab = blank()
+  lab.toggle_flake(point(350.0, 0.0))
+  lab.start_cut(1, point(250.0, -490.0))
+  lab.slide(1, point(250.0, 490.0))
+  draw_fence(edit lab, square(Point.zero(), 70.0))
+  expect lab.dish.web.piece_count() > 1 and walled_off(lab) == 0
+}
+
+test "a flake stays under a wall that's drawn over it, and is walled off while there's slime" {
+  set_time_limit(2m)
+  var lab = blank()
+  oat = newest_flake(lab)
+  draw_fence(edit lab, [oat - point(30.0, 0.0), oat + point(30.0, 0.0)])
+  expect walled_off(lab) == 1 and lab.dish.found_flake_count() == 0
+  live_for(edit lab, 60)
+  expect distance(newest_flake(lab), oat) < 11.1
+  expect lab.dish.web.piece_count() == 0 and walled_off(lab) == 0
+}
+
+test "a flake is still refused at sea, in a pen or out of one, and where there's no room" {
+  var lab = Lab(Scene.tokyo.grow(1))
+  sea = point(350.0, 300.0)
+  draw_fence(edit lab, square(each(sea, Point.zero()), 40.0))
+  expect lab.toggle_flake(sea) fails NoRoom.out_of_reach
+  draw_fence(edit lab, square(point(-350.0, 150.0), 6.0))
+  expect lab.toggle_flake(point(-350.0, 150.0)) fails NoRoom.hemmed_in
+}
+
+test "a flake doesn't slip out through a crack that the ends of a wall cover" {
+  whole = blank()
+  for y in 0..20 {
+    var lab = copy whole
+    crack = 10.0 * F64(y)
+    draw_fence(edit lab, [point(250.0, -490.0), point(250.0, crack - 6.0)])
+    draw_fence(edit lab, [point(250.0, 490.0), point(250.0, crack + 6.0)])
+    lab.toggle_flake(point(254.0, crack))
+    expect newest_flake(lab).x > 257.0
+  }
+}
+
+test "a flake lands on the side of a wall where it's dropped, even as the web is dragged over it" {
+  set_time_limit(2m)
+  var rng = random.new(1), landed = 0
+  whole = twin()
+  for _ in 0..150 {
+    var lab = copy whole
+    (center, along) = (polar(300.0 * rng.float(), tau * rng.float()), polar(1.0, tau * rng.float()))
+    across = along.perpendicular()
+    draw_fence(edit lab, [center - along * 900.0, center + along * 900.0])
+    if rng.chance(0.5) {
+      lab.pinch(1, center - across * 40.0)
+      lab.slide(1, center + across * 40.0)
+      lab.advance(1.0, 1.0)
+    }
+
+    lab.toggle_flake(center + across * (0.1 + 20.0 * rng.float())) catch :too_close { continue }
+    if lab.dish.flakes.size != 7 { continue }
+    expect (newest_flake(lab) - center).dot(across) > 7.0
+    landed += 1
+  }
+
+  expect landed > 100
 }

@@ -185,6 +185,8 @@ pub fn Figure.settle(edit self, dish: Dish) {
 // How far the middle of a vein has been pulled from where it rests.
 pub fn Figure.displacement(self, id: Size) -> Point { @elastic.at_middle(id) }
 
+pub fn Figure.resting_place(self, junction: Size) -> Point { @rests[junction] }
+
 pub fn Figure.place(self, junction: Size) -> Point {
   in_dish(@rests[junction] + @elastic.at_junction(junction))
 }

@@ -114,7 +114,7 @@ pub fn Lab.start_look(edit self, finger: Int, place: Point) {
 
   @lift(finger)
   @fingers.push(Finger { id: finger, place, grip: :lens })
-  @slide(finger, place)
+  @watched = @figure.nearest_junction(place)
 }
 
 // Takes away the flake at this place, or drops one if there's none.
@@ -127,18 +127,26 @@ pub fn Lab.toggle_flake(edit self, place: Point) {
     @is_touched = true
     @dish.remove_flake(junction)
   } else if place.length() <= dish_radius {
-    junction = @landing(place) else fail NoRoom.out_of_reach
+    junction = @landing(place)
+      else fail if @dish.fences.standing.is_empty() {
+        NoRoom.out_of_reach
+      } else {
+        NoRoom.hemmed_in
+      }
+
     @dish.add_flake(@dish.agar.places[junction])
   }
 }
 
-// The junction that's drawn nearest to this place, on the same side of every barrier.
+// The junction that's drawn nearest to this place, on the same side of every barrier and fence.
 fn Lab.landing(self, place: Point) -> Size? {
+  outlook = @dish.fences.outlook(place)
   List
     .filled_by(@dish.web.junction_count, junction => Size(junction))
     .sorted_by(junction => distance(@figure.place(junction), place))
     .first_where(junction => {
       not @dish.agar.has_barrier_across(Segment { start: place, end: @figure.place(junction) })
+        and outlook.shows(@figure.resting_place(junction))
     })
 }
 
@@ -234,7 +242,8 @@ pub fn Lab.finish(edit self, finger: Int) {
   claim has_trowel or @dish.differs_only_in_pinches(old @dish)
   claim @is_touched or @dish.differs_only_in_pinches(old @dish)
 
-  if @fingers.find_where(down => down.id == finger) is some(at) and @fingers[at].grip is :trowel(stroke) {
+  if @fingers.find_where(down => down.id == finger) is some(at)
+      and @fingers[at].grip is :trowel(stroke) {
     if stroke.has_moved { @draw(at) } else { @take_fence_away(stroke.tip) }
   }
 
