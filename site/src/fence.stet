@@ -125,12 +125,12 @@ pub fn Fences.outlook(self, eye: Point) -> Outlook {
   Outlook { eye, lines, berth }
 }
 
-// Whether a place is on the eye's side of every fence, and under none.
-pub fn Outlook.shows(self, place: Point) -> Bool {
+// Whether a place is on the eye's side of every fence, with bare agar for `radius` around it.
+pub fn Outlook.shows(self, place: Point, radius: F64) -> Bool {
   sight = Segment { start: @eye, end: place }
   @lines.all(line => {
     not line.crosses(sight)
       and line.gap_to(sight) >= @berth
-      and line.distance_to(place) > thickness / 2.0
+      and line.distance_to(place) > thickness / 2.0 + radius
   })
 }

@@ -1,5 +1,6 @@
 import math { tau }
 import random
+import ./agar
 import ./dish { NoRoom }
 import ./figure { expect_clear_of_fences }
 import ./geometry { distance, point, polar }
@@ -152,4 +153,61 @@ test "a flake lands on the side of a wall where it's dropped, even as the web is
   }
 
   expect landed > 100
+}
+
+test "a flake that's dropped in an open corner isn't walled off, and one still fits a small pen" {
+  set_time_limit(2m)
+  var rng = random.new(3)
+  whole = blank()
+  for _ in 0..200 {
+    var cornered = copy whole, penned = copy whole
+    (corner, side) =
+      (polar(250.0 + 100.0 * rng.float(), tau * rng.float()), polar(1.0, tau * rng.float()))
+    draw_fence(edit cornered, [corner + side * 70.0, corner, corner + side.perpendicular() * 70.0])
+    cornered.toggle_flake(corner + (side + side.perpendicular()) * 25.0)
+    expect cornered.dish.flakes.size == 2 and walled_off(cornered) == 0
+
+    draw_fence(edit penned, square(corner, 35.0))
+    penned.toggle_flake(corner)
+    expect (newest_flake(penned) - corner).max_abs_component() < 28.0 and walled_off(penned) == 1
+  }
+}
+
+// The widths here are between center lines, which leaves 1.4 mm less than the README asks for.
+test "a doorway or a long corridor that's 12 mm wide is open, anywhere and at any angle" {
+  set_time_limit(2m)
+  var rng = random.new(each(1..=10))
+  poured = agar.pour(edit rng, [])
+  for _ in 0..100 {
+    var fences = Fences(poured.track_lines())
+    (center, ahead) = (polar(150.0 * rng.float(), tau * rng.float()), polar(1.0, tau * rng.float()))
+    half = ahead * [0.0, 300.0][rng.below(2)]
+    for out in [ahead.perpendicular(), -ahead.perpendicular()] {
+      jamb = center + out * 60.0
+      fences.lay(1, Segment { start: jamb - half, end: jamb + half })
+      fences.lay(1, Segment { start: jamb, end: jamb + out * 1000.0 })
+    }
+
+    reached = poured.reached_from(
+      poured.nearest_junction(center - half - ahead * 30.0),
+      id => not fences.shut(id),
+    )
+    expect reached.has(poured.nearest_junction(center + half + ahead * 30.0))
+  }
+}
+
+test "the slime solves a drawn maze whose way is 12 mm wide and winds all round the dish" {
+  set_time_limit(2m)
+  var lab = blank()
+  spiral = List.filled_by(200, i => {
+    turns = F64(i) / 100.0
+    polar(140.0 + 120.0 * turns, tau * turns)
+  })
+
+  draw_fence(edit lab, spiral)
+  lab.toggle_flake(point(-440.0, 0.0))
+  expect walled_off(lab) == 0
+  live_for(edit lab, 240)
+  expect lab.dish.found_flake_count() == 2
+  expect_clear_of_fences(lab.dish, lab.figure)
 }

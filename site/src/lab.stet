@@ -18,6 +18,10 @@ const fence_reach = 30.0
 
 const longest_stretch = 260.0
 
+// A new flake goes up to this far from a click, so that the whole of it is clear of the fences.
+const longest_sidestep = 60.0
+const flake_radius = 22.0
+
 // A blade that has strayed less than this from where it came down is only an unsteady click.
 const shortest_swipe = 8.0
 
@@ -138,16 +142,24 @@ pub fn Lab.toggle_flake(edit self, place: Point) {
   }
 }
 
-// The junction that's drawn nearest to this place, on the same side of every barrier and fence.
+// The junction that's drawn nearest to this place, on the same side of every barrier and fence. One
+// that's hard against a fence is a last resort, since all of its tracks may be shut.
 fn Lab.landing(self, place: Point) -> Size? {
   outlook = @dish.fences.outlook(place)
-  List
-    .filled_by(@dish.web.junction_count, junction => Size(junction))
-    .sorted_by(junction => distance(@figure.place(junction), place))
-    .first_where(junction => {
-      not @dish.agar.has_barrier_across(Segment { start: place, end: @figure.place(junction) })
-        and outlook.shows(@figure.resting_place(junction))
-    })
+  for (radius, reach) in [(flake_radius, longest_sidestep), (0.0, F64.infinity())] {
+    found = List
+      .filled_by(@dish.web.junction_count, junction => Size(junction))
+      .sorted_by(junction => distance(@figure.place(junction), place))
+      .first_where(junction => {
+        distance(@figure.place(junction), place) < reach
+          and not @dish.agar.has_barrier_across(Segment { start: place, end: @figure.place(junction) })
+          and outlook.shows(@figure.resting_place(junction), radius)
+      })
+
+    if found is not none { return found }
+  }
+
+  none
 }
 
 // The junction of the flake that's at this place.
