@@ -83,7 +83,7 @@ header p, section > p { margin: 0.65rem 0 0; font-size: 0.9rem; line-height: 1.5
 .choices button[aria-pressed="true"] { border-color: var(--slime); background: #2c2709; color: var(--slime) }
 .way-back { margin-top: 0.35rem }
 
-.tools button { flex-direction: column; height: 4.2rem }
+.tools button { flex-direction: column; height: 4.2rem; padding-inline: 0 }
 .tools button[aria-pressed="true"] { background: var(--slime); color: #1a1502 }
 .tools svg { width: 1.4rem; height: 1.4rem }
 
@@ -100,6 +100,10 @@ header p, section > p { margin: 0.65rem 0 0; font-size: 0.9rem; line-height: 1.5
   font-variant-numeric: tabular-nums;
   color: var(--faint-ink);
 }
+
+/* Three lines have to fit beside the count of pieces, or the dish would move in mid stroke. */
+.census ul:has(#walled-off) { line-height: 1.15 }
+#walled-off { color: #ff7ad9 }
 
 .lens { display: flex; align-items: center; gap: 0.9rem }
 .lens svg { flex: none; width: 6.8rem; border: 2px solid #8fd8ff; border-radius: 50%; background: #141b11 }
@@ -137,5 +141,6 @@ header p, section > p { margin: 0.65rem 0 0; font-size: 0.9rem; line-height: 1.5
   .census { grid-area: census; align-self: start }
   .controls { grid-area: controls }
   .extras { grid-area: extras }
+  .tools button { font-size: 0.78rem }
   #hint { min-height: 6em }
 }

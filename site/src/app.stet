@@ -4,6 +4,7 @@ import widgets/toasts
 import ./bench
 import ./controls { Keys, Paces, Scenes, Tools, commands }
 import ./dish { Dish }
+import ./fence { Fences }
 import ./lab { Lab }
 import ./readings { Census, Lens }
 import ./stage { Stage }
@@ -12,6 +13,8 @@ import ./web { Web }
 // Whatever is added to the page, a dish's veins can only change by a blade, a fence or a tick.
 claim never uses Web.rewire except [Dish.cut, Dish.lay_fence, Dish.tick]
 claim never uses Dish.cut except [Lab.start_cut, Lab.slide]
+claim never uses Dish.lay_fence except [Lab.slide, Lab.finish]
+claim never uses Fences.remove except [Lab.finish]
 
 view Page() {
   var listener = shortcuts.Listener()

@@ -11,6 +11,7 @@ pub table Tool | label: Str | shortcut: Str {
   pinch        | "Pinch"    | "p"
   cut          | "Cut"      | "c"
   feed         | "Feed"     | "f"
+  wall         | "Wall"     | "w"
   look         | "Look"     | "l"
 }
 
@@ -58,6 +59,7 @@ pub fn press(finger: Int, place: Point) {
     :pinch => @lab.pinch(finger, place)
     :cut => @lab.start_cut(finger, place)
     :feed => feed(place)
+    :wall => @lab.start_fence(finger, place)
     :look => @lab.start_look(finger, place)
   }
 }
@@ -73,10 +75,19 @@ fn feed(place: Point) {
   }
 }
 
-pub fn slide(finger: Int, place: Point) { @lab.slide(finger, place) catch _ { refuse_wall() } }
+pub fn slide(finger: Int, place: Point) {
+  @lab.slide(finger, place) catch _ { refuse_wall() }
+}
 
-fn refuse_wall() { toasts.show("The dish holds {most_fences} of your walls. Take one away first.") }
+fn refuse_wall() {
+  toasts.show("The dish holds {most_fences} of your walls. Take one away first.")
+}
 
+pub fn finish(finger: Int) {
+  @lab.finish(finger) catch _ { refuse_wall() }
+}
+
+// This is for a touch that was interrupted, and so isn't a click.
 pub fn lift(finger: Int) { @lab.lift(finger) }
 
 // A button that's let go in another window is never reported.

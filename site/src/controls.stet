@@ -18,6 +18,7 @@ pub view Tools() {
             :pinch => <Icon name={icons.pointer}/>
             :cut => <Icon name={icons.slice}/>
             :feed => <Icon name={icons.wheat}/>
+            :wall => <Icon name={icons.brick_wall}/>
             :look => <Icon name={icons.search}/>
           }
           {tool.label}
@@ -39,6 +40,7 @@ view Hint() {
       "A wound heals after {healing_seconds.to_fixed(0)} seconds of slime time."
     }
     :feed => "Click to drop an oat flake, and the slime will come for it. Click one to take it away."
+    :wall => "Drag to draw a wall that the slime can't cross. Click one of yours to take it away."
     :look => "Click a junction to move the lens there, and see what flows in and out of it."
   }
 }

@@ -23,7 +23,13 @@ const sprouting_chance = 0.05
 const withering_chance = 0.08
 
 // Each vein's state after one more tick.
-pub fn next_states(agar: Agar, web: Web, fences: Fences, vigor: [F64], edit rng: Rng) -> List<State> {
+pub fn next_states(
+  agar: Agar,
+  web: Web,
+  fences: Fences,
+  vigor: [F64],
+  edit rng: Rng,
+) -> List<State> {
   proved require agar.underlies(web.veins) and fences.tracks.size == web.veins.size
   claim result.size == web.veins.size
   claim every id, vein in web.veins { (result[id] == :cut) == (vein.state == :cut) }

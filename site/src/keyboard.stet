@@ -29,7 +29,7 @@ pub fn key_down(event: KeyEvent) {
 }
 
 pub fn key_up(event: KeyEvent) {
-  if event.key is " " | "Enter" { bench.lift(finger) }
+  if event.key is " " | "Enter" { bench.finish(finger) }
 }
 
 pub fn put_away() {

@@ -152,7 +152,10 @@ fn Lab.landing(self, place: Point) -> Size? {
       .sorted_by(junction => distance(@figure.place(junction), place))
       .first_where(junction => {
         distance(@figure.place(junction), place) < reach
-          and not @dish.agar.has_barrier_across(Segment { start: place, end: @figure.place(junction) })
+          and not @dish.agar.has_barrier_across(Segment {
+            start: place,
+            end: @figure.place(junction),
+          })
           and outlook.shows(@figure.resting_place(junction), radius)
       })
 

@@ -7,11 +7,29 @@ import ./lab { Lab }
 import ./tags
 
 pub fn paint(pen: CanvasRenderingContext2D, lab: Lab, strands: [Strand], text_size: F64) {
+  for flake in lab.dish.walled_off_flakes() {
+    paint_no_entry(pen, lab.figure.place(flake.junction))
+  }
+
   paint_lens(pen, lab.figure.place(lab.watched))
   if lab.dish.web.piece_count() > 1 { paint_tags(pen, lab.piece_places(), text_size) }
   for pinch in lab.dish.pinches {
     paint_fingertip(pen, strands[pinch.id].middle, pinch.radius() + 4.0)
   }
+}
+
+// A ring with a slash, which is edged in black so that it shows on a flake or a wall.
+fn paint_no_entry(pen: CanvasRenderingContext2D, place: Point) {
+  pen.begin_path()
+  pen.arc(place.x, place.y, 30, 0, tau)
+  pen.move_to(place.x - 21.0, place.y - 21.0)
+  pen.line_to(place.x + 21.0, place.y + 21.0)
+  pen.line_width = 8
+  pen.stroke_style = "#0b100b"
+  pen.stroke()
+  pen.line_width = 5
+  pen.stroke_style = "#ff7ad9"
+  pen.stroke()
 }
 
 fn paint_fingertip(pen: CanvasRenderingContext2D, place: Point, radius: F64) {

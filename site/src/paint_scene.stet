@@ -1,17 +1,14 @@
-// Paints the maze's walls, and the map's sea and names.
+// Paints the maze's walls and the drawn ones, and the map's sea and names.
 import browser
 import math { tau }
+import ./fence { Fences, thickness }
 import ./geometry { Point, dish_radius }
 import ./lab { Lab }
 import ./scene { Scene }
 
 pub fn paint_barriers(pen: CanvasRenderingContext2D, scene: Scene) {
   pen.save()
-  pen.begin_path()
-  pen.arc(0, 0, dish_radius, 0, tau)
-  pen.clip()
-  pen.line_cap = :round
-  pen.line_join = :round
+  prepare_for_walls(pen)
   trace_lines(pen, scene.layout().barriers)
   if scene == :tokyo {
     pen.fill_style = "#0c2230"
@@ -23,6 +20,31 @@ pub fn paint_barriers(pen: CanvasRenderingContext2D, scene: Scene) {
   }
 
   pen.restore()
+}
+
+pub fn paint_fences(pen: CanvasRenderingContext2D, fences: Fences) {
+  if fences.standing.is_empty() { return }
+  pen.save()
+  prepare_for_walls(pen)
+  pen.begin_path()
+  for _, fence in fences.standing {
+    for i, line in fence.lines {
+      if i == 0 or line.start != fence.lines[i - 1].end { pen.move_to(line.start.x, line.start.y) }
+      pen.line_to(line.end.x, line.end.y)
+    }
+  }
+
+  stroke(pen, thickness, "#a795e0")
+  stroke(pen, thickness - 3.5, "#3a2f63")
+  pen.restore()
+}
+
+fn prepare_for_walls(pen: CanvasRenderingContext2D) {
+  pen.begin_path()
+  pen.arc(0, 0, dish_radius, 0, tau)
+  pen.clip()
+  pen.line_cap = :round
+  pen.line_join = :round
 }
 
 // The corners are rounded off.

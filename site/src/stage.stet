@@ -23,7 +23,7 @@ pub view Stage() {
       on.mount={await animate(element)}
       on.pointerdown={if event.button == 0 { bench.press(event.id, place_of(event)) }}
       on.pointermove={bench.slide(event.id, place_of(event))}
-      on.pointerup={bench.lift(event.id)}
+      on.pointerup={bench.finish(event.id)}
       on.pointercancel={bench.lift(event.id)}
       on.keydown={keyboard.key_down(event)}
       on.keyup={keyboard.key_up(event)}
@@ -86,6 +86,7 @@ fn paint(
   pen.clear_rect(-dish_radius, -dish_radius, 2.0 * dish_radius, 2.0 * dish_radius)
   paint_scene.paint_barriers(pen, bench.scene)
   paint_agar.paint_scratches(pen, lab.wounds.scratches, lab.dish.seconds())
+  paint_scene.paint_fences(pen, lab.dish.fences)
   paint_slime.paint(pen, lab.dish, lab.figure, strands)
   paint_slime.paint_stumps(pen, lab.wounds.stumps(lab.dish, strands))
   for flake in lab.dish.flakes {

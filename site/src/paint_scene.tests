@@ -1,0 +1,161 @@
+import test_tabs { BrowserTab, css, wait }
+import ./geometry { point, polar }
+import ./helpers {
+  canvas, click_at, color, draw_fence, move_to, next_picture, open_paused, pixel, reading, swipe,
+  twin,
+}
+
+with test_tabs
+
+const top = point(-90.0, -490.0)
+const bottom = point(-90.0, 490.0)
+const halfway = point(-90.0, 0.0)
+
+fn shows_wall(tab: BrowserTab, place: Point) -> Bool {
+  seen = color(tab, place)
+  (seen.r, seen.g, seen.b) == (0x3a, 0x2f, 0x63)
+}
+
+fn shows_mark(tab: BrowserTab, flake: Point) -> Bool {
+  picture = next_picture(tab)
+  [point(30.0, 0.0), point(0.0, -30.0), Point.zero()].all(out => picture.at(flake + out).b == 0xd9)
+}
+
+fn open_blank() -> BrowserTab {
+  tab = open_paused()
+  tab.click("Blank")
+  tab.press("w")
+  tab
+}
+
+test "a wall shows and cuts as it's drawn, and the halves join once it's clicked away" {
+  set_time_limit(3m)
+  tab = open_paused()
+  tab.click("Wall")
+  whole = reading(tab, "veins")
+  move_to(tab, top)
+  tab.pointer_down()
+  move_to(tab, halfway)
+  expect shows_wall(tab, point(-90.0, -200.0)) and not shows_wall(tab, point(-90.0, 200.0))
+  expect reading(tab, "veins") != whole
+  move_to(tab, bottom)
+  tab.pointer_up()
+  figures = tab.texts(css(".lens dd"))
+  expect reading(tab, "pieces") == "2 pieces" and figures[0] == figures[1]
+  expect reading(tab, "walled-off") == ""
+
+  tab.click("Fast")
+  wait(2s)
+  picture = next_picture(tab)
+  for i in -48..=48 { expect picture.at(point(-90.0, 10.0 * F64(i))).b == 0x63 }
+  click_at(tab, halfway)
+  expect not shows_wall(tab, halfway)
+  wait(2300ms)
+  expect reading(tab, "pieces") == "1 piece"
+}
+
+test "a dragged vein is painted over a wall" {
+  set_time_limit(2m)
+  tab = open_paused()
+  var lab = twin()
+  (start, end) = (point(-60.0, 200.0), point(60.0, 200.0))
+  tab.click("Wall")
+  swipe(tab, start, end)
+  draw_fence(edit lab, [start, end])
+  expect shows_wall(tab, point(0.0, 200.0))
+  id = lab.figure.nearest_vein(lab.dish, point(0.0, 320.0), 30.0) else panic("there's no trunk")
+  tab.click("Pinch")
+  move_to(tab, lab.figure.strand(lab.dish, id).middle)
+  tab.pointer_down()
+  move_to(tab, point(0.0, 200.0))
+  wait(500ms)
+  seen = color(tab, point(0.0, 200.0))
+  expect seen.r > seen.g > seen.b
+}
+
+test "a penned flake is marked and counted just while it's walled off, and nothing moves on a phone" {
+  set_time_limit(3m)
+  tab = open_blank()
+  tab.resize(each(320, 1280), 800, pixel_ratio: 2.5)
+  expect reading(tab, "pieces") == "1 piece" and reading(tab, "flakes") == "1 of 1 flake found"
+  dish_box = tab.bounding_box(canvas())
+  move_to(tab, point(250.0, -100.0))
+  tab.pointer_down()
+  for (x, y) in [(450.0, -100.0), (450.0, 100.0), (250.0, 100.0), (250.0, -100.0)] {
+    move_to(tab, point(x, y))
+  }
+
+  tab.pointer_up()
+  expect shows_wall(tab, point(450.0, 100.0)) and not tab.has_text(css(".census"), "walled off")
+  lab = Lab(Scene.blank.grow(1))
+  oat = lab.figure.place(lab.dish.agar.nearest_junction(point(350.0, 0.0)))
+  tab.click("Feed")
+  click_at(tab, point(350.0, 0.0))
+  expect reading(tab, "flakes") == "1 of 2 flakes found"
+    and reading(tab, "walled-off") == "1 walled off"
+  expect shows_mark(tab, oat) and not shows_mark(tab, lab.figure.place(lab.dish.flakes[0].junction))
+  expect tab.bounding_box(canvas()) == dish_box and not tab.overflows_horizontally(css("html"))
+  for label in ["Pinch", "Wall", "Tokyo", "Blank"] { expect not tab.overflows_horizontally(label) }
+
+  tab.click("Wall")
+  click_at(tab, point(250.0, 0.0))
+  expect not shows_mark(tab, oat) and not tab.has_text(css(".census"), "walled off")
+}
+
+test "a press on a wall only takes it away if it's let go, by finger or by key" {
+  set_time_limit(3m)
+  tab = open_blank()
+  on_wall = point(0.0, 300.0)
+  swipe(tab, point(0.0, -300.0), point(0.0, 400.0))
+  at = pixel(tab, on_wall)
+  tab.finger_down(canvas(), at.x, at.y)
+  tab.cancel_touch()
+  tab.finger_down(canvas(), at.x, at.y)
+  tab.hide()
+  tab.show()
+  tab.finger_up()
+  tab.focus(canvas())
+  tab.key_down("space")
+  tab.press("tab")
+  tab.focus(canvas())
+  tab.key_up("space")
+  expect shows_wall(tab, on_wall)
+  if each(true, false) {
+    tab.press("space")
+  } else {
+    tab.finger_down(canvas(), at.x, at.y)
+    tab.finger_up()
+  }
+
+  expect not shows_wall(tab, on_wall)
+}
+
+test "a dish holds forty walls, which are put aside and come back with it" {
+  set_time_limit(5m)
+  tab = open_blank()
+  refusal = "The dish holds 40 of your walls. Take one away first."
+  places = List.filled_by(39, i => polar(400.0, 0.15 * F64(i)))
+  for place in places { swipe(tab, place * 0.97, place * 1.03) }
+  tab.focus(canvas())
+  for _ in 0..18 { tab.press("up") }
+  tab.key_down("space")
+  for _ in 0..3 { tab.press("right") }
+  tab.key_up("space")
+  walls = places + [point(14.0, -252.0)]
+  expect not tab.is_visible(refusal)
+
+  whole = reading(tab, "veins")
+  (start, end, across) = (point(-300.0, 0.0), point(300.0, 0.0), point(-250.0, 0.0))
+  swipe(tab, start, end)
+  expect tab.is_visible(refusal) and not shows_wall(tab, across) and reading(tab, "veins") == whole
+
+  for (label, count) in [("Blank", 0), ("Back to the last dish", 40)] {
+    tab.click(label)
+    picture = next_picture(tab)
+    expect walls.count(place => picture.at(place).b == 0x63) == count
+  }
+
+  click_at(tab, places[20])
+  swipe(tab, start, end)
+  expect not shows_wall(tab, places[20]) and shows_wall(tab, across)
+}
