@@ -2,7 +2,7 @@
 import browser
 import math { tau }
 import ./fence { Fences, thickness }
-import ./geometry { Point, dish_radius }
+import ./geometry { Point, Segment, dish_radius }
 import ./lab { Lab }
 import ./scene { Scene }
 
@@ -22,21 +22,57 @@ pub fn paint_barriers(pen: CanvasRenderingContext2D, scene: Scene) {
   pen.restore()
 }
 
-pub fn paint_fences(pen: CanvasRenderingContext2D, fences: Fences) {
+// Stroking forty long fences takes several frames' time, so they're kept on a canvas of their own.
+// It remembers the lines that it has of each one.
+pub type FenceLayer { pen: CanvasRenderingContext2D, painted: Map<Int, List<Segment>> = Map() }
+
+pub fn FenceLayer.new(pen: CanvasRenderingContext2D) -> FenceLayer { FenceLayer { pen } }
+
+pub fn FenceLayer.paint_onto(edit self, pen: CanvasRenderingContext2D, fences: Fences) {
   if fences.standing.is_empty() { return }
-  pen.save()
-  prepare_for_walls(pen)
-  pen.begin_path()
-  for _, fence in fences.standing {
-    for i, line in fence.lines {
-      if i == 0 or line.start != fence.lines[i - 1].end { pen.move_to(line.start.x, line.start.y) }
-      pen.line_to(line.end.x, line.end.y)
-    }
+  size = pen.canvas.width
+
+  // A browser that's short of memory may wipe a canvas, which shows in its pen being reset.
+  is_wiped = @pen.line_cap != :round
+  if is_wiped or @pen.canvas.width != size or not @is_part_of(fences) {
+    // Setting the size wipes it too.
+    @pen.canvas.width = size
+    @pen.canvas.height = size
+    half = F64(size) / 2.0
+    @pen.set_transform(half / dish_radius, 0, 0, half / dish_radius, half, half)
+    prepare_for_walls(@pen)
+    @painted.clear()
   }
 
+  for id, fence in fences.standing {
+    edit done = @painted.get_or_insert(id, [])
+    if done.size == fence.lines.size { continue }
+    add_to_fences(@pen, fence.lines[done.size..])
+    done.extend(fence.lines[done.size..])
+  }
+
+  pen.draw_image(@pen.canvas, -dish_radius, -dish_radius, 2.0 * dish_radius, 2.0 * dish_radius)
+}
+
+// Whether all that's painted still stands. Another dish's fences can have the same ids.
+fn FenceLayer.is_part_of(self, fences: Fences) -> Bool {
+  @painted.all((id, lines) => {
+    fences.standing.get(id) is some(fence) and fence.lines.starts_with(lines)
+  })
+}
+
+// The pale edge goes behind all that's there already, so that fences merge where they meet.
+fn add_to_fences(pen: CanvasRenderingContext2D, lines: [Segment]) {
+  pen.begin_path()
+  for i, line in lines {
+    if i == 0 or line.start != lines[i - 1].end { pen.move_to(line.start.x, line.start.y) }
+    pen.line_to(line.end.x, line.end.y)
+  }
+
+  pen.global_composite_operation = :destination_over
   stroke(pen, thickness, "#a795e0")
+  pen.global_composite_operation = :source_over
   stroke(pen, thickness - 3.5, "#3a2f63")
-  pen.restore()
 }
 
 fn prepare_for_walls(pen: CanvasRenderingContext2D) {

@@ -159,3 +159,18 @@ test "a dish holds forty walls, which are put aside and come back with it" {
   swipe(tab, start, end)
   expect not shows_wall(tab, places[20]) and shows_wall(tab, across)
 }
+
+test "each dish shows just its own walls, after going back and at any size" {
+  set_time_limit(3m)
+  tab = open_blank()
+  (left, right) = (point(-300.0, 0.0), point(300.0, 0.0))
+  swipe(tab, left - 50.0, left + 50.0)
+  tab.click("Tokyo")
+  swipe(tab, right - 50.0, right + 150.0)
+  at_sea = right + 140.0
+  expect shows_wall(tab, at_sea) and not shows_wall(tab, left)
+  tab.click("Back to the last dish")
+  expect shows_wall(tab, left) and not shows_wall(tab, at_sea)
+  tab.resize(700, 900)
+  expect shows_wall(tab, left) and not shows_wall(tab, left + point(20.0, -20.0))
+}

@@ -6,12 +6,13 @@ import ./keyboard
 import ./lab { Lab }
 import ./paint_marks
 import ./paint_agar { film_cells }
-import ./paint_scene
+import ./paint_scene { FenceLayer }
 import ./paint_slime
 
 pub view Stage() {
   <div class="dish">
     <canvas id="film" width={film_cells} height={film_cells} aria-hidden="true"></canvas>
+    <canvas id="fences" hidden></canvas>
     <canvas
       id="slime"
       class="with-{bench.tool.name}"
@@ -46,10 +47,11 @@ fn place_of(event: PointerEvent) -> Point {
 fn animate(canvas: HTMLCanvasElement) {
   pen = canvas.get_context("2d") else return
   film_pen = document.element("canvas#film").get_context("2d") else return
+  var fence_layer = FenceLayer(document.element("canvas#fences").get_context("2d") else return)
   var last_frame = await Window.next_frame()
   loop {
     fit(canvas, pen)
-    paint(pen, film_pen, bench.lab, readable_text_size(canvas))
+    paint(pen, film_pen, edit fence_layer, bench.lab, readable_text_size(canvas))
     now = await Window.next_frame()
 
     // A hidden tab gets no frames, so a long gap counts as a short one.
@@ -78,6 +80,7 @@ fn readable_text_size(canvas: HTMLCanvasElement) -> F64 {
 fn paint(
   pen: CanvasRenderingContext2D,
   film_pen: CanvasRenderingContext2D,
+  edit fence_layer: FenceLayer,
   lab: Lab,
   text_size: F64,
 ) {
@@ -86,7 +89,7 @@ fn paint(
   pen.clear_rect(-dish_radius, -dish_radius, 2.0 * dish_radius, 2.0 * dish_radius)
   paint_scene.paint_barriers(pen, bench.scene)
   paint_agar.paint_scratches(pen, lab.wounds.scratches, lab.dish.seconds())
-  paint_scene.paint_fences(pen, lab.dish.fences)
+  fence_layer.paint_onto(pen, lab.dish.fences)
   paint_slime.paint(pen, lab.dish, lab.figure, strands)
   paint_slime.paint_stumps(pen, lab.wounds.stumps(lab.dish, strands))
   for flake in lab.dish.flakes {
