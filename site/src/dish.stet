@@ -12,7 +12,7 @@ import ./pinch { Pinch, Touch }
 import ./pulse { Flake, tick_seconds, ticks_per_second }
 import ./vein { State, Vein, with_states }
 import ./vigor
-import ./walks { are_joined }
+import ./walks { are_joined, has_living_vein, walks_combine, living_veins_join }
 import ./wall { upkeep }
 import ./web { Web, traffic }
 import ./wholeness
@@ -113,9 +113,14 @@ spec fn Dish.is_walled_off(self, ways: [Vein], junction: Size) -> Bool {
 }
 
 pub fn Dish.walled_off_flakes(self) -> List<Flake> {
-  claim result == @flakes.filter(flake => @is_walled_off(@open_ways(), flake.junction))
+  claim identical(result, @flakes.filter(flake => @is_walled_off(@open_ways(), flake.junction)))
+
+  // So one that the slime has found is never among them.
+  claim every flake in result { not has_living_vein(@web.veins, flake.junction) }
 
   if @fences.standing.is_empty() or not @web.veins.any(Vein.is_living) { return [] }
+  proof walks_combine(@open_ways())
+  proof living_veins_join(@open_ways())
   pen_of = pieces.find(@open_ways(), @web.junction_count).head_of
   @flakes.filter(flake => {
     not @web.veins.any(vein => vein.is_living() and pen_of[vein.from] == pen_of[flake.junction])
@@ -200,7 +205,14 @@ pub fn Dish.cut(edit self, ids: [Size]) {
 // Adds a line to a fence, which ends the veins on the tracks that it shuts. It also ends any that
 // it has `struck`, since a vein rests a little to one side of its track.
 pub fn Dish.lay_fence(edit self, fence_id: Int, line: Segment, struck: [Size]) {
+  spec before = old @fences.standing
+  claim fails == (before.size == 40 and not before.has(fence_id))
   claim if fails { identical(self, old self) }
+  claim if succeeds {
+    identical(@fences.standing[fence_id].lines.last(), some(line))
+  }
+
+  claim identical(@flakes, old @flakes)
   claim @web.veins.size == old @web.veins.size
   claim every id, vein in old @web.veins {
     if succeeds and vein.state == :living and (@fences.shut(id) or struck.has(id)) {
@@ -226,6 +238,7 @@ pub fn Dish.lay_fence(edit self, fence_id: Int, line: Segment, struck: [Size]) {
 
 pub fn Dish.remove_fence(edit self, fence_id: Int) {
   claim identical(self, Dish { ..old self, fences: @fences })
+  claim not @fences.standing.has(fence_id)
 
   @fences.remove(fence_id)
 }

@@ -83,24 +83,32 @@ pub fn Fences.lay(edit self, fence_id: Int, line: Segment) {
   spec before = old @standing
   claim fails == (before.size == most_fences and not before.has(fence_id))
   claim if fails { identical(self, old self) }
-  claim if succeeds { identical(@standing[fence_id].lines.last(), some(line)) }
+  claim if succeeds {
+    identical(@standing[fence_id].lines, (before.get(fence_id)?.lines else []) + [line])
+  }
+
+  claim every other: Int {
+    other == fence_id or identical(@standing.get(other), before.get(other))
+  }
+
   claim identical(@tracks, old @tracks)
 
   if @standing.size == most_fences and not @standing.has(fence_id) { fail TooManyFences {} }
-  edit fence =
-    @standing.get_or_insert(fence_id, Fence { gaps: List.filled(@tracks.size, Gap(far)) })
+  gaps = @tracks.map(track => gap_between(line, track))
+  edit fence = @standing.get_or_insert(fence_id, Fence { gaps })
   fence.lines.push(line)
-  for id, track in @tracks {
-    gap = gap_between(line, track)
-    fence.gaps[id] = min(fence.gaps[id], gap)
-    @gaps[id] = min(@gaps[id], gap)
-  }
+  fence.gaps = least_of(fence.gaps, gaps)
+  @gaps = least_of(@gaps, gaps)
+}
+
+fn least_of(some_gaps: [Gap], others: [Gap]) -> List<Gap> {
+  List.filled_by(some_gaps.size, id => min(some_gaps[id], others[id]))
 }
 
 pub fn Fences.remove(edit self, fence_id: Int) {
   claim not @standing.has(fence_id) and identical(@tracks, old @tracks)
-  claim every other, fence in old @standing {
-    other == fence_id or identical(@standing.get(other), some(fence))
+  claim every other: Int {
+    other == fence_id or identical(@standing.get(other), (old @standing).get(other))
   }
 
   claim every id in 0..@tracks.size {
@@ -109,9 +117,7 @@ pub fn Fences.remove(edit self, fence_id: Int) {
 
   @standing.retain((other, _) => other != fence_id)
   @gaps.fill(far)
-  for _, fence in @standing {
-    for id, gap in fence.gaps { @gaps[id] = min(@gaps[id], gap) }
-  }
+  for _, fence in @standing { @gaps = least_of(@gaps, fence.gaps) }
 }
 
 // What the fences leave in view from one place. A line of sight can't pass through their thickness,
