@@ -78,7 +78,7 @@ test "a thread that's pinched flat is still wide enough to see" {
 }
 
 // How near the curve of a strand comes to a line.
-pub fn closest_approach(strand: Strand, line: Segment) -> F64 {
+fn closest_approach(strand: Strand, line: Segment) -> F64 {
   var closest = line.distance_to(strand.middle)
   if closest > 100.0 { return closest }
   for i in 0..12 {

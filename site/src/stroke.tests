@@ -2,7 +2,8 @@ import math { tau }
 import random
 import ./dish { expect_only_rounding_mended, two_flakes }
 import ./fence { TooManyFences }
-import ./figure { closest_approach, expect_clear_of_fences }
+import ./figure { expect_clear_of_fences }
+import ./shelf { Experiment, Shelf }
 import ./geometry { point, polar }
 import ./helpers { click_fence, draw_fence, live_for, twin }
 import ./lab { Lab }
@@ -211,4 +212,94 @@ test "of two fingers that both draw a fortieth wall, the second is refused and c
   expect lab.dish.web == before.web
     and lab.dish.fences == before.fences
     and fence_ids(lab).size == 40
+}
+
+test "a dish that's put aside in mid stroke keeps what was drawn, and one that's pressed loses nothing" {
+  var lab = Lab(two_flakes()), shelf = Shelf()
+  lab.start_fence(1, top)
+  lab.slide(1, halfway)
+  lab.start_fence(2, halfway)
+  shelf.put_aside(Experiment { scene: :wild, lab })
+  var back = shelf.swap(Experiment { scene: :wild, lab }).lab
+  draw_fence(edit back, [point(100.0, 0.0), point(200.0, 0.0)])
+  expect fence_ids(back).size == 2 and all_lines(back)[0] == Segment { start: top, end: halfway }
+}
+
+// Spreads out from some junctions along the tracks that are `passable`, until it gets no further.
+fn flood(lab: Lab, from: [Size], passable: [Bool]) -> Set<Size> {
+  var reached = Set.of(from)
+  loop {
+    count = reached.size
+    for id, track in lab.dish.agar.tracks {
+      if passable[id] and (reached.has(track.from) or reached.has(track.to)) {
+        reached.add(track.from)
+        reached.add(track.to)
+      }
+    }
+
+    if reached.size == count { return reached }
+  }
+}
+
+// Works everything out afresh from the walls' lines, and returns how many flakes are walled off.
+fn expect_true_to_its_walls(lab: Lab) -> Int {
+  (dish, lines) = (lab.dish, all_lines(lab))
+  is_open = dish.agar.tracks.map(track => {
+    along = Segment { start: dish.agar.places[track.from], end: dish.agar.places[track.to] }
+    lines.all(line => line.gap_to(along) >= 8.0)
+  })
+
+  is_living = dish.web.veins.map(vein => vein.state == :living)
+  var counted = Set<Size>(), pieces = 0
+  for id, vein in dish.web.veins {
+    expect is_open[id] or not is_living[id]
+    if not is_living[id] or counted.has(vein.from) { continue }
+    pieces += 1
+    for junction in flood(lab, [vein.from], is_living) { counted.add(junction) }
+  }
+
+  reachable =
+    flood(lab, dish.web.veins.filter(vein => vein.state == :living).map(vein => vein.to), is_open)
+  walled_off = dish.flakes.filter(flake => pieces > 0 and not reachable.has(flake.junction))
+  expect dish.walled_off_flakes() == walled_off and dish.web.piece_count() == pieces
+  expect dish.pinches.all(held => is_living[held.id])
+  expect_only_rounding_mended(dish)
+  walled_off.size
+}
+
+test "whatever three fingers draw, take away, cut, feed and drag, the readings are true" {
+  set_time_limit(3m)
+  var lab = Lab(each(Scene.wild, Scene.maze, Scene.tokyo, Scene.blank).grow(1))
+  var rng = random.new(each(1, 2)), most_walled_off = 0
+  for _ in 0..150 {
+    (finger, place) = (rng.below(3), polar(600.0 * rng.float().sqrt(), tau * rng.float()))
+    match rng.below(13) {
+      0 | 1 => lab.start_fence(finger, place)
+      2..=4 => lab.slide(finger, place)
+      5 => lab.finish(finger)
+      6 => if rng.sample(all_lines(lab), min(all_lines(lab).size, 1)) is [line] {
+        click_fence(edit lab, line.end)
+      }
+      7 => lab.start_cut(finger, place)
+      8 => lab.pinch(finger, place)
+      9 => lab.toggle_flake(place) catch _ {}
+      10 => if rng.sample(lab.dish.flakes, min(lab.dish.flakes.size, 1)) is [flake] {
+        (center, radius) = (lab.figure.place(flake.junction), 10.0 + 40.0 * rng.float())
+        draw_fence(edit lab, List.filled_by(7, i => center + polar(radius, tau * F64(i) / 6.0)))
+      }
+      else => {
+        // The slime never gets to a flake that's said to be walled off.
+        shut_out = lab.dish.walled_off_flakes()
+        live_for(edit lab, 2)
+        expect shut_out.all(flake => not lab.dish.is_alive_at(flake.junction))
+      }
+    }
+
+    most_walled_off = max(most_walled_off, expect_true_to_its_walls(lab))
+    var resting = copy lab
+    resting.put_down()
+    expect_clear_of_fences(resting.dish, resting.figure)
+  }
+
+  expect most_walled_off > 0
 }
