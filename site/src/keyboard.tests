@@ -44,7 +44,7 @@ test "the keyboard can snip a vein that lies between its strides" with test_tabs
 
 test "the keyboard's smallest step can pick out all that a mouse can, in a young dish or an old one" {
   set_time_limit(2m)
-  var dish = each(Scene.wild, Scene.maze, Scene.tokyo).grow(1)
+  var dish = each(Scene.wild, Scene.maze, Scene.tokyo, Scene.blank).grow(1)
   run(edit dish, each(0, 60))
   expect out_of_reach(Lab(dish), fine_stride).size == 0
 }

@@ -157,7 +157,7 @@ test "a press on one side of a cut doesn't make the other side bulge" {
 
 test "in each dish, only rounding is mended all through a held pinch, cuts and their healing" {
   set_time_limit(2m)
-  var lab = Lab(each(Scene.wild, Scene.maze, Scene.tokyo).grow(1))
+  var lab = Lab(each(Scene.wild, Scene.maze, Scene.tokyo, Scene.blank).grow(1))
   lab.pinch(1, lab.figure.place(lab.dish.flakes[0].junction))
   expect lab.dish.pinches.size == 1
   for tick in 0..600 {

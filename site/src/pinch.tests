@@ -83,7 +83,7 @@ fn expect_only_moved(dragged: Lab, still: Lab) {
 
 test "wherever fingers drag, each has its hole and its ring as if it were still, in every frame" {
   set_time_limit(3m)
-  whole = Lab(each(Scene.wild, Scene.maze, Scene.tokyo).grow(1))
+  whole = Lab(each(Scene.wild, Scene.maze, Scene.tokyo, Scene.blank).grow(1))
   var rng = random.new(each(1, 2, 3, 17, 22)), still = copy whole, starts = List<Point>()
   living = whole.figure.strands(whole.dish).filter(strand => strand.width > 0.0)
   for strand in rng.sample(living, rng.between(1, 6)) {

@@ -25,7 +25,7 @@ test "the stumps of a short, stout trunk don't touch" {
 
 test "whichever vein is cut, its stumps show with a gap between them, from first to last" {
   set_time_limit(2m)
-  var dish = each(Scene.wild, Scene.maze, Scene.tokyo).grow(1)
+  var dish = each(Scene.wild, Scene.maze, Scene.tokyo, Scene.blank).grow(1)
   run(edit dish, 60)
   strands = Figure(dish).strands(dish)
   for id, strand in strands {
