@@ -48,7 +48,9 @@ was only watched is untouched, however long it ran.
   click, never under a wall, and may be dropped where only your walls shut the slime out.
 - A flake is **walled off** if there's slime, but your walls keep all of it from that flake. Wounds
   don't count. Each such flake is marked and counted at once, even while paused.
-- A narrow gap may look open and be shut, since veins only grow along fixed tracks. **Leave 12 mm.**
+- A narrow gap may look open and be shut, since veins only grow along fixed tracks. **Leave 12 mm**
+  of bare agar, which is about three flakes. That was open in every one of 30,000 random corridors
+  6 cm long, though it isn't proved. A short doorway is nearly always open at 8 mm.
 
 ## What's proved
 
@@ -57,11 +59,11 @@ A proof says nothing about a call that panics.
 
 - **What enters a junction equals what leaves it,** exactly, even at a flake or just after a cut.
   The lens's two figures are those sums. Flows are whole numbers. A floating-point solver proposes
-  them, at each tick and again after a cut, and proved code balances them. It changes a living
-  vein's flow by no more than the proposal is out at that junction. That the solver is asked at
-  those times, and that its flows are physically right and out by only rounding, is only tested.
+  them, at each tick and again after a cut or a wall, and proved code balances them. It changes a
+  living vein's flow by no more than the proposal is out at that junction. That the solver is asked
+  at those times, and that its flows are physically right and out by only rounding, is only tested.
 - **A cut vein carries nothing,** from the moment that it's cut. A cut leaves every other vein's
-  state and wall as they were, and putting the blade down cuts at most one. Which veins a click or
+  state and girth as they were, and putting the blade down cuts at most one. Which veins a click or
   a swipe hits, and telling the two apart, is only tested.
 - **A wound stays cut for just 400 ticks,** which is 20 seconds of the dish's time, from when it was
   last cut. That ticks keep pace with the clock is only tested.
@@ -74,18 +76,29 @@ A proof says nothing about a call that panics.
 - **The count of pieces is the number of groups that living veins join together,** and each group
   has just one of its own junctions picked for a tag. That the page shows this number, paints and
   numbers the tags there, and draws just the living veins is only tested.
-- **Only a cut makes more pieces.** Passing time never raises the count. Pinching, dragging, feeding
-  and looking change no vein by themselves, and the page can only rewire a web by a blade or a tick.
-  Which gesture a press starts is only tested. So is that no piece parts in the very tick when
-  another dies or two others meet.
-- **A dish comes back as it was put aside.** Its veins, flows, flakes, wounds, lens, clock and kind
-  are just the same, no finger is down, and the dish that it replaces is kept in the same way. That
-  its pinches have ended, that it looks the same, and that the page hands over the right dish and
-  shows the one that it gets back is only tested.
+- **Only a cut or a wall makes more pieces.** Passing time never raises the count. Pinching,
+  dragging, feeding and looking change no vein by themselves, and the page can only rewire a web by
+  a blade, a wall or a tick. Which gesture a press starts is only tested. So is that no piece parts
+  in the very tick when another dies or two others meet.
+- **No living vein's track crosses one of your walls,** from the moment that it's laid and for as
+  long as it stands, so nothing grows or flows across it. The geometry that tells whether two lines
+  cross is only tested. So is that a wall follows the finger, and that a vein, which rests a little
+  off its track, is cut where it rests and is never drawn across a wall.
+- **A wall leaves no wound,** and neither laying one nor taking one away changes how long a wound
+  has left, or any flake. Time alone changes no wall. A dish holds at most 40, and one is refused
+  just when it would be the 41st, which changes nothing in the dish. Which wall a click takes, and
+  that an interrupted press takes none, is only tested.
+- **A flake is listed as walled off just when** you have a wall, there's slime, and no tracks that
+  your walls leave open lead from the flake to any of it. So a found flake never is. How near a wall
+  has to be to shut a track, and that the page marks and counts just those flakes, is only tested.
+- **A dish comes back as it was put aside.** Its veins, flows, flakes, wounds, walls, lens, clock
+  and kind are just the same, no finger is down, and the dish that it replaces is kept in the same
+  way. That its pinches have ended, that it looks the same, and that the page hands over the right
+  dish and shows the one that it gets back is only tested.
 - **An untouched dish never takes the place of a touched one** when a new dish is started, and
-  otherwise the last dish is always kept. A blade or a flake that changes a dish leaves it touched,
-  and time alone never does. That other presses count, and that a dish stays touched through later
-  gestures, is only tested.
+  otherwise the last dish is always kept. A blade, a wall or a flake that changes a dish leaves it
+  touched, and time alone never does. That other presses count, and that a dish stays touched
+  through later gestures, is only tested.
 
 ## What's only tested
 
@@ -99,7 +112,12 @@ each dish: the flows and the growth are the same, and so are the hole and the ri
 fingertip. That nothing leaps, and the dimming, are tested on a few drags.
 
 That balancing mends only rounding is tested after each of those random gestures, and at every tick
-of half a minute of pinching, cutting and healing in each of the three dishes.
+of half a minute of pinching, cutting and healing in each of the four dishes.
+
+Random walls and gestures by three fingers are compared, in each dish, with a slow model of the
+pieces and of what's walled off. That a wall stops a scent and a pinch, and ends a stroke at 40 cm,
+is tested on a few cases. Speed was measured by hand: with 40 walls of 40 cm a frame takes no longer
+than with none, though taking one away then costs about a tenth of a second without a GPU.
 
 Page tests read the figures and the canvas back in Chromium. On the opening dish they look at every
 vein that's clear of the flakes and the lens, measure one of each width, follow grains in both
@@ -110,7 +128,8 @@ No rule rests on a check at run time. There are only guards, such as that a solv
 ## Where the brief was silent
 
 - A pinch spreads as it's held, and the ring around it throbs harder, which draws trunks toward it.
-  It's only felt along living veins, so not across a wound or a wall, even under the fingertip.
+  It's only felt along living veins, so not across a wound or a wall, even under the fingertip. Like
+  a scent, it can go round a wall's end.
 - Dragging changes only the picture, and doesn't tear a vein. A pinch takes along all that it
   flattens and the ring around that, for up to 2.6 cm, and the web stretches behind. What two
   pinches could both take goes with the nearer fingertip. The rim squashes what's pushed against it.
@@ -132,6 +151,14 @@ No rule rests on a check at run time. There are only guards, such as that a solv
 - A dish holds up to 24 flakes, which are never used up. One can't be dropped right beside another,
   or where the slime could never get to it. It settles on the nearest junction on its side of any
   wall or coast.
+- Your walls are 1.4 mm thick. One also cuts a vein that it only grazes, and shuts any track within
+  0.8 mm of its center line. Veins beside it move aside by a millimeter or so, and swell no further
+  than that line. A flake that's beside it or under it may shift as far.
+- A stroke lays nothing beyond the rim, and is still one wall if it comes back. Only what's laid
+  counts toward its 40 cm. It ends if another finger clicks its wall away.
+- A new flake settles up to 6 mm from a click, if that keeps all of it clear of your walls. It's
+  refused in a pen that's too small to have a junction in it.
+- A flake that's penned with some slime isn't walled off, even if the rest can't get in.
 - A press on the dish counts as a touch even if it catches nothing, or its flake is refused. One
   outside the rim only counts if it catches something, or becomes a swipe into the dish.
 - A stretched web that grows onto a flake plucks it off the agar.
@@ -145,7 +172,8 @@ No rule rests on a check at run time. There are only guards, such as that a solv
 |-|-|
 | vein, flow, wall, pieces, web, walks, wholeness, proofs/ | The rules, and their proofs |
 | agar, pulse, muscle, pinch, hydraulics, equations, vigor, creep, dish | The organism |
-| layout, scene | The three dishes |
+| fence, stroke | Your walls, which the code calls fences, since a `Wall` is a vein's |
+| layout, scene | The four dishes |
 | geometry, elastic, load, figure, wounds, lens, tags, lab | Its shape on the screen, and gestures |
 | bench, shelf, keyboard | The page's state |
 | app, stage, controls, readings, paint_* | Views and painting |
