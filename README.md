@@ -16,6 +16,7 @@ It's written in Stet, whose pages are experimental. This one has only been tried
 - **Cut** (C): click to snip one vein, or swipe across many. Each separate piece gets a numbered tag.
 - **Feed** (F): click to drop an oat flake, or to take one away.
 - **Wall** (W): drag to draw a wall, or click one of yours to take it away.
+- **Dab** (D): press to put down a patch of fresh slime.
 - **Look** (L): move the lens to a junction, and see what flows in and out.
 
 Time can be paused, or run four times as fast. Besides the wild dish, there are two after real
@@ -27,8 +28,8 @@ take small steps.
 Starting a new dish puts the present one aside, where it doesn't live. **Back to the last dish**
 then swaps the two, as often as you like. Any finger lets go, and the tool and the pace stay as they
 are. Only one dish is kept. When a new one is started, a dish that nobody has touched with Pinch,
-Cut, Feed or Wall is thrown away rather than take the place of one that somebody has. A dish that
-was only watched is untouched, however long it ran.
+Cut, Feed, Wall or Dab is thrown away rather than take the place of one that somebody has. A dish
+that was only watched is untouched, however long it ran.
 
 ## Your own walls
 
@@ -51,6 +52,22 @@ was only watched is untouched, however long it ran.
 - A narrow gap may look open and be shut, since veins only grow along fixed tracks. **Leave 12 mm**
   of bare agar, which is about three flakes. That was open in every one of 30,000 random corridors
   6 cm long, though it isn't proved. A short doorway is nearly always open at 8 mm.
+
+## Fresh slime
+
+- A press with Dab puts down one patch at once, even while paused. It's one piece, made of the
+  thinnest threads, and reaches up to 1 cm from the press. Holding or dragging adds no more.
+- It joins any slime that it meets, and is otherwise a piece of its own. From then on it's slime
+  like any other, which pulses, goes for food, and starves without it.
+- A dab takes nothing away. Every living vein is still there, as wide as it was, and so is every
+  flake.
+- A patch stays on the side where you press of any wall or coast, though it can go round an end. It
+  leaves wounds as they are, and doesn't cross them.
+- You can dab as often as you like. Where a dab can add nothing, as on a full web, on wounds alone
+  or in a tiny pen, the slime stays just as it is, and there's no message.
+- A press beyond the rim does nothing. One in Tokyo's sea is refused with a message.
+- It works when there's no slime left. Presses go through the notice that says so, and its button
+  is beyond the rim.
 
 ## What's proved
 
@@ -145,7 +162,7 @@ No rule rests on a check at run time. There are only guards, such as that a solv
 - Tags lean apart where they're crowded, and only overlap if there's no room nearby.
 - A cut reroutes the flow in its piece at once, even while time is paused.
 - A wound heals after 20 seconds of the dish's time, and the slime can then grow back across it.
-- Only a cut or a wall makes more pieces. The slime never withers a vein that holds it together.
+- Only a cut, a wall or a dab makes more pieces. The slime never withers a vein that holds it together.
 - Idle veins near food stay as faint threads, which count as connections. Those far from food
   vanish, and a slime with no food dies.
 - A dish holds up to 24 flakes, which are never used up. One can't be dropped right beside another,
@@ -159,8 +176,8 @@ No rule rests on a check at run time. There are only guards, such as that a solv
 - A new flake settles up to 6 mm from a click, if that keeps all of it clear of your walls. It's
   refused in a pen that's too small to have a junction in it.
 - A flake that's penned with some slime isn't walled off, even if the rest can't get in.
-- A press on the dish counts as a touch even if it catches nothing, or its flake is refused. One
-  outside the rim only counts if it catches something, or becomes a swipe into the dish.
+- A press on the dish counts as a touch even if it catches nothing, or its flake or dab is refused.
+  One outside the rim only counts if it catches something, or becomes a swipe into the dish.
 - A stretched web that grows onto a flake plucks it off the agar.
 - A web that's put aside while it's stretched has sprung back by the time that it returns.
 - The page starts paused for someone who has asked for reduced motion. Nothing is saved.
