@@ -29,6 +29,12 @@ pub const most_flakes = 24
 // Flakes lie at least this far apart.
 const flake_room = 48.0
 
+// A dab only reaches 1 cm, and its veins are drawn a little off their tracks.
+const dab_radius = 85.0
+
+// Slime that has just been put down is this vigorous.
+const fresh_vigor = 0.75
+
 pub type NoRoom = too_many | too_close | out_of_reach | hemmed_in
 
 // A vein's fill is the fluid in it, as a part of what it holds at rest. Each junction has a vigor,
@@ -76,7 +82,7 @@ pub fn Dish.new(take agar: Agar, take rng: Rng, is_covered: fn(Point) -> Bool) -
     fences: Fences(agar.track_lines()),
     fills: List.filled(veins.size, 1.0),
     tubes: List.filled(veins.size, Tube { pressure: 0.0, conductance: 1.0, give: 1.0 }),
-    vigors: agar.places.map(place => if is_covered(place) { 0.75 } else { 0.0 }),
+    vigors: agar.places.map(place => if is_covered(place) { fresh_vigor } else { 0.0 }),
     heals_at: List.filled(veins.size, 0),
     agar,
     rng,
@@ -241,6 +247,44 @@ pub fn Dish.remove_fence(edit self, fence_id: Int) {
   claim not @fences.standing.has(fence_id)
 
   @fences.remove(fence_id)
+}
+
+// Whether a patch that's dabbed at this place may lie along a track.
+pub fn Dish.suits_dab(self, place: Point, id: Size) -> Bool {
+  vein = @web.veins[id]
+  vein.state != :cut
+    and not @fences.shut(id)
+    and [vein.from, vein.to].all(end => distance(@agar.places[end], place) <= dab_radius)
+}
+
+// Puts down a patch that spreads out from one junction, and returns the veins that are new.
+pub fn Dish.dab(edit self, place: Point, start: Size) -> List<Size> {
+  reached = @agar.reached_from(start, id => @suits_dab(place, id))
+  fresh = List.filled_by(@web.veins.size, id => Size(id)).filter(id => {
+    @web.veins[id].state == :vacant and @suits_dab(place, id) and reached.has(@web.veins[id].from)
+  })
+
+  if fresh.is_empty() { return fresh }
+  @web.rewire(List.filled_by(@web.veins.size, id => {
+    if fresh.has(id) { State.living } else { @web.veins[id].state }
+  }))
+
+  @freshen(fresh)
+  @web.reroute(@solved_flows())
+  fresh
+}
+
+// A track may still have the fill and the tube of a trunk that a fence has just ended.
+fn Dish.freshen(edit self, ids: [Size]) {
+  for id in ids {
+    @fills[id] = 1.0
+    for end in [@web.veins[id].from, @web.veins[id].to] {
+      @vigors[end] = max(@vigors[end], fresh_vigor)
+    }
+  }
+
+  tubes = @next_tubes()
+  for id in ids { @tubes[id] = tubes[id] }
 }
 
 // No living vein crosses a fence, whatever has been done to the dish.
