@@ -123,6 +123,12 @@ pub fn Figure.make_way(edit self, dish: Dish) {
   }
 }
 
+// Shows dabbed veins at once, since time may be paused. They're then not taken for sprouts, which
+// would be moved to wherever the web that they join has been dragged.
+pub fn Figure.show(edit self, dish: Dish, ids: [Size]) {
+  for id in ids { @widths[id] = dish.width(id) }
+}
+
 // This has to come before `follow`, while the veins that have just sprouted still have no width.
 pub fn Figure.stretch(edit self, dish: Dish, pulls: [Pull], seconds: F64) {
   load = Load(dish.pinches, dish.agar, dish.web)

@@ -72,6 +72,18 @@ pub fn Segment.gap_to(self, other: Segment) -> F64 {
   min(from_mine, from_theirs)
 }
 
+// Whether a place is inside an outline, whose last corner is joined to its first.
+pub fn is_inside(place: Point, outline: [Point]) -> Bool {
+  var crossings = 0
+  for i, start in outline {
+    end = outline[(i + 1) % outline.size]
+    if (start.y > place.y) == (end.y > place.y) { continue }
+    if start.mix(end, (place.y - start.y) / (end.y - start.y)).x > place.x { crossings += 1 }
+  }
+
+  crossings % 2 == 1
+}
+
 // Rises smoothly from 0 where `value` is `low`, to 1 where it's `high`.
 pub fn ramp(value: F64, low: F64, high: F64) -> F64 {
   part = ((value - low) / (high - low)).clamp(0.0, 1.0)

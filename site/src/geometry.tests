@@ -25,3 +25,12 @@ test clipped {
   -900.0, 900.0, 501.0 => none
   20.0, 20.0, 0.0      => none
 }
+
+test "a place is inside an outline or not, even if it's level with a corner" {
+  notched = [(0.0, 0.0), (20.0, 20.0), (40.0, 0.0), (50.0, 20.0), (40.0, 40.0), (0.0, 40.0)].map(
+    ((x, y)) => point(x, y)
+  )
+  expect [-1.0, 10.0, 49.0, 51.0].map(x => is_inside(point(x, 20.0), notched))
+    == [false, true, true, false]
+  expect not is_inside(point(20.0, 10.0), notched) and not is_inside(point(-5.0, 0.0), notched)
+}

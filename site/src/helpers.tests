@@ -19,6 +19,9 @@ pub fn draw_fence(edit lab: Lab, path: [Point]) {
 
 pub fn click_fence(edit lab: Lab, place: Point) { draw_fence(edit lab, [place]) }
 
+// This is for a dish that has no sea.
+pub fn dab(edit lab: Lab, place: Point) { lab.dab(9, place, :blank) }
+
 // Someone who asks for less motion gets a paused dish, so a test knows just what's in it.
 pub fn open_paused() -> BrowserTab {
   tab = open_blank_tab()

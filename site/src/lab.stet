@@ -6,6 +6,7 @@ import ./geometry { Point, Segment, dish_radius, distance, in_dish, kept_within,
 import ./lens
 import ./pieces
 import ./pulse { tick_seconds }
+import ./scene { Scene }
 import ./stroke { Stroke }
 import ./wounds { Wounds }
 
@@ -25,13 +26,15 @@ const flake_radius = 22.0
 // A blade that has strayed less than this from where it came down is only an unsteady click.
 const shortest_swipe = 8.0
 
+pub type AtSea {}
+
 // A held vein would be at rest if its finger were at `slack_at`.
 pub type Grip = vein(id: Size, slack_at: Point) | blade(is_swiping: Bool) | trowel(Stroke) | lens
 
 pub data Finger { id: Int, place: Point, grip: Grip }
 
 // The lens is over the `watched` junction. `spare_seconds` have passed, but are too few for a tick.
-// A dish is touched once someone has pressed on it to pinch, cut, feed or build.
+// A dish is touched once someone has pressed on it to pinch, cut, feed, build or dab.
 pub type Lab {
   pub readonly dish: Dish,
   pub readonly figure: Figure,
@@ -170,6 +173,39 @@ fn Lab.flake_at(self, place: Point) -> Size? {
   nearest = try @dish.flakes.min_by(flake => distance(@figure.place(flake.junction), place))
   if distance(@figure.place(nearest.junction), place) >= flake_reach { return none }
   nearest.junction
+}
+
+// The finger holds nothing afterward, so holding it down or dragging it adds no more.
+pub fn Lab.dab(edit self, finger: Int, place: Point, scene: Scene) {
+  @lift(finger)
+  if place.length() > dish_radius { return }
+  @is_touched = true
+  if scene.has_sea_at(place) { fail AtSea {} }
+  start = @foothold(place, scene) else return
+  fresh = @dish.dab(place, start)
+  @figure.show(@dish, fresh)
+}
+
+// The junction that a dab spreads from. It's on the nearest track that suits one, on the same side
+// of every barrier and fence, and of every scratch too if it can be.
+fn Lab.foothold(self, place: Point, scene: Scene) -> Size? {
+  var sights = List<(Size, Segment)>()
+  for id, track in @dish.fences.tracks {
+    // Both shores are in sight from right on the coast.
+    if not @dish.suits_dab(place, id) or scene.has_sea_at(track.start) { continue }
+    sights.push((id, Segment { start: place, end: track.nearest_to(place) }))
+  }
+
+  sights.sort_by(((_, sight)) => {
+    (@wounds.scratches.any(scratch => scratch.line.crosses(sight)), distance(place, sight.end))
+  })
+
+  outlook = @dish.fences.outlook(place)
+  (nearest, _) = try sights.first_where(((_, sight)) => {
+    not @dish.agar.has_barrier_across(sight) and outlook.shows(sight.end, 0.0)
+  })
+
+  @dish.web.veins[nearest].from
 }
 
 pub fn Lab.slide(edit self, finger: Int, place: Point) {

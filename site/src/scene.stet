@@ -2,7 +2,7 @@
 import random
 import ./agar
 import ./dish { Dish }
-import ./geometry { Point, distance }
+import ./geometry { Point, distance, is_inside }
 import ./layout { Layout }
 import ./pulse { ticks_per_second }
 
@@ -21,6 +21,10 @@ pub fn Scene.layout(self) -> Layout {
     :tokyo => layout.tokyo
     :blank => layout.blank
   }
+}
+
+pub fn Scene.has_sea_at(self, place: Point) -> Bool {
+  self == :tokyo and is_inside(place, layout.tokyo.barriers[0])
 }
 
 fn Scene.starts_with_slime_at(self, place: Point) -> Bool {

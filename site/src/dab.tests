@@ -1,0 +1,250 @@
+import math { tau }
+import random
+import ./figure { Strand, expect_clear_of_fences }
+import ./geometry { Point, Segment, dish_radius, distance, point, polar }
+import ./helpers { dab, draw_fence, live_for, twin }
+import ./lab { AtSea, Lab }
+import ./scene { Scene }
+
+fn blank() -> Lab { Lab(Scene.blank.grow(1)) }
+
+fn pieces(lab: Lab) -> Int { lab.dish.web.piece_count() }
+
+// The veins that have come alive, as they're drawn.
+fn new_strands(before: Lab, after: Lab) -> List<Strand> {
+  List
+    .filled_by(after.dish.web.veins.size, id => Size(id))
+    .filter(
+      id => after.dish.web.veins[id].is_living() and not before.dish.web.veins[id].is_living()
+    )
+    .map(id => after.figure.strand(after.dish, id))
+}
+
+fn is_within_reach(strand: Strand, place: Point) -> Bool {
+  [0.0, 0.25, 0.5, 0.75, 1.0].all(part => distance(strand.at(part), place) <= 100.0)
+}
+
+// The blank dish with a wall, once its slime has starved.
+fn starved() -> Lab {
+  var lab = blank()
+  draw_fence(edit lab, [point(250.0, -200.0), point(250.0, 200.0)])
+  lab.toggle_flake(Point.zero())
+  live_for(edit lab, 60)
+  expect pieces(lab) == 0
+  lab
+}
+
+test "a dab beside the blank dish's slime is a second piece, until it grows to meet the first" {
+  set_time_limit(2m)
+  var lab = blank()
+  place = point(-350.0, 0.0)
+  dab(edit lab, place)
+  patch = new_strands(blank(), lab)
+  expect pieces(lab) == 2 and lab.piece_places().count(tag => distance(tag, place) < 30.0) == 1
+  expect patch.size >= 20 and patch.all(one => one.width > 0.45 and is_within_reach(one, place))
+
+  // The count would also fall if the patch died.
+  junction = lab.dish.agar.nearest_junction(place)
+  for _ in 0..30 {
+    if pieces(lab) == 2 { live_for(edit lab, 1) }
+  }
+
+  expect pieces(lab) == 1 and lab.dish.is_alive_at(junction)
+}
+
+test "a dab brings a starved dish back to life, and goes round a wall for food" {
+  set_time_limit(2m)
+  var lab = starved()
+  dab(edit lab, Point.zero())
+  expect pieces(lab) == 1 and lab.dish.fences.standing.size == 1
+  lab.toggle_flake(point(380.0, 0.0))
+  live_for(edit lab, 40)
+  expect lab.dish.found_flake_count() == 1
+}
+
+test "a dab with no food pulses for a while, and then starves" {
+  set_time_limit(2m)
+  var lab = starved()
+  dab(edit lab, Point.zero())
+  id = lab.figure.nearest_vein(lab.dish, Point.zero(), 30.0) else panic("there's no patch")
+  var fills = List<F64>()
+  for _ in 0..5 {
+    live_for(edit lab, 1)
+    fills.push(lab.dish.fills[id])
+  }
+
+  expect pieces(lab) == 1 and fills.any(fill => fill > 1.1) and fills.any(fill => fill < 0.9)
+  live_for(edit lab, 55)
+  expect pieces(lab) == 0
+}
+
+test "a flake is no longer walled off once there's a dab on its side, and is then found" {
+  set_time_limit(2m)
+  var lab = blank()
+  draw_fence(edit lab, [point(180.0, -490.0), point(180.0, 490.0)])
+  lab.toggle_flake(point(350.0, 200.0))
+  expect lab.dish.walled_off_flakes().size == 1
+  dab(edit lab, point(350.0, -100.0))
+  expect pieces(lab) == 2 and lab.dish.walled_off_flakes().is_empty()
+  live_for(edit lab, 30)
+  expect lab.dish.found_flake_count() == 2
+}
+
+test "a dab on the opening web leaves each of its veins drawn just as it was" {
+  before = twin()
+  var lab = copy before
+  dab(edit lab, each(point(0.0, 320.0), point(-330.0, 100.0)))
+  expect pieces(lab) == 1 and lab.dish.flakes == before.dish.flakes
+  for id, strand in before.figure.strands(before.dish) {
+    if strand.width > 0.0 { expect lab.figure.strand(lab.dish, id) == strand }
+  }
+}
+
+test "a dab in the sea is refused, and one on Takasaki finds its flake" {
+  before = Lab(Scene.tokyo.grow(1))
+  var lab = copy before
+  expect lab.dab(1, each(point(350.0, 300.0), point(63.0, 102.0)), :tokyo) fails AtSea {}
+  expect lab.is_touched and lab.dish.web == before.dish.web
+  lab.dab(1, point(-324.0, -260.0), :tokyo)
+  expect pieces(lab) == 2 and lab.dish.found_flake_count() == before.dish.found_flake_count() + 1
+}
+
+test "a dab beyond the rim does nothing, even over the sea, and one on the rim takes" {
+  before = Lab(Scene.tokyo.grow(1))
+  var lab = copy before
+  lab.dab(1, each(point(-500.1, 0.0), point(360.0, 360.0)), :tokyo)
+  expect not lab.is_touched and lab.dish.web == before.dish.web
+  lab.dab(1, point(-500.0, 0.0), :tokyo)
+  expect lab.is_touched and pieces(lab) == 2
+}
+
+test "holding or dragging a dab adds no more, even by a finger whose blade was never heard to lift" {
+  var lab = blank()
+  lab.start_cut(1, point(350.0, 0.0))
+  lab.dab(1, point(-350.0, 0.0), :blank)
+  dabbed = copy lab.dish.web
+  lab.advance(2.0, 0.0)
+  lab.slide(1, point(-350.0, 250.0))
+  lab.finish(1)
+  expect pieces(lab) == 2 and lab.dish.web == dabbed
+}
+
+test "a dab that's made twice adds nothing more, and one on a full web only touches the dish" {
+  var lab = blank(), maze = Lab(Scene.maze.grow(1))
+  dab(edit lab, point(-350.0, 0.0))
+  (once, full) = (copy lab.dish.web, copy maze.dish.web)
+  dab(edit lab, point(-350.0, 0.0))
+  dab(edit maze, point(-300.0, 0.0))
+  expect lab.dish.web == once and maze.dish.web == full and maze.is_touched
+}
+
+test "a dab anywhere on bare agar is one piece, within 1 cm, and of 20 veins if it's clear of the rim" {
+  set_time_limit(2m)
+  bare = starved()
+  var rng = random.new(1)
+  for _ in 0..300 {
+    var lab = copy bare
+    place = polar(dish_radius * rng.float().sqrt(), tau * rng.float())
+    dab(edit lab, place)
+    patch = new_strands(bare, lab)
+    expect pieces(lab) == 1 and patch.all(strand => is_within_reach(strand, place))
+    if place.length() < 400.0 and (place.x - 250.0).abs() > 100.0 { expect patch.size >= 20 }
+  }
+}
+
+test "a dab stays on the side of a wall or a scratch where it's pressed, however near that is" {
+  set_time_limit(2m)
+  bare = blank()
+  is_cut = each(true, false)
+  var rng = random.new(1)
+  for _ in 0..150 {
+    var before = copy bare
+    out = polar(1.0, tau * rng.float())
+    (center, along) = (out * (280.0 + 100.0 * rng.float()), out.perpendicular())
+    if is_cut {
+      before.start_cut(1, center - along * 900.0)
+    } else {
+      before.start_fence(1, center - along * 900.0)
+    }
+
+    before.slide(1, center + along * 900.0)
+    var lab = copy before
+    side = if rng.chance(0.5) { out } else { -out }
+    dab(edit lab, center + side * (0.1 + 15.0 * rng.float()))
+    patch = new_strands(before, lab)
+    expect patch.size >= 5 and patch.all(strand => (strand.middle - center).dot(side) > 0.0)
+    expect_clear_of_fences(lab.dish, lab.figure)
+  }
+}
+
+test "a dab doesn't get out of a pen, even one that has no room for it" {
+  var before = blank()
+  (pen, radius) = (point(-350.0, 0.0), each(10.0, 60.0))
+  draw_fence(edit before, List.filled_by(13, i => pen + polar(radius, tau * F64(i) / 12.0)))
+  var lab = copy before
+  dab(edit lab, pen)
+  patch = new_strands(before, lab)
+  expect patch.is_empty() == (radius == 10.0)
+  expect patch.all(strand => distance(strand.middle, pen) < radius)
+}
+
+test "a dab by the coast or right on it never puts slime in the sea, and is only refused there" {
+  set_time_limit(2m)
+  (whole, coast) = (Lab(Scene.tokyo.grow(1)), Scene.tokyo.layout().barrier_segments())
+  agar = whole.dish.agar
+  land = Set.of(agar.reached_from(whole.dish.flakes[0].junction, _ => true))
+  var rng = random.new(1), landed = 0
+  for _ in 0..600 {
+    var lab = copy whole
+    (shore, away) = (coast[rng.below(coast.size)], [0.0, 3.0, 25.0][rng.below(3)])
+    part = if rng.chance(0.2) { 0.0 } else { rng.float() }
+    place = shore.start.mix(shore.end, part) + polar(away, tau * rng.float())
+    if place.length() > dish_radius { continue }
+    inland = Segment { start: place, end: Point.zero() }
+    is_at_sea = coast.count(line => line.gap_to(inland) == 0.0) % 2 == 1
+    lab.dab(1, place, :tokyo) catch _ {
+      expect is_at_sea or away == 0.0
+      continue
+    }
+
+    expect not is_at_sea or away == 0.0
+    expect lab.dish.web.veins.all(vein => not vein.is_living() or land.has(vein.from))
+    if lab.dish.web != whole.dish.web { landed += 1 }
+  }
+
+  expect landed > 150
+}
+
+test "a dab in an empty maze starts on the side of its walls where it's pressed" {
+  set_time_limit(2m)
+  var bare = Lab(Scene.maze.grow(1)), rng = random.new(1)
+  for site in Scene.maze.layout().sites { bare.toggle_flake(site.place) }
+  live_for(edit bare, 90)
+  expect pieces(bare) == 0
+
+  // The outer ring of wall has no gap for 1 cm beyond these angles.
+  for _ in 0..100 {
+    var lab = copy bare
+    place = polar(345.0 + 30.0 * rng.float(), (170.0 + 110.0 * rng.float()).to_radians())
+    if (place.length() - 360.0).abs() < 0.5 { continue }
+    lab.dab(1, place, :maze)
+    expect pieces(lab) == 1
+    expect new_strands(bare, lab)
+      .all(strand => (strand.middle.length() < 360.0) == (place.length() < 360.0))
+  }
+}
+
+test "a patch that joins a dragged web starts where it's pressed, and the drag goes on" {
+  var lab = blank()
+  lab.pinch(1, point(-100.0, 0.0))
+  lab.slide(1, point(-100.0, 200.0))
+  lab.advance(1.0, 0.0)
+  before = copy lab
+  place = point(-190.0, 0.0)
+  lab.dab(2, place, :blank)
+  lab.advance(0.001, 0.0)
+  middle = lab.dish.agar.nearest_junction(place - point(40.0, 0.0))
+  expect pieces(lab) == 1 and not before.dish.is_alive_at(middle) and lab.dish.is_alive_at(middle)
+  expect distance(lab.figure.place(middle), before.figure.place(middle)) < 1.0
+  expect lab.fingers.map(finger => finger.id) == [1] and lab.dish.pinches == before.dish.pinches
+}
