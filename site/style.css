@@ -141,6 +141,7 @@ header p, section > p { margin: 0.65rem 0 0; font-size: 0.9rem; line-height: 1.5
   .census { grid-area: census; align-self: start }
   .controls { grid-area: controls }
   .extras { grid-area: extras }
+  .tools { grid-auto-flow: row; grid-template-columns: repeat(3, 1fr) }
   .tools button { font-size: 0.78rem }
   #hint { min-height: 6em }
 }

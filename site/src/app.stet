@@ -10,10 +10,11 @@ import ./readings { Census, Lens }
 import ./stage { Stage }
 import ./web { Web }
 
-// Whatever is added to the page, a dish's veins can only change by a blade, a fence or a tick.
-claim never uses Web.rewire except [Dish.cut, Dish.lay_fence, Dish.tick]
+// Whatever is added to the page, a dish's veins can only change by a blade, fence, dab or tick.
+claim never uses Web.rewire except [Dish.cut, Dish.lay_fence, Dish.dab, Dish.tick]
 claim never uses Dish.cut except [Lab.start_cut, Lab.slide]
 claim never uses Dish.lay_fence except [Lab.slide, Lab.finish]
+claim never uses Dish.dab except [Lab.dab]
 claim never uses Fences.remove except [Lab.finish]
 
 view Page() {

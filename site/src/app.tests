@@ -264,6 +264,57 @@ test "a flake can't be dropped in the sea" {
     and tab.has_text(css("#flakes"), "of 17 flakes")
 }
 
+test "a dab in the sea gets a message, one beyond the rim doesn't, and one on a city finds it" {
+  set_time_limit(2m)
+  tab = open_paused()
+  refusal = "Slime can't live in the sea."
+  tab.click("Tokyo")
+  tab.click("Dab")
+  before = tab.texts(css(".census"))
+  click_at(tab, point(420.0, 420.0))
+  expect not tab.is_visible(refusal)
+  click_at(tab, point(350.0, 300.0))
+  expect tab.is_visible(refusal) and tab.texts(css(".census")) == before
+  click_at(tab, point(-324.0, -260.0))
+  found = Scene.tokyo.grow(1).found_flake_count() + 1
+  expect reading(tab, "pieces") == "2 pieces"
+    and reading(tab, "flakes") == "{found} of 17 flakes found"
+}
+
+test "the lens follows a dab at once, on the web or on bare agar" {
+  set_time_limit(2m)
+  tab = open_paused()
+  tab.click("Dab")
+  click_at(tab, point(0.0, 320.0))
+  on_web = tab.texts(css(".lens dd"))
+  expect reading(tab, "pieces") == "1 piece" and on_web[0] == on_web[1]
+
+  tab.click("Blank")
+  tab.click("Look")
+  click_at(tab, point(-350.0, 0.0))
+  expect tab.count(css(".lens .vein")) == 0 and reading(tab, "entering") == "0.0 nL/s"
+  tab.click("Dab")
+  click_at(tab, point(-350.0, 0.0))
+  expect tab.count(css(".lens .vein")) >= 2
+  on_patch = tab.texts(css(".lens dd"))
+  expect on_patch[0] == on_patch[1] and on_patch[0] != "0.0 nL/s"
+}
+
+test "all six tools fit in a row on a phone, and are wide enough for a finger on any screen" {
+  set_time_limit(2m)
+  tab = open_paused()
+  width = each(320, 1000)
+  tab.resize(width, 740)
+  expect not tab.overflows_horizontally(css("html"))
+  for label in ["Pinch", "Cut", "Feed", "Wall", "Dab", "Look"] {
+    box = tab.bounding_box(label)
+    expect box.width >= 40.0
+      and box.y + box.height < 740.0
+      and not tab.overflows_horizontally(label)
+    if width == 320 { expect box.y == tab.bounding_box("Pinch").y }
+  }
+}
+
 test "once the last of the slime has been cut away, the page offers to start again" {
   set_time_limit(3m)
   tab = open_paused()

@@ -12,6 +12,7 @@ pub table Tool | label: Str | shortcut: Str {
   cut          | "Cut"      | "c"
   feed         | "Feed"     | "f"
   wall         | "Wall"     | "w"
+  dab          | "Dab"      | "d"
   look         | "Look"     | "l"
 }
 
@@ -60,6 +61,7 @@ pub fn press(finger: Int, place: Point) {
     :cut => @lab.start_cut(finger, place)
     :feed => feed(place)
     :wall => @lab.start_fence(finger, place)
+    :dab => dab(finger, place)
     :look => @lab.start_look(finger, place)
   }
 }
@@ -73,6 +75,10 @@ fn feed(place: Point) {
       :hemmed_in => "There's no room for a flake between those walls."
     })
   }
+}
+
+fn dab(finger: Int, place: Point) {
+  @lab.dab(finger, place, @scene) catch _ { toasts.show("Slime can't live in the sea.") }
 }
 
 pub fn slide(finger: Int, place: Point) {

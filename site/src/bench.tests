@@ -122,3 +122,18 @@ test "the way back fits a phone, stays by the dishes' buttons, and is gone after
   tab.reload()
   expect is_lit(tab, "Wild") and not tab.is_visible(way_back)
 }
+
+test "a dab that's dragged makes just one patch, and touches its dish so that it's kept" {
+  set_time_limit(3m)
+  tab = open_paused()
+  tab.click("Blank")
+  tab.click("Dab")
+  move_to(tab, point(-350.0, 0.0))
+  tab.pointer_down()
+  dabbed = readings(tab)
+  move_to(tab, point(-350.0, 250.0))
+  tab.pointer_up()
+  expect readings(tab) == dabbed
+  for label in ["Wild", "Maze", way_back] { tab.click(label) }
+  expect is_lit(tab, "Blank") and readings(tab) == dabbed and reading(tab, "pieces") == "2 pieces"
+}

@@ -1,6 +1,6 @@
-import test_tabs { BrowserTab }
+import test_tabs { BrowserTab, wait }
 import ./dish { run }
-import ./helpers { canvas, color, open_sharp, twin }
+import ./helpers { canvas, color, open_paused, open_sharp, reading, twin }
 import ./lab { Lab }
 import ./scene { Scene }
 
@@ -47,4 +47,23 @@ test "the keyboard's smallest step can pick out all that a mouse can, in a young
   var dish = each(Scene.wild, Scene.maze, Scene.tokyo, Scene.blank).grow(1)
   run(edit dish, each(0, 60))
   expect out_of_reach(Lab(dish), fine_stride).size == 0
+}
+
+test "the keyboard can dab, and holding Space as it moves on adds no more" with test_tabs {
+  set_time_limit(3m)
+  tab = open_paused()
+  tab.press_in("Blank", "enter")
+  tab.press("d")
+  tab.focus(canvas())
+  walk(tab, -350.0, "left", "right")
+  tab.key_down("space")
+  veins = reading(tab, "veins")
+  for _ in 0..10 {
+    wait(200ms)
+    tab.press("down")
+    tab.key_repeat("space")
+  }
+
+  tab.key_up("space")
+  expect reading(tab, "pieces") == "2 pieces" and reading(tab, "veins") == veins
 }

@@ -1,6 +1,7 @@
 import test_tabs
 import ./geometry { point }
-import ./helpers { Picture, next_picture, open_sharp, reading, swipe, twin }
+import ./helpers { Picture, click_at, dab, next_picture, open_sharp, reading, swipe, twin }
+import ./scene { Scene }
 
 with test_tabs
 
@@ -46,4 +47,26 @@ test "a whole slime has no tag, and a split one's tags count from 1 up to its pi
     expect lab.piece_places().filter_map(place => read_tag(picture, place)) == [1, 2, 3, 4][..count]
     expect reading(tab, "pieces") == "{count} pieces"
   }
+}
+
+test "a dab shows its veins and gets a tag at once, while time is paused" {
+  set_time_limit(3m)
+  tab = open_sharp()
+  before = Lab(Scene.blank.grow(1))
+  var lab = copy before
+  place = point(-350.0, 0.0)
+  tab.click("Blank")
+  tab.click("Dab")
+  bare = next_picture(tab)
+  dab(edit lab, place)
+  patch = lab.figure.strands(lab.dish).filter(one => one.width > 0.0 and one.middle.x < -250.0)
+  expect patch.all(strand => bare.at(strand.middle).a == 0)
+
+  click_at(tab, place)
+  picture = next_picture(tab)
+  expect reading(tab, "pieces") == "2 pieces"
+  living = before.dish.web.veins.count(vein => vein.is_living())
+  expect reading(tab, "veins") == "{living + patch.size} veins"
+  expect lab.piece_places().filter_map(tip => read_tag(picture, tip)) == [1, 2]
+  expect patch.size >= 20 and patch.all(strand => picture.at(strand.middle).a > 60)
 }

@@ -102,6 +102,23 @@ test "a penned flake is marked and counted just while it's walled off, and nothi
   expect not shows_mark(tab, oat) and not tab.has_text(css(".census"), "walled off")
 }
 
+test "a dab beside a walled-off flake takes its mark away at once" {
+  set_time_limit(3m)
+  (tab, lab) = (open_blank(), Lab(Scene.blank.grow(1)))
+  oat = lab.figure.place(lab.dish.agar.nearest_junction(point(350.0, 200.0)))
+  swipe(tab, point(180.0, -490.0), point(180.0, 490.0))
+  tab.click("Feed")
+  click_at(tab, point(350.0, 200.0))
+  expect reading(tab, "walled-off") == "1 walled off" and shows_mark(tab, oat)
+  tab.click("Dab")
+  click_at(tab, point(350.0, -100.0))
+  expect reading(tab, "pieces") == "2 pieces" and reading(tab, "walled-off") == ""
+  expect not shows_mark(tab, oat)
+  tab.click("Fast")
+  wait(7s)
+  expect reading(tab, "flakes") == "2 of 2 flakes found"
+}
+
 test "a press on a wall only takes it away if it's let go, by finger or by key" {
   set_time_limit(3m)
   tab = open_blank()
