@@ -61,8 +61,24 @@ header p, section > p { margin: 0.65rem 0 0; font-size: 0.9rem; line-height: 1.5
 #slime.with-pinch { cursor: grab }
 #slime.with-pinch.held { cursor: grabbing }
 
-.epitaph { position: absolute; inset: 0; display: grid; place-content: center; justify-items: center }
-.epitaph p { margin: 0 0 0.5rem; padding: 0.6rem 1rem; border-radius: 1rem; background: #10160fe6; font: 1.6rem var(--serif) }
+/* Presses go through the notice, and the keyboard's ring shows through it. */
+.epitaph { position: absolute; inset: 0; display: grid; place-content: center; pointer-events: none }
+.epitaph p { margin: 0; padding: 0.6rem 1rem; border-radius: 1rem; background: #10160fb3; font: 1.6rem var(--serif); text-align: center }
+.epitaph small { display: block; margin-top: 1.2rem; font-size: 1rem; color: var(--ink) }
+
+/* The rim crosses the diagonal at 85.4%, so this corner is beyond it at any size. */
+.epitaph button {
+  position: absolute;
+  top: 87%;
+  left: 87%;
+  height: auto;
+  min-height: 2.5rem;
+  padding: 0.2rem 0.55rem;
+  font-size: 0.8rem;
+  line-height: 1.15;
+  white-space: normal;
+  pointer-events: auto;
+}
 
 .controls, .extras { display: grid; gap: 1.4rem; align-content: start }
 #hint { min-height: 3em; color: var(--ink) }

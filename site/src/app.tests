@@ -1,4 +1,4 @@
-import test_tabs { BoundingBox, css, open_tab, wait }
+import test_tabs { BoundingBox, BrowserTab, becomes_true, css, open_tab, wait }
 import ./geometry { Point, point }
 import ./helpers {
   canvas, click_at, color, move_to, open_paused, pixel, reading, shows_oat, shows_slime, swipe,
@@ -333,6 +333,51 @@ test "once the last of the slime has been cut away, the page offers to start aga
   expect reading(tab, "pieces") == "1 piece" and not tab.is_visible("Start again")
   tab.click("Back to the last dish")
   expect reading(tab, "pieces") == "0 pieces" and tab.is_visible("Start again")
+}
+
+// The blank dish with a wall, paused once its slime has starved.
+fn open_starved() -> BrowserTab {
+  tab = open_paused()
+  tab.click("Blank")
+  tab.click("Wall")
+  swipe(tab, point(250.0, -200.0), point(250.0, 200.0))
+  tab.click("Feed")
+  click_at(tab, Point.zero())
+  starve(tab)
+  tab
+}
+
+fn starve(tab: BrowserTab) {
+  tab.click("Fast")
+  expect becomes_true(15s, () => tab.is_visible("There's no slime left."))
+  tab.click("Pause")
+}
+
+test "a dab goes through the notice that there's no slime, which is gone until the patch starves" {
+  set_time_limit(5m)
+  tab = open_starved()
+  expect tab.has_text(css(".epitaph"), "Dab")
+  dish_box = tab.bounding_box(canvas())
+  tab.click("Dab")
+  click_at(tab, Point.zero())
+  expect reading(tab, "pieces") == "1 piece" and tab.count(css(".epitaph")) == 0
+  expect color(tab, point(250.0, 0.0)).b == 0x63 and tab.bounding_box(canvas()) == dish_box
+  starve(tab)
+}
+
+test "the button to start again is beyond the rim, on the screen and clear of the tools" {
+  set_time_limit(5m)
+  tab = open_starved()
+  for (width, height) in [
+    (320, 640), (390, 800), (740, 320), (1000, 500), (1000, 900), (1920, 1080),
+  ] {
+    tab.resize(width, height)
+    (dish, button) = (tab.bounding_box(canvas()), tab.bounding_box("Start again"))
+    corner = point(button.x, button.y) - middle_of(dish)
+    expect corner.x > 0.0 and corner.y > 0.0 and corner.length() > dish.width / 2.0
+    expect not tab.overflows_horizontally(css("html")) and button.height >= 40.0
+    expect width >= 1000 or button.y + button.height < tab.bounding_box(css(".tools")).y
+  }
 }
 
 test "the keyboard can cut, and lets go of the blade when the focus leaves" {

@@ -33,7 +33,7 @@ pub view Stage() {
     ></canvas>
     if bench.lab.dish.web.piece_count() == 0 {
       <div class="epitaph">
-        <p>"There's no slime left."</p>
+        <p><span>"There's no slime left."</span> <small>"Put down some more with Dab."</small></p>
         <button class="primary" on.click={bench.start(bench.scene)}>"Start again"</button>
       </div>
     }
