@@ -359,6 +359,22 @@ test "a press beyond the rim only touches the dish if it catches a vein, or swip
   expect lab.is_touched
 }
 
+// Fluid isn't kept within veins, so a sac that a pinch swells can draw more from one than it has.
+test "a trunk that's pinched beside a flake is still drawn while it's overdrawn, and fills again" {
+  var lab = Lab(two_flakes())
+  for step in 0..12 {
+    lab.pinch(if step == 10 { 2 } else { 1 }, point(if step == 11 { 202.8 } else { 0.0 }, 0.0))
+    lab.advance(0.1, 4.0)
+  }
+
+  trunk = vein_at(lab.dish, 225.0, 0.0)
+  expect lab.dish.fills[trunk] < 0.0 and lab.dish.width(trunk) == 0.2 * lab.dish.girth(trunk)
+  expect_only_rounding_mended(lab.dish)
+  lab.lift_all()
+  lab.advance(0.1, 4.0)
+  expect lab.dish.fills.all(fill => 0.0 < fill < 4.0)
+}
+
 type Move = pinch | cut | feed | look | slide | lift | wait
 
 test "no mix of gestures by two fingers upsets the fluid or the springs" (
@@ -384,7 +400,12 @@ test "no mix of gestures by two fingers upsets the fluid or the springs" (
     lab.advance(0.1, 4.0)
     expect_only_rounding_mended(lab.dish)
     expect lab.dish.web.piece_count() <= pieces
-    expect lab.dish.fills.all(fill => -0.5 < fill < 4.0)
+    for id, fill in lab.dish.fills {
+      is_pinched =
+        lab.dish.pinches.any(held => held.gap_to(lab.dish.agar.tracks[id].middle) < 120.0)
+      expect (if is_pinched { -1.5 } else { -0.5 }) < fill < 4.0
+    }
+
     expect lab.figure.strands(lab.dish).all(strand => strand.middle.length() < 500.0)
   }
 
