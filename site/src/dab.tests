@@ -2,9 +2,11 @@ import math { tau }
 import random
 import ./figure { Strand, expect_clear_of_fences }
 import ./geometry { Point, Segment, dish_radius, distance, point, polar }
-import ./helpers { dab, draw_fence, live_for, twin }
+import ./helpers { click_fence, dab, draw_fence, live_for, twin }
 import ./lab { AtSea, Lab }
 import ./scene { Scene }
+import ./stroke { expect_true_to_its_walls, flood }
+import ./wall { Wall }
 
 fn blank() -> Lab { Lab(Scene.blank.grow(1)) }
 
@@ -247,4 +249,72 @@ test "a patch that joins a dragged web starts where it's pressed, and the drag g
   expect pieces(lab) == 1 and not before.dish.is_alive_at(middle) and lab.dish.is_alive_at(middle)
   expect distance(lab.figure.place(middle), before.figure.place(middle)) < 1.0
   expect lab.fingers.map(finger => finger.id) == [1] and lab.dish.pinches == before.dish.pinches
+}
+
+// Checks one dab against the rules in the README, and returns how many veins it added.
+fn expect_only_a_patch_added(before: Lab, after: Lab, place: Point) -> Int {
+  (was, now) = (before.dish, after.dish)
+  expect now.flakes == was.flakes and now.fences == was.fences and after.wounds == before.wounds
+  var patch = List<Size>()
+  for id, vein in was.web.veins {
+    if now.web.veins[id] == vein {
+      expect now.web.walls[id] == was.web.walls[id] and now.width(id) == was.width(id)
+      expect after.figure.strand(now, id) == before.figure.strand(was, id)
+    } else {
+      expect vein.state == :vacant and now.web.veins[id].state == :living
+      expect now.web.walls[id] == Wall { girth: 500, recent_flow: 0 } and now.width(id) == 0.5
+      patch.push(id)
+    }
+  }
+
+  first = patch.first() else {
+    expect now.web == was.web
+    return 0
+  }
+
+  // It holds together without the help of any slime that's further off.
+  is_near = now.web.veins.map(vein => {
+    vein.is_living()
+      and [vein.from, vein.to].all(end => distance(now.agar.places[end], place) <= 100.0)
+  })
+
+  joined = flood(after, [now.web.veins[first].from], is_near)
+  var resting = copy after
+  resting.put_down()
+  expect_clear_of_fences(resting.dish, resting.figure)
+  for id in patch {
+    expect joined.has(now.web.veins[id].from)
+    expect is_within_reach(resting.figure.strand(resting.dish, id), place)
+  }
+
+  patch.size
+}
+
+test "whatever three fingers do between them, a dab only adds a patch, and the readings are true" {
+  set_time_limit(3m)
+  scene = each(Scene.wild, Scene.maze, Scene.tokyo, Scene.blank)
+  var lab = Lab(scene.grow(1)), rng = random.new(each(1, 2)), patches = 0
+  for _ in 0..150 {
+    (finger, place) = (rng.below(3), polar(530.0 * rng.float().sqrt(), tau * rng.float()))
+    match rng.below(14) {
+      0 => lab.start_fence(finger, place)
+      1 => lab.start_cut(finger, place)
+      2 => lab.pinch(finger, place)
+      3..=5 => lab.slide(finger, place)
+      6 => if lab.dish.fences.standing.values().last() is some(fence) {
+        click_fence(edit lab, fence.lines[0].end)
+      }
+      7 => lab.toggle_flake(place) catch _ {}
+      8 | 9 => live_for(edit lab, 3)
+      else => {
+        before = copy lab
+        lab.dab(finger, place, scene) catch _ { expect scene == :tokyo }
+        if expect_only_a_patch_added(before, lab, place) > 0 { patches += 1 }
+      }
+    }
+
+    _ = expect_true_to_its_walls(lab)
+  }
+
+  expect patches > 0
 }

@@ -375,7 +375,7 @@ test "a trunk that's pinched beside a flake is still drawn while it's overdrawn,
   expect lab.dish.fills.all(fill => 0.0 < fill < 4.0)
 }
 
-type Move = pinch | cut | feed | look | slide | lift | wait
+type Move = pinch | cut | feed | dab | look | slide | lift | wait
 
 test "no mix of gestures by two fingers upsets the fluid or the springs" (
   moves: [(Move, Bool, i8, i8); 16],
@@ -389,6 +389,7 @@ test "no mix of gestures by two fingers upsets the fluid or the springs" (
       :pinch => lab.pinch(finger, place)
       :cut => lab.start_cut(finger, place)
       :feed => lab.toggle_flake(place) catch :too_close {}
+      :dab => lab.dab(finger, place, :wild)
       :look => lab.start_look(finger, place)
       :slide => lab.slide(finger, place)
       :lift => lab.lift(finger)

@@ -226,7 +226,7 @@ test "a dish that's put aside in mid stroke keeps what was drawn, and one that's
 }
 
 // Spreads out from some junctions along the tracks that are `passable`, until it gets no further.
-fn flood(lab: Lab, from: [Size], passable: [Bool]) -> Set<Size> {
+pub fn flood(lab: Lab, from: [Size], passable: [Bool]) -> Set<Size> {
   var reached = Set.of(from)
   loop {
     count = reached.size
@@ -242,7 +242,7 @@ fn flood(lab: Lab, from: [Size], passable: [Bool]) -> Set<Size> {
 }
 
 // Works everything out afresh from the walls' lines, and returns how many flakes are walled off.
-fn expect_true_to_its_walls(lab: Lab) -> Int {
+pub fn expect_true_to_its_walls(lab: Lab) -> Int {
   (dish, lines) = (lab.dish, all_lines(lab))
   is_open = dish.agar.tracks.map(track => {
     along = Segment { start: dish.agar.places[track.from], end: dish.agar.places[track.to] }
