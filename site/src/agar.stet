@@ -125,10 +125,23 @@ pub fn Agar.reached_from(self, start: Size, is_open: fn(Size) -> Bool) -> List<S
     }
   }
 
+  claim every junction in result {
+    every exit in @exits[junction] { not is_open(exit.id) or result.has(exit.to) }
+  }
+
   var reached: List<Size> = [start], is_reached = List.filled(@places.size, false), next = 0
   is_reached[start] = true
   while next < reached.size {
-    for exit in @exits[reached[next]] {
+    invariant every junction, is_in in is_reached { is_in == reached.has(junction) }
+    invariant every junction in reached[..next] {
+      every exit in @exits[junction] { not is_open(exit.id) or is_reached[exit.to] }
+    }
+
+    for at, exit in @exits[reached[next]] {
+      invariant every done in @exits[reached[next]][..at] {
+        not is_open(done.id) or is_reached[done.to]
+      }
+
       if is_reached[exit.to] or not is_open(exit.id) { continue }
       is_reached[exit.to] = true
       reached.push(exit.to)

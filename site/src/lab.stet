@@ -177,6 +177,14 @@ fn Lab.flake_at(self, place: Point) -> Size? {
 
 // The finger holds nothing afterward, so holding it down or dragging it adds no more.
 pub fn Lab.dab(edit self, finger: Int, place: Point, scene: Scene) {
+  spec is_beyond_rim = place.length() > dish_radius
+  claim @dish.has_lost_nothing_of(old @dish)
+  claim @dish.web.piece_count() <= old @dish.web.piece_count() + 1
+  claim fails == (not is_beyond_rim and scene.has_sea_at(place))
+  claim if fails or is_beyond_rim { @dish.differs_only_in_pinches(old @dish) }
+  claim @is_touched == (old @is_touched or not is_beyond_rim)
+  claim every down in @fingers { down.id != finger }
+
   @lift(finger)
   if place.length() > dish_radius { return }
   @is_touched = true

@@ -1,4 +1,4 @@
-// Which changes to the veins can't make more pieces. Nothing here runs: it's for claims and proofs.
+// How many pieces each change to the veins can make. Nothing here runs: it's for claims and proofs.
 import ./pieces { is_one_per_piece }
 import ./vein { Vein }
 import ./walks { Steps, are_joined, has_living_vein, leads, living_veins_join, walks_combine }
@@ -111,6 +111,25 @@ pub proof fn healing(before: [Vein], after: [Vein], count: Int) {
 
   living_veins_join(after)
   joins_carry_over(before, after, 0, 0)
+}
+
+// New veins that are all joined to one junction make at most one more piece.
+pub proof fn dabbing(before: [Vein], after: [Vein], start: Size, count: Int) {
+  require before.size == after.size and has_at_most_pieces(before, count)
+  require every id in 0..after.size {
+    before[id] == after[id]
+      or (before[id].state != :living and are_joined(after, start, after[id].from))
+  }
+
+  claim has_at_most_pieces(after, count + 1)
+
+  living_veins_join(after)
+  joins_carry_over(before, after, 0, 0)
+  prove every roots: Roots {
+    if reach_all(before, roots) {
+      reach_all(after, Roots { junctions: roots.junctions + [start] })
+    }
+  }
 }
 
 spec fn moved(junction: Int, tip: Size, base: Size) -> Int {

@@ -18,7 +18,7 @@ proof fn a_sprout_has_a_parent(agar: Agar, veins: [Vein], states: [State], id: I
   )
 }
 
-proof fn a_search_follows_walks(agar: Agar, veins: [Vein], reached: [Size], count: Int) {
+pub proof fn a_search_follows_walks(agar: Agar, veins: [Vein], reached: [Size], count: Int) {
   require agar.underlies(veins) and 1 <= count <= reached.size
   require every later in 1..reached.size {
     any earlier in 0..later {
