@@ -76,9 +76,10 @@ A proof says nothing about a call that panics.
 
 - **What enters a junction equals what leaves it,** exactly, even at a flake or just after a cut.
   The lens's two figures are those sums. Flows are whole numbers. A floating-point solver proposes
-  them, at each tick and again after a cut or a wall, and proved code balances them. It changes a
-  living vein's flow by no more than the proposal is out at that junction. That the solver is asked
-  at those times, and that its flows are physically right and out by only rounding, is only tested.
+  them, at each tick and again after a cut, a wall or a dab, and proved code balances them. It
+  changes a living vein's flow by no more than the proposal is out at that junction. That the solver
+  is asked at those times, and that its flows are physically right and out by only rounding, is only
+  tested.
 - **A cut vein carries nothing,** from the moment that it's cut. A cut leaves every other vein's
   state and girth as they were, and putting the blade down cuts at most one. Which veins a click or
   a swipe hits, and telling the two apart, is only tested.
@@ -93,10 +94,17 @@ A proof says nothing about a call that panics.
 - **The count of pieces is the number of groups that living veins join together,** and each group
   has just one of its own junctions picked for a tag. That the page shows this number, paints and
   numbers the tags there, and draws just the living veins is only tested.
-- **Only a cut or a wall makes more pieces.** Passing time never raises the count. Pinching,
+- **Only a cut, a wall or a dab makes more pieces.** Passing time never raises the count. Pinching,
   dragging, feeding and looking change no vein by themselves, and the page can only rewire a web by
-  a blade, a wall or a tick. Which gesture a press starts is only tested. So is that no piece parts
-  in the very tick when another dies or two others meet.
+  a blade, a wall, a dab or a tick. Which gesture a press starts is only tested. So is that no piece
+  parts in the very tick when another dies or two others meet.
+- **A dab takes nothing away.** Every living vein keeps its girth and the fluid in it, every flake
+  and wall stays, and each wound has as long left. That the veins are drawn just as before is only
+  tested.
+- **A dab's new veins are the thinnest of threads, and all in one piece,** so it raises the count by
+  at most one. One that adds no vein, is refused or is beyond the rim leaves the slime just as it
+  was. That a press does put a patch down, where that lies and how far it reaches is only tested. So
+  is where the sea is.
 - **No living vein's track crosses one of your walls,** from the moment that it's laid and for as
   long as it stands, so nothing grows or flows across it. The geometry that tells whether two lines
   cross is only tested. So is that a wall follows the finger, and that a vein, which rests a little
@@ -114,8 +122,8 @@ A proof says nothing about a call that panics.
   dish and shows the one that it gets back is only tested.
 - **An untouched dish never takes the place of a touched one** when a new dish is started, and
   otherwise the last dish is always kept. A blade, a wall or a flake that changes a dish leaves it
-  touched, and time alone never does. That other presses count, and that a dish stays touched
-  through later gestures, is only tested.
+  touched, as does any dab within the rim, and time alone never does. That other presses count, and
+  that a dish stays touched through later gestures, is only tested.
 
 ## What's only tested
 
@@ -135,6 +143,10 @@ Random walls and gestures by three fingers are compared, in each dish, with a sl
 pieces and of what's walled off. That a wall stops a scent and a pinch, and ends a stroke at 40 cm,
 is tested on a few cases. Speed was measured by hand: with 40 walls of 40 cm a frame takes no longer
 than with none, though taking one away then costs about a tenth of a second without a GPU.
+
+Random dabs among those gestures are checked against the same model, and against the rules for a
+patch. That a patch pulses, finds food and starves is tested on a few cases, and the notice's button
+at six sizes of screen. Among 40 walls of 40 cm, a dab took about 3 ms when it was timed by hand.
 
 Page tests read the figures and the canvas back in Chromium. On the opening dish they look at every
 vein that's clear of the flakes and the lens, measure one of each width, follow grains in both
@@ -157,7 +169,8 @@ No rule rests on a check at run time. There are only guards, such as that a solv
 - Nothing bulges while time is paused, so a pinch that's begun then only stretches its vein,
   and dims nothing.
 - Fluid is kept exactly at junctions, but not within veins. A little seeps through their walls, and
-  a vein that grows or shrinks takes none from the others and gives none back.
+  a vein that grows or shrinks takes none from the others and gives none back. A vein that's pinched
+  beside a flake can give up more than it holds. It's drawn flat, and refills once it's let go.
 - A click becomes a swipe once it has moved 0.8 mm, in a dish that's 10 cm across.
 - Tags lean apart where they're crowded, and only overlap if there's no room nearby.
 - A cut reroutes the flow in its piece at once, even while time is paused.
@@ -176,6 +189,12 @@ No rule rests on a check at run time. There are only guards, such as that a solv
 - A new flake settles up to 6 mm from a click, if that keeps all of it clear of your walls. It's
   refused in a pen that's too small to have a junction in it.
 - A flake that's penned with some slime isn't walled off, even if the rest can't get in.
+- A patch lies on the tracks within 8.5 mm of the press, so that it's drawn within 1 cm. It spreads
+  from the nearest that's open on that side, and starts as vigorous as a new dish's slime.
+- A patch keeps to the side of a swipe's scratch where you press, unless there's no room there. It
+  joins a dragged web where that rests.
+- The sea is the same for a dab as for a flake. Its corners are painted rounder than they are, by up
+  to about 3 mm.
 - A press on the dish counts as a touch even if it catches nothing, or its flake or dab is refused.
   One outside the rim only counts if it catches something, or becomes a swipe into the dish.
 - A stretched web that grows onto a flake plucks it off the agar.
