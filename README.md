@@ -71,57 +71,59 @@ that was only watched is untouched, however long it ran.
 
 ## What's proved
 
-The veins are held in one type, `Web` in site/src/web.stet, and can only be changed through it.
-A proof says nothing about a call that panics.
+The dish's time passes in *ticks*, twenty to a second. Veins can only grow along *tracks*, which are
+fixed, unseen lines between junctions. A *wound* is a track that has been cut.
+
+The proofs are about the dish as the program holds it, and say nothing about a call that panics.
+For every rule below, these are only tested:
+
+- **What you see:** that the page draws just the living veins, at their widths, and shows the right
+  counts, tags, marks and figures.
+- **What a press does:** which gesture it starts, which veins or wall it hits, and where a wall, a
+  flake or a patch goes. REVIEWS.md has cases where a flake or a patch goes to the wrong place.
+- **The clock:** that ticks keep pace with it.
+
+The rules are:
 
 - **What enters a junction equals what leaves it,** exactly, even at a flake or just after a cut.
-  The lens's two figures are those sums. Flows are whole numbers. A floating-point solver proposes
-  them, at each tick and again after a cut, a wall or a dab, and proved code balances them. It
-  changes a living vein's flow by no more than the proposal is out at that junction. That the solver
-  is asked at those times, and that its flows are physically right and out by only rounding, is only
-  tested.
-- **A cut vein carries nothing,** from the moment that it's cut. A cut leaves every other vein's
-  state and girth as they were, and putting the blade down cuts at most one. Which veins a click or
-  a swipe hits, and telling the two apart, is only tested.
-- **A wound stays cut for just 400 ticks,** which is 20 seconds of the dish's time, from when it was
-  last cut. That ticks keep pace with the clock is only tested.
-- **Veins grow or shrink by their recent flow.** Once in each tick that it lives through, a vein's
-  recent flow moves toward what passed through its middle. The vein then thickens if that's more
-  than its width needs and thins if it's less, between a least and a greatest width. One that
-  carries nothing, and has no recent flow, always thins toward that least width. None withers away
-  while it's over 0.1 mm wide at rest, or has more recent flow than it needs. How much flow a width
-  needs, and how fast it changes, is only tested.
-- **The count of pieces is the number of groups that living veins join together,** and each group
-  has just one of its own junctions picked for a tag. That the page shows this number, paints and
-  numbers the tags there, and draws just the living veins is only tested.
-- **Only a cut, a wall or a dab makes more pieces.** Passing time never raises the count. Pinching,
-  dragging, feeding and looking change no vein by themselves, and the page can only rewire a web by
-  a blade, a wall, a dab or a tick. Which gesture a press starts is only tested. So is that no piece
-  parts in the very tick when another dies or two others meet.
-- **A dab takes nothing away.** Every living vein keeps its girth and the fluid in it, every flake
-  and wall stays, and each wound has as long left. That the veins are drawn just as before is only
-  tested.
+  The lens's two figures are those sums. A solver estimates the flows, and proved code corrects each
+  by no more than the estimate is out at that junction. That the estimate is up to date, physically
+  right and out by only rounding is only tested. The total amount of fluid isn't fixed.
+- **A cut vein carries nothing,** from the moment that it's cut. Every other vein stays, with the
+  same resting width. Putting the blade down cuts at most one.
+- **A wound lasts just 20 seconds** of the dish's time, from when it was last cut.
+- **Veins grow or shrink by their recent flow.** In each tick, a vein's recent flow moves toward
+  what passed through its middle. The vein then thickens if that's more than its width needs, and
+  thins if it's less, between a least and a greatest width. One that carries nothing, and has no
+  recent flow, always thins toward the least. None withers away while it's over 0.1 mm wide at rest,
+  or has more recent flow than it needs. How much flow a width needs, how fast it changes, and that
+  an idle vein does vanish in the end are only tested.
+- **The count of pieces is the number of groups that living veins join together.** Each group has
+  just one of its own junctions picked for a tag.
+- **Only a cut, a wall or a dab raises that count.** Passing time never does, and pinching,
+  dragging, feeding and looking change no vein by themselves. That no piece parts in the very tick
+  when another dies, or two others meet, is only tested.
+- **A dab takes nothing away.** Every living vein keeps its width and the fluid in it, every flake
+  and wall stays, and each wound has as long left.
 - **A dab's new veins are the thinnest of threads, and all in one piece,** so it raises the count by
   at most one. One that adds no vein, is refused or is beyond the rim leaves the slime just as it
-  was. That a press does put a patch down, where that lies and how far it reaches is only tested. So
-  is where the sea is.
-- **No living vein's track crosses one of your walls,** from the moment that it's laid and for as
-  long as it stands, so nothing grows or flows across it. The geometry that tells whether two lines
-  cross is only tested. So is that a wall follows the finger, and that a vein, which rests a little
-  off its track, is cut where it rests and is never drawn across a wall.
-- **A wall leaves no wound,** and neither laying one nor taking one away changes how long a wound
-  has left, or any flake. Time alone changes no wall. A dish holds at most 40, and one is refused
-  just when it would be the 41st, which changes nothing in the dish. Which wall a click takes, and
-  that an interrupted press takes none, is only tested.
-- **A flake is listed as walled off just when** you have a wall, there's slime, and no tracks that
-  your walls leave open lead from the flake to any of it. So a found flake never is. How near a wall
-  has to be to shut a track, and that the page marks and counts just those flakes, is only tested.
+  was. That a press adds a patch at all, its 1 cm reach, and where the sea is are only tested.
+- **Nothing grows or flows along a track that crosses one of your walls,** for as long as that wall
+  stands. Telling whether two lines cross is only tested. So is that a vein, which rests a little
+  off its track, is cut where it rests. The maze's walls and the coast have tests, but no proof.
+- **A wall leaves no wound.** Laying one or taking one away changes no flake, nor how long a wound
+  has left. Time alone changes no wall.
+- **A dish holds at most 40 of your walls.** One is refused just when it would be the 41st, and then
+  cuts nothing. That each stroke counts as one wall is only tested.
+- **A flake is listed as walled off just when** you have a wall, there's slime, and no open tracks
+  lead from the flake to any of it. A flake that the slime is on is never listed. Which tracks count
+  as open is only tested: how near a wall has to be to shut one, and that a wound doesn't shut one.
 - **A dish comes back as it was put aside.** Its veins, flows, flakes, wounds, walls, lens, clock
-  and kind are just the same, no finger is down, and the dish that it replaces is kept in the same
-  way. That its pinches have ended, that it looks the same, and that the page hands over the right
-  dish and shows the one that it gets back is only tested.
-- **An untouched dish never takes the place of a touched one** when a new dish is started, and
-  otherwise the last dish is always kept. A blade, a wall or a flake that changes a dish leaves it
+  and kind are just the same, and no finger is down. The dish that it replaces is kept in the same
+  way. That its pinches have ended, and that the buttons put aside and bring back the right dish,
+  is only tested.
+- **An untouched dish never takes the place of a touched one** when a new dish is started.
+  Otherwise the last dish is always kept. A cut, a wall or a flake that changes a dish leaves it
   touched, as does any dab within the rim, and time alone never does. That other presses count, and
   that a dish stays touched through later gestures, is only tested.
 
