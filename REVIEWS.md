@@ -62,3 +62,69 @@ README.md or the code allows each of these, but a user could be caught out.
 - **A dab that joins a dragged web is drawn far beyond its 1 cm.** On Blank, drag from (-100, 0) to
   (-100, 250), and dab at (-190, 0) with another finger. Of 25 new veins, 21 are pulled more than
   1 cm from the press, by up to 2.5 cm, while the drag lasts. I saw this one through the code.
+
+## 2027-01-08, second review, at commit b29cba4
+
+The code is the same as in the review above, so its three bugs are unfixed, and I didn't try them
+again. That one looked mostly at dabs and flakes with time paused. This one looked at things that
+move, long runs, and how input reaches the page. Places are given in the same way. The bug and each
+case for the owner were seen on the built page in Chromium. Touch was only emulated.
+
+### What I tried
+
+- In Chromium: 5,400 random steps by five fingers and the keyboard, among changes of dish and pace,
+  interrupted touches, lost focus, and frames of 4 ms to 3 s. The lens's figures were always equal,
+  a split slime had a tag for each piece, and nothing panicked.
+- Also in Chromium: six screens from 320 pixels wide with 70 pieces, strokes from beyond the rim,
+  two mouse buttons at once, selected text, forced colors, and a paused scribble of 3,600 moves. A
+  cut, walled and dabbed Tokyo that was put aside came back the same to the pixel, and 30 seconds
+  later still matched one that had never been put aside.
+- Through the code: an hour of each dish's time, in which the maze kept its short way, and pinches
+  held on flakes for five minutes. In 80 dishes of random walls, flakes and dabs, each flake that
+  wasn't walled off was found within three minutes, and no piece was left without food.
+- Also through the code: 1,486 slow or halting swipes across a resting web, which all split it, and
+  the 12 mm gap. That was open in 217,000 straight corridors on three agars, all round the rim, and
+  between 20,000 walls and Tokyo's painted coast.
+
+### Bugs, worst first
+
+I found one. It's small, and breaks no proved rule.
+
+1. **A swipe right across a moving web can miss a vein, and leave the slime whole.**
+   - Input: on the opening dish, at Live, pinch at (0, 320), drag to (0, 80), press C, and hold for
+     a second. Let go. A quarter of a second later, while the web springs back, swipe from (10, 490)
+     to (10, -490) in 35 even moves, one to each 16 ms frame.
+   - Right: "2 pieces". The hint says "swipe right across to split the slime", and no vein can get
+     from one side of that stroke to the other without meeting the blade.
+   - Seen: the scratch runs from rim to rim, and it's still "1 piece". The same swipe at x = -20,
+     -10 and 20 failed too, and at -30 and 0 it worked. All six worked once the web had settled.
+   - It depends on timing, so try several. Those six had their frames stepped by a script. By the
+     real clock, while paused, one of eight failed, and left a living thread across the scratch.
+   - In one sweep through the code, 42 of 170 failed when begun within 0.4 s of letting go, and
+     none of 170 begun later. One of 51 failed that were made while another finger dragged the web.
+
+### For the owner to decide
+
+- **One swipe can kill all the slime on Blank.** Start Blank, swipe with Cut from (4, -200) to
+  (4, 200), through the middle of the flake, and let time run. Both halves lose the flake, and are
+  gone by 19 seconds, just before the wound heals. The flake is still there. It does the same
+  at x = 6, but at 2 or 8 the slime keeps its flake.
+- **A stroke that starts just outside the dish works from some sides only.** On the opening dish, a
+  swipe that starts on the glass at (-508, 0) and goes right across cuts nothing. A wall that starts
+  at (-20, -508) lays nothing. Yet a swipe from (-365, -365), which is further out, splits the
+  slime. Starting outside is a natural way to be sure of reaching the rim.
+- **A pinch can catch the slime on the other side of a wall.** On the opening dish, draw a wall from
+  (-90, -490) to (-90, 490), and hold a pinch at (-80, -130), just right of it. The left piece is
+  flattened and bulges, and the right one isn't. This was 4 of 161 presses at 1 mm from the wall's
+  center line, and none at 1.5 mm. README.md says that nothing is felt across a wall.
+- **A held pinch feeds the slime.** Start Blank, take its flake away, and hold a pinch at (0, 0).
+  After five minutes it has grown from 93 veins to 143, and it only dies once it's let go. The code
+  means this, but README.md says just that "a slime with no food dies".
+- **One short wall near the rim can wall off a new flake.** On Blank, draw from (326, 331) to
+  (390, 290), and click with Feed at (350, 318). The flake is drawn on top of the wall and is "walled
+  off", with bare agar beside it. About 1% of flakes that were dropped beside one short wall in Maze
+  or Tokyo were walled off, and 0.4% in Wild or Blank.
+- **On a small phone, messages cover the tools.** At 360 by 640 pixels, dab in Tokyo's sea a few
+  times. Up to three messages pile up, repeats included, over all six tools and the dish's foot.
+- **The blade can stay down after its button is let go.** Press with Cut, press the right button
+  too, let the left go, and move. It goes on cutting while the right one is held.
