@@ -1,4 +1,4 @@
-import test_tabs { BrowserTab, css }
+import test_tabs { BoundingBox, BrowserTab, css }
 import ./geometry { polar }
 import ./helpers { canvas, color, open_paused, pixel, reading }
 
@@ -49,4 +49,68 @@ test "on a phone, a finger can cut from 4 mm beyond any side, and the page stays
   tab.finger_up()
   expect reading(tab, "pieces") != "1 piece"
   expect tab.bounding_box(canvas()) == dish_box and not tab.overflows_horizontally(page())
+}
+
+fn holds(box: BoundingBox, spot: Point, margin: F64) -> Bool {
+  -margin <= spot.x - box.x <= box.width + margin
+    and -margin <= spot.y - box.y <= box.height + margin
+}
+
+// The pointer is let go at the page's corner, so that no button is clicked.
+fn takes_a_press(tab: BrowserTab, spot: Point) -> Bool {
+  tab.point_at(page(), spot.x, spot.y)
+  tab.pointer_down()
+  is_held = tab.count(css("#slime.held")) == 1
+  tab.point_at(page(), 1.0, 1.0)
+  tab.pointer_up()
+  is_held
+}
+
+test "on any screen, a stroke can start 5 mm out all round the rim, except on a button" {
+  set_time_limit(5m)
+  tab = open_paused()
+  (width, height) = each((320, 640), (620, 900), (1000, 900), (1280, 800))
+  tab.resize(width, height)
+  tab.click(if width < 1000 { "Cut" } else { "Wall" })
+  screen = BoundingBox { x: 0.0, y: 0.0, width: F64(width), height: F64(height) }
+  buttons = tab.bounding_boxes(css("button, summary"))
+  for step in 0..24 {
+    spot = on_page(tab, polar(549.0, F64(15 * step).to_radians()))
+    if not holds(screen, spot, -1.0) { continue }
+
+    // A button's corners are rounded, so its very edge could go either way.
+    if buttons.any(box => holds(box, spot, -3.0)) {
+      expect not takes_a_press(tab, spot)
+    } else if not buttons.any(box => holds(box, spot, 1.0)) {
+      expect takes_a_press(tab, spot)
+    }
+  }
+
+  // A wide page has no need to scroll at all.
+  tab.scroll_by(css("h1"), 100.0, if width < 1000 { 0.0 } else { 100.0 })
+  expect not tab.overflows_horizontally(page()) and tab.bounding_box(page()).y == 0.0
+}
+
+test "a button that lies within 5 mm of the rim can still be clicked" {
+  set_time_limit(2m)
+  tab = open_paused()
+  tab.resize(620, 900)
+  tab.click("Cut")
+  spot = on_page(tab, point(-40.0, 542.0))
+  expect holds(tab.bounding_box("Feed"), spot, -3.0)
+  tab.point_at(page(), spot.x, spot.y)
+  tab.pointer_down()
+  tab.pointer_up()
+  expect tab.attribute("Feed", "aria-pressed") == "true"
+}
+
+test "with a tool that makes no stroke, a finger beside the dish still scrolls the page" {
+  set_time_limit(2m)
+  tab = open_paused()
+  tab.resize(360, 740)
+  spot = on_page(tab, point(-540.0, 0.0))
+  tab.finger_down(page(), spot.x, spot.y)
+  tab.finger_move(page(), spot.x, spot.y - 100.0)
+  tab.finger_up()
+  expect tab.bounding_box(page()).y < 0.0
 }
