@@ -19,6 +19,9 @@ It's written in Stet, whose pages are experimental. This one has only been tried
 - **Dab** (D): press to put down a patch of fresh slime.
 - **Look** (L): move the lens to a junction, and see what flows in and out.
 
+A stroke with Cut or Wall can start on the glass, up to 5 mm beyond the rim on any side. A button
+that lies there keeps its presses.
+
 Time can be paused, or run four times as fast. Besides the wild dish, there are two after real
 experiments: a maze (Nakagaki and others, 2000) and the cities around Tokyo (Tero and others, 2010).
 A fourth, Blank, has just one flake and a patch of slime, for an experiment of your own. With a

@@ -55,11 +55,26 @@ header p, section > p { margin: 0.65rem 0 0; font-size: 0.9rem; line-height: 1.5
 
 .dish canvas { position: absolute; inset: 0; width: 100%; height: 100% }
 #film { border-radius: 50% }
-#slime { touch-action: none; cursor: crosshair; -webkit-tap-highlight-color: transparent }
 #slime:focus { outline: none }
 .dish:has(#slime:focus-visible) { outline: 2px solid #f7c81580; outline-offset: 9px }
-#slime.with-pinch { cursor: grab }
-#slime.with-pinch.held { cursor: grabbing }
+
+/* Containing its layout keeps the glass from giving the page anything to scroll to. */
+.surface {
+  position: absolute;
+  inset: 0;
+  contain: layout;
+  touch-action: none;
+  cursor: crosshair;
+  -webkit-tap-highlight-color: transparent;
+}
+
+.surface:has(.with-pinch) { cursor: grab }
+.surface:has(.with-pinch.held) { cursor: grabbing }
+
+/* A stroke can start up to 5 mm beyond the rim, though buttons that lie there stay on top. */
+.glass { position: absolute; inset: calc(-5% - 1px); border-radius: 50%; pointer-events: none }
+.surface:has(.with-cut, .with-wall) .glass { pointer-events: auto }
+.choices button, .keys summary { position: relative }
 
 /* Presses go through the notice, and the keyboard's ring shows through it. */
 .epitaph { position: absolute; inset: 0; display: grid; place-content: center; pointer-events: none }

@@ -13,24 +13,30 @@ pub view Stage() {
   <div class="dish">
     <canvas id="film" width={film_cells} height={film_cells} aria-hidden="true"></canvas>
     <canvas id="fences" hidden></canvas>
-    <canvas
-      id="slime"
-      class="with-{bench.tool.name}"
-      class.held={not bench.lab.fingers.is_empty()}
-      role="application"
-      tabindex="0"
-      aria-describedby="hint"
-      aria-label="The dish"
-      on.mount={await animate(element)}
+    <div
+      class="surface"
       on.pointerdown={if event.button == 0 { bench.press(event.id, place_of(event)) }}
       on.pointermove={bench.slide(event.id, place_of(event))}
       on.pointerup={bench.finish(event.id)}
       on.pointercancel={bench.lift(event.id)}
-      on.keydown={keyboard.key_down(event)}
-      on.keyup={keyboard.key_up(event)}
-      on.blur={keyboard.put_away()}
       on.contextmenu={event.prevent_default()}
-    ></canvas>
+    >
+      // A press here mustn't take the focus from the canvas, or the keyboard's finger would let go.
+      <div class="glass" on.mousedown={event.prevent_default()}></div>
+      <canvas
+        id="slime"
+        class="with-{bench.tool.name}"
+        class.held={not bench.lab.fingers.is_empty()}
+        role="application"
+        tabindex="0"
+        aria-describedby="hint"
+        aria-label="The dish"
+        on.mount={await animate(element)}
+        on.keydown={keyboard.key_down(event)}
+        on.keyup={keyboard.key_up(event)}
+        on.blur={keyboard.put_away()}
+      ></canvas>
+    </div>
     if bench.lab.dish.web.piece_count() == 0 {
       <div class="epitaph">
         <p><span>"There's no slime left."</span> <small>"Put down some more with Dab."</small></p>

@@ -74,8 +74,10 @@ test "on any screen, a stroke can start 5 mm out all round the rim, except on a 
   tab.click(if width < 1000 { "Cut" } else { "Wall" })
   screen = BoundingBox { x: 0.0, y: 0.0, width: F64(width), height: F64(height) }
   buttons = tab.bounding_boxes(css("button, summary"))
-  for step in 0..24 {
-    spot = on_page(tab, polar(549.0, F64(15 * step).to_radians()))
+
+  // Straight down is the gap between two tools, so the last angle is there to land on one.
+  for degrees in List.filled_by(24, step => 15 * step) + [86] {
+    spot = on_page(tab, polar(549.0, F64(degrees).to_radians()))
     if not holds(screen, spot, -1.0) { continue }
 
     // A button's corners are rounded, so its very edge could go either way.
@@ -113,4 +115,14 @@ test "with a tool that makes no stroke, a finger beside the dish still scrolls t
   tab.finger_move(page(), spot.x, spot.y - 100.0)
   tab.finger_up()
   expect tab.bounding_box(page()).y < 0.0
+}
+
+test "a press on the dish gives it the focus, and one on the glass leaves it there" {
+  set_time_limit(2m)
+  tab = open_paused()
+  tab.click("Cut")
+  for start in [Point.zero(), point(-530.0, 0.0)] {
+    stroke_by_mouse(tab, start, point(0.0, 100.0))
+    expect tab.is_focused(canvas())
+  }
 }
