@@ -238,6 +238,31 @@ test "a swipe that creeps a pixel at a time cuts the same veins as a quick one" 
   }
 }
 
+// Lives for a number of 16 ms frames.
+fn Lab.play(edit self, frames: Int) {
+  for _ in 0..frames { @advance(0.016, 1.0) }
+}
+
+test "a swipe from rim to rim splits a web that's springing back, whenever it comes" {
+  set_time_limit(3m)
+  var released = Lab(Scene.wild.grow(1))
+  released.pinch(1, point(0.0, 320.0))
+  released.slide(1, point(0.0, 80.0))
+  released.play(62)
+  released.lift(1)
+  released.play(each(16, 0, 4, 8, 12, 20, 24, 31))
+  for x in -5..=5 {
+    var lab = copy released
+    lab.start_cut(1, point(10.0 * F64(x), 490.0))
+    for move in 1..=35 {
+      lab.play(1)
+      lab.slide(1, point(10.0 * F64(x), 490.0 - 28.0 * F64(move)))
+    }
+
+    expect lab.dish.web.piece_count() > 1
+  }
+}
+
 test "a wound stays open for twenty seconds, and then the halves find each other" {
   var lab = halved()
   lab.run(19)
