@@ -1,5 +1,5 @@
 import math { tau }
-import random
+import random { Rng }
 import ./dish { expect_only_rounding_mended, two_flakes, vein_at }
 import ./geometry { distance, point, polar }
 import ./scene { Scene }
@@ -261,6 +261,52 @@ test "a swipe from rim to rim splits a web that's springing back, whenever it co
 
     expect lab.dish.web.piece_count() > 1
   }
+}
+
+test "however the web is thrown about, a swipe from rim to rim splits it and a click snips one vein" {
+  set_time_limit(3m)
+  whole = Lab(each(Scene.wild, Scene.maze).grow(1))
+  var rng = random.new(each(1, 2))
+  for _ in 0..20 {
+    var lab = copy whole
+    speed = [0.0, 1.0, 4.0][rng.below(3)]
+    (start, moves) = (polar(490.0 + 60.0 * rng.float(), tau * rng.float()), rng.between(2, 30))
+    end = polar(500.0, start.y.atan2(start.x) + tau * (0.45 + 0.1 * rng.float()))
+    for finger in 1..=2 {
+      lab.pinch(finger, polar(450.0 * rng.float(), tau * rng.float()))
+    }
+
+    lab.throw_about(edit rng, speed)
+
+    var clicked = copy lab
+    spot = polar(300.0 * rng.float(), tau * rng.float())
+    clicked.start_cut(9, spot)
+    clicked.throw_about(edit rng, speed)
+    clicked.slide(9, spot + 3.0)
+    clicked.finish(9)
+    expect clicked.dish.web.veins.count(vein => vein.state == :cut) <= 1
+
+    lab.start_cut(9, start)
+    for move in 1..=moves {
+      lab.throw_about(edit rng, speed)
+      lab.slide(9, start.mix(end, F64(move) / F64(moves)))
+    }
+
+    expect lab.dish.web.piece_count() > 1
+  }
+}
+
+// Fingers 1 and 2 may jerk the web or let it go, and then a frame passes.
+fn Lab.throw_about(edit self, edit rng: Rng, speed: F64) {
+  for finger in 1..=2 {
+    if rng.chance(0.5) {
+      @slide(finger, polar(500.0 * rng.float(), tau * rng.float()))
+    }
+
+    if rng.chance(0.05) { @lift(finger) }
+  }
+
+  @advance(0.1 * rng.float(), speed)
 }
 
 test "a wound stays open for twenty seconds, and then the halves find each other" {
