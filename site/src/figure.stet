@@ -3,7 +3,7 @@ import math { tau }
 import ./dish { Dish }
 import ./elastic { Elastic, Pull }
 import ./fence
-import ./geometry { Point, Segment, distance, in_dish, kept_within, nearest_of, ramp }
+import ./geometry { Point, Segment, distance, in_dish, is_inside, kept_within, nearest_of, ramp }
 import ./load { Load }
 
 // A junction may shift this far from its place on the agar, which lets a trunk pull itself smooth.
@@ -31,6 +31,11 @@ pub fn Strand.gap_to(self, line: Segment) -> F64 {
   first_half = line.gap_to(Segment { start: @start, end: @middle })
   second_half = line.gap_to(Segment { start: @middle, end: @end })
   min(first_half, second_half) - @width / 2.0
+}
+
+// Whether the strand went over a place in moving straight here from where it lay `earlier`.
+pub fn Strand.has_passed_over(self, place: Point, earlier: Strand) -> Bool {
+  is_inside(place, [earlier.start, earlier.middle, earlier.end, @end, @middle, @start])
 }
 
 // - `rests`: where each junction lies when nothing is pulling at it

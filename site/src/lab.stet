@@ -1,7 +1,7 @@
 // A dish, with the fingers that are on it. This turns gestures into changes to the slime.
 import ./dish { Dish, NoRoom }
 import ./elastic { Pull }
-import ./figure { Figure }
+import ./figure { Figure, Strand }
 import ./geometry { Point, Segment, dish_radius, distance, in_dish, kept_within, nearest_of }
 import ./lens
 import ./pieces
@@ -28,8 +28,13 @@ const shortest_swipe = 8.0
 
 pub type AtSea {}
 
-// A held vein would be at rest if its finger were at `slack_at`.
-pub type Grip = vein(id: Size, slack_at: Point) | blade(is_swiping: Bool) | trowel(Stroke) | lens
+// A held vein would be at rest if its finger were at `slack_at`. A blade has the `strands` as they
+// lay when it got to its place.
+pub type Grip =
+  | vein(id: Size, slack_at: Point)
+  | blade(is_swiping: Bool, strands: List<Strand>)
+  | trowel(Stroke)
+  | lens
 
 pub data Finger { id: Int, place: Point, grip: Grip }
 
@@ -102,7 +107,7 @@ pub fn Lab.start_cut(edit self, finger: Int, place: Point) {
 
   @lift(finger)
   @note_press(place)
-  @fingers.push(Finger { id: finger, place, grip: :blade(false) })
+  @fingers.push(Finger { id: finger, place, grip: :blade(false, @figure.strands(@dish)) })
   if @figure.nearest_vein(@dish, place, nick_reach) is some(id) { @sever([id]) }
 }
 
@@ -219,7 +224,7 @@ fn Lab.foothold(self, place: Point, scene: Scene) -> Size? {
 pub fn Lab.slide(edit self, finger: Int, place: Point) {
   // However far a vein is dragged, it doesn't tear.
   spec has_tool = any down in old @fingers {
-    down.id == finger and down.grip is :blade(_) | :trowel(_)
+    down.id == finger and down.grip is :blade(_, _) | :trowel(_)
   }
 
   claim has_tool or identical(@dish, old @dish)
@@ -227,12 +232,15 @@ pub fn Lab.slide(edit self, finger: Int, place: Point) {
 
   at = @fingers.find_where(down => down.id == finger) else return
   start = @fingers[at].place
-  if @fingers[at].grip is :blade(false) and distance(start, place) < shortest_swipe { return }
+  if @fingers[at].grip is :blade(false, _) and distance(start, place) < shortest_swipe { return }
   @fingers[at].place = place
   match @fingers[at].grip {
-    :blade(_) => {
-      @fingers[at].grip = :blade(true)
-      @slice(Segment { start, end: place })
+    :blade(_, earlier) => {
+      strands = @figure.strands(@dish)
+      line = Segment { start, end: place }
+      crossed = met_by_blade(line, earlier, strands)
+      @fingers[at].grip = :blade(true, strands)
+      @slice(line, crossed)
     }
     :trowel(stroke) => if stroke.is_a_step_from(place) { @draw(at) }
     :lens => @watched = @figure.nearest_junction(place)
@@ -240,12 +248,20 @@ pub fn Lab.slide(edit self, finger: Int, place: Point) {
   }
 }
 
-fn Lab.slice(edit self, line: Segment) {
-  var crossed = List<Size>()
-  for id, strand in @figure.strands(@dish) {
-    if strand.gap_to(line) < blade_reach { crossed.push(id) }
+// A blade meets what lies along its line, and what has slipped under it while it stood at the
+// line's start. So nothing gets from one side of a swipe to the other, however the web moves.
+fn met_by_blade(line: Segment, earlier: [Strand], strands: [Strand]) -> List<Size> {
+  var met = List<Size>()
+  for id, strand in strands {
+    if strand.gap_to(line) < blade_reach or strand.has_passed_over(line.start, earlier[id]) {
+      met.push(id)
+    }
   }
 
+  met
+}
+
+fn Lab.slice(edit self, line: Segment, crossed: [Size]) {
   if crossed.is_empty() and line.distance_to(Point.zero()) > dish_radius { return }
   @wounds.scratch(line, @dish.seconds())
   @sever(crossed)
