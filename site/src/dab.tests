@@ -64,6 +64,18 @@ test "a dab brings a starved dish back to life, and goes round a wall for food" 
   expect lab.dish.found_flake_count() == 1
 }
 
+test "food can be laid out in a starved dish, and a dab then finds it" {
+  set_time_limit(2m)
+  var lab = starved()
+  click_fence(edit lab, point(250.0, 0.0))
+  lab.toggle_flake(point(100.0, 100.0))
+  expect lab.dish.flakes.size == 1 and lab.dish.found_flake_count() == 0
+  expect lab.dish.walled_off_flakes().is_empty()
+  dab(edit lab, point(-100.0, 0.0))
+  live_for(edit lab, 30)
+  expect lab.dish.found_flake_count() == 1
+}
+
 test "a dab with no food pulses for a while, and then starves" {
   set_time_limit(2m)
   var lab = starved()
