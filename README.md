@@ -186,7 +186,7 @@ No rule rests on a check at run time. There are only guards, such as that a solv
 - Idle veins near food stay as faint threads, which count as connections. Those far from food
   vanish, and a slime with no food dies.
 - A dish holds up to 24 flakes, which are never used up. One can't be dropped right beside another,
-  or where the slime could never get to it. It settles on the nearest junction on its side of any
+  or in the sea. It can be when there's no slime, to lay out food for a dab. It settles on the nearest junction on its side of any
   wall or coast.
 - Your walls are 1.4 mm thick. One also cuts a vein that it only grazes, and shuts any track within
   0.8 mm of its center line. Veins beside it move aside by a millimeter or so, and swell no further
