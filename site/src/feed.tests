@@ -1,7 +1,8 @@
 import math { tau }
 import random
 import ./dish { NoRoom }
-import ./geometry { Point, dish_radius, point, polar }
+import ./geometry { Point, dish_radius, distance, point, polar }
+import ./helpers { draw_fence }
 import ./lab { Lab }
 import ./scene { Scene }
 
@@ -30,5 +31,41 @@ test "with slime or without, a flake can be dropped anywhere on land, and nowher
       lab.toggle_flake(place)
       expect lab.dish.flakes.size == 1 and lab.dish.walled_off_flakes().is_empty()
     }
+  }
+}
+
+// Where the flake that a click drops is drawn and where it rests, or none if it's refused.
+fn dropped(take lab: Lab, click: Point) -> (Point, Point)? {
+  before = copy lab.dish.flakes
+  lab.toggle_flake(click) catch _ {
+    expect lab.dish.flakes == before
+    return none
+  }
+
+  expect lab.dish.flakes.size == before.size + 1
+  junction = lab.dish.flakes[before.size].junction
+  (lab.figure.place(junction), lab.figure.resting_place(junction))
+}
+
+test "a flake that's dropped between two close walls lies there within 6 mm, or is refused" {
+  var lab = Lab(Scene.blank.grow(1))
+  (second, click) = each((224.0, point(212.0, 0.0)), (219.0, point(209.5, -200.0)))
+  for x in [200.0, second] { draw_fence(edit lab, [point(x, -300.0), point(x, 300.0)]) }
+  expect match dropped(lab, click) {
+    some((drawn, _)) => distance(drawn, click) <= 60.0 and 200.0 < drawn.x < second
+    none => true
+  }
+}
+
+test "a flake that's dropped on a web dragged over the maze's wall doesn't go back over with it" {
+  var lab = Lab(Scene.maze.grow(1))
+  click = point(0.0, -420.0)
+  expect dropped(lab, click) is some((_, rest)) and rest.length() > 360.0
+  lab.pinch(1, point(0.0, -300.0))
+  lab.slide(1, click)
+  lab.advance(1.0, 0.0)
+  expect match dropped(lab, click) {
+    some((_, settled)) => settled.length() > 360.0
+    none => true
   }
 }
