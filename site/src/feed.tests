@@ -1,7 +1,7 @@
 import math { tau }
-import random
+import random { Rng }
 import ./dish { NoRoom }
-import ./geometry { Point, dish_radius, distance, point, polar }
+import ./geometry { Point, Segment, dish_radius, distance, in_dish, point, polar }
 import ./helpers { draw_fence }
 import ./lab { Lab }
 import ./scene { Scene }
@@ -68,4 +68,44 @@ test "a flake that's dropped on a web dragged over the maze's wall doesn't go ba
     some((_, settled)) => settled.length() > 360.0
     none => true
   }
+}
+
+test "among any walls and drags, a flake appears within 6 mm and stays on that side, or is refused" {
+  set_time_limit(3m)
+  scene = each(Scene.wild, Scene.maze, Scene.tokyo, Scene.blank)
+  whole = unfed(scene, true)
+  living = whole.figure.strands(whole.dish).filter(strand => strand.width > 0.0)
+  var rng = random.new(1), landed = 0
+  for _ in 0..40 {
+    var lab = copy whole, walls = scene.layout().barrier_segments()
+    center = living[rng.below(living.size)].middle
+    for _ in 0..rng.below(4) {
+      (middle, half) = (scattered(edit rng, center, 60.0), polar(300.0, tau * rng.float()))
+      draw_fence(edit lab, [middle - half, middle + half])
+    }
+
+    for _, fence in lab.dish.fences.standing { walls.extend(fence.lines) }
+    if rng.chance(0.7) {
+      lab.pinch(1, scattered(edit rng, center, 80.0))
+      lab.slide(1, scattered(edit rng, center, 260.0))
+      lab.advance(0.5, 1.0)
+    }
+
+    for _ in 0..10 {
+      click = in_dish(scattered(edit rng, center, 150.0))
+      (drawn, rest) = dropped(lab, click) else continue
+      expect distance(drawn, click) <= 60.0
+      for end in [drawn, rest] {
+        expect walls.all(wall => wall.gap_to(Segment { start: click, end }) > 0.0)
+      }
+
+      landed += 1
+    }
+  }
+
+  expect landed > 250
+}
+
+fn scattered(edit rng: Rng, center: Point, radius: F64) -> Point {
+  center + polar(radius * rng.float(), tau * rng.float())
 }

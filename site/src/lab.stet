@@ -129,10 +129,33 @@ pub fn Lab.start_look(edit self, finger: Int, place: Point) {
   @watched = @figure.nearest_junction(place)
 }
 
+// Whether a junction is drawn within 6 mm of a click, with no barrier or fence between the click
+// and either where it's drawn or where it rests.
+spec fn Lab.is_where_clicked(self, junction: Size, click: Point) -> Bool {
+  distance(@figure.place(junction), click) <= 60.0
+    and every end in [@figure.place(junction), @figure.resting_place(junction)] {
+      way = Segment { start: click, end }
+      not @dish.agar.has_barrier_across(way) and every _, fence in @dish.fences.standing {
+        every line in fence.lines { not line.crosses(way) }
+      }
+    }
+}
+
 // Takes away the flake at this place, or drops one if there's none.
 pub fn Lab.toggle_flake(edit self, place: Point) {
   claim @dish.web == old @dish.web
   claim @is_touched or identical(@dish, old @dish)
+  claim every flake in @dish.flakes {
+    (old @dish.flakes).any(other => other.junction == flake.junction)
+      or @is_where_clicked(flake.junction, place)
+  }
+
+  // A click on the dish is either refused, or adds or takes away a flake.
+  claim if fails {
+    identical(@dish, old @dish)
+  } else if place.length() <= dish_radius {
+    @dish.flakes.size != old @dish.flakes.size
+  }
 
   @note_press(place)
   if @flake_at(place) is some(junction) {
