@@ -19,6 +19,9 @@ It's written in Stet, whose pages are experimental. This one has only been tried
 - **Dab** (D): press to put down a patch of fresh slime.
 - **Look** (L): move the lens to a junction, and see what flows in and out.
 
+A new flake appears within 6 mm of your click, and comes to rest on that side of every wall and
+coast. If there's no such place, it's refused with a message.
+
 A stroke with Cut or Wall can start on the glass, up to 5 mm beyond the rim on any side. A button
 that lies there keeps its presses.
 
@@ -48,8 +51,8 @@ that was only watched is untouched, however long it ran.
   and the coast stay. An interrupted press removes nothing, and an interrupted stroke keeps what it
   drew.
 - A wall leaves no wound, and doesn't change how long a blade's wound lasts.
-- A flake stays when a wall is drawn around it or over it. A new one settles on the side where you
-  click, never under a wall, and may be dropped where only your walls shut the slime out.
+- A flake stays when a wall is drawn around it or over it. A new one may be dropped where only your
+  walls shut the slime out.
 - A flake is **walled off** if there's slime, but your walls keep all of it from that flake. Wounds
   don't count. Each such flake is marked and counted at once, even while paused.
 - A narrow gap may look open and be shut, since veins only grow along fixed tracks. **Leave 12 mm**
@@ -82,8 +85,8 @@ For every rule below, these are only tested:
 
 - **What you see:** that the page draws just the living veins, at their widths, and shows the right
   counts, tags, marks and figures.
-- **What a press does:** which gesture it starts, which veins or wall it hits, and where a wall, a
-  flake or a patch goes. REVIEWS.md has cases where a flake or a patch goes to the wrong place.
+- **What a press does:** which gesture it starts, which veins or wall it hits, and where a wall or
+  a patch goes. REVIEWS.md has cases where a patch goes to the wrong place.
 - **The clock:** that ticks keep pace with it.
 
 The rules are:
@@ -118,6 +121,11 @@ The rules are:
   has left. Time alone changes no wall.
 - **A dish holds at most 40 of your walls.** One is refused just when it would be the 41st, and then
   cuts nothing. That each stroke counts as one wall is only tested.
+- **A new flake is within 6 mm of the click, and on its side of every wall and coast.** None of them
+  crosses the straight line from the click to where the flake appears, or to where it then rests. A
+  click on the dish that neither adds a flake nor takes one away is refused. That there's a message,
+  that a flake is dropped wherever there's room, and telling whether two lines cross are only tested.
+  The slime can later shift a flake by a millimeter or two, which the proof doesn't follow.
 - **A flake is listed as walled off just when** you have a wall, there's slime, and no open tracks
   lead from the flake to any of it. A flake that the slime is on is never listed. Which tracks count
   as open is only tested: how near a wall has to be to shut one, and that a wound doesn't shut one.
@@ -134,7 +142,7 @@ The rules are:
 
 The waves, the bulge and how far it reaches, the detour around a held pinch, the elastic, foraging,
 growing back across a wound and the two experiments. So are the gestures, including interrupted
-ones, the window losing its focus and random mixes by two fingers, and where a flake lands. So are
+ones, the window losing its focus and random mixes by two fingers. So are
 the glow, the stumps, keeping the tags apart, and how the lens shows its figures and arrows.
 
 Dragging is tested against the same pinches held still, in every frame, with up to six fingers in
@@ -186,15 +194,16 @@ No rule rests on a check at run time. There are only guards, such as that a solv
 - Idle veins near food stay as faint threads, which count as connections. Those far from food
   vanish, and a slime with no food dies.
 - A dish holds up to 24 flakes, which are never used up. One can't be dropped right beside another,
-  or in the sea. It can be when there's no slime, to lay out food for a dab. It settles on the nearest junction on its side of any
-  wall or coast.
+  or in the sea. With no slime, food can still be laid out for a dab.
 - Your walls are 1.4 mm thick. One also cuts a vein that it only grazes, and shuts any track within
   0.8 mm of its center line. Veins beside it move aside by a millimeter or so, and swell no further
   than that line. A flake that's beside it or under it may shift as far.
 - A stroke lays nothing beyond the rim, and is still one wall if it comes back. Only what's laid
   counts toward its 40 cm. It ends if another finger clicks its wall away.
-- A new flake settles up to 6 mm from a click, if that keeps all of it clear of your walls. It's
-  refused in a pen that's too small to have a junction in it.
+- A new flake goes on the nearest junction that's in plain view of the click, or on a further one if
+  that keeps all of it clear of your walls. It's refused in a pen that has no junction within 6 mm,
+  and where a drag has pulled them all away. One that's dropped on a dragged web springs back with
+  it, though never over a wall.
 - A flake that's penned with some slime isn't walled off, even if the rest can't get in.
 - A patch lies on the tracks within 8.5 mm of the press, so that it's drawn within 1 cm. It spreads
   from the nearest that's open on that side, and starts as vigorous as a new dish's slime.

@@ -73,6 +73,7 @@ fn feed(place: Point) {
       :too_close => "That's too close to another flake."
       :out_of_reach => "The slime can't get there."
       :hemmed_in => "There's no room for a flake between those walls."
+      :stretched => "The web is stretched there. Let it settle before you drop a flake."
     })
   }
 }

@@ -35,7 +35,7 @@ const dab_radius = 85.0
 // Slime that has just been put down is this vigorous.
 const fresh_vigor = 0.75
 
-pub type NoRoom = too_many | too_close | out_of_reach | hemmed_in
+pub type NoRoom = too_many | too_close | out_of_reach | hemmed_in | stretched
 
 // A vein's fill is the fluid in it, as a part of what it holds at rest. Each junction has a vigor,
 // and each cut vein has a tick when it heals. The tubes are those that drove the last tick's flow.
@@ -150,7 +150,13 @@ pub fn Dish.has_flake_near(self, junction: Size) -> Bool {
 pub fn Dish.add_flake(edit self, place: Point) {
   claim identical(self, Dish { ..old self, flakes: @flakes })
 
-  junction = @agar.nearest_junction(place)
+  @add_flake_on(@agar.nearest_junction(place), place)
+}
+
+// The flake starts in step with the wave at `place`.
+pub fn Dish.add_flake_on(edit self, junction: Size, place: Point) {
+  claim identical(self, Dish { ..old self, flakes: @flakes })
+
   if @flakes.size >= most_flakes { fail NoRoom.too_many }
   if @has_flake_near(junction) { fail NoRoom.too_close }
   if not @land.has(junction) { fail NoRoom.out_of_reach }

@@ -1,8 +1,9 @@
 import math { tau }
 import random { Rng }
+import test_tabs { wait }
 import ./dish { NoRoom }
 import ./geometry { Point, Segment, dish_radius, distance, in_dish, point, polar }
-import ./helpers { draw_fence }
+import ./helpers { draw_fence, move_to, open_paused, reading }
 import ./lab { Lab }
 import ./scene { Scene }
 
@@ -108,4 +109,24 @@ test "among any walls and drags, a flake appears within 6 mm and stays on that s
 
 fn scattered(edit rng: Rng, center: Point, radius: F64) -> Point {
   center + polar(radius * rng.float(), tau * rng.float())
+}
+
+test "where a drag has left no place for a flake, the page says to let the web settle"
+    with test_tabs {
+  set_time_limit(3m)
+  tab = open_paused()
+  tab.click("Maze")
+  move_to(tab, point(0.0, -300.0))
+  tab.pointer_down()
+  move_to(tab, point(0.0, -420.0))
+  wait(1s)
+  for _ in 0..18 { tab.press("up") }
+  tab.press("f")
+  tab.press("space")
+  expect tab.is_visible("The web is stretched there. Let it settle before you drop a flake.")
+  expect reading(tab, "flakes") == "2 of 2 flakes found"
+  tab.pointer_up()
+  wait(2s)
+  tab.press("space")
+  expect reading(tab, "flakes") == "3 of 3 flakes found"
 }

@@ -125,6 +125,12 @@ pub fn Fences.remove(edit self, fence_id: Int) {
 pub type Outlook { eye: Point, lines: List<Segment>, berth: F64 }
 
 pub fn Fences.outlook(self, eye: Point) -> Outlook {
+  claim every _, fence in @standing {
+    every line in fence.lines {
+      any seen in result.lines { identical(seen, line) }
+    }
+  }
+
   // The nearest lines hide the most, so it's quickest to try them first.
   lines = @standing.values().flat_map(fence => fence.lines).sorted_by(line => line.distance_to(eye))
   berth = min(lines.first()?.distance_to(eye) else thickness, thickness / 2.0)

@@ -19,7 +19,7 @@ const fence_reach = 30.0
 
 const longest_stretch = 260.0
 
-// A new flake goes up to this far from a click, so that the whole of it is clear of the fences.
+// A new flake appears no further than this from a click.
 const longest_sidestep = 60.0
 const flake_radius = 22.0
 
@@ -131,11 +131,11 @@ pub fn Lab.start_look(edit self, finger: Int, place: Point) {
 
 // Whether a junction is drawn within 6 mm of a click, with no barrier or fence between the click
 // and either where it's drawn or where it rests.
-spec fn Lab.is_where_clicked(self, junction: Size, click: Point) -> Bool {
-  distance(@figure.place(junction), click) <= 60.0
-    and every end in [@figure.place(junction), @figure.resting_place(junction)] {
+spec fn is_where_clicked(dish: Dish, figure: Figure, junction: Size, click: Point) -> Bool {
+  distance(figure.place(junction), click) <= 60.0
+    and every end in [figure.place(junction), figure.resting_place(junction)] {
       way = Segment { start: click, end }
-      not @dish.agar.has_barrier_across(way) and every _, fence in @dish.fences.standing {
+      not dish.agar.has_barrier_across(way) and every _, fence in dish.fences.standing {
         every line in fence.lines { not line.crosses(way) }
       }
     }
@@ -147,7 +147,7 @@ pub fn Lab.toggle_flake(edit self, place: Point) {
   claim @is_touched or identical(@dish, old @dish)
   claim every flake in @dish.flakes {
     (old @dish.flakes).any(other => other.junction == flake.junction)
-      or @is_where_clicked(flake.junction, place)
+      or is_where_clicked(@dish, @figure, flake.junction, place)
   }
 
   // A click on the dish is either refused, or adds or takes away a flake.
@@ -162,38 +162,42 @@ pub fn Lab.toggle_flake(edit self, place: Point) {
     @is_touched = true
     @dish.remove_flake(junction)
   } else if place.length() <= dish_radius {
-    junction = @landing(place)
-      else fail if @dish.fences.standing.is_empty() {
-        NoRoom.out_of_reach
-      } else {
-        NoRoom.hemmed_in
-      }
-
-    @dish.add_flake(@dish.agar.places[junction])
+    junction = landing(@dish, @figure, place) else fail @why_no_landing(place)
+    @dish.add_flake_on(junction, @dish.agar.places[junction])
   }
 }
 
-// The junction that's drawn nearest to this place, on the same side of every barrier and fence. One
-// that's hard against a fence is a last resort, since all of its tracks may be shut.
-fn Lab.landing(self, place: Point) -> Size? {
-  outlook = @dish.fences.outlook(place)
-  for (radius, reach) in [(flake_radius, longest_sidestep), (0.0, F64.infinity())] {
-    found = List
-      .filled_by(@dish.web.junction_count, junction => Size(junction))
-      .sorted_by(junction => distance(@figure.place(junction), place))
-      .first_where(junction => {
-        distance(@figure.place(junction), place) < reach
-          and not @dish.agar.has_barrier_across(Segment {
-            start: place,
-            end: @figure.place(junction),
-          })
-          and outlook.shows(@figure.resting_place(junction), radius)
+// The junction that's drawn nearest to this place, among those that are on its side of every
+// barrier and fence, both now and at rest. One that's hard against a fence is a last resort, since
+// all of its tracks may be shut.
+fn landing(dish: Dish, figure: Figure, place: Point) -> Size? {
+  claim if result is some(junction) { is_where_clicked(dish, figure, junction, place) }
+
+  outlook = dish.fences.outlook(place)
+  nearest_first = List
+    .filled_by(dish.web.junction_count, junction => Size(junction))
+    .sorted_by(junction => distance(figure.place(junction), place))
+
+  for radius in [flake_radius, 0.0] {
+    for junction in nearest_first {
+      (drawn, resting) = (figure.place(junction), figure.resting_place(junction))
+      is_fit = distance(drawn, place) <= longest_sidestep and [drawn, resting].all(end => {
+        outlook.shows(end, radius)
+          and not dish.agar.has_barrier_across(Segment { start: place, end })
       })
 
-    if found is not none { return found }
+      if is_fit { return junction }
+    }
   }
 
   none
+}
+
+fn Lab.why_no_landing(self, place: Point) -> NoRoom {
+  var settled = copy @figure
+  settled.settle(@dish)
+  if landing(@dish, settled, place) is not none { return :stretched }
+  if @dish.fences.standing.is_empty() { :out_of_reach } else { :hemmed_in }
 }
 
 // The junction of the flake that's at this place.
