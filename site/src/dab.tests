@@ -191,6 +191,21 @@ test "a dab stays on the side of a wall or a scratch where it's pressed, however
   }
 }
 
+test "a dab beside a cut goes on the bare side where it's pressed, and leaves the wound alone" {
+  (scene, top, place, least) = each(
+    (Scene.blank, point(-160.0, -390.0), point(-180.0, -220.0), 10),
+    (Scene.wild, point(-320.0, -490.0), point(-340.0, 130.0), 1),
+  )
+
+  var before = Lab(scene.grow(1))
+  before.start_cut(1, top)
+  before.slide(1, point(top.x, -top.y))
+  var lab = copy before
+  dab(edit lab, place)
+  expect expect_only_a_patch_added(before, lab, place) >= least
+  expect new_strands(before, lab).all(strand => max(strand.start.x, strand.end.x) < top.x)
+}
+
 test "a dab doesn't get out of a pen, even one that has no room for it" {
   var before = blank()
   (pen, radius) = (point(-350.0, 0.0), each(10.0, 60.0))
