@@ -206,6 +206,74 @@ test "a dab beside a cut goes on the bare side where it's pressed, and leaves th
   expect new_strands(before, lab).all(strand => max(strand.start.x, strand.end.x) < top.x)
 }
 
+// The most bare tracks in one connected group, of those that are `usable`.
+fn most_room(lab: Lab, usable: [Bool]) -> Int {
+  veins = lab.dish.web.veins
+  bare = List
+    .filled_by(veins.size, id => Size(id))
+    .filter(id => { usable[id] and veins[id].state == :vacant })
+
+  bare
+      .map(id => {
+        group = lab.dish.agar.reached_from(veins[id].from, other => usable[other])
+        bare.count(other => group.has(veins[other].from))
+      })
+      .max()
+    else 0
+}
+
+test "beside any cut, new or old and of a still or a dragged web, a dab fills the room on its side" {
+  set_time_limit(3m)
+  whole = each(twin(), blank())
+  (is_dragged, seconds) = each((false, 0), (false, 3), (true, 0))
+  var rng = random.new(1), roomy = 0
+  for _ in 0..12 {
+    var before = copy whole
+    if is_dragged {
+      before.pinch(2, polar(100.0 * rng.float(), tau * rng.float()))
+      before.slide(2, polar(300.0, tau * rng.float()))
+      before.advance(0.5, 1.0)
+    }
+
+    out = polar(1.0, tau * rng.float())
+    (center, along) = (out * (420.0 * rng.float()), out.perpendicular())
+    before.start_cut(1, center - along * 900.0)
+    before.slide(1, center + along * 900.0)
+    before.put_down()
+    live_for(edit before, seconds)
+    (dish, strands) = (before.dish, before.figure.strands(before.dish))
+    for _ in 0..40 {
+      side = if rng.chance(0.5) { out } else { -out }
+      place = center + along * (900.0 * rng.float() - 450.0) + side * (0.1 + 20.0 * rng.float())
+      if place.length() > dish_radius { continue }
+      usable = List.filled_by(strands.size, id => {
+        vein = dish.web.veins[id]
+        vein.state != :cut
+          and [vein.from, vein.to].all(end => distance(dish.agar.places[end], place) <= 85.0)
+          and is_on_side(strands[id], center, side)
+      })
+
+      if not usable.has(true) { continue }
+      var lab = copy before
+      dab(edit lab, place)
+      (patch, room) = (new_strands(before, lab), most_room(before, usable))
+      expect patch.all(strand => is_on_side(strand, center, side))
+
+      // A stray track or two at the edge of a dab's reach is no room for a patch.
+      if room >= 3 {
+        expect patch.size == room
+        roomy += 1
+      }
+    }
+  }
+
+  expect roomy > 20
+}
+
+fn is_on_side(strand: Strand, center: Point, side: Point) -> Bool {
+  [strand.start, strand.middle, strand.end].all(place => (place - center).dot(side) > 0.0)
+}
+
 test "a dab doesn't get out of a pen, even one that has no room for it" {
   var before = blank()
   (pen, radius) = (point(-350.0, 0.0), each(10.0, 60.0))
