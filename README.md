@@ -68,7 +68,8 @@ that was only watched is untouched, however long it ran.
 - A dab takes nothing away. Every living vein is still there, as wide as it was, and so is every
   flake.
 - A patch stays on the side where you press of any wall or coast, though it can go round an end. It
-  leaves wounds as they are, and doesn't cross them.
+  leaves wounds as they are, and doesn't cross them. Beside a cut, it goes on the side where you
+  press if there's room there.
 - You can dab as often as you like. Where a dab can add nothing, as on a full web, on wounds alone
   or in a tiny pen, the slime stays just as it is, and there's no message.
 - A press beyond the rim does nothing. One in Tokyo's sea is refused with a message.
@@ -86,7 +87,7 @@ For every rule below, these are only tested:
 - **What you see:** that the page draws just the living veins, at their widths, and shows the right
   counts, tags, marks and figures.
 - **What a press does:** which gesture it starts, which veins or wall it hits, and where a wall or
-  a patch goes. REVIEWS.md has cases where a patch goes to the wrong place.
+  a patch goes.
 - **The clock:** that ticks keep pace with it.
 
 The rules are:
@@ -206,9 +207,10 @@ No rule rests on a check at run time. There are only guards, such as that a solv
   it, though never over a wall.
 - A flake that's penned with some slime isn't walled off, even if the rest can't get in.
 - A patch lies on the tracks within 8.5 mm of the press, so that it's drawn within 1 cm. It spreads
-  from the nearest that's open on that side, and starts as vigorous as a new dish's slime.
-- A patch keeps to the side of a swipe's scratch where you press, unless there's no room there. It
-  joins a dragged web where that rests.
+  from the nearest that's open on that side, unless that's cut off from more room in plain view. It
+  starts as vigorous as a new dish's slime.
+- A patch never lies across a swipe's scratch, and only goes on its far side if no track on your side
+  could take one, as in a sliver by the rim. It joins a dragged web where that rests.
 - The sea is the same for a dab as for a flake. Its corners are painted rounder than they are, by up
   to about 3 mm.
 - A press on the dish counts as a touch even if it catches nothing, or its flake or dab is refused.
@@ -226,7 +228,7 @@ No rule rests on a check at run time. There are only guards, such as that a solv
 | agar, pulse, muscle, pinch, hydraulics, equations, vigor, creep, dish | The organism |
 | fence, stroke | Your walls, which the code calls fences, since a `Wall` is a vein's |
 | layout, scene | The four dishes |
-| geometry, elastic, load, figure, wounds, lens, tags, lab | Its shape on the screen, and gestures |
+| geometry, elastic, load, figure, wounds, lens, tags, foothold, lab | Its shape on the screen, and gestures |
 | bench, shelf, keyboard | The page's state |
 | app, stage, controls, readings, paint_* | Views and painting |
 

@@ -263,10 +263,12 @@ pub fn Dish.remove_fence(edit self, fence_id: Int) {
   @fences.remove(fence_id)
 }
 
-// Whether a patch that's dabbed at this place may lie along a track.
-pub fn Dish.suits_dab(self, place: Point, id: Size) -> Bool {
+// Whether a patch that's dabbed at this place may lie along a track. Not every track that's
+// `scratched` is cut, since a vein may have come to rest across a scratch after the blade went by.
+pub fn Dish.suits_dab(self, place: Point, id: Size, scratched: [Size] = []) -> Bool {
   vein = @web.veins[id]
   vein.state != :cut
+    and not scratched.has(id)
     and not @fences.shut(id)
     and [vein.from, vein.to].all(end => distance(@agar.places[end], place) <= dab_radius)
 }
@@ -286,7 +288,7 @@ pub spec fn Dish.has_lost_nothing_of(self, before: Dish) -> Bool {
 }
 
 // Puts down a patch that spreads out from one junction, and returns the veins that are new.
-pub fn Dish.dab(edit self, place: Point, start: Size) -> List<Size> {
+pub fn Dish.dab(edit self, place: Point, start: Size, scratched: [Size] = []) -> List<Size> {
   claim @has_lost_nothing_of(old self)
   claim if result.is_empty() { identical(self, old self) }
   claim @web.piece_count() <= old @web.piece_count() + 1
@@ -303,17 +305,23 @@ pub fn Dish.dab(edit self, place: Point, start: Size) -> List<Size> {
   // They're all in one piece, and nothing that suits the dab is left bare where it starts.
   claim every id in result { are_joined(@web.veins, start, @web.veins[id].from) }
   claim every id, vein in old @web.veins {
-    if vein.touches(start) and (old self).suits_dab(place, id) { @web.veins[id].state == :living }
+    if vein.touches(start) and (old self).suits_dab(place, id, scratched: scratched) {
+      @web.veins[id].state == :living
+    }
   }
 
-  reached = @agar.reached_from(start, id => @suits_dab(place, id))
+  reached = @agar.reached_from(start, id => @suits_dab(place, id, scratched: scratched))
   fresh = List.filled_by(@web.veins.size, id => Size(id)).filter(id => {
-    @web.veins[id].state == :vacant and @suits_dab(place, id) and reached.has(@web.veins[id].from)
+    @web.veins[id].state == :vacant
+      and @suits_dab(place, id, scratched: scratched)
+      and reached.has(@web.veins[id].from)
   })
 
   // A track with one end in the patch has both there.
   prove every id, vein in @web.veins {
-    if @suits_dab(place, id) { reached.has(vein.from) == reached.has(vein.to) }
+    if @suits_dab(place, id, scratched: scratched) {
+      reached.has(vein.from) == reached.has(vein.to)
+    }
   }
 
   if fresh.is_empty() { return fresh }
@@ -322,12 +330,16 @@ pub fn Dish.dab(edit self, place: Point, start: Size) -> List<Size> {
   }))
 
   prove every id, vein in @web.veins {
-    if (old self).suits_dab(place, id) and reached.has(vein.from) { vein.state == :living }
+    if (old self).suits_dab(place, id, scratched: scratched) and reached.has(vein.from) {
+      vein.state == :living
+    }
   }
 
   prove every junction in reached {
     junction < @agar.exits.size and every exit in @agar.exits[junction] {
-      if (old self).suits_dab(place, exit.id) { @web.veins[exit.id].state == :living }
+      if (old self).suits_dab(place, exit.id, scratched: scratched) {
+        @web.veins[exit.id].state == :living
+      }
     }
   }
 

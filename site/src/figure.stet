@@ -33,6 +33,11 @@ pub fn Strand.gap_to(self, line: Segment) -> F64 {
   min(first_half, second_half) - @width / 2.0
 }
 
+pub fn Strand.crosses(self, line: Segment) -> Bool {
+  line.crosses(Segment { start: @start, end: @middle })
+    or line.crosses(Segment { start: @middle, end: @end })
+}
+
 // Whether the strand went over a place in moving straight here from where it lay `earlier`.
 pub fn Strand.has_passed_over(self, place: Point, earlier: Strand) -> Bool {
   is_inside(place, [earlier.start, earlier.middle, earlier.end, @end, @middle, @start])
@@ -203,7 +208,7 @@ pub fn Figure.place(self, junction: Size) -> Point {
 }
 
 // How a vein lies when nothing is pulling at it. Its width is the most that it has room for.
-fn Figure.bed(self, dish: Dish, id: Size) -> Strand {
+pub fn Figure.bed(self, dish: Dish, id: Size) -> Strand {
   vein = dish.web.veins[id]
   (start, end) = (@rests[vein.from], @rests[vein.to])
 

@@ -2,6 +2,7 @@
 import ./dish { Dish, NoRoom }
 import ./elastic { Pull }
 import ./figure { Figure, Strand }
+import ./foothold
 import ./geometry { Point, Segment, dish_radius, distance, in_dish, kept_within, nearest_of }
 import ./lens
 import ./pieces
@@ -221,31 +222,9 @@ pub fn Lab.dab(edit self, finger: Int, place: Point, scene: Scene) {
   if place.length() > dish_radius { return }
   @is_touched = true
   if scene.has_sea_at(place) { fail AtSea {} }
-  start = @foothold(place, scene) else return
-  fresh = @dish.dab(place, start)
+  spot = foothold.find(@dish, @figure, @wounds.scratches, scene, place) else return
+  fresh = @dish.dab(place, spot.start, scratched: spot.scratched)
   @figure.show(@dish, fresh)
-}
-
-// The junction that a dab spreads from. It's on the nearest track that suits one, on the same side
-// of every barrier and fence, and of every scratch too if it can be.
-fn Lab.foothold(self, place: Point, scene: Scene) -> Size? {
-  var sights = List<(Size, Segment)>()
-  for id, track in @dish.fences.tracks {
-    // Both shores are in sight from right on the coast.
-    if not @dish.suits_dab(place, id) or scene.has_sea_at(track.start) { continue }
-    sights.push((id, Segment { start: place, end: track.nearest_to(place) }))
-  }
-
-  sights.sort_by(((_, sight)) => {
-    (@wounds.scratches.any(scratch => scratch.line.crosses(sight)), distance(place, sight.end))
-  })
-
-  outlook = @dish.fences.outlook(place)
-  (nearest, _) = try sights.first_where(((_, sight)) => {
-    not @dish.agar.has_barrier_across(sight) and outlook.shows(sight.end, 0.0)
-  })
-
-  @dish.web.veins[nearest].from
 }
 
 pub fn Lab.slide(edit self, finger: Int, place: Point) {
