@@ -439,7 +439,8 @@ test "a trunk that's pinched beside a flake is still drawn while it's overdrawn,
   }
 
   trunk = vein_at(lab.dish, 225.0, 0.0)
-  expect lab.dish.fills[trunk] < 0.0 and lab.dish.width(trunk) == 0.2 * lab.dish.girth(trunk)
+  expect -0.5 < lab.dish.fills[trunk] < 0.0
+  expect lab.dish.width(trunk) == 0.2 * lab.dish.girth(trunk)
   expect_only_rounding_mended(lab.dish)
   lab.lift_all()
   lab.advance(0.1, 4.0)

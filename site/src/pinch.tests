@@ -54,6 +54,34 @@ test "a pinch that's held and then dragged takes its hole along, and lets it spr
   }
 }
 
+test "a trunk that's held beside a flake isn't drained too far when the flake is pinched too" {
+  set_time_limit(3m)
+  var lab = twin(), untouched = twin()
+  oat = lab.figure.place(lab.dish.flakes[each(0..6)].junction)
+  beside = lab.figure.strands(lab.dish)
+      .filter(strand => 30.0 < distance(strand.middle, oat) < 70.0)
+      .max_by(strand => strand.width)
+    else panic("there's no trunk")
+
+  lab.pinch(1, beside.middle)
+  second_comes = each(0, 20, 40)
+  for tick in 0..60 {
+    if tick == second_comes { lab.pinch(2, oat) }
+    lab.advance(0.05, 1.0)
+    untouched.advance(0.05, 1.0)
+    expect lab.dish.fills.all(fill => fill > -0.5)
+  }
+
+  ring = List.filled_by(lab.dish.fills.size, id => Size(id)).filter(id => {
+    lab.dish.web.veins[id].is_living() and lab.dish.width(id) > 1.2 * untouched.dish.width(id)
+  })
+
+  expect ring.size >= 5
+  lab.lift_all()
+  hold(edit lab, 2)
+  expect lab.dish.fills.all(fill => fill > 0.0)
+}
+
 // Where a vein's middle is drawn, as seen from the middle of a pinch's fingertip.
 fn from_fingertip(lab: Lab, pinch: Pinch, id: Size) -> Point {
   lab.figure.strand(lab.dish, id).middle - lab.figure.strand(lab.dish, pinch.id).middle
