@@ -447,6 +447,27 @@ test "a trunk that's pinched beside a flake is still drawn while it's overdrawn,
   expect lab.dish.fills.all(fill => 0.0 < fill < 4.0)
 }
 
+test "however two fingers pinch around a flake, no vein is ever half a veinful below empty" {
+  set_time_limit(2m)
+  whole = Lab(two_flakes())
+  var rng = random.new(1), overdrawn = 0
+  for _ in 0..40 {
+    var lab = copy whole
+    for _ in 0..100 {
+      if rng.chance(0.1) {
+        lab.pinch(rng.below(2), point(150.0 + 150.0 * rng.float(), 60.0 * rng.float() - 30.0))
+      }
+
+      lab.dish.tick()
+      expect lab.dish.fills.all(fill => -0.5 < fill < 4.0)
+      expect_only_rounding_mended(lab.dish)
+      if lab.dish.fills.any(fill => fill < -0.4) { overdrawn += 1 }
+    }
+  }
+
+  expect overdrawn > 0
+}
+
 type Move = pinch | cut | feed | dab | look | slide | lift | wait
 
 test "no mix of gestures by two fingers upsets the fluid or the springs" (
@@ -473,12 +494,7 @@ test "no mix of gestures by two fingers upsets the fluid or the springs" (
     lab.advance(0.1, 4.0)
     expect_only_rounding_mended(lab.dish)
     expect lab.dish.web.piece_count() <= pieces
-    for id, fill in lab.dish.fills {
-      is_pinched =
-        lab.dish.pinches.any(held => held.gap_to(lab.dish.agar.tracks[id].middle) < 120.0)
-      expect (if is_pinched { -1.5 } else { -0.5 }) < fill < 4.0
-    }
-
+    expect lab.dish.fills.all(fill => -0.5 < fill < 4.0)
     expect lab.figure.strands(lab.dish).all(strand => strand.middle.length() < 500.0)
   }
 
