@@ -184,7 +184,8 @@ No rule rests on a check at run time. There are only guards, such as that a solv
   and dims nothing.
 - Fluid is kept exactly at junctions, but not within veins. A little seeps through their walls, and
   a vein that grows or shrinks takes none from the others and gives none back. A vein that's pinched
-  beside a flake can give up more than it holds. It's drawn flat, and refills once it's let go.
+  beside a flake can give up more than it holds, but never half a veinful more. It's drawn flat, and
+  refills once it's let go.
 - A click becomes a swipe once it has moved 0.8 mm, in a dish that's 10 cm across.
 - A swipe from rim to rim through the slime splits it, whether it's still, springing back or being
   dragged. A vein that slips under the blade is cut at the blade's next move.

@@ -21,6 +21,10 @@ import ./wholeness
 // off while it was swollen would stay so.
 const seepage = 0.01
 
+// A vein braces itself when it's drained to this fill. That leaves a margin for what it still gives
+// and for seepage, so that it's never half a veinful below empty.
+const bracing_fill = -0.45
+
 const healing_ticks = 20 * ticks_per_second
 pub const healing_seconds = F64(healing_ticks) * tick_seconds
 
@@ -455,10 +459,12 @@ fn Dish.creep_and_heal(edit self) {
 }
 
 fn Dish.circulate(edit self) {
-  @tubes = @next_tubes()
-  @web.carry(@solved_flows())
+  (tubes, spares) = (@next_tubes(), @fills.map(fill => fill - bracing_fill))
+  (flows, braced) = hydraulics.flows_within(@web.veins, tubes, spares, @web.junction_count)
+  @tubes = braced
+  @web.carry(flows)
   for id, ends in @web.flows {
-    @fills[id] += F64(ends.at_from - ends.at_to) / @tubes[id].give - seepage * @tubes[id].pressure
+    @fills[id] += F64(ends.at_from - ends.at_to) / tubes[id].give - seepage * tubes[id].pressure
   }
 }
 

@@ -5,6 +5,9 @@ import ./equations { Equations }
 import ./flow { Flow }
 import ./vein { Vein }
 
+// A tube that has given up all that it can spare is this many times harder to drain any further.
+const bracing = 1000.0
+
 // - `pressure`: how much fuller it is than it wants to be, as a part of its volume
 // - `conductance`: the flow through either end, for each unit of pressure across that end
 // - `give`: the flow into it that would raise its pressure by one unit in this tick
@@ -21,6 +24,34 @@ pub fn flows(veins: [Vein], tubes: [Tube], junction_count: Size) -> List<Flow> {
     if not vein.is_living() { return Flow {} }
     flow_through(tubes[id], pressures[vein.from], pressures[vein.to])
   })
+}
+
+// The flows for one tick, and the tubes that give them, when each can only spare so much of its
+// volume. Bracing one tube draws harder on the rest, so this goes on until none is overdrawn.
+pub fn flows_within(
+  veins: [Vein],
+  tubes: [Tube],
+  spares: [F64],
+  junction_count: Size,
+) -> (List<Flow>, List<Tube>) {
+  var in_use: List<Tube> = tubes, is_braced = List.filled(veins.size, false)
+  loop {
+    found = flows(veins, in_use, junction_count)
+    var is_settled = true
+    for id, flow in found {
+      if is_braced[id] or not veins[id].is_living() { continue }
+      if F64(flow.at_to - flow.at_from) <= spares[id] * tubes[id].give { continue }
+      in_use[id] = tubes[id].braced(spares[id])
+      (is_braced[id], is_settled) = (true, false)
+    }
+
+    if is_settled { return (found, in_use) }
+  }
+}
+
+// A stiffer tube, whose pressure comes down to the same as this one's once it has given up `spare`.
+fn Tube.braced(self, spare: F64) -> Tube {
+  Tube { ..self, pressure: @pressure + (bracing - 1.0) * spare, give: @give / bracing }
 }
 
 // This uses the tube's pressure at the end of the tick, which is stable however stiff it is.
