@@ -76,6 +76,13 @@ that was only watched is untouched, however long it ran.
 - It works when there's no slime left. Presses go through the notice that says so, and its button
   is beyond the rim.
 
+## Limits
+
+- A pinch right beside a wall may catch a vein on its far side.
+- A held pinch keeps unfed slime alive.
+- A cut through a flake can part the slime from it, and so starve it.
+- In a cramped spot, a new flake may overlap a wall and be walled off.
+
 ## What's proved
 
 The dish's time passes in *ticks*, twenty to a second. Veins can only grow along *tracks*, which are
@@ -143,8 +150,13 @@ The rules are:
 
 The waves, the bulge and how far it reaches, the detour around a held pinch, the elastic, foraging,
 growing back across a wound and the two experiments. So are the gestures, including interrupted
-ones, the window losing its focus and random mixes by two fingers. So are
-the glow, the stumps, keeping the tags apart, and how the lens shows its figures and arrows.
+ones, the window losing its focus and random mixes by two fingers. So are the glow, the stumps,
+keeping the tags apart, and how the lens shows its figures and arrows.
+
+That a swipe splits a moving web is tested on random swipes while two fingers throw the web about.
+That a stroke can start on the glass is tested all round the rim, on four sizes of screen. That no
+vein is ever half a veinful below empty is tested under random gestures, and at every tick of random
+pinches around a flake.
 
 Dragging is tested against the same pinches held still, in every frame, with up to six fingers in
 each dish: the flows and the growth are the same, and so are the hole and the ring around each
@@ -159,8 +171,9 @@ is tested on a few cases. Speed was measured by hand: with 40 walls of 40 cm a f
 than with none, though taking one away then costs about a tenth of a second without a GPU.
 
 Random dabs among those gestures are checked against the same model, and against the rules for a
-patch. That a patch pulses, finds food and starves is tested on a few cases, and the notice's button
-at six sizes of screen. Among 40 walls of 40 cm, a dab took about 3 ms when it was timed by hand.
+patch. Those beside cuts are compared with a slow model of the room on their side. That a patch
+pulses, finds food and starves is tested on a few cases, and the notice's button at six sizes of
+screen. Among 40 walls of 40 cm, a dab took about 3 ms when it was timed by hand.
 
 Page tests read the figures and the canvas back in Chromium. On the opening dish they look at every
 vein that's clear of the flakes and the lens, measure one of each width, follow grains in both
@@ -189,6 +202,7 @@ No rule rests on a check at run time. There are only guards, such as that a solv
 - A click becomes a swipe once it has moved 0.8 mm, in a dish that's 10 cm across.
 - A swipe from rim to rim through the slime splits it, whether it's still, springing back or being
   dragged. A vein that slips under the blade is cut at the blade's next move.
+- The glass only takes presses for Cut and Wall. With any other tool, a finger there scrolls the page.
 - Tags lean apart where they're crowded, and only overlap if there's no room nearby.
 - A cut reroutes the flow in its piece at once, even while time is paused.
 - A wound heals after 20 seconds of the dish's time, and the slime can then grow back across it.
@@ -205,13 +219,13 @@ No rule rests on a check at run time. There are only guards, such as that a solv
 - A new flake goes on the nearest junction that's in plain view of the click, or on a further one if
   that keeps all of it clear of your walls. It's refused in a pen that has no junction within 6 mm,
   and where a drag has pulled them all away. One that's dropped on a dragged web springs back with
-  it, though never over a wall.
+  it, and so may come to rest further off, though on the same side.
 - A flake that's penned with some slime isn't walled off, even if the rest can't get in.
 - A patch lies on the tracks within 8.5 mm of the press, so that it's drawn within 1 cm. It spreads
   from the nearest that's open on that side, unless that's cut off from more room in plain view. It
   starts as vigorous as a new dish's slime.
-- A patch never lies across a swipe's scratch, and only goes on its far side if no track on your side
-  could take one, as in a sliver by the rim. It joins a dragged web where that rests.
+- No vein of a patch is put down across a swipe's scratch. It only goes on the far side if no track on
+  your side could take it, as in a sliver by the rim. It joins a dragged web where that rests.
 - The sea is the same for a dab as for a flake. Its corners are painted rounder than they are, by up
   to about 3 mm.
 - A press on the dish counts as a touch even if it catches nothing, or its flake or dab is refused.
