@@ -130,3 +130,15 @@ test "where a drag has left no place for a flake, the page says to let the web s
   tab.press("space")
   expect reading(tab, "flakes") == "3 of 3 flakes found"
 }
+
+test "a flake that's dropped by the rim doesn't slip round the end of a wall that the maze has there" {
+  set_time_limit(2m)
+  maze = unfed(:maze, true)
+  out = polar(1.0, each(96.0, 350.0).to_radians())
+  for across in [-20, -12, -8, -4, -1, 1, 4, 8, 12, 20] {
+    for radius in [490.0, 495.0, 499.0] {
+      side = out.perpendicular() * F64(across)
+      expect dropped(maze, out * radius + side) is some((_, rest)) and rest.dot(side) > 0.0
+    }
+  }
+}
