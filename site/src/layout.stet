@@ -1,5 +1,5 @@
 // Where the flakes and barriers go in each kind of dish.
-import ./geometry { Point, Segment, point, polar }
+import ./geometry { Point, Segment, dish_radius, point, polar }
 
 pub data Site { name: Text = "", place: Point }
 
@@ -38,8 +38,8 @@ pub const maze = Layout {
     spoke(160, 110.0, 235.0),
     spoke(56, 235.0, 360.0),
     spoke(186, 235.0, 360.0),
-    spoke(96, 360.0, 494.0),
-    spoke(350, 360.0, 494.0),
+    spoke(96, 360.0, dish_radius),
+    spoke(350, 360.0, dish_radius),
   ],
 }
 
