@@ -459,12 +459,18 @@ fn Dish.creep_and_heal(edit self) {
 }
 
 fn Dish.circulate(edit self) {
-  (tubes, spares) = (@next_tubes(), @fills.map(fill => fill - bracing_fill))
-  (flows, braced) = hydraulics.flows_within(@web.veins, tubes, spares, @web.junction_count)
-  @tubes = braced
+  claim @web.veins == old @web.veins
+  claim every id, wall in @web.walls {
+    wall == (old @web).walls[id].adapted(traffic(@web.flows[id]))
+  }
+
+  @tubes = @next_tubes()
+  spares = @fills.map(fill => fill - bracing_fill)
+  (flows, unbraced) = hydraulics.flows_within(@web.veins, edit @tubes, spares, @web.junction_count)
   @web.carry(flows)
   for id, ends in @web.flows {
-    @fills[id] += F64(ends.at_from - ends.at_to) / tubes[id].give - seepage * tubes[id].pressure
+    tube = unbraced.get(id) else @tubes[id]
+    @fills[id] += F64(ends.at_from - ends.at_to) / tube.give - seepage * tube.pressure
   }
 }
 

@@ -26,26 +26,26 @@ pub fn flows(veins: [Vein], tubes: [Tube], junction_count: Size) -> List<Flow> {
   })
 }
 
-// The flows for one tick, and the tubes that give them, when each can only spare so much of its
-// volume. Bracing one tube draws harder on the rest, so this goes on until none is overdrawn.
+// The flows for one tick, when each tube can only spare so much of its volume. Any that would give
+// more is braced, and is returned as it was before. That draws harder on the rest, so this goes on
+// until none is overdrawn.
 pub fn flows_within(
   veins: [Vein],
-  tubes: [Tube],
+  edit tubes: [Tube],
   spares: [F64],
   junction_count: Size,
-) -> (List<Flow>, List<Tube>) {
-  var in_use: List<Tube> = tubes, is_braced = List.filled(veins.size, false)
+) -> (List<Flow>, Map<Size, Tube>) {
+  var unbraced = Map<Size, Tube>()
   loop {
-    found = flows(veins, in_use, junction_count)
-    var is_settled = true
+    (found, count) = (flows(veins, tubes, junction_count), unbraced.size)
     for id, flow in found {
-      if is_braced[id] or not veins[id].is_living() { continue }
-      if F64(flow.at_to - flow.at_from) <= spares[id] * tubes[id].give { continue }
-      in_use[id] = tubes[id].braced(spares[id])
-      (is_braced[id], is_settled) = (true, false)
+      is_overdrawn = F64(flow.at_to - flow.at_from) > spares[id] * tubes[id].give
+      if not is_overdrawn or not veins[id].is_living() or unbraced.has(id) { continue }
+      unbraced[id] = tubes[id]
+      tubes[id] = tubes[id].braced(spares[id])
     }
 
-    if is_settled { return (found, in_use) }
+    if unbraced.size == count { return (found, unbraced) }
   }
 }
 
