@@ -1,6 +1,4 @@
-import ./geometry { Segment }
 import ./pieces
-import ./vein { Vein }
 
 fn poured(seed: Int) -> Agar {
   var rng = random.new(seed)

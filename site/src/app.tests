@@ -1,10 +1,10 @@
-import test_tabs { BoundingBox, BrowserTab, becomes_true, css, open_tab, wait }
+import test_tabs { BrowserTab, becomes_true, css, open_tab, wait }
 import ./geometry { Point, point }
-import ./helpers {
-  canvas, click_at, color, move_to, open_paused, pixel, reading, shows_oat, shows_slime, swipe,
-  twin,
+import ./helpers { twin }
+import ./helpers/page {
+  barrier_gray, canvas, click_at, color, drag_pointer, fence_purple, middle_of, move_to, open_blank,
+  open_paused, pixel, reading, sea_blue, shows, shows_oat, shows_scratch, shows_slime, tag_cream,
 }
-import ./lab { Lab }
 import ./lens
 import ./scene { Scene }
 
@@ -41,7 +41,7 @@ test "the counts follow each cut, even while time is paused" {
   tab.click("Cut")
   strokes = [(point(-90.0, -490.0), point(-90.0, 490.0)), (point(-490.0, 90.0), point(490.0, 90.0))]
   for (start, end) in strokes {
-    swipe(tab, start, end)
+    drag_pointer(tab, start, end)
     lab.start_cut(1, start)
     lab.slide(1, end)
     living = lab.figure.strands(lab.dish).count(strand => strand.width > 0.0)
@@ -52,7 +52,7 @@ test "the counts follow each cut, even while time is paused" {
   expect flooded_count(lab) >= 4
   for place in lab.piece_places() {
     lean = if place.length() > 400.0 { -place.normalize_or_zero() } else { point(0.0, -1.0) }
-    expect color(tab, place + lean * 12.0).b == 0xe4
+    expect shows(tab, place + lean * 12.0, tag_cream)
   }
 }
 
@@ -70,7 +70,7 @@ test "a split slime stays split while paused, and is soon whole again at the fas
   set_time_limit(3m)
   tab = open_paused()
   tab.click("Cut")
-  swipe(tab, point(-90.0, -490.0), point(-90.0, 490.0))
+  drag_pointer(tab, point(-90.0, -490.0), point(-90.0, 490.0))
   before = tab.texts(css(".census"))
   wait(2s)
   expect tab.texts(css(".census")) == before
@@ -86,7 +86,7 @@ test "a wound lasts twenty seconds, of which the fast pace passes four in each o
   (tab, lab) = (open_paused(), twin())
   place = lab.figure.place(lab.watched)
   tab.click("Cut")
-  swipe(tab, place - 3.0, place + 3.0)
+  drag_pointer(tab, place - 3.0, place + 3.0)
   tab.click("Fast")
   wait(4s)
   tab.click("Live")
@@ -207,13 +207,13 @@ test "the lens reads the junction that's clicked, and nothing once that's cut ou
   expected = "{(F64(arriving.sum(amount => max(amount, 0))) / 1000.0).to_fixed(1)} nL/s"
   place = lab.figure.place(junction)
   tab.click("Look")
-  swipe(tab, point(0.0, 400.0), place)
+  drag_pointer(tab, point(0.0, 400.0), place)
   expect tab.texts(css(".lens dd")) == [expected, expected] and expected != "0.0 nL/s"
   expect tab.count(css(".arrow .inward")) == arriving.count(amount => amount > 0)
   expect tab.count(css(".arrow .outward")) == arriving.count(amount => amount < 0)
 
   tab.click("Cut")
-  swipe(tab, place - 3.0, place + 3.0)
+  drag_pointer(tab, place - 3.0, place + 3.0)
   expect tab.texts(css(".lens dd")) == ["0.0 nL/s", "0.0 nL/s"]
   expect tab.count(css(".arrow path")) == 0 and tab.count(css(".vein.cut")) == arriving.size
 }
@@ -233,8 +233,6 @@ test "each of the lens's arrows lies on the vein that it stands for" {
   }
 }
 
-fn middle_of(box: BoundingBox) -> Point { point(box.x + box.width / 2.0, box.y + box.height / 2.0) }
-
 test "a new dish replaces the old one, even under a finger that's still cutting" {
   set_time_limit(3m)
   tab = open_paused()
@@ -247,11 +245,11 @@ test "a new dish replaces the old one, even under a finger that's still cutting"
   tab.finger_move(canvas(), top.x, top.y)
   tab.finger_up()
   expect reading(tab, "pieces") == "1 piece" and reading(tab, "flakes") == "2 of 2 flakes found"
-  expect color(tab, point(0.0, -360.0)).g == 0x37
+  expect shows(tab, point(0.0, -360.0), barrier_gray)
 
   tab.click("Tokyo")
   expect tab.has_text(css("#flakes"), "of 17 flakes") and tab.has_text(css("#story"), "railways")
-  expect color(tab, point(380.0, 250.0)).b == 0x30
+  expect shows(tab, point(380.0, 250.0), sea_blue)
 }
 
 test "a flake can't be dropped in the sea" {
@@ -337,10 +335,9 @@ test "once the last of the slime has been cut away, the page offers to start aga
 
 // The blank dish with a wall, paused once its slime has starved.
 fn open_starved() -> BrowserTab {
-  tab = open_paused()
-  tab.click("Blank")
+  tab = open_blank()
   tab.click("Wall")
-  swipe(tab, point(250.0, -200.0), point(250.0, 200.0))
+  drag_pointer(tab, point(250.0, -200.0), point(250.0, 200.0))
   tab.click("Feed")
   click_at(tab, Point.zero())
   starve(tab)
@@ -361,7 +358,7 @@ test "a dab goes through the notice that there's no slime, which is gone until t
   tab.click("Dab")
   click_at(tab, Point.zero())
   expect reading(tab, "pieces") == "1 piece" and tab.count(css(".epitaph")) == 0
-  expect color(tab, point(250.0, 0.0)).b == 0x63 and tab.bounding_box(canvas()) == dish_box
+  expect shows(tab, point(250.0, 0.0), fence_purple) and tab.bounding_box(canvas()) == dish_box
   starve(tab)
 }
 
@@ -391,7 +388,7 @@ test "the keyboard can cut, and lets go of the blade when the focus leaves" {
   tab.key_down("space")
   for _ in 0..8 { tab.press("right") }
   wounded = reading(tab, "veins")
-  expect wounded != whole and color(tab, point(50.0, -70.0)).r > 250
+  expect wounded != whole and shows_scratch(tab, point(50.0, -70.0))
 
   tab.press("tab")
   tab.focus(canvas())

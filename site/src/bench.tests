@@ -1,7 +1,9 @@
 import test_tabs { BrowserTab, css, wait }
 import ./geometry { point }
-import ./helpers {
-  canvas, click_at, color, move_to, open_paused, pixel, reading, shows_oat, swipe, twin,
+import ./helpers { twin }
+import ./helpers/page {
+  barrier_gray, canvas, click_at, color, drag_pointer, move_to, open_blank, open_paused, pixel,
+  reading, shows, shows_oat,
 }
 
 with test_tabs
@@ -10,7 +12,7 @@ const way_back = "Back to the last dish"
 
 fn cut_in_two(tab: BrowserTab) {
   tab.click("Cut")
-  swipe(tab, point(-90.0, -490.0), point(-90.0, 490.0))
+  drag_pointer(tab, point(-90.0, -490.0), point(-90.0, 490.0))
   expect reading(tab, "pieces") == "2 pieces"
 }
 
@@ -21,7 +23,7 @@ fn readings(tab: BrowserTab) -> List<Text> {
 
 fn is_lit(tab: BrowserTab, label: Str) -> Bool { tab.attribute(label, "aria-pressed") == "true" }
 
-fn shows_walls(tab: BrowserTab) -> Bool { color(tab, point(0.0, -360.0)).g == 0x37 }
+fn shows_maze(tab: BrowserTab) -> Bool { shows(tab, point(0.0, -360.0), barrier_gray) }
 
 test "going back brings each dish back as it was left, and a wound with the time that it had" {
   set_time_limit(5m)
@@ -40,10 +42,10 @@ test "going back brings each dish back as it was left, and a wound with the time
   wait(15s)
   tab.click("Pause")
   maze = readings(tab)
-  expect tab.is_visible(way_back) and shows_walls(tab) and maze != wild
+  expect tab.is_visible(way_back) and shows_maze(tab) and maze != wild
 
   tab.click(way_back)
-  expect readings(tab) == wild and is_lit(tab, "Wild") and not shows_walls(tab)
+  expect readings(tab) == wild and is_lit(tab, "Wild") and not shows_maze(tab)
   expect is_lit(tab, "Look") and is_lit(tab, "Pause")
   tab.click("Live")
   wait(14800ms)
@@ -53,7 +55,7 @@ test "going back brings each dish back as it was left, and a wound with the time
 
   tab.click("Pause")
   tab.click(way_back)
-  expect readings(tab) == maze and shows_walls(tab)
+  expect readings(tab) == maze and shows_maze(tab)
 }
 
 test "a double click and a look through all three dishes lose nothing" {
@@ -125,8 +127,7 @@ test "the way back fits a phone, stays by the dishes' buttons, and is gone after
 
 test "a dab that's dragged makes just one patch, and touches its dish so that it's kept" {
   set_time_limit(3m)
-  tab = open_paused()
-  tab.click("Blank")
+  tab = open_blank()
   tab.click("Dab")
   move_to(tab, point(-350.0, 0.0))
   tab.pointer_down()

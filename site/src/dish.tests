@@ -1,6 +1,4 @@
-import ./agar
 import ./geometry { point }
-import ./pulse { ticks_per_second }
 import ./scene { Scene }
 
 pub fn run(edit dish: Dish, seconds: Int) {

@@ -1,5 +1,4 @@
 import ./geometry { point }
-import ./vein { Vein }
 
 const upward = [Pull { id: 0, offset: point(0.0, -100.0) }]
 

@@ -1,6 +1,7 @@
 import test_tabs { BrowserTab, wait }
 import ./dish { run }
-import ./helpers { canvas, color, open_paused, open_sharp, reading, twin }
+import ./helpers { twin }
+import ./helpers/page { canvas, color, open_paused, open_sharp, reading }
 import ./lab { Lab }
 import ./scene { Scene }
 

@@ -1,8 +1,7 @@
 import math { tau }
 import random { Rng }
 import ./dish { expect_only_rounding_mended, two_flakes, vein_at }
-import ./geometry { distance, point, polar }
-import ./scene { Scene }
+import ./geometry { point, polar }
 
 fn Lab.run(edit self, seconds: Int) {
   for _ in 0..seconds * 10 { @advance(0.1, 1.0) }

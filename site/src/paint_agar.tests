@@ -1,6 +1,6 @@
 import test_tabs { BrowserTab, css, wait }
 import ./geometry { distance, in_dish, point }
-import ./helpers { move_to, open_paused, pixel }
+import ./helpers/page { move_to, open_paused, pixel }
 
 fn film_opacity(tab: BrowserTab, place: Point) -> Int {
   at = pixel(tab, place)

@@ -1,13 +1,16 @@
 import test_tabs
 import ./geometry { point }
-import ./helpers { Picture, click_at, dab, next_picture, open_sharp, reading, swipe, twin }
+import ./helpers { dab, twin }
+import ./helpers/page {
+  Picture, click_at, drag_pointer, next_picture, open_sharp, reading, tag_cream,
+}
 import ./scene { Scene }
 
 with test_tabs
 
 // Reads the tag that stands upright on a place, if there's one. It only knows the digits 1 to 4.
 fn read_tag(picture: Picture, place: Point) -> Int? {
-  if picture.at(place - point(0.0, 12.0)).b != 0xe4 { return none }
+  if not picture.shows(place - point(0.0, 12.0), tag_cream) { return none }
   columns = List
     .filled_by(15, i => ink_above(picture, place + point(F64(i - 7), 0.0)))
     .filter(column => not column.is_empty())
@@ -40,7 +43,7 @@ test "a whole slime has no tag, and a split one's tags count from 1 up to its pi
     (point(-90.0, -490.0), point(-90.0, 490.0), 2),
     (point(-490.0, 90.0), point(490.0, 90.0), 4),
   ] {
-    swipe(tab, start, end)
+    drag_pointer(tab, start, end)
     lab.start_cut(1, start)
     lab.slide(1, end)
     picture = next_picture(tab)

@@ -1,8 +1,9 @@
 import test_tabs { BrowserTab, css, wait }
 import ./geometry { point, polar }
-import ./helpers {
-  canvas, click_at, color, draw_fence, move_to, next_picture, open_paused, pixel, reading, swipe,
-  twin,
+import ./helpers { draw_fence, twin }
+import ./helpers/page {
+  canvas, click_at, color, drag_pointer, fence_purple, move_to, next_picture, no_entry_pink,
+  open_blank, open_paused, pixel, reading, shows,
 }
 
 with test_tabs
@@ -11,21 +12,11 @@ const top = point(-90.0, -490.0)
 const bottom = point(-90.0, 490.0)
 const halfway = point(-90.0, 0.0)
 
-fn shows_wall(tab: BrowserTab, place: Point) -> Bool {
-  seen = color(tab, place)
-  (seen.r, seen.g, seen.b) == (0x3a, 0x2f, 0x63)
-}
-
 fn shows_mark(tab: BrowserTab, flake: Point) -> Bool {
   picture = next_picture(tab)
-  [point(30.0, 0.0), point(0.0, -30.0), Point.zero()].all(out => picture.at(flake + out).b == 0xd9)
-}
-
-fn open_blank() -> BrowserTab {
-  tab = open_paused()
-  tab.click("Blank")
-  tab.press("w")
-  tab
+  [point(30.0, 0.0), point(0.0, -30.0), Point.zero()].all(
+    out => picture.shows(flake + out, no_entry_pink)
+  )
 }
 
 test "a wall shows and cuts as it's drawn, and the halves join once it's clicked away" {
@@ -36,7 +27,8 @@ test "a wall shows and cuts as it's drawn, and the halves join once it's clicked
   move_to(tab, top)
   tab.pointer_down()
   move_to(tab, halfway)
-  expect shows_wall(tab, point(-90.0, -200.0)) and not shows_wall(tab, point(-90.0, 200.0))
+  expect shows(tab, point(-90.0, -200.0), fence_purple)
+    and not shows(tab, point(-90.0, 200.0), fence_purple)
   expect reading(tab, "veins") != whole
   move_to(tab, bottom)
   tab.pointer_up()
@@ -47,9 +39,12 @@ test "a wall shows and cuts as it's drawn, and the halves join once it's clicked
   tab.click("Fast")
   wait(2s)
   picture = next_picture(tab)
-  for i in -48..=48 { expect picture.at(point(-90.0, 10.0 * F64(i))).b == 0x63 }
+  for i in -48..=48 {
+    expect picture.shows(point(-90.0, 10.0 * F64(i)), fence_purple)
+  }
+
   click_at(tab, halfway)
-  expect not shows_wall(tab, halfway)
+  expect not shows(tab, halfway, fence_purple)
   wait(2300ms)
   expect reading(tab, "pieces") == "1 piece"
 }
@@ -60,9 +55,9 @@ test "a dragged vein is painted over a wall" {
   var lab = twin()
   (start, end) = (point(-60.0, 200.0), point(60.0, 200.0))
   tab.click("Wall")
-  swipe(tab, start, end)
+  drag_pointer(tab, start, end)
   draw_fence(edit lab, [start, end])
-  expect shows_wall(tab, point(0.0, 200.0))
+  expect shows(tab, point(0.0, 200.0), fence_purple)
   id = lab.figure.nearest_vein(lab.dish, point(0.0, 320.0), 30.0) else panic("there's no trunk")
   tab.click("Pinch")
   move_to(tab, lab.figure.strand(lab.dish, id).middle)
@@ -76,6 +71,7 @@ test "a dragged vein is painted over a wall" {
 test "a penned flake is marked and counted just while it's walled off, and nothing moves on a phone" {
   set_time_limit(3m)
   tab = open_blank()
+  tab.press("w")
   tab.resize(each(320, 1280), 800, pixel_ratio: 2.5)
   expect reading(tab, "pieces") == "1 piece" and reading(tab, "flakes") == "1 of 1 flake found"
   dish_box = tab.bounding_box(canvas())
@@ -86,7 +82,8 @@ test "a penned flake is marked and counted just while it's walled off, and nothi
   }
 
   tab.pointer_up()
-  expect shows_wall(tab, point(450.0, 100.0)) and not tab.has_text(css(".census"), "walled off")
+  expect shows(tab, point(450.0, 100.0), fence_purple)
+    and not tab.has_text(css(".census"), "walled off")
   lab = Lab(Scene.blank.grow(1))
   oat = lab.figure.place(lab.dish.agar.nearest_junction(point(350.0, 0.0)))
   tab.click("Feed")
@@ -106,7 +103,8 @@ test "a dab beside a walled-off flake takes its mark away at once" {
   set_time_limit(3m)
   (tab, lab) = (open_blank(), Lab(Scene.blank.grow(1)))
   oat = lab.figure.place(lab.dish.agar.nearest_junction(point(350.0, 200.0)))
-  swipe(tab, point(180.0, -490.0), point(180.0, 490.0))
+  tab.press("w")
+  drag_pointer(tab, point(180.0, -490.0), point(180.0, 490.0))
   tab.click("Feed")
   click_at(tab, point(350.0, 200.0))
   expect reading(tab, "walled-off") == "1 walled off" and shows_mark(tab, oat)
@@ -122,8 +120,9 @@ test "a dab beside a walled-off flake takes its mark away at once" {
 test "a press on a wall only takes it away if it's let go, by finger or by key" {
   set_time_limit(3m)
   tab = open_blank()
+  tab.press("w")
   on_wall = point(0.0, 300.0)
-  swipe(tab, point(0.0, -300.0), point(0.0, 400.0))
+  drag_pointer(tab, point(0.0, -300.0), point(0.0, 400.0))
   at = pixel(tab, on_wall)
   tab.finger_down(canvas(), at.x, at.y)
   tab.cancel_touch()
@@ -136,7 +135,7 @@ test "a press on a wall only takes it away if it's let go, by finger or by key" 
   tab.press("tab")
   tab.focus(canvas())
   tab.key_up("space")
-  expect shows_wall(tab, on_wall)
+  expect shows(tab, on_wall, fence_purple)
   if each(true, false) {
     tab.press("space")
   } else {
@@ -144,15 +143,16 @@ test "a press on a wall only takes it away if it's let go, by finger or by key" 
     tab.finger_up()
   }
 
-  expect not shows_wall(tab, on_wall)
+  expect not shows(tab, on_wall, fence_purple)
 }
 
 test "a dish holds forty walls, which are put aside and come back with it" {
   set_time_limit(5m)
   tab = open_blank()
+  tab.press("w")
   refusal = "The dish holds 40 of your walls. Take one away first."
   places = List.filled_by(39, i => polar(400.0, 0.15 * F64(i)))
-  for place in places { swipe(tab, place * 0.97, place * 1.03) }
+  for place in places { drag_pointer(tab, place * 0.97, place * 1.03) }
   tab.focus(canvas())
   for _ in 0..18 { tab.press("up") }
   tab.key_down("space")
@@ -163,31 +163,34 @@ test "a dish holds forty walls, which are put aside and come back with it" {
 
   whole = reading(tab, "veins")
   (start, end, across) = (point(-300.0, 0.0), point(300.0, 0.0), point(-250.0, 0.0))
-  swipe(tab, start, end)
-  expect tab.is_visible(refusal) and not shows_wall(tab, across) and reading(tab, "veins") == whole
+  drag_pointer(tab, start, end)
+  expect tab.is_visible(refusal)
+    and not shows(tab, across, fence_purple)
+    and reading(tab, "veins") == whole
 
   for (label, count) in [("Blank", 0), ("Back to the last dish", 40)] {
     tab.click(label)
     picture = next_picture(tab)
-    expect walls.count(place => picture.at(place).b == 0x63) == count
+    expect walls.count(place => picture.shows(place, fence_purple)) == count
   }
 
   click_at(tab, places[20])
-  swipe(tab, start, end)
-  expect not shows_wall(tab, places[20]) and shows_wall(tab, across)
+  drag_pointer(tab, start, end)
+  expect not shows(tab, places[20], fence_purple) and shows(tab, across, fence_purple)
 }
 
 test "each dish shows just its own walls, after going back and at any size" {
   set_time_limit(3m)
   tab = open_blank()
+  tab.press("w")
   (left, right) = (point(-300.0, 0.0), point(300.0, 0.0))
-  swipe(tab, left - 50.0, left + 50.0)
+  drag_pointer(tab, left - 50.0, left + 50.0)
   tab.click("Tokyo")
-  swipe(tab, right - 50.0, right + 150.0)
+  drag_pointer(tab, right - 50.0, right + 150.0)
   at_sea = right + 140.0
-  expect shows_wall(tab, at_sea) and not shows_wall(tab, left)
+  expect shows(tab, at_sea, fence_purple) and not shows(tab, left, fence_purple)
   tab.click("Back to the last dish")
-  expect shows_wall(tab, left) and not shows_wall(tab, at_sea)
+  expect shows(tab, left, fence_purple) and not shows(tab, at_sea, fence_purple)
   tab.resize(700, 900)
-  expect shows_wall(tab, left) and not shows_wall(tab, left + point(20.0, -20.0))
+  expect shows(tab, left, fence_purple) and not shows(tab, left + point(20.0, -20.0), fence_purple)
 }

@@ -1,8 +1,10 @@
-import math { tau }
 import random
 import test_tabs { BrowserTab, wait }
 import ./geometry { distance, polar }
-import ./helpers { Picture, move_to, next_picture, open_paused, open_sharp, swipe, twin }
+import ./helpers { twin }
+import ./helpers/page {
+  Picture, drag_pointer, is_slime_yellow, move_to, next_picture, open_paused, open_sharp,
+}
 import ./lab { Lab }
 
 with test_tabs
@@ -24,7 +26,7 @@ test "every living vein is painted, however faint, and no empty track is" {
   for id in ids {
     seen = picture.at(strands[id].middle)
     if lab.dish.web.veins[id].is_living() {
-      expect seen.a >= 60 and seen.r > 170 and seen.g > 110
+      expect seen.a >= 60 and is_slime_yellow(seen)
     } else {
       expect seen.a == 0
     }
@@ -149,7 +151,7 @@ test "a trunk is dimmed while a pinch is dragged over it, and is bright again af
   passed = trunks.min_by(one => distance(one.middle, point(-210.0, 190.0)))
     else panic("there are no trunks")
   tab.click("Cut")
-  swipe(tab, point(-90.0, -490.0), point(-90.0, 490.0))
+  drag_pointer(tab, point(-90.0, -490.0), point(-90.0, 490.0))
   tab.click("Pinch")
   tab.click("Live")
   move_to(tab, point(-50.0, 300.0))

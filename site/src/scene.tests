@@ -1,7 +1,6 @@
 import ./dish { run }
 import ./figure { Figure }
 import ./geometry { Segment, point }
-import ./pulse { ticks_per_second }
 
 test "each dish starts as one organism, with no way through a barrier" {
   set_time_limit(2m)

@@ -1,6 +1,6 @@
 import test_tabs { BoundingBox, BrowserTab, css }
 import ./geometry { polar }
-import ./helpers { canvas, color, open_paused, pixel, reading }
+import ./helpers/page { canvas, fence_purple, open_paused, pixel, reading, shows }
 
 with test_tabs
 
@@ -34,7 +34,7 @@ test "a wall that starts on the glass is laid from rim to rim" {
   tab.click("Wall")
   stroke_by_mouse(tab, point(-20.0, -508.0), point(-20.0, 508.0))
   expect reading(tab, "pieces") == "2 pieces"
-  expect [-495.0, 495.0].all(y => color(tab, point(-20.0, y)).b == 0x63)
+  expect [-495.0, 495.0].all(y => shows(tab, point(-20.0, y), fence_purple))
 }
 
 test "on a phone, a finger can cut from 4 mm beyond any side, and the page stays put" {

@@ -3,11 +3,11 @@ import random
 import ./dish { expect_only_rounding_mended, two_flakes }
 import ./fence { TooManyFences }
 import ./figure { expect_clear_of_fences }
-import ./shelf { Experiment, Shelf }
 import ./geometry { point, polar }
 import ./helpers { click_fence, draw_fence, live_for, twin }
 import ./lab { Lab }
 import ./scene { Scene }
+import ./shelf { Experiment, Shelf }
 
 const top = point(-90.0, -490.0)
 const bottom = point(-90.0, 490.0)

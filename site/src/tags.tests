@@ -1,5 +1,5 @@
 import random
-import ./geometry { dish_radius, distance, point }
+import ./geometry { point }
 import ./lab { Lab }
 import ./scene { Scene }
 

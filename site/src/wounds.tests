@@ -1,6 +1,6 @@
 import ./dish { run, two_flakes, vein_at }
 import ./figure { Figure }
-import ./geometry { distance, point }
+import ./geometry { point }
 import ./scene { Scene }
 
 // How much bare agar shows between two stumps, which are painted with round tips.
