@@ -1,6 +1,7 @@
 import test_tabs { BrowserTab, becomes_true, css, open_tab, wait }
 import ./geometry { Point, point }
 import ./helpers { twin }
+import ./helpers/gestures { swipe }
 import ./helpers/page {
   barrier_gray, canvas, click_at, color, drag_pointer, fence_purple, middle_of, move_to, open_blank,
   open_paused, pixel, reading, sea_blue, shows, shows_oat, shows_scratch, shows_slime, tag_cream,
@@ -42,8 +43,7 @@ test "the counts follow each cut, even while time is paused" {
   strokes = [(point(-90.0, -490.0), point(-90.0, 490.0)), (point(-490.0, 90.0), point(490.0, 90.0))]
   for (start, end) in strokes {
     drag_pointer(tab, start, end)
-    lab.start_cut(1, start)
-    lab.slide(1, end)
+    swipe(edit lab, start, end)
     living = lab.figure.strands(lab.dish).count(strand => strand.width > 0.0)
     expect reading(tab, "pieces") == "{flooded_count(lab)} pieces"
     expect reading(tab, "veins") == "{living.with_commas()} veins"

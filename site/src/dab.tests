@@ -2,7 +2,8 @@ import math { tau }
 import random
 import ./figure { Strand, expect_clear_of_fences }
 import ./geometry { Point, Segment, dish_radius, distance, point, polar }
-import ./helpers { click_fence, dab, draw_fence, live_for, twin }
+import ./helpers { twin }
+import ./helpers/gestures { click_fence, dab, draw_fence, live_for, swipe }
 import ./lab { AtSea, Lab }
 import ./scene { Scene }
 import ./stroke { expect_true_to_its_walls, flood }
@@ -31,7 +32,7 @@ fn starved() -> Lab {
   var lab = blank()
   draw_fence(edit lab, [point(250.0, -200.0), point(250.0, 200.0)])
   lab.toggle_flake(Point.zero())
-  live_for(edit lab, 60)
+  live_for(edit lab, 60s)
   expect pieces(lab) == 0
   lab
 }
@@ -48,7 +49,7 @@ test "a dab beside the blank dish's slime is a second piece, until it grows to m
   // The count would also fall if the patch died.
   junction = lab.dish.agar.nearest_junction(place)
   for _ in 0..30 {
-    if pieces(lab) == 2 { live_for(edit lab, 1) }
+    if pieces(lab) == 2 { live_for(edit lab, 1s) }
   }
 
   expect pieces(lab) == 1 and lab.dish.is_alive_at(junction)
@@ -60,7 +61,7 @@ test "a dab brings a starved dish back to life, and goes round a wall for food" 
   dab(edit lab, Point.zero())
   expect pieces(lab) == 1 and lab.dish.fences.standing.size == 1
   lab.toggle_flake(point(380.0, 0.0))
-  live_for(edit lab, 40)
+  live_for(edit lab, 40s)
   expect lab.dish.found_flake_count() == 1
 }
 
@@ -72,7 +73,7 @@ test "food can be laid out in a starved dish, and a dab then finds it" {
   expect lab.dish.flakes.size == 1 and lab.dish.found_flake_count() == 0
   expect lab.dish.walled_off_flakes().is_empty()
   dab(edit lab, point(-100.0, 0.0))
-  live_for(edit lab, 30)
+  live_for(edit lab, 30s)
   expect lab.dish.found_flake_count() == 1
 }
 
@@ -83,12 +84,12 @@ test "a dab with no food pulses for a while, and then starves" {
   id = lab.figure.nearest_vein(lab.dish, Point.zero(), 30.0) else panic("there's no patch")
   var fills = List<F64>()
   for _ in 0..5 {
-    live_for(edit lab, 1)
+    live_for(edit lab, 1s)
     fills.push(lab.dish.fills[id])
   }
 
   expect pieces(lab) == 1 and fills.any(fill => fill > 1.1) and fills.any(fill => fill < 0.9)
-  live_for(edit lab, 55)
+  live_for(edit lab, 55s)
   expect pieces(lab) == 0
 }
 
@@ -100,7 +101,7 @@ test "a flake is no longer walled off once there's a dab on its side, and is the
   expect lab.dish.walled_off_flakes().size == 1
   dab(edit lab, point(350.0, -100.0))
   expect pieces(lab) == 2 and lab.dish.walled_off_flakes().is_empty()
-  live_for(edit lab, 30)
+  live_for(edit lab, 30s)
   expect lab.dish.found_flake_count() == 2
 }
 
@@ -175,13 +176,8 @@ test "a dab stays on the side of a wall or a scratch where it's pressed, however
     var before = copy bare
     out = polar(1.0, tau * rng.float())
     (center, along) = (out * (280.0 + 100.0 * rng.float()), out.perpendicular())
-    if is_cut {
-      before.start_cut(1, center - along * 900.0)
-    } else {
-      before.start_fence(1, center - along * 900.0)
-    }
-
-    before.slide(1, center + along * 900.0)
+    (start, end) = (center - along * 900.0, center + along * 900.0)
+    if is_cut { swipe(edit before, start, end) } else { draw_fence(edit before, [start, end]) }
     var lab = copy before
     side = if rng.chance(0.5) { out } else { -out }
     dab(edit lab, center + side * (0.1 + 15.0 * rng.float()))
@@ -198,8 +194,7 @@ test "a dab beside a cut goes on the bare side where it's pressed, and leaves th
   )
 
   var before = Lab(scene.grow(1))
-  before.start_cut(1, top)
-  before.slide(1, point(top.x, -top.y))
+  swipe(edit before, top, point(top.x, -top.y))
   var lab = copy before
   dab(edit lab, place)
   expect expect_only_a_patch_added(before, lab, place) >= least
@@ -225,7 +220,7 @@ fn most_room(lab: Lab, usable: [Bool]) -> Int {
 test "beside any cut, new or old and of a still or a dragged web, a dab fills the room on its side" {
   set_time_limit(3m)
   whole = each(twin(), blank())
-  (is_dragged, seconds) = each((false, 0), (false, 3), (true, 0))
+  (is_dragged, age) = each((false, 0s), (false, 3s), (true, 0s))
   var rng = random.new(1), roomy = 0
   for _ in 0..12 {
     var before = copy whole
@@ -237,10 +232,9 @@ test "beside any cut, new or old and of a still or a dragged web, a dab fills th
 
     out = polar(1.0, tau * rng.float())
     (center, along) = (out * (420.0 * rng.float()), out.perpendicular())
-    before.start_cut(1, center - along * 900.0)
-    before.slide(1, center + along * 900.0)
+    swipe(edit before, center - along * 900.0, center + along * 900.0)
     before.put_down()
-    live_for(edit before, seconds)
+    live_for(edit before, age)
     (dish, strands) = (before.dish, before.figure.strands(before.dish))
     for _ in 0..40 {
       side = if rng.chance(0.5) { out } else { -out }
@@ -316,7 +310,7 @@ test "a dab in an empty maze starts on the side of its walls where it's pressed"
   set_time_limit(2m)
   var bare = Lab(Scene.maze.grow(1)), rng = random.new(1)
   for site in Scene.maze.layout().sites { bare.toggle_flake(site.place) }
-  live_for(edit bare, 90)
+  live_for(edit bare, 90s)
   expect pieces(bare) == 0
 
   // The outer ring of wall has no gap for 1 cm beyond these angles.
@@ -400,7 +394,7 @@ test "whatever three fingers do between them, a dab only adds a patch, and the r
         click_fence(edit lab, fence.lines[0].end)
       }
       7 => lab.toggle_flake(place) catch _ {}
-      8 | 9 => live_for(edit lab, 3)
+      8 | 9 => live_for(edit lab, 3s)
       else => {
         before = copy lab
         lab.dab(finger, place, scene) catch _ { expect scene == :tokyo }

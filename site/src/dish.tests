@@ -1,9 +1,6 @@
 import ./geometry { point }
+import ./helpers/gestures { tick_for }
 import ./scene { Scene }
-
-pub fn run(edit dish: Dish, seconds: Int) {
-  for _ in 0..seconds * ticks_per_second { dish.tick() }
-}
 
 // A square grid of 21 by 11 junctions, 30 apart.
 fn grid(is_covered: fn(Point) -> Bool) -> Dish {
@@ -16,7 +13,7 @@ pub fn two_flakes() -> Dish {
   var dish = grid(_ => true)
   dish.add_flake(point(-270.0, 0.0))
   dish.add_flake(point(270.0, 0.0))
-  run(edit dish, 40)
+  tick_for(edit dish, 40s)
   dish
 }
 
@@ -95,9 +92,9 @@ test "the slime creeps across bare agar to a flake, and builds a trunk to it" {
   dish.add_flake(point(-270.0, 0.0))
   dish.add_flake(point(270.0, 0.0))
   far = dish.flakes[1].junction
-  run(edit dish, 1)
+  tick_for(edit dish, 1s)
   expect not dish.is_alive_at(far)
-  run(edit dish, 40)
+  tick_for(edit dish, 40s)
   expect dish.is_alive_at(far) and dish.web.piece_count() == 1
   expect List
     .filled_by(11, row => dish.girth(vein_at(dish, 15.0, 30.0 * F64(row - 5))))
@@ -107,7 +104,7 @@ test "the slime creeps across bare agar to a flake, and builds a trunk to it" {
 test "idle veins stay as threads near food, and vanish far from it" {
   var dish = grid(_ => true)
   dish.add_flake(point(-270.0, 0.0))
-  run(edit dish, 90)
+  tick_for(edit dish, 90s)
   for id, track in dish.agar.tracks {
     away = distance(track.middle, point(-270.0, 0.0))
     if away < 100.0 { expect dish.web.veins[id].is_living() }
@@ -155,8 +152,8 @@ test "a press flattens its vein, and makes the neighbors bulge" {
   var untouched = two_flakes(), pressed = copy untouched
   held = vein_at(pressed, 15.0, 0.0)
   pressed.press(1, held)
-  run(edit pressed, 1)
-  run(edit untouched, 1)
+  tick_for(edit pressed, 1s)
+  tick_for(edit untouched, 1s)
   expect pressed.width(held) < 0.5 * untouched.width(held)
   for (x, y) in [(-15.0, 0.0), (45.0, 0.0), (0.0, 15.0), (30.0, -15.0)] {
     neighbor = vein_at(pressed, x, y)
@@ -168,7 +165,7 @@ test "a held pinch starves the trunk under it, and a new one grows around it" {
   var dish = two_flakes()
   held = vein_at(dish, 15.0, 0.0)
   dish.press(1, held)
-  run(edit dish, 30)
+  tick_for(edit dish, 30s)
   expect dish.web.flows[held].at_to.abs() < 10 and dish.girth(held) < 2.0
   expect [-90.0, -60.0, 60.0, 90.0].any(y => dish.girth(vein_at(dish, 15.0, y)) > 7.0)
 }
@@ -177,9 +174,9 @@ test "a trunk recovers from a short pinch" {
   var dish = two_flakes()
   held = vein_at(dish, 15.0, 0.0)
   dish.press(1, held)
-  run(edit dish, 1)
+  tick_for(edit dish, 1s)
   dish.release(1)
-  run(edit dish, 10)
+  tick_for(edit dish, 10s)
   expect dish.girth(held) > 7.0 and dish.fills[held] > 0.4
 }
 
@@ -231,10 +228,10 @@ test "a fence ends the veins across it at once, and they grow back as soon as it
   dish.lay_fence(1, divide, [])
   expect dish.web.piece_count() == 2 and dish.web.flows[trunk] == Flow {}
   expect_only_rounding_mended(dish)
-  run(edit dish, 30)
+  tick_for(edit dish, 30s)
   expect dish.web.piece_count() == 2
   dish.remove_fence(1)
-  run(edit dish, 2)
+  tick_for(edit dish, 2s)
   expect dish.web.piece_count() == 1
 }
 
@@ -269,8 +266,8 @@ test "a pinch isn't felt across a fence" {
   untouched.lay_fence(1, divide, [])
   var pressed = copy untouched
   pressed.press(1, vein_at(pressed, -15.0, 0.0))
-  run(edit pressed, 1)
-  run(edit untouched, 1)
+  tick_for(edit pressed, 1s)
+  tick_for(edit untouched, 1s)
   (near, beyond) = (vein_at(pressed, -45.0, 0.0), vein_at(pressed, 45.0, 0.0))
   expect pressed.width(near) > 1.3 * untouched.width(near)
   expect pressed.width(beyond).is_near(untouched.width(beyond), 0.01)
@@ -302,7 +299,7 @@ test "a dab joins all the slime that it meets, and no other" {
 
 test "a dab that can add nothing doesn't even stir a starving slime up" {
   var dish = grid(_ => true)
-  run(edit dish, 5)
+  tick_for(edit dish, 5s)
   before = copy dish
   expect dab_at(edit dish, Point.zero()).is_empty() and dish.vigors == before.vigors
   expect dish.web == before.web and dish.fills == before.fills and dish.tubes == before.tubes
@@ -325,7 +322,7 @@ test "a dab where a swollen trunk has just been ended has neither its width nor 
   var dish = two_flakes()
   trunk = vein_at(dish, 15.0, 0.0)
   dish.press(1, vein_at(dish, -15.0, 0.0))
-  run(edit dish, 1)
+  tick_for(edit dish, 1s)
   expect dish.fills[trunk] > 1.5 and dish.girth(trunk) > 7.0
   dish.lay_fence(1, divide, [])
   dish.remove_fence(1)

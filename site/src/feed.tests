@@ -3,7 +3,7 @@ import random { Rng }
 import test_tabs { wait }
 import ./dish { NoRoom }
 import ./geometry { Point, Segment, dish_radius, distance, in_dish, point, polar }
-import ./helpers { draw_fence }
+import ./helpers/gestures { draw_fence }
 import ./helpers/page { move_to, open_paused, reading }
 import ./lab { Lab }
 import ./scene { Scene }

@@ -4,7 +4,8 @@ import ./agar
 import ./dish { NoRoom }
 import ./figure { expect_clear_of_fences }
 import ./geometry { distance, point, polar }
-import ./helpers { click_fence, draw_fence, live_for, twin }
+import ./helpers { twin }
+import ./helpers/gestures { click_fence, draw_fence, live_for, swipe }
 import ./lab { Lab }
 import ./scene { Scene }
 
@@ -66,7 +67,7 @@ test "a flake behind an open wall isn't walled off, and is found by going round 
   draw_fence(edit lab, [point(250.0, -200.0), point(250.0, 200.0)])
   lab.toggle_flake(point(380.0, 0.0))
   expect walled_off(lab) == 0 and lab.dish.found_flake_count() == 1
-  live_for(edit lab, 40)
+  live_for(edit lab, 40s)
   expect lab.dish.found_flake_count() == 2 and lab.dish.web.piece_count() == 1
   expect_clear_of_fences(lab.dish, lab.figure)
 }
@@ -78,23 +79,22 @@ test "a flake that's dropped in a pen is walled off until the pen is opened, and
   draw_fence(edit lab, square(pen, 100.0))
   lab.toggle_flake(pen)
   expect distance(newest_flake(lab), pen) < 30.0
-  for seconds in [0, 120] {
-    live_for(edit lab, seconds)
+  for time in [0s, 120s] {
+    live_for(edit lab, time)
     expect lab.dish.walled_off_flakes() == [lab.dish.flakes[1]]
       and lab.dish.found_flake_count() == 1
   }
 
   click_fence(edit lab, point(250.0, 0.0))
   expect walled_off(lab) == 0
-  live_for(edit lab, 30)
+  live_for(edit lab, 30s)
   expect lab.dish.found_flake_count() == 2
 }
 
 test "a wound doesn't wall a flake off, and nor does a pen that has slime in it" {
   var lab = blank()
   lab.toggle_flake(point(350.0, 0.0))
-  lab.start_cut(1, point(250.0, -490.0))
-  lab.slide(1, point(250.0, 490.0))
+  swipe(edit lab, point(250.0, -490.0), point(250.0, 490.0))
   draw_fence(edit lab, square(Point.zero(), 70.0))
   expect lab.dish.web.piece_count() > 1 and walled_off(lab) == 0
 }
@@ -105,7 +105,7 @@ test "a flake stays under a wall that's drawn over it, and is walled off while t
   oat = newest_flake(lab)
   draw_fence(edit lab, [oat - point(30.0, 0.0), oat + point(30.0, 0.0)])
   expect walled_off(lab) == 1 and lab.dish.found_flake_count() == 0
-  live_for(edit lab, 60)
+  live_for(edit lab, 60s)
   expect distance(newest_flake(lab), oat) < 11.1
   expect lab.dish.web.piece_count() == 0 and walled_off(lab) == 0
 }
@@ -207,7 +207,7 @@ test "the slime solves a drawn maze whose way is 12 mm wide and winds all round 
   draw_fence(edit lab, spiral)
   lab.toggle_flake(point(-440.0, 0.0))
   expect walled_off(lab) == 0
-  live_for(edit lab, 240)
+  live_for(edit lab, 240s)
   expect lab.dish.found_flake_count() == 2
   expect_clear_of_fences(lab.dish, lab.figure)
 }

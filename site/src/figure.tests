@@ -1,12 +1,13 @@
 import random
-import ./dish { run, two_flakes, vein_at }
+import ./dish { two_flakes, vein_at }
 import ./geometry { polar }
+import ./helpers/gestures { tick_for }
 import ./pulse { tick_seconds, ticks_per_second }
 import ./scene { Scene }
 
 fn grown(seed: Int) -> Dish {
   var dish = Scene.wild.grow(seed)
-  run(edit dish, 25)
+  tick_for(edit dish, 25s)
   dish
 }
 
@@ -73,7 +74,7 @@ test "a thread that's pinched flat is still wide enough to see" {
   var dish = two_flakes()
   thread = vein_at(dish, 15.0, 60.0)
   dish.press(1, thread)
-  run(edit dish, 20)
+  tick_for(edit dish, 20s)
   expect dish.width(thread) < 0.2 and Figure(dish).strand(dish, thread).width >= 0.3
 }
 
@@ -104,7 +105,7 @@ pub fn expect_clear_of_fences(dish: Dish, figure: Figure) {
 test "no vein is drawn across a fence, as trunks pull taut round its ends and pinches swell them" {
   set_time_limit(3m)
   var dish = each(Scene.wild, Scene.maze, Scene.tokyo).grow(1), rng = random.new(each(1, 2))
-  run(edit dish, 20)
+  tick_for(edit dish, 20s)
   var figure = Figure(dish)
   for step in 0..60 {
     if step % 3 == 0 {
@@ -118,7 +119,7 @@ test "no vein is drawn across a fence, as trunks pull taut round its ends and pi
       if figure.nearest_vein(dish, start, 100.0) is some(id) { dish.press(1, id) }
     }
 
-    run(edit dish, 1)
+    tick_for(edit dish, 1s)
     figure.follow(dish, 1.0)
     expect_clear_of_fences(dish, figure)
   }

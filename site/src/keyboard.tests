@@ -1,6 +1,6 @@
 import test_tabs { BrowserTab, wait }
-import ./dish { run }
 import ./helpers { twin }
+import ./helpers/gestures { tick_for }
 import ./helpers/page { canvas, color, open_paused, open_sharp, reading }
 import ./lab { Lab }
 import ./scene { Scene }
@@ -46,7 +46,7 @@ test "the keyboard can snip a vein that lies between its strides" with test_tabs
 test "the keyboard's smallest step can pick out all that a mouse can, in a young dish or an old one" {
   set_time_limit(2m)
   var dish = each(Scene.wild, Scene.maze, Scene.tokyo, Scene.blank).grow(1)
-  run(edit dish, each(0, 60))
+  tick_for(edit dish, each(0s, 60s))
   expect out_of_reach(Lab(dish), fine_stride).size == 0
 }
 

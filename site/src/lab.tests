@@ -2,10 +2,7 @@ import math { tau }
 import random { Rng }
 import ./dish { expect_only_rounding_mended, two_flakes, vein_at }
 import ./geometry { point, polar }
-
-fn Lab.run(edit self, seconds: Int) {
-  for _ in 0..seconds * 10 { @advance(0.1, 1.0) }
-}
+import ./helpers/gestures { dab, live_for, swipe }
 
 test "a dragged vein follows the finger, gets thinner, and springs back" {
   var lab = Lab(two_flakes())
@@ -79,20 +76,14 @@ test "each finger has its own pinch, even one whose lifting was never heard" {
   lab.pinch(1, point(-105.0, 0.0))
   lab.pinch(2, point(15.0, 0.0))
   lab.pinch(2, point(105.0, 0.0))
-  lab.run(1)
+  live_for(edit lab, 1s)
   lab.lift(1)
   expect lab.dish.pinches.map(pinch => pinch.center) == [point(105.0, 0.0)]
 }
 
-fn Lab.swipe(edit self, start: Point, end: Point) {
-  @start_cut(9, start)
-  @slide(9, end)
-  @lift(9)
-}
-
 fn halved() -> Lab {
   var lab = Lab(two_flakes())
-  lab.swipe(point(15.0, -300.0), point(15.0, 300.0))
+  swipe(edit lab, point(15.0, -300.0), point(15.0, 300.0))
   lab
 }
 
@@ -106,7 +97,7 @@ test "a swipe spares a vein that it passes close by" {
   var lab = Lab(two_flakes())
   edge = lab.figure.strand(lab.dish, vein_at(lab.dish, -255.0, -150.0))
   for (gap, cuts) in [(4.0, 0), (0.0, 1)] {
-    lab.swipe(point(edge.middle.x, -300.0), edge.middle - point(0.0, edge.width / 2.0 + gap))
+    swipe(edit lab, point(edge.middle.x, -300.0), edge.middle - point(0.0, edge.width / 2.0 + gap))
     expect lab.dish.web.veins.count(vein => vein.state == :cut) == cuts
   }
 }
@@ -124,7 +115,7 @@ test "a piece that surrounds another has its label on itself, and not in the hol
 
 test "a cut while time is paused doesn't send a trunk's flow down a thread" {
   var lab = Lab(Scene.wild.grow(1))
-  lab.swipe(point(-90.0, -490.0), point(-90.0, 490.0))
+  swipe(edit lab, point(-90.0, -490.0), point(-90.0, 490.0))
   for id, flow in lab.dish.web.flows {
     if lab.dish.girth(id) < 0.6 { expect max(flow.at_from.abs(), flow.at_to.abs()) < 20_000 }
   }
@@ -134,7 +125,7 @@ test "a cut while time is paused doesn't send a trunk's flow down a thread" {
 
 test "a cut in one piece changes the flow there, and not in another" {
   var lab = halved()
-  lab.run(1)
+  live_for(edit lab, 1s)
   before = copy lab.dish.web.flows
   lab.dish.cut([vein_at(lab.dish, -105.0, 0.0)])
   beside = vein_at(lab.dish, -105.0, 30.0)
@@ -147,8 +138,8 @@ test "a cut in one piece changes the flow there, and not in another" {
 test "a press on one side of a cut doesn't make the other side bulge" {
   var untouched = halved(), pressed = copy untouched
   pressed.pinch(1, point(-15.0, 0.0))
-  pressed.run(1)
-  untouched.run(1)
+  live_for(edit pressed, 1s)
+  live_for(edit untouched, 1s)
   (near, beyond) = (vein_at(pressed.dish, -45.0, 0.0), vein_at(pressed.dish, 45.0, 0.0))
   expect pressed.dish.width(near) > 1.3 * untouched.dish.width(near)
   expect pressed.dish.width(beyond).is_near(untouched.dish.width(beyond), 0.01)
@@ -160,8 +151,8 @@ test "in each dish, only rounding is mended all through a held pinch, cuts and t
   lab.pinch(1, lab.figure.place(lab.dish.flakes[0].junction))
   expect lab.dish.pinches.size == 1
   for tick in 0..600 {
-    if tick == 100 { lab.swipe(point(-90.0, -490.0), point(-90.0, 490.0)) }
-    if tick == 150 { lab.swipe(point(-490.0, 90.0), point(490.0, 90.0)) }
+    if tick == 100 { swipe(edit lab, point(-90.0, -490.0), point(-90.0, 490.0)) }
+    if tick == 150 { swipe(edit lab, point(-490.0, 90.0), point(490.0, 90.0)) }
     expect_only_rounding_mended(lab.dish)
     lab.dish.tick()
   }
@@ -172,7 +163,7 @@ test "no piece of a shredded slime comes apart by itself, while others wither an
   set_time_limit(2m)
   var lab = Lab(each(Scene.wild, Scene.maze).grow(1)), rng = random.new(1)
   for _ in 0..12 {
-    lab.swipe(polar(500.0, tau * rng.float()), polar(500.0, tau * rng.float()))
+    swipe(edit lab, polar(500.0, tau * rng.float()), polar(500.0, tau * rng.float()))
   }
 
   expect lab.dish.web.piece_count() > 10
@@ -198,7 +189,7 @@ test "a click cuts one vein, which doesn't part the web" {
 
 test "a click that slips by a pixel still cuts just one vein" {
   var lab = Lab(two_flakes())
-  lab.swipe(point(7.0, 0.0), point(7.0, 1.4))
+  swipe(edit lab, point(7.0, 0.0), point(7.0, 1.4))
   expect lab.dish.web.veins.count(vein => vein.state == :cut) == 1
 }
 
@@ -230,31 +221,29 @@ test "a swipe that creeps a pixel at a time cuts the same veins as a quick one" 
     (start, step) = (polar(300.0 * rng.float(), tau * rng.float()), polar(1.0, tau * rng.float()))
     steps = rng.between(10, 50)
     var quick = copy whole, slow = copy whole
-    quick.swipe(start, start + step * F64(steps))
+    swipe(edit quick, start, start + step * F64(steps))
     slow.start_cut(1, start)
     for taken in 1..=steps { slow.slide(1, start + step * F64(taken)) }
     expect slow.dish.web.veins == quick.dish.web.veins and not slow.wounds.scratches.is_empty()
   }
 }
 
-// Lives for a number of 16 ms frames.
-fn Lab.play(edit self, frames: Int) {
-  for _ in 0..frames { @advance(0.016, 1.0) }
-}
-
 test "a swipe from rim to rim splits a web that's springing back, whenever it comes" {
   set_time_limit(3m)
+
+  // The blade moves in every frame of an ordinary screen, so the web can slip by between moves.
+  frame = 16ms
   var released = Lab(Scene.wild.grow(1))
   released.pinch(1, point(0.0, 320.0))
   released.slide(1, point(0.0, 80.0))
-  released.play(62)
+  live_for(edit released, frame * 62, frame: frame)
   released.lift(1)
-  released.play(each(16, 0, 4, 8, 12, 20, 24, 31))
+  live_for(edit released, frame * each(16, 0, 4, 8, 12, 20, 24, 31), frame: frame)
   for x in -5..=5 {
     var lab = copy released
     lab.start_cut(1, point(10.0 * F64(x), 490.0))
     for move in 1..=35 {
-      lab.play(1)
+      live_for(edit lab, frame, frame: frame)
       lab.slide(1, point(10.0 * F64(x), 490.0 - 28.0 * F64(move)))
     }
 
@@ -310,9 +299,9 @@ fn Lab.throw_about(edit self, edit rng: Rng, speed: F64) {
 
 test "a wound stays open for twenty seconds, and then the halves find each other" {
   var lab = halved()
-  lab.run(19)
+  live_for(edit lab, 19s)
   expect lab.dish.web.piece_count() == 2 and lab.wounds.scratches.size == 1
-  lab.run(11)
+  live_for(edit lab, 11s)
   expect lab.dish.web.piece_count() == 1 and lab.wounds == Wounds()
 }
 
@@ -320,13 +309,13 @@ test "cutting the vein that another finger holds ends that pinch" {
   var lab = Lab(two_flakes())
   lab.pinch(1, point(15.0, 0.0))
   lab.pinch(2, point(105.0, 0.0))
-  lab.swipe(point(15.0, -300.0), point(15.0, 300.0))
+  swipe(edit lab, point(15.0, -300.0), point(15.0, 300.0))
   expect lab.fingers.map(finger => finger.id) == [2] and lab.dish.pinches.size == 1
 }
 
 test "a junction that's cut out leaves stumps only on the web around it" {
   var lab = Lab(two_flakes())
-  lab.swipe(point(-3.0, -3.0), point(3.0, 3.0))
+  swipe(edit lab, point(-3.0, -3.0), point(3.0, 3.0))
   expect lab.dish.web.veins.count(vein => vein.state == :cut) == 4
   expect lab.wounds.stumps(lab.dish, lab.figure.strands(lab.dish)).size == 4
 }
@@ -397,7 +386,7 @@ test "a press on the dish touches it with any tool but the lens, even if it catc
   bare = point(0.0, 400.0)
   lab.start_look(1, bare)
   lab.slide(1, point(15.0, 0.0))
-  lab.run(1)
+  live_for(edit lab, 1s)
   expect not lab.is_touched
   match each(Move.pinch, Move.cut, Move.feed) {
     :pinch => lab.pinch(1, bare)
@@ -406,7 +395,7 @@ test "a press on the dish touches it with any tool but the lens, even if it catc
   }
 
   lab.lift(1)
-  lab.run(1)
+  live_for(edit lab, 1s)
   expect lab.is_touched
 }
 
@@ -415,13 +404,13 @@ test "a press beyond the rim only touches the dish if it catches a vein, or swip
   corner = point(-480.0, -480.0)
   lab.pinch(1, corner)
   lab.toggle_flake(corner)
-  lab.swipe(corner, point(-400.0, -490.0))
+  swipe(edit lab, corner, point(-400.0, -490.0))
   expect not lab.is_touched
 
   outermost = lab.figure.strands(lab.dish).max_by(strand => strand.middle.length())
     else panic("there are no veins")
   if each(true, false) {
-    lab.swipe(corner, Point.zero())
+    swipe(edit lab, corner, Point.zero())
   } else {
     lab.pinch(1, outermost.middle.normalize_or_zero() * 501.0)
   }

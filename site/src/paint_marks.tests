@@ -1,6 +1,7 @@
 import test_tabs
 import ./geometry { point }
-import ./helpers { dab, twin }
+import ./helpers { twin }
+import ./helpers/gestures { dab, swipe }
 import ./helpers/page {
   Picture, click_at, drag_pointer, next_picture, open_sharp, reading, tag_cream,
 }
@@ -44,8 +45,7 @@ test "a whole slime has no tag, and a split one's tags count from 1 up to its pi
     (point(-490.0, 90.0), point(490.0, 90.0), 4),
   ] {
     drag_pointer(tab, start, end)
-    lab.start_cut(1, start)
-    lab.slide(1, end)
+    swipe(edit lab, start, end)
     picture = next_picture(tab)
     expect lab.piece_places().filter_map(place => read_tag(picture, place)) == [1, 2, 3, 4][..count]
     expect reading(tab, "pieces") == "{count} pieces"

@@ -1,6 +1,7 @@
 import test_tabs { BrowserTab, css, wait }
 import ./geometry { point, polar }
-import ./helpers { draw_fence, twin }
+import ./helpers { twin }
+import ./helpers/gestures { draw_fence }
 import ./helpers/page {
   canvas, click_at, color, drag_pointer, fence_purple, move_to, next_picture, no_entry_pink,
   open_blank, open_paused, pixel, reading, shows,

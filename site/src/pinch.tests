@@ -2,15 +2,12 @@ import math { tau }
 import random
 import ./geometry { point, polar }
 import ./helpers { twin }
+import ./helpers/gestures { live_for, swipe }
 import ./lab { Lab }
 import ./scene { Scene }
 
 const trunk = point(0.0, 320.0)
 const inward = point(0.0, 150.0)
-
-fn hold(edit lab: Lab, seconds: Int) {
-  for _ in 0..seconds * 10 { lab.advance(0.1, 1.0) }
-}
 
 // Where the middles are drawn of the veins that are at least half flattened.
 fn flattened(lab: Lab) -> List<Point> {
@@ -29,7 +26,7 @@ test "a pinch that's dragged and then held has what it flattens under the finger
   var lab = twin()
   lab.pinch(1, trunk)
   lab.slide(1, inward)
-  hold(edit lab, 10)
+  live_for(edit lab, 10s)
   expect flattened(lab).size == 22
   expect flattened(lab).count(middle => distance(middle, inward) < 70.0) >= 20
 }
@@ -38,17 +35,17 @@ test "a pinch that's held and then dragged takes its hole along, and lets it spr
   set_time_limit(2m)
   var lab = twin()
   lab.pinch(1, trunk)
-  hold(edit lab, 10)
+  live_for(edit lab, 10s)
   lab.slide(1, inward)
-  hold(edit lab, 1)
+  live_for(edit lab, 1s)
   expect flattened(lab).size == 22
   expect flattened(lab).count(middle => distance(middle, inward) < 70.0) >= 20
 
   var still = twin()
   still.pinch(1, trunk)
-  hold(edit still, 11)
+  live_for(edit still, 11s)
   lab.lift(1)
-  for _ in 0..50 { lab.advance(0.1, 0.0) }
+  live_for(edit lab, 5s, speed: 0.0)
   for id, strand in still.figure.strands(still.dish) {
     expect distance(lab.figure.strand(lab.dish, id).middle, strand.middle) < 0.1
   }
@@ -78,7 +75,7 @@ test "a trunk that's held beside a flake isn't drained too far when the flake is
 
   expect ring.size >= 5
   lab.lift_all()
-  hold(edit lab, 2)
+  live_for(edit lab, 2s)
   expect lab.dish.fills.all(fill => fill > 0.0)
 }
 
@@ -138,11 +135,10 @@ test "wherever fingers drag, each has its hole and its ring as if it were still,
 test "a piece isn't pulled by a pinch on another, whether that's dragged away from it or over it" {
   set_time_limit(2m)
   var lab = twin()
-  lab.start_cut(1, point(-90.0, -490.0))
-  lab.slide(1, point(-90.0, 490.0))
+  swipe(edit lab, point(-90.0, -490.0), point(-90.0, 490.0))
   lab.pinch(1, point(-50.0, 300.0))
   lab.slide(1, point(each(100.0, -250.0), 300.0))
-  hold(edit lab, 10)
+  live_for(edit lab, 10s)
   expect lab.dish.web.piece_count() == 2
   expect lab.figure.displacement(lab.dish.pinches[0].id).length() > 149.0
   for id, vein in lab.dish.web.veins {
@@ -155,7 +151,7 @@ test "a piece isn't pulled by a pinch on another, whether that's dragged away fr
 test "a pinch that's held still moves no vein, and dims none" {
   var lab = twin()
   lab.pinch(1, trunk)
-  hold(edit lab, 10)
+  live_for(edit lab, 10s)
   for id, strand in lab.figure.strands(lab.dish) {
     expect lab.figure.displacement(id) == Point.zero() and strand.opacity == 1.0
   }
@@ -167,7 +163,7 @@ test "two fingers on one vein take it and its load to the later finger, no furth
   lab.pinch(2, trunk)
   lab.slide(1, point(100.0, 320.0))
   lab.slide(2, point(0.0, -200.0))
-  hold(edit lab, 10)
+  live_for(edit lab, 10s)
   expect distance(lab.figure.displacement(lab.dish.pinches[0].id), point(0.0, -260.0)) < 0.01
   expect flattened(lab).count(middle => distance(middle, point(0.0, 60.0)) < 70.0) >= 20
 }
@@ -193,8 +189,7 @@ test "threads that grow back under a dragged fingertip are there from their firs
   set_time_limit(2m)
   var still = twin()
   junction = still.dish.agar.nearest_junction(trunk + point(0.0, 40.0))
-  still.start_cut(1, still.figure.place(junction) - 3.0)
-  still.slide(1, still.figure.place(junction) + 3.0)
+  swipe(edit still, still.figure.place(junction) - 3.0, still.figure.place(junction) + 3.0)
   still.pinch(1, trunk)
   expect not still.dish.is_alive_at(junction)
 
@@ -224,7 +219,7 @@ test "nothing leaps as a fingertip spreads at full stretch, or as it lets go" {
   var lab = Lab(dish)
   lab.pinch(1, place)
   lab.slide(1, place - point(0.0, 260.0))
-  for _ in 0..30 { lab.advance(0.1, 0.0) }
+  live_for(edit lab, 3s, speed: 0.0)
 
   // The ring glides a millimeter in a frame, and a loose end can whip after it twice as fast.
   expect longest_move(edit lab, 9, 1.0) < 20.0

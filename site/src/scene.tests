@@ -1,6 +1,6 @@
-import ./dish { run }
 import ./figure { Figure }
 import ./geometry { Segment, point }
+import ./helpers/gestures { tick_for }
 
 test "each dish starts as one organism, with no way through a barrier" {
   set_time_limit(2m)
@@ -26,7 +26,7 @@ fn thickest_near(dish: Dish, place: Point) -> F64 {
 test "in the maze, the slime keeps the short way and gives up the long one" {
   set_time_limit(2m)
   var dish = Scene.maze.grow(1)
-  run(edit dish, 70)
+  tick_for(edit dish, 70s)
   expect thickest_near(dish, point(-115.0, 275.0)) > 9.0
   expect thickest_near(dish, point(0.0, -425.0)) < 1.5
 }
@@ -35,7 +35,7 @@ test "the slime spreads from Tokyo to every city" {
   set_time_limit(2m)
   var dish = Scene.tokyo.grow(1)
   expect dish.found_flake_count() < 5
-  run(edit dish, 30)
+  tick_for(edit dish, 30s)
   expect dish.found_flake_count() == 17 and dish.web.piece_count() == 1
 }
 
@@ -69,6 +69,6 @@ test "the blank dish is always the same patch around one flake, and lives on if 
 
   for _ in 0..30 {
     expect dish.web.piece_count() == 1 and dish.found_flake_count() == 1
-    run(edit dish, 10)
+    tick_for(edit dish, 10s)
   }
 }

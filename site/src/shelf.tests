@@ -3,6 +3,7 @@ import ./agar
 import ./dish { Dish }
 import ./geometry { point }
 import ./helpers { twin }
+import ./helpers/gestures { live_for }
 
 fn Shelf.kept_ticks(self) -> Int? { @kept?.lab.dish.ticks }
 
@@ -42,6 +43,8 @@ test "any mix of starting, touching and going back keeps the dish that it should
 test "a dish that's put aside in mid drag goes on just as one that was let go and paused" {
   set_time_limit(2m)
   var paused = twin(), shelf = Shelf()
+
+  // The blade is left down too.
   paused.start_cut(1, point(-90.0, -490.0))
   paused.slide(1, point(-90.0, 490.0))
   paused.toggle_flake(point(300.0, 100.0))
@@ -54,7 +57,7 @@ test "a dish that's put aside in mid drag goes on just as one that was let go an
   var back = shelf.swap(Experiment { scene: :wild, lab: twin() }).lab
   expect back.fingers.is_empty() and back.dish.pinches.is_empty()
   paused.lift_all()
-  for _ in 0..100 { paused.advance(0.1, 0.0) }
+  live_for(edit paused, 10s, speed: 0.0)
 
   // This is long enough for the wound to heal, and for the halves to grow together.
   for _ in 0..100 {

@@ -4,7 +4,8 @@ import ./dish { expect_only_rounding_mended, two_flakes }
 import ./fence { TooManyFences }
 import ./figure { expect_clear_of_fences }
 import ./geometry { point, polar }
-import ./helpers { click_fence, draw_fence, live_for, twin }
+import ./helpers { twin }
+import ./helpers/gestures { click_fence, draw_fence, live_for, swipe }
 import ./lab { Lab }
 import ./scene { Scene }
 import ./shelf { Experiment, Shelf }
@@ -21,8 +22,8 @@ fn all_lines(lab: Lab) -> List<Segment> {
 
 fn total_length(lab: Lab) -> F64 { all_lines(lab).sum(line => distance(line.start, line.end)) }
 
-fn pieces_after(edit lab: Lab, seconds: Int) -> Int {
-  live_for(edit lab, seconds)
+fn pieces_after(edit lab: Lab, time: Duration) -> Int {
+  live_for(edit lab, time)
   lab.dish.web.piece_count()
 }
 
@@ -33,12 +34,12 @@ test "a wall across the opening dish halves it at once, for as long as it stands
   expect lab.dish.web.piece_count() == 2
   expect_only_rounding_mended(lab.dish)
   for _ in 0..30 {
-    expect pieces_after(edit lab, 10) == 2
+    expect pieces_after(edit lab, 10s) == 2
     expect_clear_of_fences(lab.dish, lab.figure)
   }
 
   click_fence(edit lab, halfway)
-  expect fence_ids(lab).is_empty() and pieces_after(edit lab, 10) == 1
+  expect fence_ids(lab).is_empty() and pieces_after(edit lab, 10s) == 1
 }
 
 test "that wall makes just two pieces however slowly it's drawn, and wherever the pixels fall" {
@@ -58,21 +59,20 @@ test "a wall that's drawn twice takes two clicks to open" {
   var lab = twin()
   for _ in 0..2 { draw_fence(edit lab, [top, bottom]) }
   click_fence(edit lab, halfway)
-  expect fence_ids(lab).size == 1 and pieces_after(edit lab, 60) == 2
+  expect fence_ids(lab).size == 1 and pieces_after(edit lab, 60s) == 2
   click_fence(edit lab, halfway)
-  expect pieces_after(edit lab, 10) == 1
+  expect pieces_after(edit lab, 10s) == 1
 }
 
 test "a wound under a wall lasts its twenty seconds, and the wall outlasts it" {
   set_time_limit(2m)
   var lab = twin()
-  lab.start_cut(1, top)
-  lab.slide(1, bottom)
+  swipe(edit lab, top, bottom)
   draw_fence(edit lab, [top, bottom])
   var opened = copy lab
   click_fence(edit opened, halfway)
-  expect pieces_after(edit opened, 19) > 1 and pieces_after(edit opened, 11) == 1
-  expect pieces_after(edit lab, 60) == 2
+  expect pieces_after(edit opened, 19s) > 1 and pieces_after(edit opened, 11s) == 1
+  expect pieces_after(edit lab, 60s) == 2
 }
 
 fn thickest_near(lab: Lab, place: Point) -> F64 {
@@ -83,10 +83,10 @@ fn thickest_near(lab: Lab, place: Point) -> F64 {
 test "with its road walled, the maze's slime joins up again by the long way round the top" {
   set_time_limit(2m)
   var lab = Lab(Scene.maze.grow(1))
-  live_for(edit lab, 60)
+  live_for(edit lab, 60s)
   draw_fence(edit lab, [point(-150.0, 170.0), point(-230.0, 430.0)])
   expect lab.dish.web.piece_count() >= 2 and thickest_near(lab, point(0.0, -425.0)) < 2.0
-  expect pieces_after(edit lab, 60) == 1 and thickest_near(lab, point(0.0, -425.0)) > 4.0
+  expect pieces_after(edit lab, 60s) == 1 and thickest_near(lab, point(0.0, -425.0)) > 4.0
   before = copy lab.dish
   click_fence(edit lab, point(0.0, -360.0))
   expect lab.dish.web == before.web and lab.dish.fences == before.fences
@@ -110,7 +110,7 @@ test "a wall spares a vein that's dragged over it, and cuts it where it rests" {
 test "the shortest stroke across any vein cuts it, however far it rests from its track" {
   set_time_limit(3m)
   var whole = twin(), rng = random.new(1)
-  live_for(edit whole, 30)
+  live_for(edit whole, 30s)
   for id, strand in whole.figure.strands(whole.dish) {
     if strand.width == 0.0 { continue }
     var lab = copy whole
@@ -290,7 +290,7 @@ test "whatever three fingers draw, take away, cut, feed and drag, the readings a
       else => {
         // The slime never gets to a flake that's said to be walled off.
         shut_out = lab.dish.walled_off_flakes()
-        live_for(edit lab, 2)
+        live_for(edit lab, 2s)
         expect shut_out.all(flake => not lab.dish.is_alive_at(flake.junction))
       }
     }

@@ -1,14 +1,10 @@
 import random
 import ./geometry { point }
+import ./helpers/gestures { swipe }
 import ./lab { Lab }
 import ./scene { Scene }
 
 const phone_radius = 27.0
-
-fn swipe(edit lab: Lab, start: Point, end: Point) {
-  lab.start_cut(1, start)
-  lab.slide(1, end)
-}
 
 fn expect_all_in_view(places: [Point], radius: F64) {
   heads = stand(places, radius).map(Tag.head)

@@ -1,6 +1,7 @@
-import ./dish { run, two_flakes, vein_at }
+import ./dish { two_flakes, vein_at }
 import ./figure { Figure }
 import ./geometry { point }
+import ./helpers/gestures { tick_for }
 import ./scene { Scene }
 
 // How much bare agar shows between two stumps, which are painted with round tips.
@@ -26,7 +27,7 @@ test "the stumps of a short, stout trunk don't touch" {
 test "whichever vein is cut, its stumps show with a gap between them, from first to last" {
   set_time_limit(2m)
   var dish = each(Scene.wild, Scene.maze, Scene.tokyo, Scene.blank).grow(1)
-  run(edit dish, 60)
+  tick_for(edit dish, 60s)
   strands = Figure(dish).strands(dish)
   for id, strand in strands {
     if strand.width == 0.0 { continue }
