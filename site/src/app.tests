@@ -1,7 +1,8 @@
 import test_tabs { BrowserTab, becomes_true, css, open_tab, wait }
 import ./geometry { Point, point }
-import ./helpers { twin }
+import ./helpers/dishes { bottom, top, twin, vein_ids }
 import ./helpers/gestures { swipe }
+import ./helpers/models { flooded_count }
 import ./helpers/page {
   barrier_gray, canvas, click_at, color, drag_pointer, fence_purple, middle_of, move_to, open_blank,
   open_paused, pixel, reading, sea_blue, shows, shows_oat, shows_scratch, shows_slime, tag_cream,
@@ -14,24 +15,11 @@ with test_tabs
 // The widest vein that's clear of the flakes.
 fn trunk(lab: Lab) -> Size {
   strands = lab.figure.strands(lab.dish)
-  clear = List.filled_by(strands.size, id => Size(id)).filter(id => {
+  clear = vein_ids(lab.dish).filter(id => {
     lab.dish.flakes.all(f => (lab.figure.place(f.junction) - strands[id].middle).length() > 90.0)
   })
 
   clear.max_by(id => strands[id].width) else panic("there are no veins")
-}
-
-// Counts pieces by flooding out from each vein, which isn't how the page does it.
-fn flooded_count(lab: Lab) -> Int {
-  var seen = Set<Size>(), count = 0
-  for vein in lab.dish.web.veins {
-    if not vein.is_living() or seen.has(vein.from) { continue }
-    count += 1
-    reached = lab.dish.agar.reached_from(vein.from, id => lab.dish.web.veins[id].is_living())
-    for junction in reached { seen.add(junction) }
-  }
-
-  count
 }
 
 test "the counts follow each cut, even while time is paused" {
@@ -40,7 +28,7 @@ test "the counts follow each cut, even while time is paused" {
   var lab = twin()
   expect reading(tab, "pieces") == "1 piece" and reading(tab, "flakes") == "6 of 6 flakes found"
   tab.click("Cut")
-  strokes = [(point(-90.0, -490.0), point(-90.0, 490.0)), (point(-490.0, 90.0), point(490.0, 90.0))]
+  strokes = [(top, bottom), (point(-490.0, 90.0), point(490.0, 90.0))]
   for (start, end) in strokes {
     drag_pointer(tab, start, end)
     swipe(edit lab, start, end)
@@ -70,7 +58,7 @@ test "a split slime stays split while paused, and is soon whole again at the fas
   set_time_limit(3m)
   tab = open_paused()
   tab.click("Cut")
-  drag_pointer(tab, point(-90.0, -490.0), point(-90.0, 490.0))
+  drag_pointer(tab, top, bottom)
   before = tab.texts(css(".census"))
   wait(2s)
   expect tab.texts(css(".census")) == before
@@ -236,13 +224,13 @@ test "each of the lens's arrows lies on the vein that it stands for" {
 test "a new dish replaces the old one, even under a finger that's still cutting" {
   set_time_limit(3m)
   tab = open_paused()
-  (top, bottom) = (pixel(tab, point(-90.0, -490.0)), pixel(tab, point(-90.0, 490.0)))
+  (from, to) = (pixel(tab, top), pixel(tab, bottom))
   tab.click("Cut")
-  tab.finger_down(canvas(), top.x, top.y)
-  tab.finger_move(canvas(), bottom.x, bottom.y)
+  tab.finger_down(canvas(), from.x, from.y)
+  tab.finger_move(canvas(), to.x, to.y)
   expect reading(tab, "pieces") != "1 piece"
   tab.press_in("Maze", "enter")
-  tab.finger_move(canvas(), top.x, top.y)
+  tab.finger_move(canvas(), from.x, from.y)
   tab.finger_up()
   expect reading(tab, "pieces") == "1 piece" and reading(tab, "flakes") == "2 of 2 flakes found"
   expect shows(tab, point(0.0, -360.0), barrier_gray)

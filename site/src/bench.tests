@@ -1,6 +1,6 @@
 import test_tabs { BrowserTab, css, wait }
 import ./geometry { point }
-import ./helpers { twin }
+import ./helpers/dishes { bottom, halfway, top, twin }
 import ./helpers/page {
   barrier_gray, canvas, click_at, color, drag_pointer, move_to, open_blank, open_paused, pixel,
   reading, shows, shows_oat,
@@ -12,7 +12,7 @@ const way_back = "Back to the last dish"
 
 fn cut_in_two(tab: BrowserTab) {
   tab.click("Cut")
-  drag_pointer(tab, point(-90.0, -490.0), point(-90.0, 490.0))
+  drag_pointer(tab, top, bottom)
   expect reading(tab, "pieces") == "2 pieces"
 }
 
@@ -31,7 +31,7 @@ test "going back brings each dish back as it was left, and a wound with the time
   expect not tab.is_visible(way_back)
   cut_in_two(tab)
   tab.click("Look")
-  click_at(tab, point(-90.0, 0.0))
+  click_at(tab, halfway)
   tab.click("Live")
   wait(5s)
   tab.click("Pause")

@@ -1,22 +1,17 @@
 import math { tau }
 import random
-import ./figure { Strand, expect_clear_of_fences }
-import ./geometry { Point, Segment, dish_radius, distance, point, polar }
-import ./helpers { twin }
+import ./figure { Strand }
+import ./geometry { Point, dish_radius, distance, point, polar }
+import ./helpers/dishes { blank, starved, twin, vein_ids }
 import ./helpers/gestures { click_fence, dab, draw_fence, live_for, swipe }
+import ./helpers/models { expect_clear_of_fences, expect_true_to_its_walls, flood, is_at_sea }
 import ./lab { AtSea, Lab }
 import ./scene { Scene }
-import ./stroke { expect_true_to_its_walls, flood }
 import ./wall { Wall }
-
-fn blank() -> Lab { Lab(Scene.blank.grow(1)) }
-
-fn pieces(lab: Lab) -> Int { lab.dish.web.piece_count() }
 
 // The veins that have come alive, as they're drawn.
 fn new_strands(before: Lab, after: Lab) -> List<Strand> {
-  List
-    .filled_by(after.dish.web.veins.size, id => Size(id))
+  vein_ids(after.dish)
     .filter(
       id => after.dish.web.veins[id].is_living() and not before.dish.web.veins[id].is_living()
     )
@@ -27,39 +22,30 @@ fn is_within_reach(strand: Strand, place: Point) -> Bool {
   [0.0, 0.25, 0.5, 0.75, 1.0].all(part => distance(strand.at(part), place) <= 100.0)
 }
 
-// The blank dish with a wall, once its slime has starved.
-fn starved() -> Lab {
-  var lab = blank()
-  draw_fence(edit lab, [point(250.0, -200.0), point(250.0, 200.0)])
-  lab.toggle_flake(Point.zero())
-  live_for(edit lab, 60s)
-  expect pieces(lab) == 0
-  lab
-}
-
 test "a dab beside the blank dish's slime is a second piece, until it grows to meet the first" {
   set_time_limit(2m)
   var lab = blank()
   place = point(-350.0, 0.0)
   dab(edit lab, place)
   patch = new_strands(blank(), lab)
-  expect pieces(lab) == 2 and lab.piece_places().count(tag => distance(tag, place) < 30.0) == 1
+  expect lab.dish.web.piece_count() == 2
+    and lab.piece_places().count(tag => distance(tag, place) < 30.0) == 1
   expect patch.size >= 20 and patch.all(one => one.width > 0.45 and is_within_reach(one, place))
 
   // The count would also fall if the patch died.
   junction = lab.dish.agar.nearest_junction(place)
   for _ in 0..30 {
-    if pieces(lab) == 2 { live_for(edit lab, 1s) }
+    if lab.dish.web.piece_count() == 2 { live_for(edit lab, 1s) }
   }
 
-  expect pieces(lab) == 1 and lab.dish.is_alive_at(junction)
+  expect lab.dish.web.piece_count() == 1 and lab.dish.is_alive_at(junction)
 }
 
 test "a dab brings a starved dish back to life, and goes round a wall for food" {
   set_time_limit(2m)
   var lab = starved()
   dab(edit lab, Point.zero())
-  expect pieces(lab) == 1 and lab.dish.fences.standing.size == 1
+  expect lab.dish.web.piece_count() == 1 and lab.dish.fences.standing.size == 1
   lab.toggle_flake(point(380.0, 0.0))
   live_for(edit lab, 40s)
   expect lab.dish.found_flake_count() == 1
@@ -88,9 +74,11 @@ test "a dab with no food pulses for a while, and then starves" {
     fills.push(lab.dish.fills[id])
   }
 
-  expect pieces(lab) == 1 and fills.any(fill => fill > 1.1) and fills.any(fill => fill < 0.9)
+  expect lab.dish.web.piece_count() == 1
+    and fills.any(fill => fill > 1.1)
+    and fills.any(fill => fill < 0.9)
   live_for(edit lab, 55s)
-  expect pieces(lab) == 0
+  expect lab.dish.web.piece_count() == 0
 }
 
 test "a flake is no longer walled off once there's a dab on its side, and is then found" {
@@ -100,7 +88,7 @@ test "a flake is no longer walled off once there's a dab on its side, and is the
   lab.toggle_flake(point(350.0, 200.0))
   expect lab.dish.walled_off_flakes().size == 1
   dab(edit lab, point(350.0, -100.0))
-  expect pieces(lab) == 2 and lab.dish.walled_off_flakes().is_empty()
+  expect lab.dish.web.piece_count() == 2 and lab.dish.walled_off_flakes().is_empty()
   live_for(edit lab, 30s)
   expect lab.dish.found_flake_count() == 2
 }
@@ -109,7 +97,7 @@ test "a dab on the opening web leaves each of its veins drawn just as it was" {
   before = twin()
   var lab = copy before
   dab(edit lab, each(point(0.0, 320.0), point(-330.0, 100.0)))
-  expect pieces(lab) == 1 and lab.dish.flakes == before.dish.flakes
+  expect lab.dish.web.piece_count() == 1 and lab.dish.flakes == before.dish.flakes
   for id, strand in before.figure.strands(before.dish) {
     if strand.width > 0.0 { expect lab.figure.strand(lab.dish, id) == strand }
   }
@@ -121,7 +109,8 @@ test "a dab in the sea is refused, and one on Takasaki finds its flake" {
   expect lab.dab(1, each(point(350.0, 300.0), point(63.0, 102.0)), :tokyo) fails AtSea {}
   expect lab.is_touched and lab.dish.web == before.dish.web
   lab.dab(1, point(-324.0, -260.0), :tokyo)
-  expect pieces(lab) == 2 and lab.dish.found_flake_count() == before.dish.found_flake_count() + 1
+  expect lab.dish.web.piece_count() == 2
+    and lab.dish.found_flake_count() == before.dish.found_flake_count() + 1
 }
 
 test "a dab beyond the rim does nothing, even over the sea, and one on the rim takes" {
@@ -130,7 +119,7 @@ test "a dab beyond the rim does nothing, even over the sea, and one on the rim t
   lab.dab(1, each(point(-500.1, 0.0), point(360.0, 360.0)), :tokyo)
   expect not lab.is_touched and lab.dish.web == before.dish.web
   lab.dab(1, point(-500.0, 0.0), :tokyo)
-  expect lab.is_touched and pieces(lab) == 2
+  expect lab.is_touched and lab.dish.web.piece_count() == 2
 }
 
 test "holding or dragging a dab adds no more, even by a finger whose blade was never heard to lift" {
@@ -141,7 +130,7 @@ test "holding or dragging a dab adds no more, even by a finger whose blade was n
   lab.advance(2.0, 0.0)
   lab.slide(1, point(-350.0, 250.0))
   lab.finish(1)
-  expect pieces(lab) == 2 and lab.dish.web == dabbed
+  expect lab.dish.web.piece_count() == 2 and lab.dish.web == dabbed
 }
 
 test "a dab that's made twice adds nothing more, and one on a full web only touches the dish" {
@@ -162,7 +151,7 @@ test "a dab anywhere on bare agar is one piece, within 1 cm, and of 20 veins if 
     place = polar(dish_radius * rng.float().sqrt(), tau * rng.float())
     dab(edit lab, place)
     patch = new_strands(bare, lab)
-    expect pieces(lab) == 1 and patch.all(strand => is_within_reach(strand, place))
+    expect lab.dish.web.piece_count() == 1 and patch.all(strand => is_within_reach(strand, place))
     if place.length() < 400.0 and (place.x - 250.0).abs() > 100.0 { expect patch.size >= 20 }
   }
 }
@@ -188,17 +177,17 @@ test "a dab stays on the side of a wall or a scratch where it's pressed, however
 }
 
 test "a dab beside a cut goes on the bare side where it's pressed, and leaves the wound alone" {
-  (scene, top, place, least) = each(
+  (scene, start, place, least) = each(
     (Scene.blank, point(-160.0, -390.0), point(-180.0, -220.0), 10),
     (Scene.wild, point(-320.0, -490.0), point(-340.0, 130.0), 1),
   )
 
   var before = Lab(scene.grow(1))
-  swipe(edit before, top, point(top.x, -top.y))
+  swipe(edit before, start, point(start.x, -start.y))
   var lab = copy before
   dab(edit lab, place)
   expect expect_only_a_patch_added(before, lab, place) >= least
-  expect new_strands(before, lab).all(strand => max(strand.start.x, strand.end.x) < top.x)
+  expect new_strands(before, lab).all(strand => max(strand.start.x, strand.end.x) < start.x)
 }
 
 // The most bare tracks in one connected group, of those that are `usable`.
@@ -291,14 +280,13 @@ test "a dab by the coast or right on it never puts slime in the sea, and is only
     part = if rng.chance(0.2) { 0.0 } else { rng.float() }
     place = shore.start.mix(shore.end, part) + polar(away, tau * rng.float())
     if place.length() > dish_radius { continue }
-    inland = Segment { start: place, end: Point.zero() }
-    is_at_sea = coast.count(line => line.gap_to(inland) == 0.0) % 2 == 1
+    is_wet = is_at_sea(:tokyo, place)
     lab.dab(1, place, :tokyo) catch _ {
-      expect is_at_sea or away == 0.0
+      expect is_wet or away == 0.0
       continue
     }
 
-    expect not is_at_sea or away == 0.0
+    expect not is_wet or away == 0.0
     expect lab.dish.web.veins.all(vein => not vein.is_living() or land.has(vein.from))
     if lab.dish.web != whole.dish.web { landed += 1 }
   }
@@ -311,7 +299,7 @@ test "a dab in an empty maze starts on the side of its walls where it's pressed"
   var bare = Lab(Scene.maze.grow(1)), rng = random.new(1)
   for site in Scene.maze.layout().sites { bare.toggle_flake(site.place) }
   live_for(edit bare, 90s)
-  expect pieces(bare) == 0
+  expect bare.dish.web.piece_count() == 0
 
   // The outer ring of wall has no gap for 1 cm beyond these angles.
   for _ in 0..100 {
@@ -319,7 +307,7 @@ test "a dab in an empty maze starts on the side of its walls where it's pressed"
     place = polar(345.0 + 30.0 * rng.float(), (170.0 + 110.0 * rng.float()).to_radians())
     if (place.length() - 360.0).abs() < 0.5 { continue }
     lab.dab(1, place, :maze)
-    expect pieces(lab) == 1
+    expect lab.dish.web.piece_count() == 1
     expect new_strands(bare, lab)
       .all(strand => (strand.middle.length() < 360.0) == (place.length() < 360.0))
   }
@@ -335,7 +323,9 @@ test "a patch that joins a dragged web starts where it's pressed, and the drag g
   lab.dab(2, place, :blank)
   lab.advance(0.001, 0.0)
   middle = lab.dish.agar.nearest_junction(place - point(40.0, 0.0))
-  expect pieces(lab) == 1 and not before.dish.is_alive_at(middle) and lab.dish.is_alive_at(middle)
+  expect lab.dish.web.piece_count() == 1
+    and not before.dish.is_alive_at(middle)
+    and lab.dish.is_alive_at(middle)
   expect distance(lab.figure.place(middle), before.figure.place(middle)) < 1.0
   expect lab.fingers.map(finger => finger.id) == [1] and lab.dish.pinches == before.dish.pinches
 }

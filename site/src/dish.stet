@@ -474,7 +474,8 @@ fn Dish.circulate(edit self) {
   }
 }
 
-fn Dish.solved_flows(self) -> List<Flow> {
+// The solver's own answer, before the web has mended its rounding.
+pub fn Dish.solved_flows(self) -> List<Flow> {
   hydraulics.flows(@web.veins, @tubes, @web.junction_count)
 }
 

@@ -1,25 +1,8 @@
 import ./geometry { point }
+import ./helpers/dishes { divide, grid, two_flakes, vein_at, vein_ids }
 import ./helpers/gestures { tick_for }
+import ./helpers/models { expect_only_rounding_mended }
 import ./scene { Scene }
-
-// A square grid of 21 by 11 junctions, 30 apart.
-fn grid(is_covered: fn(Point) -> Bool) -> Dish {
-  places = List.filled_by(21 * 11, i => point(F64(i % 21 - 10), F64(i / 21 - 5)) * 30.0)
-  Dish(agar.join_up(places, []), random.new(1), is_covered)
-}
-
-// The grid, once it has settled down with a flake near each end of its middle row.
-pub fn two_flakes() -> Dish {
-  var dish = grid(_ => true)
-  dish.add_flake(point(-270.0, 0.0))
-  dish.add_flake(point(270.0, 0.0))
-  tick_for(edit dish, 40s)
-  dish
-}
-
-pub fn vein_at(dish: Dish, x: F64, y: F64) -> Size {
-  dish.agar.tracks.find_where(track => track.middle == point(x, y)) else panic("no such track")
-}
 
 test "a trunk forms on the straight way between two flakes, and the rest stays thin" {
   dish = two_flakes()
@@ -68,16 +51,6 @@ test "balancing only has to mend the solver's rounding" {
   for id, flow in dish.web.flows {
     expect (flow.at_from - proposed[id].at_from).abs() <= 2
     expect (flow.at_to - proposed[id].at_to).abs() <= 2
-  }
-}
-
-// Each flow is rounded by up to half a picoliter, so a junction can be out by half as many as it
-// has veins.
-pub fn expect_only_rounding_mended(dish: Dish) {
-  for id, solved in dish.solved_flows() {
-    (vein, flow) = (dish.web.veins[id], dish.web.flows[id])
-    expect (flow.at_from - solved.at_from).abs() <= dish.agar.exits[vein.from].size / 2
-    expect (flow.at_to - solved.at_to).abs() <= dish.agar.exits[vein.to].size / 2
   }
 }
 
@@ -203,7 +176,7 @@ test "a pinch is only felt a short way along living veins, whatever walls and wo
   var rng = random.new(1)
   for _ in 0..100 {
     var untouched = copy whole
-    ids = List.filled_by(whole.web.veins.size, id => Size(id))
+    ids = vein_ids(whole)
     untouched.cut(rng.sample(ids, rng.below(ids.size / 2)))
 
     var pressed = copy untouched
@@ -219,8 +192,6 @@ test "a pinch is only felt a short way along living veins, whatever walls and wo
     expect stirred.count(id => not nearby.has(pressed.web.veins[id].from)) == 0
   }
 }
-
-const divide = Segment { start: point(15.0, -200.0), end: point(15.0, 200.0) }
 
 test "a fence ends the veins across it at once, and they grow back as soon as it has gone" {
   var dish = two_flakes()

@@ -3,6 +3,7 @@ import random { Rng }
 import test_tabs { wait }
 import ./dish { NoRoom }
 import ./geometry { Point, Segment, dish_radius, distance, in_dish, point, polar }
+import ./helpers/dishes { blank, vein_ids }
 import ./helpers/gestures { draw_fence }
 import ./helpers/page { move_to, open_paused, reading }
 import ./lab { Lab }
@@ -12,9 +13,7 @@ import ./scene { Scene }
 fn unfed(scene: Scene, has_slime: Bool) -> Lab {
   var dish = scene.grow(1)
   for flake in copy dish.flakes { dish.remove_flake(flake.junction) }
-  if not has_slime {
-    dish.cut(List.filled_by(dish.web.veins.size, id => Size(id)))
-  }
+  if not has_slime { dish.cut(vein_ids(dish)) }
 
   Lab(dish)
 }
@@ -50,7 +49,7 @@ fn dropped(take lab: Lab, click: Point) -> (Point, Point)? {
 }
 
 test "a flake that's dropped between two close walls lies there within 6 mm, or is refused" {
-  var lab = Lab(Scene.blank.grow(1))
+  var lab = blank()
   (second, click) = each((224.0, point(212.0, 0.0)), (219.0, point(209.5, -200.0)))
   for x in [200.0, second] { draw_fence(edit lab, [point(x, -300.0), point(x, 300.0)]) }
   expect match dropped(lab, click) {

@@ -2,10 +2,10 @@ import math { tau }
 import random
 import ./agar
 import ./dish { NoRoom }
-import ./figure { expect_clear_of_fences }
 import ./geometry { distance, point, polar }
-import ./helpers { twin }
+import ./helpers/dishes { blank, square, twin }
 import ./helpers/gestures { click_fence, draw_fence, live_for, swipe }
+import ./helpers/models { expect_clear_of_fences }
 import ./lab { Lab }
 import ./scene { Scene }
 
@@ -45,14 +45,6 @@ test "a forty-first fence is refused, though any of the forty can still be made 
   fences.remove(7)
   fences.lay(40, upright(75.0))
   expect fences.standing.keys().last() == 40
-}
-
-fn blank() -> Lab { Lab(Scene.blank.grow(1)) }
-
-fn square(center: Point, half: F64) -> List<Point> {
-  [(-1.0, -1.0), (1.0, -1.0), (1.0, 1.0), (-1.0, 1.0), (-1.0, -1.0)].map(
-    ((x, y)) => center + point(x, y) * half
-  )
 }
 
 fn walled_off(lab: Lab) -> Int { lab.dish.walled_off_flakes().size }

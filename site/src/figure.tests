@@ -1,7 +1,8 @@
 import random
-import ./dish { two_flakes, vein_at }
 import ./geometry { polar }
+import ./helpers/dishes { two_flakes, vein_at }
 import ./helpers/gestures { tick_for }
+import ./helpers/models { expect_clear_of_fences }
 import ./pulse { tick_seconds, ticks_per_second }
 import ./scene { Scene }
 
@@ -76,30 +77,6 @@ test "a thread that's pinched flat is still wide enough to see" {
   dish.press(1, thread)
   tick_for(edit dish, 20s)
   expect dish.width(thread) < 0.2 and Figure(dish).strand(dish, thread).width >= 0.3
-}
-
-// How near the curve of a strand comes to a line.
-fn closest_approach(strand: Strand, line: Segment) -> F64 {
-  var closest = line.distance_to(strand.middle)
-  if closest > 100.0 { return closest }
-  for i in 0..12 {
-    chord = Segment { start: strand.at(F64(i) / 12.0), end: strand.at(F64(i + 1) / 12.0) }
-    closest = min(closest, line.gap_to(chord))
-  }
-
-  closest
-}
-
-// Each vein keeps its middle line out of every fence, and its edge on its own side of it.
-pub fn expect_clear_of_fences(dish: Dish, figure: Figure) {
-  strands = figure.strands(dish).filter(strand => strand.width > 0.0)
-  for _, standing in dish.fences.standing {
-    for line in standing.lines {
-      for strand in strands {
-        expect closest_approach(strand, line) >= max(7.0, strand.width / 2.0 - 0.01)
-      }
-    }
-  }
 }
 
 test "no vein is drawn across a fence, as trunks pull taut round its ends and pinches swell them" {

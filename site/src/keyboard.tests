@@ -1,5 +1,5 @@
 import test_tabs { BrowserTab, wait }
-import ./helpers { twin }
+import ./helpers/dishes { grid, twin, vein_ids }
 import ./helpers/gestures { tick_for }
 import ./helpers/page { canvas, color, open_paused, open_sharp, reading }
 import ./lab { Lab }
@@ -7,7 +7,7 @@ import ./scene { Scene }
 
 // The veins that a mouse can pick out, and that a cursor can't if it only stops on this grid.
 fn out_of_reach(lab: Lab, grid: F64) -> List<Size> {
-  List.filled_by(lab.dish.web.veins.size, id => Size(id)).filter(id => {
+  vein_ids(lab.dish).filter(id => {
     middle = lab.figure.strand(lab.dish, id).middle
     if lab.figure.nearest_vein(lab.dish, middle, 10.0) != id { return false }
     nearest = (middle / grid).map(part => part.round())

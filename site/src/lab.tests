@@ -1,8 +1,9 @@
 import math { tau }
 import random { Rng }
-import ./dish { expect_only_rounding_mended, two_flakes, vein_at }
 import ./geometry { point, polar }
+import ./helpers/dishes { bottom, top, twin, two_flakes, vein_at }
 import ./helpers/gestures { dab, live_for, swipe }
+import ./helpers/models { expect_only_rounding_mended, is_at_sea }
 
 test "a dragged vein follows the finger, gets thinner, and springs back" {
   var lab = Lab(two_flakes())
@@ -114,8 +115,8 @@ test "a piece that surrounds another has its label on itself, and not in the hol
 }
 
 test "a cut while time is paused doesn't send a trunk's flow down a thread" {
-  var lab = Lab(Scene.wild.grow(1))
-  swipe(edit lab, point(-90.0, -490.0), point(-90.0, 490.0))
+  var lab = twin()
+  swipe(edit lab, top, bottom)
   for id, flow in lab.dish.web.flows {
     if lab.dish.girth(id) < 0.6 { expect max(flow.at_from.abs(), flow.at_to.abs()) < 20_000 }
   }
@@ -151,7 +152,7 @@ test "in each dish, only rounding is mended all through a held pinch, cuts and t
   lab.pinch(1, lab.figure.place(lab.dish.flakes[0].junction))
   expect lab.dish.pinches.size == 1
   for tick in 0..600 {
-    if tick == 100 { swipe(edit lab, point(-90.0, -490.0), point(-90.0, 490.0)) }
+    if tick == 100 { swipe(edit lab, top, bottom) }
     if tick == 150 { swipe(edit lab, point(-490.0, 90.0), point(490.0, 90.0)) }
     expect_only_rounding_mended(lab.dish)
     lab.dish.tick()
@@ -195,7 +196,7 @@ test "a click that slips by a pixel still cuts just one vein" {
 
 test "an unsteady click anywhere on any vein cuts one vein, and leaves no scratch" {
   set_time_limit(2m)
-  whole = Lab(Scene.wild.grow(1))
+  whole = twin()
   var rng = random.new(1)
   for strand in whole.figure.strands(whole.dish) {
     if strand.width == 0.0 { continue }
@@ -215,7 +216,7 @@ test "an unsteady click anywhere on any vein cuts one vein, and leaves no scratc
 
 test "a swipe that creeps a pixel at a time cuts the same veins as a quick one" {
   set_time_limit(2m)
-  whole = Lab(Scene.wild.grow(1))
+  whole = twin()
   var rng = random.new(1)
   for _ in 0..20 {
     (start, step) = (polar(300.0 * rng.float(), tau * rng.float()), polar(1.0, tau * rng.float()))
@@ -233,7 +234,7 @@ test "a swipe from rim to rim splits a web that's springing back, whenever it co
 
   // The blade moves in every frame of an ordinary screen, so the web can slip by between moves.
   frame = 16ms
-  var released = Lab(Scene.wild.grow(1))
+  var released = twin()
   released.pinch(1, point(0.0, 320.0))
   released.slide(1, point(0.0, 80.0))
   live_for(edit released, frame * 62, frame: frame)
@@ -348,15 +349,14 @@ test "a flake lands on the side of a barrier where it's dropped, and is only ref
     barrier = barriers[rng.below(barriers.size)]
     place = barrier.start.mix(barrier.end, rng.float()) + polar(25.0, tau * rng.float())
     if place.length() > dish_radius { continue }
-    inland = Segment { start: place, end: Point.zero() }
-    is_at_sea = scene == :tokyo and barriers.count(coast => coast.gap_to(inland) == 0.0) % 2 == 1
+    is_wet = is_at_sea(scene, place)
     dropped = lab.drop_flake(place) catch :out_of_reach {
-      expect is_at_sea
+      expect is_wet
       continue
     }
 
     hop = Segment { start: place, end: dropped else continue }
-    expect not is_at_sea and barriers.all(wall => wall.gap_to(hop) > 0.0)
+    expect not is_wet and barriers.all(wall => wall.gap_to(hop) > 0.0)
     landed += 1
   }
 
@@ -365,7 +365,7 @@ test "a flake lands on the side of a barrier where it's dropped, and is only ref
 
 test "a flake lands near where it's dropped, even on a web that's being stretched" {
   set_time_limit(2m)
-  whole = Lab(Scene.wild.grow(1))
+  whole = twin()
   var rng = random.new(1), landed = 0
   for _ in 0..100 {
     var lab = copy whole

@@ -1,5 +1,5 @@
-import ./dish { two_flakes, vein_at }
 import ./geometry { point }
+import ./helpers/dishes { two_flakes, vein_at }
 
 test "along a trunk, the fluid comes in on one side and goes out on the other" {
   var dish = two_flakes()

@@ -1,11 +1,10 @@
 import test_tabs
 import ./geometry { point }
-import ./helpers { twin }
+import ./helpers/dishes { blank, bottom, top, twin }
 import ./helpers/gestures { dab, swipe }
 import ./helpers/page {
   Picture, click_at, drag_pointer, next_picture, open_sharp, reading, tag_cream,
 }
-import ./scene { Scene }
 
 with test_tabs
 
@@ -16,13 +15,13 @@ fn read_tag(picture: Picture, place: Point) -> Int? {
     .filled_by(15, i => ink_above(picture, place + point(F64(i - 7), 0.0)))
     .filter(column => not column.is_empty())
   ink = columns.flat_map(column => column)
-  (foot, top) = (try ink.min(), try ink.max())
-  knee = foot + (top - foot) / 3
+  (foot, crown) = (try ink.min(), try ink.max())
+  knee = foot + (crown - foot) / 3
   indent = try columns.find_where(column => column.has(knee))
 
   // A 4 has a bar from its far left to a stem. A line down a 2 or a 3 can cross three strokes, and
   // only the 3 is open on the left at its knee.
-  if indent < columns.size / 4 and columns.any(column => column.size >= top - foot) { return 4 }
+  if indent < columns.size / 4 and columns.any(column => column.size >= crown - foot) { return 4 }
   if columns.all(column => column.count(height => not column.has(height - 1)) < 3) { return 1 }
   if indent < columns.size / 2 { 2 } else { 3 }
 }
@@ -40,10 +39,7 @@ test "a whole slime has no tag, and a split one's tags count from 1 up to its pi
   var lab = twin()
   expect read_tag(next_picture(tab), lab.piece_places()[0]) is none
   tab.click("Cut")
-  for (start, end, count) in [
-    (point(-90.0, -490.0), point(-90.0, 490.0), 2),
-    (point(-490.0, 90.0), point(490.0, 90.0), 4),
-  ] {
+  for (start, end, count) in [(top, bottom, 2), (point(-490.0, 90.0), point(490.0, 90.0), 4)] {
     drag_pointer(tab, start, end)
     swipe(edit lab, start, end)
     picture = next_picture(tab)
@@ -55,7 +51,7 @@ test "a whole slime has no tag, and a split one's tags count from 1 up to its pi
 test "a dab shows its veins and gets a tag at once, while time is paused" {
   set_time_limit(3m)
   tab = open_sharp()
-  before = Lab(Scene.blank.grow(1))
+  before = blank()
   var lab = copy before
   place = point(-350.0, 0.0)
   tab.click("Blank")

@@ -1,6 +1,6 @@
 import test_tabs { BrowserTab, css, wait }
 import ./geometry { point, polar }
-import ./helpers { twin }
+import ./helpers/dishes { blank, bottom, halfway, top, twin }
 import ./helpers/gestures { draw_fence }
 import ./helpers/page {
   canvas, click_at, color, drag_pointer, fence_purple, move_to, next_picture, no_entry_pink,
@@ -8,10 +8,6 @@ import ./helpers/page {
 }
 
 with test_tabs
-
-const top = point(-90.0, -490.0)
-const bottom = point(-90.0, 490.0)
-const halfway = point(-90.0, 0.0)
 
 fn shows_mark(tab: BrowserTab, flake: Point) -> Bool {
   picture = next_picture(tab)
@@ -85,7 +81,7 @@ test "a penned flake is marked and counted just while it's walled off, and nothi
   tab.pointer_up()
   expect shows(tab, point(450.0, 100.0), fence_purple)
     and not tab.has_text(css(".census"), "walled off")
-  lab = Lab(Scene.blank.grow(1))
+  lab = blank()
   oat = lab.figure.place(lab.dish.agar.nearest_junction(point(350.0, 0.0)))
   tab.click("Feed")
   click_at(tab, point(350.0, 0.0))
@@ -102,7 +98,7 @@ test "a penned flake is marked and counted just while it's walled off, and nothi
 
 test "a dab beside a walled-off flake takes its mark away at once" {
   set_time_limit(3m)
-  (tab, lab) = (open_blank(), Lab(Scene.blank.grow(1)))
+  (tab, lab) = (open_blank(), blank())
   oat = lab.figure.place(lab.dish.agar.nearest_junction(point(350.0, 200.0)))
   tab.press("w")
   drag_pointer(tab, point(180.0, -490.0), point(180.0, 490.0))

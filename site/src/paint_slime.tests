@@ -1,7 +1,7 @@
 import random
 import test_tabs { BrowserTab, wait }
 import ./geometry { distance, polar }
-import ./helpers { twin }
+import ./helpers/dishes { bottom, top, twin, vein_ids }
 import ./helpers/page {
   Picture, drag_pointer, is_slime_yellow, move_to, next_picture, open_paused, open_sharp,
 }
@@ -13,7 +13,7 @@ with test_tabs
 fn in_plain_view(lab: Lab) -> List<Size> {
   covered =
     (lab.dish.flakes.map(flake => flake.junction) + [lab.watched]).map(j => lab.figure.place(j))
-  List.filled_by(lab.dish.web.veins.size, id => Size(id)).filter(id => {
+  vein_ids(lab.dish).filter(id => {
     covered.all(place => distance(place, lab.figure.strand(lab.dish, id).middle) > 45.0)
   })
 }
@@ -151,7 +151,7 @@ test "a trunk is dimmed while a pinch is dragged over it, and is bright again af
   passed = trunks.min_by(one => distance(one.middle, point(-210.0, 190.0)))
     else panic("there are no trunks")
   tab.click("Cut")
-  drag_pointer(tab, point(-90.0, -490.0), point(-90.0, 490.0))
+  drag_pointer(tab, top, bottom)
   tab.click("Pinch")
   tab.click("Live")
   move_to(tab, point(-50.0, 300.0))

@@ -1,7 +1,7 @@
 import math { tau }
 import random
 import ./geometry { point, polar }
-import ./helpers { twin }
+import ./helpers/dishes { bottom, top, twin, vein_ids }
 import ./helpers/gestures { live_for, swipe }
 import ./lab { Lab }
 import ./scene { Scene }
@@ -69,7 +69,7 @@ test "a trunk that's held beside a flake isn't drained too far when the flake is
     expect lab.dish.fills.all(fill => fill > -0.5)
   }
 
-  ring = List.filled_by(lab.dish.fills.size, id => Size(id)).filter(id => {
+  ring = vein_ids(lab.dish).filter(id => {
     lab.dish.web.veins[id].is_living() and lab.dish.width(id) > 1.2 * untouched.dish.width(id)
   })
 
@@ -135,7 +135,7 @@ test "wherever fingers drag, each has its hole and its ring as if it were still,
 test "a piece isn't pulled by a pinch on another, whether that's dragged away from it or over it" {
   set_time_limit(2m)
   var lab = twin()
-  swipe(edit lab, point(-90.0, -490.0), point(-90.0, 490.0))
+  swipe(edit lab, top, bottom)
   lab.pinch(1, point(-50.0, 300.0))
   lab.slide(1, point(each(100.0, -250.0), 300.0))
   live_for(edit lab, 10s)

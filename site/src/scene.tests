@@ -14,7 +14,7 @@ test "each dish starts as one organism, with no way through a barrier" {
   }
 }
 
-fn thickest_near(dish: Dish, place: Point) -> F64 {
+fn greatest_girth_near(dish: Dish, place: Point) -> F64 {
   var girth = 0.0
   for id, track in dish.agar.tracks {
     if distance(track.middle, place) < 60.0 { girth = max(girth, dish.girth(id)) }
@@ -27,8 +27,8 @@ test "in the maze, the slime keeps the short way and gives up the long one" {
   set_time_limit(2m)
   var dish = Scene.maze.grow(1)
   tick_for(edit dish, 70s)
-  expect thickest_near(dish, point(-115.0, 275.0)) > 9.0
-  expect thickest_near(dish, point(0.0, -425.0)) < 1.5
+  expect greatest_girth_near(dish, point(-115.0, 275.0)) > 9.0
+  expect greatest_girth_near(dish, point(0.0, -425.0)) < 1.5
 }
 
 test "the slime spreads from Tokyo to every city" {

@@ -2,7 +2,7 @@ import random
 import ./agar
 import ./dish { Dish }
 import ./geometry { point }
-import ./helpers { twin }
+import ./helpers/dishes { bottom, top, twin }
 import ./helpers/gestures { live_for }
 
 fn Shelf.kept_ticks(self) -> Int? { @kept?.lab.dish.ticks }
@@ -45,8 +45,8 @@ test "a dish that's put aside in mid drag goes on just as one that was let go an
   var paused = twin(), shelf = Shelf()
 
   // The blade is left down too.
-  paused.start_cut(1, point(-90.0, -490.0))
-  paused.slide(1, point(-90.0, 490.0))
+  paused.start_cut(1, top)
+  paused.slide(1, bottom)
   paused.toggle_flake(point(300.0, 100.0))
   paused.start_look(2, point(100.0, 100.0))
   paused.pinch(3, point(0.0, 320.0))

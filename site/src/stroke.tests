@@ -1,26 +1,19 @@
 import math { tau }
 import random
-import ./dish { expect_only_rounding_mended, two_flakes }
 import ./fence { TooManyFences }
-import ./figure { expect_clear_of_fences }
 import ./geometry { point, polar }
-import ./helpers { twin }
+import ./helpers/dishes { bottom, fence_lines, halfway, top, twin, two_flakes }
 import ./helpers/gestures { click_fence, draw_fence, live_for, swipe }
+import ./helpers/models {
+  expect_clear_of_fences, expect_only_rounding_mended, expect_true_to_its_walls,
+}
 import ./lab { Lab }
 import ./scene { Scene }
 import ./shelf { Experiment, Shelf }
 
-const top = point(-90.0, -490.0)
-const bottom = point(-90.0, 490.0)
-const halfway = point(-90.0, 0.0)
-
 fn fence_ids(lab: Lab) -> List<Int> { lab.dish.fences.standing.keys() }
 
-fn all_lines(lab: Lab) -> List<Segment> {
-  lab.dish.fences.standing.values().flat_map(fence => fence.lines)
-}
-
-fn total_length(lab: Lab) -> F64 { all_lines(lab).sum(line => distance(line.start, line.end)) }
+fn total_length(lab: Lab) -> F64 { fence_lines(lab).sum(line => distance(line.start, line.end)) }
 
 fn pieces_after(edit lab: Lab, time: Duration) -> Int {
   live_for(edit lab, time)
@@ -51,7 +44,7 @@ test "that wall makes just two pieces however slowly it's drawn, and wherever th
     List.filled_by(steps + 1, i => point(x, -490.0 + 980.0 * F64(i) / F64(steps))),
   )
   expect lab.dish.web.piece_count() == 2
-  expect total_length(lab).is_near(980.0, 0.001) and all_lines(lab).size <= 123
+  expect total_length(lab).is_near(980.0, 0.001) and fence_lines(lab).size <= 123
 }
 
 test "a wall that's drawn twice takes two clicks to open" {
@@ -75,7 +68,8 @@ test "a wound under a wall lasts its twenty seconds, and the wall outlasts it" {
   expect pieces_after(edit lab, 60s) == 2
 }
 
-fn thickest_near(lab: Lab, place: Point) -> F64 {
+// A vein is drawn wider or narrower than its girth, as it swells and is squeezed.
+fn widest_drawn_near(lab: Lab, place: Point) -> F64 {
   strands = lab.figure.strands(lab.dish).filter(strand => distance(strand.middle, place) < 60.0)
   strands.map(strand => strand.width).max() else 0.0
 }
@@ -85,8 +79,8 @@ test "with its road walled, the maze's slime joins up again by the long way roun
   var lab = Lab(Scene.maze.grow(1))
   live_for(edit lab, 60s)
   draw_fence(edit lab, [point(-150.0, 170.0), point(-230.0, 430.0)])
-  expect lab.dish.web.piece_count() >= 2 and thickest_near(lab, point(0.0, -425.0)) < 2.0
-  expect pieces_after(edit lab, 60s) == 1 and thickest_near(lab, point(0.0, -425.0)) > 4.0
+  expect lab.dish.web.piece_count() >= 2 and widest_drawn_near(lab, point(0.0, -425.0)) < 2.0
+  expect pieces_after(edit lab, 60s) == 1 and widest_drawn_near(lab, point(0.0, -425.0)) > 4.0
   before = copy lab.dish
   click_fence(edit lab, point(0.0, -360.0))
   expect lab.dish.web == before.web and lab.dish.fences == before.fences
@@ -158,7 +152,7 @@ test "an interrupted press removes nothing, and an interrupted stroke keeps what
   lab.lift_all()
   lab.slide(1, bottom)
   for finger in 1..=2 { lab.finish(finger) }
-  expect all_lines(lab) == [Segment { start: top, end: halfway }]
+  expect fence_lines(lab) == [Segment { start: top, end: halfway }]
 }
 
 test "two fingers draw a wall each, and a stroke ends if its wall is clicked away" {
@@ -169,7 +163,7 @@ test "two fingers draw a wall each, and a stroke ends if its wall is clicked awa
     if y == 100.0 { click_fence(edit lab, point(100.0, 20.0)) }
   }
 
-  expect total_length(lab) == 150.0 and all_lines(lab).all(line => line.end.x == 200.0)
+  expect total_length(lab) == 150.0 and fence_lines(lab).all(line => line.end.x == 200.0)
 }
 
 test "a stroke ends by itself after 40 cm, and letting go afterward is no click" {
@@ -182,7 +176,7 @@ test "a stroke ends by itself after 40 cm, and letting go afterward is no click"
 
   lab.finish(1)
   expect total_length(lab).is_near(4000.0, 0.001)
-  expect distance(all_lines(lab)[6].end, point(100.0, 0.0)) < 0.001
+  expect distance(fence_lines(lab)[6].end, point(100.0, 0.0)) < 0.001
 }
 
 test "a stroke lays nothing beyond the rim, and is still one wall when it comes back" {
@@ -222,49 +216,7 @@ test "a dish that's put aside in mid stroke keeps what was drawn, and one that's
   shelf.put_aside(Experiment { scene: :wild, lab })
   var back = shelf.swap(Experiment { scene: :wild, lab }).lab
   draw_fence(edit back, [point(100.0, 0.0), point(200.0, 0.0)])
-  expect fence_ids(back).size == 2 and all_lines(back)[0] == Segment { start: top, end: halfway }
-}
-
-// Spreads out from some junctions along the tracks that are `passable`, until it gets no further.
-pub fn flood(lab: Lab, from: [Size], passable: [Bool]) -> Set<Size> {
-  var reached = Set.of(from)
-  loop {
-    count = reached.size
-    for id, track in lab.dish.agar.tracks {
-      if passable[id] and (reached.has(track.from) or reached.has(track.to)) {
-        reached.add(track.from)
-        reached.add(track.to)
-      }
-    }
-
-    if reached.size == count { return reached }
-  }
-}
-
-// Works everything out afresh from the walls' lines, and returns how many flakes are walled off.
-pub fn expect_true_to_its_walls(lab: Lab) -> Int {
-  (dish, lines) = (lab.dish, all_lines(lab))
-  is_open = dish.agar.tracks.map(track => {
-    along = Segment { start: dish.agar.places[track.from], end: dish.agar.places[track.to] }
-    lines.all(line => line.gap_to(along) >= 8.0)
-  })
-
-  is_living = dish.web.veins.map(vein => vein.state == :living)
-  var counted = Set<Size>(), pieces = 0
-  for id, vein in dish.web.veins {
-    expect is_open[id] or not is_living[id]
-    if not is_living[id] or counted.has(vein.from) { continue }
-    pieces += 1
-    for junction in flood(lab, [vein.from], is_living) { counted.add(junction) }
-  }
-
-  reachable =
-    flood(lab, dish.web.veins.filter(vein => vein.state == :living).map(vein => vein.to), is_open)
-  walled_off = dish.flakes.filter(flake => pieces > 0 and not reachable.has(flake.junction))
-  expect dish.walled_off_flakes() == walled_off and dish.web.piece_count() == pieces
-  expect dish.pinches.all(held => is_living[held.id])
-  expect_only_rounding_mended(dish)
-  walled_off.size
+  expect fence_ids(back).size == 2 and fence_lines(back)[0] == Segment { start: top, end: halfway }
 }
 
 test "whatever three fingers draw, take away, cut, feed and drag, the readings are true" {
@@ -277,7 +229,7 @@ test "whatever three fingers draw, take away, cut, feed and drag, the readings a
       0 | 1 => lab.start_fence(finger, place)
       2..=4 => lab.slide(finger, place)
       5 => lab.finish(finger)
-      6 => if rng.sample(all_lines(lab), min(all_lines(lab).size, 1)) is [line] {
+      6 => if rng.sample(fence_lines(lab), min(fence_lines(lab).size, 1)) is [line] {
         click_fence(edit lab, line.end)
       }
       7 => lab.start_cut(finger, place)

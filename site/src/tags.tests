@@ -1,5 +1,6 @@
 import random
 import ./geometry { point }
+import ./helpers/dishes { twin }
 import ./helpers/gestures { swipe }
 import ./lab { Lab }
 import ./scene { Scene }
@@ -15,7 +16,7 @@ fn expect_all_in_view(places: [Point], radius: F64) {
 }
 
 test "on a phone, no tag covers another after five swipes side by side" {
-  var lab = Lab(Scene.wild.grow(1))
+  var lab = twin()
   for x in [-90.0, -50.0, -10.0, 30.0, 70.0] { swipe(edit lab, point(x, -490.0), point(x, 490.0)) }
   expect_all_in_view(lab.piece_places(), phone_radius)
 }

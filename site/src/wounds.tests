@@ -1,6 +1,6 @@
-import ./dish { two_flakes, vein_at }
 import ./figure { Figure }
 import ./geometry { point }
+import ./helpers/dishes { two_flakes, vein_at }
 import ./helpers/gestures { tick_for }
 import ./scene { Scene }
 
