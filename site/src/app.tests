@@ -154,24 +154,6 @@ test "every finger lets go at once, each time that the window loses the focus" {
   }
 }
 
-test "a flake can be dropped, is found, and can be taken away" {
-  set_time_limit(3m)
-  (tab, lab) = (open_paused(), twin())
-  bare = lab.figure.place(lab.dish.agar.nearest_junction(point(-470.0, 90.0)))
-  tab.click("Feed")
-  click_at(tab, point(-480.0, -480.0))
-  expect reading(tab, "flakes") == "6 of 6 flakes found"
-  click_at(tab, bare)
-  expect reading(tab, "flakes") == "6 of 7 flakes found" and shows_oat(tab, bare)
-  click_at(tab, bare + point(0.0, -36.0))
-  expect tab.is_visible("That's too close to another flake.")
-  tab.click("Fast")
-  wait(1500ms)
-  expect reading(tab, "flakes") == "7 of 7 flakes found"
-  click_at(tab, bare)
-  expect reading(tab, "flakes") == "6 of 6 flakes found"
-}
-
 test "the page opens live, and fits a phone with the dish and its tools in view" {
   set_time_limit(2m)
   tab = open_tab("/")
@@ -238,16 +220,6 @@ test "a new dish replaces the old one, even under a finger that's still cutting"
   tab.click("Tokyo")
   expect tab.has_text(css("#flakes"), "of 17 flakes") and tab.has_text(css("#story"), "railways")
   expect shows(tab, point(380.0, 250.0), sea_blue)
-}
-
-test "a flake can't be dropped in the sea" {
-  set_time_limit(2m)
-  tab = open_paused()
-  tab.click("Tokyo")
-  tab.click("Feed")
-  click_at(tab, point(380.0, 250.0))
-  expect tab.is_visible("The slime can't get there.")
-    and tab.has_text(css("#flakes"), "of 17 flakes")
 }
 
 test "a dab in the sea gets a message, one beyond the rim doesn't, and one on a city finds it" {

@@ -110,17 +110,6 @@ test "a wound heals twenty seconds after the last time that it was cut, to the t
   expect dish.seconds() == 40.0 + 25.0 and healing_seconds == 20.0
 }
 
-test "flakes can't be piled up, or added without end" {
-  var dish = grid(_ => true)
-  dish.add_flake(point(0.0, 150.0))
-  expect dish.add_flake(point(25.0, 150.0)) fails NoRoom.too_close
-  for i in 1..most_flakes {
-    dish.add_flake(point(F64(i % 10 - 5), F64(i / 10 - 2)) * 60.0)
-  }
-
-  expect dish.add_flake(point(300.0, 150.0)) fails NoRoom.too_many
-}
-
 test "a press flattens its vein, and makes the neighbors bulge" {
   var untouched = two_flakes(), pressed = copy untouched
   held = vein_at(pressed, 15.0, 0.0)

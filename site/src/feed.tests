@@ -1,11 +1,13 @@
+// Feed: where a new flake lands, and when it's refused.
 import math { tau }
 import random { Rng }
-import test_tabs { wait }
-import ./dish { NoRoom }
+import test_tabs { css, wait }
+import ./dish { NoRoom, most_flakes }
 import ./geometry { Point, Segment, dish_radius, distance, in_dish, point, polar }
-import ./helpers/dishes { blank, vein_ids }
+import ./helpers/dishes { blank, grid, newest_flake, square, twin, vein_ids, walled_off_count }
 import ./helpers/gestures { draw_fence }
-import ./helpers/page { move_to, open_paused, reading }
+import ./helpers/models { is_at_sea }
+import ./helpers/page { click_at, move_to, open_paused, reading, shows_oat }
 import ./lab { Lab }
 import ./scene { Scene }
 
@@ -16,6 +18,22 @@ fn unfed(scene: Scene, has_slime: Bool) -> Lab {
   if not has_slime { dish.cut(vein_ids(dish)) }
 
   Lab(dish)
+}
+
+type Outcome = landed(drawn: Point, rest: Point) | refused(NoRoom) | took_one_away
+
+// What a click with Feed would do.
+fn try_feeding(take lab: Lab, click: Point) -> Outcome {
+  before = copy lab.dish.flakes
+  lab.toggle_flake(click) catch reason {
+    expect lab.dish.flakes == before
+    return :refused(reason)
+  }
+
+  if lab.dish.flakes.size < before.size { return :took_one_away }
+  expect lab.dish.flakes.size == before.size + 1
+  junction = lab.dish.flakes[before.size].junction
+  :landed(lab.figure.place(junction), lab.figure.resting_place(junction))
 }
 
 test "with slime or without, a flake can be dropped anywhere on land, and nowhere at sea" {
@@ -35,39 +53,175 @@ test "with slime or without, a flake can be dropped anywhere on land, and nowher
   }
 }
 
-// Where the flake that a click drops is drawn and where it rests, or none if it's refused.
-fn dropped(take lab: Lab, click: Point) -> (Point, Point)? {
-  before = copy lab.dish.flakes
-  lab.toggle_flake(click) catch _ {
-    expect lab.dish.flakes == before
-    return none
+test "a flake can be dropped on the shore" {
+  var lab = Lab(Scene.tokyo.grow(1))
+  lab.toggle_flake(point(290.0, 135.0))
+  expect lab.dish.flakes.size == 18
+}
+
+test "a flake is still refused at sea, in a pen or out of one, and where there's no room" {
+  var lab = Lab(Scene.tokyo.grow(1))
+  sea = point(350.0, 300.0)
+  draw_fence(edit lab, square(each(sea, Point.zero()), 40.0))
+  expect lab.toggle_flake(sea) fails NoRoom.out_of_reach
+  draw_fence(edit lab, square(point(-350.0, 150.0), 6.0))
+  expect lab.toggle_flake(point(-350.0, 150.0)) fails NoRoom.hemmed_in
+}
+
+test "flakes can't be piled up, or added without end" {
+  var dish = grid(_ => true)
+  dish.add_flake(point(0.0, 150.0))
+  expect dish.add_flake(point(25.0, 150.0)) fails NoRoom.too_close
+  for i in 1..most_flakes {
+    dish.add_flake(point(F64(i % 10 - 5), F64(i / 10 - 2)) * 60.0)
   }
 
-  expect lab.dish.flakes.size == before.size + 1
-  junction = lab.dish.flakes[before.size].junction
-  (lab.figure.place(junction), lab.figure.resting_place(junction))
+  expect dish.add_flake(point(300.0, 150.0)) fails NoRoom.too_many
+}
+
+test "a flake that's dropped beside a wall of the maze lands on that side of it" {
+  var lab = Lab(Scene.maze.grow(1))
+  lab.toggle_flake(point(-345.0, 140.0))
+  expect lab.figure.place(lab.dish.flakes[2].junction).length() > 360.0
+}
+
+test "a flake lands on the side of a barrier where it's dropped, and is only refused at sea" {
+  set_time_limit(2m)
+  scene = each(Scene.maze, Scene.tokyo)
+  (lab, barriers) = (Lab(scene.grow(1)), scene.layout().barrier_segments())
+  var rng = random.new(1), landed = 0
+  for _ in 0..2000 {
+    barrier = barriers[rng.below(barriers.size)]
+    place = barrier.start.mix(barrier.end, rng.float()) + polar(25.0, tau * rng.float())
+    if place.length() > dish_radius { continue }
+    is_wet = is_at_sea(scene, place)
+    match try_feeding(lab, place) {
+      :landed(drawn, _) => {
+        hop = Segment { start: place, end: drawn }
+        expect not is_wet and barriers.all(line => line.gap_to(hop) > 0.0)
+        landed += 1
+      }
+      :refused(reason) => expect reason == :too_close or (reason == :out_of_reach and is_wet)
+      :took_one_away => {}
+    }
+  }
+
+  expect landed > 200
+}
+
+test "a flake that's dropped by the rim doesn't slip round the end of a wall that the maze has there" {
+  set_time_limit(2m)
+  maze = unfed(:maze, true)
+  out = polar(1.0, each(96.0, 350.0).to_radians())
+  for across in [-20, -12, -8, -4, -1, 1, 4, 8, 12, 20] {
+    for radius in [490.0, 495.0, 499.0] {
+      side = out.perpendicular() * F64(across)
+      expect try_feeding(maze, out * radius + side) is :landed(_, rest) and rest.dot(side) > 0.0
+    }
+  }
+}
+
+test "a flake doesn't slip out through a crack that the ends of a wall cover" {
+  whole = blank()
+  for y in 0..20 {
+    var lab = copy whole
+    crack = 10.0 * F64(y)
+    draw_fence(edit lab, [point(250.0, -490.0), point(250.0, crack - 6.0)])
+    draw_fence(edit lab, [point(250.0, 490.0), point(250.0, crack + 6.0)])
+    lab.toggle_flake(point(254.0, crack))
+    expect newest_flake(lab).x > 257.0
+  }
+}
+
+test "a flake that's dropped in an open corner isn't walled off, and one still fits a small pen" {
+  set_time_limit(2m)
+  var rng = random.new(3)
+  whole = blank()
+  for _ in 0..200 {
+    var cornered = copy whole, penned = copy whole
+    (corner, side) =
+      (polar(250.0 + 100.0 * rng.float(), tau * rng.float()), polar(1.0, tau * rng.float()))
+    draw_fence(edit cornered, [corner + side * 70.0, corner, corner + side.perpendicular() * 70.0])
+    cornered.toggle_flake(corner + (side + side.perpendicular()) * 25.0)
+    expect cornered.dish.flakes.size == 2 and walled_off_count(cornered) == 0
+
+    draw_fence(edit penned, square(corner, 35.0))
+    penned.toggle_flake(corner)
+    expect (newest_flake(penned) - corner).max_abs_component() < 28.0
+      and walled_off_count(penned) == 1
+  }
 }
 
 test "a flake that's dropped between two close walls lies there within 6 mm, or is refused" {
   var lab = blank()
   (second, click) = each((224.0, point(212.0, 0.0)), (219.0, point(209.5, -200.0)))
   for x in [200.0, second] { draw_fence(edit lab, [point(x, -300.0), point(x, 300.0)]) }
-  expect match dropped(lab, click) {
-    some((drawn, _)) => distance(drawn, click) <= 60.0 and 200.0 < drawn.x < second
-    none => true
+  expect match try_feeding(lab, click) {
+    :landed(drawn, _) => distance(drawn, click) <= 60.0 and 200.0 < drawn.x < second
+    :refused(_) => true
+    :took_one_away => false
   }
+}
+
+test "a flake lands near where it's dropped, even on a web that's being stretched" {
+  set_time_limit(2m)
+  whole = twin()
+  var rng = random.new(1), landed = 0
+  for _ in 0..100 {
+    var lab = copy whole
+    held = polar(300.0 * rng.float(), tau * rng.float())
+    lab.pinch(1, held)
+    lab.slide(1, held + polar(260.0, tau * rng.float()))
+    lab.advance(1.0, 0.0)
+    place = lab.figure.place(lab.dish.agar.nearest_junction(held + polar(60.0, tau * rng.float())))
+    match try_feeding(lab, place) {
+      :landed(drawn, _) => {
+        expect distance(drawn, place) < 1.0
+        landed += 1
+      }
+      :refused(reason) => expect reason == :too_close
+      :took_one_away => {}
+    }
+  }
+
+  expect landed > 50
+}
+
+test "a flake lands on the side of a wall where it's dropped, even as the web is dragged over it" {
+  set_time_limit(2m)
+  var rng = random.new(1), landed = 0
+  whole = twin()
+  for _ in 0..150 {
+    var lab = copy whole
+    (center, along) = (polar(300.0 * rng.float(), tau * rng.float()), polar(1.0, tau * rng.float()))
+    across = along.perpendicular()
+    draw_fence(edit lab, [center - along * 900.0, center + along * 900.0])
+    if rng.chance(0.5) {
+      lab.pinch(1, center - across * 40.0)
+      lab.slide(1, center + across * 40.0)
+      lab.advance(1.0, 1.0)
+    }
+
+    lab.toggle_flake(center + across * (0.1 + 20.0 * rng.float())) catch :too_close { continue }
+    if lab.dish.flakes.size != 7 { continue }
+    expect (newest_flake(lab) - center).dot(across) > 7.0
+    landed += 1
+  }
+
+  expect landed > 100
 }
 
 test "a flake that's dropped on a web dragged over the maze's wall doesn't go back over with it" {
   var lab = Lab(Scene.maze.grow(1))
   click = point(0.0, -420.0)
-  expect dropped(lab, click) is some((_, rest)) and rest.length() > 360.0
+  expect try_feeding(lab, click) is :landed(_, rest) and rest.length() > 360.0
   lab.pinch(1, point(0.0, -300.0))
   lab.slide(1, click)
   lab.advance(1.0, 0.0)
-  expect match dropped(lab, click) {
-    some((_, settled)) => settled.length() > 360.0
-    none => true
+  expect match try_feeding(lab, click) {
+    :landed(_, settled) => settled.length() > 360.0
+    :refused(_) => true
+    :took_one_away => false
   }
 }
 
@@ -94,7 +248,7 @@ test "among any walls and drags, a flake appears within 6 mm and stays on that s
 
     for _ in 0..10 {
       click = in_dish(scattered(edit rng, center, 150.0))
-      (drawn, rest) = dropped(lab, click) else continue
+      :landed(drawn, rest) = try_feeding(lab, click) else continue
       expect distance(drawn, click) <= 60.0
       for end in [drawn, rest] {
         expect walls.all(wall => wall.gap_to(Segment { start: click, end }) > 0.0)
@@ -109,6 +263,34 @@ test "among any walls and drags, a flake appears within 6 mm and stays on that s
 
 fn scattered(edit rng: Rng, center: Point, radius: F64) -> Point {
   center + polar(radius * rng.float(), tau * rng.float())
+}
+
+test "a flake can be dropped, is found, and can be taken away" with test_tabs {
+  set_time_limit(3m)
+  (tab, lab) = (open_paused(), twin())
+  bare = lab.figure.place(lab.dish.agar.nearest_junction(point(-470.0, 90.0)))
+  tab.click("Feed")
+  click_at(tab, point(-480.0, -480.0))
+  expect reading(tab, "flakes") == "6 of 6 flakes found"
+  click_at(tab, bare)
+  expect reading(tab, "flakes") == "6 of 7 flakes found" and shows_oat(tab, bare)
+  click_at(tab, bare + point(0.0, -36.0))
+  expect tab.is_visible("That's too close to another flake.")
+  tab.click("Fast")
+  wait(1500ms)
+  expect reading(tab, "flakes") == "7 of 7 flakes found"
+  click_at(tab, bare)
+  expect reading(tab, "flakes") == "6 of 6 flakes found"
+}
+
+test "a flake can't be dropped in the sea" with test_tabs {
+  set_time_limit(2m)
+  tab = open_paused()
+  tab.click("Tokyo")
+  tab.click("Feed")
+  click_at(tab, point(380.0, 250.0))
+  expect tab.is_visible("The slime can't get there.")
+    and tab.has_text(css("#flakes"), "of 17 flakes")
 }
 
 test "where a drag has left no place for a flake, the page says to let the web settle"
@@ -129,16 +311,4 @@ test "where a drag has left no place for a flake, the page says to let the web s
   wait(2s)
   tab.press("space")
   expect reading(tab, "flakes") == "3 of 3 flakes found"
-}
-
-test "a flake that's dropped by the rim doesn't slip round the end of a wall that the maze has there" {
-  set_time_limit(2m)
-  maze = unfed(:maze, true)
-  out = polar(1.0, each(96.0, 350.0).to_radians())
-  for across in [-20, -12, -8, -4, -1, 1, 4, 8, 12, 20] {
-    for radius in [490.0, 495.0, 499.0] {
-      side = out.perpendicular() * F64(across)
-      expect dropped(maze, out * radius + side) is some((_, rest)) and rest.dot(side) > 0.0
-    }
-  }
 }

@@ -1,13 +1,10 @@
 import math { tau }
 import random
 import ./agar
-import ./dish { NoRoom }
 import ./geometry { distance, point, polar }
-import ./helpers/dishes { blank, square, twin }
+import ./helpers/dishes { blank, newest_flake, square, walled_off_count }
 import ./helpers/gestures { click_fence, draw_fence, live_for, swipe }
 import ./helpers/models { expect_clear_of_fences }
-import ./lab { Lab }
-import ./scene { Scene }
 
 fn upright(x: F64) -> Segment { Segment { start: point(x, -50.0), end: point(x, 50.0) } }
 
@@ -47,18 +44,12 @@ test "a forty-first fence is refused, though any of the forty can still be made 
   expect fences.standing.keys().last() == 40
 }
 
-fn walled_off(lab: Lab) -> Int { lab.dish.walled_off_flakes().size }
-
-fn newest_flake(lab: Lab) -> Point {
-  lab.figure.resting_place(lab.dish.flakes[lab.dish.flakes.size - 1].junction)
-}
-
 test "a flake behind an open wall isn't walled off, and is found by going round its end" {
   set_time_limit(2m)
   var lab = blank()
   draw_fence(edit lab, [point(250.0, -200.0), point(250.0, 200.0)])
   lab.toggle_flake(point(380.0, 0.0))
-  expect walled_off(lab) == 0 and lab.dish.found_flake_count() == 1
+  expect walled_off_count(lab) == 0 and lab.dish.found_flake_count() == 1
   live_for(edit lab, 40s)
   expect lab.dish.found_flake_count() == 2 and lab.dish.web.piece_count() == 1
   expect_clear_of_fences(lab.dish, lab.figure)
@@ -78,7 +69,7 @@ test "a flake that's dropped in a pen is walled off until the pen is opened, and
   }
 
   click_fence(edit lab, point(250.0, 0.0))
-  expect walled_off(lab) == 0
+  expect walled_off_count(lab) == 0
   live_for(edit lab, 30s)
   expect lab.dish.found_flake_count() == 2
 }
@@ -88,7 +79,7 @@ test "a wound doesn't wall a flake off, and nor does a pen that has slime in it"
   lab.toggle_flake(point(350.0, 0.0))
   swipe(edit lab, point(250.0, -490.0), point(250.0, 490.0))
   draw_fence(edit lab, square(Point.zero(), 70.0))
-  expect lab.dish.web.piece_count() > 1 and walled_off(lab) == 0
+  expect lab.dish.web.piece_count() > 1 and walled_off_count(lab) == 0
 }
 
 test "a flake stays under a wall that's drawn over it, and is walled off while there's slime" {
@@ -96,73 +87,10 @@ test "a flake stays under a wall that's drawn over it, and is walled off while t
   var lab = blank()
   oat = newest_flake(lab)
   draw_fence(edit lab, [oat - point(30.0, 0.0), oat + point(30.0, 0.0)])
-  expect walled_off(lab) == 1 and lab.dish.found_flake_count() == 0
+  expect walled_off_count(lab) == 1 and lab.dish.found_flake_count() == 0
   live_for(edit lab, 60s)
   expect distance(newest_flake(lab), oat) < 11.1
-  expect lab.dish.web.piece_count() == 0 and walled_off(lab) == 0
-}
-
-test "a flake is still refused at sea, in a pen or out of one, and where there's no room" {
-  var lab = Lab(Scene.tokyo.grow(1))
-  sea = point(350.0, 300.0)
-  draw_fence(edit lab, square(each(sea, Point.zero()), 40.0))
-  expect lab.toggle_flake(sea) fails NoRoom.out_of_reach
-  draw_fence(edit lab, square(point(-350.0, 150.0), 6.0))
-  expect lab.toggle_flake(point(-350.0, 150.0)) fails NoRoom.hemmed_in
-}
-
-test "a flake doesn't slip out through a crack that the ends of a wall cover" {
-  whole = blank()
-  for y in 0..20 {
-    var lab = copy whole
-    crack = 10.0 * F64(y)
-    draw_fence(edit lab, [point(250.0, -490.0), point(250.0, crack - 6.0)])
-    draw_fence(edit lab, [point(250.0, 490.0), point(250.0, crack + 6.0)])
-    lab.toggle_flake(point(254.0, crack))
-    expect newest_flake(lab).x > 257.0
-  }
-}
-
-test "a flake lands on the side of a wall where it's dropped, even as the web is dragged over it" {
-  set_time_limit(2m)
-  var rng = random.new(1), landed = 0
-  whole = twin()
-  for _ in 0..150 {
-    var lab = copy whole
-    (center, along) = (polar(300.0 * rng.float(), tau * rng.float()), polar(1.0, tau * rng.float()))
-    across = along.perpendicular()
-    draw_fence(edit lab, [center - along * 900.0, center + along * 900.0])
-    if rng.chance(0.5) {
-      lab.pinch(1, center - across * 40.0)
-      lab.slide(1, center + across * 40.0)
-      lab.advance(1.0, 1.0)
-    }
-
-    lab.toggle_flake(center + across * (0.1 + 20.0 * rng.float())) catch :too_close { continue }
-    if lab.dish.flakes.size != 7 { continue }
-    expect (newest_flake(lab) - center).dot(across) > 7.0
-    landed += 1
-  }
-
-  expect landed > 100
-}
-
-test "a flake that's dropped in an open corner isn't walled off, and one still fits a small pen" {
-  set_time_limit(2m)
-  var rng = random.new(3)
-  whole = blank()
-  for _ in 0..200 {
-    var cornered = copy whole, penned = copy whole
-    (corner, side) =
-      (polar(250.0 + 100.0 * rng.float(), tau * rng.float()), polar(1.0, tau * rng.float()))
-    draw_fence(edit cornered, [corner + side * 70.0, corner, corner + side.perpendicular() * 70.0])
-    cornered.toggle_flake(corner + (side + side.perpendicular()) * 25.0)
-    expect cornered.dish.flakes.size == 2 and walled_off(cornered) == 0
-
-    draw_fence(edit penned, square(corner, 35.0))
-    penned.toggle_flake(corner)
-    expect (newest_flake(penned) - corner).max_abs_component() < 28.0 and walled_off(penned) == 1
-  }
+  expect lab.dish.web.piece_count() == 0 and walled_off_count(lab) == 0
 }
 
 // The widths here are between center lines, which leaves 1.4 mm less than the README asks for.
@@ -198,7 +126,7 @@ test "the slime solves a drawn maze whose way is 12 mm wide and winds all round 
 
   draw_fence(edit lab, spiral)
   lab.toggle_flake(point(-440.0, 0.0))
-  expect walled_off(lab) == 0
+  expect walled_off_count(lab) == 0
   live_for(edit lab, 240s)
   expect lab.dish.found_flake_count() == 2
   expect_clear_of_fences(lab.dish, lab.figure)

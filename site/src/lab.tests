@@ -3,7 +3,7 @@ import random { Rng }
 import ./geometry { point, polar }
 import ./helpers/dishes { bottom, top, twin, two_flakes, vein_at }
 import ./helpers/gestures { dab, live_for, swipe }
-import ./helpers/models { expect_only_rounding_mended, is_at_sea }
+import ./helpers/models { expect_only_rounding_mended }
 
 test "a dragged vein follows the finger, gets thinner, and springs back" {
   var lab = Lab(two_flakes())
@@ -319,66 +319,6 @@ test "a junction that's cut out leaves stumps only on the web around it" {
   swipe(edit lab, point(-3.0, -3.0), point(3.0, 3.0))
   expect lab.dish.web.veins.count(vein => vein.state == :cut) == 4
   expect lab.wounds.stumps(lab.dish, lab.figure.strands(lab.dish)).size == 4
-}
-
-test "a flake that's dropped beside a wall of the maze lands on that side of it" {
-  var lab = Lab(Scene.maze.grow(1))
-  lab.toggle_flake(point(-345.0, 140.0))
-  expect lab.figure.place(lab.dish.flakes[2].junction).length() > 360.0
-}
-
-test "a flake can be dropped on the shore" {
-  var lab = Lab(Scene.tokyo.grow(1))
-  lab.toggle_flake(point(290.0, 135.0))
-  expect lab.dish.flakes.size == 18
-}
-
-// Returns where the flake is drawn, or none if there's another one in its way.
-fn Lab.drop_flake(take self, place: Point) -> Point? {
-  count = @dish.flakes.size
-  @toggle_flake(place) catch :too_close { return none }
-  @figure.place((try @dish.flakes.get(count)).junction)
-}
-
-test "a flake lands on the side of a barrier where it's dropped, and is only refused at sea" {
-  set_time_limit(2m)
-  scene = each(Scene.maze, Scene.tokyo)
-  (lab, barriers) = (Lab(scene.grow(1)), scene.layout().barrier_segments())
-  var rng = random.new(1), landed = 0
-  for _ in 0..2000 {
-    barrier = barriers[rng.below(barriers.size)]
-    place = barrier.start.mix(barrier.end, rng.float()) + polar(25.0, tau * rng.float())
-    if place.length() > dish_radius { continue }
-    is_wet = is_at_sea(scene, place)
-    dropped = lab.drop_flake(place) catch :out_of_reach {
-      expect is_wet
-      continue
-    }
-
-    hop = Segment { start: place, end: dropped else continue }
-    expect not is_wet and barriers.all(wall => wall.gap_to(hop) > 0.0)
-    landed += 1
-  }
-
-  expect landed > 200
-}
-
-test "a flake lands near where it's dropped, even on a web that's being stretched" {
-  set_time_limit(2m)
-  whole = twin()
-  var rng = random.new(1), landed = 0
-  for _ in 0..100 {
-    var lab = copy whole
-    held = polar(300.0 * rng.float(), tau * rng.float())
-    lab.pinch(1, held)
-    lab.slide(1, held + polar(260.0, tau * rng.float()))
-    lab.advance(1.0, 0.0)
-    place = lab.figure.place(lab.dish.agar.nearest_junction(held + polar(60.0, tau * rng.float())))
-    expect distance(lab.drop_flake(place) else continue, place) < 1.0
-    landed += 1
-  }
-
-  expect landed > 50
 }
 
 test "a press on the dish touches it with any tool but the lens, even if it catches nothing" {

@@ -61,3 +61,10 @@ pub fn vein_ids(dish: Dish) -> List<Size> { List.filled_by(dish.web.veins.size, 
 pub fn fence_lines(lab: Lab) -> List<Segment> {
   lab.dish.fences.standing.values().flat_map(fence => fence.lines)
 }
+
+pub fn walled_off_count(lab: Lab) -> Int { lab.dish.walled_off_flakes().size }
+
+// Where the last flake to be added rests.
+pub fn newest_flake(lab: Lab) -> Point {
+  lab.figure.resting_place(lab.dish.flakes[lab.dish.flakes.size - 1].junction)
+}
