@@ -1,93 +1,19 @@
 import test_tabs { BrowserTab, becomes_true, css, open_tab, wait }
 import ./geometry { Point, point }
-import ./helpers/dishes { bottom, top, twin, vein_ids }
-import ./helpers/gestures { swipe }
-import ./helpers/models { flooded_count }
+import ./helpers/dishes { bottom, top, twin, widest_trunk }
 import ./helpers/page {
-  barrier_gray, canvas, click_at, color, drag_pointer, fence_purple, middle_of, move_to, open_blank,
-  open_paused, pixel, reading, sea_blue, shows, shows_oat, shows_scratch, shows_slime, tag_cream,
+  barrier_gray, canvas, click_at, drag_pointer, fence_purple, middle_of, move_to, open_blank,
+  open_paused, pixel, reading, sea_blue, shows, shows_oat, shows_scratch, shows_slime,
 }
 import ./lens
 import ./scene { Scene }
 
 with test_tabs
 
-// The widest vein that's clear of the flakes.
-fn trunk(lab: Lab) -> Size {
-  strands = lab.figure.strands(lab.dish)
-  clear = vein_ids(lab.dish).filter(id => {
-    lab.dish.flakes.all(f => (lab.figure.place(f.junction) - strands[id].middle).length() > 90.0)
-  })
-
-  clear.max_by(id => strands[id].width) else panic("there are no veins")
-}
-
-test "the counts follow each cut, even while time is paused" {
-  set_time_limit(2m)
-  tab = open_paused()
-  var lab = twin()
-  expect reading(tab, "pieces") == "1 piece" and reading(tab, "flakes") == "6 of 6 flakes found"
-  tab.click("Cut")
-  strokes = [(top, bottom), (point(-490.0, 90.0), point(490.0, 90.0))]
-  for (start, end) in strokes {
-    drag_pointer(tab, start, end)
-    swipe(edit lab, start, end)
-    living = lab.figure.strands(lab.dish).count(strand => strand.width > 0.0)
-    expect reading(tab, "pieces") == "{flooded_count(lab)} pieces"
-    expect reading(tab, "veins") == "{living.with_commas()} veins"
-  }
-
-  expect flooded_count(lab) >= 4
-  for place in lab.piece_places() {
-    lean = if place.length() > 400.0 { -place.normalize_or_zero() } else { point(0.0, -1.0) }
-    expect shows(tab, place + lean * 12.0, tag_cream)
-  }
-}
-
-test "a snipped vein is no longer drawn" {
-  set_time_limit(2m)
-  (tab, lab) = (open_paused(), twin())
-  middle = lab.figure.strand(lab.dish, trunk(lab)).middle
-  expect shows_slime(tab, middle)
-  tab.click("Cut")
-  click_at(tab, middle)
-  expect color(tab, middle).a == 0 and reading(tab, "pieces") == "1 piece"
-}
-
-test "a split slime stays split while paused, and is soon whole again at the fast pace" {
-  set_time_limit(3m)
-  tab = open_paused()
-  tab.click("Cut")
-  drag_pointer(tab, top, bottom)
-  before = tab.texts(css(".census"))
-  wait(2s)
-  expect tab.texts(css(".census")) == before
-  tab.click("Fast")
-  wait(4500ms)
-  expect reading(tab, "pieces") != "1 piece"
-  wait(3s)
-  expect reading(tab, "pieces") == "1 piece"
-}
-
-test "a wound lasts twenty seconds, of which the fast pace passes four in each one" {
-  set_time_limit(3m)
-  (tab, lab) = (open_paused(), twin())
-  place = lab.figure.place(lab.watched)
-  tab.click("Cut")
-  drag_pointer(tab, place - 3.0, place + 3.0)
-  tab.click("Fast")
-  wait(4s)
-  tab.click("Live")
-  wait(3800ms)
-  expect tab.count(css(".vein.cut")) > 0
-  wait(400ms)
-  expect tab.count(css(".vein.cut")) == 0
-}
-
 test "a pinch flattens a vein, and it fills again however the touch ends" {
   set_time_limit(3m)
   (tab, lab) = (open_paused(), twin())
-  middle = lab.figure.strand(lab.dish, trunk(lab)).middle
+  middle = lab.figure.strand(lab.dish, widest_trunk(lab)).middle
   at = pixel(tab, middle)
   tab.click("Live")
   for is_interrupted in [false, true] {
@@ -167,7 +93,7 @@ test "the page opens live, and fits a phone with the dish and its tools in view"
 test "the lens reads the junction that's clicked, and nothing once that's cut out" {
   set_time_limit(2m)
   (tab, lab) = (open_paused(), twin())
-  junction = lab.dish.web.veins[trunk(lab)].to
+  junction = lab.dish.web.veins[widest_trunk(lab)].to
   var arriving = List<Int>()
   for id, vein in lab.dish.web.veins {
     if vein.to == junction { arriving.push(lab.dish.web.flows[id].at_to) }

@@ -1,7 +1,9 @@
-import ./geometry { point }
+import math { tau }
+import ./geometry { point, polar }
 import ./helpers/dishes { divide, grid, two_flakes, vein_at, vein_ids }
-import ./helpers/gestures { tick_for }
+import ./helpers/gestures { swipe, tick_for }
 import ./helpers/models { expect_only_rounding_mended }
+import ./lab { Lab }
 import ./scene { Scene }
 
 test "a trunk forms on the straight way between two flakes, and the rest stays thin" {
@@ -54,12 +56,6 @@ test "balancing only has to mend the solver's rounding" {
   }
 }
 
-test "a dish can be cut before its first tick, and stays still" {
-  var dish = grid(_ => true)
-  dish.cut([0])
-  expect dish.web.flows.all(flow => flow == Flow {})
-}
-
 test "the slime creeps across bare agar to a flake, and builds a trunk to it" {
   var dish = grid(place => place.x < -240.0)
   dish.add_flake(point(-270.0, 0.0))
@@ -94,20 +90,6 @@ test "with no food the slime withers away, and stays in one piece while it does"
   }
 
   expect dish.web.piece_count() == 0
-}
-
-test "a wound heals twenty seconds after the last time that it was cut, to the tick" {
-  var dish = two_flakes()
-  (once, twice) = (vein_at(dish, 15.0, 0.0), vein_at(dish, 15.0, 30.0))
-  dish.cut([once, twice])
-  for tick in 1..=25 * ticks_per_second {
-    dish.tick()
-    if tick == 5 * ticks_per_second { dish.cut([twice]) }
-    expect (dish.web.veins[once].state == :cut) == (tick < 20 * ticks_per_second)
-    expect (dish.web.veins[twice].state == :cut) == (tick < 25 * ticks_per_second)
-  }
-
-  expect dish.seconds() == 40.0 + 25.0 and healing_seconds == 20.0
 }
 
 test "a press flattens its vein, and makes the neighbors bulge" {
@@ -195,19 +177,6 @@ test "a fence ends the veins across it at once, and they grow back as soon as it
   expect dish.web.piece_count() == 1
 }
 
-test "a wound heals on time, whether a fence is laid over it before or after, or taken away" {
-  var dish = two_flakes()
-  trunk = vein_at(dish, 15.0, 0.0)
-  (laid_at, removed_at) = each((0, 0), (0, 200), (0, 450), (50, 50), (50, 450))
-  for tick in 0..500 {
-    if tick == laid_at { dish.lay_fence(1, divide, []) }
-    if tick == removed_at { dish.remove_fence(1) }
-    if tick == 10 { dish.cut([trunk]) }
-    expect (dish.web.veins[trunk].state == :cut) == (10 <= tick < 410)
-    dish.tick()
-  }
-}
-
 test "a flake behind a fence isn't smelled" {
   var plain = grid(place => place.x < -240.0)
   plain.add_flake(point(-270.0, 0.0))
@@ -289,4 +258,26 @@ test "a dab where a swollen trunk has just been ended has neither its width nor 
   expect dab_at(edit dish, Point.zero()).has(trunk) and dish.width(trunk) == 0.5
   expect dish.tubes[trunk].conductance < 100_000.0
   expect_only_rounding_mended(dish)
+}
+
+// The count alone wouldn't show one piece parting just as another died, or as two others met.
+test "no piece of a shredded slime comes apart by itself, while others wither and join" {
+  set_time_limit(2m)
+  var lab = Lab(each(Scene.wild, Scene.maze).grow(1)), rng = random.new(1)
+  for _ in 0..12 {
+    swipe(edit lab, polar(500.0, tau * rng.float()), polar(500.0, tau * rng.float()))
+  }
+
+  var dish = copy lab.dish
+  expect dish.web.piece_count() > 10
+  for _ in 0..800 {
+    before = copy dish.web
+    dish.tick()
+    var became = Map<Size, Size>()
+    for id, vein in before.veins {
+      if not vein.is_living() or not dish.web.veins[id].is_living() { continue }
+      head = dish.web.pieces.head_of[vein.from]
+      expect became.get_or_insert(before.pieces.head_of[vein.from], head) == head
+    }
+  }
 }

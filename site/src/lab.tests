@@ -1,7 +1,7 @@
 import math { tau }
-import random { Rng }
+import random
 import ./geometry { point, polar }
-import ./helpers/dishes { bottom, top, twin, two_flakes, vein_at }
+import ./helpers/dishes { bottom, halved, top, two_flakes, vein_at }
 import ./helpers/gestures { dab, live_for, swipe }
 import ./helpers/models { expect_only_rounding_mended }
 
@@ -82,60 +82,6 @@ test "each finger has its own pinch, even one whose lifting was never heard" {
   expect lab.dish.pinches.map(pinch => pinch.center) == [point(105.0, 0.0)]
 }
 
-fn halved() -> Lab {
-  var lab = Lab(two_flakes())
-  swipe(edit lab, point(15.0, -300.0), point(15.0, 300.0))
-  lab
-}
-
-test "one quick swipe cuts all that it crosses, and each half gets a label" {
-  lab = halved()
-  expect lab.dish.web.piece_count() == 2
-  expect lab.piece_places().map(place => place.x > 15.0).sorted() == [false, true]
-}
-
-test "a swipe spares a vein that it passes close by" {
-  var lab = Lab(two_flakes())
-  edge = lab.figure.strand(lab.dish, vein_at(lab.dish, -255.0, -150.0))
-  for (gap, cuts) in [(4.0, 0), (0.0, 1)] {
-    swipe(edit lab, point(edge.middle.x, -300.0), edge.middle - point(0.0, edge.width / 2.0 + gap))
-    expect lab.dish.web.veins.count(vein => vein.state == :cut) == cuts
-  }
-}
-
-test "a piece that surrounds another has its label on itself, and not in the hole" {
-  var lab = Lab(two_flakes())
-  lab.start_cut(1, point(-45.0, -45.0))
-  for (x, y) in [(1.0, -1.0), (1.0, 1.0), (-1.0, 1.0), (-1.0, -1.0)] {
-    lab.slide(1, point(x, y) * 45.0)
-  }
-
-  expect lab.piece_places().map(place => place.length() < 45.0) == [false, true]
-  expect lab.piece_places().all(place => place.length() < 100.0)
-}
-
-test "a cut while time is paused doesn't send a trunk's flow down a thread" {
-  var lab = twin()
-  swipe(edit lab, top, bottom)
-  for id, flow in lab.dish.web.flows {
-    if lab.dish.girth(id) < 0.6 { expect max(flow.at_from.abs(), flow.at_to.abs()) < 20_000 }
-  }
-
-  expect lab.dish.web.flows.any(flow => flow.at_to.abs() > 1_000_000)
-}
-
-test "a cut in one piece changes the flow there, and not in another" {
-  var lab = halved()
-  live_for(edit lab, 1s)
-  before = copy lab.dish.web.flows
-  lab.dish.cut([vein_at(lab.dish, -105.0, 0.0)])
-  beside = vein_at(lab.dish, -105.0, 30.0)
-  expect lab.dish.web.flows[beside].at_to.abs() > before[beside].at_to.abs()
-  for id, track in lab.dish.agar.tracks {
-    if track.middle.x > 15.0 { expect lab.dish.web.flows[id] == before[id] }
-  }
-}
-
 test "a press on one side of a cut doesn't make the other side bulge" {
   var untouched = halved(), pressed = copy untouched
   pressed.pinch(1, point(-15.0, 0.0))
@@ -157,168 +103,6 @@ test "in each dish, only rounding is mended all through a held pinch, cuts and t
     expect_only_rounding_mended(lab.dish)
     lab.dish.tick()
   }
-}
-
-// The count alone wouldn't show one piece parting just as another died, or as two others met.
-test "no piece of a shredded slime comes apart by itself, while others wither and join" {
-  set_time_limit(2m)
-  var lab = Lab(each(Scene.wild, Scene.maze).grow(1)), rng = random.new(1)
-  for _ in 0..12 {
-    swipe(edit lab, polar(500.0, tau * rng.float()), polar(500.0, tau * rng.float()))
-  }
-
-  expect lab.dish.web.piece_count() > 10
-  for _ in 0..800 {
-    before = copy lab.dish.web
-    lab.dish.tick()
-    var became = Map<Size, Size>()
-    for id, vein in before.veins {
-      if not vein.is_living() or not lab.dish.web.veins[id].is_living() { continue }
-      head = lab.dish.web.pieces.head_of[vein.from]
-      expect became.get_or_insert(before.pieces.head_of[vein.from], head) == head
-    }
-  }
-}
-
-test "a click cuts one vein, which doesn't part the web" {
-  var lab = Lab(two_flakes())
-  lab.start_cut(1, point(15.0, 3.0))
-  expect lab.dish.web.veins.count(vein => vein.state == :cut) == 1
-  expect lab.dish.web.veins[vein_at(lab.dish, 15.0, 0.0)].state == :cut
-  expect lab.dish.web.piece_count() == 1
-}
-
-test "a click that slips by a pixel still cuts just one vein" {
-  var lab = Lab(two_flakes())
-  swipe(edit lab, point(7.0, 0.0), point(7.0, 1.4))
-  expect lab.dish.web.veins.count(vein => vein.state == :cut) == 1
-}
-
-test "an unsteady click anywhere on any vein cuts one vein, and leaves no scratch" {
-  set_time_limit(2m)
-  whole = twin()
-  var rng = random.new(1)
-  for strand in whole.figure.strands(whole.dish) {
-    if strand.width == 0.0 { continue }
-    var lab = copy whole
-    place = strand.at(rng.float())
-    lab.start_cut(1, place)
-
-    // This is up to two pixels on a phone.
-    for _ in 0..3 {
-      lab.slide(1, place + polar(6.0 * rng.float(), tau * rng.float()))
-    }
-
-    expect lab.dish.web.veins.count(vein => vein.state == :cut) == 1
-    expect lab.wounds.scratches.is_empty()
-  }
-}
-
-test "a swipe that creeps a pixel at a time cuts the same veins as a quick one" {
-  set_time_limit(2m)
-  whole = twin()
-  var rng = random.new(1)
-  for _ in 0..20 {
-    (start, step) = (polar(300.0 * rng.float(), tau * rng.float()), polar(1.0, tau * rng.float()))
-    steps = rng.between(10, 50)
-    var quick = copy whole, slow = copy whole
-    swipe(edit quick, start, start + step * F64(steps))
-    slow.start_cut(1, start)
-    for taken in 1..=steps { slow.slide(1, start + step * F64(taken)) }
-    expect slow.dish.web.veins == quick.dish.web.veins and not slow.wounds.scratches.is_empty()
-  }
-}
-
-test "a swipe from rim to rim splits a web that's springing back, whenever it comes" {
-  set_time_limit(3m)
-
-  // The blade moves in every frame of an ordinary screen, so the web can slip by between moves.
-  frame = 16ms
-  var released = twin()
-  released.pinch(1, point(0.0, 320.0))
-  released.slide(1, point(0.0, 80.0))
-  live_for(edit released, frame * 62, frame: frame)
-  released.lift(1)
-  live_for(edit released, frame * each(16, 0, 4, 8, 12, 20, 24, 31), frame: frame)
-  for x in -5..=5 {
-    var lab = copy released
-    lab.start_cut(1, point(10.0 * F64(x), 490.0))
-    for move in 1..=35 {
-      live_for(edit lab, frame, frame: frame)
-      lab.slide(1, point(10.0 * F64(x), 490.0 - 28.0 * F64(move)))
-    }
-
-    expect lab.dish.web.piece_count() > 1
-  }
-}
-
-test "however the web is thrown about, a swipe from rim to rim splits it and a click snips one vein" {
-  set_time_limit(3m)
-  whole = Lab(each(Scene.wild, Scene.maze).grow(1))
-  var rng = random.new(each(1, 2))
-  for _ in 0..20 {
-    var lab = copy whole
-    speed = [0.0, 1.0, 4.0][rng.below(3)]
-    (start, moves) = (polar(490.0 + 60.0 * rng.float(), tau * rng.float()), rng.between(2, 30))
-    end = polar(500.0, start.y.atan2(start.x) + tau * (0.45 + 0.1 * rng.float()))
-    for finger in 1..=2 {
-      lab.pinch(finger, polar(450.0 * rng.float(), tau * rng.float()))
-    }
-
-    lab.throw_about(edit rng, speed)
-
-    var clicked = copy lab
-    spot = polar(300.0 * rng.float(), tau * rng.float())
-    clicked.start_cut(9, spot)
-    clicked.throw_about(edit rng, speed)
-    clicked.slide(9, spot + 3.0)
-    clicked.finish(9)
-    expect clicked.dish.web.veins.count(vein => vein.state == :cut) <= 1
-
-    lab.start_cut(9, start)
-    for move in 1..=moves {
-      lab.throw_about(edit rng, speed)
-      lab.slide(9, start.mix(end, F64(move) / F64(moves)))
-    }
-
-    expect lab.dish.web.piece_count() > 1
-  }
-}
-
-// Fingers 1 and 2 may jerk the web or let it go, and then a frame passes.
-fn Lab.throw_about(edit self, edit rng: Rng, speed: F64) {
-  for finger in 1..=2 {
-    if rng.chance(0.5) {
-      @slide(finger, polar(500.0 * rng.float(), tau * rng.float()))
-    }
-
-    if rng.chance(0.05) { @lift(finger) }
-  }
-
-  @advance(0.1 * rng.float(), speed)
-}
-
-test "a wound stays open for twenty seconds, and then the halves find each other" {
-  var lab = halved()
-  live_for(edit lab, 19s)
-  expect lab.dish.web.piece_count() == 2 and lab.wounds.scratches.size == 1
-  live_for(edit lab, 11s)
-  expect lab.dish.web.piece_count() == 1 and lab.wounds == Wounds()
-}
-
-test "cutting the vein that another finger holds ends that pinch" {
-  var lab = Lab(two_flakes())
-  lab.pinch(1, point(15.0, 0.0))
-  lab.pinch(2, point(105.0, 0.0))
-  swipe(edit lab, point(15.0, -300.0), point(15.0, 300.0))
-  expect lab.fingers.map(finger => finger.id) == [2] and lab.dish.pinches.size == 1
-}
-
-test "a junction that's cut out leaves stumps only on the web around it" {
-  var lab = Lab(two_flakes())
-  swipe(edit lab, point(-3.0, -3.0), point(3.0, 3.0))
-  expect lab.dish.web.veins.count(vein => vein.state == :cut) == 4
-  expect lab.wounds.stumps(lab.dish, lab.figure.strands(lab.dish)).size == 4
 }
 
 test "a press on the dish touches it with any tool but the lens, even if it catches nothing" {

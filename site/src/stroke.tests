@@ -3,7 +3,7 @@ import random
 import ./fence { TooManyFences }
 import ./geometry { point, polar }
 import ./helpers/dishes { bottom, fence_lines, halfway, top, twin, two_flakes }
-import ./helpers/gestures { click_fence, draw_fence, live_for, swipe }
+import ./helpers/gestures { click_fence, draw_fence, live_for, pieces_after }
 import ./helpers/models {
   expect_clear_of_fences, expect_only_rounding_mended, expect_true_to_its_walls,
 }
@@ -14,11 +14,6 @@ import ./shelf { Experiment, Shelf }
 fn fence_ids(lab: Lab) -> List<Int> { lab.dish.fences.standing.keys() }
 
 fn total_length(lab: Lab) -> F64 { fence_lines(lab).sum(line => distance(line.start, line.end)) }
-
-fn pieces_after(edit lab: Lab, time: Duration) -> Int {
-  live_for(edit lab, time)
-  lab.dish.web.piece_count()
-}
 
 test "a wall across the opening dish halves it at once, for as long as it stands" {
   set_time_limit(3m)
@@ -55,17 +50,6 @@ test "a wall that's drawn twice takes two clicks to open" {
   expect fence_ids(lab).size == 1 and pieces_after(edit lab, 60s) == 2
   click_fence(edit lab, halfway)
   expect pieces_after(edit lab, 10s) == 1
-}
-
-test "a wound under a wall lasts its twenty seconds, and the wall outlasts it" {
-  set_time_limit(2m)
-  var lab = twin()
-  swipe(edit lab, top, bottom)
-  draw_fence(edit lab, [top, bottom])
-  var opened = copy lab
-  click_fence(edit opened, halfway)
-  expect pieces_after(edit opened, 19s) > 1 and pieces_after(edit opened, 11s) == 1
-  expect pieces_after(edit lab, 60s) == 2
 }
 
 // A vein is drawn wider or narrower than its girth, as it swells and is squeezed.

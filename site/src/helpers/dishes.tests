@@ -5,7 +5,7 @@ import ../dish { Dish }
 import ../geometry { Point, Segment, point }
 import ../lab { Lab }
 import ../scene { Scene }
-import ./gestures { draw_fence, live_for, tick_for }
+import ./gestures { draw_fence, live_for, swipe, tick_for }
 
 // The same dish as the page opens with.
 pub fn twin() -> Lab { Lab(Scene.wild.grow(1)) }
@@ -49,6 +49,13 @@ pub fn vein_at(dish: Dish, x: F64, y: F64) -> Size {
 // This line parts the grid between its two flakes.
 pub const divide = Segment { start: point(15.0, -200.0), end: point(15.0, 200.0) }
 
+// That dish, just after one swipe between its flakes.
+pub fn halved() -> Lab {
+  var lab = Lab(two_flakes())
+  swipe(edit lab, point(15.0, -300.0), point(15.0, 300.0))
+  lab
+}
+
 // The corners of a square pen, in the order that they're drawn.
 pub fn square(center: Point, half: F64) -> List<Point> {
   [(-1.0, -1.0), (1.0, -1.0), (1.0, 1.0), (-1.0, 1.0), (-1.0, -1.0)].map(
@@ -67,4 +74,14 @@ pub fn walled_off_count(lab: Lab) -> Int { lab.dish.walled_off_flakes().size }
 // Where the last flake to be added rests.
 pub fn newest_flake(lab: Lab) -> Point {
   lab.figure.resting_place(lab.dish.flakes[lab.dish.flakes.size - 1].junction)
+}
+
+// The widest vein that's clear of the flakes.
+pub fn widest_trunk(lab: Lab) -> Size {
+  strands = lab.figure.strands(lab.dish)
+  clear = vein_ids(lab.dish).filter(id => {
+    lab.dish.flakes.all(f => (lab.figure.place(f.junction) - strands[id].middle).length() > 90.0)
+  })
+
+  clear.max_by(id => strands[id].width) else panic("there are no veins")
 }

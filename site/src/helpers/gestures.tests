@@ -18,6 +18,11 @@ pub fn live_for(edit lab: Lab, time: Duration, speed: F64 = 1.0, frame: Duration
   for _ in 0..time.ms() / frame.ms() { lab.advance(F64(frame.ms()) / 1000.0, speed) }
 }
 
+pub fn pieces_after(edit lab: Lab, time: Duration) -> Int {
+  live_for(edit lab, time)
+  lab.dish.web.piece_count()
+}
+
 // These gestures have a finger of their own, so they leave a test's other fingers down.
 const spare_finger = 9
 
