@@ -164,19 +164,6 @@ test "a pinch is only felt a short way along living veins, whatever walls and wo
   }
 }
 
-test "a fence ends the veins across it at once, and they grow back as soon as it has gone" {
-  var dish = two_flakes()
-  trunk = vein_at(dish, 15.0, 0.0)
-  dish.lay_fence(1, divide, [])
-  expect dish.web.piece_count() == 2 and dish.web.flows[trunk] == Flow {}
-  expect_only_rounding_mended(dish)
-  tick_for(edit dish, 30s)
-  expect dish.web.piece_count() == 2
-  dish.remove_fence(1)
-  tick_for(edit dish, 2s)
-  expect dish.web.piece_count() == 1
-}
-
 test "a flake behind a fence isn't smelled" {
   var plain = grid(place => place.x < -240.0)
   plain.add_flake(point(-270.0, 0.0))
@@ -188,18 +175,6 @@ test "a flake behind a fence isn't smelled" {
     baited.tick()
     expect baited.vigors == plain.vigors
   }
-}
-
-test "a pinch isn't felt across a fence" {
-  var untouched = two_flakes()
-  untouched.lay_fence(1, divide, [])
-  var pressed = copy untouched
-  pressed.press(1, vein_at(pressed, -15.0, 0.0))
-  tick_for(edit pressed, 1s)
-  tick_for(edit untouched, 1s)
-  (near, beyond) = (vein_at(pressed, -45.0, 0.0), vein_at(pressed, 45.0, 0.0))
-  expect pressed.width(near) > 1.3 * untouched.width(near)
-  expect pressed.width(beyond).is_near(untouched.width(beyond), 0.01)
 }
 
 fn dab_at(edit dish: Dish, place: Point) -> List<Size> {

@@ -1,10 +1,22 @@
+// What a fence does while it stands. Drawing one is in stroke.tests.
 import math { tau }
 import random
+import test_tabs { BrowserTab, css, wait }
 import ./agar
+import ./figure { Figure }
+import ./flow { Flow }
 import ./geometry { distance, point, polar }
-import ./helpers/dishes { blank, newest_flake, square, walled_off_count }
-import ./helpers/gestures { click_fence, draw_fence, live_for, swipe }
-import ./helpers/models { expect_clear_of_fences }
+import ./helpers/dishes {
+  blank, bottom, divide, halfway, newest_flake, square, top, twin, two_flakes, vein_at,
+  walled_off_count,
+}
+import ./helpers/gestures { click_fence, draw_fence, live_for, pieces_after, swipe, tick_for }
+import ./helpers/models { expect_clear_of_fences, expect_only_rounding_mended }
+import ./helpers/page {
+  canvas, click_at, drag_pointer, fence_purple, move_to, next_picture, no_entry_pink, open_blank,
+  reading, shows,
+}
+import ./scene { Scene }
 
 fn upright(x: F64) -> Segment { Segment { start: point(x, -50.0), end: point(x, 50.0) } }
 
@@ -42,6 +54,69 @@ test "a forty-first fence is refused, though any of the forty can still be made 
   fences.remove(7)
   fences.lay(40, upright(75.0))
   expect fences.standing.keys().last() == 40
+}
+
+test "a fence ends the veins across it at once, and they grow back as soon as it has gone" {
+  var dish = two_flakes()
+  trunk = vein_at(dish, 15.0, 0.0)
+  dish.lay_fence(1, divide, [])
+  expect dish.web.piece_count() == 2 and dish.web.flows[trunk] == Flow {}
+  expect_only_rounding_mended(dish)
+  tick_for(edit dish, 30s)
+  expect dish.web.piece_count() == 2
+  dish.remove_fence(1)
+  tick_for(edit dish, 2s)
+  expect dish.web.piece_count() == 1
+}
+
+test "a pinch isn't felt across a fence" {
+  var untouched = two_flakes()
+  untouched.lay_fence(1, divide, [])
+  var pressed = copy untouched
+  pressed.press(1, vein_at(pressed, -15.0, 0.0))
+  tick_for(edit pressed, 1s)
+  tick_for(edit untouched, 1s)
+  (near, beyond) = (vein_at(pressed, -45.0, 0.0), vein_at(pressed, 45.0, 0.0))
+  expect pressed.width(near) > 1.3 * untouched.width(near)
+  expect pressed.width(beyond).is_near(untouched.width(beyond), 0.01)
+}
+
+test "a wall across the opening dish halves it at once, for as long as it stands" {
+  set_time_limit(3m)
+  var lab = twin()
+  draw_fence(edit lab, [top, bottom])
+  expect lab.dish.web.piece_count() == 2
+  expect_only_rounding_mended(lab.dish)
+  for _ in 0..30 {
+    expect pieces_after(edit lab, 10s) == 2
+    expect_clear_of_fences(lab.dish, lab.figure)
+  }
+
+  click_fence(edit lab, halfway)
+  expect lab.dish.fences.standing.is_empty() and pieces_after(edit lab, 10s) == 1
+}
+
+test "no vein is drawn across a fence, as trunks pull taut round its ends and pinches swell them" {
+  set_time_limit(3m)
+  var dish = each(Scene.wild, Scene.maze, Scene.tokyo).grow(1), rng = random.new(each(1, 2))
+  tick_for(edit dish, 20s)
+  var figure = Figure(dish)
+  for step in 0..60 {
+    if step % 3 == 0 {
+      start = polar(400.0 * rng.float().sqrt(), tau * rng.float())
+      line = Segment { start, end: start + polar(100.0 * rng.float(), tau * rng.float()) }
+      dish.release(1)
+      dish.lay_fence(step, line, [])
+      if rng.chance(0.3) { dish.remove_fence(3 * rng.below(step / 3 + 1)) }
+      figure.make_way(dish)
+      expect_clear_of_fences(dish, figure)
+      if figure.nearest_vein(dish, start, 100.0) is some(id) { dish.press(1, id) }
+    }
+
+    tick_for(edit dish, 1s)
+    figure.follow(dish, 1.0)
+    expect_clear_of_fences(dish, figure)
+  }
 }
 
 test "a flake behind an open wall isn't walled off, and is found by going round its end" {
@@ -130,4 +205,61 @@ test "the slime solves a drawn maze whose way is 12 mm wide and winds all round 
   live_for(edit lab, 240s)
   expect lab.dish.found_flake_count() == 2
   expect_clear_of_fences(lab.dish, lab.figure)
+}
+
+fn shows_mark(tab: BrowserTab, flake: Point) -> Bool {
+  picture = next_picture(tab)
+  [point(30.0, 0.0), point(0.0, -30.0), Point.zero()].all(
+    out => picture.shows(flake + out, no_entry_pink)
+  )
+}
+
+test "a penned flake is marked and counted just while it's walled off, and nothing moves on a phone"
+    with test_tabs {
+  set_time_limit(3m)
+  tab = open_blank()
+  tab.press("w")
+  tab.resize(each(320, 1280), 800, pixel_ratio: 2.5)
+  expect reading(tab, "pieces") == "1 piece" and reading(tab, "flakes") == "1 of 1 flake found"
+  dish_box = tab.bounding_box(canvas())
+  move_to(tab, point(250.0, -100.0))
+  tab.pointer_down()
+  for (x, y) in [(450.0, -100.0), (450.0, 100.0), (250.0, 100.0), (250.0, -100.0)] {
+    move_to(tab, point(x, y))
+  }
+
+  tab.pointer_up()
+  expect shows(tab, point(450.0, 100.0), fence_purple)
+    and not tab.has_text(css(".census"), "walled off")
+  lab = blank()
+  oat = lab.figure.place(lab.dish.agar.nearest_junction(point(350.0, 0.0)))
+  tab.click("Feed")
+  click_at(tab, point(350.0, 0.0))
+  expect reading(tab, "flakes") == "1 of 2 flakes found"
+    and reading(tab, "walled-off") == "1 walled off"
+  expect shows_mark(tab, oat) and not shows_mark(tab, lab.figure.place(lab.dish.flakes[0].junction))
+  expect tab.bounding_box(canvas()) == dish_box and not tab.overflows_horizontally(css("html"))
+  for label in ["Pinch", "Wall", "Tokyo", "Blank"] { expect not tab.overflows_horizontally(label) }
+
+  tab.click("Wall")
+  click_at(tab, point(250.0, 0.0))
+  expect not shows_mark(tab, oat) and not tab.has_text(css(".census"), "walled off")
+}
+
+test "a dab beside a walled-off flake takes its mark away at once" with test_tabs {
+  set_time_limit(3m)
+  (tab, lab) = (open_blank(), blank())
+  oat = lab.figure.place(lab.dish.agar.nearest_junction(point(350.0, 200.0)))
+  tab.press("w")
+  drag_pointer(tab, point(180.0, -490.0), point(180.0, 490.0))
+  tab.click("Feed")
+  click_at(tab, point(350.0, 200.0))
+  expect reading(tab, "walled-off") == "1 walled off" and shows_mark(tab, oat)
+  tab.click("Dab")
+  click_at(tab, point(350.0, -100.0))
+  expect reading(tab, "pieces") == "2 pieces" and reading(tab, "walled-off") == ""
+  expect not shows_mark(tab, oat)
+  tab.click("Fast")
+  wait(7s)
+  expect reading(tab, "flakes") == "2 of 2 flakes found"
 }

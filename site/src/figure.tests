@@ -1,8 +1,5 @@
-import random
-import ./geometry { polar }
 import ./helpers/dishes { two_flakes, vein_at }
 import ./helpers/gestures { tick_for }
-import ./helpers/models { expect_clear_of_fences }
 import ./pulse { tick_seconds, ticks_per_second }
 import ./scene { Scene }
 
@@ -77,27 +74,4 @@ test "a thread that's pinched flat is still wide enough to see" {
   dish.press(1, thread)
   tick_for(edit dish, 20s)
   expect dish.width(thread) < 0.2 and Figure(dish).strand(dish, thread).width >= 0.3
-}
-
-test "no vein is drawn across a fence, as trunks pull taut round its ends and pinches swell them" {
-  set_time_limit(3m)
-  var dish = each(Scene.wild, Scene.maze, Scene.tokyo).grow(1), rng = random.new(each(1, 2))
-  tick_for(edit dish, 20s)
-  var figure = Figure(dish)
-  for step in 0..60 {
-    if step % 3 == 0 {
-      start = polar(400.0 * rng.float().sqrt(), tau * rng.float())
-      line = Segment { start, end: start + polar(100.0 * rng.float(), tau * rng.float()) }
-      dish.release(1)
-      dish.lay_fence(step, line, [])
-      if rng.chance(0.3) { dish.remove_fence(3 * rng.below(step / 3 + 1)) }
-      figure.make_way(dish)
-      expect_clear_of_fences(dish, figure)
-      if figure.nearest_vein(dish, start, 100.0) is some(id) { dish.press(1, id) }
-    }
-
-    tick_for(edit dish, 1s)
-    figure.follow(dish, 1.0)
-    expect_clear_of_fences(dish, figure)
-  }
 }

@@ -1,9 +1,11 @@
 import math { tau }
 import random
 import ./geometry { point, polar }
-import ./helpers/dishes { bottom, halved, top, two_flakes, vein_at }
-import ./helpers/gestures { dab, live_for, swipe }
-import ./helpers/models { expect_only_rounding_mended }
+import ./helpers/dishes { bottom, fence_lines, halved, top, two_flakes, vein_at }
+import ./helpers/gestures { click_fence, dab, draw_fence, live_for, swipe }
+import ./helpers/models {
+  expect_clear_of_fences, expect_only_rounding_mended, expect_true_to_its_walls,
+}
 
 test "a dragged vein follows the finger, gets thinner, and springs back" {
   var lab = Lab(two_flakes())
@@ -212,4 +214,41 @@ test "no mix of gestures by two fingers upsets the fluid or the springs" (
 
   lab.lift_all()
   expect lab.dish.pinches.is_empty()
+}
+
+test "whatever three fingers draw, take away, cut, feed and drag, the readings are true" {
+  set_time_limit(3m)
+  var lab = Lab(each(Scene.wild, Scene.maze, Scene.tokyo, Scene.blank).grow(1))
+  var rng = random.new(each(1, 2)), most_walled_off = 0
+  for _ in 0..150 {
+    (finger, place) = (rng.below(3), polar(600.0 * rng.float().sqrt(), tau * rng.float()))
+    match rng.below(13) {
+      0 | 1 => lab.start_fence(finger, place)
+      2..=4 => lab.slide(finger, place)
+      5 => lab.finish(finger)
+      6 => if rng.sample(fence_lines(lab), min(fence_lines(lab).size, 1)) is [line] {
+        click_fence(edit lab, line.end)
+      }
+      7 => lab.start_cut(finger, place)
+      8 => lab.pinch(finger, place)
+      9 => lab.toggle_flake(place) catch _ {}
+      10 => if rng.sample(lab.dish.flakes, min(lab.dish.flakes.size, 1)) is [flake] {
+        (center, radius) = (lab.figure.place(flake.junction), 10.0 + 40.0 * rng.float())
+        draw_fence(edit lab, List.filled_by(7, i => center + polar(radius, tau * F64(i) / 6.0)))
+      }
+      else => {
+        // The slime never gets to a flake that's said to be walled off.
+        shut_out = lab.dish.walled_off_flakes()
+        live_for(edit lab, 2s)
+        expect shut_out.all(flake => not lab.dish.is_alive_at(flake.junction))
+      }
+    }
+
+    most_walled_off = max(most_walled_off, expect_true_to_its_walls(lab))
+    var resting = copy lab
+    resting.put_down()
+    expect_clear_of_fences(resting.dish, resting.figure)
+  }
+
+  expect most_walled_off > 0
 }

@@ -1,6 +1,7 @@
 import ./figure { Figure }
 import ./geometry { Segment, point }
-import ./helpers/gestures { tick_for }
+import ./helpers/gestures { click_fence, draw_fence, live_for, pieces_after, tick_for }
+import ./lab { Lab }
 
 test "each dish starts as one organism, with no way through a barrier" {
   set_time_limit(2m)
@@ -29,6 +30,24 @@ test "in the maze, the slime keeps the short way and gives up the long one" {
   tick_for(edit dish, 70s)
   expect greatest_girth_near(dish, point(-115.0, 275.0)) > 9.0
   expect greatest_girth_near(dish, point(0.0, -425.0)) < 1.5
+}
+
+// A vein is drawn wider or narrower than its girth, as it swells and is squeezed.
+fn widest_drawn_near(lab: Lab, place: Point) -> F64 {
+  strands = lab.figure.strands(lab.dish).filter(strand => distance(strand.middle, place) < 60.0)
+  strands.map(strand => strand.width).max() else 0.0
+}
+
+test "with its road walled, the maze's slime joins up again by the long way round the top" {
+  set_time_limit(2m)
+  var lab = Lab(Scene.maze.grow(1))
+  live_for(edit lab, 60s)
+  draw_fence(edit lab, [point(-150.0, 170.0), point(-230.0, 430.0)])
+  expect lab.dish.web.piece_count() >= 2 and widest_drawn_near(lab, point(0.0, -425.0)) < 2.0
+  expect pieces_after(edit lab, 60s) == 1 and widest_drawn_near(lab, point(0.0, -425.0)) > 4.0
+  before = copy lab.dish
+  click_fence(edit lab, point(0.0, -360.0))
+  expect lab.dish.web == before.web and lab.dish.fences == before.fences
 }
 
 test "the slime spreads from Tokyo to every city" {

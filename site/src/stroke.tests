@@ -1,34 +1,21 @@
+// The Wall tool: how strokes lay fences, and clicks take them away.
 import math { tau }
 import random
+import test_tabs { css, wait }
 import ./fence { TooManyFences }
 import ./geometry { point, polar }
 import ./helpers/dishes { bottom, fence_lines, halfway, top, twin, two_flakes }
 import ./helpers/gestures { click_fence, draw_fence, live_for, pieces_after }
-import ./helpers/models {
-  expect_clear_of_fences, expect_only_rounding_mended, expect_true_to_its_walls,
+import ./helpers/page {
+  canvas, click_at, drag_pointer, fence_purple, move_to, next_picture, open_blank, open_paused,
+  pixel, reading, shows,
 }
 import ./lab { Lab }
-import ./scene { Scene }
 import ./shelf { Experiment, Shelf }
 
 fn fence_ids(lab: Lab) -> List<Int> { lab.dish.fences.standing.keys() }
 
 fn total_length(lab: Lab) -> F64 { fence_lines(lab).sum(line => distance(line.start, line.end)) }
-
-test "a wall across the opening dish halves it at once, for as long as it stands" {
-  set_time_limit(3m)
-  var lab = twin()
-  draw_fence(edit lab, [top, bottom])
-  expect lab.dish.web.piece_count() == 2
-  expect_only_rounding_mended(lab.dish)
-  for _ in 0..30 {
-    expect pieces_after(edit lab, 10s) == 2
-    expect_clear_of_fences(lab.dish, lab.figure)
-  }
-
-  click_fence(edit lab, halfway)
-  expect fence_ids(lab).is_empty() and pieces_after(edit lab, 10s) == 1
-}
 
 test "that wall makes just two pieces however slowly it's drawn, and wherever the pixels fall" {
   set_time_limit(2m)
@@ -50,24 +37,6 @@ test "a wall that's drawn twice takes two clicks to open" {
   expect fence_ids(lab).size == 1 and pieces_after(edit lab, 60s) == 2
   click_fence(edit lab, halfway)
   expect pieces_after(edit lab, 10s) == 1
-}
-
-// A vein is drawn wider or narrower than its girth, as it swells and is squeezed.
-fn widest_drawn_near(lab: Lab, place: Point) -> F64 {
-  strands = lab.figure.strands(lab.dish).filter(strand => distance(strand.middle, place) < 60.0)
-  strands.map(strand => strand.width).max() else 0.0
-}
-
-test "with its road walled, the maze's slime joins up again by the long way round the top" {
-  set_time_limit(2m)
-  var lab = Lab(Scene.maze.grow(1))
-  live_for(edit lab, 60s)
-  draw_fence(edit lab, [point(-150.0, 170.0), point(-230.0, 430.0)])
-  expect lab.dish.web.piece_count() >= 2 and widest_drawn_near(lab, point(0.0, -425.0)) < 2.0
-  expect pieces_after(edit lab, 60s) == 1 and widest_drawn_near(lab, point(0.0, -425.0)) > 4.0
-  before = copy lab.dish
-  click_fence(edit lab, point(0.0, -360.0))
-  expect lab.dish.web == before.web and lab.dish.fences == before.fences
 }
 
 test "a wall spares a vein that's dragged over it, and cuts it where it rests" {
@@ -203,39 +172,95 @@ test "a dish that's put aside in mid stroke keeps what was drawn, and one that's
   expect fence_ids(back).size == 2 and fence_lines(back)[0] == Segment { start: top, end: halfway }
 }
 
-test "whatever three fingers draw, take away, cut, feed and drag, the readings are true" {
+test "a wall shows and cuts as it's drawn, and the halves join once it's clicked away"
+    with test_tabs {
   set_time_limit(3m)
-  var lab = Lab(each(Scene.wild, Scene.maze, Scene.tokyo, Scene.blank).grow(1))
-  var rng = random.new(each(1, 2)), most_walled_off = 0
-  for _ in 0..150 {
-    (finger, place) = (rng.below(3), polar(600.0 * rng.float().sqrt(), tau * rng.float()))
-    match rng.below(13) {
-      0 | 1 => lab.start_fence(finger, place)
-      2..=4 => lab.slide(finger, place)
-      5 => lab.finish(finger)
-      6 => if rng.sample(fence_lines(lab), min(fence_lines(lab).size, 1)) is [line] {
-        click_fence(edit lab, line.end)
-      }
-      7 => lab.start_cut(finger, place)
-      8 => lab.pinch(finger, place)
-      9 => lab.toggle_flake(place) catch _ {}
-      10 => if rng.sample(lab.dish.flakes, min(lab.dish.flakes.size, 1)) is [flake] {
-        (center, radius) = (lab.figure.place(flake.junction), 10.0 + 40.0 * rng.float())
-        draw_fence(edit lab, List.filled_by(7, i => center + polar(radius, tau * F64(i) / 6.0)))
-      }
-      else => {
-        // The slime never gets to a flake that's said to be walled off.
-        shut_out = lab.dish.walled_off_flakes()
-        live_for(edit lab, 2s)
-        expect shut_out.all(flake => not lab.dish.is_alive_at(flake.junction))
-      }
-    }
+  tab = open_paused()
+  tab.click("Wall")
+  whole = reading(tab, "veins")
+  move_to(tab, top)
+  tab.pointer_down()
+  move_to(tab, halfway)
+  expect shows(tab, point(-90.0, -200.0), fence_purple)
+    and not shows(tab, point(-90.0, 200.0), fence_purple)
+  expect reading(tab, "veins") != whole
+  move_to(tab, bottom)
+  tab.pointer_up()
+  figures = tab.texts(css(".lens dd"))
+  expect reading(tab, "pieces") == "2 pieces" and figures[0] == figures[1]
+  expect reading(tab, "walled-off") == ""
 
-    most_walled_off = max(most_walled_off, expect_true_to_its_walls(lab))
-    var resting = copy lab
-    resting.put_down()
-    expect_clear_of_fences(resting.dish, resting.figure)
+  tab.click("Fast")
+  wait(2s)
+  picture = next_picture(tab)
+  for i in -48..=48 {
+    expect picture.shows(point(-90.0, 10.0 * F64(i)), fence_purple)
   }
 
-  expect most_walled_off > 0
+  click_at(tab, halfway)
+  expect not shows(tab, halfway, fence_purple)
+  wait(2300ms)
+  expect reading(tab, "pieces") == "1 piece"
+}
+
+test "a press on a wall only takes it away if it's let go, by finger or by key" with test_tabs {
+  set_time_limit(3m)
+  tab = open_blank()
+  tab.press("w")
+  on_wall = point(0.0, 300.0)
+  drag_pointer(tab, point(0.0, -300.0), point(0.0, 400.0))
+  at = pixel(tab, on_wall)
+  tab.finger_down(canvas(), at.x, at.y)
+  tab.cancel_touch()
+  tab.finger_down(canvas(), at.x, at.y)
+  tab.hide()
+  tab.show()
+  tab.finger_up()
+  tab.focus(canvas())
+  tab.key_down("space")
+  tab.press("tab")
+  tab.focus(canvas())
+  tab.key_up("space")
+  expect shows(tab, on_wall, fence_purple)
+  if each(true, false) {
+    tab.press("space")
+  } else {
+    tab.finger_down(canvas(), at.x, at.y)
+    tab.finger_up()
+  }
+
+  expect not shows(tab, on_wall, fence_purple)
+}
+
+test "a dish holds forty walls, which are put aside and come back with it" with test_tabs {
+  set_time_limit(5m)
+  tab = open_blank()
+  tab.press("w")
+  refusal = "The dish holds 40 of your walls. Take one away first."
+  places = List.filled_by(39, i => polar(400.0, 0.15 * F64(i)))
+  for place in places { drag_pointer(tab, place * 0.97, place * 1.03) }
+  tab.focus(canvas())
+  for _ in 0..18 { tab.press("up") }
+  tab.key_down("space")
+  for _ in 0..3 { tab.press("right") }
+  tab.key_up("space")
+  walls = places + [point(14.0, -252.0)]
+  expect not tab.is_visible(refusal)
+
+  whole = reading(tab, "veins")
+  (start, end, across) = (point(-300.0, 0.0), point(300.0, 0.0), point(-250.0, 0.0))
+  drag_pointer(tab, start, end)
+  expect tab.is_visible(refusal)
+    and not shows(tab, across, fence_purple)
+    and reading(tab, "veins") == whole
+
+  for (label, count) in [("Blank", 0), ("Back to the last dish", 40)] {
+    tab.click(label)
+    picture = next_picture(tab)
+    expect walls.count(place => picture.shows(place, fence_purple)) == count
+  }
+
+  click_at(tab, places[20])
+  drag_pointer(tab, start, end)
+  expect not shows(tab, places[20], fence_purple) and shows(tab, across, fence_purple)
 }
