@@ -1,58 +1,14 @@
-import test_tabs { BrowserTab, becomes_true, css, open_tab, wait }
+import test_tabs { BrowserTab, becomes_true, css, open_tab }
 import ./geometry { Point, point }
 import ./helpers/dishes { bottom, top, twin, widest_trunk }
 import ./helpers/page {
   barrier_gray, canvas, click_at, drag_pointer, fence_purple, middle_of, move_to, open_blank,
-  open_paused, pixel, reading, sea_blue, shows, shows_oat, shows_scratch, shows_slime,
+  open_paused, pixel, reading, sea_blue, shows, shows_scratch,
 }
 import ./lens
 import ./scene { Scene }
 
 with test_tabs
-
-test "a pinch flattens a vein, and it fills again however the touch ends" {
-  set_time_limit(3m)
-  (tab, lab) = (open_paused(), twin())
-  middle = lab.figure.strand(lab.dish, widest_trunk(lab)).middle
-  at = pixel(tab, middle)
-  tab.click("Live")
-  for is_interrupted in [false, true] {
-    tab.finger_down(canvas(), at.x, at.y)
-    wait(600ms)
-    expect not shows_slime(tab, middle)
-    if is_interrupted { tab.cancel_touch() } else { tab.finger_up() }
-    wait(600ms)
-    expect shows_slime(tab, middle)
-  }
-}
-
-test "a dragged web leaves its place, and springs back when it's let go outside the dish" {
-  set_time_limit(2m)
-  (tab, lab) = (open_paused(), twin())
-  oat = lab.figure.place(lab.dish.flakes[0].junction)
-  move_to(tab, oat)
-  tab.pointer_down()
-  move_to(tab, point(-600.0, 0.0))
-  wait(500ms)
-  expect not shows_oat(tab, oat)
-  tab.pointer_up()
-  wait(2s)
-  expect shows_oat(tab, oat)
-}
-
-test "one finger keeps its hold while another comes and goes" {
-  set_time_limit(2m)
-  (tab, lab) = (open_paused(), twin())
-  oat = lab.figure.place(lab.dish.flakes[0].junction)
-  (first, second) = (pixel(tab, oat), pixel(tab, point(200.0, 200.0)))
-  tab.finger_down(canvas(), first.x, first.y, finger: 1)
-  tab.finger_down(canvas(), second.x, second.y, finger: 2)
-  tab.finger_up(finger: 2)
-  expect shows_oat(tab, oat)
-  tab.finger_move(canvas(), first.x, first.y + 150.0, finger: 1)
-  wait(500ms)
-  expect not shows_oat(tab, oat)
-}
 
 test "every finger lets go at once, each time that the window loses the focus" {
   set_time_limit(2m)

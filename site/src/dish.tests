@@ -92,38 +92,6 @@ test "with no food the slime withers away, and stays in one piece while it does"
   expect dish.web.piece_count() == 0
 }
 
-test "a press flattens its vein, and makes the neighbors bulge" {
-  var untouched = two_flakes(), pressed = copy untouched
-  held = vein_at(pressed, 15.0, 0.0)
-  pressed.press(1, held)
-  tick_for(edit pressed, 1s)
-  tick_for(edit untouched, 1s)
-  expect pressed.width(held) < 0.5 * untouched.width(held)
-  for (x, y) in [(-15.0, 0.0), (45.0, 0.0), (0.0, 15.0), (30.0, -15.0)] {
-    neighbor = vein_at(pressed, x, y)
-    expect pressed.fills[neighbor] > 1.5 * untouched.fills[neighbor]
-  }
-}
-
-test "a held pinch starves the trunk under it, and a new one grows around it" {
-  var dish = two_flakes()
-  held = vein_at(dish, 15.0, 0.0)
-  dish.press(1, held)
-  tick_for(edit dish, 30s)
-  expect dish.web.flows[held].at_to.abs() < 10 and dish.girth(held) < 2.0
-  expect [-90.0, -60.0, 60.0, 90.0].any(y => dish.girth(vein_at(dish, 15.0, y)) > 7.0)
-}
-
-test "a trunk recovers from a short pinch" {
-  var dish = two_flakes()
-  held = vein_at(dish, 15.0, 0.0)
-  dish.press(1, held)
-  tick_for(edit dish, 1s)
-  dish.release(1)
-  tick_for(edit dish, 10s)
-  expect dish.girth(held) > 7.0 and dish.fills[held] > 0.4
-}
-
 // The junctions that living veins lead to from a pinched one, without going 2 cm from a finger.
 fn walk_from_pinches(dish: Dish) -> Set<Size> {
   var reached = Set.of(dish.pinches.map(held => dish.web.veins[held.id].from))

@@ -1,97 +1,10 @@
 import math { tau }
 import random
 import ./geometry { point, polar }
-import ./helpers/dishes { bottom, fence_lines, halved, top, two_flakes, vein_at }
+import ./helpers/dishes { bottom, fence_lines, top, two_flakes }
 import ./helpers/gestures { click_fence, dab, draw_fence, live_for, swipe }
 import ./helpers/models {
   expect_clear_of_fences, expect_only_rounding_mended, expect_true_to_its_walls,
-}
-
-test "a dragged vein follows the finger, gets thinner, and springs back" {
-  var lab = Lab(two_flakes())
-  trunk = vein_at(lab.dish, 15.0, 0.0)
-  before = lab.figure.strand(lab.dish, trunk)
-  lab.pinch(1, before.middle)
-  lab.slide(1, point(15.0, 120.0))
-  lab.advance(1.0, 0.0)
-  pulled = lab.figure.strand(lab.dish, trunk)
-  expect distance(pulled.middle, point(15.0, 120.0)) < 0.01
-  expect pulled.start.y > 40.0 and pulled.width < before.width
-
-  lab.lift(1)
-  lab.advance(5.0, 0.0)
-  expect distance(lab.figure.strand(lab.dish, trunk).middle, before.middle) < 0.1
-}
-
-test "a vein that's caught as it springs back stays under the finger" {
-  var lab = Lab(two_flakes())
-  trunk = vein_at(lab.dish, 15.0, 0.0)
-  lab.pinch(1, lab.figure.strand(lab.dish, trunk).middle)
-  lab.slide(1, point(15.0, 120.0))
-  lab.advance(1.0, 0.0)
-  lab.lift(1)
-  lab.pinch(1, point(15.0, 120.0))
-  lab.advance(0.1, 0.0)
-  expect distance(lab.figure.strand(lab.dish, trunk).middle, point(15.0, 120.0)) < 0.01
-}
-
-test "however the web is moving, a vein that's caught moves just as its finger does" {
-  set_time_limit(2m)
-  whole = Lab(each(Scene.wild, Scene.maze).grow(1))
-  var rng = random.new(1), caught = 0
-  for _ in 0..200 {
-    var lab = copy whole
-    first = polar(500.0 * rng.float(), tau * rng.float())
-    lab.pinch(1, first)
-    lab.slide(1, first + polar(200.0 * rng.float(), tau * rng.float()))
-    lab.advance(rng.float(), 0.0)
-    if rng.chance(0.5) { lab.lift(1) }
-    lab.advance(0.2 * rng.float(), 0.0)
-
-    place = polar(520.0 * rng.float().sqrt(), tau * rng.float())
-    lab.pinch(2, place)
-    id = lab.dish.pinches.first_where(held => held.finger == 2)?.id else continue
-    caught += 1
-    before = lab.figure.strand(lab.dish, id).middle
-    lab.advance(0.1, 0.0)
-    expect distance(lab.figure.strand(lab.dish, id).middle, before) < 0.01
-
-    // Any further out, the rim may stop it.
-    if max(place.length(), before.length()) > 470.0 { continue }
-    step = polar(20.0, tau * rng.float())
-    lab.slide(2, place + step)
-    lab.advance(0.1, 0.0)
-    expect distance(lab.figure.strand(lab.dish, id).middle, before + step) < 0.01
-  }
-
-  expect caught > 100
-}
-
-test "a press on bare agar holds nothing" {
-  var lab = Lab(two_flakes())
-  lab.pinch(1, point(0.0, 400.0))
-  lab.slide(1, point(15.0, 0.0))
-  expect lab.fingers.is_empty() and lab.dish.pinches.is_empty()
-}
-
-test "each finger has its own pinch, even one whose lifting was never heard" {
-  var lab = Lab(two_flakes())
-  lab.pinch(1, point(-105.0, 0.0))
-  lab.pinch(2, point(15.0, 0.0))
-  lab.pinch(2, point(105.0, 0.0))
-  live_for(edit lab, 1s)
-  lab.lift(1)
-  expect lab.dish.pinches.map(pinch => pinch.center) == [point(105.0, 0.0)]
-}
-
-test "a press on one side of a cut doesn't make the other side bulge" {
-  var untouched = halved(), pressed = copy untouched
-  pressed.pinch(1, point(-15.0, 0.0))
-  live_for(edit pressed, 1s)
-  live_for(edit untouched, 1s)
-  (near, beyond) = (vein_at(pressed.dish, -45.0, 0.0), vein_at(pressed.dish, 45.0, 0.0))
-  expect pressed.dish.width(near) > 1.3 * untouched.dish.width(near)
-  expect pressed.dish.width(beyond).is_near(untouched.dish.width(beyond), 0.01)
 }
 
 test "in each dish, only rounding is mended all through a held pinch, cuts and their healing" {
@@ -142,44 +55,6 @@ test "a press beyond the rim only touches the dish if it catches a vein, or swip
   }
 
   expect lab.is_touched
-}
-
-// Fluid isn't kept within veins, so a sac that a pinch swells can draw more from one than it has.
-test "a trunk that's pinched beside a flake is still drawn while it's overdrawn, and fills again" {
-  var lab = Lab(two_flakes())
-  for step in 0..12 {
-    lab.pinch(if step == 10 { 2 } else { 1 }, point(if step == 11 { 202.8 } else { 0.0 }, 0.0))
-    lab.advance(0.1, 4.0)
-  }
-
-  trunk = vein_at(lab.dish, 225.0, 0.0)
-  expect -0.5 < lab.dish.fills[trunk] < 0.0
-  expect lab.dish.width(trunk) == 0.2 * lab.dish.girth(trunk)
-  expect_only_rounding_mended(lab.dish)
-  lab.lift_all()
-  lab.advance(0.1, 4.0)
-  expect lab.dish.fills.all(fill => 0.0 < fill < 4.0)
-}
-
-test "however two fingers pinch around a flake, no vein is ever half a veinful below empty" {
-  set_time_limit(2m)
-  whole = Lab(two_flakes())
-  var rng = random.new(1), overdrawn = 0
-  for _ in 0..40 {
-    var lab = copy whole
-    for _ in 0..100 {
-      if rng.chance(0.1) {
-        lab.pinch(rng.below(2), point(150.0 + 150.0 * rng.float(), 60.0 * rng.float() - 30.0))
-      }
-
-      lab.dish.tick()
-      expect lab.dish.fills.all(fill => -0.5 < fill < 4.0)
-      expect_only_rounding_mended(lab.dish)
-      if lab.dish.fills.any(fill => fill < -0.4) { overdrawn += 1 }
-    }
-  }
-
-  expect overdrawn > 0
 }
 
 type Move = pinch | cut | feed | dab | look | slide | lift | wait

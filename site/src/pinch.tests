@@ -1,54 +1,88 @@
-import math { tau }
+// What a pinch does to the slime. How a dragged one moves the picture is in drag.tests.
 import random
-import ./geometry { point, polar }
-import ./helpers/dishes { bottom, top, twin, vein_ids }
-import ./helpers/gestures { live_for, swipe }
+import test_tabs { wait }
+import ./geometry { point }
+import ./helpers/dishes { halved, twin, two_flakes, vein_at, vein_ids, widest_trunk }
+import ./helpers/gestures { live_for, tick_for }
+import ./helpers/models { expect_only_rounding_mended }
+import ./helpers/page { canvas, open_paused, pixel, shows_slime }
 import ./lab { Lab }
-import ./scene { Scene }
+import ./pulse { tick_seconds }
 
-const trunk = point(0.0, 320.0)
-const inward = point(0.0, 150.0)
-
-// Where the middles are drawn of the veins that are at least half flattened.
-fn flattened(lab: Lab) -> List<Point> {
-  var middles = List<Point>()
-  for id, touch in touches(lab.dish.pinches, lab.dish.agar, lab.dish.web) {
-    if touch.flattening >= 0.5 and lab.dish.web.veins[id].is_living() {
-      middles.push(lab.figure.strand(lab.dish, id).middle)
-    }
-  }
-
-  middles
+test "a press on bare agar holds nothing" {
+  var lab = Lab(two_flakes())
+  lab.pinch(1, point(0.0, 400.0))
+  lab.slide(1, point(15.0, 0.0))
+  expect lab.fingers.is_empty() and lab.dish.pinches.is_empty()
 }
 
-test "a pinch that's dragged and then held has what it flattens under the finger" {
-  set_time_limit(2m)
-  var lab = twin()
-  lab.pinch(1, trunk)
-  lab.slide(1, inward)
-  live_for(edit lab, 10s)
-  expect flattened(lab).size == 22
-  expect flattened(lab).count(middle => distance(middle, inward) < 70.0) >= 20
-}
-
-test "a pinch that's held and then dragged takes its hole along, and lets it spring back" {
-  set_time_limit(2m)
-  var lab = twin()
-  lab.pinch(1, trunk)
-  live_for(edit lab, 10s)
-  lab.slide(1, inward)
+test "each finger has its own pinch, even one whose lifting was never heard" {
+  var lab = Lab(two_flakes())
+  lab.pinch(1, point(-105.0, 0.0))
+  lab.pinch(2, point(15.0, 0.0))
+  lab.pinch(2, point(105.0, 0.0))
   live_for(edit lab, 1s)
-  expect flattened(lab).size == 22
-  expect flattened(lab).count(middle => distance(middle, inward) < 70.0) >= 20
-
-  var still = twin()
-  still.pinch(1, trunk)
-  live_for(edit still, 11s)
   lab.lift(1)
-  live_for(edit lab, 5s, speed: 0.0)
-  for id, strand in still.figure.strands(still.dish) {
-    expect distance(lab.figure.strand(lab.dish, id).middle, strand.middle) < 0.1
+  expect lab.dish.pinches.map(pinch => pinch.center) == [point(105.0, 0.0)]
+}
+
+test "a press flattens its vein, and makes the neighbors bulge" {
+  var untouched = two_flakes(), pressed = copy untouched
+  held = vein_at(pressed, 15.0, 0.0)
+  pressed.press(1, held)
+  tick_for(edit pressed, 1s)
+  tick_for(edit untouched, 1s)
+  expect pressed.width(held) < 0.5 * untouched.width(held)
+  for (x, y) in [(-15.0, 0.0), (45.0, 0.0), (0.0, 15.0), (30.0, -15.0)] {
+    neighbor = vein_at(pressed, x, y)
+    expect pressed.fills[neighbor] > 1.5 * untouched.fills[neighbor]
   }
+}
+
+test "a held pinch starves the trunk under it, and a new one grows around it" {
+  var dish = two_flakes()
+  held = vein_at(dish, 15.0, 0.0)
+  dish.press(1, held)
+  tick_for(edit dish, 30s)
+  expect dish.web.flows[held].at_to.abs() < 10 and dish.girth(held) < 2.0
+  expect [-90.0, -60.0, 60.0, 90.0].any(y => dish.girth(vein_at(dish, 15.0, y)) > 7.0)
+}
+
+test "a trunk recovers from a short pinch" {
+  var dish = two_flakes()
+  held = vein_at(dish, 15.0, 0.0)
+  dish.press(1, held)
+  tick_for(edit dish, 1s)
+  dish.release(1)
+  tick_for(edit dish, 10s)
+  expect dish.girth(held) > 7.0 and dish.fills[held] > 0.4
+}
+
+test "a press on one side of a cut doesn't make the other side bulge" {
+  var untouched = halved(), pressed = copy untouched
+  pressed.pinch(1, point(-15.0, 0.0))
+  live_for(edit pressed, 1s)
+  live_for(edit untouched, 1s)
+  (near, beyond) = (vein_at(pressed.dish, -45.0, 0.0), vein_at(pressed.dish, 45.0, 0.0))
+  expect pressed.dish.width(near) > 1.3 * untouched.dish.width(near)
+  expect pressed.dish.width(beyond).is_near(untouched.dish.width(beyond), 0.01)
+}
+
+// Fluid isn't kept within veins, so a sac that a pinch swells can draw more from one than it has.
+test "a trunk that's pinched beside a flake is still drawn while it's overdrawn, and fills again" {
+  var lab = Lab(two_flakes())
+  for step in 0..12 {
+    lab.pinch(if step == 10 { 2 } else { 1 }, point(if step == 11 { 202.8 } else { 0.0 }, 0.0))
+    lab.advance(0.1, 4.0)
+  }
+
+  trunk = vein_at(lab.dish, 225.0, 0.0)
+  expect -0.5 < lab.dish.fills[trunk] < 0.0
+  expect lab.dish.width(trunk) == 0.2 * lab.dish.girth(trunk)
+  expect_only_rounding_mended(lab.dish)
+  lab.lift_all()
+  lab.advance(0.1, 4.0)
+  expect lab.dish.fills.all(fill => 0.0 < fill < 4.0)
 }
 
 test "a trunk that's held beside a flake isn't drained too far when the flake is pinched too" {
@@ -79,152 +113,39 @@ test "a trunk that's held beside a flake isn't drained too far when the flake is
   expect lab.dish.fills.all(fill => fill > 0.0)
 }
 
-// Where a vein's middle is drawn, as seen from the middle of a pinch's fingertip.
-fn from_fingertip(lab: Lab, pinch: Pinch, id: Size) -> Point {
-  lab.figure.strand(lab.dish, id).middle - lab.figure.strand(lab.dish, pinch.id).middle
-}
-
-// Compares a dish whose pinches are dragged with one where the same pinches are held still. A
-// vein can't be in two fingers' holes, or in one's ring when it's also near another.
-fn expect_only_moved(dragged: Lab, still: Lab) {
-  felt = still.dish.pinches.map(pinch => touches([pinch], still.dish.agar, still.dish.web))
-  for index, pinch in still.dish.pinches {
-    // The rim squashes what's pushed against it.
-    is_by_rim =
-      [dragged, still].any(lab => lab.figure.strand(lab.dish, pinch.id).middle.length() > 370.0)
-
-    for id, touch in felt[index] {
-      if not still.dish.web.veins[id].is_living() { continue }
-      is_in_hole = touch.flattening > 0.0 and felt.count(all => all[id].flattening > 0.0) == 1
-      is_in_ring = touch.throb > 0.5 and felt.count(all => all[id] != Touch {}) == 1
-      if not is_in_hole and not is_in_ring { continue }
-      (drawn, wanted) = (from_fingertip(dragged, pinch, id), from_fingertip(still, pinch, id))
-      expect drawn.length() < wanted.length() + 5.0
-      expect dragged.figure.strand(dragged.dish, id).opacity > 0.99 or still.dish.pinches.size > 1
-      expect is_by_rim or distance(drawn, wanted) < 5.0
-    }
-  }
-}
-
-test "wherever fingers drag, each has its hole and its ring as if it were still, in every frame" {
-  set_time_limit(3m)
-  whole = Lab(each(Scene.wild, Scene.maze, Scene.tokyo, Scene.blank).grow(1))
-  var rng = random.new(each(1, 2, 3, 17, 22)), still = copy whole, starts = List<Point>()
-  living = whole.figure.strands(whole.dish).filter(strand => strand.width > 0.0)
-  for strand in rng.sample(living, rng.between(1, 6)) {
-    still.pinch(starts.size, strand.middle)
-    starts.push(strand.middle)
-  }
-
-  var dragged = copy still
-  while still.dish.seconds() < whole.dish.seconds() + 12.0 {
-    for finger, start in starts {
-      if rng.chance(0.3) {
-        dragged.slide(finger, start + polar(400.0 * rng.float(), tau * rng.float()))
+test "however two fingers pinch around a flake, no vein is ever half a veinful below empty" {
+  set_time_limit(2m)
+  whole = Lab(two_flakes())
+  var rng = random.new(1), overdrawn = 0
+  for _ in 0..40 {
+    var lab = copy whole
+    for _ in 0..100 {
+      if rng.chance(0.1) {
+        lab.pinch(rng.below(2), point(150.0 + 150.0 * rng.float(), 60.0 * rng.float() - 30.0))
       }
-    }
 
-    (seconds, speed) = (0.1 * rng.float(), [0.0, 1.0, 4.0][rng.below(3)])
-    dragged.advance(seconds, speed)
-    still.advance(seconds, speed)
-    expect dragged.dish.web == still.dish.web and dragged.dish.fills == still.dish.fills
-    expect_only_moved(dragged, still)
-  }
-}
-
-test "a piece isn't pulled by a pinch on another, whether that's dragged away from it or over it" {
-  set_time_limit(2m)
-  var lab = twin()
-  swipe(edit lab, top, bottom)
-  lab.pinch(1, point(-50.0, 300.0))
-  lab.slide(1, point(each(100.0, -250.0), 300.0))
-  live_for(edit lab, 10s)
-  expect lab.dish.web.piece_count() == 2
-  expect lab.figure.displacement(lab.dish.pinches[0].id).length() > 149.0
-  for id, vein in lab.dish.web.veins {
-    if vein.is_living() and lab.dish.agar.tracks[id].middle.x < -90.0 {
-      expect lab.figure.displacement(id) == Point.zero()
+      lab.advance(tick_seconds, 1.0)
+      expect lab.dish.fills.all(fill => -0.5 < fill < 4.0)
+      expect_only_rounding_mended(lab.dish)
+      if lab.dish.fills.any(fill => fill < -0.4) { overdrawn += 1 }
     }
   }
+
+  expect overdrawn > 0
 }
 
-test "a pinch that's held still moves no vein, and dims none" {
-  var lab = twin()
-  lab.pinch(1, trunk)
-  live_for(edit lab, 10s)
-  for id, strand in lab.figure.strands(lab.dish) {
-    expect lab.figure.displacement(id) == Point.zero() and strand.opacity == 1.0
-  }
-}
-
-test "two fingers on one vein take it and its load to the later finger, no further than 26 mm" {
-  var lab = twin()
-  lab.pinch(1, trunk)
-  lab.pinch(2, trunk)
-  lab.slide(1, point(100.0, 320.0))
-  lab.slide(2, point(0.0, -200.0))
-  live_for(edit lab, 10s)
-  expect distance(lab.figure.displacement(lab.dish.pinches[0].id), point(0.0, -260.0)) < 0.01
-  expect flattened(lab).count(middle => distance(middle, point(0.0, 60.0)) < 70.0) >= 20
-}
-
-// Lives for a while at 60 frames a second, and returns the furthest that a vein moves in a frame.
-fn longest_move(edit lab: Lab, seconds: Int, speed: F64) -> F64 {
-  var longest = 0.0, before = lab.figure.strands(lab.dish)
-  for _ in 0..seconds * 60 {
-    lab.advance(1.0 / 60.0, speed)
-    after = lab.figure.strands(lab.dish)
-    for id, strand in after {
-      if strand.width == 0.0 or before[id].width == 0.0 { continue }
-      longest = max(longest, distance(strand.middle, before[id].middle))
-    }
-
-    before = after
-  }
-
-  longest
-}
-
-test "threads that grow back under a dragged fingertip are there from their first frame" {
-  set_time_limit(2m)
-  var still = twin()
-  junction = still.dish.agar.nearest_junction(trunk + point(0.0, 40.0))
-  swipe(edit still, still.figure.place(junction) - 3.0, still.figure.place(junction) + 3.0)
-  still.pinch(1, trunk)
-  expect not still.dish.is_alive_at(junction)
-
-  var dragged = copy still
-  dragged.slide(1, inward)
-  for _ in 0..150 {
-    dragged.advance(0.04, 4.0)
-    still.advance(0.04, 4.0)
-    expect_only_moved(dragged, still)
-  }
-
-  expect still.dish.is_alive_at(junction)
-}
-
-test "nothing leaps as a fingertip spreads at full stretch, or as it lets go" {
+test "a pinch flattens a vein, and it fills again however the touch ends" with test_tabs {
   set_time_limit(3m)
-  (scene, place) =
-    each((Scene.wild, trunk), (Scene.maze, point(0.0, 295.0)), (Scene.tokyo, point(-20.0, 45.0)))
-
-  // A stretched web that grows onto a flake plucks it off the agar, which is the springs' doing.
-  var dish = scene.grow(1)
-  for flake in dish.flakes.filter(one => not dish.is_alive_at(one.junction)) {
-    dish.remove_flake(flake.junction)
+  (tab, lab) = (open_paused(), twin())
+  middle = lab.figure.strand(lab.dish, widest_trunk(lab)).middle
+  at = pixel(tab, middle)
+  tab.click("Live")
+  for is_interrupted in [false, true] {
+    tab.finger_down(canvas(), at.x, at.y)
+    wait(600ms)
+    expect not shows_slime(tab, middle)
+    if is_interrupted { tab.cancel_touch() } else { tab.finger_up() }
+    wait(600ms)
+    expect shows_slime(tab, middle)
   }
-
-  // Dragging while paused leaves the whole ring to be gathered once time runs.
-  var lab = Lab(dish)
-  lab.pinch(1, place)
-  lab.slide(1, place - point(0.0, 260.0))
-  live_for(edit lab, 3s, speed: 0.0)
-
-  // The ring glides a millimeter in a frame, and a loose end can whip after it twice as fast.
-  expect longest_move(edit lab, 9, 1.0) < 20.0
-
-  // Springing back takes at least eight frames.
-  lab.lift(1)
-  expect longest_move(edit lab, 1, 1.0) < 260.0 / 8.0
 }
