@@ -1,10 +1,12 @@
 import math { tau }
 import random
+import test_tabs { css }
 import ./figure { Strand }
 import ./geometry { Point, dish_radius, distance, point, polar }
 import ./helpers/dishes { blank, starved, twin, vein_ids }
 import ./helpers/gestures { click_fence, dab, draw_fence, live_for, swipe }
 import ./helpers/models { expect_clear_of_fences, expect_true_to_its_walls, flood, is_at_sea }
+import ./helpers/page { click_at, open_paused, reading }
 import ./lab { AtSea, Lab }
 import ./scene { Scene }
 import ./wall { Wall }
@@ -396,4 +398,22 @@ test "whatever three fingers do between them, a dab only adds a patch, and the r
   }
 
   expect patches > 0
+}
+
+test "a dab in the sea gets a message, one beyond the rim doesn't, and one on a city finds it"
+    with test_tabs {
+  set_time_limit(2m)
+  tab = open_paused()
+  refusal = "Slime can't live in the sea."
+  tab.click("Tokyo")
+  tab.click("Dab")
+  before = tab.texts(css(".census"))
+  click_at(tab, point(420.0, 420.0))
+  expect not tab.is_visible(refusal)
+  click_at(tab, point(350.0, 300.0))
+  expect tab.is_visible(refusal) and tab.texts(css(".census")) == before
+  click_at(tab, point(-324.0, -260.0))
+  found = Scene.tokyo.grow(1).found_flake_count() + 1
+  expect reading(tab, "pieces") == "2 pieces"
+    and reading(tab, "flakes") == "{found} of 17 flakes found"
 }

@@ -1,3 +1,4 @@
+// How the slime lives when it's left alone, and the tests that need a dish's private parts.
 import math { tau }
 import ./geometry { point, polar }
 import ./helpers/dishes { divide, grid, two_flakes, vein_at, vein_ids }

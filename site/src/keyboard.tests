@@ -1,7 +1,7 @@
 import test_tabs { BrowserTab, wait }
 import ./helpers/dishes { grid, twin, vein_ids }
 import ./helpers/gestures { tick_for }
-import ./helpers/page { canvas, color, open_paused, open_sharp, reading }
+import ./helpers/page { canvas, color, open_paused, open_sharp, reading, shows_scratch }
 import ./lab { Lab }
 import ./scene { Scene }
 
@@ -67,4 +67,34 @@ test "the keyboard can dab, and holding Space as it moves on adds no more" with 
 
   tab.key_up("space")
   expect reading(tab, "pieces") == "2 pieces" and reading(tab, "veins") == veins
+}
+
+test "the keyboard can cut, and lets go of the blade when the focus leaves" with test_tabs {
+  set_time_limit(2m)
+  tab = open_paused()
+  whole = reading(tab, "veins")
+  tab.press("c")
+  tab.focus(canvas())
+  for _ in 0..5 { tab.press("up") }
+  expect reading(tab, "veins") == whole
+  tab.key_down("space")
+  for _ in 0..8 { tab.press("right") }
+  wounded = reading(tab, "veins")
+  expect wounded != whole and shows_scratch(tab, point(50.0, -70.0))
+
+  tab.press("tab")
+  tab.focus(canvas())
+  for _ in 0..8 { tab.press("right") }
+  expect reading(tab, "veins") == wounded
+}
+
+test "a key that's held down drops just one flake" with test_tabs {
+  set_time_limit(2m)
+  tab = open_paused()
+  tab.press("f")
+  for _ in 0..10 { tab.press_in(canvas(), "down") }
+  tab.key_down("enter")
+  tab.key_repeat("enter")
+  tab.key_up("enter")
+  expect reading(tab, "flakes") == "7 of 7 flakes found"
 }

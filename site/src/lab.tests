@@ -1,3 +1,4 @@
+// What counts as touching a dish, and mixes of several tools. Each tool has a file of its own.
 import math { tau }
 import random
 import ./geometry { point, polar }

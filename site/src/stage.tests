@@ -1,3 +1,4 @@
+// How presses reach the dish, from the glass around it too.
 import test_tabs { BoundingBox, BrowserTab, css }
 import ./geometry { polar }
 import ./helpers/page { canvas, fence_purple, open_paused, pixel, reading, shows }
@@ -124,5 +125,31 @@ test "a press on the dish gives it the focus, and one on the glass leaves it the
   for start in [Point.zero(), point(-530.0, 0.0)] {
     stroke_by_mouse(tab, start, point(0.0, 100.0))
     expect tab.is_focused(canvas())
+  }
+}
+
+test "every finger lets go at once, each time that the window loses the focus" {
+  set_time_limit(2m)
+  tab = open_paused()
+  whole = reading(tab, "veins")
+  tab.click("Cut")
+  for loses_focus in [true, true, false] {
+    for finger in 1..=2 {
+      tab.finger_down(canvas(), 250.0 * F64(finger), 30.0, finger: finger)
+    }
+
+    expect tab.count(css("#slime.held")) == 1
+    if loses_focus {
+      tab.hide()
+      expect tab.count(css("#slime.held")) == 0
+      tab.show()
+    }
+
+    for finger in 1..=2 {
+      tab.finger_move(canvas(), 250.0 * F64(finger), 300.0, finger: finger)
+      tab.finger_up(finger: finger)
+    }
+
+    expect (reading(tab, "veins") == whole) == loses_focus
   }
 }

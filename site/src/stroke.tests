@@ -11,7 +11,6 @@ import ./helpers/page {
   pixel, reading, shows,
 }
 import ./lab { Lab }
-import ./shelf { Experiment, Shelf }
 
 fn fence_ids(lab: Lab) -> List<Int> { lab.dish.fences.standing.keys() }
 
@@ -159,17 +158,6 @@ test "of two fingers that both draw a fortieth wall, the second is refused and c
   expect lab.dish.web == before.web
     and lab.dish.fences == before.fences
     and fence_ids(lab).size == 40
-}
-
-test "a dish that's put aside in mid stroke keeps what was drawn, and one that's pressed loses nothing" {
-  var lab = Lab(two_flakes()), shelf = Shelf()
-  lab.start_fence(1, top)
-  lab.slide(1, halfway)
-  lab.start_fence(2, halfway)
-  shelf.put_aside(Experiment { scene: :wild, lab })
-  var back = shelf.swap(Experiment { scene: :wild, lab }).lab
-  draw_fence(edit back, [point(100.0, 0.0), point(200.0, 0.0)])
-  expect fence_ids(back).size == 2 and fence_lines(back)[0] == Segment { start: top, end: halfway }
 }
 
 test "a wall shows and cuts as it's drawn, and the halves join once it's clicked away"
