@@ -4,8 +4,10 @@ import random { Rng }
 import test_tabs
 import ./flow { Flow }
 import ./geometry { point, polar }
-import ./helpers/dishes { bottom, grid, halved, top, twin, two_flakes, vein_at, widest_trunk }
-import ./helpers/gestures { live_for, swipe }
+import ./helpers/dishes {
+  blank, bottom, grid, halved, living_count, top, twin, two_flakes, vein_at, widest_trunk,
+}
+import ./helpers/gestures { live_for, pieces_after, swipe }
 import ./helpers/models { flooded_count }
 import ./helpers/page {
   click_at, color, drag_pointer, open_paused, reading, shows, shows_slime, tag_cream,
@@ -75,6 +77,32 @@ test "a swipe that creeps a pixel at a time cuts the same veins as a quick one" 
     for taken in 1..=steps { slow.slide(1, start + step * F64(taken)) }
     expect slow.dish.web.veins == quick.dish.web.veins and not slow.wounds.scratches.is_empty()
   }
+}
+
+test "a swipe through a flake can part both halves from it, and so starve them" {
+  set_time_limit(2m)
+  var lab = blank()
+  (x, found, survivors) = each((4.0, 0, 0), (8.0, 1, 1))
+  swipe(edit lab, point(x, -200.0), point(x, 200.0))
+  expect lab.dish.web.piece_count() == 2
+  expect lab.dish.flakes.size == 1 and lab.dish.found_flake_count() == found
+  expect pieces_after(edit lab, 40s) == survivors
+}
+
+test "veins that are dragged under a still blade are only cut at its next move" {
+  var lab = blank()
+  is_dragged = each(true, false)
+  lab.start_cut(1, point(-260.0, 0.0))
+  lab.slide(1, point(-250.0, 0.0))
+  if is_dragged {
+    lab.pinch(2, point(-100.0, 0.0))
+    lab.slide(2, point(-350.0, 0.0))
+  }
+
+  live_for(edit lab, 2s, speed: 0.0)
+  expect living_count(lab) == 93
+  lab.slide(1, point(-250.0, 10.0))
+  expect living_count(lab) == if is_dragged { 91 } else { 93 }
 }
 
 test "a swipe from rim to rim splits a web that's springing back, whenever it comes" {

@@ -192,6 +192,17 @@ test "a dab beside a cut goes on the bare side where it's pressed, and leaves th
   expect new_strands(before, lab).all(strand => max(strand.start.x, strand.end.x) < start.x)
 }
 
+test "a dab in a sliver by the rim goes beyond the scratch only if no track on its side is free" {
+  (scratch, press, count, side) = each((-485.0, -495.0, 12, 1.0), (-440.0, -490.0, 7, -1.0))
+  var before = blank()
+  swipe(edit before, point(scratch, -200.0), point(scratch, 200.0))
+  var lab = copy before
+  dab(edit lab, point(press, 0.0))
+  patch = new_strands(before, lab)
+  expect patch.size == count
+  expect patch.all(strand => is_on_side(strand, point(scratch, 0.0), point(side, 0.0)))
+}
+
 // The most bare tracks in one connected group, of those that are `usable`.
 fn most_room(lab: Lab, usable: [Bool]) -> Int {
   veins = lab.dish.web.veins

@@ -7,7 +7,9 @@ import ./geometry { Point, Segment, dish_radius, distance, in_dish, point, polar
 import ./helpers/dishes { blank, grid, newest_flake, square, twin, vein_ids, walled_off_count }
 import ./helpers/gestures { draw_fence }
 import ./helpers/models { is_at_sea }
-import ./helpers/page { click_at, move_to, open_paused, reading, shows_oat }
+import ./helpers/page {
+  click_at, drag_pointer, message_count, move_to, open_blank, open_paused, reading, shows_oat,
+}
 import ./lab { Lab }
 import ./scene { Scene }
 
@@ -311,4 +313,46 @@ test "where a drag has left no place for a flake, the page says to let the web s
   wait(2s)
   tab.press("space")
   expect reading(tab, "flakes") == "3 of 3 flakes found"
+}
+
+test "a twenty-fifth flake is refused with a message, until one is taken away" with test_tabs {
+  set_time_limit(3m)
+  tab = open_blank()
+  refusal = "The dish holds 24 flakes. Take one away first."
+  places = [-300.0, -200.0, 200.0, 300.0].flat_map(y => {
+    List.filled_by(6, column => point(100.0 * F64(column) - 250.0, y))
+  })
+
+  tab.click("Feed")
+  for place in places[..23] { click_at(tab, place) }
+  expect reading(tab, "flakes") == "1 of 24 flakes found" and message_count(tab) == 0
+  click_at(tab, places[23])
+  expect reading(tab, "flakes") == "1 of 24 flakes found"
+  expect message_count(tab) == 1 and tab.is_visible(refusal)
+  click_at(tab, Point.zero())
+  click_at(tab, places[23])
+  expect reading(tab, "flakes") == "0 of 24 flakes found"
+}
+
+test "between two close walls, the page says that there's no room for a flake" with test_tabs {
+  set_time_limit(2m)
+  tab = open_blank()
+  tab.click("Wall")
+  for x in [200.0, 224.0] { drag_pointer(tab, point(x, -300.0), point(x, 300.0)) }
+  tab.click("Feed")
+  click_at(tab, point(212.0, 0.0))
+  expect tab.is_visible("There's no room for a flake between those walls.")
+  expect reading(tab, "flakes") == "1 of 1 flake found"
+}
+
+test "a flake that only fits hard against a wall is dropped there, and is walled off"
+    with test_tabs {
+  set_time_limit(2m)
+  tab = open_blank()
+  tab.click("Wall")
+  drag_pointer(tab, point(326.0, 331.0), point(390.0, 290.0))
+  tab.click("Feed")
+  click_at(tab, point(350.0, 318.0))
+  expect message_count(tab) == 0 and reading(tab, "flakes") == "1 of 2 flakes found"
+  expect reading(tab, "walled-off") == "1 walled off"
 }

@@ -96,6 +96,18 @@ test "a wall across the opening dish halves it at once, for as long as it stands
   expect lab.dish.fences.standing.is_empty() and pieces_after(edit lab, 10s) == 1
 }
 
+test "the junctions beside a new wall move aside at once, by no more than 1.2 mm" {
+  before = twin()
+  var lab = copy before
+  draw_fence(edit lab, [top, bottom])
+  shifts = List
+    .filled_by(lab.dish.web.junction_count, junction => Size(junction))
+    .filter(junction => lab.dish.is_alive_at(junction))
+    .map(junction => distance(lab.figure.place(junction), before.figure.place(junction)))
+
+  expect shifts.count(shift => shift > 0.0) >= 20 and shifts.all(shift => shift <= 12.0)
+}
+
 test "no vein is drawn across a fence, as trunks pull taut round its ends and pinches swell them" {
   set_time_limit(3m)
   var dish = each(Scene.wild, Scene.maze, Scene.tokyo).grow(1), rng = random.new(each(1, 2))

@@ -2,8 +2,10 @@
 import random
 import test_tabs { wait }
 import ./geometry { point }
-import ./helpers/dishes { halved, twin, two_flakes, vein_at, vein_ids, widest_trunk }
-import ./helpers/gestures { live_for, tick_for }
+import ./helpers/dishes {
+  blank, halved, living_count, twin, two_flakes, vein_at, vein_ids, widest_trunk,
+}
+import ./helpers/gestures { live_for, pieces_after, tick_for }
 import ./helpers/models { expect_only_rounding_mended }
 import ./helpers/page { canvas, open_paused, pixel, shows_slime }
 import ./lab { Lab }
@@ -56,6 +58,17 @@ test "a trunk recovers from a short pinch" {
   dish.release(1)
   tick_for(edit dish, 10s)
   expect dish.girth(held) > 7.0 and dish.fills[held] > 0.4
+}
+
+test "a held pinch keeps unfed slime alive and growing, and it starves once it's let go" {
+  set_time_limit(2m)
+  var lab = blank()
+  lab.toggle_flake(Point.zero())
+  expect lab.dish.flakes.is_empty() and living_count(lab) == 93
+  lab.pinch(1, Point.zero())
+  expect pieces_after(edit lab, 2m) == 1 and living_count(lab) > 93
+  lab.finish(1)
+  expect pieces_after(edit lab, 40s) == 0
 }
 
 test "a press on one side of a cut doesn't make the other side bulge" {

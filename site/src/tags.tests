@@ -1,7 +1,7 @@
 import random
 import test_tabs
 import ./geometry { point }
-import ./helpers/dishes { blank, bottom, top, twin, two_flakes }
+import ./helpers/dishes { blank, bottom, living_count, top, twin, two_flakes }
 import ./helpers/gestures { dab, swipe }
 import ./helpers/page {
   Picture, click_at, drag_pointer, next_picture, open_sharp, reading, tag_cream,
@@ -106,8 +106,7 @@ test "a dab shows its veins and gets a tag at once, while time is paused" with t
   click_at(tab, place)
   picture = next_picture(tab)
   expect reading(tab, "pieces") == "2 pieces"
-  living = before.dish.web.veins.count(vein => vein.is_living())
-  expect reading(tab, "veins") == "{living + patch.size} veins"
+  expect reading(tab, "veins") == "{living_count(before) + patch.size} veins"
   expect lab.piece_places().filter_map(tip => read_tag(picture, tip)) == [1, 2]
   expect patch.size >= 20 and patch.all(strand => picture.at(strand.middle).a > 60)
 }

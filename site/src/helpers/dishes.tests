@@ -65,6 +65,8 @@ pub fn square(center: Point, half: F64) -> List<Point> {
 
 pub fn vein_ids(dish: Dish) -> List<Size> { List.filled_by(dish.web.veins.size, id => Size(id)) }
 
+pub fn living_count(lab: Lab) -> Int { lab.dish.web.veins.count(vein => vein.is_living()) }
+
 pub fn fence_lines(lab: Lab) -> List<Segment> {
   lab.dish.fences.standing.values().flat_map(fence => fence.lines)
 }

@@ -55,6 +55,8 @@ pub fn click_at(tab: BrowserTab, place: Point) {
 
 pub fn reading(tab: BrowserTab, id: Str) -> Text { tab.texts(css("#{id}")).join("") }
 
+pub fn message_count(tab: BrowserTab) -> Int { tab.count(css(".toast")) }
+
 // Reads the canvas at many places, with no time passing in between.
 pub type Picture { tab: BrowserTab, scale: F64 }
 
