@@ -5,7 +5,7 @@ import test_tabs
 import ./flow { Flow }
 import ./geometry { point, polar }
 import ./helpers/dishes {
-  blank, bottom, grid, halved, living_count, top, twin, two_flakes, vein_at, widest_trunk,
+  blank, bottom, grid, halved, living_count, tag_tips, top, twin, two_flakes, vein_at, widest_trunk,
 }
 import ./helpers/gestures { live_for, pieces_after, swipe }
 import ./helpers/models { flooded_count }
@@ -49,10 +49,10 @@ test "an unsteady click anywhere on any vein cuts one vein, and leaves no scratc
   }
 }
 
-test "one quick swipe cuts all that it crosses, and each half gets a label" {
+test "one quick swipe cuts all that it crosses, and each half gets a tag" {
   lab = halved()
   expect lab.dish.web.piece_count() == 2
-  expect lab.piece_places().map(place => place.x > 15.0).sorted() == [false, true]
+  expect tag_tips(lab).map(place => place.x > 15.0).sorted() == [false, true]
 }
 
 test "a swipe spares a vein that it passes close by" {
@@ -237,7 +237,7 @@ test "the counts follow each cut, even while time is paused" with test_tabs {
   }
 
   expect flooded_count(lab) >= 4
-  for place in lab.piece_places() {
+  for place in tag_tips(lab) {
     lean = if place.length() > 400.0 { -place.normalize_or_zero() } else { point(0.0, -1.0) }
     expect shows(tab, place + lean * 12.0, tag_cream)
   }

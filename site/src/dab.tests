@@ -3,7 +3,7 @@ import random
 import test_tabs { css }
 import ./figure { Strand }
 import ./geometry { Point, dish_radius, distance, point, polar }
-import ./helpers/dishes { blank, starved, twin, vein_ids }
+import ./helpers/dishes { blank, starved, tag_tips, twin, vein_ids }
 import ./helpers/gestures { click_fence, dab, draw_fence, live_for, swipe }
 import ./helpers/models { expect_clear_of_fences, expect_true_to_its_walls, flood, is_at_sea }
 import ./helpers/page { click_at, open_paused, reading }
@@ -31,7 +31,7 @@ test "a dab beside the blank dish's slime is a second piece, until it grows to m
   dab(edit lab, place)
   patch = new_strands(blank(), lab)
   expect lab.dish.web.piece_count() == 2
-    and lab.piece_places().count(tag => distance(tag, place) < 30.0) == 1
+    and tag_tips(lab).count(tag => distance(tag, place) < 30.0) == 1
   expect patch.size >= 20 and patch.all(one => one.width > 0.45 and is_within_reach(one, place))
 
   // The count would also fall if the patch died.

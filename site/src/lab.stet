@@ -1,11 +1,11 @@
 // A dish, with the fingers that are on it. This turns gestures into changes to the slime.
-import ./dish { Dish, NoRoom }
+import ./dish { Dish }
 import ./elastic { Pull }
 import ./figure { Figure, Strand }
 import ./foothold
-import ./geometry { Point, Segment, dish_radius, distance, in_dish, kept_within, nearest_of }
+import ./geometry { Point, Segment, dish_radius, distance, in_dish, kept_within }
+import ./landing
 import ./lens
-import ./pieces
 import ./pulse { tick_seconds }
 import ./scene { Scene }
 import ./stroke { Stroke }
@@ -19,10 +19,6 @@ const flake_reach = 30.0
 const fence_reach = 30.0
 
 const longest_stretch = 260.0
-
-// A new flake appears no further than this from a click.
-const longest_sidestep = 60.0
-const flake_radius = 22.0
 
 // A blade that has strayed less than this from where it came down is only an unsteady click.
 const shortest_swipe = 8.0
@@ -130,25 +126,13 @@ pub fn Lab.start_look(edit self, finger: Int, place: Point) {
   @watched = @figure.nearest_junction(place)
 }
 
-// Whether a junction is drawn within 6 mm of a click, with no barrier or fence between the click
-// and either where it's drawn or where it rests.
-spec fn is_where_clicked(dish: Dish, figure: Figure, junction: Size, click: Point) -> Bool {
-  distance(figure.place(junction), click) <= 60.0
-    and every end in [figure.place(junction), figure.resting_place(junction)] {
-      way = Segment { start: click, end }
-      not dish.agar.has_barrier_across(way) and every _, fence in dish.fences.standing {
-        every line in fence.lines { not line.crosses(way) }
-      }
-    }
-}
-
 // Takes away the flake at this place, or drops one if there's none.
 pub fn Lab.toggle_flake(edit self, place: Point) {
   claim @dish.web == old @dish.web
   claim @is_touched or identical(@dish, old @dish)
   claim every flake in @dish.flakes {
     (old @dish.flakes).any(other => other.junction == flake.junction)
-      or is_where_clicked(@dish, @figure, flake.junction, place)
+      or landing.is_where_clicked(@dish, @figure, flake.junction, place)
   }
 
   // A click on the dish is either refused, or adds or takes away a flake.
@@ -163,42 +147,9 @@ pub fn Lab.toggle_flake(edit self, place: Point) {
     @is_touched = true
     @dish.remove_flake(junction)
   } else if place.length() <= dish_radius {
-    junction = landing(@dish, @figure, place) else fail @why_no_landing(place)
+    junction = landing.find(@dish, @figure, place)
     @dish.add_flake_on(junction, @dish.agar.places[junction])
   }
-}
-
-// The junction that's drawn nearest to this place, among those that are on its side of every
-// barrier and fence, both now and at rest. One that's hard against a fence is a last resort, since
-// all of its tracks may be shut.
-fn landing(dish: Dish, figure: Figure, place: Point) -> Size? {
-  claim if result is some(junction) { is_where_clicked(dish, figure, junction, place) }
-
-  outlook = dish.fences.outlook(place)
-  nearest_first = List
-    .filled_by(dish.web.junction_count, junction => Size(junction))
-    .sorted_by(junction => distance(figure.place(junction), place))
-
-  for radius in [flake_radius, 0.0] {
-    for junction in nearest_first {
-      (drawn, resting) = (figure.place(junction), figure.resting_place(junction))
-      is_fit = distance(drawn, place) <= longest_sidestep and [drawn, resting].all(end => {
-        outlook.shows(end, radius)
-          and not dish.agar.has_barrier_across(Segment { start: place, end })
-      })
-
-      if is_fit { return junction }
-    }
-  }
-
-  none
-}
-
-fn Lab.why_no_landing(self, place: Point) -> NoRoom {
-  var settled = copy @figure
-  settled.settle(@dish)
-  if landing(@dish, settled, place) is not none { return :stretched }
-  if @dish.fences.standing.is_empty() { :out_of_reach } else { :hemmed_in }
 }
 
 // The junction of the flake that's at this place.
@@ -359,39 +310,4 @@ pub spec fn Lab.is_let_go_from(self, held: Lab) -> Bool {
   @fingers.is_empty()
     and @dish.differs_only_in_pinches(held.dish)
     and identical(self, Lab { ..held, dish: @dish, figure: @figure, fingers: @fingers })
-}
-
-// A place for each piece's label.
-pub fn Lab.piece_places(self) -> List<Point> {
-  claim result.size == @dish.web.piece_count()
-
-  @labeled_junctions().map(junction => @figure.place(junction))
-}
-
-fn Lab.labeled_junctions(self) -> List<Size> {
-  // No piece goes without a label or gets two, and no label stands on bare agar.
-  claim pieces.is_one_per_piece(@dish.web.veins, result)
-  claim result.size == @dish.web.piece_count()
-
-  found = @dish.web.pieces
-  var members = List.filled(found.head_of.size, List<Size>())
-  for junction, head in found.head_of {
-    invariant every h, piece in members {
-      every j in piece { j < found.head_of.size and found.head_of[j] == h }
-    }
-
-    members[head].push(junction)
-  }
-
-  found.heads.map(head => most_central(@figure, members[head]))
-}
-
-// The junction that's nearest to the middle of them all.
-fn most_central(figure: Figure, junctions: [Size]) -> Size {
-  claim junctions.has(result)
-
-  places = junctions.map(junction => figure.place(junction))
-  var sum: Point = Point.zero()
-  for place in places { sum += place }
-  junctions[nearest_of(places, sum / F64(places.size))]
 }

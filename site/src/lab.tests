@@ -1,6 +1,7 @@
 // What counts as touching a dish, and mixes of several tools. Each tool has a file of its own.
 import math { tau }
 import random
+import ./dish { NoRoom }
 import ./geometry { point, polar }
 import ./helpers/dishes { bottom, fence_lines, top, two_flakes }
 import ./helpers/gestures { click_fence, dab, draw_fence, live_for, swipe }

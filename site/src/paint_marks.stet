@@ -12,7 +12,10 @@ pub fn paint(pen: CanvasRenderingContext2D, lab: Lab, strands: [Strand], text_si
   }
 
   paint_lens(pen, lab.figure.place(lab.watched))
-  if lab.dish.web.piece_count() > 1 { paint_tags(pen, lab.piece_places(), text_size) }
+  if lab.dish.web.piece_count() > 1 {
+    paint_tags(pen, tags.tips(lab.dish.web, lab.figure), text_size)
+  }
+
   for pinch in lab.dish.pinches {
     paint_fingertip(pen, strands[pinch.id].middle, pinch.radius() + 4.0)
   }

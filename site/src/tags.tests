@@ -1,7 +1,7 @@
 import random
 import test_tabs
 import ./geometry { point }
-import ./helpers/dishes { blank, bottom, living_count, top, twin, two_flakes }
+import ./helpers/dishes { blank, bottom, living_count, tag_tips, top, twin, two_flakes }
 import ./helpers/gestures { dab, swipe }
 import ./helpers/page {
   Picture, click_at, drag_pointer, next_picture, open_sharp, reading, tag_cream,
@@ -22,7 +22,7 @@ fn expect_all_in_view(places: [Point], radius: F64) {
 test "on a phone, no tag covers another after five swipes side by side" {
   var lab = twin()
   for x in [-90.0, -50.0, -10.0, 30.0, 70.0] { swipe(edit lab, point(x, -490.0), point(x, 490.0)) }
-  expect_all_in_view(lab.piece_places(), phone_radius)
+  expect_all_in_view(tag_tips(lab), phone_radius)
 }
 
 test "every tag is in full view through eight random swipes, on a laptop or a phone" {
@@ -33,20 +33,20 @@ test "every tag is in full view through eight random swipes, on a laptop or a ph
     var lab = copy whole
     for _ in 0..8 {
       swipe(edit lab, polar(dish_radius, tau * rng.float()), polar(dish_radius, tau * rng.float()))
-      for radius in [17.0, phone_radius] { expect_all_in_view(lab.piece_places(), radius) }
+      for radius in [17.0, phone_radius] { expect_all_in_view(tag_tips(lab), radius) }
     }
   }
 }
 
-test "a piece that surrounds another has its label on itself, and not in the hole" {
+test "a piece that surrounds another has its tag on itself, and not in the hole" {
   var lab = Lab(two_flakes())
   lab.start_cut(1, point(-45.0, -45.0))
   for (x, y) in [(1.0, -1.0), (1.0, 1.0), (-1.0, 1.0), (-1.0, -1.0)] {
     lab.slide(1, point(x, y) * 45.0)
   }
 
-  expect lab.piece_places().map(place => place.length() < 45.0) == [false, true]
-  expect lab.piece_places().all(place => place.length() < 100.0)
+  expect tag_tips(lab).map(place => place.length() < 45.0) == [false, true]
+  expect tag_tips(lab).all(place => place.length() < 100.0)
 }
 
 // Reads the tag that stands upright on a place, if there's one. It only knows the digits 1 to 4.
@@ -79,13 +79,13 @@ test "a whole slime has no tag, and a split one's tags count from 1 up to its pi
   set_time_limit(3m)
   tab = open_sharp()
   var lab = twin()
-  expect read_tag(next_picture(tab), lab.piece_places()[0]) is none
+  expect read_tag(next_picture(tab), tag_tips(lab)[0]) is none
   tab.click("Cut")
   for (start, end, count) in [(top, bottom, 2), (point(-490.0, 90.0), point(490.0, 90.0), 4)] {
     drag_pointer(tab, start, end)
     swipe(edit lab, start, end)
     picture = next_picture(tab)
-    expect lab.piece_places().filter_map(place => read_tag(picture, place)) == [1, 2, 3, 4][..count]
+    expect tag_tips(lab).filter_map(place => read_tag(picture, place)) == [1, 2, 3, 4][..count]
     expect reading(tab, "pieces") == "{count} pieces"
   }
 }
@@ -107,6 +107,6 @@ test "a dab shows its veins and gets a tag at once, while time is paused" with t
   picture = next_picture(tab)
   expect reading(tab, "pieces") == "2 pieces"
   expect reading(tab, "veins") == "{living_count(before) + patch.size} veins"
-  expect lab.piece_places().filter_map(tip => read_tag(picture, tip)) == [1, 2]
+  expect tag_tips(lab).filter_map(tip => read_tag(picture, tip)) == [1, 2]
   expect patch.size >= 20 and patch.all(strand => picture.at(strand.middle).a > 60)
 }

@@ -5,6 +5,7 @@ import ../dish { Dish }
 import ../geometry { Point, Segment, point }
 import ../lab { Lab }
 import ../scene { Scene }
+import ../tags
 import ./gestures { draw_fence, live_for, swipe, tick_for }
 
 // The same dish as the page opens with.
@@ -66,6 +67,8 @@ pub fn square(center: Point, half: F64) -> List<Point> {
 pub fn vein_ids(dish: Dish) -> List<Size> { List.filled_by(dish.web.veins.size, id => Size(id)) }
 
 pub fn living_count(lab: Lab) -> Int { lab.dish.web.veins.count(vein => vein.is_living()) }
+
+pub fn tag_tips(lab: Lab) -> List<Point> { tags.tips(lab.dish.web, lab.figure) }
 
 pub fn fence_lines(lab: Lab) -> List<Segment> {
   lab.dish.fences.standing.values().flat_map(fence => fence.lines)
