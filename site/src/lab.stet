@@ -1,9 +1,10 @@
 // A dish, with the fingers that are on it. This turns gestures into changes to the slime.
+import ./blade { Blade }
 import ./dish { Dish }
 import ./elastic { Pull }
-import ./figure { Figure, Strand }
+import ./figure { Figure }
 import ./foothold
-import ./geometry { Point, Segment, dish_radius, distance, in_dish, kept_within }
+import ./geometry { Point, dish_radius, distance, in_dish, kept_within }
 import ./landing
 import ./lens
 import ./pulse { tick_seconds }
@@ -13,25 +14,16 @@ import ./wounds { Wounds }
 
 // How near something has to be for each kind of touch to catch it.
 const pinch_reach = 30.0
-const blade_reach = 2.0
 const nick_reach = 10.0
 const flake_reach = 30.0
 const fence_reach = 30.0
 
 const longest_stretch = 260.0
 
-// A blade that has strayed less than this from where it came down is only an unsteady click.
-const shortest_swipe = 8.0
-
 pub type AtSea {}
 
-// A held vein would be at rest if its finger were at `slack_at`. A blade has the `strands` as they
-// lay when it got to its place.
-pub type Grip =
-  | vein(id: Size, slack_at: Point)
-  | blade(is_swiping: Bool, strands: List<Strand>)
-  | trowel(Stroke)
-  | lens
+// A held vein would be at rest if its finger were at `slack_at`.
+pub type Grip = vein(id: Size, slack_at: Point) | blade(Blade) | trowel(Stroke) | lens
 
 pub data Finger { id: Int, place: Point, grip: Grip }
 
@@ -104,7 +96,7 @@ pub fn Lab.start_cut(edit self, finger: Int, place: Point) {
 
   @lift(finger)
   @note_press(place)
-  @fingers.push(Finger { id: finger, place, grip: :blade(false, @figure.strands(@dish)) })
+  @fingers.push(Finger { id: finger, place, grip: :blade(Blade(place, @figure.strands(@dish))) })
   if @figure.nearest_vein(@dish, place, nick_reach) is some(id) { @sever([id]) }
 }
 
@@ -181,47 +173,30 @@ pub fn Lab.dab(edit self, finger: Int, place: Point, scene: Scene) {
 pub fn Lab.slide(edit self, finger: Int, place: Point) {
   // However far a vein is dragged, it doesn't tear.
   spec has_tool = any down in old @fingers {
-    down.id == finger and down.grip is :blade(_, _) | :trowel(_)
+    down.id == finger and down.grip is :blade(_) | :trowel(_)
   }
 
   claim has_tool or identical(@dish, old @dish)
   claim @is_touched or identical(@dish, old @dish)
 
   at = @fingers.find_where(down => down.id == finger) else return
-  start = @fingers[at].place
-  if @fingers[at].grip is :blade(false, _) and distance(start, place) < shortest_swipe { return }
   @fingers[at].place = place
   match @fingers[at].grip {
-    :blade(_, earlier) => {
-      strands = @figure.strands(@dish)
-      line = Segment { start, end: place }
-      crossed = met_by_blade(line, earlier, strands)
-      @fingers[at].grip = :blade(true, strands)
-      @slice(line, crossed)
-    }
-    :trowel(stroke) => if stroke.is_a_step_from(place) { @draw(at) }
+    :blade(blade) => if blade.follows_to(place) { @swipe(at) }
+    :trowel(stroke) => if stroke.follows_to(place) { @draw(at) }
     :lens => @watched = @figure.nearest_junction(place)
     :vein(_, _) => {}
   }
 }
 
-// A blade meets what lies along its line, and what has slipped under it while it stood at the
-// line's start. So nothing gets from one side of a swipe to the other, however the web moves.
-fn met_by_blade(line: Segment, earlier: [Strand], strands: [Strand]) -> List<Size> {
-  var met = List<Size>()
-  for id, strand in strands {
-    if strand.gap_to(line) < blade_reach or strand.has_passed_over(line.start, earlier[id]) {
-      met.push(id)
-    }
-  }
-
-  met
-}
-
-fn Lab.slice(edit self, line: Segment, crossed: [Size]) {
-  if crossed.is_empty() and line.distance_to(Point.zero()) > dish_radius { return }
-  @wounds.scratch(line, @dish.seconds())
-  @sever(crossed)
+// Takes a blade on to where its finger is.
+fn Lab.swipe(edit self, at: Size) {
+  edit finger = @fingers[at]
+  :blade(blade) = edit finger.grip else panic("that finger isn't cutting")
+  slash = blade.move_to(finger.place, @figure.strands(@dish))
+  if slash.met.is_empty() and slash.line.distance_to(Point.zero()) > dish_radius { return }
+  @wounds.scratch(slash.line, @dish.seconds())
+  @sever(slash.met)
 }
 
 fn Lab.sever(edit self, ids: [Size]) {
@@ -233,7 +208,7 @@ fn Lab.sever(edit self, ids: [Size]) {
   }
 
   @dish.cut(ids)
-  for pinch in @dish.pinches.filter(held => ids.has(held.id)) { @lift(pinch.finger) }
+  @let_go_of_lost_veins()
 }
 
 // Takes a stroke on to where its finger is. It ends there if it has run out, or is refused.
@@ -253,6 +228,11 @@ fn Lab.draw(edit self, at: Size) {
   }
 
   @figure.make_way(@dish)
+  @let_go_of_lost_veins()
+}
+
+// A held vein never withers, so only a blade or a fence can take one from a finger.
+fn Lab.let_go_of_lost_veins(edit self) {
   for pinch in @dish.pinches.filter(held => not @dish.web.veins[held.id].is_living()) {
     @lift(pinch.finger)
   }

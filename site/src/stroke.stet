@@ -3,9 +3,11 @@ import ./geometry { Point, Segment, distance }
 
 const longest_fence = 4000.0
 
-// A press that has strayed less than this is still a click. After that, a stroke goes in steps at
-// least this long, so that a slow or shaky finger doesn't make thousands of lines.
-const shortest_step = 8.0
+// With Cut or Wall, a finger that has moved less than this is only unsteady, and its press is still
+// a click.
+const unsteadiness = 8.0
+
+pub fn has_strayed(from: Point, to: Point) -> Bool { distance(from, to) >= unsteadiness }
 
 // The `tip` is where the last step ended, or else where the press began. Only what has been laid
 // within the rim counts toward the `length`.
@@ -18,7 +20,9 @@ pub type Stroke {
 
 pub fn Stroke.new(fence_id: Int, place: Point) -> Stroke { Stroke { fence_id, tip: place } }
 
-pub fn Stroke.is_a_step_from(self, place: Point) -> Bool { distance(@tip, place) >= shortest_step }
+// Every step has to stray as far as the first, so that a slow or shaky finger doesn't make
+// thousands of lines.
+pub fn Stroke.follows_to(self, place: Point) -> Bool { has_strayed(@tip, place) }
 
 pub fn Stroke.has_run_out(self) -> Bool { @length >= longest_fence }
 
