@@ -119,30 +119,3 @@ pub fn Fences.remove(edit self, fence_id: Int) {
   @gaps.fill(far)
   for _, fence in @standing { @gaps = least_of(@gaps, fence.gaps) }
 }
-
-// What the fences leave in view from one place. A line of sight can't pass through their thickness,
-// so it keeps as far from them as that, or as far as the eye is if it's on top of one.
-pub type Outlook { eye: Point, lines: List<Segment>, berth: F64 }
-
-pub fn Fences.outlook(self, eye: Point) -> Outlook {
-  claim every _, fence in @standing {
-    every line in fence.lines {
-      any seen in result.lines { identical(seen, line) }
-    }
-  }
-
-  // The nearest lines hide the most, so it's quickest to try them first.
-  lines = @standing.values().flat_map(fence => fence.lines).sorted_by(line => line.distance_to(eye))
-  berth = min(lines.first()?.distance_to(eye) else thickness, thickness / 2.0)
-  Outlook { eye, lines, berth }
-}
-
-// Whether a place is on the eye's side of every fence, with bare agar for `radius` around it.
-pub fn Outlook.shows(self, place: Point, radius: F64) -> Bool {
-  sight = Segment { start: @eye, end: place }
-  @lines.all(line => {
-    not line.crosses(sight)
-      and line.gap_to(sight) >= @berth
-      and line.distance_to(place) > thickness / 2.0 + radius
-  })
-}

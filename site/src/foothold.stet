@@ -1,8 +1,8 @@
 // Decides where a dab's patch goes, when walls and wounds divide the agar around the press.
 import ./dish { Dish }
-import ./fence { Outlook }
 import ./figure { Figure }
 import ./geometry { Point, Segment, distance }
+import ./outlook { Outlook }
 import ./scene { Scene }
 import ./wounds { Scratch }
 
@@ -12,8 +12,8 @@ const least_room = 3
 // A patch spreads from the `start` junction, and keeps off the `scratched` tracks.
 pub data Foothold { start: Size, scratched: List<Size> }
 
-// A track that suits the dab, and the line from the press to its nearest point.
-data Sight { id: Size, line: Segment, is_beyond_scratch: Bool }
+// A track that suits the dab, and its point that's `nearest` to the press.
+data Sight { id: Size, nearest: Point, is_beyond_scratch: Bool }
 
 // A patch starts on the nearest track that suits it, on the same side of every barrier and fence,
 // and of every scratch too if it can be.
@@ -39,30 +39,26 @@ pub fn find(
     way = Segment { start: place, end: bed.middle }
     sights.push(Sight {
       id,
-      line: Segment { start: place, end: track.nearest_to(place) },
+      nearest: track.nearest_to(place),
       is_beyond_scratch: scratches.any(scratch => scratch.line.crosses(way)),
     })
   }
 
-  sights.sort_by(sight => (sight.is_beyond_scratch, distance(place, sight.line.end)))
-  outlook = dish.fences.outlook(place)
-  var best = try sights.first_where(sight => sight.is_unwalled(dish, outlook))
+  sights.sort_by(sight => (sight.is_beyond_scratch, distance(place, sight.nearest)))
+  outlook = Outlook(place, dish.agar, dish.fences)
+  var best = try sights.first_where(sight => outlook.shows(sight.nearest))
 
   // Wounds can leave that track on a mere scrap, so it gives way to more room in plain view.
   var room_to_beat = max(room_in(dish, best.plot(dish, sights)), least_room - 1)
   for sight in sights {
     plot = sight.plot(dish, sights)
     if room_in(dish, plot) > room_to_beat
-        and plot.all(one => not one.is_beyond_scratch and one.is_unwalled(dish, outlook)) {
+        and plot.all(one => not one.is_beyond_scratch and outlook.shows(one.nearest)) {
       (best, room_to_beat) = (sight, room_in(dish, plot))
     }
   }
 
   Foothold { start: dish.web.veins[best.id].from, scratched }
-}
-
-fn Sight.is_unwalled(self, dish: Dish, outlook: Outlook) -> Bool {
-  not dish.agar.has_barrier_across(@line) and outlook.shows(@line.end, 0.0)
 }
 
 // All the tracks that a patch would cover, if it spread from this one.

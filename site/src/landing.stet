@@ -2,6 +2,7 @@
 import ./dish { Dish, NoRoom }
 import ./figure { Figure }
 import ./geometry { Point, Segment, distance }
+import ./outlook { Outlook }
 
 // A new flake appears no further than this from a click.
 const longest_sidestep = 60.0
@@ -31,7 +32,7 @@ pub fn find(dish: Dish, figure: Figure, click: Point) -> Size {
 fn nearest_fit(dish: Dish, figure: Figure, click: Point) -> Size? {
   claim if result is some(junction) { is_where_clicked(dish, figure, junction, click) }
 
-  outlook = dish.fences.outlook(click)
+  outlook = Outlook(click, dish.agar, dish.fences)
   nearest_first = List
     .filled_by(dish.web.junction_count, junction => Size(junction))
     .sorted_by(junction => distance(figure.place(junction), click))
@@ -39,10 +40,8 @@ fn nearest_fit(dish: Dish, figure: Figure, click: Point) -> Size? {
   for radius in [flake_radius, 0.0] {
     for junction in nearest_first {
       (drawn, resting) = (figure.place(junction), figure.resting_place(junction))
-      is_fit = distance(drawn, click) <= longest_sidestep and [drawn, resting].all(end => {
-        outlook.shows(end, radius)
-          and not dish.agar.has_barrier_across(Segment { start: click, end })
-      })
+      is_fit = distance(drawn, click) <= longest_sidestep
+        and [drawn, resting].all(end => outlook.shows(end, radius: radius))
 
       if is_fit { return junction }
     }
