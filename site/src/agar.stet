@@ -1,7 +1,7 @@
 // The agar is laid out with junctions, and with the tracks between them that veins can grow along.
 import math { tau }
 import random { Rng }
-import ./geometry { Point, Segment, dish_radius, distance, nearest_of, polar }
+import ./geometry { Point, Segment, dish_radius, distance, is_inside, nearest_of, polar }
 import ./vein { Vein }
 
 // No two junctions are closer than this.
@@ -22,6 +22,7 @@ pub type Agar {
   pub readonly tracks: List<Track>,
   pub readonly exits: List<List<Exit>>,
   barriers: List<Segment>,
+  sea: List<Point>,
 }
   claim @exits.size == @places.size
   claim each_track_has_exits(@tracks, @exits) and each_exit_has_a_track(@tracks, @exits)
@@ -50,10 +51,10 @@ pub spec fn Agar.underlies(self, veins: [Vein]) -> Bool {
     and every id, vein in veins { vein.from == @tracks[id].from and vein.to == @tracks[id].to }
 }
 
-pub fn pour(edit rng: Rng, barriers: [Segment]) -> Agar {
+pub fn pour(edit rng: Rng, barriers: [Segment], sea: [Point] = []) -> Agar {
   places =
     scatter(edit rng).filter(place => is_clear(Segment { start: place, end: place }, barriers))
-  join_up(places, barriers)
+  join_up(places, barriers, sea: sea)
 }
 
 fn is_clear(line: Segment, barriers: [Segment]) -> Bool {
@@ -81,7 +82,7 @@ fn band(places: [Point], y: F64, reach: F64) -> [Point] {
 }
 
 // Lays tracks between neighboring places, which have to be sorted from top to bottom.
-pub fn join_up(places: [Point], barriers: [Segment]) -> Agar {
+pub fn join_up(places: [Point], barriers: [Segment], sea: [Point] = []) -> Agar {
   var tracks = List<Track>(), exits = List.filled(places.size, List<Exit>())
   for from, start in places {
     nearby = band(places, start.y, longest_track).filter(p => distance(p, start) <= longest_track)
@@ -97,7 +98,7 @@ pub fn join_up(places: [Point], barriers: [Segment]) -> Agar {
     }
   }
 
-  Agar { places, tracks, exits, barriers }
+  Agar { places, tracks, exits, barriers, sea }
 }
 
 // A place is in a track's way if it sees the two ends over 78° apart. Leaving such tracks out keeps
@@ -115,6 +116,9 @@ pub fn Agar.nearest_junction(self, place: Point) -> Size { nearest_of(@places, p
 pub fn Agar.has_barrier_across(self, line: Segment) -> Bool {
   @barriers.any(barrier => barrier.crosses(line))
 }
+
+// There are junctions and tracks in the sea too, but the coast cuts them off from those on land.
+pub fn Agar.has_sea_at(self, place: Point) -> Bool { is_inside(place, @sea) }
 
 // Every junction that open tracks lead to from `start`, with the nearest first.
 pub fn Agar.reached_from(self, start: Size, is_open: fn(Size) -> Bool) -> List<Size> {

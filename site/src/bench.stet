@@ -79,7 +79,7 @@ fn feed(place: Point) {
 }
 
 fn dab(finger: Int, place: Point) {
-  @lab.dab(finger, place, @scene) catch _ { toasts.show("Slime can't live in the sea.") }
+  @lab.dab(finger, place) catch _ { toasts.show("Slime can't live in the sea.") }
 }
 
 pub fn slide(finger: Int, place: Point) {

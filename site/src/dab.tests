@@ -108,9 +108,9 @@ test "a dab on the opening web leaves each of its veins drawn just as it was" {
 test "a dab in the sea is refused, and one on Takasaki finds its flake" {
   before = Lab(Scene.tokyo.grow(1))
   var lab = copy before
-  expect lab.dab(1, each(point(350.0, 300.0), point(63.0, 102.0)), :tokyo) fails AtSea {}
+  expect lab.dab(1, each(point(350.0, 300.0), point(63.0, 102.0))) fails AtSea {}
   expect lab.is_touched and lab.dish.web == before.dish.web
-  lab.dab(1, point(-324.0, -260.0), :tokyo)
+  lab.dab(1, point(-324.0, -260.0))
   expect lab.dish.web.piece_count() == 2
     and lab.dish.found_flake_count() == before.dish.found_flake_count() + 1
 }
@@ -118,16 +118,16 @@ test "a dab in the sea is refused, and one on Takasaki finds its flake" {
 test "a dab beyond the rim does nothing, even over the sea, and one on the rim takes" {
   before = Lab(Scene.tokyo.grow(1))
   var lab = copy before
-  lab.dab(1, each(point(-500.1, 0.0), point(360.0, 360.0)), :tokyo)
+  lab.dab(1, each(point(-500.1, 0.0), point(360.0, 360.0)))
   expect not lab.is_touched and lab.dish.web == before.dish.web
-  lab.dab(1, point(-500.0, 0.0), :tokyo)
+  lab.dab(1, point(-500.0, 0.0))
   expect lab.is_touched and lab.dish.web.piece_count() == 2
 }
 
 test "holding or dragging a dab adds no more, even by a finger whose blade was never heard to lift" {
   var lab = blank()
   lab.start_cut(1, point(350.0, 0.0))
-  lab.dab(1, point(-350.0, 0.0), :blank)
+  lab.dab(1, point(-350.0, 0.0))
   dabbed = copy lab.dish.web
   lab.advance(2.0, 0.0)
   lab.slide(1, point(-350.0, 250.0))
@@ -294,7 +294,7 @@ test "a dab by the coast or right on it never puts slime in the sea, and is only
     place = shore.start.mix(shore.end, part) + polar(away, tau * rng.float())
     if place.length() > dish_radius { continue }
     is_wet = is_at_sea(:tokyo, place)
-    lab.dab(1, place, :tokyo) catch _ {
+    lab.dab(1, place) catch _ {
       expect is_wet or away == 0.0
       continue
     }
@@ -319,7 +319,7 @@ test "a dab in an empty maze starts on the side of its walls where it's pressed"
     var lab = copy bare
     place = polar(345.0 + 30.0 * rng.float(), (170.0 + 110.0 * rng.float()).to_radians())
     if (place.length() - 360.0).abs() < 0.5 { continue }
-    lab.dab(1, place, :maze)
+    lab.dab(1, place)
     expect lab.dish.web.piece_count() == 1
     expect new_strands(bare, lab)
       .all(strand => (strand.middle.length() < 360.0) == (place.length() < 360.0))
@@ -333,7 +333,7 @@ test "a patch that joins a dragged web starts where it's pressed, and the drag g
   lab.advance(1.0, 0.0)
   before = copy lab
   place = point(-190.0, 0.0)
-  lab.dab(2, place, :blank)
+  lab.dab(2, place)
   lab.advance(0.001, 0.0)
   middle = lab.dish.agar.nearest_junction(place - point(40.0, 0.0))
   expect lab.dish.web.piece_count() == 1
@@ -400,7 +400,7 @@ test "whatever three fingers do between them, a dab only adds a patch, and the r
       8 | 9 => live_for(edit lab, 3s)
       else => {
         before = copy lab
-        lab.dab(finger, place, scene) catch _ { expect scene == :tokyo }
+        lab.dab(finger, place) catch _ { expect scene == :tokyo }
         if expect_only_a_patch_added(before, lab, place) > 0 { patches += 1 }
       }
     }

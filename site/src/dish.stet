@@ -43,7 +43,6 @@ pub type NoRoom = too_many | too_close | out_of_reach | hemmed_in | stretched
 
 // A vein's fill is the fluid in it, as a part of what it holds at rest. Each junction has a vigor,
 // and each cut vein has a tick when it heals. The tubes are those that drove the last tick's flow.
-// The `land` is every junction that tracks lead to from where the slime began.
 pub type Dish {
   pub readonly agar: Agar,
   pub readonly web: Web,
@@ -55,7 +54,6 @@ pub type Dish {
   tubes: List<Tube>,
   vigors: List<F64>,
   heals_at: List<Int>,
-  land: Set<Size>,
   rng: Rng,
 }
   claim @agar.underlies(@web.veins)
@@ -83,12 +81,6 @@ pub fn Dish.new(take agar: Agar, take rng: Rng, is_covered: fn(Point) -> Bool) -
     }
   })
 
-  var land = Set<Size>()
-  for vein in veins {
-    if not vein.is_living() or land.has(vein.from) { continue }
-    for junction in agar.reached_from(vein.from, _ => true) { land.add(junction) }
-  }
-
   Dish {
     web: Web(veins, agar.places.size),
     fences: Fences(agar.track_lines()),
@@ -96,7 +88,6 @@ pub fn Dish.new(take agar: Agar, take rng: Rng, is_covered: fn(Point) -> Bool) -
     tubes: List.filled(veins.size, Tube { pressure: 0.0, conductance: 1.0, give: 1.0 }),
     vigors: agar.places.map(place => if is_covered(place) { fresh_vigor } else { 0.0 }),
     heals_at: List.filled(veins.size, 0),
-    land,
     agar,
     rng,
   }
@@ -163,7 +154,7 @@ pub fn Dish.add_flake_on(edit self, junction: Size, place: Point) {
 
   if @flakes.size >= most_flakes { fail NoRoom.too_many }
   if @has_flake_near(junction) { fail NoRoom.too_close }
-  if not @land.has(junction) { fail NoRoom.out_of_reach }
+  if @agar.has_sea_at(@agar.places[junction]) { fail NoRoom.out_of_reach }
   @flakes.push(Flake { junction, lag: pulse.lag_at(place, @seconds()) })
 }
 

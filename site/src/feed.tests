@@ -46,7 +46,7 @@ test "with slime or without, a flake can be dropped anywhere on land, and nowher
   for place in [point(350.0, 300.0)]
       + List.filled_by(200, _ => polar(dish_radius * rng.float().sqrt(), tau * rng.float())) {
     var lab = copy bare
-    if scene.has_sea_at(place) {
+    if is_at_sea(scene, place) {
       expect lab.toggle_flake(place) fails NoRoom.out_of_reach
     } else {
       lab.toggle_flake(place)

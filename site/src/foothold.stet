@@ -3,7 +3,6 @@ import ./dish { Dish }
 import ./figure { Figure }
 import ./geometry { Point, Segment, distance }
 import ./outlook { Outlook }
-import ./scene { Scene }
 import ./wounds { Scratch }
 
 // Fewer bare tracks than this are only strays at the edge of a dab's reach.
@@ -17,17 +16,11 @@ data Sight { id: Size, nearest: Point, is_beyond_scratch: Bool }
 
 // A patch starts on the nearest track that suits it, on the same side of every barrier and fence,
 // and of every scratch too if it can be.
-pub fn find(
-  dish: Dish,
-  figure: Figure,
-  scratches: [Scratch],
-  scene: Scene,
-  place: Point,
-) -> Foothold? {
+pub fn find(dish: Dish, figure: Figure, scratches: [Scratch], place: Point) -> Foothold? {
   var sights = List<Sight>(), scratched = List<Size>()
   for id, track in dish.fences.tracks {
     // Both shores are in sight from right on the coast.
-    if not dish.suits_dab(place, id) or scene.has_sea_at(track.start) { continue }
+    if not dish.suits_dab(place, id) or dish.agar.has_sea_at(track.start) { continue }
 
     // A blade cuts veins where they're drawn, so a track's own line may be on the other side.
     bed = figure.bed(dish, id)

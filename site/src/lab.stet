@@ -8,7 +8,6 @@ import ./geometry { Point, dish_radius, distance, in_dish, kept_within }
 import ./landing
 import ./lens
 import ./pulse { tick_seconds }
-import ./scene { Scene }
 import ./stroke { Stroke }
 import ./wounds { Wounds }
 
@@ -152,11 +151,11 @@ fn Lab.flake_at(self, place: Point) -> Size? {
 }
 
 // The finger holds nothing afterward, so holding it down or dragging it adds no more.
-pub fn Lab.dab(edit self, finger: Int, place: Point, scene: Scene) {
+pub fn Lab.dab(edit self, finger: Int, place: Point) {
   spec is_beyond_rim = place.length() > dish_radius
   claim @dish.has_lost_nothing_of(old @dish)
   claim @dish.web.piece_count() <= old @dish.web.piece_count() + 1
-  claim fails == (not is_beyond_rim and scene.has_sea_at(place))
+  claim fails == (not is_beyond_rim and (old @dish).agar.has_sea_at(place))
   claim if fails or is_beyond_rim { @dish.differs_only_in_pinches(old @dish) }
   claim @is_touched == (old @is_touched or not is_beyond_rim)
   claim every down in @fingers { down.id != finger }
@@ -164,8 +163,11 @@ pub fn Lab.dab(edit self, finger: Int, place: Point, scene: Scene) {
   @lift(finger)
   if place.length() > dish_radius { return }
   @is_touched = true
-  if scene.has_sea_at(place) { fail AtSea {} }
-  spot = foothold.find(@dish, @figure, @wounds.scratches, scene, place) else return
+
+  // A patch can start well away from the press, so it's the press that has to be on land. Feed asks
+  // about the junction that a flake would go on, and has other refusals that come first.
+  if @dish.agar.has_sea_at(place) { fail AtSea {} }
+  spot = foothold.find(@dish, @figure, @wounds.scratches, place) else return
   fresh = @dish.dab(place, spot.start, scratched: spot.scratched)
   @figure.show(@dish, fresh)
 }

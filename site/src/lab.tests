@@ -8,6 +8,7 @@ import ./helpers/gestures { click_fence, dab, draw_fence, live_for, swipe }
 import ./helpers/models {
   expect_clear_of_fences, expect_only_rounding_mended, expect_true_to_its_walls,
 }
+import ./scene { Scene }
 
 test "in each dish, only rounding is mended all through a held pinch, cuts and their healing" {
   set_time_limit(2m)
@@ -73,7 +74,7 @@ test "no mix of gestures by two fingers upsets the fluid or the springs" (
       :pinch => lab.pinch(finger, place)
       :cut => lab.start_cut(finger, place)
       :feed => lab.toggle_flake(place) catch :too_close {}
-      :dab => lab.dab(finger, place, :wild)
+      :dab => lab.dab(finger, place)
       :look => lab.start_look(finger, place)
       :slide => lab.slide(finger, place)
       :lift => lab.lift(finger)

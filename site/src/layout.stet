@@ -1,10 +1,11 @@
-// Where the flakes and barriers go in each kind of dish.
+// Where the flakes, the barriers and the sea go in each kind of dish.
 import ./geometry { Point, Segment, dish_radius, point, polar }
 
 pub data Site { name: Text = "", place: Point }
 
-// A barrier is a line through its points, which no vein can cross.
-pub data Layout { sites: List<Site>, barriers: List<List<Point>> = [] }
+// A barrier is a line through its points, which no vein can cross. The `sea` is an outline, whose
+// coast has to be among the barriers too.
+pub data Layout { sites: List<Site>, barriers: List<List<Point>> = [], sea: List<Point> = [] }
 
 pub fn Layout.barrier_segments(self) -> List<Segment> {
   @barriers.flat_map(line => {
@@ -73,16 +74,17 @@ pub const tokyo = Layout {
     city("Takasaki", 36.32, 139.0),
     city("Chichibu", 35.99, 139.09),
   ],
-  barriers: [coast.map(((north, east)) => on_map(north, east))],
+  barriers: [coast],
+  sea: coast,
 }
 
-const coast = [
+const coast: List<Point> = [
   (37.1, 141.0), (36.85, 140.8), (36.5, 140.63), (36.25, 140.58), (35.95, 140.72), (35.72, 140.92),
   (35.62, 140.65), (35.42, 140.45), (35.15, 140.42), (35.05, 140.15), (34.9, 139.92),
   (34.97, 139.77), (35.3, 139.82), (35.42, 139.92), (35.55, 140.07), (35.66, 139.98),
   (35.62, 139.82), (35.45, 139.7), (35.25, 139.73), (35.13, 139.63), (35.3, 139.53), (35.28, 139.3),
   (35.15, 139.15), (34.6, 139.1), (34.6, 141.3),
-]
+].map(((north, east)) => on_map(north, east))
 
 fn city(name: Str, north: F64, east: F64) -> Site { Site { name, place: on_map(north, east) } }
 

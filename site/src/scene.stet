@@ -2,7 +2,7 @@
 import random
 import ./agar
 import ./dish { Dish }
-import ./geometry { Point, distance, is_inside }
+import ./geometry { Point, distance }
 import ./layout { Layout }
 import ./pulse { ticks_per_second }
 
@@ -23,10 +23,6 @@ pub fn Scene.layout(self) -> Layout {
   }
 }
 
-pub fn Scene.has_sea_at(self, place: Point) -> Bool {
-  self == :tokyo and is_inside(place, layout.tokyo.barriers[0])
-}
-
 fn Scene.starts_with_slime_at(self, place: Point) -> Bool {
   match self {
     :wild => layout.wild.sites.any(site => distance(site.place * 0.72, place) < 200.0)
@@ -41,7 +37,7 @@ fn Scene.starts_with_slime_at(self, place: Point) -> Bool {
 pub fn Scene.grow(self, seed: Int) -> Dish {
   plan = @layout()
   var rng = random.new(if self == :wild { seed } else { 1 })
-  poured = agar.pour(edit rng, plan.barrier_segments())
+  poured = agar.pour(edit rng, plan.barrier_segments(), sea: plan.sea)
   var dish = Dish(poured, rng, place => @starts_with_slime_at(place))
   for site in plan.sites {
     dish.add_flake(site.place) catch _ { panic("a scene's flakes don't fit") }

@@ -15,6 +15,16 @@ test "each dish starts as one organism, with no way through a barrier" {
   }
 }
 
+// Feed and Dab take any junction that isn't in the sea to be one that the slime could get to.
+test "in each dish, tracks lead from the slime to every junction on land, and to none in the sea" {
+  set_time_limit(2m)
+  dish = each(Scene.wild, Scene.maze, Scene.tokyo, Scene.blank).grow(each(1, 2, 3))
+  reached = Set.of(dish.agar.reached_from(dish.flakes[0].junction, _ => true))
+  for junction, place in dish.agar.places {
+    expect reached.has(junction) != dish.agar.has_sea_at(place)
+  }
+}
+
 fn greatest_girth_near(dish: Dish, place: Point) -> F64 {
   var girth = 0.0
   for id, track in dish.agar.tracks {

@@ -40,5 +40,4 @@ pub fn draw_fence(edit lab: Lab, path: [Point]) {
 
 pub fn click_fence(edit lab: Lab, place: Point) { draw_fence(edit lab, [place]) }
 
-// This is for a dish that has no sea.
-pub fn dab(edit lab: Lab, place: Point) { lab.dab(spare_finger, place, :blank) }
+pub fn dab(edit lab: Lab, place: Point) { lab.dab(spare_finger, place) }
