@@ -3,6 +3,9 @@ import math { tau }
 import random { Rng }
 import ./geometry { Point, Segment, dish_radius, distance, is_inside, nearest_of, polar }
 import ./vein { Vein }
+import ./walks { are_joined, living_veins_join, walks_combine }
+
+part proofs/agar
 
 // No two junctions are closer than this.
 const spacing = 25.0
@@ -123,6 +126,7 @@ pub fn Agar.has_sea_at(self, place: Point) -> Bool { is_inside(place, @sea) }
 // Every junction that open tracks lead to from `start`, with the nearest first.
 pub fn Agar.reached_from(self, start: Size, is_open: fn(Size) -> Bool) -> List<Size> {
   claim result.size > 0 and result[0] == start
+  claim every junction in result { junction < @places.size }
   claim every later in 1..result.size {
     any earlier in 0..later {
       any exit in @exits[result[earlier]] { is_open(exit.id) and exit.to == result[later] }

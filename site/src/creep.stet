@@ -1,7 +1,7 @@
 // How the web's edge moves. Threads sprout where the slime is vigorous, and idle ones wither away
 // where it isn't.
 import random { Rng }
-import ./agar { Agar }
+import ./agar { Agar, a_search_follows_walks }
 import ./fence { Fences }
 import ./vein { State, Vein, with_states }
 import ./walks { are_joined, has_living_vein, living_veins_join, walks_combine }

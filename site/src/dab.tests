@@ -1,11 +1,15 @@
+// Dab: where a patch goes, what it leaves alone, and how it lives on.
 import math { tau }
-import random
 import test_tabs { css }
 import ./figure { Strand }
-import ./geometry { Point, dish_radius, distance, point, polar }
-import ./helpers/dishes { blank, starved, tag_tips, twin, vein_ids }
-import ./helpers/gestures { click_fence, dab, draw_fence, live_for, swipe }
-import ./helpers/models { expect_clear_of_fences, expect_true_to_its_walls, flood, is_at_sea }
+import ./geometry { dish_radius, point, polar }
+import ./helpers/dishes {
+  blank, divide, grid, starved, tag_tips, twin, two_flakes, vein_at, vein_ids,
+}
+import ./helpers/gestures { click_fence, dab, draw_fence, live_for, swipe, tick_for }
+import ./helpers/models {
+  expect_clear_of_fences, expect_only_rounding_mended, expect_true_to_its_walls, flood, is_at_sea,
+}
 import ./helpers/page { click_at, open_paused, reading }
 import ./lab { AtSea, Lab }
 import ./scene { Scene }
@@ -22,6 +26,64 @@ fn new_strands(before: Lab, after: Lab) -> List<Strand> {
 
 fn is_within_reach(strand: Strand, place: Point) -> Bool {
   [0.0, 0.25, 0.5, 0.75, 1.0].all(part => distance(strand.at(part), place) <= 100.0)
+}
+
+fn dab_at(edit dish: Dish, place: Point) -> List<Size> {
+  dish.dab(Patch { press: place, start: dish.agar.nearest_junction(place) })
+}
+
+test "a dab on bare agar is one piece of the thinnest threads, through which fluid moves at once" {
+  var dish = grid(_ => false)
+
+  // It covers five junctions by five, some of whose corners are 84.9 away.
+  fresh = dab_at(edit dish, Point.zero())
+  expect fresh.size == 40 and dish.web.veins.count(Vein.is_living) == 40
+  expect dish.web.piece_count() == 1 and fresh.all(id => dish.width(id) == 0.5)
+  expect fresh.any(id => dish.web.flows[id] != Flow {})
+  expect_only_rounding_mended(dish)
+}
+
+test "a dab joins all the slime that it meets, and no other" {
+  var dish = grid(place => place.x.abs() > 60.0)
+  expect dish.web.piece_count() == 2
+  _ = dab_at(edit dish, point(-30.0, 0.0))
+  expect dish.web.piece_count() == 2
+  _ = dab_at(edit dish, point(30.0, 0.0))
+  expect dish.web.piece_count() == 1
+}
+
+test "a dab that can add nothing doesn't even stir a starving slime up" {
+  var dish = grid(_ => true)
+  tick_for(edit dish, 5s)
+  before = copy dish
+  expect dab_at(edit dish, Point.zero()).is_empty() and dish.vigors == before.vigors
+  expect dish.web == before.web and dish.fills == before.fills and dish.tubes == before.tubes
+}
+
+test "a patch stops at a fence or a wound, and the wound still heals on time" {
+  var dish = grid(_ => false)
+  across = List.filled_by(11, row => vein_at(dish, 15.0, 30.0 * F64(row - 5)))
+  is_cut = each(true, false)
+  if is_cut { dish.cut(across) } else { dish.lay_fence(1, divide, []) }
+  fresh = dab_at(edit dish, Point.zero())
+  expect fresh.size == 22 and fresh.all(id => dish.agar.tracks[id].middle.x <= 0.0)
+  for tick in 0..=20 * ticks_per_second {
+    expect (dish.web.veins[across[5]].state == :cut) == (is_cut and tick < 20 * ticks_per_second)
+    dish.tick()
+  }
+}
+
+test "a dab where a swollen trunk has just been ended has neither its width nor its flow" {
+  var dish = two_flakes()
+  trunk = vein_at(dish, 15.0, 0.0)
+  dish.press(1, vein_at(dish, -15.0, 0.0))
+  tick_for(edit dish, 1s)
+  expect dish.fills[trunk] > 1.5 and dish.girth(trunk) > 7.0
+  dish.lay_fence(1, divide, [])
+  dish.remove_fence(1)
+  expect dab_at(edit dish, Point.zero()).has(trunk) and dish.width(trunk) == 0.5
+  expect dish.tubes[trunk].conductance < 100_000.0
+  expect_only_rounding_mended(dish)
 }
 
 test "a dab beside the blank dish's slime is a second piece, until it grows to meet the first" {

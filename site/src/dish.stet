@@ -1,6 +1,6 @@
 // The whole living dish, which goes forward a tick at a time.
 import random { Rng }
-import ./agar { Agar }
+import ./agar { Agar, a_search_follows_walks }
 import ./creep
 import ./fence { Fences }
 import ./flow { Flow }
@@ -17,6 +17,8 @@ import ./wall { thinnest, upkeep }
 import ./web { Web, traffic }
 import ./wholeness
 
+part dab, proofs/dab
+
 // This part of a vein's pressure seeps through its wall in a tick. Without it, a scrap that was cut
 // off while it was swollen would stay so.
 const seepage = 0.01
@@ -32,9 +34,6 @@ pub const most_flakes = 24
 
 // Flakes lie at least this far apart.
 const flake_room = 48.0
-
-// A dab only reaches 1 cm, and its veins are drawn a little off their tracks.
-const dab_radius = 85.0
 
 // Slime that has just been put down is this vigorous.
 const fresh_vigor = 0.75
@@ -256,109 +255,6 @@ pub fn Dish.remove_fence(edit self, fence_id: Int) {
   claim not @fences.standing.has(fence_id)
 
   @fences.remove(fence_id)
-}
-
-// Whether a patch that's dabbed at this place may lie along a track. Not every track that's
-// `scratched` is cut, since a vein may have come to rest across a scratch after the blade went by.
-pub fn Dish.suits_dab(self, place: Point, id: Size, scratched: [Size] = []) -> Bool {
-  vein = @web.veins[id]
-  vein.state != :cut
-    and not scratched.has(id)
-    and not @fences.shut(id)
-    and [vein.from, vein.to].all(end => distance(@agar.places[end], place) <= dab_radius)
-}
-
-// Every vein that lived is still there and as wide, and so is each flake, fence and wound.
-pub spec fn Dish.has_lost_nothing_of(self, before: Dish) -> Bool {
-  identical(@flakes, before.flakes)
-    and identical(@fences, before.fences)
-    and @web.veins.size == before.web.veins.size
-    and (every id in 0..@web.veins.size { @ticks_to_heal(id) == before.ticks_to_heal(id) })
-    and every id, vein in before.web.veins {
-      vein.state != :living
-        or (@web.veins[id] == vein
-          and @web.walls[id] == before.web.walls[id]
-          and identical(@fills.get(id), before.fills.get(id)))
-    }
-}
-
-// Puts down a patch that spreads out from one junction, and returns the veins that are new.
-pub fn Dish.dab(edit self, place: Point, start: Size, scratched: [Size] = []) -> List<Size> {
-  claim @has_lost_nothing_of(old self)
-  claim if result.is_empty() { identical(self, old self) }
-  claim @web.piece_count() <= old @web.piece_count() + 1
-
-  // The new veins are the thinnest of threads, and there are no others.
-  claim every id, vein in old @web.veins {
-    if result.has(id) {
-      vein.state == :vacant and @web.veins[id].state == :living and @web.walls[id].girth == thinnest
-    } else {
-      @web.veins[id] == vein
-    }
-  }
-
-  // They're all in one piece, and nothing that suits the dab is left bare where it starts.
-  claim every id in result { are_joined(@web.veins, start, @web.veins[id].from) }
-  claim every id, vein in old @web.veins {
-    if vein.touches(start) and (old self).suits_dab(place, id, scratched: scratched) {
-      @web.veins[id].state == :living
-    }
-  }
-
-  reached = @agar.reached_from(start, id => @suits_dab(place, id, scratched: scratched))
-  fresh = List.filled_by(@web.veins.size, id => Size(id)).filter(id => {
-    @web.veins[id].state == :vacant
-      and @suits_dab(place, id, scratched: scratched)
-      and reached.has(@web.veins[id].from)
-  })
-
-  // A track with one end in the patch has both there.
-  prove every id, vein in @web.veins {
-    if @suits_dab(place, id, scratched: scratched) {
-      reached.has(vein.from) == reached.has(vein.to)
-    }
-  }
-
-  if fresh.is_empty() { return fresh }
-  @web.rewire(List.filled_by(@web.veins.size, id => {
-    if fresh.has(id) { State.living } else { @web.veins[id].state }
-  }))
-
-  prove every id, vein in @web.veins {
-    if (old self).suits_dab(place, id, scratched: scratched) and reached.has(vein.from) {
-      vein.state == :living
-    }
-  }
-
-  prove every junction in reached {
-    junction < @agar.exits.size and every exit in @agar.exits[junction] {
-      if (old self).suits_dab(place, exit.id, scratched: scratched) {
-        @web.veins[exit.id].state == :living
-      }
-    }
-  }
-
-  proof creep.a_search_follows_walks(@agar, @web.veins, reached, reached.size)
-  spec count = old @web.pieces.heads.size
-  proof wholeness.the_heads_are_enough(old @web.veins, old @web.pieces.heads)
-  proof wholeness.dabbing(old @web.veins, @web.veins, start, count)
-  proof wholeness.no_fewer_are_enough(@web.veins, @web.pieces.heads, count + 1)
-  @freshen(fresh)
-  @web.reroute(@solved_flows())
-  fresh
-}
-
-// A track may still have the fill and the tube of a trunk that a fence has just ended.
-fn Dish.freshen(edit self, ids: [Size]) {
-  for id in ids {
-    @fills[id] = 1.0
-    for end in [@web.veins[id].from, @web.veins[id].to] {
-      @vigors[end] = max(@vigors[end], fresh_vigor)
-    }
-  }
-
-  tubes = @next_tubes()
-  for id in ids { @tubes[id] = tubes[id] }
 }
 
 // No living vein crosses a fence, whatever has been done to the dish.

@@ -3,7 +3,6 @@ import math { tau }
 import ./geometry { point, polar }
 import ./helpers/dishes { divide, grid, two_flakes, vein_at, vein_ids }
 import ./helpers/gestures { swipe, tick_for }
-import ./helpers/models { expect_only_rounding_mended }
 import ./lab { Lab }
 import ./scene { Scene }
 
@@ -144,64 +143,6 @@ test "a flake behind a fence isn't smelled" {
     baited.tick()
     expect baited.vigors == plain.vigors
   }
-}
-
-fn dab_at(edit dish: Dish, place: Point) -> List<Size> {
-  dish.dab(place, dish.agar.nearest_junction(place))
-}
-
-test "a dab on bare agar is one piece of the thinnest threads, through which fluid moves at once" {
-  var dish = grid(_ => false)
-
-  // It covers five junctions by five, some of whose corners are 84.9 away.
-  fresh = dab_at(edit dish, Point.zero())
-  expect fresh.size == 40 and dish.web.veins.count(Vein.is_living) == 40
-  expect dish.web.piece_count() == 1 and fresh.all(id => dish.width(id) == 0.5)
-  expect fresh.any(id => dish.web.flows[id] != Flow {})
-  expect_only_rounding_mended(dish)
-}
-
-test "a dab joins all the slime that it meets, and no other" {
-  var dish = grid(place => place.x.abs() > 60.0)
-  expect dish.web.piece_count() == 2
-  _ = dab_at(edit dish, point(-30.0, 0.0))
-  expect dish.web.piece_count() == 2
-  _ = dab_at(edit dish, point(30.0, 0.0))
-  expect dish.web.piece_count() == 1
-}
-
-test "a dab that can add nothing doesn't even stir a starving slime up" {
-  var dish = grid(_ => true)
-  tick_for(edit dish, 5s)
-  before = copy dish
-  expect dab_at(edit dish, Point.zero()).is_empty() and dish.vigors == before.vigors
-  expect dish.web == before.web and dish.fills == before.fills and dish.tubes == before.tubes
-}
-
-test "a patch stops at a fence or a wound, and the wound still heals on time" {
-  var dish = grid(_ => false)
-  across = List.filled_by(11, row => vein_at(dish, 15.0, 30.0 * F64(row - 5)))
-  is_cut = each(true, false)
-  if is_cut { dish.cut(across) } else { dish.lay_fence(1, divide, []) }
-  fresh = dab_at(edit dish, Point.zero())
-  expect fresh.size == 22 and fresh.all(id => dish.agar.tracks[id].middle.x <= 0.0)
-  for tick in 0..=20 * ticks_per_second {
-    expect (dish.web.veins[across[5]].state == :cut) == (is_cut and tick < 20 * ticks_per_second)
-    dish.tick()
-  }
-}
-
-test "a dab where a swollen trunk has just been ended has neither its width nor its flow" {
-  var dish = two_flakes()
-  trunk = vein_at(dish, 15.0, 0.0)
-  dish.press(1, vein_at(dish, -15.0, 0.0))
-  tick_for(edit dish, 1s)
-  expect dish.fills[trunk] > 1.5 and dish.girth(trunk) > 7.0
-  dish.lay_fence(1, divide, [])
-  dish.remove_fence(1)
-  expect dab_at(edit dish, Point.zero()).has(trunk) and dish.width(trunk) == 0.5
-  expect dish.tubes[trunk].conductance < 100_000.0
-  expect_only_rounding_mended(dish)
 }
 
 // The count alone wouldn't show one piece parting just as another died, or as two others met.

@@ -1,5 +1,5 @@
 // Decides where a dab's patch goes, when walls and wounds divide the agar around the press.
-import ./dish { Dish }
+import ./dish { Dish, Patch }
 import ./figure { Figure }
 import ./geometry { Point, Segment, distance }
 import ./outlook { Outlook }
@@ -8,15 +8,12 @@ import ./wounds { Scratch }
 // Fewer bare tracks than this are only strays at the edge of a dab's reach.
 const least_room = 3
 
-// A patch spreads from the `start` junction, and keeps off the `scratched` tracks.
-pub data Foothold { start: Size, scratched: List<Size> }
-
 // A track that suits the dab, and its point that's `nearest` to the press.
 data Sight { id: Size, nearest: Point, is_beyond_scratch: Bool }
 
 // A patch starts on the nearest track that suits it, on the same side of every barrier and fence,
 // and of every scratch too if it can be.
-pub fn find(dish: Dish, figure: Figure, scratches: [Scratch], place: Point) -> Foothold? {
+pub fn find(dish: Dish, figure: Figure, scratches: [Scratch], place: Point) -> Patch? {
   var sights = List<Sight>(), scratched = List<Size>()
   for id, track in dish.fences.tracks {
     // Both shores are in sight from right on the coast.
@@ -51,7 +48,7 @@ pub fn find(dish: Dish, figure: Figure, scratches: [Scratch], place: Point) -> F
     }
   }
 
-  Foothold { start: dish.web.veins[best.id].from, scratched }
+  Patch { press: place, start: dish.web.veins[best.id].from, scratched }
 }
 
 // All the tracks that a patch would cover, if it spread from this one.

@@ -167,8 +167,8 @@ pub fn Lab.dab(edit self, finger: Int, place: Point) {
   // A patch can start well away from the press, so it's the press that has to be on land. Feed asks
   // about the junction that a flake would go on, and has other refusals that come first.
   if @dish.agar.has_sea_at(place) { fail AtSea {} }
-  spot = foothold.find(@dish, @figure, @wounds.scratches, place) else return
-  fresh = @dish.dab(place, spot.start, scratched: spot.scratched)
+  patch = foothold.find(@dish, @figure, @wounds.scratches, place) else return
+  fresh = @dish.dab(patch)
   @figure.show(@dish, fresh)
 }
 
