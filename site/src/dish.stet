@@ -140,21 +140,24 @@ pub fn Dish.has_flake_near(self, junction: Size) -> Bool {
   @flakes.any(flake => distance(@agar.places[flake.junction], @agar.places[junction]) < flake_room)
 }
 
-// A flake settles on the nearest junction.
-pub fn Dish.add_flake(edit self, place: Point) {
+// A new flake starts in step with the wave where it lies.
+pub fn Dish.add_flake(edit self, junction: Size) {
   claim identical(self, Dish { ..old self, flakes: @flakes })
 
-  @add_flake_on(@agar.nearest_junction(place), place)
-}
-
-// The flake starts in step with the wave at `place`.
-pub fn Dish.add_flake_on(edit self, junction: Size, place: Point) {
-  claim identical(self, Dish { ..old self, flakes: @flakes })
-
+  place = @agar.places[junction]
   if @flakes.size >= most_flakes { fail NoRoom.too_many }
   if @has_flake_near(junction) { fail NoRoom.too_close }
-  if @agar.has_sea_at(@agar.places[junction]) { fail NoRoom.out_of_reach }
+  if @agar.has_sea_at(place) { fail NoRoom.out_of_reach }
   @flakes.push(Flake { junction, lag: pulse.lag_at(place, @seconds()) })
+}
+
+// This is for laying out a dish. The flake settles on the nearest junction, but keeps the timing of
+// the place that was asked for, which all of that dish's growth then depends on.
+pub fn Dish.add_flake_near(edit self, place: Point) {
+  claim identical(self, Dish { ..old self, flakes: @flakes })
+
+  @add_flake(@agar.nearest_junction(place))
+  @flakes[@flakes.size - 1].lag = pulse.lag_at(place, @seconds())
 }
 
 pub fn Dish.remove_flake(edit self, junction: Size) {
@@ -351,14 +354,18 @@ fn Dish.circulate(edit self) {
     wall == (old @web).walls[id].adapted(traffic(@web.flows[id]))
   }
 
-  @tubes = @next_tubes()
-  spares = @fills.map(fill => fill - bracing_fill)
-  (flows, unbraced) = hydraulics.flows_within(@web.veins, edit @tubes, spares, @web.junction_count)
+  (tubes, spares) = (@next_tubes(), @fills.map(fill => fill - bracing_fill))
+  (flows, braced) = hydraulics.flows_within(@web.veins, tubes, spares, @web.junction_count)
   @web.carry(flows)
+
+  // Bracing only holds a flow back. A vein still has its own volume and pressure.
   for id, ends in @web.flows {
-    tube = unbraced.get(id) else @tubes[id]
-    @fills[id] += F64(ends.at_from - ends.at_to) / tube.give - seepage * tube.pressure
+    @fills[id] += F64(ends.at_from - ends.at_to) / tubes[id].give - seepage * tubes[id].pressure
   }
+
+  // A cut, a fence or a dab solves this tick's flows again, and they have to be held back as
+  // before.
+  @tubes = hydraulics.with_braced(tubes, braced)
 }
 
 // The solver's own answer, before the web has mended its rounding.

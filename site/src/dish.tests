@@ -58,8 +58,8 @@ test "balancing only has to mend the solver's rounding" {
 
 test "the slime creeps across bare agar to a flake, and builds a trunk to it" {
   var dish = grid(place => place.x < -240.0)
-  dish.add_flake(point(-270.0, 0.0))
-  dish.add_flake(point(270.0, 0.0))
+  dish.add_flake_near(point(-270.0, 0.0))
+  dish.add_flake_near(point(270.0, 0.0))
   far = dish.flakes[1].junction
   tick_for(edit dish, 1s)
   expect not dish.is_alive_at(far)
@@ -72,7 +72,7 @@ test "the slime creeps across bare agar to a flake, and builds a trunk to it" {
 
 test "idle veins stay as threads near food, and vanish far from it" {
   var dish = grid(_ => true)
-  dish.add_flake(point(-270.0, 0.0))
+  dish.add_flake_near(point(-270.0, 0.0))
   tick_for(edit dish, 90s)
   for id, track in dish.agar.tracks {
     away = distance(track.middle, point(-270.0, 0.0))
@@ -134,10 +134,10 @@ test "a pinch is only felt a short way along living veins, whatever walls and wo
 
 test "a flake behind a fence isn't smelled" {
   var plain = grid(place => place.x < -240.0)
-  plain.add_flake(point(-270.0, 0.0))
+  plain.add_flake_near(point(-270.0, 0.0))
   plain.lay_fence(1, divide, [])
   var baited = copy plain
-  baited.add_flake(point(60.0, 0.0))
+  baited.add_flake_near(point(60.0, 0.0))
   for _ in 0..100 {
     plain.tick()
     baited.tick()

@@ -72,13 +72,13 @@ test "a flake is still refused at sea, in a pen or out of one, and where there's
 
 test "flakes can't be piled up, or added without end" {
   var dish = grid(_ => true)
-  dish.add_flake(point(0.0, 150.0))
-  expect dish.add_flake(point(25.0, 150.0)) fails NoRoom.too_close
+  dish.add_flake_near(point(0.0, 150.0))
+  expect dish.add_flake_near(point(25.0, 150.0)) fails NoRoom.too_close
   for i in 1..most_flakes {
-    dish.add_flake(point(F64(i % 10 - 5), F64(i / 10 - 2)) * 60.0)
+    dish.add_flake_near(point(F64(i % 10 - 5), F64(i / 10 - 2)) * 60.0)
   }
 
-  expect dish.add_flake(point(300.0, 150.0)) fails NoRoom.too_many
+  expect dish.add_flake_near(point(300.0, 150.0)) fails NoRoom.too_many
 }
 
 test "a flake that's dropped beside a wall of the maze lands on that side of it" {

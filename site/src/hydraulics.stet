@@ -26,27 +26,32 @@ pub fn flows(veins: [Vein], tubes: [Tube], junction_count: Size) -> List<Flow> {
   })
 }
 
-// The flows for one tick, when each tube can only spare so much of its volume. Any that would give
-// more is braced, and is returned as it was before. That draws harder on the rest, so this goes on
-// until none is overdrawn.
+// The flows for one tick, when each tube can only spare so much of its volume, and the stiffer
+// tubes that stood in for any that would have given more. Bracing one draws harder on the rest, so
+// this goes on until none is overdrawn.
 pub fn flows_within(
   veins: [Vein],
-  edit tubes: [Tube],
+  tubes: [Tube],
   spares: [F64],
   junction_count: Size,
 ) -> (List<Flow>, Map<Size, Tube>) {
-  var unbraced = Map<Size, Tube>()
+  var found = flows(veins, tubes, junction_count), braced = Map<Size, Tube>()
   loop {
-    (found, count) = (flows(veins, tubes, junction_count), unbraced.size)
+    count = braced.size
     for id, flow in found {
       is_overdrawn = F64(flow.at_to - flow.at_from) > spares[id] * tubes[id].give
-      if not is_overdrawn or not veins[id].is_living() or unbraced.has(id) { continue }
-      unbraced[id] = tubes[id]
-      tubes[id] = tubes[id].braced(spares[id])
+      if not is_overdrawn or not veins[id].is_living() or braced.has(id) { continue }
+      braced[id] = tubes[id].braced(spares[id])
     }
 
-    if unbraced.size == count { return (found, unbraced) }
+    if braced.size == count { return (found, braced) }
+    found = flows(veins, with_braced(tubes, braced), junction_count)
   }
+}
+
+pub fn with_braced(take tubes: List<Tube>, braced: Map<Size, Tube>) -> List<Tube> {
+  for id, tube in braced { tubes[id] = tube }
+  tubes
 }
 
 // A stiffer tube, whose pressure comes down to the same as this one's once it has given up `spare`.

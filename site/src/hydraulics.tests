@@ -23,13 +23,13 @@ test "two routes share the flow by how well each conducts" {
 
 test "a tube gives up no more than it can spare, and its neighbors make up some of the rest" {
   veins = [Vein { from: 0, to: 1 }, Vein { from: 1, to: 2 }, Vein { from: 1, to: 3 }]
+  tubes = [Tube { ..slack, pressure: -3.0 }, slack, slack]
   for (spares, given) in [
     ([9.0, 9.0, 9.0], [500, 500]),
     ([9.0, 0.1, 9.0], [101, 699]),
     ([9.0, 0.1, 0.6], [101, 600]),
   ] {
-    var tubes = [Tube { ..slack, pressure: -3.0 }, slack, slack]
-    (found, _) = flows_within(veins, edit tubes, spares, 4)
+    (found, _) = flows_within(veins, tubes, spares, 4)
     expect found[1..].map(flow => flow.at_to - flow.at_from) == given
   }
 }

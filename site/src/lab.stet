@@ -138,8 +138,7 @@ pub fn Lab.toggle_flake(edit self, place: Point) {
     @is_touched = true
     @dish.remove_flake(junction)
   } else if place.length() <= dish_radius {
-    junction = landing.find(@dish, @figure, place)
-    @dish.add_flake_on(junction, @dish.agar.places[junction])
+    @dish.add_flake(landing.find(@dish, @figure, place))
   }
 }
 

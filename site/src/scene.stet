@@ -40,7 +40,7 @@ pub fn Scene.grow(self, seed: Int) -> Dish {
   poured = agar.pour(edit rng, plan.barrier_segments(), sea: plan.sea)
   var dish = Dish(poured, rng, place => @starts_with_slime_at(place))
   for site in plan.sites {
-    dish.add_flake(site.place) catch _ { panic("a scene's flakes don't fit") }
+    dish.add_flake_near(site.place) catch _ { panic("a scene's flakes don't fit") }
   }
 
   for _ in 0..@head_start * ticks_per_second { dish.tick() }

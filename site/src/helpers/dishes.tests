@@ -37,8 +37,8 @@ pub fn grid(is_covered: fn(Point) -> Bool) -> Dish {
 // The grid, once it has settled down with a flake near each end of its middle row.
 pub fn two_flakes() -> Dish {
   var dish = grid(_ => true)
-  dish.add_flake(point(-270.0, 0.0))
-  dish.add_flake(point(270.0, 0.0))
+  dish.add_flake_near(point(-270.0, 0.0))
+  dish.add_flake_near(point(270.0, 0.0))
   tick_for(edit dish, 40s)
   dish
 }
