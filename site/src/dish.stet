@@ -171,14 +171,14 @@ pub spec fn Dish.differs_only_in_pinches(self, other: Dish) -> Bool {
 }
 
 pub fn Dish.press(edit self, finger: Int, id: Size) {
-  claim identical(self, Dish { ..old self, pinches: @pinches })
+  claim @differs_only_in_pinches(old self)
 
   @release(finger)
   @pinches.push(Pinch { finger, id, center: @agar.tracks[id].middle })
 }
 
 pub fn Dish.release(edit self, finger: Int) {
-  claim identical(self, Dish { ..old self, pinches: @pinches })
+  claim @differs_only_in_pinches(old self)
 
   @pinches.retain(held => held.finger != finger)
 }
@@ -349,6 +349,7 @@ fn Dish.creep_and_heal(edit self) {
 }
 
 fn Dish.circulate(edit self) {
+  // These repeat what Web.carry claims, since the prover can't prove a tick's claims without them.
   claim @web.veins == old @web.veins
   claim every id, wall in @web.walls {
     wall == (old @web).walls[id].adapted(traffic(@web.flows[id]))

@@ -1,4 +1,5 @@
-// How the slime looks from frame to frame. Nothing here changes what flows or grows.
+// Where the slime lies and how it looks, from frame to frame. A tick never reads this, but gestures
+// do. So it decides what a press catches or cuts, and where a flake or a patch goes.
 import math { tau }
 import ./dish { Dish }
 import ./elastic { Elastic, Pull }
@@ -207,7 +208,8 @@ pub fn Figure.place(self, junction: Size) -> Point {
   in_dish(@rests[junction] + @elastic.at_junction(junction))
 }
 
-// How a vein lies when nothing is pulling at it. Its width is the most that it has room for.
+// How a vein lies when nothing is pulling at it. Its width is the most that it has room for. A
+// fence cuts by this, and a dab tells the sides of a scratch by it.
 pub fn Figure.bed(self, dish: Dish, id: Size) -> Strand {
   vein = dish.web.veins[id]
   (start, end) = (@rests[vein.from], @rests[vein.to])

@@ -45,7 +45,7 @@ pub fn flows_within(
     }
 
     if braced.size == count { return (found, braced) }
-    found = flows(veins, with_braced(tubes, braced), junction_count)
+    found = flows(veins, with_braced(copy tubes, braced), junction_count)
   }
 }
 

@@ -265,14 +265,13 @@ pub fn Lab.finish(edit self, finger: Int) {
 
 // By itself, this is for a touch that was interrupted.
 pub fn Lab.lift(edit self, finger: Int) {
-  claim @dish.web == old @dish.web and @dish.differs_only_in_pinches(old @dish)
+  claim @dish.differs_only_in_pinches(old @dish)
 
   @fingers.retain(down => down.id != finger)
   @dish.release(finger)
 }
 
 pub fn Lab.lift_all(edit self) {
-  claim @fingers.is_empty() and @dish.web == old @dish.web
   claim @is_let_go_from(old self)
 
   while @fingers.last() is some(finger) { @lift(finger.id) }

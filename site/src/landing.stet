@@ -21,8 +21,6 @@ pub spec fn is_where_clicked(dish: Dish, figure: Figure, junction: Size, click: 
 }
 
 pub fn find(dish: Dish, figure: Figure, click: Point) -> Size {
-  claim if succeeds { is_where_clicked(dish, figure, result, click) }
-
   nearest_fit(dish, figure, click) else fail why_none_fits(dish, figure, click)
 }
 

@@ -30,7 +30,7 @@ pub fn touches(pinches: [Pinch], agar: Agar, web: Web) -> List<Touch> {
 }
 
 // The junctions that feel a pinch. It only spreads along living veins, as the fluid does, so it
-// doesn't cross a wound or a barrier.
+// doesn't cross a wound, a barrier or a fence.
 pub fn Pinch.reach(self, agar: Agar, web: Web) -> Set<Size> {
   Set.of(agar.reached_from(web.veins[@id].from, id => {
     web.veins[id].is_living() and @gap_to(agar.tracks[id].middle) < ring_width

@@ -1,4 +1,5 @@
-// What a blade leaves to be seen: a scratch in the agar, and the two stumps of each vein.
+// What a blade leaves behind: a scratch in the agar, and the two stumps of each vein. Stumps are
+// only for show, but scratches also decide which side of a cut a dab goes on.
 import ./dish { Dish, healing_seconds }
 import ./figure { Strand }
 import ./geometry { Segment, distance, ramp }
