@@ -73,7 +73,7 @@ header p, section > p { margin: 0.65rem 0 0; font-size: 0.9rem; line-height: 1.5
 
 /* A stroke can start up to 5 mm beyond the rim, though buttons that lie there stay on top. */
 .glass { position: absolute; inset: calc(-5% - 1px); border-radius: 50%; pointer-events: none }
-.surface:has(.with-cut, .with-wall) .glass { pointer-events: auto }
+.surface:has(.with-cut, .with-fence) .glass { pointer-events: auto }
 .choices button, .keys summary { position: relative }
 
 /* Presses go through the notice, and the keyboard's ring shows through it. */

@@ -54,7 +54,7 @@ test "once the last of the slime has been cut away, the page offers to start aga
   expect reading(tab, "pieces") == "0 pieces" and tab.is_visible("Start again")
 }
 
-// The blank dish with a wall, paused once its slime has starved.
+// The blank dish with a fence, paused once its slime has starved.
 fn open_starved() -> BrowserTab {
   tab = open_blank()
   tab.click("Wall")

@@ -11,7 +11,7 @@ pub table Tool | label: Str | shortcut: Str {
   pinch        | "Pinch"    | "p"
   cut          | "Cut"      | "c"
   feed         | "Feed"     | "f"
-  wall         | "Wall"     | "w"
+  fence        | "Wall"     | "w"
   dab          | "Dab"      | "d"
   look         | "Look"     | "l"
 }
@@ -60,7 +60,7 @@ pub fn press(finger: Int, place: Point) {
     :pinch => @lab.pinch(finger, place)
     :cut => @lab.start_cut(finger, place)
     :feed => feed(place)
-    :wall => @lab.start_fence(finger, place)
+    :fence => @lab.start_fence(finger, place)
     :dab => dab(finger, place)
     :look => @lab.start_look(finger, place)
   }
@@ -83,15 +83,15 @@ fn dab(finger: Int, place: Point) {
 }
 
 pub fn slide(finger: Int, place: Point) {
-  @lab.slide(finger, place) catch _ { refuse_wall() }
+  @lab.slide(finger, place) catch _ { refuse_fence() }
 }
 
-fn refuse_wall() {
+fn refuse_fence() {
   toasts.show("The dish holds {most_fences} of your walls. Take one away first.")
 }
 
 pub fn finish(finger: Int) {
-  @lab.finish(finger) catch _ { refuse_wall() }
+  @lab.finish(finger) catch _ { refuse_fence() }
 }
 
 // This is for a touch that was interrupted, and so isn't a click.

@@ -18,7 +18,7 @@ pub view Tools() {
             :pinch => <Icon name={icons.pointer}/>
             :cut => <Icon name={icons.slice}/>
             :feed => <Icon name={icons.wheat}/>
-            :wall => <Icon name={icons.brick_wall}/>
+            :fence => <Icon name={icons.brick_wall}/>
             :dab => <Icon name={icons.pipette}/>
             :look => <Icon name={icons.search}/>
           }
@@ -41,7 +41,7 @@ view Hint() {
       "A wound heals after {healing_seconds.to_fixed(0)} seconds of slime time."
     }
     :feed => "Click to drop an oat flake, and the slime will come for it. Click one to take it away."
-    :wall => "Drag to draw a wall that the slime can't cross. Click one of yours to take it away."
+    :fence => "Drag to draw a wall that the slime can't cross. Click one of yours to take it away."
     :dab => "Click to put down a patch of fresh slime. It joins any that it meets, but won't take on a wound."
     :look => "Click a junction to move the lens there, and see what flows in and out of it."
   }

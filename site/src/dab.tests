@@ -8,7 +8,7 @@ import ./helpers/dishes {
 }
 import ./helpers/gestures { click_fence, dab, draw_fence, live_for, swipe, tick_for }
 import ./helpers/models {
-  expect_clear_of_fences, expect_only_rounding_mended, expect_true_to_its_walls, flood, is_at_sea,
+  expect_clear_of_fences, expect_only_rounding_mended, expect_true_to_its_fences, flood, is_at_sea,
 }
 import ./helpers/page { click_at, open_paused, reading }
 import ./lab { AtSea, Lab }
@@ -105,7 +105,7 @@ test "a dab beside the blank dish's slime is a second piece, until it grows to m
   expect lab.dish.web.piece_count() == 1 and lab.dish.is_alive_at(junction)
 }
 
-test "a dab brings a starved dish back to life, and goes round a wall for food" {
+test "a dab brings a starved dish back to life, and goes round a fence for food" {
   set_time_limit(2m)
   var lab = starved()
   dab(edit lab, Point.zero())
@@ -121,7 +121,7 @@ test "food can be laid out in a starved dish, and a dab then finds it" {
   click_fence(edit lab, point(250.0, 0.0))
   lab.toggle_flake(point(100.0, 100.0))
   expect lab.dish.flakes.size == 1 and lab.dish.found_flake_count() == 0
-  expect lab.dish.walled_off_flakes().is_empty()
+  expect lab.dish.fenced_off_flakes().is_empty()
   dab(edit lab, point(-100.0, 0.0))
   live_for(edit lab, 30s)
   expect lab.dish.found_flake_count() == 1
@@ -145,14 +145,14 @@ test "a dab with no food pulses for a while, and then starves" {
   expect lab.dish.web.piece_count() == 0
 }
 
-test "a flake is no longer walled off once there's a dab on its side, and is then found" {
+test "a flake is no longer fenced off once there's a dab on its side, and is then found" {
   set_time_limit(2m)
   var lab = blank()
   draw_fence(edit lab, [point(180.0, -490.0), point(180.0, 490.0)])
   lab.toggle_flake(point(350.0, 200.0))
-  expect lab.dish.walled_off_flakes().size == 1
+  expect lab.dish.fenced_off_flakes().size == 1
   dab(edit lab, point(350.0, -100.0))
-  expect lab.dish.web.piece_count() == 2 and lab.dish.walled_off_flakes().is_empty()
+  expect lab.dish.web.piece_count() == 2 and lab.dish.fenced_off_flakes().is_empty()
   live_for(edit lab, 30s)
   expect lab.dish.found_flake_count() == 2
 }
@@ -220,7 +220,7 @@ test "a dab anywhere on bare agar is one piece, within 1 cm, and of 20 veins if 
   }
 }
 
-test "a dab stays on the side of a wall or a scratch where it's pressed, however near that is" {
+test "a dab stays on the side of a fence or a scratch where it's pressed, however near that is" {
   set_time_limit(2m)
   bare = blank()
   is_cut = each(true, false)
@@ -369,14 +369,14 @@ test "a dab by the coast or right on it never puts slime in the sea, and is only
   expect landed > 150
 }
 
-test "a dab in an empty maze starts on the side of its walls where it's pressed" {
+test "a dab in an empty maze starts on the side of its barriers where it's pressed" {
   set_time_limit(2m)
   var bare = Lab(Scene.maze.grow(1)), rng = random.new(1)
   for site in Scene.maze.layout().sites { bare.toggle_flake(site.place) }
   live_for(edit bare, 90s)
   expect bare.dish.web.piece_count() == 0
 
-  // The outer ring of wall has no gap for 1 cm beyond these angles.
+  // The outer ring of barriers has no gap for 1 cm beyond these angles.
   for _ in 0..100 {
     var lab = copy bare
     place = polar(345.0 + 30.0 * rng.float(), (170.0 + 110.0 * rng.float()).to_radians())
@@ -467,7 +467,7 @@ test "whatever three fingers do between them, a dab only adds a patch, and the r
       }
     }
 
-    _ = expect_true_to_its_walls(lab)
+    _ = expect_true_to_its_fences(lab)
   }
 
   expect patches > 0

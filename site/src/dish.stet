@@ -113,7 +113,7 @@ fn Dish.open_ways(self) -> List<Vein> {
 }
 
 // There's slime, but the fences leave no way from this junction to any of it.
-spec fn Dish.is_walled_off(self, ways: [Vein], junction: Size) -> Bool {
+spec fn Dish.is_fenced_off(self, ways: [Vein], junction: Size) -> Bool {
   not @fences.standing.is_empty()
     and (any vein in @web.veins { vein.state == :living })
     and every vein in @web.veins {
@@ -121,8 +121,8 @@ spec fn Dish.is_walled_off(self, ways: [Vein], junction: Size) -> Bool {
     }
 }
 
-pub fn Dish.walled_off_flakes(self) -> List<Flake> {
-  claim identical(result, @flakes.filter(flake => @is_walled_off(@open_ways(), flake.junction)))
+pub fn Dish.fenced_off_flakes(self) -> List<Flake> {
+  claim identical(result, @flakes.filter(flake => @is_fenced_off(@open_ways(), flake.junction)))
 
   // So one that the slime has found is never among them.
   claim every flake in result { not has_living_vein(@web.veins, flake.junction) }

@@ -109,7 +109,7 @@ fn walk_from_pinches(dish: Dish) -> Set<Size> {
   }
 }
 
-test "a pinch is only felt a short way along living veins, whatever walls and wounds are near" {
+test "a pinch is only felt a short way along living veins, whatever barriers and wounds are near" {
   set_time_limit(2m)
   whole = each(Scene.wild, Scene.maze).grow(1)
   var rng = random.new(1)

@@ -4,7 +4,7 @@ import random { Rng }
 import test_tabs { css, wait }
 import ./dish { NoRoom, most_flakes }
 import ./geometry { Point, Segment, dish_radius, distance, in_dish, point, polar }
-import ./helpers/dishes { blank, grid, newest_flake, square, twin, vein_ids, walled_off_count }
+import ./helpers/dishes { blank, fenced_off_count, grid, newest_flake, square, twin, vein_ids }
 import ./helpers/gestures { draw_fence }
 import ./helpers/models { is_at_sea }
 import ./helpers/page {
@@ -50,7 +50,7 @@ test "with slime or without, a flake can be dropped anywhere on land, and nowher
       expect lab.toggle_flake(place) fails NoRoom.out_of_reach
     } else {
       lab.toggle_flake(place)
-      expect lab.dish.flakes.size == 1 and lab.dish.walled_off_flakes().is_empty()
+      expect lab.dish.flakes.size == 1 and lab.dish.fenced_off_flakes().is_empty()
     }
   }
 }
@@ -81,7 +81,7 @@ test "flakes can't be piled up, or added without end" {
   expect dish.add_flake_near(point(300.0, 150.0)) fails NoRoom.too_many
 }
 
-test "a flake that's dropped beside a wall of the maze lands on that side of it" {
+test "a flake that's dropped beside a barrier of the maze lands on that side of it" {
   var lab = Lab(Scene.maze.grow(1))
   lab.toggle_flake(point(-345.0, 140.0))
   expect lab.figure.place(lab.dish.flakes[2].junction).length() > 360.0
@@ -111,7 +111,7 @@ test "a flake lands on the side of a barrier where it's dropped, and is only ref
   expect landed > 200
 }
 
-test "a flake that's dropped by the rim doesn't slip round the end of a wall that the maze has there" {
+test "a flake that's dropped by the rim doesn't slip round the end of the maze's barrier there" {
   set_time_limit(2m)
   maze = unfed(:maze, true)
   out = polar(1.0, each(96.0, 350.0).to_radians())
@@ -123,7 +123,7 @@ test "a flake that's dropped by the rim doesn't slip round the end of a wall tha
   }
 }
 
-test "a flake doesn't slip out through a crack that the ends of a wall cover" {
+test "a flake doesn't slip out through a crack that the ends of a fence cover" {
   whole = blank()
   for y in 0..20 {
     var lab = copy whole
@@ -135,7 +135,7 @@ test "a flake doesn't slip out through a crack that the ends of a wall cover" {
   }
 }
 
-test "a flake that's dropped in an open corner isn't walled off, and one still fits a small pen" {
+test "a flake that's dropped in an open corner isn't fenced off, and one still fits a small pen" {
   set_time_limit(2m)
   var rng = random.new(3)
   whole = blank()
@@ -145,16 +145,16 @@ test "a flake that's dropped in an open corner isn't walled off, and one still f
       (polar(250.0 + 100.0 * rng.float(), tau * rng.float()), polar(1.0, tau * rng.float()))
     draw_fence(edit cornered, [corner + side * 70.0, corner, corner + side.perpendicular() * 70.0])
     cornered.toggle_flake(corner + (side + side.perpendicular()) * 25.0)
-    expect cornered.dish.flakes.size == 2 and walled_off_count(cornered) == 0
+    expect cornered.dish.flakes.size == 2 and fenced_off_count(cornered) == 0
 
     draw_fence(edit penned, square(corner, 35.0))
     penned.toggle_flake(corner)
     expect (newest_flake(penned) - corner).max_abs_component() < 28.0
-      and walled_off_count(penned) == 1
+      and fenced_off_count(penned) == 1
   }
 }
 
-test "a flake that's dropped between two close walls lies there within 6 mm, or is refused" {
+test "a flake that's dropped between two close fences lies there within 6 mm, or is refused" {
   var lab = blank()
   (second, click) = each((224.0, point(212.0, 0.0)), (219.0, point(209.5, -200.0)))
   for x in [200.0, second] { draw_fence(edit lab, [point(x, -300.0), point(x, 300.0)]) }
@@ -189,7 +189,7 @@ test "a flake lands near where it's dropped, even on a web that's being stretche
   expect landed > 50
 }
 
-test "a flake lands on the side of a wall where it's dropped, even as the web is dragged over it" {
+test "a flake lands on the side of a fence where it's dropped, even as the web is dragged over it" {
   set_time_limit(2m)
   var rng = random.new(1), landed = 0
   whole = twin()
@@ -213,7 +213,7 @@ test "a flake lands on the side of a wall where it's dropped, even as the web is
   expect landed > 100
 }
 
-test "a flake that's dropped on a web dragged over the maze's wall doesn't go back over with it" {
+test "a flake that's dropped on a web dragged over the maze's barrier doesn't go back over with it" {
   var lab = Lab(Scene.maze.grow(1))
   click = point(0.0, -420.0)
   expect try_feeding(lab, click) is :landed(_, rest) and rest.length() > 360.0
@@ -227,21 +227,21 @@ test "a flake that's dropped on a web dragged over the maze's wall doesn't go ba
   }
 }
 
-test "among any walls and drags, a flake appears within 6 mm and stays on that side, or is refused" {
+test "among any barriers, fences and drags, a flake appears within 6 mm and stays on that side, or is refused" {
   set_time_limit(3m)
   scene = each(Scene.wild, Scene.maze, Scene.tokyo, Scene.blank)
   whole = unfed(scene, true)
   living = whole.figure.strands(whole.dish).filter(strand => strand.width > 0.0)
   var rng = random.new(1), landed = 0
   for _ in 0..40 {
-    var lab = copy whole, walls = scene.layout().barrier_segments()
+    var lab = copy whole, lines = scene.layout().barrier_segments()
     center = living[rng.below(living.size)].middle
     for _ in 0..rng.below(4) {
       (middle, half) = (scattered(edit rng, center, 60.0), polar(300.0, tau * rng.float()))
       draw_fence(edit lab, [middle - half, middle + half])
     }
 
-    for _, fence in lab.dish.fences.standing { walls.extend(fence.lines) }
+    for _, fence in lab.dish.fences.standing { lines.extend(fence.lines) }
     if rng.chance(0.7) {
       lab.pinch(1, scattered(edit rng, center, 80.0))
       lab.slide(1, scattered(edit rng, center, 260.0))
@@ -253,7 +253,7 @@ test "among any walls and drags, a flake appears within 6 mm and stays on that s
       :landed(drawn, rest) = try_feeding(lab, click) else continue
       expect distance(drawn, click) <= 60.0
       for end in [drawn, rest] {
-        expect walls.all(wall => wall.gap_to(Segment { start: click, end }) > 0.0)
+        expect lines.all(line => line.gap_to(Segment { start: click, end }) > 0.0)
       }
 
       landed += 1
@@ -334,7 +334,7 @@ test "a twenty-fifth flake is refused with a message, until one is taken away" w
   expect reading(tab, "flakes") == "0 of 24 flakes found"
 }
 
-test "between two close walls, the page says that there's no room for a flake" with test_tabs {
+test "between two close fences, the page says that there's no room for a flake" with test_tabs {
   set_time_limit(2m)
   tab = open_blank()
   tab.click("Wall")
@@ -345,7 +345,7 @@ test "between two close walls, the page says that there's no room for a flake" w
   expect reading(tab, "flakes") == "1 of 1 flake found"
 }
 
-test "a flake that only fits hard against a wall is dropped there, and is walled off"
+test "a flake that only fits hard against a fence is dropped there, and is fenced off"
     with test_tabs {
   set_time_limit(2m)
   tab = open_blank()

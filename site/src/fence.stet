@@ -1,5 +1,5 @@
-// The walls that someone has drawn, and the tracks that they shut. They're called fences in the
-// code, where a wall is a vein's.
+// The fences that someone has drawn, and the tracks that they shut. The page calls them walls, but
+// in the code a wall is always a vein's, and those of the maze are barriers.
 import ./geometry { Point, Segment }
 
 pub const most_fences = 40

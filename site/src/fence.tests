@@ -7,8 +7,8 @@ import ./figure { Figure }
 import ./flow { Flow }
 import ./geometry { distance, point, polar }
 import ./helpers/dishes {
-  blank, bottom, divide, halfway, newest_flake, square, top, twin, two_flakes, vein_at,
-  walled_off_count,
+  blank, bottom, divide, fenced_off_count, halfway, newest_flake, square, top, twin, two_flakes,
+  vein_at,
 }
 import ./helpers/gestures { click_fence, draw_fence, live_for, pieces_after, swipe, tick_for }
 import ./helpers/models { expect_clear_of_fences, expect_only_rounding_mended }
@@ -81,7 +81,7 @@ test "a pinch isn't felt across a fence" {
   expect pressed.width(beyond).is_near(untouched.width(beyond), 0.01)
 }
 
-test "a wall across the opening dish halves it at once, for as long as it stands" {
+test "a fence across the opening dish halves it at once, for as long as it stands" {
   set_time_limit(3m)
   var lab = twin()
   draw_fence(edit lab, [top, bottom])
@@ -96,7 +96,7 @@ test "a wall across the opening dish halves it at once, for as long as it stands
   expect lab.dish.fences.standing.is_empty() and pieces_after(edit lab, 10s) == 1
 }
 
-test "the junctions beside a new wall move aside at once, by no more than 1.2 mm" {
+test "the junctions beside a new fence move aside at once, by no more than 1.2 mm" {
   before = twin()
   var lab = copy before
   draw_fence(edit lab, [top, bottom])
@@ -131,18 +131,18 @@ test "no vein is drawn across a fence, as trunks pull taut round its ends and pi
   }
 }
 
-test "a flake behind an open wall isn't walled off, and is found by going round its end" {
+test "a flake behind an open fence isn't fenced off, and is found by going round its end" {
   set_time_limit(2m)
   var lab = blank()
   draw_fence(edit lab, [point(250.0, -200.0), point(250.0, 200.0)])
   lab.toggle_flake(point(380.0, 0.0))
-  expect walled_off_count(lab) == 0 and lab.dish.found_flake_count() == 1
+  expect fenced_off_count(lab) == 0 and lab.dish.found_flake_count() == 1
   live_for(edit lab, 40s)
   expect lab.dish.found_flake_count() == 2 and lab.dish.web.piece_count() == 1
   expect_clear_of_fences(lab.dish, lab.figure)
 }
 
-test "a flake that's dropped in a pen is walled off until the pen is opened, and is then found" {
+test "a flake that's dropped in a pen is fenced off until the pen is opened, and is then found" {
   set_time_limit(2m)
   var lab = blank()
   pen = point(350.0, 0.0)
@@ -151,33 +151,33 @@ test "a flake that's dropped in a pen is walled off until the pen is opened, and
   expect distance(newest_flake(lab), pen) < 30.0
   for time in [0s, 120s] {
     live_for(edit lab, time)
-    expect lab.dish.walled_off_flakes() == [lab.dish.flakes[1]]
+    expect lab.dish.fenced_off_flakes() == [lab.dish.flakes[1]]
       and lab.dish.found_flake_count() == 1
   }
 
   click_fence(edit lab, point(250.0, 0.0))
-  expect walled_off_count(lab) == 0
+  expect fenced_off_count(lab) == 0
   live_for(edit lab, 30s)
   expect lab.dish.found_flake_count() == 2
 }
 
-test "a wound doesn't wall a flake off, and nor does a pen that has slime in it" {
+test "a wound doesn't fence a flake off, and nor does a pen that has slime in it" {
   var lab = blank()
   lab.toggle_flake(point(350.0, 0.0))
   swipe(edit lab, point(250.0, -490.0), point(250.0, 490.0))
   draw_fence(edit lab, square(Point.zero(), 70.0))
-  expect lab.dish.web.piece_count() > 1 and walled_off_count(lab) == 0
+  expect lab.dish.web.piece_count() > 1 and fenced_off_count(lab) == 0
 }
 
-test "a flake stays under a wall that's drawn over it, and is walled off while there's slime" {
+test "a flake stays under a fence that's drawn over it, and is fenced off while there's slime" {
   set_time_limit(2m)
   var lab = blank()
   oat = newest_flake(lab)
   draw_fence(edit lab, [oat - point(30.0, 0.0), oat + point(30.0, 0.0)])
-  expect walled_off_count(lab) == 1 and lab.dish.found_flake_count() == 0
+  expect fenced_off_count(lab) == 1 and lab.dish.found_flake_count() == 0
   live_for(edit lab, 60s)
   expect distance(newest_flake(lab), oat) < 11.1
-  expect lab.dish.web.piece_count() == 0 and walled_off_count(lab) == 0
+  expect lab.dish.web.piece_count() == 0 and fenced_off_count(lab) == 0
 }
 
 // The widths here are between center lines, which leaves 1.4 mm less than the README asks for.
@@ -213,7 +213,7 @@ test "the slime solves a drawn maze whose way is 12 mm wide and winds all round 
 
   draw_fence(edit lab, spiral)
   lab.toggle_flake(point(-440.0, 0.0))
-  expect walled_off_count(lab) == 0
+  expect fenced_off_count(lab) == 0
   live_for(edit lab, 240s)
   expect lab.dish.found_flake_count() == 2
   expect_clear_of_fences(lab.dish, lab.figure)
@@ -226,7 +226,7 @@ fn shows_mark(tab: BrowserTab, flake: Point) -> Bool {
   )
 }
 
-test "a penned flake is marked and counted just while it's walled off, and nothing moves on a phone"
+test "a penned flake is marked and counted just while it's fenced off, and nothing moves on a phone"
     with test_tabs {
   set_time_limit(3m)
   tab = open_blank()
@@ -258,7 +258,7 @@ test "a penned flake is marked and counted just while it's walled off, and nothi
   expect not shows_mark(tab, oat) and not tab.has_text(css(".census"), "walled off")
 }
 
-test "a dab beside a walled-off flake takes its mark away at once" with test_tabs {
+test "a dab beside a fenced-off flake takes its mark away at once" with test_tabs {
   set_time_limit(3m)
   (tab, lab) = (open_blank(), blank())
   oat = lab.figure.place(lab.dish.agar.nearest_junction(point(350.0, 200.0)))

@@ -1,4 +1,4 @@
-// Decides where a dab's patch goes, when walls and wounds divide the agar around the press.
+// Decides where a dab's patch goes, when barriers, fences and wounds divide the agar around it.
 import ./dish { Dish, Patch }
 import ./figure { Figure }
 import ./geometry { Point, Segment, distance }

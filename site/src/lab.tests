@@ -6,7 +6,7 @@ import ./geometry { point, polar }
 import ./helpers/dishes { bottom, fence_lines, top, two_flakes }
 import ./helpers/gestures { click_fence, dab, draw_fence, live_for, swipe }
 import ./helpers/models {
-  expect_clear_of_fences, expect_only_rounding_mended, expect_true_to_its_walls,
+  expect_clear_of_fences, expect_only_rounding_mended, expect_true_to_its_fences,
 }
 import ./scene { Scene }
 
@@ -97,7 +97,7 @@ test "no mix of gestures by two fingers upsets the fluid or the springs" (
 test "whatever three fingers draw, take away, cut, feed and drag, the readings are true" {
   set_time_limit(3m)
   var lab = Lab(each(Scene.wild, Scene.maze, Scene.tokyo, Scene.blank).grow(1))
-  var rng = random.new(each(1, 2)), most_walled_off = 0
+  var rng = random.new(each(1, 2)), most_fenced_off = 0
   for _ in 0..150 {
     (finger, place) = (rng.below(3), polar(600.0 * rng.float().sqrt(), tau * rng.float()))
     match rng.below(13) {
@@ -115,18 +115,18 @@ test "whatever three fingers draw, take away, cut, feed and drag, the readings a
         draw_fence(edit lab, List.filled_by(7, i => center + polar(radius, tau * F64(i) / 6.0)))
       }
       else => {
-        // The slime never gets to a flake that's said to be walled off.
-        shut_out = lab.dish.walled_off_flakes()
+        // The slime never gets to a flake that's said to be fenced off.
+        shut_out = lab.dish.fenced_off_flakes()
         live_for(edit lab, 2s)
         expect shut_out.all(flake => not lab.dish.is_alive_at(flake.junction))
       }
     }
 
-    most_walled_off = max(most_walled_off, expect_true_to_its_walls(lab))
+    most_fenced_off = max(most_fenced_off, expect_true_to_its_fences(lab))
     var resting = copy lab
     resting.put_down()
     expect_clear_of_fences(resting.dish, resting.figure)
   }
 
-  expect most_walled_off > 0
+  expect most_fenced_off > 0
 }

@@ -18,7 +18,8 @@ pub data Load { junctions: Map<Size, Grasp> = Map(), middles: Map<Size, Grasp> =
 pub fn Load.new(pinches: [Pinch], agar: Agar, web: Web) -> Load {
   var load = Load {}
   for pinch in pinches {
-    // A spreading pinch can find a way round a wall, and then flattens what's behind it at once.
+    // A spreading pinch can find a way round a barrier or a fence, and then flattens what's behind
+    // it at once.
     for junction in pinch.fully_spread().reach(agar, web) {
       // Until the pinch has sunk in, the held vein's ends trail behind, so that it stretches.
       var on_junction = grasp_on(agar.places[junction], pinch)

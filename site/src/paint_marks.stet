@@ -7,7 +7,7 @@ import ./lab { Lab }
 import ./tags
 
 pub fn paint(pen: CanvasRenderingContext2D, lab: Lab, strands: [Strand], text_size: F64) {
-  for flake in lab.dish.walled_off_flakes() {
+  for flake in lab.dish.fenced_off_flakes() {
     paint_no_entry(pen, lab.figure.place(flake.junction))
   }
 
@@ -21,7 +21,7 @@ pub fn paint(pen: CanvasRenderingContext2D, lab: Lab, strands: [Strand], text_si
   }
 }
 
-// A ring with a slash, which is edged in black so that it shows on a flake or a wall.
+// A ring with a slash, which is edged in black so that it shows on a flake or a fence.
 fn paint_no_entry(pen: CanvasRenderingContext2D, place: Point) {
   pen.begin_path()
   pen.arc(place.x, place.y, 30, 0, tau)

@@ -1,4 +1,4 @@
-// Paints the maze's walls and the drawn ones, and the map's sea and names.
+// Paints the barriers and the fences, and the map's sea and names.
 import browser
 import math { tau }
 import ./fence { Fences, thickness }
@@ -8,7 +8,7 @@ import ./scene { Scene }
 
 pub fn paint_barriers(pen: CanvasRenderingContext2D, scene: Scene) {
   pen.save()
-  prepare_for_walls(pen)
+  prepare_pen(pen)
   trace_lines(pen, scene.layout().barriers)
   if scene == :tokyo {
     pen.fill_style = "#0c2230"
@@ -40,7 +40,7 @@ pub fn FenceLayer.paint_onto(edit self, pen: CanvasRenderingContext2D, fences: F
     @pen.canvas.height = size
     half = F64(size) / 2.0
     @pen.set_transform(half / dish_radius, 0, 0, half / dish_radius, half, half)
-    prepare_for_walls(@pen)
+    prepare_pen(@pen)
     @painted.clear()
   }
 
@@ -75,7 +75,8 @@ fn add_to_fences(pen: CanvasRenderingContext2D, lines: [Segment]) {
   stroke(pen, thickness - 3.5, "#3a2f63")
 }
 
-fn prepare_for_walls(pen: CanvasRenderingContext2D) {
+// Barriers and fences both stop at the rim, and have round ends and corners.
+fn prepare_pen(pen: CanvasRenderingContext2D) {
   pen.begin_path()
   pen.arc(0, 0, dish_radius, 0, tau)
   pen.clip()

@@ -6,7 +6,7 @@ import ./helpers/page { color, drag_pointer, fence_purple, move_to, open_blank, 
 
 with test_tabs
 
-test "a dragged vein is painted over a wall" {
+test "a dragged vein is painted over a fence" {
   set_time_limit(2m)
   tab = open_paused()
   var lab = twin()
@@ -25,7 +25,7 @@ test "a dragged vein is painted over a wall" {
   expect seen.r > seen.g > seen.b
 }
 
-test "each dish shows just its own walls, after going back and at any size" {
+test "each dish shows just its own fences, after going back and at any size" {
   set_time_limit(3m)
   tab = open_blank()
   tab.press("w")

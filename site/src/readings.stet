@@ -7,7 +7,7 @@ pub view Census() {
   live veins = bench.lab.dish.web.veins.count(vein => vein.is_living())
   live found = bench.lab.dish.found_flake_count()
   live flakes = bench.lab.dish.flakes.size
-  live walled_off = bench.lab.dish.walled_off_flakes().size
+  live fenced_off = bench.lab.dish.fenced_off_flakes().size
 
   <section class="census" aria-label="Counts">
     <p id="pieces" role="status">
@@ -17,7 +17,7 @@ pub view Census() {
     <ul>
       <li id="veins">{@veins.with_noun("vein", "veins")}</li>
       <li id="flakes">"{@found} of {@flakes.with_noun("flake", "flakes")} found"</li>
-      if @walled_off > 0 { <li id="walled-off">"{@walled_off} walled off"</li> }
+      if @fenced_off > 0 { <li id="walled-off">"{@fenced_off} walled off"</li> }
     </ul>
   </section>
 }

@@ -48,7 +48,7 @@ fn widest_drawn_near(lab: Lab, place: Point) -> F64 {
   strands.map(strand => strand.width).max() else 0.0
 }
 
-test "with its road walled, the maze's slime joins up again by the long way round the top" {
+test "with its road fenced, the maze's slime joins up again by the long way round the top" {
   set_time_limit(2m)
   var lab = Lab(Scene.maze.grow(1))
   live_for(edit lab, 60s)

@@ -29,7 +29,7 @@ test "a swipe that starts on the glass cuts right across" {
   expect reading(tab, "pieces") == "2 pieces"
 }
 
-test "a wall that starts on the glass is laid from rim to rim" {
+test "a fence that starts on the glass is laid from rim to rim" {
   set_time_limit(2m)
   tab = open_paused()
   tab.click("Wall")

@@ -16,7 +16,7 @@ fn fence_ids(lab: Lab) -> List<Int> { lab.dish.fences.standing.keys() }
 
 fn total_length(lab: Lab) -> F64 { fence_lines(lab).sum(line => distance(line.start, line.end)) }
 
-test "that wall makes just two pieces however slowly it's drawn, and wherever the pixels fall" {
+test "a fence halves the opening dish however slowly it's drawn, and wherever the pixels fall" {
   set_time_limit(2m)
   var lab = twin()
   (steps, x) = (each(1, 7, 50, 700), each(-91.0, -90.0, -89.0))
@@ -28,7 +28,7 @@ test "that wall makes just two pieces however slowly it's drawn, and wherever th
   expect total_length(lab).is_near(980.0, 0.001) and fence_lines(lab).size <= 123
 }
 
-test "a wall that's drawn twice takes two clicks to open" {
+test "a fence that's drawn twice takes two clicks to open" {
   set_time_limit(2m)
   var lab = twin()
   for _ in 0..2 { draw_fence(edit lab, [top, bottom]) }
@@ -38,7 +38,7 @@ test "a wall that's drawn twice takes two clicks to open" {
   expect pieces_after(edit lab, 10s) == 1
 }
 
-test "a wall spares a vein that's dragged over it, and cuts it where it rests" {
+test "a fence spares a vein that's dragged over it, and cuts it where it rests" {
   var lab = twin()
   lab.pinch(1, point(0.0, 320.0))
   lab.slide(1, point(0.0, 150.0))
@@ -76,7 +76,7 @@ test "a press is a click until it has strayed 0.8 mm, and a stroke even if it th
   expect fence_ids(lab).is_empty()
 }
 
-test "a click takes the nearest wall within 3 mm, or the newest of two that are as near" {
+test "a click takes the nearest fence within 3 mm, or the newest of two that are as near" {
   var lab = Lab(two_flakes())
   (start, end) = (point(-100.0, 200.0), point(300.0, 333.0))
   draw_fence(edit lab, [start, end])
@@ -107,7 +107,7 @@ test "an interrupted press removes nothing, and an interrupted stroke keeps what
   expect fence_lines(lab) == [Segment { start: top, end: halfway }]
 }
 
-test "two fingers draw a wall each, and a stroke ends if its wall is clicked away" {
+test "two fingers draw a fence each, and a stroke ends if its fence is clicked away" {
   var lab = Lab(two_flakes())
   for finger in 1..=2 { lab.start_fence(finger, point(100.0 * F64(finger), 0.0)) }
   for y in [50.0, 100.0, 150.0] {
@@ -131,7 +131,7 @@ test "a stroke ends by itself after 40 cm, and letting go afterward is no click"
   expect distance(fence_lines(lab)[6].end, point(100.0, 0.0)) < 0.001
 }
 
-test "a stroke lays nothing beyond the rim, and is still one wall when it comes back" {
+test "a stroke lays nothing beyond the rim, and is still one fence when it comes back" {
   var lab = Lab(two_flakes())
   draw_fence(edit lab, [point(-480.0, -480.0), point(-300.0, -490.0)])
   expect fence_ids(lab).is_empty() and not lab.is_touched
@@ -142,7 +142,7 @@ test "a stroke lays nothing beyond the rim, and is still one wall when it comes 
   expect fence_ids(lab).size == 1 and total_length(lab).is_near(1100.0, 0.001) and lab.is_touched
 }
 
-test "of two fingers that both draw a fortieth wall, the second is refused and cuts nothing" {
+test "of two fingers that both draw a fortieth fence, the second is refused and cuts nothing" {
   var lab = Lab(two_flakes())
   for i in 0..39 {
     draw_fence(edit lab, [point(F64(i), 300.0), point(F64(i), 320.0)])
@@ -160,7 +160,7 @@ test "of two fingers that both draw a fortieth wall, the second is refused and c
     and fence_ids(lab).size == 40
 }
 
-test "a wall shows and cuts as it's drawn, and the halves join once it's clicked away"
+test "a fence shows and cuts as it's drawn, and the halves join once it's clicked away"
     with test_tabs {
   set_time_limit(3m)
   tab = open_paused()
@@ -191,13 +191,13 @@ test "a wall shows and cuts as it's drawn, and the halves join once it's clicked
   expect reading(tab, "pieces") == "1 piece"
 }
 
-test "a press on a wall only takes it away if it's let go, by finger or by key" with test_tabs {
+test "a press on a fence only takes it away if it's let go, by finger or by key" with test_tabs {
   set_time_limit(3m)
   tab = open_blank()
   tab.press("w")
-  on_wall = point(0.0, 300.0)
+  on_fence = point(0.0, 300.0)
   drag_pointer(tab, point(0.0, -300.0), point(0.0, 400.0))
-  at = pixel(tab, on_wall)
+  at = pixel(tab, on_fence)
   tab.finger_down(canvas(), at.x, at.y)
   tab.cancel_touch()
   tab.finger_down(canvas(), at.x, at.y)
@@ -209,7 +209,7 @@ test "a press on a wall only takes it away if it's let go, by finger or by key" 
   tab.press("tab")
   tab.focus(canvas())
   tab.key_up("space")
-  expect shows(tab, on_wall, fence_purple)
+  expect shows(tab, on_fence, fence_purple)
   if each(true, false) {
     tab.press("space")
   } else {
@@ -217,10 +217,10 @@ test "a press on a wall only takes it away if it's let go, by finger or by key" 
     tab.finger_up()
   }
 
-  expect not shows(tab, on_wall, fence_purple)
+  expect not shows(tab, on_fence, fence_purple)
 }
 
-test "a dish holds forty walls, which are put aside and come back with it" with test_tabs {
+test "a dish holds forty fences, which are put aside and come back with it" with test_tabs {
   set_time_limit(5m)
   tab = open_blank()
   tab.press("w")
@@ -232,7 +232,7 @@ test "a dish holds forty walls, which are put aside and come back with it" with 
   tab.key_down("space")
   for _ in 0..3 { tab.press("right") }
   tab.key_up("space")
-  walls = places + [point(14.0, -252.0)]
+  on_fences = places + [point(14.0, -252.0)]
   expect not tab.is_visible(refusal)
 
   whole = reading(tab, "veins")
@@ -245,7 +245,7 @@ test "a dish holds forty walls, which are put aside and come back with it" with 
   for (label, count) in [("Blank", 0), ("Back to the last dish", 40)] {
     tab.click(label)
     picture = next_picture(tab)
-    expect walls.count(place => picture.shows(place, fence_purple)) == count
+    expect on_fences.count(place => picture.shows(place, fence_purple)) == count
   }
 
   click_at(tab, places[20])

@@ -95,7 +95,7 @@ test "a wound stays open for twenty seconds, and then the halves find each other
   expect lab.dish.web.piece_count() == 1 and lab.wounds == Wounds()
 }
 
-test "a wound under a wall lasts its twenty seconds, and the wall outlasts it" {
+test "a wound under a fence lasts its twenty seconds, and the fence outlasts it" {
   set_time_limit(2m)
   var lab = twin()
   swipe(edit lab, top, bottom)

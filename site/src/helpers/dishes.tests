@@ -18,7 +18,7 @@ pub const top = point(-90.0, -490.0)
 pub const halfway = point(-90.0, 0.0)
 pub const bottom = point(-90.0, 490.0)
 
-// The blank dish with a wall, once its slime has starved.
+// The blank dish with a fence, once its slime has starved.
 pub fn starved() -> Lab {
   var lab = blank()
   draw_fence(edit lab, [point(250.0, -200.0), point(250.0, 200.0)])
@@ -74,7 +74,7 @@ pub fn fence_lines(lab: Lab) -> List<Segment> {
   lab.dish.fences.standing.values().flat_map(fence => fence.lines)
 }
 
-pub fn walled_off_count(lab: Lab) -> Int { lab.dish.walled_off_flakes().size }
+pub fn fenced_off_count(lab: Lab) -> Int { lab.dish.fenced_off_flakes().size }
 
 // Where the last flake to be added rests.
 pub fn newest_flake(lab: Lab) -> Point {

@@ -54,8 +54,8 @@ pub fn expect_only_rounding_mended(dish: Dish) {
   }
 }
 
-// Works everything out afresh from the walls' lines, and returns how many flakes are walled off.
-pub fn expect_true_to_its_walls(lab: Lab) -> Int {
+// Works everything out afresh from the fences' lines, and returns how many flakes are fenced off.
+pub fn expect_true_to_its_fences(lab: Lab) -> Int {
   (dish, lines) = (lab.dish, fence_lines(lab))
   is_open = dish.agar.tracks.map(track => {
     along = Segment { start: dish.agar.places[track.from], end: dish.agar.places[track.to] }
@@ -67,11 +67,11 @@ pub fn expect_true_to_its_walls(lab: Lab) -> Int {
   pieces = flooded_count(lab)
   reachable =
     flood(lab, dish.web.veins.filter(vein => vein.state == :living).map(vein => vein.to), is_open)
-  walled_off = dish.flakes.filter(flake => pieces > 0 and not reachable.has(flake.junction))
-  expect dish.walled_off_flakes() == walled_off and dish.web.piece_count() == pieces
+  fenced_off = dish.flakes.filter(flake => pieces > 0 and not reachable.has(flake.junction))
+  expect dish.fenced_off_flakes() == fenced_off and dish.web.piece_count() == pieces
   expect dish.pinches.all(held => is_living[held.id])
   expect_only_rounding_mended(dish)
-  walled_off.size
+  fenced_off.size
 }
 
 // Each vein keeps its middle line out of every fence, and its edge on its own side of it.
