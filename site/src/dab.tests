@@ -432,7 +432,7 @@ fn expect_only_a_patch_added(before: Lab, after: Lab, place: Point) -> Int {
       and [vein.from, vein.to].all(end => distance(now.agar.places[end], place) <= 100.0)
   })
 
-  joined = flood(after, [now.web.veins[first].from], is_near)
+  joined = flood(now, [now.web.veins[first].from], is_near)
   var resting = copy after
   resting.put_down()
   expect_clear_of_fences(resting.dish, resting.figure)

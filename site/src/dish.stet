@@ -364,8 +364,7 @@ fn Dish.circulate(edit self) {
     @fills[id] += F64(ends.at_from - ends.at_to) / tubes[id].give - seepage * tubes[id].pressure
   }
 
-  // A cut, a fence or a dab solves this tick's flows again, and they have to be held back as
-  // before.
+  // A cut, a fence or a dab solves this tick's flows again, and needs the same braces.
   @tubes = hydraulics.with_braced(tubes, braced)
 }
 

@@ -1,8 +1,10 @@
-// How the slime lives when it's left alone, and the tests that need a dish's private parts.
+// How the slime lives when it's left alone. The last two tests, of a pinch and a fence, are here
+// because they read a dish's private fields.
 import math { tau }
 import ./geometry { point, polar }
 import ./helpers/dishes { divide, grid, two_flakes, vein_at, vein_ids }
 import ./helpers/gestures { swipe, tick_for }
+import ./helpers/models { flood }
 import ./lab { Lab }
 import ./scene { Scene }
 
@@ -92,21 +94,36 @@ test "with no food the slime withers away, and stays in one piece while it does"
   expect dish.web.piece_count() == 0
 }
 
+// The count alone wouldn't show one piece parting just as another died, or as two others met.
+test "no piece of a shredded slime comes apart by itself, while others wither and join" {
+  set_time_limit(2m)
+  var lab = Lab(each(Scene.wild, Scene.maze).grow(1)), rng = random.new(1)
+  for _ in 0..12 {
+    swipe(edit lab, polar(500.0, tau * rng.float()), polar(500.0, tau * rng.float()))
+  }
+
+  var dish = copy lab.dish
+  expect dish.web.piece_count() > 10
+  for _ in 0..800 {
+    before = copy dish.web
+    dish.tick()
+    var became = Map<Size, Size>()
+    for id, vein in before.veins {
+      if not vein.is_living() or not dish.web.veins[id].is_living() { continue }
+      head = dish.web.pieces.head_of[vein.from]
+      expect became.get_or_insert(before.pieces.head_of[vein.from], head) == head
+    }
+  }
+}
+
 // The junctions that living veins lead to from a pinched one, without going 2 cm from a finger.
 fn walk_from_pinches(dish: Dish) -> Set<Size> {
-  var reached = Set.of(dish.pinches.map(held => dish.web.veins[held.id].from))
-  loop {
-    count = reached.size
-    for id, vein in dish.web.veins {
-      is_near = dish.pinches.any(held => distance(held.center, dish.agar.tracks[id].middle) < 200.0)
-      if vein.is_living() and is_near and (reached.has(vein.from) or reached.has(vein.to)) {
-        reached.add(vein.from)
-        reached.add(vein.to)
-      }
-    }
+  is_near = List.filled_by(dish.web.veins.size, id => {
+    dish.web.veins[id].is_living()
+      and dish.pinches.any(held => distance(held.center, dish.agar.tracks[id].middle) < 200.0)
+  })
 
-    if reached.size == count { return reached }
-  }
+  flood(dish, dish.pinches.map(held => dish.web.veins[held.id].from), is_near)
 }
 
 test "a pinch is only felt a short way along living veins, whatever barriers and wounds are near" {
@@ -142,27 +159,5 @@ test "a flake behind a fence isn't smelled" {
     plain.tick()
     baited.tick()
     expect baited.vigors == plain.vigors
-  }
-}
-
-// The count alone wouldn't show one piece parting just as another died, or as two others met.
-test "no piece of a shredded slime comes apart by itself, while others wither and join" {
-  set_time_limit(2m)
-  var lab = Lab(each(Scene.wild, Scene.maze).grow(1)), rng = random.new(1)
-  for _ in 0..12 {
-    swipe(edit lab, polar(500.0, tau * rng.float()), polar(500.0, tau * rng.float()))
-  }
-
-  var dish = copy lab.dish
-  expect dish.web.piece_count() > 10
-  for _ in 0..800 {
-    before = copy dish.web
-    dish.tick()
-    var became = Map<Size, Size>()
-    for id, vein in before.veins {
-      if not vein.is_living() or not dish.web.veins[id].is_living() { continue }
-      head = dish.web.pieces.head_of[vein.from]
-      expect became.get_or_insert(before.pieces.head_of[vein.from], head) == head
-    }
   }
 }

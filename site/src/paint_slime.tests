@@ -10,7 +10,7 @@ import ./lab { Lab }
 with test_tabs
 
 // The tracks whose middles no flake or lens is painted over.
-fn in_plain_view(lab: Lab) -> List<Size> {
+fn uncovered_tracks(lab: Lab) -> List<Size> {
   covered =
     (lab.dish.flakes.map(flake => flake.junction) + [lab.watched]).map(j => lab.figure.place(j))
   vein_ids(lab.dish).filter(id => {
@@ -21,7 +21,7 @@ fn in_plain_view(lab: Lab) -> List<Size> {
 test "every living vein is painted, however faint, and no empty track is" {
   set_time_limit(3m)
   (picture, lab) = (next_picture(open_sharp()), twin())
-  (ids, strands) = (in_plain_view(lab), lab.figure.strands(lab.dish))
+  (ids, strands) = (uncovered_tracks(lab), lab.figure.strands(lab.dish))
   expect ids.any(id => 0.0 < strands[id].width < 0.4) and ids.any(id => strands[id].width == 0.0)
   for id in ids {
     seen = picture.at(strands[id].middle)
@@ -49,7 +49,7 @@ fn painted_width(picture: Picture, strand: Strand) -> F64 {
 test "a vein of each size is painted as wide as it is" {
   set_time_limit(3m)
   (picture, lab) = (next_picture(open_sharp()), twin())
-  strands = in_plain_view(lab).map(id => lab.figure.strand(lab.dish, id))
+  strands = uncovered_tracks(lab).map(id => lab.figure.strand(lab.dish, id))
   for size in 2..=12 {
     // The longest has its middle furthest from other veins.
     alike = strands.filter(strand => strand.width.round() == F64(size))
@@ -87,7 +87,7 @@ test "a trunk that's dragged sideways is painted whole, all the way to the finge
   tab = open_sharp()
   var lab = twin()
   strands = lab.figure.strands(lab.dish)
-  id = in_plain_view(lab).max_by(one => strands[one].width) else panic("there are no veins")
+  id = uncovered_tracks(lab).max_by(one => strands[one].width) else panic("there are no veins")
   side = (strands[id].end - strands[id].start).perpendicular().normalize_or_zero()
   drag(tab, edit lab, id, side * 250.0)
   expect count_bare_spots(Picture(tab), lab.figure.strand(lab.dish, id)) == 0
@@ -97,7 +97,7 @@ test "every stout vein near a finger is painted whole, whichever way it drags th
   set_time_limit(4m)
   tab = open_sharp()
   var lab = twin(), rng = random.new(1)
-  trunks = in_plain_view(lab).filter(id => lab.figure.strand(lab.dish, id).width > 9.0)
+  trunks = uncovered_tracks(lab).filter(id => lab.figure.strand(lab.dish, id).width > 9.0)
   for turn, id in rng.sample(trunks, 6) {
     held = lab.figure.strand(lab.dish, id)
     along = (held.end - held.start).normalize_or_zero()
@@ -145,7 +145,7 @@ test "a dragged pinch is painted with its ring around the fingertip, and leaves 
 test "a trunk is dimmed while a pinch is dragged over it, and is bright again afterward" {
   set_time_limit(3m)
   (tab, lab) = (open_paused(), twin())
-  trunks = in_plain_view(lab)
+  trunks = uncovered_tracks(lab)
     .map(id => lab.figure.strand(lab.dish, id))
     .filter(one => one.width > 4.0 and one.middle.x < -150.0)
   passed = trunks.min_by(one => distance(one.middle, point(-210.0, 190.0)))
@@ -186,7 +186,7 @@ test "the painted grains move the way that the fluid goes" {
   (strands, flows) = (lab.figure.strands(lab.dish), lab.dish.web.flows)
 
   // Each of these has just one grain, near its middle.
-  easy = in_plain_view(lab).filter(id => {
+  easy = uncovered_tracks(lab).filter(id => {
     3.0 < strands[id].width < 4.5 and 0.4 < lab.figure.streams[id].floor_mod(1.0) < 0.6
   })
 

@@ -8,11 +8,11 @@ import ../scene { Scene }
 import ./dishes { fence_lines, vein_ids }
 
 // Spreads out from some junctions along the tracks that are `passable`, until it gets no further.
-pub fn flood(lab: Lab, from: [Size], passable: [Bool]) -> Set<Size> {
+pub fn flood(dish: Dish, from: [Size], passable: [Bool]) -> Set<Size> {
   var reached = Set.of(from)
   loop {
     count = reached.size
-    for id, track in lab.dish.agar.tracks {
+    for id, track in dish.agar.tracks {
       if passable[id] and (reached.has(track.from) or reached.has(track.to)) {
         reached.add(track.from)
         reached.add(track.to)
@@ -30,7 +30,7 @@ pub fn flooded_count(lab: Lab) -> Int {
   for id, vein in lab.dish.web.veins {
     if not is_living[id] or counted.has(vein.from) { continue }
     count += 1
-    for junction in flood(lab, [vein.from], is_living) { counted.add(junction) }
+    for junction in flood(lab.dish, [vein.from], is_living) { counted.add(junction) }
   }
 
   count
@@ -66,7 +66,7 @@ pub fn expect_true_to_its_fences(lab: Lab) -> Int {
   for id in vein_ids(dish) { expect is_open[id] or not is_living[id] }
   pieces = flooded_count(lab)
   reachable =
-    flood(lab, dish.web.veins.filter(vein => vein.state == :living).map(vein => vein.to), is_open)
+    flood(dish, dish.web.veins.filter(vein => vein.state == :living).map(vein => vein.to), is_open)
   fenced_off = dish.flakes.filter(flake => pieces > 0 and not reachable.has(flake.junction))
   expect dish.fenced_off_flakes() == fenced_off and dish.web.piece_count() == pieces
   expect dish.pinches.all(held => is_living[held.id])
